@@ -1,0 +1,104 @@
+// An event is one row of the list. In CMX 3600, which editing systems export, it looks like this:
+//
+//     002  B001  V  D 024  14:02:10:00 14:02:15:00 01:00:05:00 01:00:10:00
+//
+// That's its number, reel, tracks and transition, and then its start and end in the source and in
+// the record, which is the finished film. A plain table needs only the reel and the timecodes.
+import ./timecode { Label }
+import ./tracks { Track }
+import ./words { Word }
+
+pub type Transition = cut | dissolve(frames: u32) | wipe(frames: u32) | key_background | key
+
+// How long the shot before has to keep running underneath this one.
+pub fn Transition.blended_frames(self) -> Int {
+  match self {
+    :dissolve(frames) | :wipe(frames) => frames
+    else => 0
+  }
+}
+
+// A timecode, with the way that it was written.
+pub data Stamp { label: Label, word: Word }
+
+pub fn Stamp.is_marked_drop(self) -> Bool { @word.text.has(';') }
+
+pub data Times { start: Stamp, end: Stamp }
+
+pub fn Times.is_marked_drop(self) -> Bool { @start.is_marked_drop() or @end.is_marked_drop() }
+
+pub data Event {
+  line: Size,
+  number: Text = "",
+  reel: Text,
+  tracks: List<Track> = [:picture],
+  transition: Transition = :cut,
+  source: Times,
+  record: Times,
+  clip: Text = "",
+}
+
+// Why a row can't be read as an event.
+pub type Unreadable = timecode_count(Size) | bad_timecode(Word) | no_reel | bad_columns(Text)
+
+pub fn parse(line: Size, row: [Word]) -> Event {
+  places = row.filter(word => word.resembles_timecode())
+  [source_in, source_out, record_in, record_out] =
+    places else fail Unreadable.timecode_count(places.size)
+  source = Times { start: stamp(source_in), end: stamp(source_out) }
+  record = Times { start: stamp(record_in), end: stamp(record_out) }
+
+  before = row.filter(word => word.start < source_in.start)
+  has_number = before.size > 1 and before[0].is_number()
+  (reel, tracks, transition) = read_columns(before[Int(has_number)..])
+
+  Event {
+    line,
+    number: if has_number { before[0].text } else { "" },
+    reel,
+    tracks: tracks.map(track => if track == :picture and transition == :key {
+      :key
+    } else {
+      track
+    }),
+    transition,
+    source,
+    record,
+    clip: words.join(row.filter(word => word.start > record_out.start)),
+  }
+}
+
+pub fn stamp(word: Word) -> Stamp {
+  Stamp { label: timecode.parse(word.text) else fail Unreadable.bad_timecode(word), word }
+}
+
+// A reel's name may have spaces, so it runs up to the first word that can begin the other columns.
+fn read_columns(columns: [Word]) -> (Text, List<Track>, Transition) {
+  reel = columns.first() else fail Unreadable.no_reel
+  if columns.size == 1 { return (reel.text, [:picture], :cut) }
+  if columns.size == 2 and tracks.parse(columns[1].text) is some(named) {
+    return (reel.text, named, :cut)
+  }
+
+  for at in 1..columns.size {
+    named = tracks.parse(columns[at].text) else continue
+    transition = read_transition(columns[at + 1..]) else continue
+    return (words.join(columns[..at]), named, transition)
+  }
+
+  fail Unreadable.bad_columns(words.join(columns[1..]))
+}
+
+fn read_transition(columns: [Word]) -> Transition? {
+  codes = columns.map(word => word.text.upper_ascii())
+  match codes {
+    ["C"] => :cut
+    ["D", frames] => :dissolve(try frame_count(frames))
+    [pattern, frames] if pattern.starts_with("W") => :wipe(try frame_count(frames))
+    ["KB", ..] | ["K", "B", ..] => :key_background
+    ["K", ..] | ["KO", ..] => :key
+    else => none
+  }
+}
+
+fn frame_count(text: Str) -> u32? { u32.of(try text.parse_digits(10)) }

@@ -1,0 +1,41 @@
+const times = "14:02:10:00 14:02:15:00 01:00:05:00 01:00:10:00"
+
+fn read(row: Str) -> Event { parse(1, words.split(row)) }
+
+test "a CMX row is read column by column" {
+  event = read("002  B001  AA/V  D 024  {times}")
+  expect (event.number, event.reel) == ("002", "B001")
+  expect event.tracks == [:picture, :sound(1), :sound(2)]
+  expect event.transition == :dissolve(24)
+  expect event.source.start.word == Word { text: "14:02:10:00", start: 24 }
+  expect event.source.end.label.seconds == 15
+  expect (event.record.start.label.seconds, event.record.end.label.seconds) == (5, 10)
+}
+
+test "a plain table needs only a reel and four timecodes" {
+  event = read("A001{each(" ", "\t", ",")}{times}")
+  expect (event.number, event.reel, event.transition) == ("", "A001", :cut)
+  expect event.tracks == [:picture]
+  expect read("7 A001 {times} Wide shot").clip == "Wide shot"
+  expect read("7 {times}").reel == "7"
+  expect read("7 A001 A2 {times}").tracks == [:sound(2)]
+}
+
+test "a reel's name may have spaces, and words that look like tracks" {
+  expect read("001 TAPE A V C {times}").reel == "TAPE A"
+}
+
+test "wipes and keys are read, and a key goes on its own track" {
+  expect read("001 A001 V W001 030 {times}").transition == :wipe(30)
+  expect read("001 A001 V {each("K B", "KB")} {times}").tracks == [:picture]
+  expect read("001 A001 V {each("K", "K 010", "K O 010")} {times}").tracks == [:key]
+}
+
+test "a row that can't be read says what's wrong with it" {
+  expect read("001 A001 V C 14:02:10:00 14:02:15:00") fails :timecode_count(2)
+  expect read("001 A001 V C {times} 00:00:05:00") fails :timecode_count(5)
+  expect read("001 A001 V C {times}7") fails :bad_timecode(_)
+  expect read(times) fails :no_reel
+  expect read("001 A001 V D {times}") fails :bad_columns("V D")
+  expect read("001 A001 X C {times}") fails :bad_columns("X C")
+}
