@@ -4,7 +4,7 @@
 //
 // That's its number, reel, tracks and transition, and then its start and end in the source and in
 // the record, which is the finished film. A plain table needs only the reel and the timecodes.
-import ./timecode { Label }
+import ./timecode { Label, Mode }
 import ./tracks { Track }
 import ./words { Word }
 
@@ -27,6 +27,10 @@ pub data Times { start: Stamp, end: Stamp }
 
 pub fn Times.is_marked_drop(self) -> Bool { @start.is_marked_drop() or @end.is_marked_drop() }
 
+// A speed change, from an M2 line. The source plays from `entry` at this many thousandths of a
+// frame a second, which is negative for reverse and zero for a freeze.
+pub data Speed { thousandths: i32, entry: Stamp }
+
 pub data Event {
   line: Size,
   number: Text = "",
@@ -36,10 +40,21 @@ pub data Event {
   source: Times,
   record: Times,
   clip: Text = "",
+  speed: Speed? = none,
+  source_mode: Mode? = none,  // This is set if the reel isn't counted the same way as the record.
 }
 
+// Black is made by the editing system, so it needs no footage.
+pub fn Event.is_black(self) -> Bool { @reel.upper_ascii() is "BL" | "BLK" | "BLACK" }
+
 // Why a row can't be read as an event.
-pub type Unreadable = timecode_count(Size) | bad_timecode(Word) | no_reel | bad_columns(Text)
+pub type Unreadable =
+  | timecode_count(Size)
+  | bad_timecode(Word)
+  | no_reel
+  | bad_columns(Text)
+  | bad_speed
+  | speed_without_event
 
 pub fn parse(line: Size, row: [Word]) -> Event {
   places = row.filter(word => word.resembles_timecode())
@@ -68,7 +83,7 @@ pub fn parse(line: Size, row: [Word]) -> Event {
   }
 }
 
-pub fn stamp(word: Word) -> Stamp {
+fn stamp(word: Word) -> Stamp {
   Stamp { label: timecode.parse(word.text) else fail Unreadable.bad_timecode(word), word }
 }
 
@@ -102,3 +117,13 @@ fn read_transition(columns: [Word]) -> Transition? {
 }
 
 fn frame_count(text: Str) -> u32? { u32.of(try text.parse_digits(10)) }
+
+// Reads a row such as `M2  B001  048.0  14:02:10:00`, and returns its reel and its speed.
+pub fn parse_speed(row: [Word]) -> (Text, Speed) {
+  if row.size < 4 { fail Unreadable.bad_speed }
+  per_second = PerSecond.read(row[row.size - 2].text) else fail Unreadable.bad_speed
+  thousandths = i32.of(per_second.units) else fail Unreadable.bad_speed
+  (words.join(row[1..row.size - 2]), Speed { thousandths, entry: stamp(row[row.size - 1]) })
+}
+
+type PerSecond = Decimal(3)

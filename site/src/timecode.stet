@@ -18,6 +18,17 @@ pub fn Rate.is_drop(self) -> Bool { @skipped > 0 }
 
 pub fn Rate.per_day(self) -> Int { 24 * 6 * (600 * @per_second - 9 * @skipped) }
 
+pub type Mode = drop | non_drop
+
+// Only 30 and 60 frames a second can be counted both ways.
+pub table Rate.in_mode(self, mode: Mode) -> Rate {
+  :fps30      | :drop     => :fps30_drop
+  :fps60      | :drop     => :fps60_drop
+  :fps30_drop | :non_drop => :fps30
+  :fps60_drop | :non_drop => :fps60
+  _           | _         => self
+}
+
 pub type TwoDigits = Int where 0 <= it <= 99
 
 // A label as it was written, which may not name any frame.

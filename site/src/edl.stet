@@ -1,0 +1,172 @@
+// Reads a whole edit decision list. Nothing here depends on the frame rate, so one reading can be
+// checked at every rate.
+import ./event { Event, Unreadable }
+import ./timecode { Mode }
+import ./tracks
+import ./words { Word }
+
+// What a line says. A Size is the position of an event in the list.
+pub type Meaning =
+  | title(Text)
+  | another_title
+  | record_mode(Mode)
+  | source_mode(Mode)
+  | event(Size)
+  | speed(Size)
+  | clip_name(Size)
+  | more_sound(Size)
+  | comment
+  | unknown
+  | unreadable(Unreadable)
+
+// Lines count from 1, as they do in the editor.
+pub data Line { key number: Size, text: Text, meaning: Meaning }
+
+// Blank lines are left out. `mode` is how the list says that its record timecode is counted.
+pub data Edl {
+  title: Text? = none,
+  mode: Mode? = none,
+  events: List<Event> = [],
+  lines: List<Line> = [],
+}
+
+pub fn read(text: Str) -> Edl {
+  var reader = Reader {}
+  for index, line in text.lines() {
+    row = words.split(with_plain_spaces(line))
+    if row.is_empty() { continue }
+    meaning = reader.read_line(index + 1, line.trim(), row) catch why { :unreadable(why) }
+    reader.edl.lines.push(Line { number: index + 1, text: line, meaning })
+  }
+
+  var edl = take reader.edl
+  if edl.events.any(event => event.record.is_marked_drop()) { edl.mode = :drop }
+  settle_reels(edit edl.events)
+  edl
+}
+
+// E-mail and old files bring invisible characters. Each becomes as many spaces as it had bytes, so
+// that the words stay where they are.
+fn with_plain_spaces(line: Str) -> Text {
+  line.replace("\u{a0}", "  ").replace("\u{feff}", "   ").replace("\u{1a}", " ")
+}
+
+// An edit such as a dissolve takes several rows that share a number, and the notes below are about
+// them all. `edit_start` is the position of the first event in the latest edit.
+type Reader { edl: Edl = Edl {}, edit_start: Size = 0, source_mode: Mode? = none }
+
+fn Reader.read_line(edit self, number: Size, text: Str, row: [Word]) -> Meaning {
+  first = row[0].text.upper_ascii()
+  timecodes = row.count(word => word.resembles_timecode())
+
+  if first.starts_with("*") { return @read_comment(text) }
+  if first.starts_with("#") or first.starts_with(">") or first.starts_with("SPLIT:") {
+    return :comment
+  }
+
+  if first.starts_with("TITLE:") { return @read_title(after_colon(text)) }
+  if first.starts_with("FCM:") { return @read_mode(text.upper_ascii()) }
+  if first == "M2" and timecodes < 4 { return @read_speed(row) }
+  if first == "AUD" and timecodes == 0 { return @read_more_sound(row[1..]) }
+  if timecodes == 0 and not row[0].is_number() { return :unknown }
+  @add_event(event.parse(number, row) catch why {
+    @edit_start = @edl.events.size
+    fail why
+  })
+}
+
+fn after_colon(text: Str) -> Str { (text.cut(':').1 else "").trim() }
+
+fn Reader.read_title(edit self, title: Str) -> Meaning {
+  if @edl.title is not none { return :another_title }
+  @edl.title = title
+  :title(title)
+}
+
+// The first FCM line is about the record. One further on is about the sources that follow it.
+fn Reader.read_mode(edit self, text: Str) -> Meaning {
+  if not text.contains("DROP") { return :unknown }
+  mode: Mode = if text.contains("NON") { :non_drop } else { :drop }
+  if @edl.mode is none and @edl.events.is_empty() {
+    @edl.mode = mode
+    return :record_mode(mode)
+  }
+
+  @source_mode = if @edl.mode == mode { none } else { mode }
+  :source_mode(mode)
+}
+
+fn Reader.add_event(edit self, take event: Event) -> Meaning {
+  event.source_mode = match (event.source.is_marked_drop(), event.record.is_marked_drop()) {
+    (true, false) => :drop
+    (false, true) => :non_drop
+    else => @source_mode
+  }
+
+  if event.number.is_empty() or @edl.events.last()?.number != event.number {
+    @edit_start = @edl.events.size
+  }
+
+  @edl.events.push(event)
+  :event(@edl.events.size - 1)
+}
+
+// The positions of the latest edit's events. There are none after a row that couldn't be read,
+// since what follows that row is about it.
+fn Reader.latest_edit(self) -> List<Size> {
+  var positions = List<Size>()
+  for at in @edit_start..@edl.events.size { positions.push(at) }
+  positions
+}
+
+fn Reader.read_speed(edit self, row: [Word]) -> Meaning {
+  (reel, speed) = event.parse_speed(row)
+  candidates = @latest_edit().filter(at => takes_speed(@edl.events[at], reel))
+  at = candidates.first_where(at => @edl.events[at].source.start.label == speed.entry.label)
+    else candidates.last()
+    else fail Unreadable.speed_without_event
+  @edl.events[at].speed = speed
+  :speed(at)
+}
+
+fn takes_speed(event: Event, reel: Str) -> Bool {
+  event.speed is none and event.reel.equals_no_case_ascii(reel)
+}
+
+// CMX 3600 has no code for the third and fourth channels, so a line such as `AUD 3 4` adds them.
+fn Reader.read_more_sound(edit self, channels: [Word]) -> Meaning {
+  at = @latest_edit().last() else return :unknown
+  added = tracks.parse(channels.map(word => "A{word.text}").join("")) else return :unknown
+  @edl.events[at].tracks = tracks.in_order(@edl.events[at].tracks + added)
+  :more_sound(at)
+}
+
+// In an edit that goes from one clip to another, FROM names the first and TO or KEY the second.
+fn Reader.read_comment(edit self, text: Str) -> Meaning {
+  heading = text.cut(':').0.upper_ascii()
+  if not heading.ends_with("CLIP NAME") { return :comment }
+
+  rows = @latest_edit()
+  is_second = heading.contains("TO ") or heading.contains("KEY ")
+  named = rows.filter(at => rows.size == 1 or is_incoming(@edl.events[at]) == is_second)
+  for at in named { @edl.events[at].clip = after_colon(text) }
+  :clip_name(named.first() else return :comment)
+}
+
+fn is_incoming(event: Event) -> Bool { event.transition is :dissolve(_) | :wipe(_) | :key }
+
+// Gives all of a reel's events the same spelling of its name, and the same way of counting.
+fn settle_reels(edit events: List<Event>) {
+  var spellings = Map<Text, Text>(), modes = Map<Text, Mode>()
+  for edit event in events {
+    // AX stands for any file that has no reel, and two such files share no footage.
+    if event.reel.upper_ascii() == "AX" and not event.clip.is_empty() {
+      event.reel = "AX {event.clip}"
+    }
+
+    event.reel = spellings.get_or_insert(event.reel.upper_ascii(), event.reel)
+    if event.source_mode is some(mode) { modes[event.reel] = mode }
+  }
+
+  for edit event in events { event.source_mode = modes.get(event.reel) }
+}

@@ -1,0 +1,84 @@
+const times = "14:02:10:00 14:02:15:00 01:00:05:00 01:00:10:00"
+
+fn read_lines(lines: [Text]) -> Edl { read(lines.join("\r\n")) }
+
+fn meanings(edl: Edl) -> List<Meaning> { edl.lines.map(line => line.meaning) }
+
+test "every line that isn't blank has a meaning" {
+  edl = read_lines([
+    "\u{feff}TITLE: Reel 1: v2",
+    "FCM: NON-DROP FRAME",
+    "",
+    "001\u{a0}A001 NONE C {times}",
+    "AUD 3 4",
+    "M2 A001 -048.5 14:02:10:00",
+    "* FROM CLIP NAME: 12A take 3",
+    "* Check 01:00:00:00 01:00:01:00 01:00:02:00 01:00:03:00",
+    "Reel, source in, source out",
+    "002 A001 V C",
+    "TITLE: Reel 2",
+  ])
+  expect meanings(edl) == [
+    :title("Reel 1: v2"), :record_mode(:non_drop), :event(0), :more_sound(0), :speed(0),
+    :clip_name(0), :comment, :unknown, :unreadable(:timecode_count(0)), :another_title,
+  ]
+  expect edl.lines.map(line => line.number) == [1, 2, 4, 5, 6, 7, 8, 9, 10, 11]
+  expect edl.events[0].tracks == [:sound(3), :sound(4)]
+  expect edl.events[0].speed?.thousandths == -48_500
+  expect edl.events[0].clip == "12A take 3"
+}
+
+test "the two sides of a dissolve get their own names and speeds" {
+  edl = read_lines([
+    "001 A001 V C 10:00:00:00 10:00:00:00 01:00:05:00 01:00:05:00",
+    "001 A001 V D 024 {times}",
+    "M2 A001 012.0 10:00:00:00",
+    "* FROM CLIP NAME: Out",
+    "* TO CLIP NAME: In",
+  ])
+  expect edl.events.map(event => event.clip) == ["Out", "In"]
+  expect edl.events.map(event => event.speed is not none) == [true, false]
+}
+
+test "notes below an unreadable row aren't given to the event before it" {
+  edl = read_lines([
+    "001 A001 V C {times}",
+    "002 A001 V C",
+    "* FROM CLIP NAME: Two",
+    "M2 A001 048.0 14:02:10:00",
+  ])
+  expect meanings(edl)[2..] == [:comment, :unreadable(:speed_without_event)]
+  expect edl.events[0].clip == "" and edl.events[0].speed is none
+}
+
+test "a reel is the same however it's capitalized, and each AX file is a reel of its own" {
+  edl = read_lines([
+    "1 Card_a V C {times}",
+    "2 CARD_A V C {times}",
+    "3 AX V C {times}",
+    "* FROM CLIP NAME: drone.mov",
+    "4 AX V C {times}",
+  ])
+  expect edl.events.map(event => event.reel) == ["Card_a", "Card_a", "AX drone.mov", "AX"]
+}
+
+test "a reel can be counted differently from the record" {
+  edl = read_lines([
+    "FCM: DROP FRAME",
+    "1 A V C {times}",
+    "FCM: NON-DROP FRAME",
+    "2 B V C {times}",
+    "FCM: DROP FRAME",
+    "3 B V C {times}",
+    "4 C V C 14:02:10:00 14:02:15:00 01:00:05;00 01:00:10;00",
+  ])
+  expect edl.mode == :drop
+  expect edl.events.map(event => event.source_mode) == [none, :non_drop, :non_drop, :non_drop]
+}
+
+test "semicolons say that a list is drop-frame" {
+  expect read("A001 {times.replace(":", ";")}").mode == :drop
+  expect read("A001 {times}").mode is none
+}
+
+test "any text can be read" (text: Text) { expect read(text).lines.size <= text.lines().size }
