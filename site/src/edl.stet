@@ -137,7 +137,9 @@ fn takes_speed(event: Event, reel: Str) -> Bool {
 fn Reader.read_more_sound(edit self, channels: [Word]) -> Meaning {
   at = @latest_edit().last() else return :unknown
   added = tracks.parse(channels.map(word => "A{word.text}").join("")) else return :unknown
-  @edl.events[at].tracks = tracks.in_order(@edl.events[at].tracks + added)
+  edit event = @edl.events[at]
+  event.tracks.extend(added)
+  event.tracks = tracks.in_order(event.tracks)
   :more_sound(at)
 }
 

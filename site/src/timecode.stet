@@ -33,6 +33,7 @@ pub type TwoDigits = Int where 0 <= it <= 99
 
 // A label as it was written, which may not name any frame.
 pub data Label { hours: TwoDigits, minutes: TwoDigits, seconds: TwoDigits, frames: TwoDigits }
+Label is Ordered
 
 // Why a label names no frame.
 pub type Fault = not_a_time | frame_too_high | skipped

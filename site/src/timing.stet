@@ -1,0 +1,104 @@
+// Turns an event's four labels into frames at some rate, and compares its two durations.
+import ./event { Event, Speed, Stamp, Times }
+import ./spans { Span }
+import ./timecode { Fault, Rate }
+
+pub type Side = source | record
+
+pub type Flaw =
+  | bad_label(side: Side, stamp: Stamp, fault: Fault)
+  | backwards(side: Side)
+  | mismatch(expected: Int)
+
+// A side is none if its labels make no span. Nothing is guessed in its place.
+pub data Timing { source_rate: Rate, source: Span?, record: Span?, flaws: List<Flaw> }
+
+pub fn Timing.has_mismatch(self) -> Bool { @flaws.any(flaw => flaw is :mismatch(_)) }
+
+pub fn measure(event: Event, rate: Rate) -> Timing {
+  // At normal speed, durations that differ by even one frame are reported, and no others are.
+  claim if event.speed is none and result.source is some(source) and result.record is some(record) {
+    result.has_mismatch() == (source.end - source.start != record.end - record.start)
+  }
+
+  // A label that names no frame is always reported, and so is any side that's left out.
+  claim every stamp in [event.source.start, event.source.end] {
+    if stamp.label.fault(result.source_rate) is some(fault) {
+      result.flaws.has(:bad_label(:source, stamp, fault))
+    }
+  }
+
+  claim every stamp in [event.record.start, event.record.end] {
+    if stamp.label.fault(rate) is some(fault) {
+      result.flaws.has(:bad_label(:record, stamp, fault))
+    }
+  }
+
+  claim if result.source is none or result.record is none { not result.flaws.is_empty() }
+
+  source_rate = if event.source_mode is some(mode) { rate.in_mode(mode) } else { rate }
+  var flaws = List<Flaw>()
+  source = read_span(source_times(event), source_rate, :source, edit flaws)
+  record = read_span(event.record, rate, :record, edit flaws)
+  if event.speed is some(speed) {
+    _ = read_frame(speed.entry, source_rate, :source, edit flaws)
+  }
+
+  if source is some(taken) and record is some(filled) {
+    if not agrees(taken.size(), filled.size(), event.speed, rate) {
+      flaws.push(:mismatch(source_frames(filled.size(), event.speed, rate)))
+    }
+  }
+
+  Timing { source_rate, source, record, flaws }
+}
+
+// Some systems write a shot that plays in reverse with its later timecode first.
+fn source_times(event: Event) -> Times {
+  Times { start, end } = event.source
+  if event.speed is some(speed) and speed.thousandths < 0 and end.label < start.label {
+    if not crosses_midnight(event.source) { return Times { start: end, end: start } }
+  }
+
+  event.source
+}
+
+fn read_frame(stamp: Stamp, rate: Rate, side: Side, edit flaws: List<Flaw>) -> Int? {
+  if stamp.label.fault(rate) is some(fault) { flaws.push(:bad_label(side, stamp, fault)) }
+  stamp.label.frame(rate)
+}
+
+// A span that crosses midnight goes on counting into the next day.
+fn read_span(times: Times, rate: Rate, side: Side, edit flaws: List<Flaw>) -> Span? {
+  first = read_frame(times.start, rate, side, edit flaws)
+  last = read_frame(times.end, rate, side, edit flaws)
+  start = try first
+  end = (try last) + if crosses_midnight(times) { rate.per_day() } else { 0 }
+  if end < start {
+    flaws.push(:backwards(side))
+    return none
+  }
+
+  Span { start, end }
+}
+
+// A night shoot's clock passes midnight in mid-shot. Any other end before its start is a mistake.
+fn crosses_midnight(times: Times) -> Bool {
+  times.start.label.hours == 23 and times.end.label.hours == 0
+}
+
+// How many frames of source it takes to fill so many frames of the film.
+pub fn source_frames(record_frames: Int, speed: Speed?, rate: Rate) -> Int {
+  change = speed else return record_frames
+  if change.thousandths == 0 { return min(record_frames, 1) }
+  (record_frames * Int(change.thousandths).abs()).ceil_div(rate.per_second * 1000)
+}
+
+// A list rounds a speed to a tenth of a frame a second, and rounds both ends of the shot, so a
+// speed change can't be held to the frame. Some systems don't scale the source's duration at all.
+fn agrees(source: Int, record: Int, speed: Speed?, rate: Rate) -> Bool {
+  if source == record { return true }
+  if speed is none { return false }
+  rounding = 1 + source_frames(1, speed, rate) + record / (10 * rate.per_second)
+  (source - source_frames(record, speed, rate)).abs() <= rounding
+}
