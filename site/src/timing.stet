@@ -11,7 +11,13 @@ pub type Flaw =
   | mismatch(expected: Int)
 
 // A side is none if its labels make no span. Nothing is guessed in its place.
-pub data Timing { source_rate: Rate, source: Span?, record: Span?, flaws: List<Flaw> }
+pub type Timing {
+  pub readonly source_rate: Rate,
+  pub readonly source: Span?,
+  pub record: Span?,
+  pub readonly flaws: List<Flaw>,
+}
+  claim if @source is some(span) { 0 <= span.start < @source_rate.per_day() }
 
 pub fn Timing.has_mismatch(self) -> Bool { @flaws.any(flaw => flaw is :mismatch(_)) }
 

@@ -1,0 +1,81 @@
+import ./edl
+
+fn pulled(text: Str, handles: Handles = 0) -> List<Reel> {
+  pull_list(cuts.place(edl.read(text).events, :fps25), handles)
+}
+
+fn ranges(reel: Reel) -> List<Text> {
+  reel.ranges.map(range => "{reel.rate.timecode(range.start)}-{reel.rate.timecode(range.end)}")
+}
+
+const reused = """
+  B 10:00:02:00 10:00:06:00 01:00:00:00 01:00:04:00
+  A 10:00:00:00 10:00:01:00 01:00:04:00 01:00:05:00
+  BL 00:00:00:00 00:00:01:00 01:00:05:00 01:00:06:00
+  B 10:00:00:00 10:00:03:00 01:00:06:00 01:00:09:00
+  B 10:00:07:00 10:00:08:00 01:00:09:00 01:00:10:00
+  """
+
+test "footage that's used twice counts once, and black needs none" {
+  reels = pulled(reused)
+  expect reels.map(reel => (reel.name, reel.frames)) == [("A", 25), ("B", 175)]
+  expect ranges(reels[1]) == ["10:00:00:00-10:00:06:00", "10:00:07:00-10:00:08:00"]
+  expect spans.total(reels[1].repeated) == 25
+  expect reels[1].ranges.map(range => reels[1].lines_using(range)) == [[1, 4], [5]]
+}
+
+test "handles widen the ranges, and can join them" {
+  expect ranges(pulled(reused, handles: 12)[1])
+    == ["09:59:59:13-10:00:06:12", "10:00:06:13-10:00:08:12"]
+  expect ranges(pulled(reused, handles: 13)[1]) == ["09:59:59:12-10:00:08:13"]
+  expect pulled("A 00:00:00:05 00:00:01:00 01:00:00:00 01:00:00:20", handles: 10)[0].frames == 35
+}
+
+test "a dissolve needs more of the shot that it leaves" {
+  reels = pulled("""
+    1 A V C     10:00:00:00 10:00:02:00 01:00:00:00 01:00:02:00
+    2 A V C     10:00:02:00 10:00:02:00 01:00:02:00 01:00:02:00
+    2 B V D 012 11:00:00:00 11:00:02:00 01:00:02:00 01:00:04:00
+    """)
+  expect reels.map(ranges) == [["10:00:00:00-10:00:02:12"], ["11:00:00:00-11:00:02:00"]]
+  expect reels[0].repeated.is_empty()
+}
+
+test "a speed change keeps the frames that it plays, and those that its row lists" {
+  row = "1 A V C 10:00:00:00 10:00:02:00 01:00:00:00 01:00:02:00\n"
+  expect ranges(pulled(row + "M2 A 050.0 10:00:00:00")[0]) == ["10:00:00:00-10:00:04:00"]
+  expect ranges(pulled(row + "M2 A 012.5 10:00:00:00")[0]) == ["10:00:00:00-10:00:02:00"]
+  expect ranges(pulled(row + "M2 A -025.0 10:00:01:24")[0]) == ["10:00:00:00-10:00:02:00"]
+  expect ranges(pulled(row + "M2 A -025.0 10:00:00:00")[0]) == ["09:59:58:01-10:00:02:00"]
+}
+
+test "a shot that crosses midnight shares footage with one that starts after it" {
+  reel = pulled("""
+    A 23:59:59:00 00:00:02:00 01:00:00:00 01:00:03:00
+    A 00:00:01:00 00:00:03:00 01:00:03:00 01:00:05:00
+    """)[0]
+  expect ranges(reel) == ["00:00:00:00-00:00:03:00", "23:59:59:00-00:00:00:00"]
+  expect reel.frames == 100
+}
+
+test "a reel is still listed when its only row makes no sense" {
+  reel = pulled("A 10:00:00:29 10:00:02:00 01:00:00:00 01:00:02:00")[0]
+  expect (reel.name, reel.frames, reel.unsure_lines) == ("A", 0, [1])
+}
+
+test "a reel's total is the number of different frames that its rows list" (
+  shots: List<(Bool, u8, u8)>,
+) {
+  var text = "", seen = Set<(Bool, Int)>()
+  for (is_first_reel, start, size) in shots {
+    // The shots cluster around a minute at which drop-frame skips labels.
+    (from, to) = (1700 + Int(start), 1700 + Int(start) + size)
+    times = "{Rate.fps30_drop.timecode(from)} {Rate.fps30_drop.timecode(to)}"
+    text.add("{if is_first_reel { "A" } else { "B" }} {times} {times}\n")
+    for frame in from..to { seen.add((is_first_reel, frame)) }
+  }
+
+  for reel in pull_list(cuts.place(edl.read(text).events, :fps30_drop), 0) {
+    expect reel.frames == seen.count(((is_first_reel, _)) => is_first_reel == (reel.name == "A"))
+  }
+}
