@@ -4,12 +4,12 @@
 // A rate is a way of counting. 23.976 and 24 label their frames alike, so they share a row.
 // `skipped` is how many labels drop-frame leaves out at the start of nine minutes in every ten.
 pub table Rate | per_second: Int | skipped: Int | title: Str {
-  fps24        | 24              | 0            | "23.976 / 24"
-  fps25        | 25              | 0            | "25"
+  fps24        | 24              | 0            | "23.976 / 24 fps"
+  fps25        | 25              | 0            | "25 fps"
   fps30        | 30              | 0            | "29.97 / 30 non-drop"
   fps30_drop   | 30              | 2            | "29.97 drop-frame"
-  fps48        | 48              | 0            | "47.952 / 48"
-  fps50        | 50              | 0            | "50"
+  fps48        | 48              | 0            | "47.952 / 48 fps"
+  fps50        | 50              | 0            | "50 fps"
   fps60        | 60              | 0            | "59.94 / 60 non-drop"
   fps60_drop   | 60              | 4            | "59.94 drop-frame"
 }

@@ -1,0 +1,189 @@
+// Puts everything that's wrong with a list into words.
+import ./cuts { Cut }
+import ./edl { Edl, Line }
+import ./event { Stamp, Unreadable }
+import ./lanes { Lane }
+import ./phrases { frames }
+import ./spans { Span }
+import ./timecode { Fault, Rate }
+import ./timing { Flaw, Side }
+import ./tracks { Track }
+import ./words { Word }
+
+// A note is worth knowing about, but doesn't count as a problem.
+pub type Kind = unreadable | bad_timecode | mismatch | gap | overlap | conflict | note
+
+// `lines` are in order. `word` is the culprit on the first of them, and `place` is the stretch of
+// the film that the finding is about.
+pub data Finding {
+  kind: Kind,
+  title: Text,
+  detail: Text,
+  lines: List<Size>,
+  word: Word? = none,
+  place: Span? = none,
+}
+
+pub fn Finding.is_problem(self) -> Bool { @kind != :note }
+
+// Problems come before notes, and each are in the order of the list.
+pub fn collect(list: Edl, placed: [Cut], checked: [Lane], rate: Rate) -> List<Finding> {
+  var found = list.lines.filter_map(line => about_line(line, rate))
+  for cut in placed {
+    for flaw in cut.timing.flaws { found.push(about_flaw(cut, flaw, rate)) }
+  }
+
+  left_out = unplaced_lines(list, placed)
+  for span, on in by_span(checked, lane => if lane.track == :key { [] } else { lane.gaps }) {
+    found.push(about_gap(span, on, placed, left_out, rate))
+  }
+
+  for span, on in by_span(checked, lane => lane.overlaps) {
+    found.push(about_overlap(span, on, placed, rate))
+  }
+
+  found.sorted_by(finding => (not finding.is_problem(), finding.lines.first() else 0))
+}
+
+fn about_line(line: Line, rate: Rate) -> Finding? {
+  (kind, title, detail): (Kind, Text, Text) = match line.meaning {
+    :unreadable(why) => (:unreadable, "Can't read this row", why_unreadable(why))
+    :unknown =>
+      (:note, "Line ignored", "It isn't an event, or a kind of note that this page knows.")
+    :another_title => (:conflict, "A second title", "Two lists may have been pasted together.")
+    :record_mode(mode) if (mode == :drop) != rate.is_drop() => (
+      :conflict,
+      "The list says that it's {if mode == :drop { "drop-frame" } else { "non-drop" }}",
+      "It's being counted at {rate.title}.",
+    )
+    else => return none
+  }
+
+  word = if line.meaning is :unreadable(:bad_timecode(culprit)) { some(culprit) } else { none }
+  Finding { kind, title, detail, lines: [line.number], word }
+}
+
+pub fn why_unreadable(why: Unreadable) -> Text {
+  match why {
+    :timecode_count(count) => "An event has four timecodes, and this has {count}."
+    :bad_timecode(word) => "“{word.text}” isn't a timecode such as 01:00:10:12."
+    :no_reel => "There's no reel before the timecodes."
+    :bad_columns(text) => "“{text}” isn't a track and a transition, such as V C or AA D 024."
+    :bad_speed =>
+      "A speed change needs a reel, a speed and a timecode, as in M2 A001 048.0 10:00:00:00."
+    :speed_without_event => "This speed change isn't below an event from its reel."
+  }
+}
+
+fn about_flaw(cut: Cut, flaw: Flaw, rate: Rate) -> Finding {
+  (lines, place): (List<Size>, Span?) = ([cut.event.line], cut.timing.record)
+  match flaw {
+    :bad_label(side, stamp, fault) => {
+      (title, detail) =
+        why_bad(stamp, fault, if side == :source { cut.timing.source_rate } else { rate })
+
+      // A speed change's timecode is on a line of its own.
+      word = if cut.event.speed?.entry == stamp { none } else { some(stamp.word) }
+      Finding { kind: :bad_timecode, title, detail, lines, word, place }
+    }
+    :backwards(side) => {
+      times = if side == :source { cut.event.source } else { cut.event.record }
+      Finding {
+        kind: :bad_timecode,
+        title: "The {side.name} ends before it starts",
+        detail: "{times.end.word.text} comes before {times.start.word.text}.",
+        lines,
+        word: times.end.word,
+        place,
+      }
+    }
+    :mismatch(expected) => {
+      (title, detail) = why_mismatched(cut, expected)
+      Finding { kind: :mismatch, title, detail, lines, place }
+    }
+  }
+}
+
+fn why_bad(stamp: Stamp, fault: Fault, rate: Rate) -> (Text, Text) {
+  written = stamp.word.text
+  match fault {
+    :not_a_time =>
+      ("{written} isn't a time of day", "Hours stop at 23, and minutes and seconds at 59.")
+    :frame_too_high => (
+      "{written} doesn't exist",
+      "At {rate.title}, a second's frames run from 00 to {rate.per_second - 1}.",
+    )
+    :skipped => {
+      next = timecode.Label { ..stamp.label, frames: rate.skipped }.frame(rate)
+        else panic("the label after those that are skipped exists")
+      (
+        "{written} is a skipped label",
+        "Drop-frame goes from {rate.timecode(next - 1)} straight to {rate.timecode(next)}.",
+      )
+    }
+  }
+}
+
+fn why_mismatched(cut: Cut, expected: Int) -> (Text, Text) {
+  source = (cut.timing.source else panic("a mismatch has a source")).size()
+  record = (cut.timing.record else panic("a mismatch has a record")).size()
+  direction = if source > expected { "long" } else { "short" }
+  need = if cut.event.speed is none {
+    ""
+  } else {
+    ", which takes {expected.with_commas()} at this speed"
+  }
+
+  (
+    "Source is {frames((source - expected).abs())} too {direction}",
+    "{cut.event.reel} gives {frames(source)} to fill {record.with_commas()} of the film{need}.",
+  )
+}
+
+// The same break on several tracks is one finding.
+fn by_span(checked: [Lane], breaks: fn(Lane) -> List<Span>) -> Map<Span, List<Track>> {
+  var found = Map<Span, List<Track>>()
+  for lane in checked {
+    for span in breaks(lane) { found.get_or_insert(span, []).push(lane.track) }
+  }
+
+  found
+}
+
+fn unplaced_lines(list: Edl, placed: [Cut]) -> List<Size> {
+  list.lines.filter(line => line.meaning is :unreadable(_)).map(line => line.number)
+    + placed.filter(cut => cut.timing.record is none).map(cut => cut.event.line)
+}
+
+// Sound tracks are often empty on purpose, so only a gap in the picture is a problem.
+fn about_gap(gap: Span, on: [Track], placed: [Cut], left_out: [Size], rate: Rate) -> Finding {
+  lines = placed
+    .filter(cut => cut.shows(on[0], gap.start - 1) or cut.shows(on[0], gap.end))
+    .map(cut => cut.event.line)
+  var detail = "Nothing is on {phrases.track_names(on)} {stretch(gap, rate)}."
+  if lines is [before, .., after]
+      and left_out.first_where(line => before < line < after) is some(line) {
+    detail.add(" Line {line} couldn't be placed, and may belong here.")
+  }
+
+  (kind, name): (Kind, Str) = if on.has(:picture) { (:gap, "Gap") } else { (:note, "Silence") }
+  Finding { kind, title: "{name} of {frames(gap.size())}", detail, lines, place: gap }
+}
+
+fn about_overlap(overlap: Span, on: [Track], placed: [Cut], rate: Rate) -> Finding {
+  lines = placed
+    .filter(cut => cut.timing.record is some(span) and span.meets(overlap))
+    .filter(cut => cut.event.tracks.any(track => on.has(track)))
+    .map(cut => cut.event.line)
+  Finding {
+    kind: :overlap,
+    title: "Overlap of {frames(overlap.size())}",
+    detail: "More than one shot is on {phrases.track_names(on)} {stretch(overlap, rate)}.",
+    lines,
+    place: overlap,
+  }
+}
+
+fn stretch(span: Span, rate: Rate) -> Text {
+  "from {rate.timecode(span.start)} up to {rate.timecode(span.end)}"
+}

@@ -1,0 +1,65 @@
+fn found(text: Str, rate: Rate = :fps25) -> List<Text> {
+  list = edl.read(text)
+  placed = cuts.place(list.events, rate)
+  checked = if cuts.extent(placed) is some(film) { lanes.check_all(placed, film) } else { [] }
+  collect(list, placed, checked, rate)
+    .map(finding => "{phrases.lines(finding.lines)}: {finding.title}. {finding.detail}")
+}
+
+test "a break on several tracks is reported once, and silence comes last" {
+  expect found("""
+    1 A B  C 10:00:00:00 10:00:01:00 01:00:00:00 01:00:01:00
+    2 M A2 C 10:00:00:00 10:00:01:00 01:00:00:00 01:00:01:00
+    3 B B  C 10:00:00:00 10:00:01:00 01:00:01:01 01:00:02:01
+    4 C B  C 10:00:00:00 10:00:01:00 01:00:01:23 01:00:02:23
+    """)
+    == [
+      "lines 1 and 3: Gap of 1 frame. Nothing is on V and A1 from 01:00:01:00 up to 01:00:01:01.",
+      "lines 3 and 4: Overlap of 3 frames. More than one shot is on V and A1 from 01:00:01:23 up to 01:00:02:01.",
+      "line 2: Silence of 48 frames. Nothing is on A2 from 01:00:01:00 up to 01:00:02:23.",
+    ]
+}
+
+test "a key over its background is no overlap, and leaves no gap" {
+  expect found("""
+    1 A V K B 10:00:00:00 10:00:04:00 01:00:00:00 01:00:04:00
+    1 T V K   00:00:00:00 00:00:01:00 01:00:01:00 01:00:02:00
+    """)
+    .is_empty()
+}
+
+test "a skipped label is flagged with its neighbors, and blamed for the gap that it leaves" {
+  expect found(
+    """
+      A 10:00:00;00 10:00:01;00 01:00:58;00 01:00:59;00
+      B 10:00:00;00 10:00:01;00 01:00:59;00 01:01:00;00
+      C 10:00:00;00 10:00:01;00 01:01:00;02 01:01:01;02
+      """,
+    rate: :fps30_drop,
+  )
+    == [
+      "lines 1 and 3: Gap of 30 frames. Nothing is on V from 01:00:59;00 up to 01:01:00;02. Line 2 couldn't be placed, and may belong here.",
+      "line 2: 01:01:00;00 is a skipped label. Drop-frame goes from 01:00:59;29 straight to 01:01:00;02.",
+    ]
+}
+
+test "each flaw in a row is explained" {
+  record = "01:00:00:00 01:00:01:00"
+  expect found("A 10:00:00:00 10:00:01:02 {record}")
+    == ["line 1: Source is 2 frames too long. A gives 27 frames to fill 25 of the film."]
+  expect found("A 10:00:00:00 10:00:01:10 {record}\nM2 A 050.0 10:00:00:00") == [
+    "line 1: Source is 15 frames too short. A gives 35 frames to fill 25 of the film, which takes 50 at this speed.",
+  ]
+  expect found("A 10:00:00:25 10:00:02:00 {record}")
+    == ["line 1: 10:00:00:25 doesn't exist. At 25 fps, a second's frames run from 00 to 24."]
+  expect found("A 10:00:02:00 10:00:01:00 {record}")
+    == ["line 1: The source ends before it starts. 10:00:01:00 comes before 10:00:02:00."]
+  expect found("A 10:00:00:0 10:00:01:00 {record}")
+    == ["line 1: Can't read this row. “10:00:00:0” isn't a timecode such as 01:00:10:12."]
+}
+
+test "a list that's counted against its own word is told so" {
+  expect found("FCM: DROP FRAME")
+    == ["line 1: The list says that it's drop-frame. It's being counted at 25 fps."]
+  expect found("FCM: DROP FRAME", rate: :fps30_drop).is_empty()
+}

@@ -1,0 +1,42 @@
+// Small pieces of English that several parts of the page share.
+import ./timecode { Rate }
+import ./tracks { Track }
+
+pub fn frames(count: Int) -> Text { count.with_noun("frame", "frames") }
+
+// Joins items as in "a, b and c".
+pub fn series(items: [Text], last_word: Str = "and") -> Text {
+  if items.size <= 1 { return items.join("") }
+  "{items[..items.size - 1].join(", ")} {last_word} {items[items.size - 1]}"
+}
+
+pub fn track_names(list: [Track]) -> Text { series(list.map(track => track.title())) }
+
+const most_lines_named = 8
+
+pub fn lines(numbers: [Size]) -> Text {
+  var named = numbers[..min(numbers.size, most_lines_named)].map(number => "{number}")
+  if numbers.size > most_lines_named { named.push("{numbers.size - most_lines_named} more") }
+  "{if numbers.size == 1 { "line" } else { "lines" }} {series(named)}"
+}
+
+// A length in seconds of timecode, and the frames that are left over. It isn't written as a label,
+// since drop-frame would make that look longer than it is.
+pub fn length(count: Int, rate: Rate) -> Text {
+  seconds = count / rate.per_second
+  parts = [
+    (seconds / 3600, "h"),
+    (seconds / 60 % 60, "m"),
+    (seconds % 60, "s"),
+    (count % rate.per_second, "f"),
+  ]
+  written = parts.filter(part => part.0 > 0).map(((amount, unit)) => "{amount}{unit}")
+  if written.is_empty() { "0f" } else { written.join(" ") }
+}
+
+expect series(["a", "b", "c"]) == "a, b and c"
+expect lines([4]) == "line 4"
+expect lines([1, 2, 3, 4, 5, 6, 7, 8, 9, 10]) == "lines 1, 2, 3, 4, 5, 6, 7, 8 and 2 more"
+expect length(91_526, :fps25) == "1h 1m 1s 1f"
+expect length(1800, :fps30_drop) == "1m"
+expect length(0, :fps24) == "0f"
