@@ -30,6 +30,10 @@ pub data Edl {
   lines: List<Line> = [],
 }
 
+pub fn Edl.line(self, number: Size) -> read Line? {
+  @lines.get(@lines.partition_point(line => line.number < number))
+}
+
 pub fn read(text: Str) -> Edl {
   var reader = Reader {}
   for index, line in text.lines() {

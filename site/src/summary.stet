@@ -1,0 +1,36 @@
+// The list's title, and its main figures.
+import ./phrases
+import ./session
+
+pub view Summary() {
+  live title = session.list.title else ""
+  live length = session.film?.size() else 0
+  live footage = session.pull_list.sum(reel => reel.frames)
+
+  <header class="summary">
+    <hgroup>
+      <h1>
+        if not @title.is_empty() {
+          {@title}
+        } else if session.list.events.is_empty() {
+          "Paste an edit decision list"
+        } else {
+          "Untitled list"
+        }
+      </h1>
+      <p>"Check a cut frame by frame, and see what to keep before the cards go back."</p>
+    </hgroup>
+    if not session.list.events.is_empty() {
+      <dl class="figures">
+        <Figure name="Running time" value={phrases.length(@length, session.rate)}/>
+        <Figure name="Events" value={session.list.events.size.with_commas()}/>
+        <Figure name="Reels" value={session.pull_list.size.with_commas()}/>
+        <Figure name="Footage to keep" value={phrases.frames(@footage)}/>
+      </dl>
+    }
+  </header>
+}
+
+view Figure(name: Str, value: Str) {
+  <div><dt>{name}</dt><dd>{value}</dd></div>
+}
