@@ -1,5 +1,6 @@
 .bench {
   display: grid;
+  grid-template-columns: 19rem minmax(0, 1fr);
   gap: 0.8rem 1rem;
   padding: 0.8rem 1rem;
   border: 1px solid #ffffff18;
@@ -21,3 +22,23 @@
 .is-gap::before { background: repeating-linear-gradient(135deg, var(--gap-color) 0 3px, #4a3508 3px 5px) }
 .is-overlap::before { background: repeating-linear-gradient(45deg, var(--fault) 0 3px, #5c1019 3px 5px) }
 .is-flawed::before { border-bottom: 3px dotted var(--fault) }
+
+.overview {
+  appearance: none;
+  width: auto;
+  height: 1.1rem;
+  min-height: 0;
+  margin: 0 0 0 2.5rem;
+  padding: 0;
+  background: linear-gradient(to right, #ffffff14 var(--from), #ffffff50 0 var(--to), #ffffff14 0) center / 100% 4px no-repeat;
+  cursor: pointer;
+}
+
+.overview::-webkit-slider-runnable-track { background: none }
+.overview::-moz-range-track, .overview::-moz-range-progress { background: none }
+.overview::-webkit-slider-thumb { appearance: none; width: 10px; height: 1rem; border-radius: 3px; background: var(--primary-text) }
+.overview::-moz-range-thumb { width: 10px; height: 1rem; border: 0; border-radius: 3px; background: var(--primary-text) }
+
+@media (max-width: 62rem) {
+  .bench { grid-template-columns: minmax(0, 1fr) }
+}

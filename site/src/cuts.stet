@@ -13,6 +13,8 @@ pub fn Cut.shows(self, track: Track, frame: Int) -> Bool {
   @event.tracks.has(track) and @timing.record is some(span) and span.has(frame)
 }
 
+pub fn Cut.main_track(self) -> Track { @event.tracks.first() else :picture }
+
 // There's a cut for each event, in the same order.
 pub fn place(events: [Event], rate: Rate) -> List<Cut> {
   var cuts = events.map(event => Cut { event, timing: timing.measure(event, rate) })

@@ -13,8 +13,8 @@ import ./words { Word }
 // A note is worth knowing about, but doesn't count as a problem.
 pub type Kind = unreadable | bad_timecode | mismatch | gap | overlap | conflict | note
 
-// `lines` are in order. `word` is the culprit on the first of them, and `place` is the stretch of
-// the film that the finding is about.
+// `lines` are in order. `word` is the culprit on the first of them, and `place` and `track` are
+// where in the film the finding is.
 pub data Finding {
   kind: Kind,
   title: Text,
@@ -22,6 +22,7 @@ pub data Finding {
   lines: List<Size>,
   word: Word? = none,
   place: Span? = none,
+  track: Track = :picture,
 }
 
 pub fn Finding.is_problem(self) -> Bool { @kind != :note }
@@ -77,6 +78,7 @@ pub fn why_unreadable(why: Unreadable) -> Text {
 
 fn about_flaw(cut: Cut, flaw: Flaw, rate: Rate) -> Finding {
   (lines, place): (List<Size>, Span?) = ([cut.event.line], cut.timing.record)
+  track = cut.main_track()
   match flaw {
     :bad_label(side, stamp, fault) => {
       (title, detail) =
@@ -84,7 +86,7 @@ fn about_flaw(cut: Cut, flaw: Flaw, rate: Rate) -> Finding {
 
       // A speed change's timecode is on a line of its own.
       word = if cut.event.speed?.entry == stamp { none } else { some(stamp.word) }
-      Finding { kind: :bad_timecode, title, detail, lines, word, place }
+      Finding { kind: :bad_timecode, title, detail, lines, word, place, track }
     }
     :backwards(side) => {
       times = if side == :source { cut.event.source } else { cut.event.record }
@@ -95,11 +97,12 @@ fn about_flaw(cut: Cut, flaw: Flaw, rate: Rate) -> Finding {
         lines,
         word: times.end.word,
         place,
+        track,
       }
     }
     :mismatch(expected) => {
       (title, detail) = why_mismatched(cut, expected)
-      Finding { kind: :mismatch, title, detail, lines, place }
+      Finding { kind: :mismatch, title, detail, lines, place, track }
     }
   }
 }
@@ -167,7 +170,7 @@ fn about_gap(gap: Span, on: [Track], placed: [Cut], left_out: [Size], rate: Rate
   }
 
   (kind, name): (Kind, Str) = if on.has(:picture) { (:gap, "Gap") } else { (:note, "Silence") }
-  Finding { kind, title: "{name} of {frames(gap.size())}", detail, lines, place: gap }
+  Finding { kind, title: "{name} of {frames(gap.size())}", detail, lines, place: gap, track: on[0] }
 }
 
 fn about_overlap(overlap: Span, on: [Track], placed: [Cut], rate: Rate) -> Finding {
@@ -181,6 +184,7 @@ fn about_overlap(overlap: Span, on: [Track], placed: [Cut], rate: Rate) -> Findi
     detail: "More than one shot is on {phrases.track_names(on)} {stretch(overlap, rate)}.",
     lines,
     place: overlap,
+    track: on[0],
   }
 }
 

@@ -7,6 +7,7 @@ ul { margin: 0; padding: 0; list-style: none }
 
 .finding {
   --tone: var(--fault);
+  position: relative;
   display: grid;
   grid-template-columns: auto 1fr auto;
   gap: 0.7rem;
@@ -21,7 +22,13 @@ ul { margin: 0; padding: 0; list-style: none }
 .finding > :global(svg) { margin-top: 0.15rem; color: var(--tone) }
 .finding p { margin: 0; font-size: 0.8rem; color: var(--muted-foreground); overflow-wrap: anywhere }
 
-.links { display: flex; flex-direction: column; align-items: end; font-size: 0.8rem }
+.finding:has(strong button):hover { background: var(--muted) }
+.finding strong button { min-height: 0; padding: 0; font: inherit }
+
+/* The title's button covers its whole row, apart from the links. */
+.finding strong button::after { content: ""; position: absolute; inset: 0 }
+
+.links { position: relative; display: flex; flex-direction: column; align-items: end; font-size: 0.8rem }
 
 .welcome {
   display: grid;

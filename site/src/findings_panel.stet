@@ -2,6 +2,7 @@
 import icons { Icon }
 import ./editor
 import ./findings { Finding, Kind }
+import ./playhead
 import ./session
 
 const most_links = 4
@@ -53,7 +54,19 @@ view FindingRow(finding: Finding) {
   <li class="finding" data-kind={finding.kind}>
     <KindIcon kind={finding.kind}/>
     <div>
-      <strong>{finding.title}</strong>
+      <strong>
+        if finding.place is some(place) and session.film is not none {
+          <button
+            class="plain"
+            data-tip="Show on the timeline"
+            on.click={playhead.inspect(place, finding.track)}
+          >
+            {finding.title}
+          </button>
+        } else {
+          {finding.title}
+        }
+      </strong>
       <p>{finding.detail}</p>
     </div>
     <div class="links">

@@ -1,10 +1,15 @@
 // Where someone is looking: a frame, a track, and the part of the film that the timeline shows.
 // The list can change at any keystroke, so what was asked for is fitted to the film as it is now.
+import ./playback
 import ./session
 import ./spans { Span }
 import ./tracks { Track }
 import ./viewport
 
+// A place is shown with at most this many times its own length around it.
+const widest_view_of_a_place = 120
+
+pub var is_playing = false
 var wanted_frame = 0
 var wanted_track = Track.picture
 var wanted_window: Span? = none
@@ -33,6 +38,7 @@ task start_over {
   restart on session.rate
 
   (@wanted_frame, @wanted_track, @wanted_window) = (0, :picture, none)
+  @is_playing = false
 }
 
 pub fn go_to(target: Int) {
@@ -54,4 +60,51 @@ pub fn pan(frames: Int) {
 // A timeline that shows the whole film goes on doing so as the film grows.
 pub fn show(part: Span) {
   @wanted_window = if part == @film { none } else { part }
+}
+
+pub fn step(frames: Int) {
+  @is_playing = false
+  go_to(@frame + frames)
+}
+
+pub fn go_to_next_edit() {
+  points = playback.edit_points(session.placed, @track)
+  step((points.first_where(point => point > @frame) else @film.end) - @frame)
+}
+
+pub fn go_to_previous_edit() {
+  points = playback.edit_points(session.placed, @track)
+  step((points.last_where(point => point < @frame) else @film.start) - @frame)
+}
+
+// Goes to the start of some frames, and zooms in if they'd be too narrow to see.
+pub fn inspect(place: Span, on: Track) {
+  choose_track(on)
+  step(place.start - @frame)
+  size = max(place.size(), 1) * widest_view_of_a_place
+  if @window.size() > size { show(viewport.fit(place.start - size / 2, size, @film)) }
+  Window.scroll_into_view("bench")
+}
+
+pub fn toggle_playing() {
+  if not @is_playing and @frame == @film.end - 1 { go_to(@film.start) }
+  @is_playing = not @is_playing
+}
+
+task play {
+  run while @is_playing
+
+  var last_time = await Window.next_frame(), owed = 0.0
+  while @frame < @film.end - 1 {
+    now = await Window.next_frame()
+
+    // A hidden tab isn't drawn, and shouldn't come back to find that the film has run on.
+    owed += min(now - last_time, 250.0) * F64(session.rate.per_second) / 1000.0
+    last_time = now
+    frames = owed.floor().to_int_clamped(0, 1000)
+    owed -= F64(frames)
+    if frames > 0 { go_to(@frame + frames) }
+  }
+
+  @is_playing = false
 }

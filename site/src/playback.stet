@@ -1,0 +1,44 @@
+// What's playing at one frame of the film.
+import ./cuts { Cut }
+import ./tracks { Track }
+
+// `source_frame` is none if the cut's source timecodes make no sense. A layer that `is_leaving`
+// has passed its end, and is running on underneath a transition.
+pub data Layer { key line: Size, cut: Cut, source_frame: Int?, is_leaving: Bool }
+
+// The shots that are leaving come first.
+pub fn layers(placed: [Cut], track: Track, frame: Int) -> List<Layer> {
+  var found = List<Layer>()
+  for cut in placed {
+    span = cut.timing.record else continue
+    if span.start <= frame < span.end + cut.tail and cut.event.tracks.has(track) {
+      source_frame = source_at(cut, frame - span.start)
+      found.push(Layer { line: cut.event.line, cut, source_frame, is_leaving: frame >= span.end })
+    }
+  }
+
+  found.sorted_by(layer => not layer.is_leaving)
+}
+
+fn source_at(cut: Cut, offset: Int) -> Int? {
+  source = try cut.timing.source
+  speed = cut.event.speed else return source.start + offset
+  rate = cut.timing.source_rate
+  (try speed.entry.label.frame(rate)) + offset * speed.thousandths / (rate.per_second * 1000)
+}
+
+// How much of a shot has come through its transition, from 0 to 1.
+pub fn Layer.opacity(self, frame: Int) -> F64 {
+  blended = @cut.event.transition.blended_frames()
+  offset = frame - (@cut.timing.record?.start else frame)
+  if offset >= blended { 1.0 } else { F64(offset + 1) / F64(blended + 1) }
+}
+
+// The frames at which a track's shots start and stop.
+pub fn edit_points(placed: [Cut], track: Track) -> List<Int> {
+  placed
+    .filter(cut => cut.event.tracks.has(track))
+    .filter_map(cut => cut.timing.record)
+    .flat_map(span => [span.start, span.end])
+    .sorted()
+}
