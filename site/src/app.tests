@@ -29,10 +29,15 @@ test "another rate counts the same list differently" {
   expect figures(tab) == ["2s", "1", "1", "50 frames"]
 }
 
-test "a finding leads to its line" {
-  tab = open_with("TITLE: Short\n\n001 A001 V C 10:00:00:00")
-  tab.click("Line 3")
-  expect tab.is_focused(field)
+test "a finding puts the caret on its line, and scrolls to it" {
+  comments = "* A comment\n".repeat(100)
+  tab = open_with("{comments}1 A001 V C\n{comments}")
+  tab.click("Line 101")
+  tab.press("7")
+  expect tab.value(field) == "{comments}71 A001 V C\n{comments}"
+
+  (box, text) = (tab.bounding_box(css(".code-field")), tab.bounding_box(field))
+  expect (box.y + box.height / 2.0 - (text.y + text.height / 2.0)).abs() < 40.0
 }
 
 test "text with no events is never called sound" {

@@ -1,4 +1,5 @@
 // The field that holds the list, with its problems marked.
+import browser
 import extra/code_view { Mark }
 import ./findings { Finding }
 import ./session
@@ -35,8 +36,18 @@ fn marks_for(finding: Finding) -> List<Mark> {
 }
 
 // Puts the caret at the start of a line, ready to mend it.
-pub fn go_to_line(number: Size) {
-  before = session.text.lines()[..number - 1]
-  Window.place_caret(field_id, before.map(line => "{line}\n").join(""))
+pub action go_to_line(number: Size) {
+  restart if running
+
+  lines = session.text.split('\n').list()
   Window.focus(field_id)
+  Window.place_caret(field_id, lines[..number - 1].map(line => "{line}\n").join(""))
+
+  // A browser doesn't scroll to a caret that the page has moved.
+  await next_draw()
+  box = document.query_selector(".editor .code-field") else return
+  line_middle = (F64(number) - 0.5) / F64(lines.size) * F64(box.scroll_height)
+  box.scroll_top = line_middle - F64(box.client_height) / 2.0
+  box.scroll_left = 0
+  box.scroll_into_view(block: :nearest)
 }

@@ -2,10 +2,11 @@ import test_tabs { BrowserTab, css, open_tab }
 
 pub const field = "Edit decision list"
 
-// Opens the page, and puts this list in it.
+// Opens the page, and pastes this list into the emptied field.
 pub fn open_with(list: Str) -> BrowserTab {
   tab = open_tab("/")
-  tab.type(field, list)
+  tab.type(field, "")
+  tab.paste(field, list)
   tab
 }
 
