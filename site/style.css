@@ -46,6 +46,10 @@ main {
 .panel > header h2 { margin: 0; font-size: 0.95rem }
 .panel > header p { margin: 0; font-size: 0.8rem; color: var(--muted-foreground) }
 
+.details { --background: var(--card); gap: 0.8rem; padding: 0.4rem 1rem 1rem }
+
+.panel-tools { display: flex; flex-wrap: wrap; align-items: center; justify-content: space-between; gap: 0.6rem 1rem }
+
 .editor { --code-min-height: 15.5rem; --code-max-height: 15.5rem }
 
 @media (max-width: 62rem) {

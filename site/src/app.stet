@@ -3,6 +3,7 @@ import widgets/tooltips
 import ./bench { Bench }
 import ./editor { Editor }
 import ./findings_panel { FindingsPanel }
+import ./lines_panel { LinesPanel }
 import ./session
 import ./summary { Summary }
 import ./toolbar { Toolbar }
@@ -17,6 +18,9 @@ view Page() {
         <FindingsPanel/>
       </div>
       if session.film is not none { <Bench/> }
+      if not session.list.lines.is_empty() {
+        <section class="panel details"><LinesPanel/></section>
+      }
     </main>
     <tooltips.Tooltips/>
   </div>

@@ -1,5 +1,6 @@
 // The timeline, with its monitor and its controls.
 import icons { Icon }
+import ./anatomy { Anatomy }
 import ./monitor { Monitor }
 import ./playhead
 import ./session
@@ -27,6 +28,7 @@ pub view Bench() {
       <Timeline/>
       <Overview/>
     </div>
+    <Anatomy/>
   </section>
 }
 

@@ -1,0 +1,51 @@
+import test_tabs { BrowserTab, css }
+import ./helpers { open_with }
+
+with test_tabs
+
+const list = """
+  TITLE: Demo
+
+  1 A V C 10:00:00:00 10:00:01:00 01:00:00:00 01:00:01:00
+  2 B V C 11:00:00:00 11:00:02:05 01:00:01:00 01:00:03:00
+  3 C V C 12:00:00:24 12:00:02:00 01:00:03:00 01:00:04:00
+  """
+
+fn column(tab: BrowserTab, number: Int) -> List<Text> {
+  tab.texts(css(".lines tbody tr > :nth-child({number})"))
+}
+
+test "each line is explained, and each event's durations are compared" {
+  tab = open_with(list)
+  expect column(tab, 1) == ["1", "3", "4", "5"]
+  expect column(tab, 3) == ["", "24", "53", ""] and column(tab, 4) == ["", "24", "48", "24"]
+  expect column(tab, 5) == ["", "Equal", "Source 5 longer", "Can't compare"]
+  expect tab.texts(css(".meaning code + p"))[2]
+    == "Cut to B on picture at 01:00:01:00, using 11:00:00:00 up to 11:00:02:05 of the reel. Show"
+}
+
+test "the table can be narrowed to events, to problems, or by a search" {
+  tab = open_with(list)
+  tab.click(css(".segmented button", text: "Events"))
+  expect column(tab, 1) == ["3", "4", "5"]
+  tab.click("Problems")
+  expect tab.texts(css(".meaning .danger"))
+    == ["Source is 5 frames too long.", "12:00:00:24 doesn't exist."]
+  tab.type("Search the lines", "12:00:02")
+  expect column(tab, 1) == ["5"]
+}
+
+test "a line can be shown on the timeline, where its columns are taken apart" {
+  tab = open_with(list)
+  tab.click("Show line 4 on the timeline")
+  expect tab.texts(css(".anatomy dd")) == [
+    "Line 4",
+    "B",
+    "V",
+    "Cut",
+    "11:00:00:00 → 11:00:02:05",
+    "01:00:01:00 → 01:00:03:00",
+    "Source 5 longer",
+  ]
+  expect tab.texts(css(".side dt")) == ["On the reel, 53 frames", "In the film, 48 frames"]
+}
