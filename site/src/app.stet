@@ -1,9 +1,10 @@
 // A page that checks an edit decision list, and says which footage the cut relies on.
+import widgets/toasts
 import widgets/tooltips
 import ./bench { Bench }
+import ./details { Details }
 import ./editor { Editor }
 import ./findings_panel { FindingsPanel }
-import ./lines_panel { LinesPanel }
 import ./session
 import ./summary { Summary }
 import ./toolbar { Toolbar }
@@ -19,9 +20,10 @@ view Page() {
       </div>
       if session.film is not none { <Bench/> }
       if not session.list.lines.is_empty() {
-        <section class="panel details"><LinesPanel/></section>
+        <Details/>
       }
     </main>
+    <toasts.ToastList/>
     <tooltips.Tooltips/>
   </div>
 }

@@ -34,6 +34,10 @@ pub fn Edl.line(self, number: Size) -> read Line? {
   @lines.get(@lines.partition_point(line => line.number < number))
 }
 
+pub fn Edl.unreadable_lines(self) -> List<Size> {
+  @lines.filter(line => line.meaning is :unreadable(_)).map(line => line.number)
+}
+
 pub fn read(text: Str) -> Edl {
   var reader = Reader {}
   for index, line in text.lines() {

@@ -154,7 +154,7 @@ fn by_span(checked: [Lane], breaks: fn(Lane) -> List<Span>) -> Map<Span, List<Tr
 }
 
 fn unplaced_lines(list: Edl, placed: [Cut]) -> List<Size> {
-  list.lines.filter(line => line.meaning is :unreadable(_)).map(line => line.number)
+  list.unreadable_lines()
     + placed.filter(cut => cut.timing.record is none).map(cut => cut.event.line)
 }
 

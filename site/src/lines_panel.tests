@@ -11,12 +11,18 @@ const list = """
   3 C V C 12:00:00:24 12:00:02:00 01:00:03:00 01:00:04:00
   """
 
+fn open_lines() -> BrowserTab {
+  tab = open_with(list)
+  tab.click("Line by line")
+  tab
+}
+
 fn column(tab: BrowserTab, number: Int) -> List<Text> {
   tab.texts(css(".lines tbody tr > :nth-child({number})"))
 }
 
 test "each line is explained, and each event's durations are compared" {
-  tab = open_with(list)
+  tab = open_lines()
   expect column(tab, 1) == ["1", "3", "4", "5"]
   expect column(tab, 3) == ["", "24", "53", ""] and column(tab, 4) == ["", "24", "48", "24"]
   expect column(tab, 5) == ["", "Equal", "Source 5 longer", "Can't compare"]
@@ -25,7 +31,7 @@ test "each line is explained, and each event's durations are compared" {
 }
 
 test "the table can be narrowed to events, to problems, or by a search" {
-  tab = open_with(list)
+  tab = open_lines()
   tab.click(css(".segmented button", text: "Events"))
   expect column(tab, 1) == ["3", "4", "5"]
   tab.click("Problems")
@@ -36,7 +42,7 @@ test "the table can be narrowed to events, to problems, or by a search" {
 }
 
 test "a line can be shown on the timeline, where its columns are taken apart" {
-  tab = open_with(list)
+  tab = open_lines()
   tab.click("Show line 4 on the timeline")
   expect tab.texts(css(".anatomy dd")) == [
     "Line 4",

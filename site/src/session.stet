@@ -6,25 +6,74 @@ import ./examples { Example }
 import ./findings
 import ./footage { Handles }
 import ./lanes
+import ./pull_sheet { Sheet }
+import ./rates
 import ./reels
 import ./timecode { Rate }
 
 pub var text: Text = Example.lighthouse.text()
 pub var rate = Example.lighthouse.rate
-pub var handles: Handles = 0
+var typed_handles = "0"
 
 pub live list = edl.read(@text)
+
+pub live title = if @list.title is some(given) and not given.is_empty() {
+  given
+} else {
+  "Untitled list"
+}
+
 pub live placed = cuts.place(@list.events, @rate)
 pub live film = cuts.extent(@placed)
 pub live checked = if @film is some(film) { lanes.check_all(@placed, film) } else { [] }
 pub live found = findings.collect(@list, @placed, @checked, @rate)
 pub live problems = @found.filter(finding => finding.is_problem())
+
+pub live fits = Rate.all.map(each_rate => rates.fit(@list, each_rate))
+pub live fit = @fits[Int(@rate)]
+pub live better_fit = rates.suggest(@fit, @fits)
+
+live chosen_handles = read_handles(@typed_handles.trim())
+pub live handles = @chosen_handles else 0
 pub live pull_list = reels.pull_list(@placed, @handles)
+pub live uncounted_lines = pull_sheet.uncounted_lines(@list, @pull_list)
+
+pub live sheet = Sheet {
+  title: @title,
+  rate: @rate,
+  handles: @handles,
+  pulled: @pull_list,
+  warnings: pull_sheet.warnings(@uncounted_lines, @better_fit?.rate),
+}
+
 pub live is_example = Example.all.any(example => example.text() == @text)
 
 pub fn set_rate(chosen: Rate) { @rate = chosen }
 
-// This view is here because only a var's own file can tie a field to it.
+fn read_handles(typed: Str) -> Handles? {
+  if typed.is_empty() { 0 } else { Handles.of(try typed.parse_digits(10)) }
+}
+
+// These views are here because only a var's own file can tie a field to it.
 pub view ListField(marks: [code_view.Mark], ...textarea) {
   <code_view.CodeField value={edit @text} marks={marks} .../>
+}
+
+pub view HandlesField() {
+  <label class="handles">
+    "Handles"
+    <input
+      inputmode="numeric"
+      aria-label="Handles"
+      aria-invalid={@chosen_handles is none}
+      value={edit @typed_handles}
+    />
+    if @chosen_handles is none {
+      <small class="danger" role="alert">
+        "None are added. Use a whole number of frames, up to 65,535."
+      </small>
+    } else {
+      <small>"spare frames on each side of a shot"</small>
+    }
+  </label>
 }

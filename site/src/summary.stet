@@ -3,20 +3,13 @@ import ./phrases
 import ./session
 
 pub view Summary() {
-  live title = session.list.title else ""
   live length = session.film?.size() else 0
   live footage = session.pull_list.sum(reel => reel.frames)
 
   <header class="summary">
     <hgroup>
       <h1>
-        if not @title.is_empty() {
-          {@title}
-        } else if session.list.events.is_empty() {
-          "Paste an edit decision list"
-        } else {
-          "Untitled list"
-        }
+        if session.list.events.is_empty() { "Paste an edit decision list" } else { {session.title} }
       </h1>
       <p>"Check a cut frame by frame, and see what to keep before the cards go back."</p>
     </hgroup>
@@ -25,7 +18,10 @@ pub view Summary() {
         <Figure name="Running time" value={phrases.length(@length, session.rate)}/>
         <Figure name="Events" value={session.list.events.size.with_commas()}/>
         <Figure name="Reels" value={session.pull_list.size.with_commas()}/>
-        <Figure name="Footage to keep" value={phrases.frames(@footage)}/>
+        <Figure
+          name={if session.handles > 0 { "To keep, with handles" } else { "To keep" }}
+          value="{if session.uncounted_lines.is_empty() { "" } else { "At least " }}{phrases.frames(@footage)}"
+        />
       </dl>
     }
   </header>

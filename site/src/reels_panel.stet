@@ -1,0 +1,127 @@
+// The footage to keep from each reel.
+import fields
+import icons { Icon }
+import extra/data_table
+import widgets/toasts
+import ./colors
+import ./phrases
+import ./reels { Reel }
+import ./session
+import ./spans { Span }
+import ./viewport
+
+data Row { reel: Text, position: Int, repeated: Int, frames: Int }
+Row is fields.Fields
+
+live rows = {
+  var found = List<Row>()
+  for position, reel in session.pull_list {
+    found.push(Row {
+      reel: reel.name,
+      position,
+      repeated: spans.total(reel.repeated),
+      frames: reel.frames,
+    })
+  }
+
+  found
+}
+
+pub view ReelsPanel() {
+  live columns = [
+    data_table.column("reel", "Reel"),
+    data_table.column(
+      "ranges",
+      "Ranges to keep, with end points excluded",
+      sortable: false,
+      has_data: false,
+    ),
+    data_table.column("repeated", "Used again", numeric: true, searchable: false),
+    data_table.column("frames", "Frames to keep", numeric: true, searchable: false),
+  ]
+  live table = data_table.table(@rows, row => row.reel, @columns, default_sort: "reel")
+
+  <div class="panel-tools">
+    <session.HandlesField/>
+    <div class="row">
+      <data_table.Search table={@table} label="Find a reel"/>
+      <button disabled={@rows.is_empty()} on.click={copy_sheet()}>
+        <Icon name={icons.clipboard_copy}/>"Copy"
+      </button>
+      <button class="primary" disabled={@rows.is_empty()} on.click={download_sheet()}>
+        <Icon name={icons.download}/>"Download CSV"
+      </button>
+    </div>
+  </div>
+  for warning in session.sheet.warnings { <p class="alert warning">{warning}</p> }
+  <data_table.Table
+    table={@table}
+    label="Footage to keep"
+    class="reels"
+    empty="This list needs no footage."
+  >
+    view cell(row, field) {
+      reel = session.pull_list.get(row.position) else return
+      match field {
+        "reel" => <b class="reel" style.--hue={colors.hue(reel.name)}>{reel.name}</b>
+        "ranges" => <Ranges reel={reel}/>
+        "repeated" => if row.repeated > 0 { {row.repeated.with_commas()} }
+        else => <span class="total">
+          <b>{reel.frames.with_commas()}</b><small>{phrases.length(reel.frames, reel.rate)}</small>
+        </span>
+      }
+    }
+  </data_table.Table>
+  if @rows.size > 10 { <data_table.Footer table={@table}/> }
+  <p class="hint">
+    "Each reel's bars have their own scale. The striped frames are used by more than one line, and count only once."
+  </p>
+}
+
+view Ranges(reel: Reel) {
+  live longest = reel.ranges.map(range => range.size()).max() else 1
+
+  <ul class="ranges" style.--hue={colors.hue(reel.name)}>
+    for range in reel.ranges key range.start {
+      <li>
+        <code>"{reel.rate.timecode(range.start)} → {reel.rate.timecode(range.end)}"</code>
+        <span class="size">{phrases.frames(range.size())}</span>
+        <Bar range={range} repeated={reel.repeated} longest={@longest}/>
+        <small>{phrases.lines(reel.lines_using(range))}</small>
+      </li>
+    }
+    if not reel.unsure_lines.is_empty() {
+      <li class="unsure danger">"More may be needed for {phrases.lines(reel.unsure_lines)}."</li>
+    }
+  </ul>
+}
+
+view Bar(range: Span, repeated: [Span], longest: Int) {
+  <div class="bar" style.width="{100.0 * F64(range.size()) / F64(longest)}%">
+    for part in repeated key part.start {
+      if part.meets(range) {
+        left = viewport.percent(part.start, range)
+        <div
+          class="again"
+          style.left="{left}%"
+          style.width="{viewport.percent(part.end, range) - left}%"
+        ></div>
+      }
+    }
+  </div>
+}
+
+action copy_sheet() {
+  skip if running
+
+  if await Clipboard.write(session.sheet.text()) {
+    toasts.show("The pull list is copied.", kind: :success)
+  } else {
+    toasts.show("This browser wouldn't copy it. Download it instead.", kind: :error)
+  }
+}
+
+fn download_sheet() {
+  sheet = session.sheet
+  Files.download(Files.from_bytes("{sheet.title} pull list.csv", "text/csv", sheet.spreadsheet()))
+}

@@ -1,0 +1,88 @@
+import csv
+import test_tabs { BrowserTab, css, open_tab, role }
+import ./helpers { figures, open_with }
+
+with test_tabs
+
+const list = """
+  TITLE: Demo
+  B 10:00:02:00 10:00:06:00 01:00:00:00 01:00:04:00
+  A 10:00:00:00 10:00:01:00 01:00:04:00 01:00:05:00
+  B 10:00:00:00 10:00:03:00 01:00:05:00 01:00:08:00
+  B 10:00:07:00 10:00:08:00 01:00:08:00 01:00:09:00
+  """
+
+fn ranges(tab: BrowserTab) -> List<Text> { tab.texts(css(".ranges code")) }
+
+fn totals(tab: BrowserTab) -> List<Text> { tab.texts(css(".reel, .total b")) }
+
+fn downloaded_rows(tab: BrowserTab) -> List<Text> {
+  csv.rows(tab.downloads()[0].text(), ',').map(row => row.join("|"))
+}
+
+test "each reel has its merged ranges, and footage that's used twice counts once" {
+  tab = open_with(list)
+  expect totals(tab) == ["A", "24", "B", "168"]
+  expect ranges(tab)
+    == ["10:00:00:00 → 10:00:01:00", "10:00:00:00 → 10:00:06:00", "10:00:07:00 → 10:00:08:00"]
+  expect tab.texts(css(".ranges .size")) == ["24 frames", "144 frames", "24 frames"]
+  expect tab.texts(css(".ranges small")) == ["line 3", "lines 2 and 4", "line 5"]
+  expect tab.texts(css(".reels tbody tr > :nth-child(3)")) == ["", "24"]
+  expect figures(tab) == ["9s", "4", "2", "192 frames"]
+
+  // The third of the range's six seconds is the one that's used twice.
+  (bar, again) = (tab.bounding_box(css(".bar:has(.again)")), tab.bounding_box(css(".again")))
+  expect (3.0 * (again.x - bar.x) - bar.width).abs() < 1.0
+    and (6.0 * again.width - bar.width).abs() < 1.0
+}
+
+test "handles are added to the ranges and the totals, unless they make no sense" {
+  tab = open_with(list)
+  tab.type("Handles", "12")
+  expect ranges(tab) == ["09:59:59:12 → 10:00:01:12", "09:59:59:12 → 10:00:08:12"]
+  expect figures(tab)[3] == "264 frames" and tab.is_visible("To keep, with handles")
+  expect tab.count(css(".handles [role=alert]")) == 0
+  tab.type("Handles", each("-3", "1.5", "70000"))
+  expect totals(tab) == ["A", "24", "B", "168"] and tab.count(css(".handles [role=alert]")) == 1
+}
+
+test "the pull list can be copied" {
+  tab = open_with(list)
+  tab.click("Copy")
+  expect tab.copied() == """
+    Footage to keep for Demo
+    Counted at 23.976 / 24 fps, with no handles. End points are excluded.
+
+    A: 24 frames
+      10:00:00:00 to 10:00:01:00  24 frames
+
+    B: 168 frames
+      10:00:00:00 to 10:00:06:00  144 frames
+      10:00:07:00 to 10:00:08:00  24 frames
+
+    """
+}
+
+test "the download has every reel, whatever the search shows" {
+  tab = open_with(list)
+  tab.type("Find a reel", "b")
+  expect totals(tab) == ["B", "168"]
+  tab.click("Download CSV")
+  expect downloaded_rows(tab)[1..] == [
+    "A|10:00:00:00|10:00:01:00|24|23.976 / 24 fps|0|",
+    "B|10:00:00:00|10:00:06:00|144|23.976 / 24 fps|0|",
+    "B|10:00:07:00|10:00:08:00|24|23.976 / 24 fps|0|",
+  ]
+}
+
+test "a pull list that's missing a line says so, wherever it goes" {
+  tab = open_with("{list}\nC 10:00:00:00 10:00:61:00 01:00:09:00 01:00:10:00\nD 10:00:00:00")
+  warning = "This is incomplete. The footage for lines 6 and 7 couldn't be worked out."
+  expect tab.is_visible(warning) and tab.is_visible("More may be needed for line 6.")
+  expect figures(tab)[3] == "At least 192 frames"
+  tab.click("Copy")
+  expect "{tab.copied() else ""}".contains("WARNING: {warning}")
+  tab.click("Download CSV")
+  expect downloaded_rows(tab)[1] == "||||||{warning}"
+  expect downloaded_rows(tab).last() == "C||||||More may be needed for line 6."
+}
