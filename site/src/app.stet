@@ -5,6 +5,7 @@ import ./bench { Bench }
 import ./details { Details }
 import ./editor { Editor }
 import ./findings_panel { FindingsPanel }
+import ./rate_panel { RateAdvice }
 import ./session
 import ./summary { Summary }
 import ./toolbar { Toolbar }
@@ -14,6 +15,7 @@ view Page() {
     <Toolbar/>
     <main>
       <Summary/>
+      <RateAdvice/>
       <div class="desk">
         <Editor/>
         <FindingsPanel/>

@@ -1,11 +1,13 @@
 // The tables below the timeline, a tab at a time.
 import widgets/tabs
 import ./lines_panel { LinesPanel }
+import ./rate_panel { RatePanel }
 import ./reels_panel { ReelsPanel }
 
 table Tab | title: Str {
   reels   | "Footage to keep"
   lines   | "Line by line"
+  rates | "Which rate?"
 }
 
 var selected = Tab.reels
@@ -25,6 +27,7 @@ pub view Details() {
       match @selected {
         :reels => <ReelsPanel/>
         :lines => <LinesPanel/>
+        :rates => <RatePanel/>
       }
     </tabs.Panel>
   </section>

@@ -1,0 +1,102 @@
+// The advice about the frame rate, and the evidence for it.
+import fields
+import icons { Icon }
+import extra/data_table
+import ./phrases
+import ./rates { Fit }
+import ./session
+import ./timecode { Rate }
+
+pub view RateAdvice() {
+  if session.better_fit is some(better) {
+    <div class="advice" role="alert">
+      <Icon name={icons.gauge}/>
+      <p>
+        <strong>"This looks like {better.rate.title}."</strong>
+        " At {session.rate.title}, {evidence(session.fit)}. At {better.rate.title}, {evidence(better)}.{doubt(better)}"
+      </p>
+      <button class="primary" on.click={session.set_rate(better.rate)}>
+        "Switch to {better.rate.title}"
+      </button>
+    </div>
+  }
+}
+
+fn evidence(fit: Fit) -> Text {
+  var parts = List<Text>()
+  if fit.impossible > 0 {
+    parts.push("{events_have(fit.impossible)} a timecode that can't exist")
+  }
+
+  if fit.mismatched > 0 {
+    parts.push("{events_have(fit.mismatched)} durations that differ")
+  }
+
+  if fit.contradicts { parts.push("the counting isn't what the list says") }
+  if parts.is_empty() { "nothing speaks against it" } else { phrases.series(parts) }
+}
+
+fn events_have(count: Int) -> Text { count.with_noun("event has", "events have") }
+
+fn doubt(fit: Fit) -> Text {
+  rivals: List<Text> = rates.rivals(fit, session.fits).map(rate => rate.title)
+  if rivals.is_empty() { return "" }
+  " It could equally be {phrases.series(rivals, last_word: "or")}, so check the project's settings."
+}
+
+data Row { rate: Rate, impossible: Int, mismatched: Int, contradicts: Bool, verdict: Text }
+Row is fields.Fields
+
+fn row_of(fit: Fit) -> Row {
+  Fit { rate, impossible, mismatched, contradicts } = fit
+  is_best = session.fits.all(other => fit.faults() <= other.faults())
+  verdict = if fit.faults() == 0 { "Fits" } else if is_best { "Closest" } else { "" }
+  Row { rate, impossible, mismatched, contradicts, verdict }
+}
+
+pub view RatePanel() {
+  live columns = [
+    data_table.column("rate", "Rate", sortable: false),
+    data_table.column("verdict", "Verdict", sortable: false),
+    data_table.column("impossible", "Events with impossible timecodes", numeric: true),
+    data_table.column("mismatched", "Events whose durations differ", numeric: true),
+    data_table.column("contradicts", "Drop-frame setting", sortable: false),
+  ]
+  live rows = session.fits.map(row_of)
+  live table = data_table.table(@rows, row => row.rate.name, @columns)
+
+  <p class="conclusion">
+    "At {session.rate.title}, {evidence(session.fit)}.{if session.better_fit is none { doubt(session.fit) } else { "" }}"
+  </p>
+  <data_table.Table table={@table} label="How each rate fits" class="rates">
+    view cell(row, field) {
+      match field {
+        "rate" => if row.rate == session.rate {
+          <b>"{row.rate.title} (in use)"</b>
+        } else {
+          <button
+            class="link"
+            aria-label="Use {row.rate.title}"
+            on.click={session.set_rate(row.rate)}
+          >
+            {row.rate.title}
+          </button>
+        }
+        "verdict" => if not row.verdict.is_empty() {
+          <span class="badge success">{row.verdict}</span>
+        }
+        "contradicts" => if session.list.mode is none {
+          "Not stated"
+        } else if row.contradicts {
+          "Disagrees"
+        } else {
+          "Agrees"
+        }
+        else => "{@table.cell_text(row, field)}"
+      }
+    }
+  </data_table.Table>
+  <p class="hint">
+    "A list doesn't state its frame rate, so it's counted at each one. Rates that share a row label their frames alike, and give the same counts."
+  </p>
+}

@@ -1,0 +1,49 @@
+import test_tabs { BrowserTab, css }
+import ./examples { Example }
+import ./helpers { open_with }
+
+with test_tabs
+
+// At 24 frames a second, the first two rows' durations differ, and the third has no frame 24.
+const made_at_25 = """
+  A 10:00:00:20 10:00:02:05 01:00:00:00 01:00:01:10
+  B 11:00:00:00 11:00:00:20 01:00:01:10 01:00:02:05
+  C 12:00:00:04 12:00:00:24 01:00:02:05 01:00:03:00
+  """
+
+fn column(tab: BrowserTab, number: Int) -> List<Text> {
+  tab.texts(css(".rates tbody tr > :nth-child({number})"))
+}
+
+test "a wrong rate is diagnosed, and one press mends it" {
+  tab = open_with(made_at_25)
+  warning = "The frame rate looks wrong, so these counts may be too. Try 25 fps."
+  expect tab.texts(css(".advice p")) == [
+    "This looks like 25 fps. At 23.976 / 24 fps, 1 event has a timecode that can't exist and 2 events have durations that differ. At 25 fps, nothing speaks against it.",
+  ]
+  expect tab.is_visible(warning)
+  tab.click("Switch to 25 fps")
+  expect tab.value("Frame rate") == "fps25" and tab.is_visible("No problems")
+  expect tab.count(css(".advice")) == 0 and not tab.is_visible(warning)
+}
+
+test "the evidence is listed for every rate" {
+  tab = open_with(made_at_25)
+  tab.click("Which rate?")
+  expect column(tab, 2) == ["", "Fits", "", "", "", "", "", ""]
+  expect column(tab, 3) == ["1", "0", "0", "0", "0", "0", "0", "0"]
+  expect column(tab, 4) == ["2", "0", "3", "3", "3", "3", "3", "3"]
+  tab.click("Use 50 fps")
+  expect tab.is_visible("50 fps (in use)") and tab.value("Frame rate") == "fps50"
+}
+
+test "the page admits it when a list can't tell one rate from another" {
+  tab = open_with("FCM: DROP FRAME\nA 10:00:01:00 10:00:02:00 01:00:00:00 01:00:01:00")
+  expect tab.has_text(css(".advice"), "It could equally be 59.94 drop-frame")
+  tab.click("Switch to 29.97 drop-frame")
+  tab.click("Which rate?")
+  expect tab.texts(css(".conclusion")) == [
+    "At 29.97 drop-frame, nothing speaks against it. It could equally be 59.94 drop-frame, so check the project's settings.",
+  ]
+  expect column(tab, 5)[2..4] == ["Disagrees", "Agrees"]
+}
