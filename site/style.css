@@ -14,6 +14,23 @@
 
 html, body { background: light-dark(#f1f3f5, #0a0d11) }
 
+.page { display: block; min-height: 100dvh; padding: 0; border: 0; border-radius: 0 }
+
+.page.dropping::after {
+  content: "Drop an edit list to open it";
+  position: fixed;
+  inset: 1rem;
+  z-index: 10;
+  display: grid;
+  place-items: center;
+  border: 3px dashed var(--primary);
+  border-radius: 1rem;
+  background: color-mix(in oklch, var(--background) 88%, transparent);
+  font-size: 1.5rem;
+  font-weight: 600;
+  pointer-events: none;
+}
+
 main {
   display: grid;
   grid-template-columns: minmax(0, 1fr);

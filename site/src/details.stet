@@ -7,7 +7,7 @@ import ./reels_panel { ReelsPanel }
 table Tab | title: Str {
   reels   | "Footage to keep"
   lines   | "Line by line"
-  rates | "Which rate?"
+  rates   | "Which rate?"
 }
 
 var selected = Tab.reels

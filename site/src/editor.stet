@@ -4,7 +4,7 @@ import extra/code_view { Mark }
 import ./findings { Finding }
 import ./session
 
-const field_id = "list"
+pub const field_id = "list"
 
 pub view Editor() {
   <section class="panel editor" aria-labelledby="editor-heading">
@@ -18,6 +18,7 @@ pub view Editor() {
     </header>
     <session.ListField
       id={field_id}
+      key={session.lists_opened}
       aria-label="Edit decision list"
       placeholder="Paste a CMX 3600 list, or rows of a reel and four timecodes."
       marks={session.problems.flat_map(marks_for)}

@@ -33,9 +33,9 @@ pub live track = if session.checked.any(lane => lane.track == @wanted_track) {
 // Where shots overlap, this is the one that's later in the list.
 pub live shot = session.placed.last_where(cut => cut.shows(@track, @frame))
 
-// Frames are numbered differently at another rate, so the old place means nothing.
+// The old place means nothing in another list, or at another rate.
 task start_over {
-  restart on session.rate
+  restart on session.rate, session.lists_opened
 
   (@wanted_frame, @wanted_track, @wanted_window) = (0, :picture, none)
   @is_playing = false

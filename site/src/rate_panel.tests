@@ -1,5 +1,4 @@
 import test_tabs { BrowserTab, css }
-import ./examples { Example }
 import ./helpers { open_with }
 
 with test_tabs

@@ -1,4 +1,6 @@
 // The list that's open, and everything that follows from it.
+import json { Json }
+import storage
 import extra/code_view
 import ./cuts
 import ./edl
@@ -11,9 +13,16 @@ import ./rates
 import ./reels
 import ./timecode { Rate }
 
-pub var text: Text = Example.lighthouse.text()
-pub var rate = Example.lighthouse.rate
-var typed_handles = "0"
+data Saved { text: Text = Example.lighthouse.text(), rate: Rate = :fps24, handles: Handles = 0 }
+Saved is Json
+
+// This is only read as the page opens, so that two tabs can each have a list of their own.
+live saved = storage.slot("session", Saved {})
+
+pub var text = @saved.value.text
+pub var rate = @saved.value.rate
+pub var lists_opened = 0
+var typed_handles = "{@saved.value.handles}"
 
 pub live list = edl.read(@text)
 
@@ -47,6 +56,19 @@ pub live sheet = Sheet {
 }
 
 pub live is_example = Example.all.any(example => example.text() == @text)
+pub live has_own_work = not @is_example and not @text.is_blank()
+
+task save {
+  restart on @text, @rate, @handles
+
+  latest = Saved { text: @text, rate: @rate, handles: @handles }
+  if latest != @saved.value { @saved.set(latest) }
+}
+
+pub fn replace(new_text: Str, new_rate: Rate) {
+  (@text, @rate) = (new_text, new_rate)
+  @lists_opened += 1
+}
 
 pub fn set_rate(chosen: Rate) { @rate = chosen }
 

@@ -1,5 +1,6 @@
 // Timecode gives each frame of a day a label. Everything else in the program counts whole frames,
 // and this file converts between the two.
+import json { Json }
 
 // A rate is a way of counting. 23.976 and 24 label their frames alike, so they share a row.
 // `skipped` is how many labels drop-frame leaves out at the start of nine minutes in every ten.
@@ -13,6 +14,8 @@ pub table Rate | per_second: Int | skipped: Int | title: Str {
   fps60        | 60              | 0            | "59.94 / 60 non-drop"
   fps60_drop   | 60              | 4            | "59.94 drop-frame"
 }
+
+pub Rate is Json
 
 pub fn Rate.is_drop(self) -> Bool { @skipped > 0 }
 

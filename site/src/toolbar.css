@@ -14,4 +14,12 @@
 .rate { display: flex; align-items: center; gap: 0.5rem; margin: 0; white-space: nowrap }
 .rate select { width: auto }
 
+.actions { display: flex }
+
+@media (max-width: 44rem) {
+  .actions { order: 1; flex-basis: 100%; justify-content: space-between }
+  .rate { font-size: 0 }
+  .rate select { max-width: 10rem; font-size: 1rem }
+}
+
 @media print { .toolbar { display: none } }
