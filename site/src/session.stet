@@ -13,11 +13,17 @@ import ./rates
 import ./reels
 import ./timecode { Rate }
 
-data Saved { text: Text = Example.lighthouse.text(), rate: Rate = :fps24, handles: Handles = 0 }
+data Saved { text: Text, rate: Rate, handles: Handles }
 Saved is Json
 
+const first_visit = Saved {
+  text: Example.lighthouse.text(),
+  rate: Example.lighthouse.rate,
+  handles: 0,
+}
+
 // This is only read as the page opens, so that two tabs can each have a list of their own.
-live saved = storage.slot("session", Saved {})
+live saved = storage.slot("session", first_visit)
 
 pub var text = @saved.value.text
 pub var rate = @saved.value.rate
