@@ -1,5 +1,6 @@
 import test_tabs { css, open_tab, role }
 import ./helpers { field, figures, finding_titles, open_with }
+import ./timecode { Rate }
 
 with test_tabs
 
@@ -44,4 +45,36 @@ test "text with no events is never called sound" {
   tab = open_with(each("", "Dear Sam, here's the cut."))
   expect tab.texts(css(".findings [role=status]")) == [""] and figures(tab).is_empty()
   expect tab.texts(css("h1")) == ["Paste an edit decision list"]
+}
+
+// A feature film, with a shot every three seconds from 200 cards. One shot starts a frame late.
+fn feature_film() -> Text {
+  rate = Rate.fps24
+  var text = "TITLE: Feature\n"
+  for shot in 0..2000 {
+    (source, record) = (900_000 + shot * 100, 86_400 + shot * 72 + Int(shot >= 1500))
+    text.add(
+      "{shot + 1} A{(shot % 200).zero_pad(3)} AA/V C {rate.timecode(source)} {rate.timecode(source + 72)}"
+    )
+    text.add(
+      " {rate.timecode(record)} {rate.timecode(record + 72)}\n* FROM CLIP NAME: Shot {shot}\n"
+    )
+  }
+
+  text
+}
+
+test "one missing frame is found in a feature film" {
+  set_time_limit(120s)
+  tab = open_with(feature_film())
+  expect figures(tab) == ["1h 40m 1f", "2,000", "200", "144,000 frames"]
+  tab.click("Gap of 1 frame")
+  expect tab.texts(css(".clock")) == ["02:15:00:00"]
+  expect tab.bounding_box(css(".gap")).width > 3.0
+  tab.click("Show the whole film")
+  tab.click("Forward one frame")
+  expect tab.texts(css(".caption small")) == ["Shot 1500"]
+  tab.click("Line 3002")
+  tab.press("7")
+  expect tab.texts(css(".anatomy dt"))[0] == "Event 71501"
 }

@@ -30,6 +30,7 @@
   min-height: 0;
   margin: 0 0 0 2.5rem;
   padding: 0;
+  border-radius: 0;
   background: linear-gradient(to right, #ffffff14 var(--from), #ffffff50 0 var(--to), #ffffff14 0) center / 100% 4px no-repeat;
   cursor: pointer;
 }

@@ -21,7 +21,7 @@
 .ruler { position: relative; height: 1.4rem; font: 0.68rem / 1.2rem var(--mono); color: var(--muted-foreground) }
 .ruler span { position: absolute; inset-block: 0; padding-left: 4px; border-left: 1px solid #ffffff38 }
 
-.track { position: relative; height: 1.7rem; border-radius: 4px; background: #ffffff0a }
+.track { position: relative; contain: layout paint; height: 1.7rem; border-radius: 4px; background: #ffffff0a }
 .track > *, .playhead { position: absolute; inset-block: 0; box-sizing: border-box }
 
 .clip {
@@ -34,6 +34,9 @@
   line-height: 1.7rem;
   white-space: nowrap;
 }
+
+/* An edge would hide a shot that's only a pixel wide. */
+.clip.is-sliver { min-width: 1px; border-radius: 0; box-shadow: none }
 
 .clip b { margin-left: 0.4rem }
 .clip small { display: none }

@@ -8,6 +8,8 @@ import ./session
 import ./spans { Span }
 import ./viewport
 
+const least_percent_for_a_name = 3
+
 pub view Timeline() {
   var is_scrubbing = false
 
@@ -77,7 +79,7 @@ view TrackRow(lane: Lane) {
     data-track={lane.track.title()}
     on.pointerdown={playhead.choose_track(lane.track)}
   >
-    for cut in session.placed key cut.event.line {
+    for position, cut in session.placed key position {
       if cut.event.tracks.has(lane.track) { <Clip cut={cut}/> }
     }
     if lane.track == :picture {
@@ -93,16 +95,20 @@ view TrackRow(lane: Lane) {
 view Clip(cut: Cut) {
   span = cut.timing.record else return
   blended = min(cut.event.transition.blended_frames(), span.size())
+  percent = 100 * span.size() / playhead.window.size()
 
   <Stretch
     class="clip"
+    class.is-sliver={percent == 0}
     class.is-black={cut.event.is_black()}
     class.is-flawed={not cut.timing.flaws.is_empty()}
     style.--hue={colors.hue(cut.event.reel)}
     span={span}
   >
-    <b>{cut.event.reel}</b>
-    <small>{cut.event.clip}</small>
+    if percent >= least_percent_for_a_name {
+      <b>{cut.event.reel}</b>
+      <small>{cut.event.clip}</small>
+    }
   </Stretch>
   if blended > 0 {
     <Stretch class="blend" span={Span { start: span.start, end: span.start + blended }}/>
