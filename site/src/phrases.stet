@@ -20,15 +20,15 @@ pub fn lines(numbers: [Size]) -> Text {
   "{if numbers.size == 1 { "line" } else { "lines" }} {series(named)}"
 }
 
-// A length in seconds of timecode, and the frames that are left over. It isn't written as a label,
-// since drop-frame would make that look longer than it is.
+// A length as timecode would show it. So an hour of drop-frame is 1h, as it is by the clock.
 pub fn length(count: Int, rate: Rate) -> Text {
-  seconds = count / rate.per_second
-  parts = [
-    (seconds / 3600, "h"),
-    (seconds / 60 % 60, "m"),
-    (seconds % 60, "s"),
-    (count % rate.per_second, "f"),
+  label = rate.label(count)
+  hours = count / rate.per_day() * 24 + label.hours
+  parts: List<(Int, Text)> = [
+    (hours, "h"),
+    (label.minutes, "m"),
+    (label.seconds, "s"),
+    (label.frames, "f"),
   ]
   written = parts.filter(part => part.0 > 0).map(((amount, unit)) => "{amount}{unit}")
   if written.is_empty() { "0f" } else { written.join(" ") }
@@ -38,5 +38,6 @@ expect series(["a", "b", "c"]) == "a, b and c"
 expect lines([4]) == "line 4"
 expect lines([1, 2, 3, 4, 5, 6, 7, 8, 9, 10]) == "lines 1, 2, 3, 4, 5, 6, 7, 8 and 2 more"
 expect length(91_526, :fps25) == "1h 1m 1s 1f"
-expect length(1800, :fps30_drop) == "1m"
+expect length(107_892, :fps30_drop) == "1h"
+expect length(2_250_000, :fps25) == "25h"
 expect length(0, :fps24) == "0f"
