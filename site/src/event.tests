@@ -17,6 +17,7 @@ test "a plain table needs only a reel and four timecodes" {
   expect (event.number, event.reel, event.transition) == ("", "A001", :cut)
   expect event.tracks == [:picture]
   expect read("7 A001 {times} Wide shot").clip == "Wide shot"
+  expect read("A001 {times.replace(":", ".")}").record.end.label.seconds == 10
   expect read("7 {times}").reel == "7"
   expect read("7 A001 A2 {times}").tracks == [:sound(2)]
 }

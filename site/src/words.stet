@@ -8,7 +8,10 @@ pub fn Word.end(self) -> Size { @start + @text.size }
 pub fn Word.is_number(self) -> Bool { @text.bytes.all(byte => byte.is_digit()) }
 
 // This is loose on purpose, so that a mistyped timecode is reported as one.
-pub fn Word.resembles_timecode(self) -> Bool { @text.bytes.count(byte => byte is ':' | ';') >= 2 }
+pub fn Word.resembles_timecode(self) -> Bool {
+  colons = @text.bytes.count(byte => byte is ':' | ';')
+  colons >= 2 or (colons + @text.bytes.count(byte => byte == '.') == 3 and @text[0].is_digit())
+}
 
 // A table that's copied from a spreadsheet has tabs, or commas and quotes, between its cells.
 const separators = ascii_set(" \t\r,\"|")
