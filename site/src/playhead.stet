@@ -13,6 +13,7 @@ pub var is_playing = false
 var wanted_frame = 0
 var wanted_track = Track.picture
 var wanted_window: Span? = none
+var unpanned = 0.0
 
 // The timeline isn't drawn without a film, so nobody sees this stand-in.
 pub live film = session.film else Span { start: 0, end: 1 }
@@ -49,11 +50,17 @@ pub fn go_to(target: Int) {
 pub fn choose_track(chosen: Track) { @wanted_track = chosen }
 
 pub fn zoom(scale: F64, anchor: Int) {
-  size = (F64(@window.size()) / scale).round().to_int_clamped(1, @film.size())
+  // A pinch comes in small steps, which rounding to the nearest frame would lose.
+  exact = F64(@window.size()) / scale
+  size = (if scale > 1.0 { exact.floor() } else { exact.ceil() }).to_int_clamped(1, @film.size())
   show(viewport.zoom(@window, size, anchor, @film))
 }
 
-pub fn pan(frames: Int) {
+// Moves the window by some share of its width. Parts of a frame are saved up for the next time.
+pub fn pan(share: F64) {
+  exact = @unpanned + share * F64(@window.size())
+  frames = exact.round().to_int_clamped(-@film.size(), @film.size())
+  @unpanned = exact - exact.round()
   show(viewport.fit(@window.start + frames, @window.size(), @film))
 }
 

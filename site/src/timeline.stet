@@ -57,8 +57,7 @@ fn turn_wheel(event: PointerEvent) {
     playhead.zoom(motion.scale, frame_under(event))
   } else if motion.dx.abs() > motion.dy.abs() {
     event.prevent_default()
-    size = playhead.window.size()
-    playhead.pan((-motion.dx / event.width * F64(size)).round().to_int_clamped(-size, size))
+    playhead.pan(-motion.dx / event.width)
   }
 }
 

@@ -65,3 +65,11 @@ test "the playhead and the zoom stay inside a film that has shrunk" {
   tab.type(field, "A 10:00:00:00 10:00:00:01 01:00:00:00 01:00:00:01")
   expect clock(tab) == "01:00:00:00" and drawn_at(tab, ".chosen") == (0, 100)
 }
+
+test "a zoomed timeline pans sideways, even in steps of less than a frame" {
+  tab = open_with(list)
+  tab.click("Zoom in")
+  width = tab.bounding_box(css(".tracks")).width
+  for _ in 0..30 { tab.scroll_by(css(".tracks"), width / 300.0, 0.0) }
+  expect drawn_at(tab, ".gap") == (30, 20)
+}
