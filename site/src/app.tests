@@ -78,3 +78,8 @@ test "one missing frame is found in a feature film" {
   tab.press("7")
   expect tab.texts(css(".anatomy dt"))[0] == "Event 71501"
 }
+
+test "clicking and typing at random never breaks the page" {
+  set_time_limit(120s)
+  open_tab("/").run_random_steps(80)
+}

@@ -1,3 +1,6 @@
+import ./explain
+import ./reels
+
 fn found(text: Str, rate: Rate = :fps25) -> List<Text> {
   list = edl.read(text)
   placed = cuts.place(list.events, rate)
@@ -62,4 +65,51 @@ test "a list that's counted against its own word is told so" {
   expect found("FCM: DROP FRAME")
     == ["line 1: The list says that it's drop-frame. It's being counted at 25 fps."]
   expect found("FCM: DROP FRAME", rate: :fps30_drop).is_empty()
+}
+
+// Few values, so that rows often touch, overlap, cross midnight or use a label that doesn't exist.
+type Choice = Int where 0 <= it <= 3
+data Time { hours: Choice, minutes: Choice, frames: Choice }
+data Row { reel: Choice, columns: Choice, times: (Time, Time, Time, Time), speed: i8? }
+
+fn written(time: Time) -> Text {
+  hours = ["00", "00", "01", "23"][time.hours]
+  "{hours}:0{time.minutes}:00:{["00", "02", "23", "27"][time.frames]}"
+}
+
+fn list_of(rows: [Row]) -> Text {
+  var text = ""
+  for row in rows {
+    reel = ["A", "B", "BL", "AX"][row.reel]
+    (a, b, c, d) = row.times
+    columns = ["V C", "B D 030", "AA W001 002", "V K"][row.columns]
+    text.add("1 {reel} {columns} {written(a)} {written(b)} {written(c)} {written(d)}\n")
+    if row.speed is some(speed) { text.add("M2 {reel} {speed}.0 {written(a)}\n") }
+  }
+
+  text
+}
+
+test "in any list, a row's footage is all kept, or else the row is reported" (
+  rows: List<Row>,
+  rate: Rate,
+  handles: u16,
+) {
+  list = edl.read(list_of(rows))
+  placed = cuts.place(list.events, rate)
+  pulled = reels.pull_list(placed, handles)
+  checked = if cuts.extent(placed) is some(film) { lanes.check_all(placed, film) } else { [] }
+  reported = collect(list, placed, checked, rate).filter(finding => finding.is_problem())
+  expect list.events.size == rows.size
+  expect list.lines.all(line => not explain.line(line.meaning, placed).is_empty())
+
+  for cut in placed.filter(cut => not cut.event.is_black()) {
+    reel = try pulled.first_where(reel => reel.name == cut.event.reel)
+    if cut.timing.source is some(source) {
+      expect reel.frames >= min(source.size(), rate.per_day())
+    } else {
+      expect reel.unsure_lines.has(cut.event.line)
+      expect reported.any(finding => finding.lines == [cut.event.line])
+    }
+  }
 }

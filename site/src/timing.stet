@@ -22,6 +22,10 @@ pub type Timing {
 pub fn Timing.has_mismatch(self) -> Bool { @flaws.any(flaw => flaw is :mismatch(_)) }
 
 pub fn measure(event: Event, rate: Rate) -> Timing {
+  // Two labels that are in order always give the frames from the first up to the second.
+  claim is_measured(event.source, result.source_rate, result.source)
+  claim is_measured(event.record, rate, result.record)
+
   // At normal speed, durations that differ by even one frame are reported, and no others are.
   claim if event.speed is none and result.source is some(source) and result.record is some(record) {
     result.has_mismatch() == (source.end - source.start != record.end - record.start)
@@ -57,6 +61,14 @@ pub fn measure(event: Event, rate: Rate) -> Timing {
   }
 
   Timing { source_rate, source, record, flaws }
+}
+
+spec fn is_measured(times: Times, rate: Rate, span: Span?) -> Bool {
+  if times.start.label.frame(rate) is some(start) and times.end.label.frame(rate) is some(end) {
+    start > end or (span is some(found) and found.start == start and found.end == end)
+  } else {
+    span is none
+  }
 }
 
 // Some systems write a shot that plays in reverse with its later timecode first.
