@@ -7,6 +7,7 @@ import ./details { Details }
 import ./editor { Editor }
 import ./findings_panel { FindingsPanel }
 import ./opening
+import ./primer { Primer }
 import ./rate_panel { RateAdvice }
 import ./session
 import ./summary { Summary }
@@ -24,6 +25,7 @@ view Page() {
           <FindingsPanel/>
         </div>
         if session.film is not none { <Bench/> }
+        if session.list.events.is_empty() { <Primer/> }
         if not session.list.lines.is_empty() { <Details/> }
       </main>
     </uploads.DropZone>

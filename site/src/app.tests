@@ -45,6 +45,7 @@ test "text with no events is never called sound" {
   tab = open_with(each("", "Dear Sam, here's the cut."))
   expect tab.texts(css(".findings [role=status]")) == [""] and figures(tab).is_empty()
   expect tab.texts(css("h1")) == ["Paste an edit decision list"]
+  expect tab.is_visible("How to read a row")
 }
 
 // A feature film, with a shot every three seconds from 200 cards. One shot starts a frame late.
@@ -82,4 +83,19 @@ test "one missing frame is found in a feature film" {
 test "clicking and typing at random never breaks the page" {
   set_time_limit(120s)
   open_tab("/").run_random_steps(80)
+}
+
+test "the sample row in the primer is sound" {
+  tab = open_with("")
+  tab.paste(field, tab.texts(css(".primer code")).join(" "))
+  expect tab.is_visible("No problems") and figures(tab)[3] == "101 frames"
+}
+
+test "every tab fits a narrow window" {
+  tab = open_tab("/")
+  tab.resize(each(360, 768, 1024), 800)
+  for title in ["Footage to keep", "Line by line", "Which rate?"] {
+    tab.click(title)
+    expect not tab.overflows_horizontally(css("html"))
+  }
 }

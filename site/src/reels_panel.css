@@ -19,4 +19,5 @@
   .ranges code { grid-column: 1 / -1 }
   .ranges .bar { order: 1; grid-column: 1 / -1 }
   .size { text-align: start }
+  .total { justify-items: start }
 }

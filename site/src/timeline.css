@@ -66,5 +66,7 @@
 .playhead { min-width: 2px; border-left: 2px solid #fff; background: #ffffff30; filter: drop-shadow(0 0 2px #000) }
 
 @media (max-width: 62rem) {
+  .is-picture .clip small { display: none }
+  .clip b { margin-left: 0.15rem; font-size: 0.6rem }
   .ruler span:not(:nth-child(3n + 1)) { color: transparent }
 }
