@@ -38,7 +38,7 @@ main {
   padding: 1.1rem var(--page-margin) 4rem;
 }
 
-.desk { display: grid; grid-template-columns: minmax(0, 3fr) minmax(0, 2fr); gap: 1rem }
+.desk { display: grid; grid-template-columns: minmax(39.5rem, 3fr) minmax(0, 2fr); gap: 1rem }
 
 .panel {
   display: flex;

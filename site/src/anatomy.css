@@ -16,6 +16,10 @@ dd { overflow: hidden; margin: 0; text-overflow: ellipsis; white-space: nowrap }
 .is-sound { color: var(--good) }
 .is-flawed { color: var(--fault); font-weight: 600 }
 
+@media (max-width: 78rem) {
+  dl { grid-template-columns: repeat(4, 1fr) }
+}
+
 @media (max-width: 62rem) {
   dl { grid-template-columns: 1fr 1fr }
   .side { grid-column: 1 / -1 }

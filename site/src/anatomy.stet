@@ -5,12 +5,19 @@ import ./event { Times, Transition }
 import ./explain
 import ./phrases
 import ./playhead
+import ./session
 import ./spans { Span }
 
 pub view Anatomy() {
+  live gap = session.found.first_where(finding => {
+    finding.kind is :gap | :note and finding.track == playhead.track and finding.place is some(place) and place.has(playhead.frame)
+  })
+
   <div class="anatomy">
     if playhead.shot is some(cut) {
       <Columns cut={cut}/>
+    } else if @gap is some(gap) {
+      <p><b>"{gap.title}."</b>" {gap.detail}"</p>
     } else {
       <p>"No event is on {playhead.track.title()} at this frame."</p>
     }

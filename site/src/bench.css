@@ -31,13 +31,13 @@
   margin: 0 0 0 2.5rem;
   padding: 0;
   border-radius: 0;
-  background: linear-gradient(to right, #ffffff14 var(--from), #ffffff50 0 var(--to), #ffffff14 0) center / 100% 4px no-repeat;
+  background: linear-gradient(to right, #ffffff12 var(--from), #ffffff48 0 var(--to), #ffffff12 0) center / 100% 8px no-repeat;
   cursor: pointer;
 }
 
 .overview::-webkit-slider-runnable-track { background: none }
 .overview::-moz-range-track, .overview::-moz-range-progress { background: none }
-.overview::-webkit-slider-thumb { appearance: none; width: 10px; height: 1rem; border-radius: 3px; background: var(--primary-text) }
+.overview::-webkit-slider-thumb { appearance: none; width: 10px; height: 1rem; border-radius: 3px; background: var(--primary-text); border-image: none; box-shadow: none }
 .overview::-moz-range-thumb { width: 10px; height: 1rem; border: 0; border-radius: 3px; background: var(--primary-text) }
 
 @media (max-width: 62rem) {

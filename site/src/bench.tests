@@ -12,6 +12,8 @@ test "a finding goes to its first frame, and the frame before it is sound" {
   tab = open_tab("/")
   tab.click("Gap of 14 frames")
   expect showing(tab) == "Nothing on V 01:00:16:06"
+  expect tab.texts(css(".anatomy"))
+    == ["Gap of 14 frames. Nothing is on V and A1 from 01:00:16:06 up to 01:00:16:20."]
   tab.click("Back one frame")
   expect showing(tab) == "A001 09:14:28:17 01:00:16:05"
   tab.click("Overlap of 9 frames")

@@ -68,5 +68,5 @@
 @media (max-width: 62rem) {
   .is-picture .clip small { display: none }
   .clip b { margin-left: 0.15rem; font-size: 0.6rem }
-  .ruler span:not(:nth-child(3n + 1)) { color: transparent }
+  .ruler span:not(:nth-child(3n + 1)) { display: none }
 }

@@ -8,7 +8,9 @@ import ./session
 import ./spans { Span }
 import ./viewport
 
+// Beyond these, the words would be cut off.
 const least_percent_for_a_name = 3
+const last_percent_for_a_label = 87.0
 
 pub view Timeline() {
   var is_scrubbing = false
@@ -64,9 +66,8 @@ fn turn_wheel(event: PointerEvent) {
 view Ruler() {
   <div class="ruler" aria-hidden="true">
     for frame in viewport.marks(playhead.window, session.rate) {
-      <span style.left="{viewport.percent(frame, playhead.window)}%">
-        {session.rate.timecode(frame)}
-      </span>
+      left = viewport.percent(frame, playhead.window)
+      <span style.left="{left}%">if left < last_percent_for_a_label { {session.rate.timecode(frame)} }</span>
     }
   </div>
 }
