@@ -64,7 +64,14 @@ main {
 .panel > header p { margin: 0; font-size: 0.8rem; color: var(--muted-foreground) }
 
 .details { padding: 0.4rem 1rem 1rem }
-.details-body { display: grid; grid-template-columns: minmax(0, 1fr); gap: 0.8rem; padding-top: 0.9rem }
+
+.details-body {
+  display: grid;
+  grid-template-columns: minmax(0, 1fr);
+  gap: 0.8rem;
+  padding-top: 0.9rem;
+}
+
 .details-body tr { --row-background: var(--card) }
 .details-body thead th { background: var(--card) }
 .details-body > p { margin: 0 }
@@ -73,7 +80,13 @@ main {
 .handles { display: flex; flex-wrap: wrap; align-items: center; gap: 0.5rem; margin: 0 }
 .handles input { width: 4.5rem; text-align: end }
 
-.panel-tools { display: flex; flex-wrap: wrap; align-items: center; justify-content: space-between; gap: 0.6rem 1rem }
+.panel-tools {
+  display: flex;
+  flex-wrap: wrap;
+  align-items: center;
+  justify-content: space-between;
+  gap: 0.6rem 1rem;
+}
 
 .editor { --code-min-height: 15.5rem; --code-max-height: 15.5rem }
 

@@ -1,8 +1,20 @@
-.anatomy { grid-column: 1 / -1; min-height: 3.3rem; padding-top: 0.6rem; border-top: 1px solid #ffffff18 }
+.anatomy {
+  grid-column: 1 / -1;
+  min-height: 3.3rem;
+  padding-top: 0.6rem;
+  border-top: 1px solid #ffffff18;
+}
+
 p { margin: 0.6rem 0 0; color: var(--muted-foreground) }
 
 /* The columns keep their places from one shot to the next, so that they don't dance during play. */
-dl { display: grid; grid-template-columns: 5rem 1fr 1fr 1fr 14.5rem 14.5rem 9.5rem; gap: 0.6rem 1.2rem; margin: 0 }
+dl {
+  display: grid;
+  grid-template-columns: 5rem 1fr 1fr 1fr 14.5rem 14.5rem 9.5rem;
+  gap: 0.6rem 1.2rem;
+  margin: 0;
+}
+
 dl > div { min-width: 0 }
 dt { font-size: 0.72rem; font-weight: 400; color: var(--muted-foreground) }
 dd { overflow: hidden; margin: 0; text-overflow: ellipsis; white-space: nowrap }

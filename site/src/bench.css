@@ -17,10 +17,26 @@
 .clock { font: 600 1.3rem var(--mono); color: var(--primary-text) }
 
 .legend { display: flex; gap: 1rem; margin: 0 0 0 auto; padding: 0; list-style: none }
-.legend li { display: flex; align-items: center; gap: 0.35rem; margin: 0; font-size: 0.75rem; color: var(--muted-foreground) }
+
+.legend li {
+  display: flex;
+  align-items: center;
+  gap: 0.35rem;
+  margin: 0;
+  font-size: 0.75rem;
+  color: var(--muted-foreground);
+}
+
 .legend li::before { content: ""; width: 0.9rem; height: 0.7rem; box-sizing: border-box }
-.is-gap::before { background: repeating-linear-gradient(135deg, var(--gap-color) 0 3px, #4a3508 3px 5px) }
-.is-overlap::before { background: repeating-linear-gradient(45deg, var(--fault) 0 3px, #5c1019 3px 5px) }
+
+.is-gap::before {
+  background: repeating-linear-gradient(135deg, var(--gap-color) 0 3px, #4a3508 3px 5px);
+}
+
+.is-overlap::before {
+  background: repeating-linear-gradient(45deg, var(--fault) 0 3px, #5c1019 3px 5px);
+}
+
 .is-flawed::before { border-bottom: 3px dotted var(--fault) }
 
 .overview {
@@ -37,8 +53,24 @@
 
 .overview::-webkit-slider-runnable-track { background: none }
 .overview::-moz-range-track, .overview::-moz-range-progress { background: none }
-.overview::-webkit-slider-thumb { appearance: none; width: 10px; height: 1rem; border-radius: 3px; background: var(--primary-text); border-image: none; box-shadow: none }
-.overview::-moz-range-thumb { width: 10px; height: 1rem; border: 0; border-radius: 3px; background: var(--primary-text) }
+
+.overview::-webkit-slider-thumb {
+  appearance: none;
+  width: 10px;
+  height: 1rem;
+  border-radius: 3px;
+  background: var(--primary-text);
+  border-image: none;
+  box-shadow: none;
+}
+
+.overview::-moz-range-thumb {
+  width: 10px;
+  height: 1rem;
+  border: 0;
+  border-radius: 3px;
+  background: var(--primary-text);
+}
 
 @media (max-width: 62rem) {
   .bench { grid-template-columns: minmax(0, 1fr) }

@@ -28,7 +28,13 @@ ul { margin: 0; padding: 0; list-style: none }
 /* The title's button covers its whole row, apart from the links. */
 .finding strong button::after { content: ""; position: absolute; inset: 0 }
 
-.links { position: relative; display: flex; flex-direction: column; align-items: end; font-size: 0.8rem }
+.links {
+  position: relative;
+  display: flex;
+  flex-direction: column;
+  align-items: end;
+  font-size: 0.8rem;
+}
 
 .welcome {
   display: grid;

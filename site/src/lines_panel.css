@@ -1,5 +1,13 @@
 .meaning { padding-block: 0.35rem; white-space: normal; overflow-wrap: anywhere; text-align: start }
-.meaning code { padding: 0; background: none; font: 0.78rem var(--mono); color: var(--muted-foreground); white-space: pre-wrap }
+
+.meaning code {
+  padding: 0;
+  background: none;
+  font: 0.78rem var(--mono);
+  color: var(--muted-foreground);
+  white-space: pre-wrap;
+}
+
 .meaning p { margin: 0 }
 .meaning .danger { font-weight: 600 }
 

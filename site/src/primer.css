@@ -1,4 +1,12 @@
-.primer { display: flex; flex-wrap: wrap; gap: 1rem; margin: 0; padding: 1.2rem 1rem; list-style: none }
+.primer {
+  display: flex;
+  flex-wrap: wrap;
+  gap: 1rem;
+  margin: 0;
+  padding: 1.2rem 1rem;
+  list-style: none;
+}
+
 li { display: grid; flex: 1 1 8rem; align-content: start; gap: 0.2rem; margin: 0 }
 small { color: var(--muted-foreground) }
 

@@ -1,4 +1,10 @@
-.summary { display: flex; flex-wrap: wrap; align-items: end; justify-content: space-between; gap: 1rem 2rem }
+.summary {
+  display: flex;
+  flex-wrap: wrap;
+  align-items: end;
+  justify-content: space-between;
+  gap: 1rem 2rem;
+}
 
 h1 { margin: 0; font-size: 1.6rem; letter-spacing: -0.02em; overflow-wrap: anywhere }
 hgroup p { margin: 0.1rem 0 0; color: var(--muted-foreground) }

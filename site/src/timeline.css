@@ -16,12 +16,36 @@
 .track-names button[aria-pressed="true"] { background: #ffffff1c; color: var(--foreground) }
 .track-names button[aria-label="Track V"], .track.is-picture { height: 3.4rem }
 
-.tracks { position: relative; overflow: clip; cursor: col-resize; user-select: none; touch-action: pan-y }
+.tracks {
+  position: relative;
+  overflow: clip;
+  cursor: col-resize;
+  user-select: none;
+  touch-action: pan-y;
+}
 
-.ruler { position: relative; height: 1.4rem; font: 0.68rem / 1.2rem var(--mono); color: var(--muted-foreground) }
-.ruler span { position: absolute; inset-block: 0; padding-left: 4px; border-left: 1px solid #ffffff38 }
+.ruler {
+  position: relative;
+  height: 1.4rem;
+  font: 0.68rem / 1.2rem var(--mono);
+  color: var(--muted-foreground);
+}
 
-.track { position: relative; contain: layout paint; height: 1.7rem; border-radius: 4px; background: #ffffff0a }
+.ruler span {
+  position: absolute;
+  inset-block: 0;
+  padding-left: 4px;
+  border-left: 1px solid #ffffff38;
+}
+
+.track {
+  position: relative;
+  contain: layout paint;
+  height: 1.7rem;
+  border-radius: 4px;
+  background: #ffffff0a;
+}
+
 .track > *, .playhead { position: absolute; inset-block: 0; box-sizing: border-box }
 
 .clip {
@@ -55,7 +79,11 @@
 .track .clip.is-black { background: #000; color: #aaa }
 .clip.is-flawed { border-bottom: 3px dotted var(--fault) }
 
-.blend { background: linear-gradient(to top left, transparent 49.5%, #ffffff45 50.5%); border-radius: 4px 0 0 }
+.blend {
+  background: linear-gradient(to top left, transparent 49.5%, #ffffff45 50.5%);
+  border-radius: 4px 0 0;
+}
+
 .chosen { border: 2px solid #fff; border-radius: 4px }
 
 /* A single frame has to show even when the whole film does. */
@@ -63,7 +91,12 @@
 .gap { background: repeating-linear-gradient(135deg, var(--gap-color) 0 3px, #4a3508 3px 7px) }
 .overlap { background: repeating-linear-gradient(45deg, var(--fault) 0 3px, #5c1019 3px 7px) }
 
-.playhead { min-width: 2px; border-left: 2px solid #fff; background: #ffffff30; filter: drop-shadow(0 0 2px #000) }
+.playhead {
+  min-width: 2px;
+  border-left: 2px solid #fff;
+  background: #ffffff30;
+  filter: drop-shadow(0 0 2px #000);
+}
 
 @media (max-width: 62rem) {
   .is-picture .clip small { display: none }
