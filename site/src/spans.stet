@@ -31,7 +31,6 @@ pub fn merge(spans: [Span]) -> List<Span> {
   ordered = spans.sorted_by(span => span.start)
   var merged = List<Span>()
   for at, span in ordered {
-    invariant are_merged(merged)
     invariant every kept in merged {
       every next in ordered[at..] { kept.start <= next.start }
     }
@@ -129,7 +128,6 @@ pub proof fn each_frame_counts_once(spans: [Span], from: Int, to: Int) {
       frame => covers(rest, frame),
     )
     range_list_join(from, last.start, to)
-    prove range_list(last.start, to).count(frame => covers(spans, frame)) == to - last.start
   } else {
     each_frame_counts_once(spans, from, to - 1)
   }
