@@ -10,7 +10,7 @@ import ./spans { Span }
 
 pub view Anatomy() {
   live gap = session.found.first_where(finding => {
-    finding.kind is :gap | :note and finding.track == playhead.track and finding.place is some(place) and place.has(playhead.frame)
+    finding.kind is :gap | :note and finding.is_at(playhead.track, playhead.frame)
   })
 
   <div class="anatomy">

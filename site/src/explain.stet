@@ -31,18 +31,16 @@ table counting(mode: Mode) -> Str {
 fn edit_in_words(cut: Cut) -> Text {
   event = cut.event
   source = if event.is_black() { "black" } else { event.reel }
+  at = event.record.start.word.text
+  tail = phrases.frames(cut.tail)
   if cut.timing.record?.size() == 0 and cut.tail > 0 {
-    return "Keep {source} running for {phrases.frames(cut.tail)} under the transition at {event.record.start.word.text}."
+    return "Keep {source} running for {tail} under the transition at {at}."
   }
 
-  used = if event.is_black() { "" } else { ", using {stretch(event.source)} of the reel" }
-  tail = if cut.tail > 0 {
-    " It runs on for {phrases.frames(cut.tail)} under the next shot."
-  } else {
-    ""
-  }
-
-  "{arrival(event.transition)} {source} on {track_names(event.tracks)} at {event.record.start.word.text}{used}.{tail}"
+  var words = "{arrival(event.transition)} {source} on {track_names(event.tracks)} at {at}"
+  if not event.is_black() { words.add(", using {stretch(event.source)} of the reel") }
+  if cut.tail > 0 { words.add(". It runs on for {tail} under the next shot") }
+  "{words}."
 }
 
 fn stretch(times: Times) -> Text { "{times.start.word.text} up to {times.end.word.text}" }

@@ -27,6 +27,10 @@ pub data Finding {
 
 pub fn Finding.is_problem(self) -> Bool { @kind != :note }
 
+pub fn Finding.is_at(self, track: Track, frame: Int) -> Bool {
+  @track == track and @place is some(place) and place.has(frame)
+}
+
 // Problems come before notes, and each are in the order of the list.
 pub fn collect(list: Edl, placed: [Cut], checked: [Lane], rate: Rate) -> List<Finding> {
   var found = list.lines.filter_map(line => about_line(line, rate))

@@ -18,7 +18,8 @@ pub view FindingsPanel() {
         <div class="welcome">
           <Icon name={icons.clipboard_paste}/>
           <p>
-            "There are no events to check yet. Each needs a reel, its start and end in the source, and its start and end in the film."
+            "There are no events to check yet. Each needs a reel, "
+            "its start and end in the source, and its start and end in the film."
           </p>
         </div>
       } else if session.problems.is_empty() {

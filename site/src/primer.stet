@@ -13,7 +13,9 @@ pub view Primer() {
   <section class="panel" aria-labelledby="primer-heading">
     <header>
       <h2 id="primer-heading">"How to read a row"</h2>
-      <p>"A timecode is hours, minutes, seconds and frames. An end is the first frame that isn't used."</p>
+      <p>
+        "A timecode is hours, minutes, seconds and frames. An end is the first frame that isn't used."
+      </p>
     </header>
     <ol class="primer">
       for column in Column.all {

@@ -44,9 +44,8 @@ pub fn Sheet.text(self) -> Text {
   for reel in @pulled {
     lines.push("\n{reel.name}: {phrases.frames(reel.frames)}")
     for range in reel.ranges {
-      lines.push(
-        "  {reel.rate.timecode(range.start)} to {reel.rate.timecode(range.end)}  {phrases.frames(range.size())}"
-      )
+      (start, end) = (reel.rate.timecode(range.start), reel.rate.timecode(range.end))
+      lines.push("  {start} to {end}  {phrases.frames(range.size())}")
     }
   }
 

@@ -13,7 +13,7 @@ pub view RateAdvice() {
       <Icon name={icons.gauge}/>
       <p>
         <strong>"This looks like {better.rate.title}."</strong>
-        " At {session.rate.title}, {evidence(session.fit)}. At {better.rate.title}, {evidence(better)}.{doubt(better)}"
+        " {evidence(session.fit)} {evidence(better)}{doubt(better)}"
       </p>
       <button class="primary" on.click={session.set_rate(better.rate)}>
         "Switch to {better.rate.title}"
@@ -33,7 +33,8 @@ fn evidence(fit: Fit) -> Text {
   }
 
   if fit.contradicts { parts.push("the counting isn't what the list says") }
-  if parts.is_empty() { "nothing speaks against it" } else { phrases.series(parts) }
+  if parts.is_empty() { parts.push("nothing speaks against it") }
+  "At {fit.rate.title}, {phrases.series(parts)}."
 }
 
 fn events_have(count: Int) -> Text { count.with_noun("event has", "events have") }
@@ -66,7 +67,8 @@ pub view RatePanel() {
   live table = data_table.table(@rows, row => row.rate.name, @columns)
 
   <p class="conclusion">
-    "At {session.rate.title}, {evidence(session.fit)}.{if session.better_fit is none { doubt(session.fit) } else { "" }}"
+    {evidence(session.fit)}
+    if session.better_fit is none { {doubt(session.fit)} }
   </p>
   <data_table.Table table={@table} label="How each rate fits" class="rates">
     view cell(row, field) {
@@ -97,6 +99,7 @@ pub view RatePanel() {
     }
   </data_table.Table>
   <p class="hint">
-    "A list doesn't state its frame rate, so it's counted at each one. Rates that share a row label their frames alike, and give the same counts."
+    "A list doesn't state its frame rate, so it's counted at each one. "
+    "Rates that share a row label their frames alike, and give the same counts."
   </p>
 }

@@ -5,6 +5,7 @@ import ./session
 pub view Summary() {
   live length = session.film?.size() else 0
   live footage = session.pull_list.sum(reel => reel.frames)
+  live caveat = if session.uncounted_lines.is_empty() { "" } else { "At least " }
 
   <header class="summary">
     <hgroup>
@@ -20,7 +21,7 @@ pub view Summary() {
         <Figure name="Reels" value={session.pull_list.size.with_commas()}/>
         <Figure
           name={if session.handles > 0 { "To keep, with handles" } else { "To keep" }}
-          value="{if session.uncounted_lines.is_empty() { "" } else { "At least " }}{phrases.frames(@footage)}"
+          value="{@caveat}{phrases.frames(@footage)}"
         />
       </dl>
     }

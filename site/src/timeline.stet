@@ -67,7 +67,9 @@ view Ruler() {
   <div class="ruler" aria-hidden="true">
     for frame in viewport.marks(playhead.window, session.rate) {
       left = viewport.percent(frame, playhead.window)
-      <span style.left="{left}%">if left < last_percent_for_a_label { {session.rate.timecode(frame)} }</span>
+      <span style.left="{left}%">
+        if left < last_percent_for_a_label { {session.rate.timecode(frame)} }
+      </span>
     }
   </div>
 }
