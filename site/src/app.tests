@@ -99,3 +99,9 @@ test "every tab fits a narrow window" {
     expect not tab.overflows_horizontally(css("html"))
   }
 }
+
+test "the editor marks a bad timecode by itself, and a whole row whose durations differ" {
+  mismatched = "B 10:00:00:00 10:00:09:00 01:00:01:00 01:00:02:00"
+  tab = open_with("\nÉté 10:00:00:00 10:00:00:99 01:00:00:00 01:00:01:00\n{mismatched}")
+  expect tab.texts(css(".editor .is-marked")) == ["10:00:00:99", mismatched]
+}

@@ -88,3 +88,13 @@ test "two tabs each keep their own list" {
   expect one.value(field) == first and other.value(field) == second
   expect figures(other)[3] == "48 frames"
 }
+
+test "a file can be chosen, and chosen again after an edit" {
+  tab = open_tab("/")
+  tab.add_file("cut.edl", "text/plain", second.bytes)
+  for _ in 0..2 {
+    tab.type(field, "*")
+    tab.type(css("input[type=file]"), "cut.edl")
+    expect tab.value(field) == second
+  }
+}

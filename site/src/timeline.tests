@@ -73,3 +73,22 @@ test "a zoomed timeline pans sideways, even in steps of less than a frame" {
   for _ in 0..30 { tab.scroll_by(css(".tracks"), width / 300.0, 0.0) }
   expect drawn_at(tab, ".gap") == (30, 20)
 }
+
+test "the ruler, a dissolve and a faulty row are drawn from the list" {
+  tab = open_with("""
+    1 A V C     10:00:00:00 10:00:05:01 01:00:00:00 01:00:05:00
+    2 B V D 048 10:00:00:00 10:00:05:00 01:00:05:00 01:00:10:00
+    """)
+  expect tab.texts(css(".ruler span"))[..3] == ["01:00:00:00", "01:00:02:00", "01:00:04:00"]
+  expect drawn_at(tab, ".ruler span:nth-child(3)").0 == 40
+  expect drawn_at(tab, ".blend") == (50, 20)
+  expect tab.texts(css(".clip.is-flawed b")) == ["A"]
+}
+
+test "a touch that's interrupted stops scrubbing" {
+  tab = open_with(list)
+  tab.finger_down(css(".tracks"), 1.0, 5.0)
+  tab.cancel_touch()
+  point_at_frame(tab, "V", 200)
+  expect clock(tab) == "01:00:00:00"
+}
