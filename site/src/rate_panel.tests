@@ -46,3 +46,11 @@ test "the page admits it when a list can't tell one rate from another" {
   ]
   expect column(tab, 5)[2..4] == ["Disagrees", "Agrees"]
 }
+
+test "when no rate fits, the closest is named and none is advised" {
+  tab = open_with("{made_at_25}\nD 13:00:00:00 13:00:00:01 01:00:03:00 01:00:03:02")
+  tab.type("Frame rate", "25 fps")
+  tab.click("Which rate?")
+  expect column(tab, 2) == ["", "Closest", "", "", "", "", "", ""]
+    and tab.count(css(".advice")) == 0
+}

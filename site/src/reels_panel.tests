@@ -86,3 +86,12 @@ test "a pull list that's missing a line says so, wherever it goes" {
   expect downloaded_rows(tab)[1] == "||||||{warning}"
   expect downloaded_rows(tab).last() == "C||||||More may be needed for line 6."
 }
+
+test "a pull list that has handles says so when it leaves the page" {
+  tab = open_with(list)
+  tab.type("Handles", "2")
+  tab.click("Download CSV")
+  expect downloaded_rows(tab)[1] == "A|09:59:59:22|10:00:01:02|28|23.976 / 24 fps|2|"
+  tab.click("Copy")
+  expect "{tab.copied() else ""}".contains("with 2-frame handles")
+}

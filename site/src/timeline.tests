@@ -52,6 +52,7 @@ test "zooming in draws less of the film, larger" {
   expect tab.is_disabled("Zoom out")
   tab.click("Zoom in")
   expect drawn_at(tab, ".gap") == (40, 20) and tab.count(css(".overlap")) == 0
+  expect tab.attribute("Playhead", "style") == "--from: 0%; --to: 50%;"
   tab.click("Show the whole film")
   expect drawn_at(tab, ".gap") == (20, 10)
 }
