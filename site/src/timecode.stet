@@ -32,6 +32,14 @@ pub table Rate.in_mode(self, mode: Mode) -> Rate {
   _           | _         => self
 }
 
+// A mode never changes the frames in a second, and is obeyed wherever it can be.
+claim every rate: Rate {
+  every mode: Mode {
+    rate.in_mode(mode).per_second == rate.per_second
+      and rate.in_mode(mode).is_drop() == (mode == :drop and rate.per_second is 30 | 60)
+  }
+}
+
 pub type TwoDigits = Int where 0 <= it <= 99
 
 // A label as it was written, which may not name any frame.

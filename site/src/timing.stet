@@ -22,9 +22,8 @@ pub type Timing {
 pub fn Timing.has_mismatch(self) -> Bool { @flaws.any(flaw => flaw is :mismatch(_)) }
 
 pub fn measure(event: Event, rate: Rate) -> Timing {
-  // Two labels that are in order always give the frames from the first up to the second.
-  claim is_measured(event.source, result.source_rate, result.source)
-  claim is_measured(event.record, rate, result.record)
+  claim result.source_rate == reel_rate(event, rate)
+  claim result.source == source_span(event, rate) and result.record == record_span(event, rate)
 
   // At normal speed, durations that differ by even one frame are reported, and no others are.
   claim if event.speed is none and result.source is some(source) and result.record is some(record) {
@@ -44,7 +43,18 @@ pub fn measure(event: Event, rate: Rate) -> Timing {
     }
   }
 
-  claim if result.source is none or result.record is none { not result.flaws.is_empty() }
+  claim if event.speed is some(speed)
+      and speed.entry.label.fault(result.source_rate) is some(fault) {
+    result.flaws.has(:bad_label(:source, speed.entry, fault))
+  }
+
+  // A row has no flaws just when it can all be measured, and its durations agree.
+  claim result.flaws.all(flaw => flaw is :mismatch(_)) == is_measurable(event, rate)
+  claim if result.has_mismatch() {
+    result.source is some(source)
+      and result.record is some(record)
+      and source.size() != record.size()
+  }
 
   source_rate = if event.source_mode is some(mode) { rate.in_mode(mode) } else { rate }
   var flaws = List<Flaw>()
@@ -63,12 +73,40 @@ pub fn measure(event: Event, rate: Rate) -> Timing {
   Timing { source_rate, source, record, flaws }
 }
 
-spec fn is_measured(times: Times, rate: Rate, span: Span?) -> Bool {
-  if times.start.label.frame(rate) is some(start) and times.end.label.frame(rate) is some(end) {
-    start > end or (span is some(found) and found.start == start and found.end == end)
-  } else {
-    span is none
+// What a row's labels mean. Claims in the other files are made in these terms, and the code above
+// doesn't use them.
+pub spec fn reel_rate(event: Event, rate: Rate) -> Rate {
+  match event.source_mode {
+    some(mode) => rate.in_mode(mode)
+    none => rate
   }
+}
+
+pub spec fn source_span(event: Event, rate: Rate) -> Span? {
+  is_reversed = event.speed is some(speed) and speed.thousandths < 0
+  span_between(event.source, reel_rate(event, rate), is_reversed)
+}
+
+pub spec fn record_span(event: Event, rate: Rate) -> Span? {
+  span_between(event.record, rate, false)
+}
+
+spec fn span_between(times: Times, rate: Rate, is_reversed: Bool) -> Span? {
+  start = try times.start.label.frame(rate)
+  end = try times.end.label.frame(rate)
+  if start <= end { return Span { start, end } }
+  if times.start.label.hours == 23 and times.end.label.hours == 0 {
+    return Span { start, end: end + rate.per_day() }
+  }
+
+  if is_reversed { Span { start: end, end: start } } else { none }
+}
+
+// Both sides make a span, and any speed change starts from a frame that exists.
+pub spec fn is_measurable(event: Event, rate: Rate) -> Bool {
+  source_span(event, rate) is not none
+    and record_span(event, rate) is not none
+    and if event.speed is some(speed) { speed.entry.label.fault(reel_rate(event, rate)) is none }
 }
 
 // Some systems write a shot that plays in reverse with its later timecode first.

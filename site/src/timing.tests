@@ -51,3 +51,20 @@ test "a shot in reverse may give its later timecode first" {
   row = "1 A V C 10:00:02:00 10:00:00:00 01:00:00:00 01:00:02:00\nM2 A -024.0 10:00:02:00"
   expect sizes(timing(row, :fps24)) == (48, 48)
 }
+
+test "only hour 23 to hour 00 crosses midnight, even in reverse" {
+  record = "01:00:00:00 01:00:02:00"
+  expect timing(
+    "A {each("22:59:59:00 00:00:01:00", "23:59:59:00 01:00:01:00")} {record}",
+    :fps25,
+  ).flaws == [:backwards(:source)]
+  reversed = timing("A 23:59:59:00 00:00:01:00 {record}\nM2 A -025.0 00:00:00:24", :fps25)
+  expect reversed.source == Span { start: 2_159_975, end: 2_160_025 }
+}
+
+test "a speed change may be out by its rounding, and by no more" {
+  // At double speed, 20 seconds take 960 frames. The ends may be out by 3, and the speed by 2.
+  (frames, fits) = each((954, false), (955, true), (965, true), (966, false), (480, true))
+  row = "A 00:00:00:00 {Rate.fps24.timecode(frames)} 01:00:00:00 01:00:20:00"
+  expect timing("{row}\nM2 A 048.0 00:00:00:00", :fps24).flaws.is_empty() == fits
+}
