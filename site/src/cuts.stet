@@ -15,11 +15,28 @@ pub fn Cut.shows(self, track: Track, frame: Int) -> Bool {
 
 pub fn Cut.main_track(self) -> Track { @event.tracks.first() else :picture }
 
-// There's a cut for each event, in the same order.
 pub fn place(events: [Event], rate: Rate) -> List<Cut> {
+  claim are_placed(result, events, rate)
+  claim have_tails(result, events)
+
   var cuts = events.map(event => Cut { event, timing: timing.measure(event, rate) })
   if passes_midnight(events) {
-    for edit cut in cuts {
+    spec measured = cuts
+    for at, edit cut in cuts {
+      invariant every i, each in cuts {
+        each.event == events[i]
+          and each.tail == 0
+          and each.timing.source_rate == measured[i].timing.source_rate
+          and each.timing.source == measured[i].timing.source
+          and each.timing.flaws == measured[i].timing.flaws
+          and each.timing.record
+            == if i < at {
+              film_span(events[i], events, rate)
+            } else {
+              timing.record_span(events[i], rate)
+            }
+      }
+
       if cut.event.record.start.label.hours < 12 and cut.timing.record is some(span) {
         day = rate.per_day()
         cut.timing.record = Span { start: span.start + day, end: span.end + day }
@@ -27,8 +44,65 @@ pub fn place(events: [Event], rate: Rate) -> List<Cut> {
     }
   }
 
-  add_tails(edit cuts)
+  add_tails(edit cuts, events)
   cuts
+}
+
+// There's a cut for each event, in the same order, with that event's own spans and flaws.
+pub spec fn are_placed(cuts: [Cut], events: [Event], rate: Rate) -> Bool {
+  cuts.size == events.size and every at, cut in cuts {
+    cut.event == events[at]
+      and cut.timing.source_rate == timing.reel_rate(cut.event, rate)
+      and cut.timing.source == timing.source_span(cut.event, rate)
+      and cut.timing.record == film_span(cut.event, events, rate)
+      and cut.timing.flaws == timing.measure(cut.event, rate).flaws
+  }
+}
+
+// Where an event is in the film. If the film passes midnight, the morning is the next day's.
+pub spec fn film_span(event: Event, events: [Event], rate: Rate) -> Span? {
+  span = try timing.record_span(event, rate)
+  is_next_day = event.record.start.label.hours < 12
+    and (any other in events { other.record.start.label.hours == 23 })
+    and (any other in events { other.record.end.label.hours == 0 })
+  if not is_next_day { return span }
+  Span { start: span.start + rate.per_day(), end: span.end + rate.per_day() }
+}
+
+// A shot runs on for as long as the longest transition that leaves it, and for no other reason.
+pub spec fn have_tails(cuts: [Cut], events: [Event]) -> Bool {
+  have_tails_for(cuts, events, events.size)
+}
+
+spec fn have_tails_for(cuts: [Cut], events: [Event], done: Int) -> Bool {
+  cuts.size == events.size and 0 <= done <= events.size and every shot, cut in cuts {
+    (every at in 0..done {
+      if leaves(events, at, shot) { cut.tail >= blend(events[at]) }
+    })
+      and (cut.tail == 0
+        or any at in 0..done { leaves(events, at, shot) and cut.tail == blend(events[at]) })
+  }
+}
+
+// On each track, an event leaves the nearest shot above it that ends where it starts. If there's
+// none above, it leaves the first one below.
+pub spec fn leaves(events: [Event], at: Int, shot: Int) -> Bool {
+  0 <= at < events.size and 0 <= shot < events.size and any track in events[at].tracks {
+    precedes(events[shot], events[at], track)
+      and every rival in (if shot < at { shot + 1 } else { 0 })..max(shot, at) {
+        not precedes(events[rival], events[at], track)
+      }
+  }
+}
+
+pub spec fn blend(event: Event) -> Int {
+  if event.transition is :dissolve(frames) | :wipe(frames) { frames } else { 0 }
+}
+
+spec fn precedes(before: Event, after: Event, track: Track) -> Bool {
+  before.line != after.line
+    and before.tracks.has(track)
+    and before.record.end.label == after.record.start.label
 }
 
 // A film that starts at 00:00:00:00 may have its leader just before, at the end of the day.
@@ -38,21 +112,43 @@ fn passes_midnight(events: [Event]) -> Bool {
 }
 
 // The shot that a transition leaves is the latest one that ends where it starts, on the same track.
-fn add_tails(edit cuts: List<Cut>) {
-  for at in 0..cuts.size {
-    frames = cuts[at].event.transition.blended_frames()
+fn add_tails(edit cuts: List<Cut>, events: [Event]) {
+  proved require cuts.size == events.size and every cut in cuts { cut.tail == 0 }
+  claim cuts.size == events.size
+  claim every at, cut in cuts { identical(cut, Cut { ..(old cuts)[at], tail: cut.tail }) }
+  claim have_tails(cuts, events)
+
+  for at, event in events {
+    invariant have_tails_for(cuts, events, at)
+
+    frames = event.transition.blended_frames()
     if frames == 0 { continue }
-    for outgoing in outgoing_shots(cuts, at) {
+    spec before = cuts
+    shots = outgoing_shots(events, at)
+    for done, outgoing in shots {
+      invariant cuts.size == before.size and every shot, cut in cuts {
+        identical(cut, Cut {
+          ..before[shot],
+          tail: if shots[..done].has(shot) {
+            max(before[shot].tail, frames)
+          } else {
+            before[shot].tail
+          },
+        })
+      }
+
       cuts[outgoing].tail = max(cuts[outgoing].tail, frames)
     }
   }
 }
 
-fn outgoing_shots(cuts: [Cut], at: Size) -> List<Size> {
-  incoming = cuts[at].event
+fn outgoing_shots(events: [Event], at: Size) -> List<Size> {
+  claim every shot: Size { result.has(shot) == leaves(events, at, shot) }
+
+  incoming = events[at]
   incoming.tracks.filter_map(track => {
-    cuts[..at].find_last_where(cut => leads_into(cut.event, incoming, track))
-      else cuts.find_where(cut => leads_into(cut.event, incoming, track))
+    events[..at].find_last_where(event => leads_into(event, incoming, track))
+      else events.find_where(event => leads_into(event, incoming, track))
   })
 }
 
@@ -68,6 +164,15 @@ pub fn extent(cuts: [Cut]) -> Span? {
     if cut.timing.record is some(span) and span.start < span.end {
       result is some(whole) and whole.start <= span.start and span.end <= whole.end
     }
+  }
+
+  claim if result is some(whole) {
+    (any cut in cuts {
+      cut.timing.record is some(span) and span.start == whole.start and span.start < span.end
+    })
+      and (any cut in cuts {
+        cut.timing.record is some(span) and span.end == whole.end and span.start < span.end
+      })
   }
 
   filled = cuts.filter_map(cut => cut.timing.record).filter(span => span.start < span.end)

@@ -34,3 +34,10 @@ test "a list with no frames has no extent" {
   expect extent([]) is none
   expect extent(placed(["A 10:00:00:00 10:00:00:00 01:00:00:00 01:00:00:00"])) is none
 }
+
+test "a list that only starts late at night, or only at midnight, isn't moved a day" {
+  source = "A 10:00:00:00 10:00:02:00"
+  expect extent(placed(["{source} 00:00:00:00 00:00:02:00"])) == Span { start: 0, end: 50 }
+  expect extent(placed(["{source} 23:00:00:00 23:00:02:00", "{source} 01:00:00:00 01:00:02:00"]))
+    == Span { start: 90_000, end: 2_070_050 }
+}
