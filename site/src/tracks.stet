@@ -22,6 +22,11 @@ pub fn Track.order(self) -> Int {
 
 // The same tracks from top to bottom, with each only once.
 pub fn in_order(tracks: [Track]) -> List<Track> {
+  claim every track: Track { result.has(track) == tracks.has(track) }
+  claim every later in 0..result.size {
+    every earlier in 0..later { result[earlier] != result[later] }
+  }
+
   var different = List<Track>()
   for track in tracks {
     if not different.has(track) { different.push(track) }
