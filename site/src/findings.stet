@@ -33,21 +33,117 @@ pub fn Finding.is_at(self, track: Track, frame: Int) -> Bool {
 
 // Problems come before notes, and each are in the order of the list.
 pub fn collect(list: Edl, placed: [Cut], checked: [Lane], rate: Rate) -> List<Finding> {
-  var found = list.lines.filter_map(line => about_line(line, rate))
+  // Whatever is wrong gets a finding of its own kind, which says where it is.
+  claim has_lines(result, list, rate) and has_flaws(result, placed)
+  claim has_gaps(result, checked) and has_overlaps(result, checked)
+
+  // Anything else is only a note.
+  claim every finding in result {
+    finding.kind == :note
+      or (any line in list.lines { is_faulty(line, rate) and is_about_line(finding, line) })
+      or is_a_flaw(finding, placed)
+      or is_a_gap(finding, checked)
+      or is_an_overlap(finding, checked)
+  }
+
+  found = list.lines.filter_map(line => about_line(line, rate))
+    + about_flaws(placed, rate)
+    + about_gaps(list, placed, checked, rate)
+    + about_overlaps(placed, checked, rate)
+  found.sorted_by(finding => (not finding.is_problem(), finding.lines.first() else 0))
+}
+
+fn about_flaws(placed: [Cut], rate: Rate) -> List<Finding> {
+  claim has_flaws(result, placed) and every finding in result { is_a_flaw(finding, placed) }
+
+  var found = List<Finding>()
   for cut in placed {
     for flaw in cut.timing.flaws { found.push(about_flaw(cut, flaw, rate)) }
   }
 
+  found
+}
+
+fn about_gaps(list: Edl, placed: [Cut], checked: [Lane], rate: Rate) -> List<Finding> {
+  claim has_gaps(result, checked)
+  claim every finding in result { finding.kind == :note or is_a_gap(finding, checked) }
+
   left_out = unplaced_lines(list, placed)
-  for span, on in by_span(checked, lane => if lane.track == :key { [] } else { lane.gaps }) {
-    found.push(about_gap(span, on, placed, left_out, rate))
-  }
+  by_span(checked, lane => if lane.track == :key { [] } else { lane.gaps })
+    .map((span, on) => about_gap(span, on, placed, left_out, rate))
+}
 
-  for span, on in by_span(checked, lane => lane.overlaps) {
-    found.push(about_overlap(span, on, placed, rate))
-  }
+fn about_overlaps(placed: [Cut], checked: [Lane], rate: Rate) -> List<Finding> {
+  claim has_overlaps(result, checked)
+    and every finding in result { is_an_overlap(finding, checked) }
 
-  found.sorted_by(finding => (not finding.is_problem(), finding.lines.first() else 0))
+  by_span(checked, lane => lane.overlaps).map((span, on) => about_overlap(span, on, placed, rate))
+}
+
+pub spec fn has_lines(found: [Finding], list: Edl, rate: Rate) -> Bool {
+  every line in list.lines {
+    if is_faulty(line, rate) {
+      any finding in found { is_about_line(finding, line) }
+    }
+  }
+}
+
+pub spec fn has_flaws(found: [Finding], placed: [Cut]) -> Bool {
+  every cut in placed {
+    every flaw in cut.timing.flaws {
+      any finding in found { is_about_flaw(finding, cut, flaw) }
+    }
+  }
+}
+
+pub spec fn has_gaps(found: [Finding], checked: [Lane]) -> Bool {
+  every lane in checked {
+    lane.track != :picture or every gap in lane.gaps {
+      any finding in found { finding.kind == :gap and finding.place == gap }
+    }
+  }
+}
+
+pub spec fn has_overlaps(found: [Finding], checked: [Lane]) -> Bool {
+  every lane in checked {
+    every overlap in lane.overlaps {
+      any finding in found { finding.kind == :overlap and finding.place == overlap }
+    }
+  }
+}
+
+spec fn is_a_flaw(finding: Finding, placed: [Cut]) -> Bool {
+  any cut in placed {
+    any flaw in cut.timing.flaws { is_about_flaw(finding, cut, flaw) }
+  }
+}
+
+spec fn is_a_gap(finding: Finding, checked: [Lane]) -> Bool {
+  finding.kind == :gap
+    and finding.place is some(gap)
+    and any lane in checked { lane.track == :picture and lane.gaps.has(gap) }
+}
+
+spec fn is_an_overlap(finding: Finding, checked: [Lane]) -> Bool {
+  finding.kind == :overlap
+    and finding.place is some(overlap)
+    and any lane in checked { lane.overlaps.has(overlap) }
+}
+
+// The line can't be read, starts a second list, or disagrees with the rate about drop-frame.
+pub spec fn is_faulty(line: Line, rate: Rate) -> Bool {
+  line.meaning is :unreadable(_) | :another_title
+    or line.meaning == :record_mode(if rate.skipped > 0 { :non_drop } else { :drop })
+}
+
+spec fn is_about_line(finding: Finding, line: Line) -> Bool {
+  finding.lines == [line.number]
+    and finding.kind == if line.meaning is :unreadable(_) { :unreadable } else { :conflict }
+}
+
+spec fn is_about_flaw(finding: Finding, cut: Cut, flaw: Flaw) -> Bool {
+  finding.lines == [cut.event.line]
+    and finding.kind == if flaw is :mismatch(_) { :mismatch } else { :bad_timecode }
 }
 
 fn about_line(line: Line, rate: Rate) -> Finding? {
@@ -149,6 +245,16 @@ fn why_mismatched(cut: Cut, expected: Int) -> (Text, Text) {
 
 // The same break on several tracks is one finding.
 fn by_span(checked: [Lane], breaks: fn(Lane) -> List<Span>) -> Map<Span, List<Track>> {
+  claim every lane in checked {
+    every span in breaks(lane) { result.get(span) is some(on) and on.has(lane.track) }
+  }
+
+  claim every span, on in result {
+    on.size > 0 and every track in on {
+      any lane in checked { lane.track == track and breaks(lane).has(span) }
+    }
+  }
+
   var found = Map<Span, List<Track>>()
   for lane in checked {
     for span in breaks(lane) { found.get_or_insert(span, []).push(lane.track) }
@@ -164,6 +270,8 @@ fn unplaced_lines(list: Edl, placed: [Cut]) -> List<Size> {
 
 // Sound tracks are often empty on purpose, so only a gap in the picture is a problem.
 fn about_gap(gap: Span, on: [Track], placed: [Cut], left_out: [Size], rate: Rate) -> Finding {
+  claim result.place == gap and result.kind == if on.has(:picture) { :gap } else { :note }
+
   lines = placed
     .filter(cut => cut.shows(on[0], gap.start - 1) or cut.shows(on[0], gap.end))
     .map(cut => cut.event.line)
