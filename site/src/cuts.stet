@@ -160,23 +160,26 @@ fn leads_into(outgoing: Event, incoming: Event, track: Track) -> Bool {
 
 // From the film's first frame to its last, on any track. It's none if the film has no frames.
 pub fn extent(cuts: [Cut]) -> Span? {
-  claim every cut in cuts {
-    if cut.timing.record is some(span) and span.start < span.end {
-      result is some(whole) and whole.start <= span.start and span.end <= whole.end
-    }
-  }
-
-  claim if result is some(whole) {
-    (any cut in cuts {
-      cut.timing.record is some(span) and span.start == whole.start and span.start < span.end
-    })
-      and (any cut in cuts {
-        cut.timing.record is some(span) and span.end == whole.end and span.start < span.end
-      })
-  }
+  claim is_extent(result, cuts)
 
   filled = cuts.filter_map(cut => cut.timing.record).filter(span => span.start < span.end)
   first = try filled.min_by(span => span.start)
   last = try filled.max_by(span => span.end)
   Span { start: first.start, end: last.end }
+}
+
+pub spec fn is_extent(film: Span?, cuts: [Cut]) -> Bool {
+  (every cut in cuts {
+    if cut.timing.record is some(span) and span.start < span.end {
+      film is some(whole) and whole.start <= span.start and span.end <= whole.end
+    }
+  })
+    and if film is some(whole) {
+      (any cut in cuts {
+        cut.timing.record is some(span) and whole.start == span.start < span.end
+      })
+        and any cut in cuts {
+          cut.timing.record is some(span) and span.start < span.end == whole.end
+        }
+    }
 }

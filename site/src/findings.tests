@@ -1,11 +1,9 @@
 import ./explain
 import ./reels
+import ./report
 
 fn found(text: Str, rate: Rate = :fps25) -> List<Text> {
-  list = edl.read(text)
-  placed = cuts.place(list.events, rate)
-  checked = if cuts.extent(placed) is some(film) { lanes.check_all(placed, film) } else { [] }
-  collect(list, placed, checked, rate)
+  report.check(edl.read(text), rate).found
     .map(finding => "{phrases.lines(finding.lines)}: {finding.title}. {finding.detail}")
 }
 
@@ -96,10 +94,9 @@ test "in any list, a row's footage is all kept, or else the row is reported" (
   handles: u16,
 ) {
   list = edl.read(list_of(rows))
-  placed = cuts.place(list.events, rate)
+  checked = report.check(list, rate)
+  (placed, reported) = (checked.placed, checked.problems)
   pulled = reels.pull_list(placed, handles)
-  checked = if cuts.extent(placed) is some(film) { lanes.check_all(placed, film) } else { [] }
-  reported = collect(list, placed, checked, rate).filter(finding => finding.is_problem())
   expect list.events.size == rows.size
   expect list.lines.all(line => not explain.line(line.meaning, placed).is_empty())
 

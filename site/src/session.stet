@@ -2,15 +2,13 @@
 import json { Json }
 import storage
 import extra/code_view
-import ./cuts
 import ./edl
 import ./examples { Example }
-import ./findings
 import ./footage { Handles }
-import ./lanes
 import ./pull_sheet { Sheet }
 import ./rates
 import ./reels
+import ./report
 import ./timecode { Rate }
 
 data Saved { text: Text, rate: Rate, handles: Handles }
@@ -38,11 +36,12 @@ pub live title = if @list.title is some(given) and not given.is_empty() {
   "Untitled list"
 }
 
-pub live placed = cuts.place(@list.events, @rate)
-pub live film = cuts.extent(@placed)
-pub live checked = if @film is some(film) { lanes.check_all(@placed, film) } else { [] }
-pub live found = findings.collect(@list, @placed, @checked, @rate)
-pub live problems = @found.filter(finding => finding.is_problem())
+live latest_report = report.check(@list, @rate)
+pub live placed = @latest_report.placed
+pub live film = @latest_report.film
+pub live checked = @latest_report.checked
+pub live found = @latest_report.found
+pub live problems = @latest_report.problems
 
 pub live fits = Rate.all.map(each_rate => rates.fit(@list, each_rate))
 pub live fit = @fits[Int(@rate)]

@@ -1,0 +1,131 @@
+// The whole check of a list at one rate, from its events to the verdict.
+import ./cuts { Cut }
+import ./edl { Edl }
+import ./event { Event }
+import ./findings { Finding }
+import ./lanes { Lane, shots_on }
+import ./spans { Span, covers }
+import ./timecode { Rate }
+import ./timing
+import ./tracks { Track }
+
+pub type Report {
+  pub readonly placed: List<Cut>,
+  pub readonly film: Span?,
+  pub readonly checked: List<Lane>,
+  pub readonly found: List<Finding>,
+  pub readonly problems: List<Finding>,
+}
+
+pub fn check(list: Edl, rate: Rate) -> Report {
+  spec placed = result.placed
+  claim cuts.are_placed(placed, list.events, rate) and cuts.have_tails(placed, list.events)
+  claim cuts.is_extent(result.film, placed)
+  claim if result.film is some(film) { lanes.are_checked(result.checked, placed, film) }
+  claim result.problems == result.found.filter(finding => finding.kind != :note)
+
+  // "No problems" is the verdict on every sound list, and on no other.
+  claim result.problems.is_empty()
+    == ((every line in list.lines { not findings.is_faulty(line, rate) })
+      and (every cut in placed { cut.timing.flaws.is_empty() })
+      and not has_a_hole(placed, result.film)
+      and not has_a_clash(placed))
+
+  // Nobody is told that all is well when a row is unmeasured, or is even one frame out.
+  claim if result.problems.is_empty() {
+    every event in list.events {
+      timing.is_measurable(event, rate)
+        and (event.speed is not none or durations_agree(event, rate))
+    }
+  }
+
+  laid = cuts.place(list.events, rate)
+  film = cuts.extent(laid)
+  checked = if film is some(whole) { lanes.check_all(laid, whole) } else { [] }
+  found = findings.collect(list, laid, checked, rate)
+  problems = found.filter(finding => finding.is_problem())
+  prove has_a_hole(laid, film) == any finding in found { finding.kind == :gap } by {
+    holes_are_gaps(laid, film, checked)
+    prove every lane in checked {
+      if lane.track == :picture and lane.gaps.size > 0 {
+        any finding in found { finding.kind == :gap and finding.place == lane.gaps[0] }
+      }
+    }
+  }
+
+  prove has_a_clash(laid) == any finding in found { finding.kind == :overlap } by {
+    clashes_are_overlaps(laid, film, checked)
+    prove every lane in checked {
+      if lane.overlaps.size > 0 {
+        any finding in found {
+          finding.kind == :overlap and finding.place == lane.overlaps[0]
+        }
+      }
+    }
+  }
+
+  prove problems.is_empty() == every finding in found { finding.kind == :note }
+  Report { placed: laid, film, checked, found, problems }
+}
+
+// The film has a picture, but not on some frame between its first and its last.
+spec fn has_a_hole(placed: [Cut], film: Span?) -> Bool {
+  opaque
+  film is some(whole)
+    and (any cut in placed { cut.event.tracks.has(:picture) })
+    and any frame in whole.start..whole.end { shots_on(placed, :picture, frame) == 0 }
+}
+
+spec fn has_a_clash(placed: [Cut]) -> Bool {
+  opaque
+  any track: Track {
+    any frame: Int { shots_on(placed, track, frame) >= 2 }
+  }
+}
+
+spec fn durations_agree(event: Event, rate: Rate) -> Bool {
+  timing.source_span(event, rate) is some(source)
+    and timing.record_span(event, rate) is some(record)
+    and source.end - source.start == record.end - record.start
+}
+
+proof fn holes_are_gaps(placed: [Cut], film: Span?, checked: [Lane]) {
+  require if film is some(whole) {
+    lanes.are_checked(checked, placed, whole)
+  } else {
+    checked.is_empty()
+  }
+
+  claim has_a_hole(placed, film)
+    == any lane in checked { lane.track == :picture and lane.gaps.size > 0 }
+
+  prove every lane in checked {
+    if lane.gaps.size > 0 { covers(lane.gaps, lane.gaps[0].start) }
+  }
+}
+
+proof fn clashes_are_overlaps(placed: [Cut], film: Span?, checked: [Lane]) {
+  require cuts.is_extent(film, placed)
+  require if film is some(whole) {
+    lanes.are_checked(checked, placed, whole)
+  } else {
+    checked.is_empty()
+  }
+
+  claim has_a_clash(placed) == any lane in checked { lane.overlaps.size > 0 }
+
+  prove every lane in checked {
+    if lane.overlaps.size > 0 {
+      covers(lane.overlaps, lane.overlaps[0].start)
+        and shots_on(placed, lane.track, lane.overlaps[0].start) >= 2
+    }
+  }
+
+  prove every track: Track {
+    every frame: Int {
+      if shots_on(placed, track, frame) >= 2 {
+        film is not none and any cut in placed { cut.event.tracks.has(track) }
+      }
+    }
+  }
+}
