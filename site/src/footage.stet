@@ -47,7 +47,8 @@ fn played_at(speed: Speed, cut: Cut) -> Span? {
   entry = try speed.entry.label.frame(rate)
   frames = timing.source_frames((try cut.timing.record).size() + cut.tail, speed, rate)
   if speed.thousandths < 0 {
-    Span { start: max(0, entry + 1 - frames), end: entry + 1 }
+    start = (entry + 1 - frames).floor_mod(rate.per_day())
+    Span { start, end: start + frames }
   } else {
     Span { start: entry, end: entry + frames }
   }

@@ -79,3 +79,11 @@ test "a reel's total is the number of different frames that its rows list" (
     expect reel.frames == seen.count(((is_first_reel, _)) => is_first_reel == (reel.name == "A"))
   }
 }
+
+test "a shot that plays in reverse through midnight keeps the frames before it" {
+  record = "01:00:00:00 01:00:02:00"
+  expect ranges(pulled("A 23:59:59:00 00:00:01:00 {record}\nM2 A -050.0 00:00:00:24")[0])
+    == ["00:00:00:00-00:00:01:00", "23:59:57:00-00:00:00:00"]
+  expect ranges(pulled("A 00:00:00:00 00:00:02:00 {record}\nM2 A -025.0 00:00:01:24")[0])
+    == ["00:00:00:00-00:00:02:00"]
+}

@@ -95,3 +95,12 @@ test "a pull list that has handles says so when it leaves the page" {
   tab.click("Copy")
   expect "{tab.copied() else ""}".contains("with 2-frame handles")
 }
+
+test "the fastest speed under the longest dissolve needs the whole day" {
+  tab = open_with("""
+    1 A V C 10:00:00:00 10:00:02:00 01:00:00:00 01:00:02:00
+    M2 A -2147483.648 10:00:00:00
+    2 B V D 4294967295 11:00:00:00 11:00:02:00 01:00:02:00 01:00:04:00
+    """)
+  expect totals(tab) == ["A", "2,073,600", "B", "48"]
+}

@@ -147,7 +147,10 @@ fn crosses_midnight(times: Times) -> Bool {
 pub fn source_frames(record_frames: Int, speed: Speed?, rate: Rate) -> Int {
   change = speed else return record_frames
   if change.thousandths == 0 { return min(record_frames, 1) }
-  (record_frames * Int(change.thousandths).abs()).ceil_div(rate.per_second * 1000)
+
+  // A list can give a speed and a dissolve whose product is too large for an Int.
+  normal = rate.per_second * 1000
+  Int((i128(record_frames) * Int(change.thousandths).abs() + normal - 1) / normal)
 }
 
 // A list rounds a speed to a tenth of a frame a second, and rounds both ends of the shot, so a
