@@ -11,6 +11,8 @@ pub type Handles = u16
 pub fn needed(cut: Cut, handles: Handles) -> List<Span> {
   spec day = cut.timing.source_rate.per_day()
 
+  claim every frame: Int { covers(result, frame) == needs(cut, handles, frame) }
+
   // Whatever else the cut needs, no frame that its row lists is ever left out.
   claim if cut.timing.source is some(source) {
     every frame in source.start..source.end { covers(result, frame % day) }
@@ -37,6 +39,31 @@ pub fn needed(cut: Cut, handles: Handles) -> List<Span> {
 
   with_tail = Span { start: source.start, end: source.end + cut.tail }
   within_day(widen(with_tail, handles), rate.per_day())
+}
+
+// Whether a cut relies on a frame of its reel's day. At normal speed, it needs the frames that its
+// row lists and its tail. With a speed change, it needs those that it lists and those that it
+// plays.
+pub spec fn needs(cut: Cut, handles: Handles, frame: Int) -> Bool {
+  source = cut.timing.source else return false
+  rate = cut.timing.source_rate
+  day = rate.per_day()
+  listed = source.end - source.start
+  speed =
+    cut.event.speed else return is_in_run(frame, source.start, listed + cut.tail, handles, day)
+  if is_in_run(frame, source.start, listed, handles, day) { return true }
+
+  entry = speed.entry.label.frame(rate) else return false
+  record = cut.timing.record else return false
+  played = timing.frames_played(record.end - record.start + cut.tail, speed, rate)
+  first = if speed.thousandths < 0 { (entry + 1 - played).floor_mod(day) } else { entry }
+  is_in_run(frame, first, played, handles, day)
+}
+
+// A run of frames, with its handles, carries on past midnight into the start of the day.
+spec fn is_in_run(frame: Int, first: Int, size: Int, handles: Handles, day: Int) -> Bool {
+  end = first + size + handles
+  size > 0 and 0 <= frame < day and (first - handles <= frame < end or frame + day < end)
 }
 
 // The frames that a speed change passes over, which may go beyond those that its row lists.

@@ -1,5 +1,6 @@
 // What's playing at one frame of the film.
 import ./cuts { Cut }
+import ./footage
 import ./tracks { Track }
 
 // `source_frame` is none if the cut's source timecodes make no sense. A layer that `is_leaving`
@@ -8,6 +9,13 @@ pub data Layer { key line: Size, cut: Cut, source_frame: Int?, is_leaving: Bool 
 
 // The shots that are leaving come first.
 pub fn layers(placed: [Cut], track: Track, frame: Int) -> List<Layer> {
+  // A frame that the monitor shows is never thrown away, unless its row lists too few.
+  claim every layer in result {
+    if layer.source_frame is some(shown) and not is_short(layer.cut) {
+      footage.needs(layer.cut, 0, shown.floor_mod(layer.cut.timing.source_rate.per_day()))
+    }
+  }
+
   var found = List<Layer>()
   for cut in placed {
     span = cut.timing.record else continue
@@ -20,7 +28,20 @@ pub fn layers(placed: [Cut], track: Track, frame: Int) -> List<Layer> {
   found.sorted_by(layer => not layer.is_leaving)
 }
 
+spec fn is_short(cut: Cut) -> Bool {
+  cut.event.speed is none
+    and cut.timing.source is some(source)
+    and cut.timing.record is some(record)
+    and source.end - source.start < record.end - record.start
+}
+
 fn source_at(cut: Cut, offset: Int) -> Int? {
+  proved require cut.timing.record is some(record)
+    and 0 <= offset < record.end - record.start + cut.tail
+  claim if result is some(shown) and not is_short(cut) {
+    footage.needs(cut, 0, shown.floor_mod(cut.timing.source_rate.per_day()))
+  }
+
   source = try cut.timing.source
   speed = cut.event.speed else return source.start + offset
   rate = cut.timing.source_rate

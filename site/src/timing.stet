@@ -145,12 +145,22 @@ fn crosses_midnight(times: Times) -> Bool {
 
 // How many frames of source it takes to fill so many frames of the film.
 pub fn source_frames(record_frames: Int, speed: Speed?, rate: Rate) -> Int {
+  claim if record_frames >= 0 and speed is some(changed) {
+    result == frames_played(record_frames, changed, rate)
+  }
+
   change = speed else return record_frames
   if change.thousandths == 0 { return min(record_frames, 1) }
 
   // A list can give a speed and a dissolve whose product is too large for an Int.
   normal = rate.per_second * 1000
   Int((i128(record_frames) * Int(change.thousandths).abs() + normal - 1) / normal)
+}
+
+// A freeze holds one frame. At any other speed, part of a frame counts as a whole one.
+pub spec fn frames_played(record_frames: Int, speed: Speed, rate: Rate) -> Int {
+  if speed.thousandths == 0 { return min(record_frames, 1) }
+  (record_frames * Int(speed.thousandths).abs()).ceil_div(rate.per_second * 1000)
 }
 
 // A list rounds a speed to a tenth of a frame a second, and rounds both ends of the shot, so a
