@@ -40,3 +40,8 @@ test "a row that can't be read says what's wrong with it" {
   expect read("001 A001 V D {times}") fails :bad_columns("V D")
   expect read("001 A001 X C {times}") fails :bad_columns("X C")
 }
+
+test "only BL, BLK and BLACK are black, whatever their capitals" {
+  expect read("{each("BL", "bl", "BLK", "Black")} {times}").is_black()
+  expect not read("{each("B", "BL1", "BLUE", "BLACKMAGIC", "AX")} {times}").is_black()
+}

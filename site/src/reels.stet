@@ -23,20 +23,14 @@ pub type Reel {
 
 // The reels are in order of their names.
 pub fn pull_list(cuts: [Cut], handles: Handles) -> List<Reel> {
-  // A card that the film relies on is never missing from the list.
-  claim every cut in cuts {
-    cut.event.is_black() or any reel in result { reel.name == cut.event.reel }
-  }
-
-  // A reel's ranges have every frame that one of its cuts needs, and no others.
-  claim every reel in result {
-    every frame: Int {
-      covers(reel.ranges, frame) == is_needed(cuts, reel.name, handles, frame)
-    }
-  }
+  claim are_pulled(result, cuts, handles)
 
   var reels = List<Reel>()
-  for cut in cuts {
+  for at, cut in cuts {
+    invariant every done in cuts[..at] {
+      done.event.is_black() or any reel in reels { reel.name == done.event.reel }
+    }
+
     if cut.event.is_black() or reels.any(reel => reel.name == cut.event.reel) { continue }
     reels.push(pull(cuts, cut.event.reel, cut.timing.source_rate, handles))
   }
@@ -45,17 +39,48 @@ pub fn pull_list(cuts: [Cut], handles: Handles) -> List<Reel> {
   reels
 }
 
-spec fn is_needed(cuts: [Cut], reel: Str, handles: Handles, frame: Int) -> Bool {
-  any cut in cuts {
-    cut.event.reel == reel and covers(footage.needed(cut, handles), frame)
+pub spec fn are_pulled(reels: [Reel], cuts: [Cut], handles: Handles) -> Bool {
+  // A card that the film relies on is never missing from the list.
+  has_every_card = every cut in cuts {
+    cut.event.is_black() or any reel in reels { reel.name == cut.event.reel }
   }
+
+  // Each reel is a card that the film uses, is never black, and is counted as its rows are.
+  has_only_cards = every reel in reels {
+    any cut in cuts {
+      cut.event.reel == reel.name
+        and not cut.event.is_black()
+        and cut.timing.source_rate == reel.rate
+    }
+  }
+
+  has_none_twice = every later in 0..reels.size {
+    every earlier in 0..later { reels[earlier].name != reels[later].name }
+  }
+
+  has_every_card
+    and has_only_cards
+    and has_none_twice
+    and every reel in reels { is_exact(reel, cuts, handles) }
+}
+
+// A reel's ranges have every frame that one of its cuts needs, and no others. It's unsure of just
+// those lines whose footage can't be worked out.
+spec fn is_exact(reel: Reel, cuts: [Cut], handles: Handles) -> Bool {
+  (every frame: Int {
+    covers(reel.ranges, frame) == any cut in cuts {
+      cut.event.reel == reel.name and footage.needs(cut, handles, frame)
+    }
+  })
+    and every line: Size {
+      reel.unsure_lines.has(line) == any cut in cuts {
+        cut.event.reel == reel.name and cut.event.line == line and is_unsure(cut)
+      }
+    }
 }
 
 fn pull(cuts: [Cut], name: Str, rate: Rate, handles: Handles) -> Reel {
-  claim result.name == name
-  claim every frame: Int {
-    covers(result.ranges, frame) == is_needed(cuts, name, handles, frame)
-  }
+  claim result.name == name and result.rate == rate and is_exact(result, cuts, handles)
 
   var kept = List<Span>(), uses = List<Use>(), unsure_lines = List<Size>()
   for cut in cuts {
