@@ -158,6 +158,55 @@ fn leads_into(outgoing: Event, incoming: Event, track: Track) -> Bool {
     and outgoing.record.end.label == incoming.record.start.label
 }
 
+// The lines that leave it unclear which shot runs on under a transition. One that can't be placed
+// may be either side of it, and a transition that starts inside a shot doesn't say where that ends.
+pub fn unclear_lines(cuts: [Cut]) -> List<Size> {
+  claim every line: Size {
+    result.has(line) == any cut in cuts { cut.event.line == line and may_hide_a_tail(cut, cuts) }
+  }
+
+  transitions = cuts.filter(cut => cut.event.transition.blended_frames() > 0)
+  blended = tracks.in_order(transitions.flat_map(cut => cut.event.tracks))
+  var lines = List<Size>()
+  for cut in cuts {
+    if is_unclear(cut, cuts, blended) { lines.push(cut.event.line) }
+  }
+
+  lines
+}
+
+fn is_unclear(cut: Cut, cuts: [Cut], blended: [Track]) -> Bool {
+  proved require every track: Track {
+    blended.has(track)
+      == any other in cuts { blend(other.event) > 0 and other.event.tracks.has(track) }
+  }
+
+  claim result == may_hide_a_tail(cut, cuts)
+
+  frames = cut.event.transition.blended_frames()
+  span = cut.timing.record
+    else return (frames > 0 or not cut.event.is_black())
+      and cut.event.tracks.any(track => blended.has(track))
+
+  frames > 0 and cuts.any(other => {
+    other.timing.record is some(shot)
+      and shot.start < span.start < shot.end < span.start + frames
+      and other.event.tracks.any(track => cut.event.tracks.has(track))
+      and not other.event.is_black()
+  })
+}
+
+pub spec fn may_hide_a_tail(cut: Cut, cuts: [Cut]) -> Bool {
+  any other in cuts {
+    (any track in cut.event.tracks { other.event.tracks.has(track) }) and match cut.timing.record {
+      none => blend(other.event) > 0 and (blend(cut.event) > 0 or not cut.event.is_black())
+      some(span) => not other.event.is_black()
+        and other.timing.record is some(shot)
+        and shot.start < span.start < shot.end < span.start + blend(cut.event)
+    }
+  }
+}
+
 // From the film's first frame to its last, on any track. It's none if the film has no frames.
 pub fn extent(cuts: [Cut]) -> Span? {
   claim is_extent(result, cuts)

@@ -41,3 +41,17 @@ test "a list that only starts late at night, or only at midnight, isn't moved a 
   expect extent(placed(["{source} 23:00:00:00 23:00:02:00", "{source} 01:00:00:00 01:00:02:00"]))
     == Span { start: 90_000, end: 2_070_050 }
 }
+
+test "a row is unclear if it may hide the shot that a dissolve leaves" {
+  shot = "1 A V C 10:00:00:00 10:00:02:00 01:00:00:00"
+  dissolve = "2 B V D 012 11:00:00:00 11:00:02:00"
+  joined = "{dissolve} 01:00:02:00 01:00:04:00"
+  expect unclear_lines(placed(["{shot} 01:00:02:99", joined])) == [1]
+  expect unclear_lines(placed(["{shot} 01:00:02:00", "{dissolve} 01:00:02:99 01:00:04:00"])) == [2]
+  expect unclear_lines(placed(["{shot} 01:00:02:{each("01", "11")}", joined])) == [2]
+
+  // A shot that lasts the whole dissolve, is black or is on another track needs nothing more.
+  expect unclear_lines(placed(["{shot} 01:00:02:{each("00", "12")}", joined])).is_empty()
+  expect unclear_lines(placed(["{shot.replace(" A ", " BL ")} 01:00:02:99", joined])).is_empty()
+  expect unclear_lines(placed(["{shot.replace(" V ", " A ")} 01:00:02:99", joined])).is_empty()
+}

@@ -1,6 +1,7 @@
 // The pull list as it leaves the page, for whoever copies the cards. A warning goes with it, since
 // they won't see the page.
 import csv
+import ./cuts { Cut }
 import ./edl { Edl }
 import ./footage { Handles }
 import ./phrases
@@ -8,8 +9,9 @@ import ./reels { Reel }
 import ./timecode { Rate }
 
 // The lines that may need footage which isn't in the pull list.
-pub fn uncounted_lines(list: Edl, pulled: [Reel]) -> List<Size> {
-  (list.unreadable_lines() + pulled.flat_map(reel => reel.unsure_lines)).sorted()
+pub fn uncounted_lines(list: Edl, placed: [Cut], pulled: [Reel]) -> List<Size> {
+  unsure = pulled.flat_map(reel => reel.unsure_lines)
+  Set.of(list.unreadable_lines() + unsure + cuts.unclear_lines(placed)).keys().sorted()
 }
 
 pub fn warnings(uncounted: [Size], likely_rate: Rate?) -> List<Text> {

@@ -58,7 +58,13 @@ pub view ReelsPanel() {
     table={@table}
     label="Footage to keep"
     class="reels"
-    empty="This list needs no footage."
+    empty={
+      if session.uncounted_lines.is_empty() {
+        "This list needs no footage."
+      } else {
+        "No footage could be worked out."
+      }
+    }
   >
     view cell(row, field) {
       reel = session.pull_list.get(row.position) else return

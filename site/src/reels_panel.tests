@@ -1,6 +1,6 @@
 import csv
 import test_tabs { BrowserTab, css, open_tab, role }
-import ./helpers { figures, open_with }
+import ./helpers { field, figures, open_with }
 
 with test_tabs
 
@@ -103,4 +103,22 @@ test "the fastest speed under the longest dissolve needs the whole day" {
     2 B V D 4294967295 11:00:00:00 11:00:02:00 01:00:02:00 01:00:04:00
     """)
   expect totals(tab) == ["A", "2,073,600", "B", "48"]
+}
+
+test "a fade to black that can't be placed leaves the pull list incomplete" {
+  tab = open_with("""
+    1 A  V C     10:00:00:00 10:00:02:00 01:00:00:00 01:00:02:00
+    2 BL V D 012 00:00:00:00 00:00:02:00 01:00:02:99 01:00:04:00
+    """)
+  expect figures(tab)[3] == "At least 48 frames"
+  expect tab.is_visible("This is incomplete. The footage for line 2 couldn't be worked out.")
+}
+
+test "a list whose rows can't be read isn't said to need no footage" {
+  black = "BL 00:00:00:00 00:00:01:00 01:00:00:00 01:00:01:00"
+  tab = open_with(black)
+  expect tab.is_visible("This list needs no footage.")
+  tab.type(field, "{black}\nA 10:00:00:00")
+  expect not tab.is_visible("This list needs no footage.")
+  expect tab.is_visible("No footage could be worked out.")
 }

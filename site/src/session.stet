@@ -50,7 +50,7 @@ pub live better_fit = rates.suggest(@fit, @fits)
 live chosen_handles = read_handles(@typed_handles.trim())
 pub live handles = @chosen_handles else 0
 pub live pull_list = reels.pull_list(@placed, @handles)
-pub live uncounted_lines = pull_sheet.uncounted_lines(@list, @pull_list)
+pub live uncounted_lines = pull_sheet.uncounted_lines(@list, @placed, @pull_list)
 
 pub live sheet = Sheet {
   title: @title,
