@@ -145,9 +145,16 @@ fn takes_speed(event: Event, reel: Str) -> Bool {
 fn Reader.read_more_sound(edit self, channels: [Word]) -> Meaning {
   at = @latest_edit().last() else return :unknown
   added = tracks.parse(channels.map(word => "A{word.text}").join("")) else return :unknown
-  edit event = @edl.events[at]
-  event.tracks.extend(added)
-  event.tracks = tracks.in_order(event.tracks)
+  last = @edl.events[at]
+  widened = tracks.in_order(last.tracks + added)
+
+  // The shot that a dissolve leaves is on the same channels, and has to run on underneath it.
+  is_blend = last.transition.blended_frames() > 0
+  if is_blend and at > @edit_start and @edl.events[at - 1].tracks == last.tracks {
+    @edl.events[at - 1].tracks = widened
+  }
+
+  @edl.events[at].tracks = widened
   :more_sound(at)
 }
 

@@ -1,3 +1,5 @@
+import ./tracks { Track }
+
 const times = "14:02:10:00 14:02:15:00 01:00:05:00 01:00:10:00"
 
 fn read_lines(lines: [Text]) -> Edl { read(lines.join("\r\n")) }
@@ -82,3 +84,10 @@ test "semicolons say that a list is drop-frame" {
 }
 
 test "any text can be read" (text: Text) { expect read(text).lines.size <= text.lines().size }
+
+test "more sound channels go to both sides of a dissolve, and to no other row" {
+  (before, tracks_before): (Text, List<Track>) =
+    each(("2 A NONE C", [:sound(3)]), ("1 A NONE C", []), ("2 A V C", [:picture]))
+  edl = read_lines(["{before} {times}", "2 B NONE D 012 {times}", "AUD 3"])
+  expect edl.events.map(event => event.tracks) == [tracks_before, [:sound(3)]]
+}

@@ -87,3 +87,12 @@ test "a shot that plays in reverse through midnight keeps the frames before it" 
   expect ranges(pulled("A 00:00:00:00 00:00:02:00 {record}\nM2 A -025.0 00:00:01:24")[0])
     == ["00:00:00:00-00:00:02:00"]
 }
+
+test "a dissolve on the third sound channel needs more of the shot that it leaves" {
+  reels = pulled("""
+    1 A NONE C     10:00:00:00 10:00:02:00 01:00:00:00 01:00:02:00
+    1 B NONE D 012 11:00:00:00 11:00:02:00 01:00:02:00 01:00:04:00
+    AUD 3
+    """)
+  expect ranges(reels[0]) == ["10:00:00:00-10:00:02:12"]
+}
