@@ -35,6 +35,11 @@ pub fn Edl.line(self, number: Size) -> read Line? {
 }
 
 pub fn Edl.unreadable_lines(self) -> List<Size> {
+  claim every number: Size {
+    result.has(number)
+      == any line in @lines { line.number == number and line.meaning is :unreadable(_) }
+  }
+
   @lines.filter(line => line.meaning is :unreadable(_)).map(line => line.number)
 }
 

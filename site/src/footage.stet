@@ -60,6 +60,14 @@ pub spec fn needs(cut: Cut, handles: Handles, frame: Int) -> Bool {
   is_in_run(frame, first, played, handles, day)
 }
 
+pub proof fn listed_frames_are_needed(cut: Cut, handles: Handles) {
+  claim if cut.timing.source is some(source) {
+    every frame in source.start..source.end {
+      needs(cut, handles, frame % cut.timing.source_rate.per_day())
+    }
+  }
+}
+
 // A run of frames, with its handles, carries on past midnight into the start of the day.
 spec fn is_in_run(frame: Int, first: Int, size: Int, handles: Handles, day: Int) -> Bool {
   end = first + size + handles

@@ -1,40 +1,129 @@
 // The pull list as it leaves the page, for whoever copies the cards. A warning goes with it, since
 // they won't see the page.
 import csv
-import ./cuts { Cut }
-import ./edl { Edl }
+import ./cuts
+import ./event { Event }
 import ./footage { Handles }
 import ./phrases
 import ./reels { Reel }
+import ./report { Report }
+import ./spans { covers }
 import ./timecode { Rate }
+import ./timing
 
-// The lines that may need footage which isn't in the pull list.
-pub fn uncounted_lines(list: Edl, placed: [Cut], pulled: [Reel]) -> List<Size> {
-  unsure = pulled.flat_map(reel => reel.unsure_lines)
-  Set.of(list.unreadable_lines() + unsure + cuts.unclear_lines(placed)).keys().sorted()
+// `uncounted` has the lines that may need footage which isn't in the pull list. Only `prepare` can
+// make a sheet, so there's no way to have one without them.
+pub type Sheet {
+  pub readonly title: Text,
+  pub readonly rate: Rate,
+  pub readonly handles: Handles,
+  pub readonly pulled: List<Reel>,
+  pub readonly uncounted: List<Size>,
+  pub readonly likely_rate: Rate?,
 }
 
-pub fn warnings(uncounted: [Size], likely_rate: Rate?) -> List<Text> {
+pub fn prepare(checked: Report, title: Str, handles: Handles, likely_rate: Rate?) -> Sheet {
+  claim result.rate == checked.rate
+    and result.handles == handles
+    and result.likely_rate == likely_rate
+  claim reels.are_pulled(result.pulled, checked.placed, handles)
+  claim every number: Size {
+    result.uncounted.has(number) == is_uncounted(checked, number)
+  }
+
+  // No card goes back too soon: each row's frames are all there, or the sheet names its line.
+  claim every event in checked.list.events {
+    event.is_black()
+      or result.uncounted.has(event.line)
+      or is_kept(event, checked.rate, result.pulled)
+  }
+
+  pulled = reels.pull_list(checked.placed, handles)
+  uncounted = uncounted_lines(checked, pulled, handles)
+  prove every at, event in checked.list.events {
+    event.is_black() or uncounted.has(event.line) or is_kept(event, checked.rate, pulled)
+  } by {
+    prove checked.placed[at].event == event
+    footage.listed_frames_are_needed(checked.placed[at], handles)
+  }
+
+  Sheet { title, rate: checked.rate, handles, pulled, uncounted, likely_rate }
+}
+
+fn uncounted_lines(checked: Report, pulled: [Reel], handles: Handles) -> List<Size> {
+  proved require reels.are_pulled(pulled, checked.placed, handles)
+  claim every number: Size { result.has(number) == is_uncounted(checked, number) }
+
+  unsure = pulled.flat_map(reel => reel.unsure_lines)
+  prove every cut in checked.placed { reels.is_unsure(cut) == is_unknown(cut.event, checked.rate) }
+  prove every number: Size {
+    unsure.has(number) == any reel in pulled { reel.unsure_lines.has(number) }
+  }
+
+  prove every number: Size {
+    unsure.has(number) == any cut in checked.placed {
+      cut.event.line == number and not cut.event.is_black() and reels.is_unsure(cut)
+    }
+  }
+
+  doubts = checked.list.unreadable_lines() + unsure + cuts.unclear_lines(checked.placed)
+  lines = Set.of(doubts).keys().sorted()
+  prove every number: Size { lines.has(number) == doubts.has(number) }
+  lines
+}
+
+spec fn is_uncounted(checked: Report, number: Size) -> Bool {
+  (any line in checked.list.lines { line.number == number and line.meaning is :unreadable(_) })
+    or any cut in checked.placed {
+      cut.event.line == number
+        and ((not cut.event.is_black() and is_unknown(cut.event, checked.rate))
+          or cuts.may_hide_a_tail(cut, checked.placed))
+    }
+}
+
+// A speed change's footage depends on its length in the film, and on where it starts from.
+spec fn is_unknown(event: Event, rate: Rate) -> Bool {
+  if event.speed is none {
+    timing.source_span(event, rate) is none
+  } else {
+    not timing.is_measurable(event, rate)
+  }
+}
+
+spec fn is_kept(event: Event, rate: Rate, pulled: [Reel]) -> Bool {
+  day = timing.reel_rate(event, rate).per_day()
+  timing.source_span(event, rate) is some(source) and any reel in pulled {
+    reel.name == event.reel
+      and every frame in source.start..source.end { covers(reel.ranges, frame % day) }
+  }
+}
+
+pub fn Sheet.total(self) -> Text {
+  spec count = @pulled.sum(reel => reel.frames)
+  spec figure = decimal_with_commas(count) + if count == 1 { " frame" } else { " frames" }
+  claim result == if @uncounted.is_empty() { figure } else { "At least " + figure }
+
+  caveat = if @uncounted.is_empty() { "" } else { "At least " }
+  "{caveat}{phrases.frames(@pulled.sum(reel => reel.frames))}"
+}
+
+pub fn Sheet.warnings(self) -> List<Text> {
+  claim result.size == Int(not @uncounted.is_empty()) + Int(@likely_rate is not none)
+  claim @uncounted.is_empty() or result[0].starts_with("This is incomplete.")
+  claim @likely_rate is none or result[result.size - 1].starts_with("The frame rate looks wrong")
+
   var found = List<Text>()
-  if not uncounted.is_empty() {
+  if not @uncounted.is_empty() {
     found.push(
-      "This is incomplete. The footage for {phrases.lines(uncounted)} couldn't be worked out."
+      "This is incomplete. The footage for {phrases.lines(@uncounted)} couldn't be worked out."
     )
   }
 
-  if likely_rate is some(rate) {
+  if @likely_rate is some(rate) {
     found.push("The frame rate looks wrong, so these counts may be too. Try {rate.title}.")
   }
 
   found
-}
-
-pub data Sheet {
-  title: Text,
-  rate: Rate,
-  handles: Handles,
-  pulled: List<Reel>,
-  warnings: List<Text>,
 }
 
 pub fn Sheet.text(self) -> Text {
@@ -42,7 +131,7 @@ pub fn Sheet.text(self) -> Text {
   var lines = List<Text>()
   lines.push("Footage to keep for {@title}")
   lines.push("Counted at {@rate.title}, with {spare}. End points are excluded.")
-  for warning in @warnings { lines.push("WARNING: {warning}") }
+  for warning in @warnings() { lines.push("WARNING: {warning}") }
   for reel in @pulled {
     lines.push("\n{reel.name}: {phrases.frames(reel.frames)}")
     for range in reel.ranges {
@@ -57,7 +146,7 @@ pub fn Sheet.text(self) -> Text {
 pub fn Sheet.spreadsheet(self) -> Text {
   var writer = csv.Writer.for_people(',', [:words])
   writer.write_row(["Reel", "Start", "End (excluded)", "Frames", "Rate", "Handles", "Warning"])
-  for warning in @warnings { writer.write_row(["", "", "", "", "", "", warning]) }
+  for warning in @warnings() { writer.write_row(["", "", "", "", "", "", warning]) }
   for reel in @pulled {
     for range in reel.ranges {
       (start, end) = (reel.rate.timecode(range.start), reel.rate.timecode(range.end))

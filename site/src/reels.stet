@@ -101,7 +101,7 @@ fn uses_of(cut: Cut) -> List<Use> {
 }
 
 // At normal speed, the source's two labels are all that it takes to know the footage.
-fn is_unsure(cut: Cut) -> Bool {
+pub fn is_unsure(cut: Cut) -> Bool {
   cut.timing.source is none
     or (cut.event.speed is not none and cut.timing.flaws.any(flaw => flaw is not :mismatch(_)))
 }

@@ -53,13 +53,13 @@ pub view ReelsPanel() {
       </button>
     </div>
   </div>
-  for warning in session.sheet.warnings { <p class="alert warning">{warning}</p> }
+  for warning in session.sheet.warnings() { <p class="alert warning">{warning}</p> }
   <data_table.Table
     table={@table}
     label="Footage to keep"
     class="reels"
     empty={
-      if session.uncounted_lines.is_empty() {
+      if session.sheet.uncounted.is_empty() {
         "This list needs no footage."
       } else {
         "No footage could be worked out."

@@ -10,16 +10,19 @@ import ./timing
 import ./tracks { Track }
 
 pub type Report {
+  pub readonly list: Edl,
+  pub readonly rate: Rate,
   pub readonly placed: List<Cut>,
   pub readonly film: Span?,
   pub readonly checked: List<Lane>,
   pub readonly found: List<Finding>,
   pub readonly problems: List<Finding>,
 }
+  claim cuts.are_placed(@placed, @list.events, @rate) and cuts.have_tails(@placed, @list.events)
 
 pub fn check(list: Edl, rate: Rate) -> Report {
   spec placed = result.placed
-  claim cuts.are_placed(placed, list.events, rate) and cuts.have_tails(placed, list.events)
+  claim result.list == list and result.rate == rate
   claim cuts.is_extent(result.film, placed)
   claim if result.film is some(film) { lanes.are_checked(result.checked, placed, film) }
   claim result.problems == result.found.filter(finding => finding.kind != :note)
@@ -65,7 +68,7 @@ pub fn check(list: Edl, rate: Rate) -> Report {
   }
 
   prove problems.is_empty() == every finding in found { finding.kind == :note }
-  Report { placed: laid, film, checked, found, problems }
+  Report { list, rate, placed: laid, film, checked, found, problems }
 }
 
 // The film has a picture, but not on some frame between its first and its last.

@@ -5,9 +5,8 @@ import extra/code_view
 import ./edl
 import ./examples { Example }
 import ./footage { Handles }
-import ./pull_sheet { Sheet }
+import ./pull_sheet
 import ./rates
-import ./reels
 import ./report
 import ./timecode { Rate }
 
@@ -49,16 +48,8 @@ pub live better_fit = rates.suggest(@fit, @fits)
 
 live chosen_handles = read_handles(@typed_handles.trim())
 pub live handles = @chosen_handles else 0
-pub live pull_list = reels.pull_list(@placed, @handles)
-pub live uncounted_lines = pull_sheet.uncounted_lines(@list, @placed, @pull_list)
-
-pub live sheet = Sheet {
-  title: @title,
-  rate: @rate,
-  handles: @handles,
-  pulled: @pull_list,
-  warnings: pull_sheet.warnings(@uncounted_lines, @better_fit?.rate),
-}
+pub live sheet = pull_sheet.prepare(@latest_report, @title, @handles, @better_fit?.rate)
+pub live pull_list = @sheet.pulled
 
 pub live is_example = Example.all.any(example => example.text() == @text)
 pub live has_own_work = not @is_example and not @text.is_blank()

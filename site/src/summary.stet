@@ -4,8 +4,6 @@ import ./session
 
 pub view Summary() {
   live length = session.film?.size() else 0
-  live footage = session.pull_list.sum(reel => reel.frames)
-  live caveat = if session.uncounted_lines.is_empty() { "" } else { "At least " }
 
   <header class="summary">
     <hgroup>
@@ -21,7 +19,7 @@ pub view Summary() {
         <Figure name="Reels" value={session.pull_list.size.with_commas()}/>
         <Figure
           name={if session.handles > 0 { "To keep, with handles" } else { "To keep" }}
-          value="{@caveat}{phrases.frames(@footage)}"
+          value={session.sheet.total()}
         />
       </dl>
     }
