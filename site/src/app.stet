@@ -8,10 +8,20 @@ import ./editor { Editor }
 import ./findings_panel { FindingsPanel }
 import ./opening
 import ./primer { Primer }
+import ./pull_sheet
 import ./rate_panel { RateAdvice }
 import ./session
 import ./summary { Summary }
 import ./toolbar { Toolbar }
+
+// Nothing is copied or downloaded but a whole sheet, which has its warnings.
+claim before Clipboard.write(text) { pull_sheet.Sheet.text returned text }
+
+claim before Files.from_bytes(_, _, bytes) {
+  any pull_sheet.Sheet.spreadsheet returned written { bytes == written.bytes }
+}
+
+claim before Files.download(file) { Files.from_bytes returned file }
 
 view Page() {
   <div on.paste={opening.paste(event)}>

@@ -127,11 +127,15 @@ pub fn Sheet.warnings(self) -> List<Text> {
 }
 
 pub fn Sheet.text(self) -> Text {
+  claim @uncounted.is_empty() or result.contains("WARNING: This is incomplete.")
+  claim @likely_rate is none or result.contains("WARNING: The frame rate looks wrong")
+
   spare = if @handles == 0 { "no handles" } else { "{@handles}-frame handles" }
   var lines = List<Text>()
   lines.push("Footage to keep for {@title}")
   lines.push("Counted at {@rate.title}, with {spare}. End points are excluded.")
-  for warning in @warnings() { lines.push("WARNING: {warning}") }
+  warnings = @warnings()
+  for warning in warnings { lines.push("WARNING: {warning}") }
   for reel in @pulled {
     lines.push("\n{reel.name}: {phrases.frames(reel.frames)}")
     for range in reel.ranges {
@@ -140,31 +144,58 @@ pub fn Sheet.text(self) -> Text {
     }
   }
 
-  lines.join("\n") + "\n"
+  prove lines.size >= 2 + warnings.size
+    and every at, warning in warnings { lines[2 + at] == "WARNING: {warning}" }
+  prove @uncounted.is_empty() or lines[2].starts_with("WARNING: This is incomplete.")
+  prove @likely_rate is none
+    or lines[1 + warnings.size].starts_with("WARNING: The frame rate looks wrong")
+  to_text(lines)
+}
+
+fn to_text(lines: [Text]) -> Text {
+  claim every line in lines { result.contains(line) }
+
+  var text = ""
+  for at, line in lines {
+    invariant every done in lines[..at] { text.contains(done) }
+
+    spec before = text
+    text.add("{line}\n")
+    prove appears_at(text, line, before.size)
+  }
+
+  text
 }
 
 pub fn Sheet.spreadsheet(self) -> Text {
-  var writer = csv.Writer.for_people(',', [:words])
-  writer.write_row(["Reel", "Start", "End (excluded)", "Frames", "Rate", "Handles", "Warning"])
-  for warning in @warnings() { writer.write_row(["", "", "", "", "", "", warning]) }
+  // The warnings come straight after the headings, where they can't be missed.
+  claim any to_csv(rows) returned written {
+    result == written
+      and rows.size > @warnings().size
+      and every at, warning in @warnings() { rows[1 + at] == ["", "", "", "", "", "", warning] }
+  }
+
+  var rows = List<List<Text>>()
+  rows.push(["Reel", "Start", "End (excluded)", "Frames", "Rate", "Handles", "Warning"])
+  for warning in @warnings() { rows.push(["", "", "", "", "", "", warning]) }
   for reel in @pulled {
     for range in reel.ranges {
       (start, end) = (reel.rate.timecode(range.start), reel.rate.timecode(range.end))
-      writer.write_row([reel.name, start, end, "{range.size()}", reel.rate.title, "{@handles}", ""])
+      rows.push([reel.name, start, end, "{range.size()}", reel.rate.title, "{@handles}", ""])
     }
 
     if not reel.unsure_lines.is_empty() {
-      writer.write_row([
-        reel.name,
-        "",
-        "",
-        "",
-        "",
-        "",
-        "More may be needed for {phrases.lines(reel.unsure_lines)}.",
-      ])
+      more = "More may be needed for {phrases.lines(reel.unsure_lines)}."
+      rows.push([reel.name, "", "", "", "", "", more])
     }
   }
+
+  to_csv(rows)
+}
+
+fn to_csv(rows: [List<Text>]) -> Text {
+  var writer = csv.Writer.for_people(',', [:words])
+  for row in rows { writer.write_row(row) }
 
   // Excel needs this mark to read the file as UTF-8.
   "\u{feff}{writer.take_text()}"

@@ -54,3 +54,12 @@ test "when no rate fits, the closest is named and none is advised" {
   expect column(tab, 2) == ["", "Closest", "", "", "", "", "", ""]
     and tab.count(css(".advice")) == 0
 }
+
+test "the warning about the rate goes with the copy and the download" {
+  tab = open_with(made_at_25)
+  warning = "The frame rate looks wrong, so these counts may be too. Try 25 fps."
+  tab.click("Copy")
+  expect "{tab.copied() else ""}".contains("WARNING: {warning}")
+  tab.click("Download CSV")
+  expect tab.downloads()[0].text().contains(warning)
+}

@@ -1,0 +1,150 @@
+import ./edl
+
+// With few reels and few frames, shots often share footage or come within a handle of each other.
+table Card | written: Str | name: Str {
+  upper    | "A"          | "A"
+  lower    | "a"          | "A"
+  other    | "B"          | "B"
+  black    | "BL"         | ""
+}
+
+// `step` is how far the source moves for each frame of the film.
+table Pace | step: Int {
+  normal   | 1
+  double   | 2
+  backward | -1
+  frozen   | 0
+}
+
+type Typo = in_source | in_record | in_columns | in_speed
+type Few = Int where 0 <= it <= 3
+type Offset = Int where 0 <= it <= 12
+data Shot { card: Card, offset: Offset, size: Few, dissolve: Few, pace: Pace } where size > 0
+
+data Film { shots: List<Shot>, rate: Rate, handles: Few, is_at_midnight: Bool }
+
+// The sources are either side of midnight, or of a minute at which drop-frame skips labels.
+fn Film.first_frame(self, shot: Shot) -> Int {
+  origin = if @is_at_midnight { 0 } else { 60 * @rate.per_second }
+  (origin - 6 + shot.offset).floor_mod(@rate.per_day())
+}
+
+// Writes the shots end to end, with a typo in the shot at some position.
+fn Film.written(self, typo: (Int, Typo)? = none) -> Text {
+  var text = "TITLE: Test\n", at = 0
+  for position, shot in @shots {
+    first = @first_frame(shot)
+    var source = @rate.timecode(first), record = @rate.timecode(at), entry = @rate.timecode(first)
+    var columns = if shot.dissolve > 0 { "V D {shot.dissolve}" } else { "V C" }
+    if typo is some((wrong, kind)) and wrong == position {
+      match kind {
+        :in_source => source = "{source[..9]}99"
+        :in_record => record = "{record[..9]}99"
+        :in_speed => entry = "{entry[..9]}99"
+        :in_columns => columns = "V Q"
+      }
+    }
+
+    text.add(
+      "{position} {shot.card.written} {columns} {source} {@rate.timecode(first + shot.size)}"
+    )
+    text.add(" {record} {@rate.timecode(at + shot.size)}\n")
+    if shot.pace != :normal {
+      text.add("M2 {shot.card.written} {shot.pace.step * @rate.per_second}.0 {entry}\n")
+    }
+
+    at += shot.size
+  }
+
+  text
+}
+
+// The model goes through the film one frame at a time, and notes each card's frames.
+fn Film.frames_needed(self) -> Set<(Text, Int)> {
+  day = @rate.per_day()
+  var needed = Set<(Text, Int)>()
+  for position, shot in @shots {
+    if shot.card == :black { continue }
+    first = @first_frame(shot)
+    shown = shot.size + (@shots.get(position + 1)?.dissolve else 0)
+    played = match shot.pace {
+      :normal => (first, shown)
+      :double => (first, 2 * shown)
+      :backward => ((first + 1 - shown).floor_mod(day), shown)
+      :frozen => (first, 1)
+    }
+
+    for (start, size) in [(first, Int(shot.size)), played] {
+      for frame in max(0, start - @handles)..start + size + @handles {
+        needed.add((shot.card.name, frame % day))
+      }
+    }
+  }
+
+  needed
+}
+
+fn Film.sheet(self, text: Str) -> Sheet {
+  prepare(report.check(edl.read(text), @rate), "Test", u16(@handles), none)
+}
+
+fn frames_between(reel: Str, start: Str, end: Str, rate: Rate) -> List<(Text, Int)> {
+  [some(first), some(last)] = [start, end].map(text => timecode.parse(text)?.frame(rate))
+    else panic("{start} to {end} isn't a range")
+  var frames = List<(Text, Int)>()
+  for frame in first..if last == 0 { rate.per_day() } else { last } {
+    frames.push((reel.upper_ascii(), frame))
+  }
+
+  frames
+}
+
+fn frames_downloaded(sheet: Sheet) -> List<(Text, Int)> {
+  var frames = List<(Text, Int)>()
+  for row in csv.rows(sheet.spreadsheet(), ',')[1..] {
+    if row[1].is_empty() { continue }
+    range = frames_between(row[0], row[1], row[2], sheet.rate)
+    expect row[3] == "{range.size}"
+    frames.append(range)
+  }
+
+  frames.sorted()
+}
+
+fn frames_copied(sheet: Sheet) -> List<(Text, Int)> {
+  var frames = List<(Text, Int)>(), reel = ""
+  for line in sheet.text().lines()[2..] {
+    match line.words().list() {
+      [name, _, "frame" | "frames"] => reel = name.replace(":", "")
+      [start, "to", end, _, _] => frames.append(frames_between(reel, start, end, sheet.rate))
+      else => {}
+    }
+  }
+
+  frames.sorted()
+}
+
+test "the total, the copy and the download have each frame that a film needs, once" (film: Film) {
+  (sheet, needed) = (film.sheet(film.written()), film.frames_needed().keys().sorted())
+  expect sheet.total() == needed.size.with_noun("frame")
+  expect frames_copied(sheet) == needed and frames_downloaded(sheet) == needed
+  expect not sheet.text().contains("WARNING") and not sheet.spreadsheet().contains("incomplete")
+}
+
+test "a typo never loses a frame without a warning" (film: Film, position: Few, typo: Typo) {
+  sheet = film.sheet(film.written(typo: (position, typo)))
+  if frames_downloaded(sheet) != film.frames_needed().keys().sorted() {
+    expect sheet.total().starts_with("At least ")
+    expect sheet.text().lines()[2].starts_with("WARNING: This is incomplete.")
+    expect csv.rows(sheet.spreadsheet(), ',')[1][6].starts_with("This is incomplete.")
+  }
+}
+
+test "a reel's name can't run as a formula, and a line is only named once" {
+  sheet = Film { shots: [], rate: :fps25, handles: 0, is_at_midnight: false }.sheet("""
+    1 =SUM(1) V C 10:00:00:00 10:00:01:00 01:00:00:00 01:00:01:00
+    2 B V D 010 10:00:00:99 10:00:01:00 01:00:01:99 01:00:02:00
+    """)
+  expect csv.rows(sheet.spreadsheet(), ',')[2][0] == "'=SUM(1)"
+  expect sheet.uncounted == [2]
+}
