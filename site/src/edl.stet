@@ -44,8 +44,19 @@ pub fn Edl.unreadable_lines(self) -> List<Size> {
 }
 
 pub fn read(text: Str) -> Edl {
+  claim has_its_events(result.lines, result.events)
+  claim are_settled(result.events)
+
+  // A row never vanishes. It's an event or a speed change, or else it's marked as unreadable.
+  claim every index, line in text.lines() { is_accounted_for(line, index + 1, result.lines) }
+
   var reader = Reader {}
   for index, line in text.lines() {
+    invariant has_its_events(reader.edl.lines, reader.edl.events)
+    invariant every done in 0..index {
+      is_accounted_for(text.lines()[done], done + 1, reader.edl.lines)
+    }
+
     row = words.split(with_plain_spaces(line))
     if row.is_empty() { continue }
     meaning = reader.read_line(index + 1, line.trim(), row) catch why { :unreadable(why) }
@@ -56,6 +67,46 @@ pub fn read(text: Str) -> Edl {
   if edl.events.any(event => event.record.is_marked_drop()) { edl.mode = :drop }
   settle_reels(edit edl.events)
   edl
+}
+
+// A line that's explained as an event really is one of the list's events.
+spec fn has_its_events(lines: [Line], events: [Event]) -> Bool {
+  every line in lines {
+    if line.meaning is :event(at) { at < events.size and events[at].line == line.number }
+  }
+}
+
+spec fn is_accounted_for(text: Str, number: Int, lines: [Line]) -> Bool {
+  if is_row(words.split(with_plain_spaces(text))) {
+    any line in lines {
+      line.number == number and line.meaning is :event(_) | :speed(_) | :unreadable(_)
+    }
+  } else {
+    true
+  }
+}
+
+// A row has something like a timecode, and doesn't begin as a comment or a heading does.
+spec fn is_row(row: [Word]) -> Bool {
+  row.count(word => word.resembles_timecode()) > 0
+    and every mark in ["*", "#", ">", "SPLIT:", "TITLE:", "FCM:"] {
+      not row[0].text.upper_ascii().starts_with(mark)
+    }
+}
+
+// A card has one name and one way of counting, so its frames can be merged.
+spec fn are_settled(events: [Event]) -> Bool {
+  every one in events {
+    every other in events {
+      if one.reel.upper_ascii() == other.reel.upper_ascii() {
+        one.reel == other.reel and one.source_mode == other.source_mode
+      }
+    }
+  }
+}
+
+spec fn keeps_lines(before: [Event], after: [Event]) -> Bool {
+  before.size <= after.size and every at, event in before { after[at].line == event.line }
 }
 
 // E-mail and old files bring invisible characters. Each becomes as many spaces as it had bytes, so
@@ -69,6 +120,13 @@ fn with_plain_spaces(line: Str) -> Text {
 type Reader { edl: Edl = Edl {}, edit_start: Size = 0, source_mode: Mode? = none }
 
 fn Reader.read_line(edit self, number: Size, text: Str, row: [Word]) -> Meaning {
+  claim @edl.lines == old @edl.lines and keeps_lines(old @edl.events, @edl.events)
+  claim if succeeds and result is :event(at) {
+    at < @edl.events.size and @edl.events[at].line == number
+  }
+
+  claim if succeeds and is_row(row) { result is :event(_) | :speed(_) }
+
   first = row[0].text.upper_ascii()
   timecodes = row.count(word => word.resembles_timecode())
 
@@ -179,8 +237,13 @@ fn is_incoming(event: Event) -> Bool { event.transition is :dissolve(_) | :wipe(
 
 // Gives all of a reel's events the same spelling of its name, and the same way of counting.
 fn settle_reels(edit events: List<Event>) {
+  claim keeps_lines(old events, events) and are_settled(events)
+
   var spellings = Map<Text, Text>(), modes = Map<Text, Mode>()
-  for edit event in events {
+  for at, edit event in events {
+    invariant every upper, spelling in spellings { spelling.upper_ascii() == upper }
+    invariant every done in events[..at] { spellings.get(done.reel.upper_ascii()) == done.reel }
+
     // AX stands for any file that has no reel, and two such files share no footage.
     if event.reel.upper_ascii() == "AX" and not event.clip.is_empty() {
       event.reel = "AX {event.clip}"
@@ -190,5 +253,10 @@ fn settle_reels(edit events: List<Event>) {
     if event.source_mode is some(mode) { modes[event.reel] = mode }
   }
 
-  for edit event in events { event.source_mode = modes.get(event.reel) }
+  for at, edit event in events {
+    invariant every each in events { spellings.get(each.reel.upper_ascii()) == each.reel }
+    invariant every done in events[..at] { done.source_mode == modes.get(done.reel) }
+
+    event.source_mode = modes.get(event.reel)
+  }
 }

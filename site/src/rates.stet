@@ -1,6 +1,7 @@
 // A list doesn't state its frame rate, but it gives it away. At the wrong rate some of its labels
 // can't exist, and durations that ought to agree come out a few frames apart.
 import ./edl { Edl }
+import ./event { Event, Stamp }
 import ./timecode { Rate }
 import ./timing
 
@@ -12,8 +13,16 @@ pub data Fit { key rate: Rate, impossible: Size, mismatched: Size, contradicts: 
 pub fn Fit.faults(self) -> Int { Int(@impossible) + @mismatched + Int(@contradicts) }
 
 pub fn fit(list: Edl, rate: Rate) -> Fit {
+  claim result.rate == rate
+  claim result.impossible == list.events.count(event => is_impossible(event, rate))
+  claim result.mismatched == list.events.count(event => is_mismatched(event, rate))
+  claim result.contradicts == (list.mode == if rate.skipped > 0 { :non_drop } else { :drop })
+
   var impossible = 0, mismatched = 0
-  for event in list.events {
+  for at, event in list.events {
+    invariant impossible == list.events[..at].count(done => is_impossible(done, rate))
+    invariant mismatched == list.events[..at].count(done => is_mismatched(done, rate))
+
     measured = timing.measure(event, rate)
     if measured.flaws.any(flaw => flaw is :bad_label(_, _, :frame_too_high | :skipped)) {
       impossible += 1
@@ -24,6 +33,24 @@ pub fn fit(list: Edl, rate: Rate) -> Fit {
 
   contradicts = list.mode is some(mode) and (mode == :drop) != rate.is_drop()
   Fit { rate, impossible, mismatched, contradicts }
+}
+
+// The event has a label that this rate rules out. One such as 25:00:00:00 is wrong at any rate.
+spec fn is_impossible(event: Event, rate: Rate) -> Bool {
+  counted = timing.reel_rate(event, rate)
+  rules_out(counted, event.source.start)
+    or rules_out(counted, event.source.end)
+    or rules_out(rate, event.record.start)
+    or rules_out(rate, event.record.end)
+    or (event.speed is some(speed) and rules_out(counted, speed.entry))
+}
+
+spec fn is_mismatched(event: Event, rate: Rate) -> Bool {
+  not is_impossible(event, rate) and timing.measure(event, rate).has_mismatch()
+}
+
+spec fn rules_out(rate: Rate, stamp: Stamp) -> Bool {
+  stamp.label.fault(rate) is some(:frame_too_high | :skipped)
 }
 
 // The rate to suggest in place of the current one. It has to clear at least half of the faults,

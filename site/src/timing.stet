@@ -30,7 +30,7 @@ pub fn measure(event: Event, rate: Rate) -> Timing {
     result.has_mismatch() == (source.end - source.start != record.end - record.start)
   }
 
-  // A label that names no frame is always reported, and so is any side that's left out.
+  // A label that names no frame is always reported.
   claim every stamp in [event.source.start, event.source.end] {
     if stamp.label.fault(result.source_rate) is some(fault) {
       result.flaws.has(:bad_label(:source, stamp, fault))
@@ -46,6 +46,19 @@ pub fn measure(event: Event, rate: Rate) -> Timing {
   claim if event.speed is some(speed)
       and speed.entry.label.fault(result.source_rate) is some(fault) {
     result.flaws.has(:bad_label(:source, speed.entry, fault))
+  }
+
+  // No other label is reported.
+  claim every flaw in result.flaws {
+    match flaw {
+      :bad_label(:source, stamp, fault) => stamp.label.fault(result.source_rate) == fault
+        and (stamp == event.source.start
+          or stamp == event.source.end
+          or event.speed?.entry == stamp)
+      :bad_label(:record, stamp, fault) => stamp.label.fault(rate) == fault
+        and (stamp == event.record.start or stamp == event.record.end)
+      else => true
+    }
   }
 
   // A row has no flaws just when it can all be measured, and its durations agree.
