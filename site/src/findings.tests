@@ -110,3 +110,8 @@ test "in any list, a row's footage is all kept, or else the row is reported" (
     }
   }
 }
+
+test "a list that says it's non-drop is told when it's counted as drop-frame" {
+  expect found("FCM: NON-DROP FRAME", rate: :fps30_drop)
+    == ["line 1: The list says that it's non-drop. It's being counted at 29.97 drop-frame."]
+}

@@ -141,10 +141,28 @@ test "a typo never loses a frame without a warning" (film: Film, position: Few, 
 }
 
 test "a reel's name can't run as a formula, and a line is only named once" {
-  sheet = Film { shots: [], rate: :fps25, handles: 0, is_at_midnight: false }.sheet("""
+  list = """
     1 =SUM(1) V C 10:00:00:00 10:00:01:00 01:00:00:00 01:00:01:00
     2 B V D 010 10:00:00:99 10:00:01:00 01:00:01:99 01:00:02:00
-    """)
+    """
+  sheet = sheet_of(list, :fps25)
   expect csv.rows(sheet.spreadsheet(), ',')[2][0] == "'=SUM(1)"
   expect sheet.uncounted == [2]
+}
+
+fn sheet_of(text: Str, rate: Rate) -> Sheet {
+  prepare(report.check(edl.read(text), rate), "Test", 0, none)
+}
+
+test "a speed change that can't be read leaves the total open" {
+  speed = each("A 050.0", "A fast 10:00:00:00", "A 9999999.0 10:00:00:00", "B 050.0 10:00:00:00")
+  sheet = sheet_of("A 10:00:00:00 10:00:01:00 01:00:00:00 01:00:01:00\nM2 {speed}", :fps25)
+  expect sheet.total() == "At least 25 frames" and sheet.uncounted == [2]
+}
+
+test "a drop-frame reel in a non-drop list is counted and written its own way" {
+  sheet = sheet_of("A 10:00:59;00 10:01:01;00 01:00:00:00 01:00:01:28", :fps30)
+  expect sheet.text().lines().last() == "  10:00:59;00 to 10:01:01;00  58 frames"
+  expect csv.rows(sheet.spreadsheet(), ',')[1]
+    == ["A", "10:00:59;00", "10:01:01;00", "58", "29.97 drop-frame", "0", ""]
 }

@@ -96,3 +96,18 @@ test "a dissolve on the third sound channel needs more of the shot that it leave
     """)
   expect ranges(reels[0]) == ["10:00:00:00-10:00:02:12"]
 }
+
+test "a frame is used again just when two rows list it, whatever the handles" (
+  shots: List<(u8, u8)>,
+  handles: Handles,
+) {
+  var text = "", uses = List.filled(512, 0)
+  for (start, size) in shots {
+    times = "{Rate.fps25.timecode(start)} {Rate.fps25.timecode(Int(start) + size)}"
+    text.add("A {times} {times}\n")
+    for frame in Int(start)..Int(start) + size { uses[frame] += 1 }
+  }
+
+  expect pulled(text, handles: handles).sum(reel => spans.total(reel.repeated))
+    == uses.count(count => count > 1)
+}

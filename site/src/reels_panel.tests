@@ -122,3 +122,10 @@ test "a list whose rows can't be read isn't said to need no footage" {
   expect not tab.is_visible("This list needs no footage.")
   expect tab.is_visible("No footage could be worked out.")
 }
+
+test "emptying the handles takes them off, and is no mistake" {
+  tab = open_with(list)
+  tab.type("Handles", "12")
+  tab.type("Handles", "")
+  expect figures(tab)[3] == "192 frames" and tab.count(css(".handles [role=alert]")) == 0
+}
