@@ -19,29 +19,19 @@ pub fn place(events: [Event], rate: Rate) -> List<Cut> {
   claim are_placed(result, events, rate)
   claim have_tails(result, events)
 
-  var cuts = events.map(event => Cut { event, timing: timing.measure(event, rate) })
-  if passes_midnight(events) {
-    spec measured = cuts
-    for at, edit cut in cuts {
-      invariant every i, each in cuts {
-        each.event == events[i]
-          and each.tail == 0
-          and each.timing.source_rate == measured[i].timing.source_rate
-          and each.timing.source == measured[i].timing.source
-          and each.timing.flaws == measured[i].timing.flaws
-          and each.timing.record
-            == if i < at {
-              film_span(events[i], events, rate)
-            } else {
-              timing.record_span(events[i], rate)
-            }
-      }
+  is_overnight = passes_midnight(events)
+  var cuts = List<Cut>()
+  for at, event in events {
+    invariant cuts.size == at
+      and every done, cut in cuts { cut.tail == 0 and is_placed(cut, events[done], events, rate) }
 
-      if cut.event.record.start.label.hours < 12 and cut.timing.record is some(span) {
-        day = rate.per_day()
-        cut.timing.record = Span { start: span.start + day, end: span.end + day }
-      }
+    var measured = timing.measure(event, rate)
+    if is_overnight and event.record.start.label.hours < 12 and measured.record is some(span) {
+      day = rate.per_day()
+      measured.record = Span { start: span.start + day, end: span.end + day }
     }
+
+    cuts.push(Cut { event, timing: measured })
   }
 
   add_tails(edit cuts, events)
@@ -50,13 +40,15 @@ pub fn place(events: [Event], rate: Rate) -> List<Cut> {
 
 // There's a cut for each event, in the same order, with that event's own spans and flaws.
 pub spec fn are_placed(cuts: [Cut], events: [Event], rate: Rate) -> Bool {
-  cuts.size == events.size and every at, cut in cuts {
-    cut.event == events[at]
-      and cut.timing.source_rate == timing.reel_rate(cut.event, rate)
-      and cut.timing.source == timing.source_span(cut.event, rate)
-      and cut.timing.record == film_span(cut.event, events, rate)
-      and cut.timing.flaws == timing.measure(cut.event, rate).flaws
-  }
+  cuts.size == events.size and every at, cut in cuts { is_placed(cut, events[at], events, rate) }
+}
+
+spec fn is_placed(cut: Cut, event: Event, events: [Event], rate: Rate) -> Bool {
+  cut.event == event
+    and cut.timing.source_rate == timing.reel_rate(cut.event, rate)
+    and cut.timing.source == timing.source_span(cut.event, rate)
+    and cut.timing.record == film_span(cut.event, events, rate)
+    and cut.timing.flaws == timing.measure(cut.event, rate).flaws
 }
 
 // Where an event is in the film. If the film passes midnight, the morning is the next day's.

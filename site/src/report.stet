@@ -49,22 +49,12 @@ pub fn check(list: Edl, rate: Rate) -> Report {
   problems = found.filter(finding => finding.is_problem())
   prove has_a_hole(laid, film) == any finding in found { finding.kind == :gap } by {
     holes_are_gaps(laid, film, checked)
-    prove every lane in checked {
-      if lane.track == :picture and lane.gaps.size > 0 {
-        any finding in found { finding.kind == :gap and finding.place == lane.gaps[0] }
-      }
-    }
+    gaps_are_found(checked, found)
   }
 
   prove has_a_clash(laid) == any finding in found { finding.kind == :overlap } by {
     clashes_are_overlaps(laid, film, checked)
-    prove every lane in checked {
-      if lane.overlaps.size > 0 {
-        any finding in found {
-          finding.kind == :overlap and finding.place == lane.overlaps[0]
-        }
-      }
-    }
+    overlaps_are_found(checked, found)
   }
 
   prove problems.is_empty() == every finding in found { finding.kind == :note }
@@ -129,6 +119,30 @@ proof fn clashes_are_overlaps(placed: [Cut], film: Span?, checked: [Lane]) {
       if shots_on(placed, track, frame) >= 2 {
         film is not none and any cut in placed { cut.event.tracks.has(track) }
       }
+    }
+  }
+}
+
+proof fn gaps_are_found(checked: [Lane], found: [Finding]) {
+  require findings.has_gaps(found, checked)
+  claim if any lane in checked { lane.track == :picture and lane.gaps.size > 0 } {
+    any finding in found { finding.kind == :gap }
+  }
+
+  if checked.first_where(lane => lane.track == :picture and lane.gaps.size > 0) is some(lane) {
+    prove any finding in found { finding.kind == :gap and finding.place == lane.gaps[0] }
+  }
+}
+
+proof fn overlaps_are_found(checked: [Lane], found: [Finding]) {
+  require findings.has_overlaps(found, checked)
+  claim if any lane in checked { lane.overlaps.size > 0 } {
+    any finding in found { finding.kind == :overlap }
+  }
+
+  if checked.first_where(lane => lane.overlaps.size > 0) is some(lane) {
+    prove any finding in found {
+      finding.kind == :overlap and finding.place == lane.overlaps[0]
     }
   }
 }
