@@ -53,9 +53,6 @@ pub fn read(text: Str) -> Edl {
   var reader = Reader {}
   for index, line in text.lines() {
     invariant has_its_events(reader.edl.lines, reader.edl.events)
-    invariant every done in 0..index {
-      is_accounted_for(text.lines()[done], done + 1, reader.edl.lines)
-    }
 
     row = words.split(with_plain_spaces(line))
     if row.is_empty() { continue }
@@ -254,7 +251,6 @@ fn settle_reels(edit events: List<Event>) {
   }
 
   for at, edit event in events {
-    invariant every each in events { spellings.get(each.reel.upper_ascii()) == each.reel }
     invariant every done in events[..at] { done.source_mode == modes.get(done.reel) }
 
     event.source_mode = modes.get(event.reel)

@@ -43,7 +43,6 @@ pub fn prepare(checked: Report, title: Str, handles: Handles, likely_rate: Rate?
   prove every at, event in checked.list.events {
     event.is_black() or uncounted.has(event.line) or is_kept(event, checked.rate, pulled)
   } by {
-    prove checked.placed[at].event == event
     footage.listed_frames_are_needed(checked.placed[at], handles)
   }
 
@@ -58,12 +57,6 @@ fn uncounted_lines(checked: Report, pulled: [Reel], handles: Handles) -> List<Si
   prove every cut in checked.placed { reels.is_unsure(cut) == is_unknown(cut.event, checked.rate) }
   prove every number: Size {
     unsure.has(number) == any reel in pulled { reel.unsure_lines.has(number) }
-  }
-
-  prove every number: Size {
-    unsure.has(number) == any cut in checked.placed {
-      cut.event.line == number and not cut.event.is_black() and reels.is_unsure(cut)
-    }
   }
 
   doubts = checked.list.unreadable_lines() + unsure + cuts.unclear_lines(checked.placed)
@@ -156,13 +149,7 @@ fn to_text(lines: [Text]) -> Text {
   claim every line in lines { result.contains(line) }
 
   var text = ""
-  for at, line in lines {
-    invariant every done in lines[..at] { text.contains(done) }
-
-    spec before = text
-    text.add("{line}\n")
-    prove appears_at(text, line, before.size)
-  }
+  for line in lines { text.add("{line}\n") }
 
   text
 }

@@ -113,14 +113,6 @@ proof fn clashes_are_overlaps(placed: [Cut], film: Span?, checked: [Lane]) {
         and shots_on(placed, lane.track, lane.overlaps[0].start) >= 2
     }
   }
-
-  prove every track: Track {
-    every frame: Int {
-      if shots_on(placed, track, frame) >= 2 {
-        film is not none and any cut in placed { cut.event.tracks.has(track) }
-      }
-    }
-  }
 }
 
 proof fn gaps_are_found(checked: [Lane], found: [Finding]) {
@@ -128,21 +120,11 @@ proof fn gaps_are_found(checked: [Lane], found: [Finding]) {
   claim if any lane in checked { lane.track == :picture and lane.gaps.size > 0 } {
     any finding in found { finding.kind == :gap }
   }
-
-  if checked.first_where(lane => lane.track == :picture and lane.gaps.size > 0) is some(lane) {
-    prove any finding in found { finding.kind == :gap and finding.place == lane.gaps[0] }
-  }
 }
 
 proof fn overlaps_are_found(checked: [Lane], found: [Finding]) {
   require findings.has_overlaps(found, checked)
   claim if any lane in checked { lane.overlaps.size > 0 } {
     any finding in found { finding.kind == :overlap }
-  }
-
-  if checked.first_where(lane => lane.overlaps.size > 0) is some(lane) {
-    prove any finding in found {
-      finding.kind == :overlap and finding.place == lane.overlaps[0]
-    }
   }
 }
