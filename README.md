@@ -35,6 +35,11 @@ Where there's doubt about footage, the page keeps more, or says that it doesn't 
   the pull list carries a warning, in its copy and its download too.
 - **What if the durations differ?** The row is flagged, and its source range is kept as it's written.
 - **Dissolves and wipes** need the shot that they leave to run on for their length, so that's kept.
+  It's the shot that ends where they start, and an AUD line's channels go to both. The pull list is
+  marked incomplete if a row on their track can't be placed, or if they start inside a shot that ends
+  before they do. One that starts after a gap comes up from nothing.
+- **Which lines are rows?** Any that has something like a timecode, unless it begins with `*`, `#`,
+  `>`, `SPLIT:`, `TITLE:` or `FCM:`. So a row that's quoted in an e-mail with `>` is only a comment.
 - **A speed change** (M2) keeps both the range that its row lists and the frames that it plays. Its
   durations may differ by rounding, or be equal, since not every system scales them.
 - **Is an empty sound track a gap?** It's noted as silence, and isn't counted as a problem. Gaps are
@@ -44,35 +49,70 @@ Where there's doubt about footage, the page keeps more, or says that it doesn't 
 - **Drop-frame and non-drop can be mixed.** The first FCM line is about the record. A later one, or
   semicolons on just one side of a row, sets how that row's reel is counted.
 - **Midnight.** A shot from hour 23 to hour 00 crosses it. Any other end before its start is a
-  mistake, unless the shot plays in reverse. Handles don't reach back before 00:00:00:00.
+  mistake, unless the shot plays in reverse. Handles don't reach back before 00:00:00:00, but a shot
+  that plays in reverse does. If one shot starts in the film's hour 23 and any ends in its hour 00,
+  those that start before noon are the next day's.
 
 ## The rules, and what's proved
 
-These are proved for every input, for calls that return. The files are in site/src.
+These are proved for every input, for calls that return. The files are in site/src. Under each rule
+is where its proof stops.
 
-- **All arithmetic is in whole frames, with end points excluded.** Two valid labels in order give
-  the frames from the first up to the second. At normal speed, a row is flagged for its durations
-  exactly when they differ. (timing.stet)
+- **No row vanishes.** Each becomes an event or a speed change, or is marked as unreadable. A card has
+  one name and one way of counting. Each event becomes one cut, with its own spans. (edl.stet,
+  cuts.stet)
+  - Splitting a line into words, telling what looks like a timecode, reading the columns, and matching
+    an M2, AUD or FCM line to its rows are only tested.
+- **All arithmetic is in whole frames, with end points excluded.** Two valid labels give the frames
+  from the first up to the second, at the chosen rate and in the reel's mode. If they're out of order,
+  they cross midnight, play in reverse or give no span, as above. At normal speed, a row is flagged
+  for its durations exactly when they differ. (timing.stet)
+  - How far a speed change's durations may differ is only tested.
 - **Drop-frame skips labels without losing frames.** At every rate, each tick of a timecode clock is
   one frame later, each frame of the day has a label, and no two labels share a frame. (timecode.stet)
-- **A skipped label is flagged.** So is any other of a row's four labels that names no frame.
-  (timing.stet)
-- **Gaps and overlaps are exact.** On a track, a frame of the film is in a gap just when no placed
-  shot is on it, and in an overlap just when two or more are. (lanes.stet, spans.stet)
-- **No listed footage is left out.** Every event's reel is in the pull list, apart from black, and its
-  ranges have every frame of each source span that could be measured. They have nothing but what its
-  shots need. For a shot at normal speed that stays clear of midnight, that's just its own frames, its
-  run under a transition and its handles. (reels.stet, footage.stet)
-- **Footage that's used twice counts once.** A reel's ranges never touch, and its total is the number
-  of different frames in them. (reels.stet, spans.stet)
-- **Advice about the rate helps.** A suggested rate has the fewest faults, and fewer than the current
-  one. It's given whenever there are faults and some rate halves them. (rates.stet)
+  - Reading and writing a label's text is only tested.
+- **A skipped label is flagged.** So is any other label that names no frame, in a row or its speed
+  change, and no other label is. (timing.stet, findings.stet)
+- **Gaps and overlaps are exact.** Every track in use is checked. A frame of the film is in a gap just
+  when no placed shot is on it, and in an overlap just when two or more are. (lanes.stet, spans.stet)
+- **"No problems" means what it says.** Each unreadable row, second title, first FCM line that
+  contradicts the rate, flaw in a row, gap in the picture and overlap is a problem, and nothing else is.
+  (findings.stet, report.stet)
+  - A finding's wording, the lines that a gap or an overlap names, and the notes are only tested.
+- **No footage is left out without a warning.** Every event's reel is in the pull list, apart from
+  black. Its ranges have just the frames that its shots need: those that they list, play at another
+  speed or run on for under a transition, and their handles. Each frame that the monitor names is
+  among them, unless it's black or its row lists too few. (cuts.stet, footage.stet, reels.stet,
+  playback.stet)
+  - Which names mean black is only tested.
+- **An incomplete pull list says so.** The total says "At least" just when a row can't be read, a
+  shot's footage can't be measured, or a row leaves a transition unclear. The copy then has the
+  warning, and so do the rows of the download. They warn of a likely wrong rate too. The page copies
+  and downloads nothing but such a sheet. (pull_sheet.stet, app.stet)
+  - Turning those rows into CSV, the ranges that both exports print, and that the sheet is the latest
+    one are only tested. The claims in app.stet rely on Stet's experimental model of a page.
+- **Footage that's used twice counts once.** No reel is listed twice, and black never is. A reel's
+  ranges never touch, its total is the number of different frames in them, and the total to keep is
+  the sum of the reels'. (reels.stet, spans.stet, pull_sheet.stet)
+  - The "Used again" column is only tested.
+- **Advice about the rate helps.** A rate's faults are the events with a label that it rules out, the
+  others whose durations are flagged, and a drop-frame setting that disagrees. A suggested rate has the
+  fewest, and fewer than the current one. It's given whenever there are faults and some rate halves
+  them. (rates.stet)
+  - Choosing the nearest of several that tie is only tested.
 
-The rest is only tested: reading and writing the text, counting each rate's faults, finding the shot
-that a dissolve leaves, speed changes, laying out a film that crosses midnight, the wording, the
-exports, and everything that the page draws and does. The page tests read back its figures, tables
-and drawings, and one uses a list of 2,000 events. All the test lists were written for this project,
-and none came from a real editing system.
+The compiler checks that the page's code makes no request, and has no link or image that could carry
+the list away (package.stet).
+
+Nothing is proved about panics. Overflows and indexes that the compiler can't rule out are checked at
+run time. session.stet, which passes the list, the rate and the handles to the proved functions, is
+only tested, as is everything that the page draws and does.
+
+Two tests generate lists as text, and compare the results with a model that goes frame by frame. One
+is about the verdict. The other reads back the total, the copy and the download, and a third puts a
+typo in such a list and expects no frame to be lost without a warning. The page tests read back its
+figures, tables and drawings, and one uses a list of 2,000 events. All the test lists were written for
+this project, and none came from a real editing system.
 
 ## The code
 
@@ -80,7 +120,7 @@ and none came from a real editing system.
 |-|-|
 | Frames | timecode, spans |
 | Reading a list | words, tracks, event, edl |
-| Checking it | timing, cuts, lanes, footage, reels, rates |
+| Checking it | timing, cuts, lanes, footage, reels, rates, report |
 | Putting it in words | phrases, findings, explain, pull_sheet |
 | The timeline's arithmetic | viewport, playback |
 | The page's state | session, playhead, opening, colors |
