@@ -75,15 +75,15 @@ is where its proof stops.
   change, and no other label is. (timing.stet, findings.stet)
 - **Gaps and overlaps are exact.** Every track in use is checked. A frame of the film is in a gap just
   when no placed shot is on it, and in an overlap just when two or more are. (lanes.stet, spans.stet)
-- **"No problems" means what it says.** Each unreadable row, second title, first FCM line that
-  contradicts the rate, flaw in a row, gap in the picture and overlap is a problem, and nothing else is.
-  (findings.stet, report.stet)
+- **"No problems" means what it says.** These are always problems, and nothing else is: an unreadable
+  row, a second title, a first FCM line that contradicts the rate, a bad timecode, durations that are
+  flagged, a gap in the picture and an overlap. (findings.stet, report.stet)
   - A finding's wording, the lines that a gap or an overlap names, and the notes are only tested.
-- **No footage is left out without a warning.** Every event's reel is in the pull list, apart from
-  black. Its ranges have just the frames that its shots need: those that they list, play at another
-  speed or run on for under a transition, and their handles. Each frame that the monitor names is
-  among them, unless it's black or its row lists too few. (cuts.stet, footage.stet, reels.stet,
-  playback.stet)
+- **No listed footage is left out.** Every event's reel is in the pull list, apart from black. Its
+  ranges have just the frames that its shots need, where those can be measured: the ones that they
+  list, play at another speed or run on for under a transition, and their handles. Each frame that the
+  monitor names is among them, unless it's black or its row lists too few. (cuts.stet, footage.stet,
+  reels.stet, playback.stet)
   - Which names mean black is only tested.
 - **An incomplete pull list says so.** The total says "At least" just when a row can't be read, a
   shot's footage can't be measured, or a row leaves a transition unclear. The copy then has the
@@ -108,11 +108,10 @@ Nothing is proved about panics. Overflows and indexes that the compiler can't ru
 run time. session.stet, which passes the list, the rate and the handles to the proved functions, is
 only tested, as is everything that the page draws and does.
 
-Two tests generate lists as text, and compare the results with a model that goes frame by frame. One
-is about the verdict. The other reads back the total, the copy and the download, and a third puts a
-typo in such a list and expects no frame to be lost without a warning. The page tests read back its
-figures, tables and drawings, and one uses a list of 2,000 events. All the test lists were written for
-this project, and none came from a real editing system.
+Generated lists are written out as text, and a model that goes frame by frame checks their verdict,
+total, copy and download. With a typo put in, they must lose no frame without a warning. The page tests
+read back its figures, tables and drawings, and one uses a list of 2,000 events. All the test lists
+were written for this project, and none came from a real editing system.
 
 ## The code
 
