@@ -45,3 +45,7 @@ test "only BL, BLK and BLACK are black, whatever their capitals" {
   expect read("{each("BL", "bl", "BLK", "Black")} {times}").is_black()
   expect not read("{each("B", "BL1", "BLUE", "BLACKMAGIC", "AX")} {times}").is_black()
 }
+
+test "a number isn't taken for the reel when the reel's cell is empty" {
+  expect read("2,,{each("", "V,")}{times.replace(" ", ",")}") fails :no_reel
+}

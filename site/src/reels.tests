@@ -111,3 +111,11 @@ test "a frame is used again just when two rows list it, whatever the handles" (
   expect pulled(text, handles: handles).sum(reel => spans.total(reel.repeated))
     == uses.count(count => count > 1)
 }
+
+test "cards that a spreadsheet calls Roll B1 and Roll B2 are two cards" {
+  reels = pulled("""
+    Roll B1,10:00:00:00,10:00:02:00,01:00:00:00,01:00:02:00
+    Roll B2,10:00:00:00,10:00:02:00,01:00:02:00,01:00:04:00
+    """)
+  expect reels.map(reel => (reel.name, reel.frames)) == [("Roll B1", 50), ("Roll B2", 50)]
+}
