@@ -49,3 +49,24 @@ test "only BL, BLK and BLACK are black, whatever their capitals" {
 test "a number isn't taken for the reel when the reel's cell is empty" {
   expect read("2,,{each("", "V,")}{times.replace(" ", ",")}") fails :no_reel
 }
+
+// Each could be mistaken for another column.
+const parts_of_names = ["Card", "A", "B2", "V", "AA", "12", "NONE"]
+type Part = Int where 0 <= it <= 6
+
+test "a table's row gives back the cells that it was written from" (
+  first: Part,
+  second: Part,
+  is_numbered: Bool,
+  is_quoted: Bool,
+) {
+  name = "{parts_of_names[first]} {parts_of_names[second]}"
+  (columns, on): (List<Text>, List<Track>) =
+    each(([], [:picture]), (["A2"], [:sound(2)]), (["A2", "D 024"], [:sound(2)]))
+  number: List<Text> = if is_numbered { ["7"] } else { [] }
+  cells = (number + [name] + columns + times.words().list().map(time => "{time}")).map(
+    cell => if is_quoted { "\"{cell}\"" } else { cell }
+  )
+  event = read(cells.join(each("\t", ",", " | ")))
+  expect (event.number, event.reel, event.tracks) == (number.join(""), name, on)
+}
