@@ -63,7 +63,10 @@ pub fn parse(line: Size, row: [Word]) -> Event {
   source = Times { start: stamp(source_in), end: stamp(source_out) }
   record = Times { start: stamp(record_in), end: stamp(record_out) }
 
-  before = row.filter(word => word.start < source_in.start)
+  lead = row.filter(word => word.start < source_in.start)
+  is_table = lead.last() is some(last) and last.cell < source_in.cell < source_out.cell
+  if is_table and lacks_its_reel(lead, row[1]) { fail Unreadable.no_reel }
+  before = if is_table { with_whole_name(lead) } else { lead }
   has_number = before.size > 1 and before[0].is_number()
   (reel, tracks, transition) = read_columns(before[Int(has_number)..])
 
@@ -87,7 +90,29 @@ fn stamp(word: Word) -> Stamp {
   Stamp { label: timecode.parse(word.text) else fail Unreadable.bad_timecode(word), word }
 }
 
-// A reel's name may have spaces, so it runs up to the first word that can begin the other columns.
+// The cell after the event's number is empty, and nothing but tracks comes after that.
+fn lacks_its_reel(lead: [Word], second: Word) -> Bool {
+  lead[0].is_number()
+    and second.cell > lead[0].cell + 1
+    and lead[1..].all(word => tracks.parse(word.text) is not none)
+}
+
+// Makes the reel's cell into one word, so that no part of a name such as Card A or 12 Main is taken
+// for another column. A cell that has a whole CMX row's columns is left as it is.
+fn with_whole_name(lead: [Word]) -> List<Word> {
+  var columns = List<Word>()
+  for cell in words.cells(lead) {
+    may_be_reel = columns.is_empty() or (columns is [only] and only.is_number())
+    if may_be_reel and read_cmx_columns(cell) is none {
+      columns.push(Word { ..cell[0], text: words.join(cell) })
+    } else {
+      columns.extend(cell)
+    }
+  }
+
+  columns
+}
+
 fn read_columns(columns: [Word]) -> (Text, List<Track>, Transition) {
   reel = columns.first() else fail Unreadable.no_reel
   if columns.size == 1 { return (reel.text, [:picture], :cut) }
@@ -95,13 +120,18 @@ fn read_columns(columns: [Word]) -> (Text, List<Track>, Transition) {
     return (reel.text, named, :cut)
   }
 
+  read_cmx_columns(columns) else fail Unreadable.bad_columns(words.join(columns[1..]))
+}
+
+// A reel's name may have spaces, so it runs up to the first word that can begin the other columns.
+fn read_cmx_columns(columns: [Word]) -> (Text, List<Track>, Transition)? {
   for at in 1..columns.size {
     named = tracks.parse(columns[at].text) else continue
     transition = read_transition(columns[at + 1..]) else continue
     return (words.join(columns[..at]), named, transition)
   }
 
-  fail Unreadable.bad_columns(words.join(columns[1..]))
+  none
 }
 
 fn read_transition(columns: [Word]) -> Transition? {

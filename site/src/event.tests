@@ -70,3 +70,13 @@ test "a table's row gives back the cells that it was written from" (
   event = read(cells.join(each("\t", ",", " | ")))
   expect (event.number, event.reel, event.tracks) == (number.join(""), name, on)
 }
+
+test "tabs that only line up a CMX row's columns don't make it a table" {
+  lead = each("7 A001 A2 C", "7\t\tA001\tA2\tC", "7\tA001 A2 C")
+  event = read("{lead}\t{times.replace(" ", each(" ", "\t"))}")
+  expect (event.number, event.reel, event.tracks) == ("7", "A001", [:sound(2)])
+}
+
+test "a comma in a quoted name doesn't end its cell" {
+  expect read("\"Day 2, B\",{times.replace(" ", ",")}").reel == "Day 2 B"
+}

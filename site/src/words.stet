@@ -1,7 +1,7 @@
 // Splits a line into words, and remembers where each was so that the editor can point at it.
 
-// `start` is the word's offset in its line's bytes.
-pub data Word { text: Text, start: Size }
+// `start` is the word's offset in its line's bytes. `cell` counts the cell borders before it.
+pub data Word { text: Text, start: Size, cell: Int = 0 }
 
 pub fn Word.end(self) -> Size { @start + @text.size }
 
@@ -17,14 +17,28 @@ pub fn Word.resembles_timecode(self) -> Bool {
 const separators = ascii_set(" \t\r,\"|")
 
 pub fn split(line: Str) -> List<Word> {
-  var words = List<Word>(), start = line.bytes.skip(0, separators)
-  while start < line.size {
-    size = line.bytes[start..].find_in(separators) else (line.size - start)
-    words.push(Word { text: line[start..start + size], start })
-    start = line.bytes.skip(start + size, separators)
+  var words = List<Word>(), at = 0, cell = 0, is_quoted = false
+  while at < line.size {
+    size = line.bytes[at..].find_in(separators) else (line.size - at)
+    if size > 0 {
+      words.push(Word { text: line[at..at + size], start: at, cell })
+    } else if line[at] == '"' {
+      is_quoted = not is_quoted
+    } else if line[at] is '\t' | ',' | '|' and not is_quoted {
+      cell += 1
+    }
+
+    at += max(size, 1)
   }
 
   words
+}
+
+// The words of each cell that has any.
+pub fn cells(words: [Word]) -> List<List<Word>> {
+  var found = Map<Int, List<Word>>()
+  for word in words { found.get_or_insert(word.cell, []).push(word) }
+  found.values()
 }
 
 pub fn join(words: [Word]) -> Text { words.map(word => word.text).join(" ") }
