@@ -119,3 +119,11 @@ test "cards that a spreadsheet calls Roll B1 and Roll B2 are two cards" {
     """)
   expect reels.map(reel => (reel.name, reel.frames)) == [("Roll B1", 50), ("Roll B2", 50)]
 }
+
+test "a file isn't renamed by a clip name that belongs to another row" {
+  times = "00:00:00:00 00:00:02:00 01:00:00:00 01:00:02:00"
+  first = "1 AX V C {times}\n* FROM CLIP NAME: a.mov"
+  second = "1 AX A C {times}\n* FROM CLIP NAME: b.wav"
+  expect pulled("{first}\n{second}").map(reel => reel.name) == ["AX a.mov", "AX b.wav"]
+  expect pulled("{first}\n* {second}").map(reel => reel.name) == ["AX a.mov"]
+}
