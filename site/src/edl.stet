@@ -114,7 +114,17 @@ fn with_plain_spaces(line: Str) -> Text {
 
 // An edit such as a dissolve takes several rows that share a number, and the notes below are about
 // them all. `edit_start` is the position of the first event in the latest edit.
-type Reader { edl: Edl = Edl {}, edit_start: Size = 0, source_mode: Mode? = none }
+type Reader {
+  edl: Edl = Edl {},
+  edit_start: Size = 0,
+  naming: Naming = Naming {},
+  source_mode: Mode? = none,
+}
+
+// Clip names are about the rows since the last names, which begin at `start`. `taken` has the
+// headings that those rows have had.
+type Naming { start: Size = 0, taken: List<Heading> = [] }
+type Heading = from | to
 
 fn Reader.read_line(edit self, number: Size, text: Str, row: [Word]) -> Meaning {
   claim @edl.lines == old @edl.lines and keeps_lines(old @edl.events, @edl.events)
@@ -175,6 +185,7 @@ fn Reader.add_event(edit self, take event: Event) -> Meaning {
     @edit_start = @edl.events.size
   }
 
+  if not @naming.taken.is_empty() { @naming = Naming { start: @edl.events.size } }
   @edl.events.push(event)
   :event(@edl.events.size - 1)
 }
@@ -218,19 +229,26 @@ fn Reader.read_more_sound(edit self, channels: [Word]) -> Meaning {
   :more_sound(at)
 }
 
-// In an edit that goes from one clip to another, FROM names the first and TO or KEY the second.
+// In an edit that goes from one clip to another, FROM names the first and TO or KEY the second. A
+// heading that comes again is left over from a row that's gone, so it changes nothing.
 fn Reader.read_comment(edit self, text: Str) -> Meaning {
-  heading = text.cut(':').0.upper_ascii()
-  if not heading.ends_with("CLIP NAME") { return :comment }
+  written = text.cut(':').0.upper_ascii()
+  if not written.ends_with("CLIP NAME") { return :comment }
+  heading: Heading = if written.contains("TO ") or written.contains("KEY ") { :to } else { :from }
+  if @naming.taken.has(heading) { return :comment }
 
-  rows = @latest_edit()
-  is_second = heading.contains("TO ") or heading.contains("KEY ")
-  named = rows.filter(at => rows.size == 1 or is_incoming(@edl.events[at]) == is_second)
+  rows = @latest_edit().filter(at => at >= @naming.start)
+  takes_either = rows.size == 1 and @naming.taken.is_empty()
+  named = rows.filter(at => takes_either or heading_for(@edl.events[at]) == heading)
+  first = named.first() else return :comment
   for at in named { @edl.events[at].clip = after_colon(text) }
-  :clip_name(named.first() else return :comment)
+  @naming.taken.push(heading)
+  :clip_name(first)
 }
 
-fn is_incoming(event: Event) -> Bool { event.transition is :dissolve(_) | :wipe(_) | :key }
+fn heading_for(event: Event) -> Heading {
+  if event.transition is :dissolve(_) | :wipe(_) | :key { :to } else { :from }
+}
 
 // Gives all of a reel's events the same spelling of its name, and the same way of counting.
 fn settle_reels(edit events: List<Event>) {

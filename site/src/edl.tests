@@ -112,3 +112,8 @@ test "each row keeps the clip name that was written for it" (edits: List<Edit>) 
 
   expect read_lines(lines).events.map(event => event.clip) == names
 }
+
+test "a dissolve that's on a row by itself takes the name of the clip that it goes to" {
+  names = each("* FROM CLIP NAME: In", "* FROM CLIP NAME: Out\n* TO CLIP NAME: In")
+  expect read("1 AX V D 012 {times}\n{names}").events[0].clip == "In"
+}
