@@ -166,3 +166,10 @@ test "a drop-frame reel in a non-drop list is counted and written its own way" {
   expect csv.rows(sheet.spreadsheet(), ',')[1]
     == ["A", "10:00:59;00", "10:01:01;00", "58", "29.97 drop-frame", "0", ""]
 }
+
+test "a row isn't dropped in silence because of how it begins" {
+  first = "A 10:00:00:00 10:00:01:00 01:00:00:00 01:00:01:00"
+  times = "10:00:00:00 10:00:01:00 01:00:01:00 01:00:02:00"
+  expect sheet_of("{first}\n> B {times}", :fps25).total() == "50 frames"
+  expect sheet_of("{first}\n#N/A {times}", :fps25).total() == "At least 25 frames"
+}
