@@ -83,10 +83,13 @@ spec fn is_accounted_for(text: Str, number: Int, lines: [Line]) -> Bool {
   }
 }
 
-// A row has something like a timecode, and doesn't begin as a comment or a heading does.
+// A row has something like a timecode, and doesn't begin as a comment or a heading does. With all
+// four timecodes, a word such as #12 or #N/A doesn't make a comment.
 spec fn is_row(row: [Word]) -> Bool {
-  row.count(word => word.resembles_timecode()) > 0
-    and every mark in ["*", "#", ">", "SPLIT:", "TITLE:", "FCM:"] {
+  timecodes = row.count(word => word.resembles_timecode())
+  timecodes > 0
+    and (not row[0].text.upper_ascii().starts_with("#") or (row[0].text != "#" and timecodes >= 4))
+    and every mark in ["*", "SPLIT:", "TITLE:", "FCM:"] {
       not row[0].text.upper_ascii().starts_with(mark)
     }
 }

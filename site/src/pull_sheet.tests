@@ -173,3 +173,16 @@ test "a row isn't dropped in silence because of how it begins" {
   expect sheet_of("{first}\n> B {times}", :fps25).total() == "50 frames"
   expect sheet_of("{first}\n#N/A {times}", :fps25).total() == "At least 25 frames"
 }
+
+test "a list needs the same footage when an e-mail quotes some of its lines" (
+  film: Film,
+  depths: List<Few>,
+) {
+  mark = each("> ", ">")
+  var text = ""
+  for at, line in film.written().lines() {
+    text.add("{mark.repeat(depths.get(at) else 0)}{line}\n")
+  }
+
+  expect film.sheet(text).text() == film.sheet(film.written()).text()
+}
