@@ -141,15 +141,18 @@ fn Reader.read_line(edit self, number: Size, text: Str, row: [Word]) -> Meaning 
   timecodes = row.count(word => word.resembles_timecode())
 
   if first.starts_with("*") { return @read_comment(text) }
-  if first.starts_with("#") or first.starts_with(">") or first.starts_with("SPLIT:") {
-    return :comment
-  }
-
+  if first.starts_with("SPLIT:") { return :comment }
+  if first.starts_with("#") and (row[0].text == "#" or timecodes < 4) { return :comment }
   if first.starts_with("TITLE:") { return @read_title(after_colon(text)) }
   if first.starts_with("FCM:") { return @read_mode(text.upper_ascii()) }
   if first == "M2" and timecodes < 4 { return @read_speed(row) }
   if first == "AUD" and timecodes == 0 { return @read_more_sound(row[1..]) }
-  if timecodes == 0 and not row[0].is_number() { return :unknown }
+
+  // Avid begins its notes about the sources with >>>.
+  if timecodes == 0 and not row[0].is_number() {
+    return if text.starts_with(">") { :comment } else { :unknown }
+  }
+
   @add_event(event.parse(number, row) catch why {
     @edit_start = @edl.events.size
     fail why

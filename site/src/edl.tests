@@ -117,3 +117,9 @@ test "a dissolve that's on a row by itself takes the name of the clip that it go
   names = each("* FROM CLIP NAME: In", "* FROM CLIP NAME: Out\n* TO CLIP NAME: In")
   expect read("1 AX V D 012 {times}\n{names}").events[0].clip == "In"
 }
+
+test "a row can be left out on purpose, and Avid's notes are comments" {
+  line =
+    each("* A {times}", "*A {times}", "# A {times}", "#see 01:00:00:00", ">>> SOURCE A001 A001")
+  expect meanings(read(line)) == [:comment]
+}

@@ -52,11 +52,16 @@ pub type Unreadable =
   | timecode_count(Size)
   | bad_timecode(Word)
   | no_reel
+  | hash_mark(Text)
   | bad_columns(Text)
   | bad_speed
   | speed_without_event
 
 pub fn parse(line: Size, row: [Word]) -> Event {
+  if row.first() is some(first) and first.text.starts_with("#") {
+    fail Unreadable.hash_mark(first.text)
+  }
+
   places = row.filter(word => word.resembles_timecode())
   [source_in, source_out, record_in, record_out] =
     places else fail Unreadable.timecode_count(places.size)

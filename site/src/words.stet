@@ -16,8 +16,11 @@ pub fn Word.resembles_timecode(self) -> Bool {
 // A table that's copied from a spreadsheet has tabs, or commas and quotes, between its cells.
 const separators = ascii_set(" \t\r,\"|")
 
+// An e-mail puts these before each line that it quotes.
+const quote_marks = ascii_set("> ")
+
 pub fn split(line: Str) -> List<Word> {
-  var words = List<Word>(), at = 0, cell = 0, is_quoted = false
+  var words = List<Word>(), at = line.bytes.skip(0, quote_marks), cell = 0, is_quoted = false
   while at < line.size {
     size = line.bytes[at..].find_in(separators) else (line.size - at)
     if size > 0 {
