@@ -186,3 +186,11 @@ test "a list needs the same footage when an e-mail quotes some of its lines" (
 
   expect film.sheet(text).text() == film.sheet(film.written()).text()
 }
+
+test "a source that's too short for its place in the film leaves the total open" {
+  short = sheet_of("A 10:00:00:00 10:00:01:00 01:00:00:00 01:00:10:00", :fps25)
+  expect short.total() == "At least 25 frames"
+  expect short.text().contains("WARNING: This is incomplete. The footage for line 1")
+  long = sheet_of("A 10:00:00:00 10:00:10:00 01:00:00:00 01:00:01:00", :fps25)
+  expect long.total() == "250 frames"
+}
