@@ -38,6 +38,13 @@ pub fn prepare(checked: Report, title: Str, handles: Handles, likely_rate: Rate?
       or is_kept(event, checked.rate, result.pulled)
   }
 
+  // Nor does one come back with too few frames to fill its place in the film.
+  claim every event in checked.list.events {
+    event.is_black()
+      or result.uncounted.has(event.line)
+      or is_filled(event, checked.rate, result.pulled)
+  }
+
   pulled = reels.pull_list(checked.placed, handles)
   uncounted = uncounted_lines(checked, pulled, handles)
   prove every at, event in checked.list.events {
@@ -88,6 +95,19 @@ spec fn is_kept(event: Event, rate: Rate, pulled: [Reel]) -> Bool {
   timing.source_span(event, rate) is some(source) and any reel in pulled {
     reel.name == event.reel
       and every frame in source.start..source.end { covers(reel.ranges, frame % day) }
+  }
+}
+
+// At normal speed, each frame of the film takes the next frame of the source.
+spec fn is_filled(event: Event, rate: Rate, pulled: [Reel]) -> Bool {
+  if event.speed is not none { return true }
+  record = timing.record_span(event, rate) else return true
+  day = timing.reel_rate(event, rate).per_day()
+  timing.source_span(event, rate) is some(source) and any reel in pulled {
+    reel.name == event.reel
+      and every frame in source.start..source.start + record.end - record.start {
+        covers(reel.ranges, frame % day)
+      }
   }
 }
 

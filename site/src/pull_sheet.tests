@@ -16,7 +16,7 @@ table Pace | step: Int {
   frozen   | 0
 }
 
-type Typo = in_source | in_record | in_columns | in_speed
+type Typo = in_source | late_source | in_record | in_columns | in_speed
 type Few = Int where 0 <= it <= 3
 type Offset = Int where 0 <= it <= 12
 data Shot { card: Card, offset: Offset, size: Few, dissolve: Few, pace: Pace } where size > 0
@@ -39,6 +39,7 @@ fn Film.written(self, typo: (Int, Typo)? = none) -> Text {
     if typo is some((wrong, kind)) and wrong == position {
       match kind {
         :in_source => source = "{source[..9]}99"
+        :late_source => source = @rate.timecode(first + 1)
         :in_record => record = "{record[..9]}99"
         :in_speed => entry = "{entry[..9]}99"
         :in_columns => columns = "V Q"
