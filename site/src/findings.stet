@@ -169,8 +169,7 @@ pub fn why_unreadable(why: Unreadable) -> Text {
     :timecode_count(count) => "An event has four timecodes, and this has {count}."
     :bad_timecode(word) => "“{word.text}” isn't a timecode such as 01:00:10:12."
     :no_reel => "There's no reel before the timecodes."
-    :hash_mark(text) =>
-      "“{text}” may begin a comment. Take off the # to count this row, or put * first to leave it out."
+    :hash_mark(text) => "“{text}” may begin a comment. Take off the # to count this row, or put * first to leave it out."
     :bad_columns(text) => "“{text}” isn't a track and a transition, such as V C or AA D 024."
     :bad_speed =>
       "A speed change needs a reel, a speed and a timecode, as in M2 A001 048.0 10:00:00:00."

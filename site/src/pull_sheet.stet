@@ -83,11 +83,10 @@ spec fn is_uncounted(checked: Report, number: Size) -> Bool {
 
 // A speed change's footage depends on its length in the film, and on where it starts from.
 spec fn is_unknown(event: Event, rate: Rate) -> Bool {
-  if event.speed is none {
-    timing.source_span(event, rate) is none
-  } else {
-    not timing.is_measurable(event, rate)
-  }
+  if event.speed is not none { return not timing.is_measurable(event, rate) }
+  source = timing.source_span(event, rate) else return true
+  timing.record_span(event, rate) is some(record)
+    and source.end - source.start < record.end - record.start
 }
 
 spec fn is_kept(event: Event, rate: Rate, pulled: [Reel]) -> Bool {

@@ -100,10 +100,15 @@ fn uses_of(cut: Cut) -> List<Use> {
   spans.merge(footage.needed(cut, 0)).map(span => Use { line: cut.event.line, span })
 }
 
-// At normal speed, the source's two labels are all that it takes to know the footage.
+// At normal speed, the source's two labels give the footage, unless it's too short for its place in
+// the film. Then there's no telling which end is wrong.
 pub fn is_unsure(cut: Cut) -> Bool {
-  cut.timing.source is none
-    or (cut.event.speed is not none and cut.timing.flaws.any(flaw => flaw is not :mismatch(_)))
+  source = cut.timing.source else return true
+  if cut.event.speed is none {
+    cut.timing.record is some(record) and source.size() < record.size()
+  } else {
+    cut.timing.flaws.any(flaw => flaw is not :mismatch(_))
+  }
 }
 
 // The lines that need some of a range.
