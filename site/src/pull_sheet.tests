@@ -195,3 +195,12 @@ test "a source that's too short for its place in the film leaves the total open"
   long = sheet_of("A 10:00:00:00 10:00:10:00 01:00:00:00 01:00:01:00", :fps25)
   expect long.total() == "250 frames"
 }
+
+test "a dissolve that doesn't meet the other row of its event leaves the total open" {
+  list = """
+    1 A V C     10:00:02:00 10:00:02:00 01:00:00:01 01:00:00:01
+    1 B V D 024 11:00:00:00 11:00:02:00 01:00:00:00 01:00:02:00
+    """
+  expect sheet_of(list, :fps25).total() == "At least 50 frames"
+  expect report.check(edl.read(list), :fps25).problems.map(problem => problem.lines) == [[2]]
+}
