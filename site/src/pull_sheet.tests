@@ -204,3 +204,18 @@ test "a dissolve that doesn't meet the other row of its event leaves the total o
   expect sheet_of(list, :fps25).total() == "At least 50 frames"
   expect report.check(edl.read(list), :fps25).problems.map(problem => problem.lines) == [[2]]
 }
+
+test "the shot that an event dissolves from runs on, or else the page objects" (
+  size: Few,
+  start: Offset,
+  dissolve: Few,
+) {
+  (from, to) = (each("V", "A", "B", "NONE"), each("V", "A"))
+  (first, end) = (Rate.fps25.timecode(4), Rate.fps25.timecode(4 + size))
+  times = "{Rate.fps25.timecode(start)} {Rate.fps25.timecode(start + 5)}"
+  list = "1 A {from} C {first} {end} {first} {end}\n1 B {to} D {dissolve} {times} {times}"
+  sheet = sheet_of(list, :fps25)
+  is_kept = sheet.pulled[0].frames == size + dissolve
+  expect is_kept == sheet.uncounted.is_empty()
+  expect is_kept or not report.check(edl.read(list), :fps25).problems.is_empty()
+}
