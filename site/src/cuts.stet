@@ -150,8 +150,26 @@ fn leads_into(outgoing: Event, incoming: Event, track: Track) -> Bool {
     and outgoing.record.end.label == incoming.record.start.label
 }
 
+// A transition's own event names the shot that it leaves, in a row above with the same number. It's
+// adrift if it doesn't start where any row of that event ends, on the same track.
+pub fn is_adrift(cut: Cut, cuts: [Cut]) -> Bool {
+  if cut.event.transition.blended_frames() == 0 or cut.event.number.is_empty() { return false }
+  names_a_shot = cuts.any(other => {
+    other.event.number == cut.event.number
+      and other.event.line < cut.event.line
+      and other.timing.record is not none
+      and not other.event.is_black()
+  })
+
+  cut.timing.record is not none and names_a_shot and not cuts.any(other => {
+    other.event.number == cut.event.number
+      and cut.event.tracks.any(track => leads_into(other.event, cut.event, track))
+  })
+}
+
 // The lines that leave it unclear which shot runs on under a transition. One that can't be placed
-// may be either side of it, and a transition that starts inside a shot doesn't say where that ends.
+// may be either side of it, a transition that starts inside a shot doesn't say where that ends, and
+// one that's adrift leaves no shot of its own.
 pub fn unclear_lines(cuts: [Cut]) -> List<Size> {
   claim every line: Size {
     result.has(line) == any cut in cuts { cut.event.line == line and may_hide_a_tail(cut, cuts) }
@@ -175,6 +193,7 @@ fn is_unclear(cut: Cut, cuts: [Cut], blended: [Track]) -> Bool {
 
   claim result == may_hide_a_tail(cut, cuts)
 
+  if is_adrift(cut, cuts) { return true }
   frames = cut.event.transition.blended_frames()
   span = cut.timing.record
     else return (frames > 0 or not cut.event.is_black())
@@ -189,7 +208,7 @@ fn is_unclear(cut: Cut, cuts: [Cut], blended: [Track]) -> Bool {
 }
 
 pub spec fn may_hide_a_tail(cut: Cut, cuts: [Cut]) -> Bool {
-  any other in cuts {
+  is_adrift(cut, cuts) or any other in cuts {
     (any track in cut.event.tracks { other.event.tracks.has(track) }) and match cut.timing.record {
       none => blend(other.event) > 0 and (blend(cut.event) > 0 or not cut.event.is_black())
       some(span) => not other.event.is_black()

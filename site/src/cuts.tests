@@ -55,3 +55,12 @@ test "a row is unclear if it may hide the shot that a dissolve leaves" {
   expect unclear_lines(placed(["{shot.replace(" A ", " BL ")} 01:00:02:99", joined])).is_empty()
   expect unclear_lines(placed(["{shot.replace(" V ", " A ")} 01:00:02:99", joined])).is_empty()
 }
+
+test "a dissolve isn't adrift if its own event leads into it, or names no footage" {
+  dissolve = "2 B V D 012 11:00:00:00 11:00:02:00 01:00:02:00 01:00:04:00"
+  early = "10:00:00:00 10:00:01:00 01:00:00:00 01:00:01:00"
+  joined = "2 A V C 10:00:00:00 10:00:00:00 01:00:02:00 01:00:02:00"
+  expect unclear_lines(placed(["2 A V C {early}", dissolve])) == [2]
+  above = each("1 A V C {early}", "2 BL V C {early}", "{joined}\n2 S A C {early}")
+  expect unclear_lines(placed([above, dissolve])).is_empty()
+}

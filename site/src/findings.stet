@@ -36,6 +36,9 @@ pub fn collect(list: Edl, placed: [Cut], checked: [Lane], rate: Rate) -> List<Fi
   // Whatever is wrong gets a finding of its own kind, which says where it is.
   claim has_lines(result, list, rate) and has_flaws(result, placed)
   claim has_gaps(result, checked) and has_overlaps(result, checked)
+  claim if has_a_conflict(placed) {
+    any finding in result { finding.kind == :conflict }
+  }
 
   // Anything else is only a note.
   claim every finding in result {
@@ -44,10 +47,12 @@ pub fn collect(list: Edl, placed: [Cut], checked: [Lane], rate: Rate) -> List<Fi
       or is_a_flaw(finding, placed)
       or is_a_gap(finding, checked)
       or is_an_overlap(finding, checked)
+      or (finding.kind == :conflict and has_a_conflict(placed))
   }
 
   found = list.lines.filter_map(line => about_line(line, rate))
     + about_flaws(placed, rate)
+    + about_conflicts(placed)
     + about_gaps(list, placed, checked, rate)
     + about_overlaps(placed, checked, rate)
   found.sorted_by(finding => (not finding.is_problem(), finding.lines.first() else 0))
@@ -62,6 +67,13 @@ fn about_flaws(placed: [Cut], rate: Rate) -> List<Finding> {
   }
 
   found
+}
+
+fn about_conflicts(placed: [Cut]) -> List<Finding> {
+  claim result.is_empty() == not has_a_conflict(placed)
+  claim every finding in result { finding.kind == :conflict }
+
+  placed.filter(cut => cuts.is_adrift(cut, placed)).map(about_adrift)
 }
 
 fn about_gaps(list: Edl, placed: [Cut], checked: [Lane], rate: Rate) -> List<Finding> {
@@ -110,6 +122,12 @@ pub spec fn has_overlaps(found: [Finding], checked: [Lane]) -> Bool {
       any finding in found { finding.kind == :overlap and finding.place == overlap }
     }
   }
+}
+
+// A row that makes sense by itself disagrees with another.
+pub spec fn has_a_conflict(placed: [Cut]) -> Bool {
+  opaque
+  any cut in placed { cuts.is_adrift(cut, placed) }
 }
 
 spec fn is_a_flaw(finding: Finding, placed: [Cut]) -> Bool {
@@ -205,6 +223,19 @@ fn about_flaw(cut: Cut, flaw: Flaw, rate: Rate) -> Finding {
       (title, detail) = why_mismatched(cut, expected)
       Finding { kind: :mismatch, title, detail, lines, place, track }
     }
+  }
+}
+
+fn about_adrift(cut: Cut) -> Finding {
+  start = cut.event.record.start.word
+  Finding {
+    kind: :conflict,
+    title: "This transition doesn't meet the shot that it leaves",
+    detail: "No other row of event {cut.event.number} ends at {start.text} on its track.",
+    lines: [cut.event.line],
+    word: start,
+    place: cut.timing.record,
+    track: cut.main_track(),
   }
 }
 
