@@ -60,3 +60,11 @@ test "a sound list is never doubted at its own rate" (
     expect fit(list, suggested(text, other) else other).faults() == 0
   }
 }
+
+test "one skipped label doesn't get a drop-frame list taken for non-drop" {
+  list = """
+    A 10:01:00;00 10:01:01;00 01:00:00;00 01:00:01;00
+    A 10:00:00;27 10:00:01;27 01:00:01;00 01:00:02;00
+    """
+  expect suggested(list, :fps24) == :fps30_drop
+}

@@ -51,3 +51,10 @@ test "the verdict on a written list agrees with a count of the shots on each fra
   expect problems.has(:gap) == has_gap and problems.has(:overlap) == has_overlap
   expect problems.is_empty() == not (has_gap or has_overlap)
 }
+
+test "a skipped label isn't passed by counting its semicolon as non-drop" {
+  skipped = "1 A V C 10:01:00;00 10:01:01;00 01:00:00;00 01:00:01;00"
+  with_colons = "2 A V C 10:05:10:00 10:05:11:00 01:00:01;00 01:00:02;00"
+  expect kinds(skipped, rate: each(Rate.fps24, :fps30)) == [:conflict]
+  expect kinds("FCM: DROP FRAME\n{skipped}\n{with_colons}", rate: :fps30_drop) == [:conflict]
+}
