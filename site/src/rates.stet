@@ -63,6 +63,11 @@ pub fn suggest(current: Fit, fits: [Fit]) -> Fit? {
     fits.has(best) and fits.all(other => best.faults() <= other.faults())
   }
 
+  // It only goes against what the list says if that's really a better fit.
+  claim if result is some(best) and best.contradicts {
+    fits.all(other => other.contradicts or best.faults() < other.faults())
+  }
+
   // Taking the advice always helps, so it can never lead round in a circle.
   claim if result is some(best) { best.faults() < current.faults() }
 

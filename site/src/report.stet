@@ -43,6 +43,16 @@ pub fn check(list: Edl, rate: Rate) -> Report {
     }
   }
 
+  // Nor when a label that's written as drop-frame is counted another way, which could hide a skip.
+  claim if result.problems.is_empty() {
+    every event in list.events {
+      (rate.is_drop() or not event.record.is_marked_drop())
+        and (timing.reel_rate(event, rate).is_drop()
+          or not event.source.is_marked_drop()
+          or event.is_black())
+    }
+  }
+
   laid = cuts.place(list.events, rate)
   film = cuts.extent(laid)
   checked = if film is some(whole) { lanes.check_all(laid, whole) } else { [] }
