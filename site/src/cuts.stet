@@ -2,7 +2,7 @@
 import ./event { Event }
 import ./spans { Span }
 import ./timecode { Rate }
-import ./timing { Timing }
+import ./timing { Side, Timing }
 import ./tracks { Track }
 
 // An event, measured at some rate. `tail` is how many frames of the film it keeps running for after
@@ -11,6 +11,16 @@ pub data Cut { event: Event, timing: Timing, tail: Int = 0 } where tail >= 0
 
 pub fn Cut.shows(self, track: Track, frame: Int) -> Bool {
   @event.tracks.has(track) and @timing.record is some(span) and span.has(frame)
+}
+
+// Whether a side that's written as drop-frame is being counted as non-drop. Black has no reel whose
+// counting could matter.
+pub fn Cut.miscounts(self, side: Side, rate: Rate) -> Bool {
+  match side {
+    :record => @event.record.is_marked_drop() and not rate.is_drop()
+    :source =>
+      @event.source.is_marked_drop() and not @timing.source_rate.is_drop() and not @event.is_black()
+  }
 }
 
 pub fn Cut.main_track(self) -> Track { @event.tracks.first() else :picture }

@@ -36,7 +36,7 @@ pub fn collect(list: Edl, placed: [Cut], checked: [Lane], rate: Rate) -> List<Fi
   // Whatever is wrong gets a finding of its own kind, which says where it is.
   claim has_lines(result, list, rate) and has_flaws(result, placed)
   claim has_gaps(result, checked) and has_overlaps(result, checked)
-  claim if has_a_conflict(placed) {
+  claim if has_a_conflict(placed, rate) {
     any finding in result { finding.kind == :conflict }
   }
 
@@ -47,14 +47,17 @@ pub fn collect(list: Edl, placed: [Cut], checked: [Lane], rate: Rate) -> List<Fi
       or is_a_flaw(finding, placed)
       or is_a_gap(finding, checked)
       or is_an_overlap(finding, checked)
-      or (finding.kind == :conflict and has_a_conflict(placed))
+      or (finding.kind == :conflict and has_a_conflict(placed, rate))
   }
 
   found = list.lines.filter_map(line => about_line(line, rate))
     + about_flaws(placed, rate)
-    + about_conflicts(placed)
+    + about_conflicts(placed, rate)
     + about_gaps(list, placed, checked, rate)
     + about_overlaps(placed, checked, rate)
+  prove has_lines(found, list, rate)
+  prove has_flaws(found, placed)
+  prove has_gaps(found, checked) and has_overlaps(found, checked)
   found.sorted_by(finding => (not finding.is_problem(), finding.lines.first() else 0))
 }
 
@@ -69,11 +72,20 @@ fn about_flaws(placed: [Cut], rate: Rate) -> List<Finding> {
   found
 }
 
-fn about_conflicts(placed: [Cut]) -> List<Finding> {
-  claim result.is_empty() == not has_a_conflict(placed)
+fn about_conflicts(placed: [Cut], rate: Rate) -> List<Finding> {
+  claim result.is_empty() == not has_a_conflict(placed, rate)
   claim every finding in result { finding.kind == :conflict }
 
-  placed.filter(cut => cuts.is_adrift(cut, placed)).map(about_adrift)
+  var found = placed.filter(cut => cuts.is_adrift(cut, placed)).map(about_adrift)
+
+  // At the wrong rate this goes for every row, so it's only said of the first.
+  if placed.first_where(cut => cut.miscounts(:record, rate)) is some(cut) {
+    found.push(about_semicolon(cut, :record, rate))
+  } else if placed.first_where(cut => cut.miscounts(:source, rate)) is some(cut) {
+    found.push(about_semicolon(cut, :source, rate))
+  }
+
+  found
 }
 
 fn about_gaps(list: Edl, placed: [Cut], checked: [Lane], rate: Rate) -> List<Finding> {
@@ -124,10 +136,12 @@ pub spec fn has_overlaps(found: [Finding], checked: [Lane]) -> Bool {
   }
 }
 
-// A row that makes sense by itself disagrees with another.
-pub spec fn has_a_conflict(placed: [Cut]) -> Bool {
+// A row that makes sense by itself disagrees with another, or with the way that it's counted.
+pub spec fn has_a_conflict(placed: [Cut], rate: Rate) -> Bool {
   opaque
-  any cut in placed { cuts.is_adrift(cut, placed) }
+  any cut in placed {
+    cuts.is_adrift(cut, placed) or cut.miscounts(:record, rate) or cut.miscounts(:source, rate)
+  }
 }
 
 spec fn is_a_flaw(finding: Finding, placed: [Cut]) -> Bool {
@@ -234,6 +248,25 @@ fn about_adrift(cut: Cut) -> Finding {
     detail: "No other row of event {cut.event.number} ends at {start.text} on its track.",
     lines: [cut.event.line],
     word: start,
+    place: cut.timing.record,
+    track: cut.main_track(),
+  }
+}
+
+fn about_semicolon(cut: Cut, side: Side, rate: Rate) -> Finding {
+  (times, counted) = match side {
+    :source => (cut.event.source, cut.timing.source_rate)
+    :record => (cut.event.record, rate)
+  }
+
+  word = if times.start.is_marked_drop() { times.start.word } else { times.end.word }
+  why = if rate.is_drop() { ", since another line says that {cut.event.reel} is" } else { "" }
+  Finding {
+    kind: :conflict,
+    title: "{word.text} is written as drop-frame",
+    detail: "It's being counted at {counted.title}{why}.",
+    lines: [cut.event.line],
+    word,
     place: cut.timing.record,
     track: cut.main_track(),
   }

@@ -115,3 +115,14 @@ test "a list that says it's non-drop is told when it's counted as drop-frame" {
   expect found("FCM: NON-DROP FRAME", rate: :fps30_drop)
     == ["line 1: The list says that it's non-drop. It's being counted at 29.97 drop-frame."]
 }
+
+test "a semicolon that's counted as non-drop is pointed out once, with the reason" {
+  marked = "A 10:00:00;00 10:00:01;00 01:00:00;00 01:00:01;00"
+  next = "A 10:00:00:00 10:00:01:00 01:00:01;00 01:00:02;00"
+  expect found("{marked}\n{next}")
+    == ["line 1: 01:00:00;00 is written as drop-frame. It's being counted at 25 fps."]
+  expect found("{marked}\n{next}", rate: :fps30_drop) == [
+    "line 1: 10:00:00;00 is written as drop-frame. It's being counted at 29.97 / 30 non-drop, since another line says that A is.",
+  ]
+  expect found("{marked}\n{next.replace("A ", "B ")}", rate: :fps30_drop).is_empty()
+}

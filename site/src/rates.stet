@@ -55,7 +55,7 @@ spec fn rules_out(rate: Rate, stamp: Stamp) -> Bool {
 
 // The rate to suggest in place of the current one. It has to clear at least half of the faults,
 // since a list that's merely full of mistakes will look a little better at some rate by chance.
-// Of those that fit equally well, it's the nearest.
+// Of those that fit equally well, it's the nearest that's counted as the list says.
 pub fn suggest(current: Fit, fits: [Fit]) -> Fit? {
   claim (result is not none)
     == (current.faults() > 0 and fits.any(other => 2 * other.faults() <= current.faults()))
@@ -75,7 +75,7 @@ pub fn suggest(current: Fit, fits: [Fit]) -> Fit? {
   if current.faults() == 0 or 2 * fewest > current.faults() { return none }
   fits
     .filter(other => other.faults() == fewest)
-    .min_by(other => (other.rate.per_second - current.rate.per_second).abs())
+    .min_by(other => (other.contradicts, (other.rate.per_second - current.rate.per_second).abs()))
 }
 
 // The other rates that the list can't tell from this one.

@@ -31,7 +31,7 @@ pub fn check(list: Edl, rate: Rate) -> Report {
   claim result.problems.is_empty()
     == ((every line in list.lines { not findings.is_faulty(line, rate) })
       and (every cut in placed { cut.timing.flaws.is_empty() })
-      and not findings.has_a_conflict(placed)
+      and not findings.has_a_conflict(placed, rate)
       and not has_a_hole(placed, result.film)
       and not has_a_clash(placed))
 
