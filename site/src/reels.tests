@@ -127,3 +127,8 @@ test "a file isn't renamed by a clip name that belongs to another row" {
   expect pulled("{first}\n{second}").map(reel => reel.name) == ["AX a.mov", "AX b.wav"]
   expect pulled("{first}\n* {second}").map(reel => reel.name) == ["AX a.mov"]
 }
+
+test "a shot in reverse that gives its time after midnight first doesn't need the whole day" {
+  reel = pulled("A 00:00:01:00 23:59:59:00 01:00:00:00 01:00:02:00\nM2 A -025.0 00:00:00:24")[0]
+  expect ranges(reel) == ["00:00:00:00-00:00:01:00", "23:59:59:00-00:00:00:00"]
+}
