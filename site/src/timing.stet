@@ -86,6 +86,18 @@ pub fn measure(event: Event, rate: Rate) -> Timing {
   Timing { source_rate, source, record, flaws }
 }
 
+// A shot in reverse is the same footage whichever of its ends is written first.
+pub proof fn reverse_reads_either_way(event: Event, rate: Rate) {
+  spec turned = Event {
+    ..event,
+    source: Times { start: event.source.end, end: event.source.start },
+  }
+
+  claim if event.speed is some(speed) and speed.thousandths < 0 {
+    source_span(turned, rate) == source_span(event, rate)
+  }
+}
+
 // What a row's labels mean. Claims in the other files are made in these terms, and the code above
 // doesn't use them.
 pub spec fn reel_rate(event: Event, rate: Rate) -> Rate {
