@@ -119,6 +119,10 @@ pub spec fn record_span(event: Event, rate: Rate) -> Span? {
 spec fn span_between(times: Times, rate: Rate, is_reversed: Bool) -> Span? {
   start = try times.start.label.frame(rate)
   end = try times.end.label.frame(rate)
+  if is_reversed and times.start.label.hours == 0 and times.end.label.hours == 23 {
+    return Span { start: end, end: start + rate.per_day() }
+  }
+
   if start <= end { return Span { start, end } }
   if times.start.label.hours == 23 and times.end.label.hours == 0 {
     return Span { start, end: end + rate.per_day() }
@@ -137,11 +141,11 @@ pub spec fn is_measurable(event: Event, rate: Rate) -> Bool {
 // Some systems write a shot that plays in reverse with its later timecode first.
 fn source_times(event: Event) -> Times {
   Times { start, end } = event.source
-  if event.speed is some(speed) and speed.thousandths < 0 and end.label < start.label {
-    if not crosses_midnight(event.source) { return Times { start: end, end: start } }
-  }
-
-  event.source
+  turned = Times { start: end, end: start }
+  is_reversed = event.speed is some(speed) and speed.thousandths < 0
+  is_later_first =
+    crosses_midnight(turned) or (end.label < start.label and not crosses_midnight(event.source))
+  if is_reversed and is_later_first { turned } else { event.source }
 }
 
 fn read_frame(stamp: Stamp, rate: Rate, side: Side, edit flaws: List<Flaw>) -> Int? {
