@@ -132,3 +132,12 @@ test "a shot in reverse that gives its time after midnight first doesn't need th
   reel = pulled("A 00:00:01:00 23:59:59:00 01:00:00:00 01:00:02:00\nM2 A -025.0 00:00:00:24")[0]
   expect ranges(reel) == ["00:00:00:00-00:00:01:00", "23:59:59:00-00:00:00:00"]
 }
+
+test "a dissolve from a shot in reverse runs on backward, though both sides share a reel" {
+  reel = pulled("""
+    1 A V C     10:00:00:00 10:00:02:00 01:00:00:00 01:00:02:00
+    1 A V D 025 11:00:00:00 11:00:02:00 01:00:02:00 01:00:04:00
+    M2 A -025.0 10:00:01:24
+    """)[0]
+  expect ranges(reel) == ["09:59:59:00-10:00:02:00", "11:00:00:00-11:00:02:00"]
+}
