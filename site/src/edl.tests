@@ -1,3 +1,4 @@
+import ./timecode { Rate }
 import ./tracks { Track }
 
 const times = "14:02:10:00 14:02:15:00 01:00:05:00 01:00:10:00"
@@ -122,4 +123,18 @@ test "a row can be left out on purpose, and Avid's notes are comments" {
   line =
     each("* A {times}", "*A {times}", "# A {times}", "#see 01:00:00:00", ">>> SOURCE A001 A001")
   expect meanings(read(line)) == [:comment]
+}
+
+test "a speed change goes to the side of a dissolve that it starts from" (rate: Rate, size: u8) {
+  // The shots are an hour apart, and one starts at midnight.
+  hour = 3600 * rate.per_second
+  starts: List<Int> = each([0, hour], [hour, 0])
+  (side, offset) = (each(0, 1), each(0, Int(size) - 1, Int(size)))
+  sources = starts.map(start => "{rate.timecode(start)} {rate.timecode(start + size)}")
+  edl = read_lines([
+    "1 AX V C {sources[0]} 01:00:00:00 01:00:01:00",
+    "1 AX V D 012 {sources[1]} 01:00:01:00 01:00:02:00",
+    "M2 AX -024.0 {rate.timecode(starts[side] + offset)}",
+  ])
+  expect edl.events.map(event => event.speed is not none) == [side == 0, side == 1]
 }
