@@ -1,7 +1,7 @@
 // Reads a whole edit decision list. Nothing here depends on the frame rate, so one reading can be
 // checked at every rate.
-import ./event { Event, Unreadable }
-import ./timecode { Mode }
+import ./event { Event, Times, Unreadable }
+import ./timecode { Label, Mode, Rate }
 import ./tracks
 import ./words { Word }
 
@@ -208,10 +208,23 @@ fn Reader.read_speed(edit self, row: [Word]) -> Meaning {
   (reel, speed) = event.parse_speed(row)
   candidates = @latest_edit().filter(at => takes_speed(@edl.events[at], reel))
   at = candidates.first_where(at => @edl.events[at].source.start.label == speed.entry.label)
-    else candidates.last()
+    else candidates.min_by(at => distance(@edl.events[at].source, speed.entry.label))
     else fail Unreadable.speed_without_event
   @edl.events[at].speed = speed
   :speed(at)
+}
+
+// A shot in reverse starts from near its end. This only has to tell near from far, so it counts at
+// a rate that has every label, and one that isn't a time is a day away.
+fn distance(source: Times, entry: Label) -> Int {
+  rate = Rate.fps60
+  day = rate.per_day()
+  from = entry.frame(rate) else return day
+  [source.start, source.end]
+      .filter_map(stamp => stamp.label.frame(rate))
+      .map(to => min((to - from).floor_mod(day), (from - to).floor_mod(day)))
+      .min()
+    else day
 }
 
 fn takes_speed(event: Event, reel: Str) -> Bool {

@@ -1,4 +1,3 @@
-import ./timecode { Rate }
 import ./tracks { Track }
 
 const times = "14:02:10:00 14:02:15:00 01:00:05:00 01:00:10:00"
