@@ -141,3 +141,13 @@ test "a dissolve from a shot in reverse runs on backward, though both sides shar
     """)[0]
   expect ranges(reel) == ["09:59:59:00-10:00:02:00", "11:00:00:00-11:00:02:00"]
 }
+
+test "a card is one card, whatever its capitals or the spaces in its name" {
+  times = "10:00:00:00 10:00:02:00 01:00:00:00 01:00:02:00"
+  list = each(
+    "Été {times}\nÉTÉ {times}\nM2 e\u{301}te\u{301} 025.0 10:00:00:00",
+    "AX {times}\n* FROM CLIP NAME: a b\nAX {times}\n* FROM\u{a0}CLIP NAME:\u{a0} a\u{a0}b",
+  )
+  expect pulled(list).map(reel => reel.frames) == [50]
+  expect edl.read(list).unreadable_lines().is_empty()
+}
