@@ -1,5 +1,6 @@
 // Reads a whole edit decision list. Nothing here depends on the frame rate, so one reading can be
 // checked at every rate.
+import unicode
 import ./event { Event, Times, Unreadable }
 import ./timecode { Label, Mode, Rate }
 import ./tracks
@@ -98,7 +99,7 @@ spec fn is_row(row: [Word]) -> Bool {
 spec fn are_settled(events: [Event]) -> Bool {
   every one in events {
     every other in events {
-      if one.reel.upper_ascii() == other.reel.upper_ascii() {
+      if unicode.name_key(one.reel) == unicode.name_key(other.reel) {
         one.reel == other.reel and one.source_mode == other.source_mode
       }
     }
