@@ -55,9 +55,11 @@ pub fn read(text: Str) -> Edl {
   for index, line in text.lines() {
     invariant has_its_events(reader.edl.lines, reader.edl.events)
 
-    row = words.split(with_plain_spaces(line))
+    plain = with_plain_spaces(line)
+    row = words.split(plain)
     if row.is_empty() { continue }
-    meaning = reader.read_line(index + 1, line.trim(), row) catch why { :unreadable(why) }
+    single_spaced = plain.words().list().join(" ")
+    meaning = reader.read_line(index + 1, single_spaced, row) catch why { :unreadable(why) }
     reader.edl.lines.push(Line { number: index + 1, text: line, meaning })
   }
 
@@ -229,7 +231,7 @@ fn distance(source: Times, entry: Label) -> Int {
 }
 
 fn takes_speed(event: Event, reel: Str) -> Bool {
-  event.speed is none and event.reel.equals_no_case_ascii(reel)
+  event.speed is none and unicode.name_key(event.reel) == unicode.name_key(reel)
 }
 
 // CMX 3600 has no code for the third and fourth channels, so a line such as `AUD 3 4` adds them.
@@ -276,15 +278,15 @@ fn settle_reels(edit events: List<Event>) {
 
   var spellings = Map<Text, Text>(), modes = Map<Text, Mode>()
   for at, edit event in events {
-    invariant every upper, spelling in spellings { spelling.upper_ascii() == upper }
-    invariant every done in events[..at] { spellings.get(done.reel.upper_ascii()) == done.reel }
+    invariant every name, spelling in spellings { unicode.name_key(spelling) == name }
+    invariant every done in events[..at] { spellings.get(unicode.name_key(done.reel)) == done.reel }
 
     // AX stands for any file that has no reel, and two such files share no footage.
     if event.reel.upper_ascii() == "AX" and not event.clip.is_empty() {
       event.reel = "AX {event.clip}"
     }
 
-    event.reel = spellings.get_or_insert(event.reel.upper_ascii(), event.reel)
+    event.reel = spellings.get_or_insert(unicode.name_key(event.reel), event.reel)
     if event.source_mode is some(mode) { modes[event.reel] = mode }
   }
 
