@@ -98,3 +98,27 @@ test "a file can be chosen, and chosen again after an edit" {
     expect tab.value(field) == second
   }
 }
+
+test "two clips stay two when their names aren't in UTF-8" {
+  tab = open_tab("/")
+  row = "\nAX 00:00:00:00 00:00:01:00 01:00:00:00 01:00:01:00\n* FROM CLIP NAME: "
+
+  // These are Дом and Лес, as Windows writes them in Russia.
+  bytes = concat([row, [u8(0xc4), 0xee, 0xec], row, [u8(0xcb), 0xe5, 0xf1]])
+  tab.add_file("cut.edl", "text/plain", bytes)
+  tab.drop_files(css(".page"), ["cut.edl"])
+  expect figures(tab)[2..] == ["2", "48 frames"]
+}
+
+test "a file in UTF-16 is read, whichever byte comes first" {
+  tab = open_tab("/")
+  is_big_endian = each(false, true)
+  var bytes = List<u8>()
+  for unit in [u16(0xfeff)] + second.bytes.map(byte => u16(byte)) {
+    if is_big_endian { bytes.put_be16(unit) } else { bytes.put_le16(unit) }
+  }
+
+  tab.add_file("cut.txt", "text/plain", bytes)
+  tab.drop_files(css(".page"), ["cut.txt"])
+  expect figures(tab) == ["2s", "1", "1", "48 frames"] and tab.value(field) == second
+}
