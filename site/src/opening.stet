@@ -25,10 +25,20 @@ pub action open_files(files: List<File>) {
   if Files.size(file) > largest_file { return complain("{name} is too large to be an edit list.") }
   bytes = await Files.read_bytes(file) else return complain("{name} couldn't be read.")
 
-  // Old systems write accents in other encodings, which is no reason to refuse the timecodes.
-  text = bytes.utf8_lossy()
+  text = decode(bytes)
   if count_rows(text) == 0 { return complain("There are no events in {name}.") }
   open(text, session.rate, "Opened {name}.")
+}
+
+// Old systems don't say which encoding they use. Latin-1 may show the wrong letters, but it gives
+// each byte its own, so that names which differ stay different.
+fn decode(bytes: [u8]) -> Text {
+  match bytes {
+    [0xff, 0xfe, ..] => Text.from_utf16(bytes[2..].chunks(2).filter_map(pair => pair.le16(0)))
+    [0xfe, 0xff, ..] => Text.from_utf16(bytes[2..].chunks(2).filter_map(pair => pair.be16(0)))
+    [0xef, 0xbb, 0xbf, ..] => bytes.utf8_lossy()
+    else => if bytes.utf8() is some(text) { text } else { Text.from_latin1(bytes) }
+  }
 }
 
 // A paste into the field is an ordinary edit, unless it's a whole list and the field has only an
