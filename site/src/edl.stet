@@ -223,11 +223,8 @@ fn distance(source: Times, entry: Label) -> Int {
   rate = Rate.fps60
   day = rate.per_day()
   from = entry.frame(rate) else return day
-  [source.start, source.end]
-      .filter_map(stamp => stamp.label.frame(rate))
-      .map(to => min((to - from).floor_mod(day), (from - to).floor_mod(day)))
-      .min()
-    else day
+  ends = [source.start, source.end].filter_map(stamp => stamp.label.frame(rate))
+  ends.map(to => min((to - from).floor_mod(day), (from - to).floor_mod(day))).min() else day
 }
 
 fn takes_speed(event: Event, reel: Str) -> Bool {

@@ -55,6 +55,8 @@ pub fn collect(list: Edl, placed: [Cut], checked: [Lane], rate: Rate) -> List<Fi
     + about_conflicts(placed, rate)
     + about_gaps(list, placed, checked, rate)
     + about_overlaps(placed, checked, rate)
+
+  // These keep the proof quick, by taking the joining apart from the sorting.
   prove has_lines(found, list, rate)
   prove has_flaws(found, placed)
   prove has_gaps(found, checked) and has_overlaps(found, checked)
@@ -201,7 +203,8 @@ pub fn why_unreadable(why: Unreadable) -> Text {
     :timecode_count(count) => "An event has four timecodes, and this has {count}."
     :bad_timecode(word) => "“{word.text}” isn't a timecode such as 01:00:10:12."
     :no_reel => "There's no reel before the timecodes."
-    :hash_mark(text) => "“{text}” may begin a comment. Take off the # to count this row, or put * first to leave it out."
+    :hash_mark(text) =>
+      "“{text}” looks like a comment. Take off the # to count it, or put * first to leave it out."
     :bad_columns(text) => "“{text}” isn't a track and a transition, such as V C or AA D 024."
     :bad_speed =>
       "A speed change needs a reel, a speed and a timecode, as in M2 A001 048.0 10:00:00:00."

@@ -8,7 +8,7 @@ import ./timecode { Rate }
 pub data Use { line: Size, span: Span }
 
 // `repeated` has the frames that more than one line needs, without their handles. `unsure_lines`
-// have timecodes that make no sense, so they may need footage that isn't in `ranges`.
+// have timecodes that make no sense or give too few frames, so they may need more than `ranges`.
 pub type Reel {
   pub readonly key name: Text,
   pub readonly rate: Rate,
