@@ -9,10 +9,34 @@ browser. It's written in Stet, whose pages are experimental, and it has only bee
     stet prove
     stet release        # writes the site to site/dist
 
+## For the owner to decide
+
+Each of these can give a wrong answer, or lose work, with no warning on the pull list.
+
+1. **Should AX rows be told apart by more than a clip's name?** Two cards' files that are both called
+   C0001.MP4 are one reel, and so are all the AX rows that have no name. Their totals can be too low.
+2. **Should a two-word reel win where only spaces divide the columns?** `Card A` before the timecodes
+   is the reel Card on sound 1, just as `A001 V` is A001 on picture. Tabs or commas settle it. Even
+   with those, `101,V` is event 101 on a reel called V.
+3. **Should a speed change be held more tightly?** Equal durations always pass, so an M2 line that's
+   left behind by a deleted row goes to the row above, if that has its reel. And 059.9 is taken as it's
+   written, so a minute at double speed on 29.97 keeps 3,594 frames, and not 3,600, unless its row
+   lists them or there are handles.
+4. **Should a dissolve after a gap be doubted?** If its event has no other row, it comes up from
+   nothing. So a gap of one frame drops the run-on of the shot before, and on a sound track that's
+   only noted as silence.
+5. **Should FCM lines that disagree about one reel be a problem?** The last one that differs from the
+   record's wins. That can hide a skipped label that's written with colons.
+6. **Should a row that's hard to recognize make the total "At least"?** One whose timecodes have no
+   separators is only noted as ignored, one that has run onto the end of a `*` line is part of that
+   comment, and a card that's really called Black needs no footage.
+7. **Should Undo last longer?** It's offered for ten seconds, and then a replaced list is gone.
+
 ## Using it
 
 Paste a list, drop a file on the page, or open an example. It reads CMX 3600, and plain tables whose
-rows have a reel and four timecodes. Choose the frame rate. If another fits better, the page says so.
+rows have a reel and four timecodes. A file that isn't UTF-8 or UTF-16 is read as Latin-1, so its
+names may show the wrong letters. Choose the frame rate. If another fits better, the page says so.
 
 - **The check** lists gaps, overlaps, timecodes that can't exist and durations that differ. Press one
   to see it on the timeline, or its line number to mend it.
@@ -30,28 +54,34 @@ Where there's doubt about footage, the page keeps more, or says that it doesn't 
 
 - **What's a card?** Each reel name is one, whatever its capitals. Names such as A001C003 aren't
   grouped by their prefix. BL, BLK and BLACK need no footage, and each named clip on AX is its own reel.
+  A row keeps the first FROM or TO CLIP NAME that's written for it. In a table with tabs, commas or
+  bars, a reel's name is its whole cell.
 - **What does a skipped label stand for?** Nothing. Like any timecode that can't exist, it's flagged,
   and that side of its row isn't counted. If that could hide footage, the total says "At least", and
   the pull list carries a warning, in its copy and its download too.
 - **What if the durations differ?** The row is flagged, and its source range is kept as it's written.
+  At normal speed, a source that's too short also marks the pull list as incomplete.
 - **Dissolves and wipes** need the shot that they leave to run on for their length, so that's kept.
   It's the shot that ends where they start, and an AUD line's channels go to both. The pull list is
-  marked incomplete if a row on their track can't be placed, or if they start inside a shot that ends
-  before they do. One that starts after a gap comes up from nothing.
+  marked incomplete if a row on their track can't be placed, if they start inside a shot that ends
+  before they do, or if they don't meet the shot above that has their event's number.
 - **Which lines are rows?** Any that has something like a timecode, unless it begins with `*`, `#`,
-  `>`, `SPLIT:`, `TITLE:` or `FCM:`. So a row that's quoted in an e-mail with `>` is only a comment.
+  `SPLIT:`, `TITLE:` or `FCM:`. A whole row that begins like `#12` or `#N/A` is flagged as unreadable.
+  An e-mail's `>` marks are passed over, so quoted rows count.
 - **A speed change** (M2) keeps both the range that its row lists and the frames that it plays. Its
-  durations may differ by rounding, or be equal, since not every system scales them.
+  durations may differ by rounding, or be equal, since not every system scales them. In an event of
+  several rows, it goes to the one from its reel whose source is nearest to its timecode.
 - **Is an empty sound track a gap?** It's noted as silence, and isn't counted as a problem. Gaps are
   looked for between the first frame on any track and the last. A key has a track of its own.
 - **When is a rate likely wrong?** When another has at most half as many faults. The page never
   switches by itself. 23.976 and 24 count alike, so they're one choice, as are the other such pairs.
 - **Drop-frame and non-drop can be mixed.** The first FCM line is about the record. A later one, or
-  semicolons on just one side of a row, sets how that row's reel is counted.
+  semicolons on just one side of a row, sets how that row's reel is counted. A timecode that has a
+  semicolon but is being counted as non-drop is a problem.
 - **Midnight.** A shot from hour 23 to hour 00 crosses it. Any other end before its start is a
-  mistake, unless the shot plays in reverse. Handles don't reach back before 00:00:00:00, but a shot
-  that plays in reverse does. If one shot starts in the film's hour 23 and any ends in its hour 00,
-  those that start before noon are the next day's.
+  mistake, unless the shot plays in reverse, when either end may come first. Handles don't reach back
+  before 00:00:00:00, but a shot that plays in reverse does. If one shot starts in the film's hour 23
+  and any ends in its hour 00, those that start before noon are the next day's.
 
 ## The rules, and what's proved
 
@@ -62,7 +92,8 @@ is where its proof stops.
   one name and one way of counting. Each event becomes one cut, with its own spans. (edl.stet,
   cuts.stet)
   - Splitting a line into words, telling what looks like a timecode, reading the columns, and matching
-    an M2, AUD or FCM line to its rows are only tested.
+    a clip's name or an M2, AUD or FCM line to its rows are only tested. So the rules below take each
+    row's reel, tracks and speed on trust.
 - **All arithmetic is in whole frames, with end points excluded.** Two valid labels give the frames
   from the first up to the second, at the chosen rate and in the reel's mode. If they're out of order,
   they cross midnight, play in reverse or give no span, as above. At normal speed, a row is flagged
@@ -72,13 +103,17 @@ is where its proof stops.
   one frame later, each frame of the day has a label, and no two labels share a frame. (timecode.stet)
   - Reading and writing a label's text is only tested.
 - **A skipped label is flagged.** So is any other label that names no frame, in a row or its speed
-  change, and no other label is. (timing.stet, findings.stet)
+  change, and no other label is. That goes by how its side is being counted, and a card or a film
+  whose rows have semicolons is never counted as non-drop without a problem. (timing.stet,
+  findings.stet, report.stet)
 - **Gaps and overlaps are exact.** Every track in use is checked. A frame of the film is in a gap just
   when no placed shot is on it, and in an overlap just when two or more are. (lanes.stet, spans.stet)
 - **"No problems" means what it says.** These are always problems, and nothing else is: an unreadable
-  row, a second title, a first FCM line that contradicts the rate, a bad timecode, durations that are
-  flagged, a gap in the picture and an overlap. (findings.stet, report.stet)
-  - A finding's wording, the lines that a gap or an overlap names, and the notes are only tested.
+  row, a second title, a first FCM line or a semicolon that contradicts the counting, a bad timecode,
+  durations that are flagged, a transition that doesn't meet its event's shot, a gap in the picture and
+  an overlap. (findings.stet, report.stet)
+  - Telling that a transition doesn't meet its shot, a finding's wording, the lines that a gap, an
+    overlap, a semicolon or a transition names, and the notes are only tested.
 - **No listed footage is left out.** Every event's reel is in the pull list, apart from black. Its
   ranges have just the frames that its shots need, where those can be measured: the ones that they
   list, play at another speed or run on for under a transition, and their handles. Each frame that the
@@ -86,9 +121,10 @@ is where its proof stops.
   reels.stet, playback.stet)
   - Which names mean black is only tested.
 - **An incomplete pull list says so.** The total says "At least" just when a row can't be read, a
-  shot's footage can't be measured, or a row leaves a transition unclear. The copy then has the
-  warning, and so do the rows of the download. They warn of a likely wrong rate too. The page copies
-  and downloads nothing but such a sheet. (pull_sheet.stet, app.stet)
+  shot's footage can't be measured, a source at normal speed is too short to fill its place, or a row
+  leaves a transition unclear. The copy then has the warning, and so do the rows of the download. They
+  warn of a likely wrong rate too. The page copies and downloads nothing but such a sheet.
+  (pull_sheet.stet, app.stet)
   - Turning those rows into CSV, the ranges that both exports print, and that the sheet is the latest
     one are only tested. The claims in app.stet rely on Stet's experimental model of a page.
 - **Footage that's used twice counts once.** No reel is listed twice, and black never is. A reel's
@@ -98,7 +134,7 @@ is where its proof stops.
 - **Advice about the rate helps.** A rate's faults are the events with a label that it rules out, the
   others whose durations are flagged, and a drop-frame setting that disagrees. A suggested rate has the
   fewest, and fewer than the current one. It's given whenever there are faults and some rate halves
-  them. (rates.stet)
+  them. Of rates that tie, one that agrees with the list about drop-frame comes first. (rates.stet)
   - Choosing the nearest of several that tie is only tested.
 
 The compiler checks that the page's code makes no request, and has no link or image that could carry
@@ -109,9 +145,9 @@ run time. session.stet, which passes the list, the rate and the handles to the p
 only tested, as is everything that the page draws and does.
 
 Generated lists are written out as text, and a model that goes frame by frame checks their verdict,
-total, copy and download. With a typo put in, they must lose no frame without a warning. The page tests
-read back its figures, tables and drawings, and one uses a list of 2,000 events. All the test lists
-were written for this project, and none came from a real editing system.
+total, copy and download. With one of five kinds of typo put in, they must lose no frame without a
+warning. The page tests read back its figures, tables and drawings, and one uses a list of 2,000
+events. All the test lists were written for this project, and none came from a real editing system.
 
 ## The code
 
