@@ -19,9 +19,9 @@ Each of these can give a wrong answer, or lose work, with no warning on the pull
    is the reel Card on sound 1, just as `A001 V` is A001 on picture. Tabs or commas settle it. Even
    with those, `101,V` is event 101 on a reel called V.
 3. **Should a speed change be held more tightly?** Equal durations always pass, so an M2 line that's
-   left behind by a deleted row goes to the row above, if that has its reel. And 059.9 is taken as it's
-   written, so a minute at double speed on 29.97 keeps 3,594 frames, and not 3,600, unless its row
-   lists them or there are handles.
+   left behind by a deleted row goes to the row above, if that has its reel, and that shot runs on
+   under a dissolve from the wrong place. And 059.9 is taken as it's written, so a minute at double
+   speed on 29.97 keeps 3,594 frames, and not 3,600, unless its row lists them.
 4. **Should a dissolve after a gap be doubted?** If its event has no other row, it comes up from
    nothing. So a gap of one frame drops the run-on of the shot before, and on a sound track that's
    only noted as silence.

@@ -53,6 +53,7 @@ pub fn read(text: Str) -> Edl {
 
   var reader = Reader {}
   for index, line in text.lines() {
+    // Later notes change the events, but never move them or their lines.
     invariant has_its_events(reader.edl.lines, reader.edl.events)
 
     plain = with_plain_spaces(line)

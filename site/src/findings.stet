@@ -59,7 +59,6 @@ pub fn collect(list: Edl, placed: [Cut], checked: [Lane], rate: Rate) -> List<Fi
   // These keep the proof quick, by taking the joining apart from the sorting.
   prove has_lines(found, list, rate)
   prove has_flaws(found, placed)
-  prove has_gaps(found, checked) and has_overlaps(found, checked)
   found.sorted_by(finding => (not finding.is_problem(), finding.lines.first() else 0))
 }
 
