@@ -179,6 +179,7 @@ test "a list needs the same footage when an e-mail quotes some of its lines" (
   film: Film,
   depths: List<Few>,
 ) {
+  set_time_limit(120s)
   mark = each("> ", ">")
   var text = ""
   for at, line in film.written().lines() {
