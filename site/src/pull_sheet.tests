@@ -220,3 +220,38 @@ test "the shot that an event dissolves from runs on, or else the page objects" (
   expect is_kept == sheet.uncounted.is_empty()
   expect is_kept or not report.check(edl.read(list), :fps25).problems.is_empty()
 }
+
+fn problem_lines(text: Str, rate: Rate) -> List<List<Size>> {
+  report.check(edl.read(text), rate).problems.map(problem => problem.lines)
+}
+
+fn frames_by_reel(sheet: Sheet) -> List<(Text, Int)> {
+  sheet.pulled.map(reel => (reel.name, reel.frames))
+}
+
+// The total, the copy and the download have to agree about this.
+fn says_incomplete(sheet: Sheet) -> Bool {
+  is_open = sheet.total().starts_with("At least ")
+  expect sheet.text().contains("WARNING: This is incomplete.") == is_open
+  expect sheet.spreadsheet().contains("This is incomplete.") == is_open
+  is_open
+}
+
+const first_file = "001 AX V C 00:00:00:00 00:00:04:00 01:00:00:00 01:00:04:00"
+const second_file = "002 AX V C 00:00:01:00 00:00:05:00 01:00:04:00 01:00:08:00"
+
+test "files with no name are one problem, and leave the total open" {
+  list = "{first_file}\n{second_file}"
+  sheet = sheet_of(list, :fps24)
+  expect problem_lines(list, :fps24) == [[1, 2]]
+  expect sheet.total() == "At least 120 frames" and says_incomplete(sheet)
+  expect sheet.text().contains("AX: 120 frames\n  00:00:00:00 to 00:00:05:00")
+}
+
+test "files that REEL lines name are counted apart" {
+  list = "{first_file}\nREEL AX IS CLIP C0001.MP4\n{second_file}\nREEL AX IS CLIP C0002.MP4"
+  sheet = sheet_of(list, :fps24)
+  expect frames_by_reel(sheet) == [("AX C0001.MP4", 96), ("AX C0002.MP4", 96)]
+  expect sheet.total() == "192 frames" and not says_incomplete(sheet)
+  expect report.check(edl.read(list), :fps24).found.is_empty()
+}
