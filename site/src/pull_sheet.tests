@@ -255,3 +255,38 @@ test "files that REEL lines name are counted apart" {
   expect sheet.total() == "192 frames" and not says_incomplete(sheet)
   expect report.check(edl.read(list), :fps24).found.is_empty()
 }
+
+type Naming = unnamed | by_comment | by_reel_line | on_the_row
+data FileShot { file: Few, naming: Naming, start: Few, size: Few, dissolve: Few }
+
+test "each file's frames are kept under its own name, or its rows are objected to" (
+  shots: List<FileShot>,
+) {
+  rate = Rate.fps24
+  var lines = List<Text>(), at = 0, needed = Set<(Text, Int)>(), unnamed = List<Size>()
+  for position, shot in shots {
+    // A row with no frames is only there to be dissolved from.
+    columns = if shot.size > 0 { "V D {shot.dissolve}" } else { "V C" }
+    tail = if shots.get(position + 1) is some(next) and next.size > 0 { next.dissolve } else { 0 }
+    source = "{rate.timecode(shot.start)} {rate.timecode(shot.start + shot.size)}"
+    row = "{position} AX {columns} {source} {rate.timecode(at)} {rate.timecode(at + shot.size)}"
+    name = "C{shot.file}.MP4"
+    match shot.naming {
+      :unnamed => lines.push(row)
+      :by_comment => lines.extend([row, "* FROM CLIP NAME: {name}"])
+      :by_reel_line => lines.extend([row, "REEL AX IS CLIP {name}"])
+      :on_the_row => lines.push("{row} {name}")
+    }
+
+    reel = if shot.naming == :unnamed { "AX" } else { "AX {name}" }
+    for frame in shot.start..shot.start + shot.size + tail { needed.add((reel, frame)) }
+    if shot.naming == :unnamed and shot.size + tail > 0 { unnamed.push(lines.size) }
+    at += shot.size
+  }
+
+  list = lines.join("\n")
+  sheet = sheet_of(list, rate)
+  expect says_incomplete(sheet) == not unnamed.is_empty()
+  expect frames_downloaded(sheet) == needed.keys().sorted()
+  expect problem_lines(list, rate) == if unnamed.is_empty() { [] } else { [unnamed] }
+}
