@@ -56,6 +56,11 @@ Where there's doubt about footage, the page keeps more, or says that it doesn't 
   grouped by their prefix. BL, BLK and BLACK need no footage, and each named clip on AX is its own reel.
   A row keeps the first FROM or TO CLIP NAME that's written for it. In a table with tabs, commas or
   bars, a reel's name is its whole cell.
+- **Files on AX.** A line such as `REEL AX IS CLIP C0001.MP4` names the AX row just above it, unless
+  that row gets a clip name another way. Below any other row, even one that's struck out, it's a
+  comment, as `EFFECTS NAME IS …` is. AX rows that need footage and have no name are listed as AX.
+  Together they're one problem, and the pull list is incomplete. If any file is named, the pull list
+  says once that files are told apart by name alone.
 - **What does a skipped label stand for?** Nothing. Like any timecode that can't exist, it's flagged,
   and that side of its row isn't counted. If that could hide footage, the total says "At least", and
   the pull list carries a warning, in its copy and its download too.

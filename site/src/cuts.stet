@@ -23,6 +23,12 @@ pub fn Cut.miscounts(self, side: Side, rate: Rate) -> Bool {
   }
 }
 
+// Whether it needs footage from a file that has no name, and so could be any file.
+pub fn Cut.lacks_a_name(self) -> Bool {
+  is_empty = @timing.source?.size() == 0 and @timing.record?.size() == 0 and @tail == 0
+  @event.is_plain_ax() and not is_empty
+}
+
 pub fn Cut.main_track(self) -> Track { @event.tracks.first() else :picture }
 
 pub fn place(events: [Event], rate: Rate) -> List<Cut> {

@@ -15,6 +15,7 @@ pub type Meaning =
   | event(Size)
   | speed(Size)
   | clip_name(Size)
+  | file_name(Size)
   | more_sound(Size)
   | comment
   | unknown
@@ -88,11 +89,12 @@ spec fn is_accounted_for(text: Str, number: Int, lines: [Line]) -> Bool {
 }
 
 // A row has something like a timecode, and doesn't begin as a comment or a heading does. With all
-// four timecodes, a word such as #12 or #N/A doesn't make a comment.
+// four timecodes, a word such as #12 or #N/A doesn't make a comment, nor REEL a file's name.
 spec fn is_row(row: [Word]) -> Bool {
   timecodes = row.count(word => word.resembles_timecode())
   timecodes > 0
     and (not row[0].text.upper_ascii().starts_with("#") or (row[0].text != "#" and timecodes >= 4))
+    and (not names_a_file(row) or timecodes >= 4)
     and every mark in ["*", "SPLIT:", "TITLE:", "FCM:"] {
       not row[0].text.upper_ascii().starts_with(mark)
     }
@@ -120,10 +122,12 @@ fn with_plain_spaces(line: Str) -> Text {
 }
 
 // An edit such as a dissolve takes several rows that share a number, and the notes below are about
-// them all. `edit_start` is the position of the first event in the latest edit.
+// them all. `edit_start` is the position of the first event in the latest edit, and `file_above` is
+// that of the latest row, if it's on AX and has had no REEL line.
 type Reader {
   edl: Edl = Edl {},
   edit_start: Size = 0,
+  file_above: Size? = none,
   naming: Naming = Naming {},
   source_mode: Mode? = none,
 }
@@ -144,6 +148,9 @@ fn Reader.read_line(edit self, number: Size, text: Str, row: [Word]) -> Meaning 
   first = row[0].text.upper_ascii()
   timecodes = row.count(word => word.resembles_timecode())
 
+  // A REEL line below a row that's struck out is about that row.
+  if timecodes >= 4 { @file_above = none }
+
   if first.starts_with("*") { return @read_comment(text) }
   if first.starts_with("SPLIT:") { return :comment }
   if first.starts_with("#") and (row[0].text == "#" or timecodes < 4) { return :comment }
@@ -151,6 +158,8 @@ fn Reader.read_line(edit self, number: Size, text: Str, row: [Word]) -> Meaning 
   if first.starts_with("FCM:") { return @read_mode(text.upper_ascii()) }
   if first == "M2" and timecodes < 4 { return @read_speed(row) }
   if first == "AUD" and timecodes == 0 { return @read_more_sound(row[1..]) }
+  if names_a_file(row) and timecodes < 4 { return @read_file_name(text) }
+  if begins_with(row, "EFFECTS NAME IS") and timecodes == 0 { return :comment }
 
   // Avid begins its notes about the sources with >>>.
   if timecodes == 0 and not row[0].is_number() {
@@ -159,9 +168,20 @@ fn Reader.read_line(edit self, number: Size, text: Str, row: [Word]) -> Meaning 
 
   @add_event(event.parse(number, row) catch why {
     @edit_start = @edl.events.size
+    @file_above = none
     fail why
   })
 }
+
+fn begins_with(row: [Word], phrase: Str) -> Bool {
+  for at, word in phrase.words().list() {
+    if at >= row.size or not row[at].text.equals_no_case_ascii(word) { return false }
+  }
+
+  true
+}
+
+fn names_a_file(row: [Word]) -> Bool { row.size > 4 and begins_with(row, "REEL AX IS CLIP") }
 
 fn after_colon(text: Str) -> Str { (text.cut(':').1 else "").trim() }
 
@@ -196,6 +216,7 @@ fn Reader.add_event(edit self, take event: Event) -> Meaning {
   }
 
   if not @naming.taken.is_empty() { @naming = Naming { start: @edl.events.size } }
+  if event.is_plain_ax() { @file_above = @edl.events.size }
   @edl.events.push(event)
   :event(@edl.events.size - 1)
 }
@@ -270,6 +291,14 @@ fn heading_for(event: Event) -> Heading {
   if event.transition is :dissolve(_) | :wipe(_) | :key { :to } else { :from }
 }
 
+// The name is taken from the line's text, since its words have lost their commas and quotes.
+fn Reader.read_file_name(edit self, text: Str) -> Meaning {
+  at = @file_above.take() else return :comment
+  heading = text.upper_ascii().cut_text("CLIP").0.size + "CLIP".size
+  @edl.events[at].file_name = text[heading..].trim()
+  :file_name(at)
+}
+
 // Gives all of a reel's events the same spelling of its name, and the same way of counting.
 fn settle_reels(edit events: List<Event>) {
   claim keeps_lines(old events, events) and are_settled(events)
@@ -279,10 +308,9 @@ fn settle_reels(edit events: List<Event>) {
     invariant every name, spelling in spellings { unicode.name_key(spelling) == name }
     invariant every done in events[..at] { spellings.get(unicode.name_key(done.reel)) == done.reel }
 
-    // AX stands for any file that has no reel, and two such files share no footage.
-    if event.reel.upper_ascii() == "AX" and not event.clip.is_empty() {
-      event.reel = "AX {event.clip}"
-    }
+    // Two files on AX share no footage.
+    if event.clip.is_empty() { event.clip = event.file_name }
+    if event.is_plain_ax() and not event.clip.is_empty() { event.reel = "AX {event.clip}" }
 
     event.reel = spellings.get_or_insert(unicode.name_key(event.reel), event.reel)
     if event.source_mode is some(mode) { modes[event.reel] = mode }

@@ -137,3 +137,29 @@ test "a speed change goes to the side of a dissolve that it starts from" (rate: 
   ])
   expect edl.events.map(event => event.speed is not none) == [side == 0, side == 1]
 }
+
+test "a REEL line names the AX row just above it, and no other" {
+  (row, name) = ("1 AX V C {times}", "REEL AX IS CLIP a.mov")
+  (lines, clips): (List<Text>, List<Text>) = each(
+    ([row, "M2 AX 048.0 14:02:10:00", "* A comment", name], ["a.mov"]),
+    ([row, "1 AX V D 012 {times}", "EFFECTS NAME IS CROSS DISSOLVE", name], ["", "a.mov"]),
+    ([row, name, "REEL AX IS CLIP b.mov"], ["a.mov"]),
+    ([row, "> reel ax is clip Clip 1, at 10.22.33.mov"], ["Clip 1, at 10.22.33.mov"]),
+    ([name, row], [""]),
+    ([row, "1 A001 V C {times}", name], ["", ""]),
+    ([row, "2 AX V C", name], [""]),
+    ([row, "* {row}", name], [""]),
+  )
+  edl = read_lines(lines)
+  expect edl.events.map(event => event.clip) == clips and not meanings(edl).has(:unknown)
+}
+
+test "a REEL line gives way to any other clip name" {
+  (row, name, other) = ("1 AX V C {times}", "REEL AX IS CLIP a.mov", "* FROM CLIP NAME: b.mov")
+  lines: List<Text> = each([row, name, other], [row, other, name], ["{row} b.mov", name])
+  expect read_lines(lines).events[0].reel == "AX b.mov"
+}
+
+test "a row that has run onto a REEL or EFFECTS line doesn't vanish" {
+  expect read("{each("REEL AX IS CLIP", "EFFECTS NAME IS")} X 2 A V C {times}").events.size == 1
+}

@@ -4,6 +4,7 @@
 //
 // That's its number, reel, tracks and transition, and then its start and end in the source and in
 // the record, which is the finished film. A plain table needs only the reel and the timecodes.
+import unicode
 import ./timecode { Label, Mode }
 import ./tracks { Track }
 import ./words { Word }
@@ -40,12 +41,21 @@ pub data Event {
   source: Times,
   record: Times,
   clip: Text = "",
+  file_name: Text = "",  // This is from a REEL line, and stands in for a missing clip name.
   speed: Speed? = none,
   source_mode: Mode? = none,  // This is set if the reel isn't counted the same way as the record.
 }
 
 // Black is made by the editing system, so it needs no footage.
 pub fn Event.is_black(self) -> Bool { @reel.upper_ascii() is "BL" | "BLK" | "BLACK" }
+
+// AX stands for any file that has no reel. Once a list is read, a file that has a name has it in
+// its reel, as in AX C0001.MP4.
+pub fn Event.is_plain_ax(self) -> Bool { @reel.upper_ascii() == "AX" }
+
+pub fn Event.is_named_file(self) -> Bool {
+  not @clip.is_empty() and unicode.name_key(@reel) == unicode.name_key("AX {@clip}")
+}
 
 // Why a row can't be read as an event.
 pub type Unreadable =

@@ -16,6 +16,7 @@ pub fn line(meaning: Meaning, placed: [Cut]) -> Text {
     :event(at) => edit_in_words(placed[at])
     :speed(at) => "The shot on line {placed[at].event.line} {pace(placed[at])}."
     :clip_name(at) => "The name of the clip on line {placed[at].event.line}."
+    :file_name(at) => "The name of the clip on line {placed[at].event.line}, unless it has another."
     :more_sound(at) => "More sound channels for line {placed[at].event.line}."
     :comment => "A comment, which changes nothing."
     :unknown => "Not understood, and ignored."

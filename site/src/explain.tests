@@ -30,3 +30,16 @@ test "every kind of line is explained" {
   ]
   expect placed.map(comparison) == ["Equal", "Fits -50% speed", "Source 1 shorter", "Fits 0% speed"]
 }
+
+test "the lines that name a file and an effect are explained" {
+  list = edl.read("""
+    1 AX V D 012 10:00:00:00 10:00:01:00 01:00:00:00 01:00:01:00
+    EFFECTS NAME IS CROSS DISSOLVE
+    REEL AX IS CLIP C0001.MP4
+    """)
+  placed = cuts.place(list.events, :fps25)
+  expect list.lines[1..].map(each_line => line(each_line.meaning, placed)) == [
+    "A comment, which changes nothing.",
+    "The name of the clip on line 1, unless it has another.",
+  ]
+}

@@ -78,6 +78,8 @@ fn about_conflicts(placed: [Cut], rate: Rate) -> List<Finding> {
   claim every finding in result { finding.kind == :conflict }
 
   var found = placed.filter(cut => cuts.is_adrift(cut, placed)).map(about_adrift)
+  unnamed = placed.filter(cut => cut.lacks_a_name()).map(cut => cut.event.line)
+  if not unnamed.is_empty() { found.push(about_unnamed(unnamed)) }
 
   // At the wrong rate this goes for every row, so it's only said of the first.
   if placed.first_where(cut => cut.miscounts(:record, rate)) is some(cut) {
@@ -137,11 +139,15 @@ pub spec fn has_overlaps(found: [Finding], checked: [Lane]) -> Bool {
   }
 }
 
-// A row that makes sense by itself disagrees with another, or with the way that it's counted.
+// A row that makes sense by itself disagrees with another or with the way that it's counted, or
+// doesn't say which file it's from.
 pub spec fn has_a_conflict(placed: [Cut], rate: Rate) -> Bool {
   opaque
   any cut in placed {
-    cuts.is_adrift(cut, placed) or cut.miscounts(:record, rate) or cut.miscounts(:source, rate)
+    cuts.is_adrift(cut, placed)
+      or cut.miscounts(:record, rate)
+      or cut.miscounts(:source, rate)
+      or cut.lacks_a_name()
   }
 }
 
@@ -252,6 +258,15 @@ fn about_adrift(cut: Cut) -> Finding {
     word: start,
     place: cut.timing.record,
     track: cut.main_track(),
+  }
+}
+
+fn about_unnamed(lines: [Size]) -> Finding {
+  Finding {
+    kind: :conflict,
+    title: "{lines.size.with_noun("AX row has", "AX rows have")} no clip name",
+    detail: "Any file could be meant on {phrases.lines(lines)}. Name each with * FROM CLIP NAME: below its row.",
+    lines,
   }
 }
 

@@ -1,7 +1,7 @@
 // The pull list as it leaves the page, for whoever copies the cards. A warning goes with it, since
 // they won't see the page.
 import csv
-import ./cuts
+import ./cuts { Cut }
 import ./event { Event }
 import ./footage { Handles }
 import ./phrases
@@ -20,12 +20,14 @@ pub type Sheet {
   pub readonly pulled: List<Reel>,
   pub readonly uncounted: List<Size>,
   pub readonly likely_rate: Rate?,
+  pub readonly has_named_files: Bool,
 }
 
 pub fn prepare(checked: Report, title: Str, handles: Handles, likely_rate: Rate?) -> Sheet {
   claim result.rate == checked.rate
     and result.handles == handles
     and result.likely_rate == likely_rate
+  claim result.has_named_files == any event in checked.list.events { event.is_named_file() }
   claim reels.are_pulled(result.pulled, checked.placed, handles)
   claim every number: Size {
     result.uncounted.has(number) == is_uncounted(checked, number)
@@ -45,6 +47,13 @@ pub fn prepare(checked: Report, title: Str, handles: Handles, likely_rate: Rate?
       or is_filled(event, checked.rate, result.pulled)
   }
 
+  // Nor does the film rely on a frame of a file that the sheet can't name.
+  claim every cut in checked.placed {
+    cut.event.reel.upper_ascii() != "AX"
+      or result.uncounted.has(cut.event.line)
+      or every frame: Int { not footage.needs(cut, handles, frame) }
+  }
+
   pulled = reels.pull_list(checked.placed, handles)
   uncounted = uncounted_lines(checked, pulled, handles)
   prove every at, event in checked.list.events {
@@ -53,7 +62,8 @@ pub fn prepare(checked: Report, title: Str, handles: Handles, likely_rate: Rate?
     footage.listed_frames_are_needed(checked.placed[at], handles)
   }
 
-  Sheet { title, rate: checked.rate, handles, pulled, uncounted, likely_rate }
+  has_named_files = checked.list.events.any(event => event.is_named_file())
+  Sheet { title, rate: checked.rate, handles, pulled, uncounted, likely_rate, has_named_files }
 }
 
 fn uncounted_lines(checked: Report, pulled: [Reel], handles: Handles) -> List<Size> {
@@ -61,7 +71,7 @@ fn uncounted_lines(checked: Report, pulled: [Reel], handles: Handles) -> List<Si
   claim every number: Size { result.has(number) == is_uncounted(checked, number) }
 
   unsure = pulled.flat_map(reel => reel.unsure_lines)
-  prove every cut in checked.placed { reels.is_unsure(cut) == is_unknown(cut.event, checked.rate) }
+  prove every cut in checked.placed { reels.is_unsure(cut) == is_unknown(cut, checked.rate) }
   prove every number: Size {
     unsure.has(number) == any reel in pulled { reel.unsure_lines.has(number) }
   }
@@ -76,13 +86,15 @@ spec fn is_uncounted(checked: Report, number: Size) -> Bool {
   (any line in checked.list.lines { line.number == number and line.meaning is :unreadable(_) })
     or any cut in checked.placed {
       cut.event.line == number
-        and ((not cut.event.is_black() and is_unknown(cut.event, checked.rate))
+        and ((not cut.event.is_black() and is_unknown(cut, checked.rate))
           or cuts.may_hide_a_tail(cut, checked.placed))
     }
 }
 
 // A speed change's footage depends on its length in the film, and on where it starts from.
-spec fn is_unknown(event: Event, rate: Rate) -> Bool {
+spec fn is_unknown(cut: Cut, rate: Rate) -> Bool {
+  event = cut.event
+  if cut.lacks_a_name() { return true }
   if event.speed is not none { return not timing.is_measurable(event, rate) }
   source = timing.source_span(event, rate) else return true
   timing.record_span(event, rate) is some(record)
@@ -138,9 +150,14 @@ pub fn Sheet.warnings(self) -> List<Text> {
   found
 }
 
+// A list can't tell two cards' C0001.MP4 apart.
+pub const files_note =
+  "AX files are told apart by name alone, so two with the same name count as one."
+
 pub fn Sheet.text(self) -> Text {
   claim @uncounted.is_empty() or result.contains("WARNING: This is incomplete.")
   claim @likely_rate is none or result.contains("WARNING: The frame rate looks wrong")
+  claim not @has_named_files or result.contains("Note: {files_note}")
 
   spare = if @handles == 0 { "no handles" } else { "{@handles}-frame handles" }
   var lines = List<Text>()
@@ -148,6 +165,7 @@ pub fn Sheet.text(self) -> Text {
   lines.push("Counted at {@rate.title}, with {spare}. End points are excluded.")
   warnings = @warnings()
   for warning in warnings { lines.push("WARNING: {warning}") }
+  if @has_named_files { lines.push("Note: {files_note}") }
   for reel in @pulled {
     lines.push("\n{reel.name}: {phrases.frames(reel.frames)}")
     for range in reel.ranges {
@@ -179,11 +197,13 @@ pub fn Sheet.spreadsheet(self) -> Text {
     result == written
       and rows.size > @warnings().size
       and every at, warning in @warnings() { rows[1 + at] == ["", "", "", "", "", "", warning] }
+      and (not @has_named_files or rows.has(["", "", "", "", "", "", files_note]))
   }
 
   var rows = List<List<Text>>()
   rows.push(["Reel", "Start", "End (excluded)", "Frames", "Rate", "Handles", "Warning"])
   for warning in @warnings() { rows.push(["", "", "", "", "", "", warning]) }
+  if @has_named_files { rows.push(["", "", "", "", "", "", files_note]) }
   for reel in @pulled {
     for range in reel.ranges {
       (start, end) = (reel.rate.timecode(range.start), reel.rate.timecode(range.end))

@@ -8,7 +8,7 @@ import ./timecode { Rate }
 pub data Use { line: Size, span: Span }
 
 // `repeated` has the frames that more than one line needs, without their handles. `unsure_lines`
-// have timecodes that make no sense or give too few frames, so they may need more than `ranges`.
+// are those whose footage can't be worked out, so they may need more than `ranges`.
 pub type Reel {
   pub readonly key name: Text,
   pub readonly rate: Rate,
@@ -103,6 +103,7 @@ fn uses_of(cut: Cut) -> List<Use> {
 // At normal speed, the source's two labels give the footage, unless it's too short for its place in
 // the film. Then there's no telling which end is wrong.
 pub fn is_unsure(cut: Cut) -> Bool {
+  if cut.lacks_a_name() { return true }
   source = cut.timing.source else return true
   if cut.event.speed is none {
     cut.timing.record is some(record) and source.size() < record.size()

@@ -5,6 +5,7 @@ import extra/data_table
 import widgets/toasts
 import ./colors
 import ./phrases
+import ./pull_sheet
 import ./reels { Reel }
 import ./session
 import ./spans { Span }
@@ -54,6 +55,7 @@ pub view ReelsPanel() {
     </div>
   </div>
   for warning in session.sheet.warnings() { <p class="alert warning">{warning}</p> }
+  if session.sheet.has_named_files { <p class="alert">{pull_sheet.files_note}</p> }
   <data_table.Table
     table={@table}
     label="Footage to keep"

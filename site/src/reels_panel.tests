@@ -1,6 +1,6 @@
 import csv
 import test_tabs { BrowserTab, css, open_tab, role }
-import ./helpers { field, figures, open_with }
+import ./helpers { field, figures, finding_titles, open_with }
 
 with test_tabs
 
@@ -128,4 +128,34 @@ test "emptying the handles takes them off, and is no mistake" {
   tab.type("Handles", "12")
   tab.type("Handles", "")
   expect figures(tab)[3] == "192 frames" and tab.count(css(".handles [role=alert]")) == 0
+}
+
+// How often the page, the copy and the download each say something.
+fn times_said(tab: BrowserTab, words: Str) -> List<Int> {
+  tab.click("Copy")
+  tab.click("Download CSV")
+  places: List<Text> = [tab.screen(), "{tab.copied() else ""}", tab.downloads()[0].text()]
+  places.map(text => text.split_text(words).list().size - 1)
+}
+
+const first_file = "001 AX V C 00:00:00:00 00:00:04:00 01:00:00:00 01:00:04:00"
+const second_file = "002 AX V C 00:00:01:00 00:00:05:00 01:00:04:00 01:00:08:00"
+
+test "files with no name leave the pull list incomplete, wherever it goes" {
+  tab = open_with("{first_file}\n{second_file}")
+  expect finding_titles(tab) == ["2 AX rows have no clip name"]
+  expect tab.texts(css(".finding .link")) == ["Line 1", "Line 2"]
+  expect totals(tab) == ["AX", "120"] and figures(tab)[3] == "At least 120 frames"
+  expect times_said(tab, "This is incomplete.") == [1, 1, 1]
+  expect times_said(tab, "files are told apart by name alone") == [0, 0, 0]
+}
+
+test "a pull list with named files says once how they're told apart, wherever it goes" {
+  tab = open_with(
+    "{first_file}\nREEL AX IS CLIP C0001.MP4\n{second_file}\nREEL AX IS CLIP C0002.MP4"
+  )
+  expect tab.is_visible("No problems") and finding_titles(tab).is_empty()
+  expect totals(tab) == ["AX C0001.MP4", "96", "AX C0002.MP4", "96"]
+  expect figures(tab)[3] == "192 frames"
+  expect times_said(tab, "files are told apart by name alone") == [1, 1, 1]
 }
