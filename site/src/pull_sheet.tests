@@ -290,3 +290,19 @@ test "each file's frames are kept under its own name, or its rows are objected t
   expect frames_downloaded(sheet) == needed.keys().sorted()
   expect problem_lines(list, rate) == if unnamed.is_empty() { [] } else { [unnamed] }
 }
+
+test "FCM lines that disagree about a reel don't hide its skipped label" {
+  list = """
+    FCM: DROP FRAME
+    001 A001 V C 10:01:00:00 10:01:01:00 01:00:00:00 01:00:01:00
+    FCM: NON-DROP FRAME
+    002 A001 V C 11:00:00:00 11:00:01:00 01:00:01:00 01:00:02:00
+    """
+  expect problem_lines(list, :fps30_drop) == [[2, 4]]
+  expect says_incomplete(sheet_of(list, :fps30_drop))
+
+  two_reels = list.replace("002 A001", "002 B001")
+  expect report.check(edl.read(two_reels), :fps30_drop).problems.map(problem => problem.title)
+    == ["10:01:00:00 is a skipped label"]
+  expect sheet_of(two_reels, :fps30_drop).total() == "At least 30 frames"
+}
