@@ -82,7 +82,9 @@ Where there's doubt about footage, the page keeps more, or says that it doesn't 
   switches by itself. 23.976 and 24 count alike, so they're one choice, as are the other such pairs.
 - **Drop-frame and non-drop can be mixed.** The first FCM line is about the record. A later one, or
   semicolons on just one side of a row, sets how that row's reel is counted. A timecode that has a
-  semicolon but is being counted as non-drop is a problem.
+  semicolon but is being counted as non-drop is a problem. So is a reel, other than black, that has
+  rows under both kinds of FCM line, whatever the rate or their semicolons. That makes the pull list
+  incomplete.
 - **Midnight.** A shot from hour 23 to hour 00 crosses it. Any other end before its start is a
   mistake, unless the shot plays in reverse, when either end may come first. Handles don't reach back
   before 00:00:00:00, but a shot that plays in reverse does. If one shot starts in the film's hour 23
@@ -160,7 +162,7 @@ events. All the test lists were written for this project, and none came from a r
 |-|-|
 | Frames | timecode, spans |
 | Reading a list | words, tracks, event, edl |
-| Checking it | timing, cuts, lanes, footage, reels, rates, report |
+| Checking it | timing, cuts, disputes, lanes, footage, reels, rates, report |
 | Putting it in words | phrases, findings, explain, pull_sheet |
 | The timeline's arithmetic | viewport, playback |
 | The page's state | session, playhead, opening, colors |

@@ -129,7 +129,7 @@ type Reader {
   edit_start: Size = 0,
   file_above: Size? = none,
   naming: Naming = Naming {},
-  source_mode: Mode? = none,
+  stated_mode: Mode? = none,
 }
 
 // Clip names are about the rows since the last names, which begin at `start`. `taken` has the
@@ -195,20 +195,21 @@ fn Reader.read_title(edit self, title: Str) -> Meaning {
 fn Reader.read_mode(edit self, text: Str) -> Meaning {
   if not text.contains("DROP") { return :unknown }
   mode: Mode = if text.contains("NON") { :non_drop } else { :drop }
+  @stated_mode = mode
   if @edl.mode is none and @edl.events.is_empty() {
     @edl.mode = mode
     return :record_mode(mode)
   }
 
-  @source_mode = if @edl.mode == mode { none } else { mode }
   :source_mode(mode)
 }
 
 fn Reader.add_event(edit self, take event: Event) -> Meaning {
+  event.stated_mode = @stated_mode
   event.source_mode = match (event.source.is_marked_drop(), event.record.is_marked_drop()) {
     (true, false) => :drop
     (false, true) => :non_drop
-    else => @source_mode
+    else => if @stated_mode == @edl.mode { none } else { @stated_mode }
   }
 
   if event.number.is_empty() or @edl.events.last()?.number != event.number {

@@ -44,6 +44,7 @@ pub data Event {
   file_name: Text = "",  // This is from a REEL line, and stands in for a missing clip name.
   speed: Speed? = none,
   source_mode: Mode? = none,  // This is set if the reel isn't counted the same way as the record.
+  stated_mode: Mode? = none,  // This is what the nearest FCM line above says.
 }
 
 // Black is made by the editing system, so it needs no footage.

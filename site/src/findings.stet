@@ -1,5 +1,6 @@
 // Puts everything that's wrong with a list into words.
 import ./cuts { Cut }
+import ./disputes { Dispute }
 import ./edl { Edl, Line }
 import ./event { Stamp, Unreadable }
 import ./lanes { Lane }
@@ -59,6 +60,7 @@ pub fn collect(list: Edl, placed: [Cut], checked: [Lane], rate: Rate) -> List<Fi
   // These keep the proof quick, by taking the joining apart from the sorting.
   prove has_lines(found, list, rate)
   prove has_flaws(found, placed)
+  prove not has_a_conflict(placed, rate) or any finding in found { finding.kind == :conflict }
   found.sorted_by(finding => (not finding.is_problem(), finding.lines.first() else 0))
 }
 
@@ -80,6 +82,7 @@ fn about_conflicts(placed: [Cut], rate: Rate) -> List<Finding> {
   var found = placed.filter(cut => cuts.is_adrift(cut, placed)).map(about_adrift)
   unnamed = placed.filter(cut => cut.lacks_a_name()).map(cut => cut.event.line)
   if not unnamed.is_empty() { found.push(about_unnamed(unnamed)) }
+  found.append(disputes.by_reel(placed).map(about_dispute))
 
   // At the wrong rate this goes for every row, so it's only said of the first.
   if placed.first_where(cut => cut.miscounts(:record, rate)) is some(cut) {
@@ -148,6 +151,7 @@ pub spec fn has_a_conflict(placed: [Cut], rate: Rate) -> Bool {
       or cut.miscounts(:record, rate)
       or cut.miscounts(:source, rate)
       or cut.lacks_a_name()
+      or disputes.is_disputed(cut.event.reel, placed)
   }
 }
 
@@ -267,6 +271,16 @@ fn about_unnamed(lines: [Size]) -> Finding {
     title: "{lines.size.with_noun("AX row has", "AX rows have")} no clip name",
     detail: "Any file could be meant on {phrases.lines(lines)}. Name each with * FROM CLIP NAME: below its row.",
     lines,
+  }
+}
+
+fn about_dispute(reel: Str, dispute: Dispute) -> Finding {
+  Dispute { drop_line, non_drop_line } = dispute
+  Finding {
+    kind: :conflict,
+    title: "FCM lines disagree about {reel}",
+    detail: "They make it drop-frame on line {drop_line}, and non-drop on line {non_drop_line}.",
+    lines: [min(drop_line, non_drop_line), max(drop_line, non_drop_line)],
   }
 }
 

@@ -126,3 +126,16 @@ test "a semicolon that's counted as non-drop is pointed out once, with the reaso
   ]
   expect found("{marked}\n{next.replace("A ", "B ")}", rate: :fps30_drop).is_empty()
 }
+
+test "FCM lines that disagree are pointed out by a row of each kind, and files are reels apart" {
+  list = """
+    FCM: NON-DROP FRAME
+    AX 10:00:00:00 10:00:01:00 01:00:00:00 01:00:01:00 a.mov
+    FCM: DROP FRAME
+    AX 10:00:00:00 10:00:01:00 01:00:01:00 01:00:02:00 b.mov
+    AX 10:00:00:00 10:00:01:00 01:00:02:00 01:00:03:00 a.mov
+    """
+  expect found(list, rate: :fps30) == [
+    "lines 2 and 5: FCM lines disagree about AX a.mov. They make it drop-frame on line 5, and non-drop on line 2.",
+  ]
+}

@@ -2,6 +2,7 @@
 // they won't see the page.
 import csv
 import ./cuts { Cut }
+import ./disputes
 import ./event { Event }
 import ./footage { Handles }
 import ./phrases
@@ -76,7 +77,10 @@ fn uncounted_lines(checked: Report, pulled: [Reel], handles: Handles) -> List<Si
     unsure.has(number) == any reel in pulled { reel.unsure_lines.has(number) }
   }
 
-  doubts = checked.list.unreadable_lines() + unsure + cuts.unclear_lines(checked.placed)
+  doubts = checked.list.unreadable_lines()
+    + unsure
+    + cuts.unclear_lines(checked.placed)
+    + disputes.disputed_lines(checked.placed)
   lines = Set.of(doubts).keys().sorted()
   prove every number: Size { lines.has(number) == doubts.has(number) }
   lines
@@ -87,7 +91,8 @@ spec fn is_uncounted(checked: Report, number: Size) -> Bool {
     or any cut in checked.placed {
       cut.event.line == number
         and ((not cut.event.is_black() and is_unknown(cut, checked.rate))
-          or cuts.may_hide_a_tail(cut, checked.placed))
+          or cuts.may_hide_a_tail(cut, checked.placed)
+          or disputes.is_disputed(cut.event.reel, checked.placed))
     }
 }
 
