@@ -345,3 +345,21 @@ test "a card is objected to, once, just when FCM lines count its rows both ways"
 
   expect named.sorted() == disputed
 }
+
+test "a speed change that a deleted row left behind doesn't move a dissolve's footage" {
+  row = "001 A001 V C 10:00:00:00 10:00:04:00 01:00:00:00 01:00:04:00"
+  list = """
+    {row}
+    M2 A001 048.0 10:30:00:00
+    003 B001 V D 024 11:00:00:00 11:00:02:00 01:00:04:00 01:00:06:00
+    """
+  sheet = sheet_of(list, :fps24)
+  expect frames_by_reel(sheet) == [("A001", 120), ("B001", 48)]
+  expect sheet.text().contains("10:00:00:00 to 10:00:05:00")
+  expect sheet.total() == "At least 168 frames" and says_incomplete(sheet)
+  expect problem_lines(list, :fps24) == [[2]]
+
+  reversed = "{row}\nM2 A001 -024.0 10:00:04:00"
+  expect problem_lines(reversed, :fps24).is_empty()
+  expect sheet_of(reversed, :fps24).total() == "97 frames"
+}
