@@ -363,3 +363,45 @@ test "a speed change that a deleted row left behind doesn't move a dissolve's fo
   expect problem_lines(reversed, :fps24).is_empty()
   expect sheet_of(reversed, :fps24).total() == "97 frames"
 }
+
+test "a speed change from outside its row is objected to, and moves no footage" (
+  film: Film,
+  position: Few,
+  pace: Pace,
+  distance: u16,
+  is_early: Bool,
+  is_last: Bool,
+) {
+  shot = film.shots.get(position) else return
+  first = film.first_frame(shot)
+  entry = if is_early { first - 1 - distance } else { first + shot.size + 1 + distance }
+
+  // It goes above or below the row's own speed change.
+  var lines: List<Text> = film.written().lines().map(line => "{line}")
+  row = try lines.find_where(line => line.starts_with("{position} "))
+  at = row + 1 + Int(is_last and shot.pace != :normal)
+  speed = pace.step * film.rate.per_second
+  lines.insert(at, "M2 {shot.card.written} {speed}.0 {film.rate.timecode(entry)}")
+
+  list = lines.join("\n")
+  sheet = film.sheet(list)
+  expect frames_downloaded(sheet) == film.frames_needed().keys().sorted()
+  expect problem_lines(list, film.rate) == [[at + 1]] and says_incomplete(sheet)
+}
+
+test "a speed change from anywhere inside its row is applied, even from either end" (
+  rate: Rate,
+  start: Offset,
+  before: Few,
+  after: Few,
+  pace: Pace,
+) {
+  // The source is near midnight, and may cross it.
+  (first, size) = (start - 6, before + after)
+  source = "{rate.timecode(first)} {rate.timecode(first + size)}"
+  speed = "M2 A {pace.step * rate.per_second}.0 {rate.timecode(first + before)}"
+  list = "A {source} {rate.timecode(0)} {rate.timecode(size)}\n{speed}"
+  checked = report.check(edl.read(list), rate)
+  expect checked.placed[0].event.speed is not none and checked.problems.is_empty()
+  expect not says_incomplete(sheet_of(list, rate))
+}
