@@ -75,7 +75,9 @@ Where there's doubt about footage, the page keeps more, or says that it doesn't 
   An e-mail's `>` marks are passed over, so quoted rows count.
 - **A speed change** (M2) keeps both the range that its row lists and the frames that it plays. Its
   durations may differ by rounding, or be equal, since not every system scales them. In an event of
-  several rows, it goes to the one from its reel whose source is nearest to its timecode.
+  several rows, it goes to the one from its reel whose source is nearest to its timecode. If that's
+  outside its row's source, counting both ends as inside, it's a problem on its own line. It isn't
+  applied, so the row is read as it would be without it, and the pull list is incomplete.
 - **Is an empty sound track a gap?** It's noted as silence, and isn't counted as a problem. Gaps are
   looked for between the first frame on any track and the last. A key has a track of its own.
 - **When is a rate likely wrong?** When another has at most half as many faults. The page never

@@ -29,11 +29,16 @@ pub fn Cut.lacks_a_name(self) -> Bool {
   @event.is_plain_ax() and not is_empty
 }
 
+pub fn Cut.has_a_stray(self) -> Bool { not @event.stray_speeds.is_empty() }
+
 pub fn Cut.main_track(self) -> Track { @event.tracks.first() else :picture }
 
 pub fn place(events: [Event], rate: Rate) -> List<Cut> {
   claim are_placed(result, events, rate)
   claim have_tails(result, events)
+
+  // No shot plays from a place that its row doesn't list.
+  claim every cut in result { not timing.is_stray(cut.event, rate) }
 
   is_overnight = passes_midnight(events)
   var cuts = List<Cut>()
@@ -41,13 +46,14 @@ pub fn place(events: [Event], rate: Rate) -> List<Cut> {
     invariant cuts.size == at
       and every done, cut in cuts { cut.tail == 0 and is_placed(cut, events[done], events, rate) }
 
-    var measured = timing.measure(event, rate)
+    played = timing.as_played(event, rate)
+    var measured = timing.measure(played, rate)
     if is_overnight and event.record.start.label.hours < 12 and measured.record is some(span) {
       day = rate.per_day()
       measured.record = Span { start: span.start + day, end: span.end + day }
     }
 
-    cuts.push(Cut { event, timing: measured })
+    cuts.push(Cut { event: played, timing: measured })
   }
 
   add_tails(edit cuts, events)
@@ -60,7 +66,7 @@ pub spec fn are_placed(cuts: [Cut], events: [Event], rate: Rate) -> Bool {
 }
 
 spec fn is_placed(cut: Cut, event: Event, events: [Event], rate: Rate) -> Bool {
-  cut.event == event
+  timing.is_as_played(cut.event, event, rate)
     and cut.timing.source_rate == timing.reel_rate(cut.event, rate)
     and cut.timing.source == timing.source_span(cut.event, rate)
     and cut.timing.record == film_span(cut.event, events, rate)
@@ -232,6 +238,15 @@ pub spec fn may_hide_a_tail(cut: Cut, cuts: [Cut]) -> Bool {
         and shot.start < span.start < shot.end < span.start + blend(cut.event)
     }
   }
+}
+
+// The lines of the rows that have a speed change which isn't applied.
+pub fn lines_with_strays(cuts: [Cut]) -> List<Size> {
+  claim every line: Size {
+    result.has(line) == any cut in cuts { cut.event.line == line and cut.has_a_stray() }
+  }
+
+  cuts.filter(cut => cut.has_a_stray()).map(cut => cut.event.line)
 }
 
 // From the film's first frame to its last, on any track. It's none if the film has no frames.

@@ -1,8 +1,9 @@
 // Reads a whole edit decision list. Nothing here depends on the frame rate, so one reading can be
 // checked at every rate.
 import unicode
-import ./event { Event, Times, Unreadable }
+import ./event { Event, Speed, Times, Unreadable }
 import ./timecode { Label, Mode, Rate }
+import ./timing
 import ./tracks
 import ./words { Word }
 
@@ -156,7 +157,7 @@ fn Reader.read_line(edit self, number: Size, text: Str, row: [Word]) -> Meaning 
   if first.starts_with("#") and (row[0].text == "#" or timecodes < 4) { return :comment }
   if first.starts_with("TITLE:") { return @read_title(after_colon(text)) }
   if first.starts_with("FCM:") { return @read_mode(text.upper_ascii()) }
-  if first == "M2" and timecodes < 4 { return @read_speed(row) }
+  if first == "M2" and timecodes < 4 { return @read_speed(number, row) }
   if first == "AUD" and timecodes == 0 { return @read_more_sound(row[1..]) }
   if names_a_file(row) and timecodes < 4 { return @read_file_name(text) }
   if begins_with(row, "EFFECTS NAME IS") and timecodes == 0 { return :comment }
@@ -230,28 +231,36 @@ fn Reader.latest_edit(self) -> List<Size> {
   positions
 }
 
-fn Reader.read_speed(edit self, row: [Word]) -> Meaning {
-  (reel, speed) = event.parse_speed(row)
-  candidates = @latest_edit().filter(at => takes_speed(@edl.events[at], reel))
+fn Reader.read_speed(edit self, number: Size, row: [Word]) -> Meaning {
+  (reel, speed) = event.parse_speed(number, row)
+  candidates = @latest_edit().filter(at => takes_speed(@edl.events[at], reel, speed))
   at = candidates.first_where(at => @edl.events[at].source.start.label == speed.entry.label)
-    else candidates.min_by(at => distance(@edl.events[at].source, speed.entry.label))
+    else candidates.min_by(at => distance(@edl.events[at].source, speed))
     else fail Unreadable.speed_without_event
-  @edl.events[at].speed = speed
+  edit shot = @edl.events[at]
+  if shot.speed is some(stray) { shot.stray_speeds.push(stray) }
+  shot.speed = speed
   :speed(at)
 }
 
-// A shot in reverse starts from near its end. This only has to tell near from far, so it counts at
-// a rate that has every label, and one that isn't a time is a day away.
-fn distance(source: Times, entry: Label) -> Int {
-  rate = Rate.fps60
-  day = rate.per_day()
-  from = entry.frame(rate) else return day
-  ends = [source.start, source.end].filter_map(stamp => stamp.label.frame(rate))
+// Choosing a row only takes the order of labels, so it counts at a rate that has them all.
+const any_rate = Rate.fps60
+
+// A shot in reverse starts from near its end. A label that isn't a time is a day away.
+fn distance(source: Times, speed: Speed) -> Int {
+  if timing.starts_inside(speed, source, any_rate) == true { return 0 }
+  day = any_rate.per_day()
+  from = speed.entry.label.frame(any_rate) else return day
+  ends = [source.start, source.end].filter_map(stamp => stamp.label.frame(any_rate))
   ends.map(to => min((to - from).floor_mod(day), (from - to).floor_mod(day))).min() else day
 }
 
-fn takes_speed(event: Event, reel: Str) -> Bool {
-  event.speed is none and unicode.name_key(event.reel) == unicode.name_key(reel)
+// A row has one speed, but a stray one gives way to one that starts inside it.
+fn takes_speed(event: Event, reel: Str, speed: Speed) -> Bool {
+  if unicode.name_key(event.reel) != unicode.name_key(reel) { return false }
+  earlier = event.speed else return true
+  timing.starts_inside(earlier, event.source, any_rate) == false
+    and timing.starts_inside(speed, event.source, any_rate) == true
 }
 
 // CMX 3600 has no code for the third and fourth channels, so a line such as `AUD 3 4` adds them.

@@ -163,3 +163,12 @@ test "a REEL line gives way to any other clip name" {
 test "a row that has run onto a REEL or EFFECTS line doesn't vanish" {
   expect read("{each("REEL AX IS CLIP", "EFFECTS NAME IS")} X 2 A V C {times}").events.size == 1
 }
+
+test "a speed change goes to the row that it's inside, though another's end is as near" {
+  edl = read_lines([
+    "1 A V C 10:00:02:00 10:00:02:00 01:00:00:00 01:00:00:00",
+    "1 A V D 012 10:00:00:00 10:00:02:00 01:00:00:00 01:00:02:00",
+    "M2 A -024.0 10:00:01:23",
+  ])
+  expect edl.events.map(event => event.speed is not none) == [false, true]
+}

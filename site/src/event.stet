@@ -30,7 +30,7 @@ pub fn Times.is_marked_drop(self) -> Bool { @start.is_marked_drop() or @end.is_m
 
 // A speed change, from an M2 line. The source plays from `entry` at this many thousandths of a
 // frame a second, which is negative for reverse and zero for a freeze.
-pub data Speed { thousandths: i32, entry: Stamp }
+pub data Speed { line: Size, thousandths: i32, entry: Stamp }
 
 pub data Event {
   line: Size,
@@ -43,6 +43,7 @@ pub data Event {
   clip: Text = "",
   file_name: Text = "",  // This is from a REEL line, and stands in for a missing clip name.
   speed: Speed? = none,
+  stray_speeds: List<Speed> = [],  // These start outside the source, so they aren't applied.
   source_mode: Mode? = none,  // This is set if the reel isn't counted the same way as the record.
   stated_mode: Mode? = none,  // This is what the nearest FCM line above says.
 }
@@ -165,11 +166,11 @@ fn read_transition(columns: [Word]) -> Transition? {
 fn frame_count(text: Str) -> u32? { u32.of(try text.parse_digits(10)) }
 
 // Reads a row such as `M2  B001  048.0  14:02:10:00`, and returns its reel and its speed.
-pub fn parse_speed(row: [Word]) -> (Text, Speed) {
+pub fn parse_speed(line: Size, row: [Word]) -> (Text, Speed) {
   if row.size < 4 { fail Unreadable.bad_speed }
   per_second = PerSecond.read(row[row.size - 2].text) else fail Unreadable.bad_speed
   thousandths = i32.of(per_second.units) else fail Unreadable.bad_speed
-  (words.join(row[1..row.size - 2]), Speed { thousandths, entry: stamp(row[row.size - 1]) })
+  (words.join(row[1..row.size - 2]), Speed { line, thousandths, entry: stamp(row[row.size - 1]) })
 }
 
 type PerSecond = Decimal(3)

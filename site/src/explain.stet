@@ -1,19 +1,21 @@
 // Says in plain words what each line of a list means.
 import ./cuts { Cut }
-import ./edl { Meaning }
+import ./edl { Line }
 import ./event { Speed, Times, Transition }
 import ./findings
 import ./phrases
 import ./timecode { Mode, Rate }
 import ./tracks { Track }
 
-pub fn line(meaning: Meaning, placed: [Cut]) -> Text {
-  match meaning {
+pub fn line(written: Line, placed: [Cut]) -> Text {
+  match written.meaning {
     :title(_) => "The name of the list."
     :another_title => "The name of another list, whose events are read as part of this one."
     :record_mode(mode) => "The film's timecode is {counting(mode)}."
     :source_mode(mode) => "The timecode of the reels that follow is {counting(mode)}."
     :event(at) => edit_in_words(placed[at])
+    :speed(at) if placed[at].event.speed?.line != written.number =>
+      "Not applied, since it starts outside the shot on line {placed[at].event.line}."
     :speed(at) => "The shot on line {placed[at].event.line} {pace(placed[at])}."
     :clip_name(at) => "The name of the clip on line {placed[at].event.line}."
     :file_name(at) => "The name of the clip on line {placed[at].event.line}, unless it has another."

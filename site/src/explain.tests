@@ -14,7 +14,7 @@ test "every kind of line is explained" {
     4 C
     """)
   placed = cuts.place(list.events, :fps25)
-  expect list.lines.map(each_line => line(each_line.meaning, placed)) == [
+  expect list.lines.map(each_line => line(each_line, placed)) == [
     "The name of the list.",
     "The film's timecode is non-drop, which uses every label.",
     "Keep black running for 12 frames under the transition at 01:00:00:00.",
@@ -38,8 +38,21 @@ test "the lines that name a file and an effect are explained" {
     REEL AX IS CLIP C0001.MP4
     """)
   placed = cuts.place(list.events, :fps25)
-  expect list.lines[1..].map(each_line => line(each_line.meaning, placed)) == [
+  expect list.lines[1..].map(each_line => line(each_line, placed)) == [
     "A comment, which changes nothing.",
     "The name of the clip on line 1, unless it has another.",
+  ]
+}
+
+test "a stray speed change is told from the one that's applied" {
+  list = edl.read("""
+    1 A V C 10:00:00:00 10:00:01:00 01:00:00:00 01:00:01:00
+    M2 A 075.0 10:30:00:00
+    M2 A 050.0 10:00:00:00
+    """)
+  placed = cuts.place(list.events, :fps25)
+  expect list.lines[1..].map(each_line => line(each_line, placed)) == [
+    "Not applied, since it starts outside the shot on line 1.",
+    "The shot on line 1 plays at 200% speed from 10:00:00:00.",
   ]
 }

@@ -2,7 +2,7 @@
 import ./cuts { Cut }
 import ./disputes { Dispute }
 import ./edl { Edl, Line }
-import ./event { Stamp, Unreadable }
+import ./event { Speed, Stamp, Unreadable }
 import ./lanes { Lane }
 import ./phrases { frames }
 import ./spans { Span }
@@ -83,6 +83,7 @@ fn about_conflicts(placed: [Cut], rate: Rate) -> List<Finding> {
   unnamed = placed.filter(cut => cut.lacks_a_name()).map(cut => cut.event.line)
   if not unnamed.is_empty() { found.push(about_unnamed(unnamed)) }
   found.append(disputes.by_reel(placed).map(about_dispute))
+  found.append(placed.flat_map(cut => cut.event.stray_speeds.map(speed => about_stray(cut, speed))))
 
   // At the wrong rate this goes for every row, so it's only said of the first.
   if placed.first_where(cut => cut.miscounts(:record, rate)) is some(cut) {
@@ -142,8 +143,8 @@ pub spec fn has_overlaps(found: [Finding], checked: [Lane]) -> Bool {
   }
 }
 
-// A row that makes sense by itself disagrees with another or with the way that it's counted, or
-// doesn't say which file it's from.
+// A row that makes sense by itself disagrees with another line or with the way that it's counted,
+// or doesn't say which file it's from.
 pub spec fn has_a_conflict(placed: [Cut], rate: Rate) -> Bool {
   opaque
   any cut in placed {
@@ -151,6 +152,7 @@ pub spec fn has_a_conflict(placed: [Cut], rate: Rate) -> Bool {
       or cut.miscounts(:record, rate)
       or cut.miscounts(:source, rate)
       or cut.lacks_a_name()
+      or cut.has_a_stray()
       or disputes.is_disputed(cut.event.reel, placed)
   }
 }
@@ -281,6 +283,27 @@ fn about_dispute(reel: Str, dispute: Dispute) -> Finding {
     title: "FCM lines disagree about {reel}",
     detail: "They make it drop-frame on line {drop_line}, and non-drop on line {non_drop_line}.",
     lines: [min(drop_line, non_drop_line), max(drop_line, non_drop_line)],
+  }
+}
+
+fn about_stray(cut: Cut, speed: Speed) -> Finding {
+  // One that gave way to a later line was set aside without being checked at this rate.
+  (title, detail): (Text, Text) = match speed.entry.label.fault(cut.timing.source_rate) {
+    some(fault) => why_bad(speed.entry, fault, cut.timing.source_rate)
+    none => (
+      "This speed change starts outside its shot",
+      "{speed.entry.word.text} isn't in the source on line {cut.event.line}, so it isn't applied.",
+    )
+  }
+
+  Finding {
+    kind: :conflict,
+    title,
+    detail,
+    lines: [speed.line],
+    word: speed.entry.word,
+    place: cut.timing.record,
+    track: cut.main_track(),
   }
 }
 

@@ -98,7 +98,7 @@ test "in any list, a row's footage is all kept, or else the row is reported" (
   (placed, reported) = (checked.placed, checked.problems)
   pulled = reels.pull_list(placed, handles)
   expect list.events.size == rows.size
-  expect list.lines.all(line => not explain.line(line.meaning, placed).is_empty())
+  expect list.lines.all(line => not explain.line(line, placed).is_empty())
 
   for cut in placed.filter(cut => not cut.event.is_black()) {
     reel = try pulled.first_where(reel => reel.name == cut.event.reel)
@@ -137,5 +137,16 @@ test "FCM lines that disagree are pointed out by a row of each kind, and files a
     """
   expect found(list, rate: :fps30) == [
     "lines 2 and 5: FCM lines disagree about AX a.mov. They make it drop-frame on line 5, and non-drop on line 2.",
+  ]
+}
+
+test "a speed change is only called stray if its timecode exists" {
+  list = "A 10:00:00:00 10:00:02:00 01:00:00:00 01:00:01:00\nM2 A 050.0 10:30:00:27"
+  missing = "10:30:00:27 doesn't exist. At 25 fps, a second's frames run from 00 to 24."
+  expect found(list) == ["line 1: {missing}"]
+  expect found("{list}\nM2 A 050.0 10:00:00:00") == ["line 2: {missing}"]
+  expect found(list, rate: :fps30) == [
+    "line 1: Source is 30 frames too long. A gives 60 frames to fill 30 of the film.",
+    "line 2: This speed change starts outside its shot. 10:30:00:27 isn't in the source on line 1, so it isn't applied.",
   ]
 }

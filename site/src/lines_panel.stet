@@ -50,7 +50,7 @@ fn titles_by_line(problems: [Finding]) -> Map<Size, List<Text>> {
 }
 
 fn row_of(line: Line, problems: Str) -> Row {
-  meaning = explain.line(line.meaning, session.placed)
+  meaning = explain.line(line, session.placed)
   row = Row { line: line.number, written: line.text, meaning, problems }
   :event(at) = line.meaning else return row
   cut = session.placed[at]

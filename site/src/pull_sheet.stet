@@ -77,13 +77,22 @@ fn uncounted_lines(checked: Report, pulled: [Reel], handles: Handles) -> List<Si
     unsure.has(number) == any reel in pulled { reel.unsure_lines.has(number) }
   }
 
+  prove every cut in checked.placed {
+    cut.event.is_black() or not is_unknown(cut, checked.rate) or unsure.has(cut.event.line)
+  }
+
   doubts = checked.list.unreadable_lines()
     + unsure
     + cuts.unclear_lines(checked.placed)
     + disputes.disputed_lines(checked.placed)
-  lines = Set.of(doubts).keys().sorted()
-  prove every number: Size { lines.has(number) == doubts.has(number) }
-  lines
+    + cuts.lines_with_strays(checked.placed)
+  in_order(doubts)
+}
+
+fn in_order(lines: [Size]) -> List<Size> {
+  claim every number: Size { result.has(number) == lines.has(number) }
+
+  Set.of(lines).keys().sorted()
 }
 
 spec fn is_uncounted(checked: Report, number: Size) -> Bool {
@@ -92,7 +101,8 @@ spec fn is_uncounted(checked: Report, number: Size) -> Bool {
       cut.event.line == number
         and ((not cut.event.is_black() and is_unknown(cut, checked.rate))
           or cuts.may_hide_a_tail(cut, checked.placed)
-          or disputes.is_disputed(cut.event.reel, checked.placed))
+          or disputes.is_disputed(cut.event.reel, checked.placed)
+          or cut.has_a_stray())
     }
 }
 

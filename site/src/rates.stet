@@ -23,7 +23,7 @@ pub fn fit(list: Edl, rate: Rate) -> Fit {
     invariant impossible == list.events[..at].count(done => is_impossible(done, rate))
     invariant mismatched == list.events[..at].count(done => is_mismatched(done, rate))
 
-    measured = timing.measure(event, rate)
+    measured = timing.measure(timing.as_played(event, rate), rate)
     if measured.flaws.any(flaw => flaw is :bad_label(_, _, :frame_too_high | :skipped)) {
       impossible += 1
     } else if measured.has_mismatch() {
@@ -46,7 +46,8 @@ spec fn is_impossible(event: Event, rate: Rate) -> Bool {
 }
 
 spec fn is_mismatched(event: Event, rate: Rate) -> Bool {
-  not is_impossible(event, rate) and timing.measure(event, rate).has_mismatch()
+  not is_impossible(event, rate)
+    and timing.measure(timing.as_played(event, rate), rate).has_mismatch()
 }
 
 spec fn rules_out(rate: Rate, stamp: Stamp) -> Bool {

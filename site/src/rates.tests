@@ -68,3 +68,9 @@ test "one skipped label doesn't get a drop-frame list taken for non-drop" {
     """
   expect suggested(list, :fps24) == :fps30_drop
 }
+
+test "a speed change that isn't applied is no evidence for a rate" {
+  row = "A 10:00:00:00 10:00:20:00 01:00:00:00 01:00:10:00"
+  expect suggested("{row}\nM2 A 050.0 10:00:00:00", :fps24) == :fps25
+  expect suggested("{row}\nM2 A 050.0 10:30:00:00", :fps24) is none
+}

@@ -69,9 +69,9 @@ pub fn measure(event: Event, rate: Rate) -> Timing {
       and source.size() != record.size()
   }
 
-  source_rate = if event.source_mode is some(mode) { rate.in_mode(mode) } else { rate }
+  source_rate = rate_of_source(event, rate)
   var flaws = List<Flaw>()
-  source = read_span(source_times(event), source_rate, :source, edit flaws)
+  source = read_span(source_times(event.source, event.speed), source_rate, :source, edit flaws)
   record = read_span(event.record, rate, :record, edit flaws)
   if event.speed is some(speed) {
     _ = read_frame(speed.entry, source_rate, :source, edit flaws)
@@ -84,6 +84,24 @@ pub fn measure(event: Event, rate: Rate) -> Timing {
   }
 
   Timing { source_rate, source, record, flaws }
+}
+
+// Sets aside a speed change that starts outside its row, as one does that a deleted row left
+// behind. That depends on the rate, since a timecode that can't exist is neither inside nor out.
+pub fn as_played(event: Event, rate: Rate) -> Event {
+  claim is_as_played(result, event, rate)
+
+  speed = event.speed else return event
+  if starts_inside(speed, event.source, rate_of_source(event, rate)) != false { return event }
+  Event { ..event, speed: none, stray_speeds: event.stray_speeds + [speed] }
+}
+
+// Both ends of the source count as inside. It's none if the labels make no sense at this rate.
+pub fn starts_inside(speed: Speed, source: Times, rate: Rate) -> Bool? {
+  var flaws = List<Flaw>()
+  span = try read_span(source_times(source, speed), rate, :source, edit flaws)
+  entry = try speed.entry.label.frame(rate)
+  (entry - span.start).floor_mod(rate.per_day()) <= span.size()
 }
 
 // A shot in reverse is the same footage whichever of its ends is written first.
@@ -138,14 +156,36 @@ pub spec fn is_measurable(event: Event, rate: Rate) -> Bool {
     and if event.speed is some(speed) { speed.entry.label.fault(reel_rate(event, rate)) is none }
 }
 
+pub spec fn is_as_played(played: Event, event: Event, rate: Rate) -> Bool {
+  if event.speed is some(speed) and is_stray(event, rate) {
+    played == Event { ..event, speed: none, stray_speeds: played.stray_speeds }
+      and played.stray_speeds == event.stray_speeds + [speed]
+  } else {
+    played == event
+  }
+}
+
+// The row's speed change starts before or after its source, which may run on past midnight.
+pub spec fn is_stray(event: Event, rate: Rate) -> Bool {
+  counted = reel_rate(event, rate)
+  event.speed is some(speed)
+    and speed.entry.label.frame(counted) is some(entry)
+    and source_span(event, rate) is some(source)
+    and (entry > source.end or (entry < source.start and entry + counted.per_day() > source.end))
+}
+
+fn rate_of_source(event: Event, rate: Rate) -> Rate {
+  if event.source_mode is some(mode) { rate.in_mode(mode) } else { rate }
+}
+
 // Some systems write a shot that plays in reverse with its later timecode first.
-fn source_times(event: Event) -> Times {
-  Times { start, end } = event.source
+fn source_times(source: Times, speed: Speed?) -> Times {
+  Times { start, end } = source
   turned = Times { start: end, end: start }
-  is_reversed = event.speed is some(speed) and speed.thousandths < 0
+  is_reversed = speed is some(change) and change.thousandths < 0
   is_later_first =
-    crosses_midnight(turned) or (end.label < start.label and not crosses_midnight(event.source))
-  if is_reversed and is_later_first { turned } else { event.source }
+    crosses_midnight(turned) or (end.label < start.label and not crosses_midnight(source))
+  if is_reversed and is_later_first { turned } else { source }
 }
 
 fn read_frame(stamp: Stamp, rate: Rate, side: Side, edit flaws: List<Flaw>) -> Int? {
