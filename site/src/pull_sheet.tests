@@ -405,3 +405,18 @@ test "a speed change from anywhere inside its row is applied, even from either e
   expect checked.placed[0].event.speed is not none and checked.problems.is_empty()
   expect not says_incomplete(sheet_of(list, rate))
 }
+
+test "a dissolve after a frame of silence leaves the total open, unless it's from black" {
+  shot = "001 A001 A C 10:00:00:00 10:00:02:00 01:00:00:00 01:00:02:00"
+  black = "002 BL A C 00:00:00:00 00:00:00:00 01:00:02:01 01:00:02:01"
+  dissolve = "002 B001 A D 024 11:00:00:00 11:00:02:00 01:00:02:01 01:00:04:01"
+  list = "{shot}\n{dissolve}"
+  sheet = sheet_of(list, :fps24)
+  expect problem_lines(list, :fps24) == [[2]]
+  expect report.check(edl.read(list), :fps24).found[1].title == "Silence of 1 frame"
+  expect sheet.total() == "At least 96 frames" and says_incomplete(sheet)
+
+  from_black = "{shot}\n{black}\n{dissolve}"
+  expect problem_lines(from_black, :fps24).is_empty()
+  expect sheet_of(from_black, :fps24).total() == "96 frames"
+}
