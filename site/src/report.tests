@@ -58,3 +58,48 @@ test "a skipped label isn't passed by counting its semicolon as non-drop" {
   expect kinds(skipped, rate: each(Rate.fps24, :fps30)) == [:conflict]
   expect kinds("FCM: DROP FRAME\n{skipped}\n{with_colons}", rate: :fps30_drop) == [:conflict]
 }
+
+table Arrival | code: Str {
+  cut         | "C"
+  instant     | "D 000"
+  dissolve    | "D 001"
+  wipe        | "W001 001"
+}
+
+data Row { shot: Shot, arrival: Arrival, is_black: Bool }
+
+// Whether a track that has had a row is empty just before this frame, with no row ending there.
+fn has_lapsed(track: [Shot], frame: Int) -> Bool {
+  var has_begun = false, is_filled = false
+  for earlier in 0..frame {
+    has_begun = has_begun or track.any(shot => shot.start == earlier)
+    is_filled = track.any(shot => shot.start <= earlier < shot.start + shot.size)
+  }
+
+  has_begun and not is_filled and not track.any(shot => shot.start + shot.size == frame)
+}
+
+test "a transition is objected to, once, just when one of its tracks has lapsed" (
+  rows: List<Row>,
+  rate: Rate,
+  is_at_midnight: Bool,
+) {
+  origin = if is_at_midnight { -3 } else { 60 * rate.per_second - 3 }
+  var text = "", expected = List<List<Size>>()
+  for at, row in rows {
+    shot = row.shot
+    columns = "{if row.is_black { "BL" } else { "R" }} {shot.tracks.code} {row.arrival.code}"
+    record = "{rate.timecode(origin + shot.start)} {rate.timecode(origin + shot.start + shot.size)}"
+    text.add("{at} {columns} {rate.timecode(0)} {rate.timecode(shot.size)} {record}\n")
+
+    others = (rows[..at] + rows[at + 1..]).map(other => other.shot)
+    on_picture = shot.tracks.has_picture
+      and has_lapsed(others.filter(other => other.tracks.has_picture), shot.start)
+    on_sound = shot.tracks.has_sound
+      and has_lapsed(others.filter(other => other.tracks.has_sound), shot.start)
+    if row.arrival is :dissolve | :wipe and (on_picture or on_sound) { expected.push([at + 1]) }
+  }
+
+  conflicts = check(edl.read(text), rate).problems.filter(problem => problem.kind == :conflict)
+  expect conflicts.map(problem => problem.lines) == expected
+}
