@@ -69,7 +69,10 @@ Where there's doubt about footage, the page keeps more, or says that it doesn't 
 - **Dissolves and wipes** need the shot that they leave to run on for their length, so that's kept.
   It's the shot that ends where they start, and an AUD line's channels go to both. The pull list is
   marked incomplete if a row on their track can't be placed, if they start inside a shot that ends
-  before they do, or if they don't meet the shot above that has their event's number.
+  before they do, or if they don't meet the shot above that has their event's number. So it is if they
+  follow an empty stretch of one of their tracks, and no row, even of black, ends there. Those last
+  two are a problem, but only one for a transition. With no earlier row on a track, they come up from
+  nothing.
 - **Which lines are rows?** Any that has something like a timecode, unless it begins with `*`, `#`,
   `SPLIT:`, `TITLE:` or `FCM:`. A whole row that begins like `#12` or `#N/A` is flagged as unreadable.
   An e-mail's `>` marks are passed over, so quoted rows count.

@@ -25,7 +25,11 @@ pub fn Cut.miscounts(self, side: Side, rate: Rate) -> Bool {
 
 // Whether it needs footage from a file that has no name, and so could be any file.
 pub fn Cut.lacks_a_name(self) -> Bool {
-  is_empty = @timing.source?.size() == 0 and @timing.record?.size() == 0 and @tail == 0
+  is_empty = @timing.source is some(source)
+    and source.start == source.end
+    and @timing.record is some(record)
+    and record.start == record.end
+    and @tail == 0
   @event.is_plain_ax() and not is_empty
 }
 
@@ -189,9 +193,47 @@ pub fn is_adrift(cut: Cut, cuts: [Cut]) -> Bool {
   })
 }
 
+// Whether a transition has nothing to leave on one of its tracks, though that has had a shot.
+pub fn follows_a_gap(cut: Cut, cuts: [Cut]) -> Bool {
+  claim result == is_stranded(cut, cuts)
+
+  span = cut.timing.record else return false
+  cut.event.transition.blended_frames() > 0 and cut.event.tracks.any(track => {
+    not has_a_shot(cuts, track, shot => shot.start < span.start <= shot.end)
+      and not cuts.any(other => leads_into(other.event, cut.event, track))
+      and has_a_shot(cuts, track, shot => shot.start < span.start)
+  })
+}
+
+pub spec fn is_stranded(cut: Cut, cuts: [Cut]) -> Bool {
+  any track in cut.event.tracks { not has_something_to_leave(cut, track, cuts) }
+}
+
+// If a shot starts before a transition does, some row reaches the transition's start.
+pub spec fn has_something_to_leave(cut: Cut, track: Track, cuts: [Cut]) -> Bool {
+  opaque
+  span = cut.timing.record else return true
+  has_had_a_shot = any other in cuts {
+    other.event.tracks.has(track) and other.timing.record is some(shot) and shot.start < span.start
+  }
+
+  blend(cut.event) == 0 or not has_had_a_shot or any other in cuts {
+    other.event.tracks.has(track)
+      and ((other.timing.record is some(shot) and shot.start < span.start <= shot.end)
+        or (other.event.line != cut.event.line
+          and other.event.record.end.label == cut.event.record.start.label))
+  }
+}
+
+fn has_a_shot(cuts: [Cut], track: Track, is_wanted: fn(Span) -> Bool) -> Bool {
+  cuts.any(
+    cut => cut.timing.record is some(shot) and is_wanted(shot) and cut.event.tracks.has(track)
+  )
+}
+
 // The lines that leave it unclear which shot runs on under a transition. One that can't be placed
 // may be either side of it, a transition that starts inside a shot doesn't say where that ends, and
-// one that's adrift leaves no shot of its own.
+// one that's adrift or follows a gap leaves no shot of its own.
 pub fn unclear_lines(cuts: [Cut]) -> List<Size> {
   claim every line: Size {
     result.has(line) == any cut in cuts { cut.event.line == line and may_hide_a_tail(cut, cuts) }
@@ -215,7 +257,7 @@ fn is_unclear(cut: Cut, cuts: [Cut], blended: [Track]) -> Bool {
 
   claim result == may_hide_a_tail(cut, cuts)
 
-  if is_adrift(cut, cuts) { return true }
+  if is_adrift(cut, cuts) or follows_a_gap(cut, cuts) { return true }
   frames = cut.event.transition.blended_frames()
   span = cut.timing.record
     else return (frames > 0 or not cut.event.is_black())
@@ -230,7 +272,7 @@ fn is_unclear(cut: Cut, cuts: [Cut], blended: [Track]) -> Bool {
 }
 
 pub spec fn may_hide_a_tail(cut: Cut, cuts: [Cut]) -> Bool {
-  is_adrift(cut, cuts) or any other in cuts {
+  is_adrift(cut, cuts) or is_stranded(cut, cuts) or any other in cuts {
     (any track in cut.event.tracks { other.event.tracks.has(track) }) and match cut.timing.record {
       none => blend(other.event) > 0 and (blend(cut.event) > 0 or not cut.event.is_black())
       some(span) => not other.event.is_black()

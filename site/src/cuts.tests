@@ -61,6 +61,11 @@ test "a dissolve isn't adrift if its own event leads into it, or names no footag
   early = "10:00:00:00 10:00:01:00 01:00:00:00 01:00:01:00"
   joined = "2 A V C 10:00:00:00 10:00:00:00 01:00:02:00 01:00:02:00"
   expect unclear_lines(placed(["2 A V C {early}", dissolve])) == [2]
-  above = each("1 A V C {early}", "2 BL V C {early}", "{joined}\n2 S A C {early}")
-  expect unclear_lines(placed([above, dissolve])).is_empty()
+  expect unclear_lines(placed([joined, "2 S A C {early}", dissolve])).is_empty()
+
+  // These are unclear only because of the gap before the dissolve.
+  above = each("1 A V C {early}", "2 BL V C {early}")
+  cuts = placed([above, dissolve])
+  expect not is_adrift(cuts[1], cuts) and unclear_lines(cuts) == [2]
+  expect unclear_lines(placed([above, joined.replace("2 A", "3 A"), dissolve])).is_empty()
 }

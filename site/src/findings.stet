@@ -79,7 +79,7 @@ fn about_conflicts(placed: [Cut], rate: Rate) -> List<Finding> {
   claim result.is_empty() == not has_a_conflict(placed, rate)
   claim every finding in result { finding.kind == :conflict }
 
-  var found = placed.filter(cut => cuts.is_adrift(cut, placed)).map(about_adrift)
+  var found = placed.filter_map(cut => about_transition(cut, placed))
   unnamed = placed.filter(cut => cut.lacks_a_name()).map(cut => cut.event.line)
   if not unnamed.is_empty() { found.push(about_unnamed(unnamed)) }
   found.append(disputes.by_reel(placed).map(about_dispute))
@@ -149,6 +149,7 @@ pub spec fn has_a_conflict(placed: [Cut], rate: Rate) -> Bool {
   opaque
   any cut in placed {
     cuts.is_adrift(cut, placed)
+      or cuts.is_stranded(cut, placed)
       or cut.miscounts(:record, rate)
       or cut.miscounts(:source, rate)
       or cut.lacks_a_name()
@@ -254,12 +255,26 @@ fn about_flaw(cut: Cut, flaw: Flaw, rate: Rate) -> Finding {
   }
 }
 
-fn about_adrift(cut: Cut) -> Finding {
+fn about_transition(cut: Cut, placed: [Cut]) -> Finding? {
   start = cut.event.record.start.word
+  (title, detail): (Text, Text) = if cuts.is_adrift(cut, placed) {
+    (
+      "This transition doesn't meet the shot that it leaves",
+      "No other row of event {cut.event.number} ends at {start.text} on its track.",
+    )
+  } else if cuts.follows_a_gap(cut, placed) {
+    (
+      "This transition follows an empty stretch",
+      "On each of its tracks, a shot or a row of black should end at {start.text}.",
+    )
+  } else {
+    return none
+  }
+
   Finding {
     kind: :conflict,
-    title: "This transition doesn't meet the shot that it leaves",
-    detail: "No other row of event {cut.event.number} ends at {start.text} on its track.",
+    title,
+    detail,
     lines: [cut.event.line],
     word: start,
     place: cut.timing.record,

@@ -150,3 +150,18 @@ test "a speed change is only called stray if its timecode exists" {
     "line 2: This speed change starts outside its shot. 10:30:00:27 isn't in the source on line 1, so it isn't applied.",
   ]
 }
+
+test "a transition after a gap is one problem, on however many tracks, and even if it's adrift" {
+  shot = "A AA C 10:00:00:00 10:00:01:00 01:00:00:00 01:00:01:00"
+  wipe = "2 B AA W001 010 11:00:00:00 11:00:01:00 01:00:01:01 01:00:02:01"
+  silence =
+    "lines 1 and 2: Silence of 1 frame. Nothing is on A1 and A2 from 01:00:01:00 up to 01:00:01:01."
+  expect found("1 {shot}\n{wipe}") == [
+    "line 2: This transition follows an empty stretch. On each of its tracks, a shot or a row of black should end at 01:00:01:01.",
+    silence,
+  ]
+  expect found("2 {shot}\n{wipe}") == [
+    "line 2: This transition doesn't meet the shot that it leaves. No other row of event 2 ends at 01:00:01:01 on its track.",
+    silence,
+  ]
+}

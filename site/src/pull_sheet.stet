@@ -11,7 +11,6 @@ import ./report { Report }
 import ./spans { covers }
 import ./timecode { Rate }
 import ./timing
-import ./tracks { Track }
 
 // `uncounted` has the lines that may need footage which isn't in the pull list. Only `prepare` can
 // make a sheet, so there's no way to have one without them.
@@ -59,7 +58,7 @@ pub fn prepare(checked: Report, title: Str, handles: Handles, likely_rate: Rate?
   // Nor does a transition come up from nothing, once its track has had a shot.
   claim every cut in checked.placed {
     result.uncounted.has(cut.event.line)
-      or every track in cut.event.tracks { has_something_to_leave(cut, track, checked.placed) }
+      or every track in cut.event.tracks { cuts.has_something_to_leave(cut, track, checked.placed) }
   }
 
   pulled = reels.pull_list(checked.placed, handles)
@@ -141,21 +140,6 @@ spec fn is_filled(event: Event, rate: Rate, pulled: [Reel]) -> Bool {
       and every frame in source.start..source.start + record.end - record.start {
         covers(reel.ranges, frame % day)
       }
-  }
-}
-
-// If a shot starts before a transition does, some row reaches the transition's start.
-spec fn has_something_to_leave(cut: Cut, track: Track, placed: [Cut]) -> Bool {
-  span = cut.timing.record else return true
-  has_had_a_shot = any other in placed {
-    other.event.tracks.has(track) and other.timing.record is some(shot) and shot.start < span.start
-  }
-
-  cuts.blend(cut.event) == 0 or not has_had_a_shot or any other in placed {
-    other.event.tracks.has(track)
-      and ((other.timing.record is some(shot) and shot.start < span.start <= shot.end)
-        or (other.event.line != cut.event.line
-          and other.event.record.end.label == cut.event.record.start.label))
   }
 }
 
