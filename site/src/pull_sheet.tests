@@ -206,6 +206,25 @@ test "a dissolve that doesn't meet the other row of its event leaves the total o
   expect report.check(edl.read(list), :fps25).problems.map(problem => problem.lines) == [[2]]
 }
 
+test "a dissolve has to meet its own event's shot, though another ends where it starts" {
+  list = """
+    001 A001 V C 10:00:00:00 10:00:02:00 01:00:00:00 01:00:02:00
+    002 C001 V C 12:00:00:00 12:00:00:00 01:00:02:01 01:00:02:01
+    002 B001 V D 024 11:00:00:00 11:00:02:00 01:00:02:00 01:00:04:00
+    """
+  expect problem_lines(list, :fps24) == [[3]]
+  expect sheet_of(list, :fps24).total() == "At least 120 frames"
+}
+
+test "a wipe has to meet its own event's shot too" {
+  list = """
+    001 A001 V C 10:00:02:00 10:00:02:00 01:00:00:01 01:00:00:01
+    001 B001 V W001 024 11:00:00:00 11:00:02:00 01:00:00:00 01:00:02:00
+    """
+  expect problem_lines(list, :fps24) == [[2]]
+  expect sheet_of(list, :fps24).total() == "At least 48 frames"
+}
+
 test "the shot that an event dissolves from runs on, or else the page objects" (
   size: Few,
   start: Offset,
@@ -214,7 +233,14 @@ test "the shot that an event dissolves from runs on, or else the page objects" (
   (from, to) = (each("V", "A", "B", "NONE"), each("V", "A"))
   (first, end) = (Rate.fps25.timecode(4), Rate.fps25.timecode(4 + size))
   times = "{Rate.fps25.timecode(start)} {Rate.fps25.timecode(start + 5)}"
-  list = "1 A {from} C {first} {end} {first} {end}\n1 B {to} D {dissolve} {times} {times}"
+
+  // Another event's shot may end just where the dissolve or the wipe starts.
+  lead = "{Rate.fps25.timecode(start)} ".repeat(4)
+  list = """
+    {each("", "2 C {to} C {lead}")}
+    1 A {from} C {first} {end} {first} {end}
+    1 B {to} {each("D", "W001")} {dissolve} {times} {times}
+    """
   sheet = sheet_of(list, :fps25)
   is_kept = sheet.pulled[0].frames == size + dissolve
   expect is_kept == sheet.uncounted.is_empty()
