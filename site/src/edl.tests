@@ -92,22 +92,34 @@ test "more sound channels go to both sides of a dissolve, and to no other row" {
   expect edl.events.map(event => event.tracks) == [tracks_before, [:sound(3)]]
 }
 
+// The transitions of an edit's rows, and the heading that names the second, if there is one.
+table Effect | first: Str | second: Str | heading: Str {
+  cut        | "C"        | ""          | ""
+  dissolve   | "C"        | "D 012"     | "TO"
+  wipe       | "C"        | "W001 012"  | "TO"
+  keyed      | "K B"      | "K 000"     | "KEY"
+}
+
 // A list that's edited by hand may repeat a number, or keep the names of rows that are struck out.
-data Edit { is_renumbered: Bool, is_dissolve: Bool, is_struck_out: Bool }
+data Edit { is_renumbered: Bool, effect: Effect, is_struck_out: Bool }
 
 test "each row keeps the clip name that was written for it" (edits: List<Edit>) {
   var lines = List<Text>(), names = List<Text>(), number = 1
   for at, one in edits {
     number += Int(one.is_renumbered)
     mark = if one.is_struck_out { "* " } else { "" }
-    lines.push("{mark}{number} AX V C {times}")
-    if one.is_dissolve { lines.push("{mark}{number} AX V D 012 {times}") }
+    has_two_rows = one.effect != :cut
+    lines.push("{mark}{number} AX V {one.effect.first} {times}")
+    if has_two_rows {
+      lines.push("{mark}{number} AX V {one.effect.second} {times}")
+    }
+
     lines.push("* FROM CLIP NAME: from {at}")
-    if one.is_dissolve { lines.push("* TO CLIP NAME: to {at}") }
+    if has_two_rows { lines.push("* {one.effect.heading} CLIP NAME: to {at}") }
 
     if one.is_struck_out { continue }
     names.push("from {at}")
-    if one.is_dissolve { names.push("to {at}") }
+    if has_two_rows { names.push("to {at}") }
   }
 
   expect read_lines(lines).events.map(event => event.clip) == names

@@ -282,6 +282,18 @@ test "files that REEL lines name are counted apart" {
   expect report.check(edl.read(list), :fps24).found.is_empty()
 }
 
+test "a key and its background are two files" {
+  list = """
+    001 AX V K B 00:00:00:00 00:00:04:00 01:00:00:00 01:00:04:00
+    001 AX V K 000 00:00:00:00 00:00:04:00 01:00:00:00 01:00:04:00
+    * FROM CLIP NAME: bg.mov
+    * KEY CLIP NAME: title.mov
+    """
+  sheet = sheet_of(list, :fps24)
+  expect frames_by_reel(sheet) == [("AX bg.mov", 96), ("AX title.mov", 96)]
+  expect sheet.total() == "192 frames" and problem_lines(list, :fps24).is_empty()
+}
+
 type Naming = unnamed | by_comment | by_reel_line | on_the_row
 data FileShot { file: Few, naming: Naming, start: Few, size: Few, dissolve: Few }
 
