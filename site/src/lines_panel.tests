@@ -1,5 +1,5 @@
-import test_tabs { BrowserTab, css }
-import ./helpers { open_with }
+import test_tabs { BrowserTab, css, open_tab }
+import ./helpers { field, open_with }
 
 with test_tabs
 
@@ -54,4 +54,25 @@ test "a line can be shown on the timeline, where its columns are taken apart" {
     "Source 5 longer",
   ]
   expect tab.texts(css(".side dt")) == ["On the reel, 53 frames", "In the film, 48 frames"]
+}
+
+test "each comparison of durations is shown whole" {
+  set_time_limit(120s)
+  tab = open_tab("/")
+  tab.type("Frame rate", "25 fps")
+  tab.click("Line by line")
+  example = tab.value(field)
+  for (speed, words) in [
+    ("048.0", "Doesn't fit 192% speed"),
+    ("-9999.0", "Doesn't fit -39996% speed"),
+  ] {
+    tab.type(field, example.replace("048.0", speed))
+    for width in [1400, 1024, 360] {
+      tab.resize(width, 900)
+      badge = tab.bounding_box(css(".lines .badge", text: words))
+      cell = tab.bounding_box(css(".lines td", text: words))
+      expect cell.x <= badge.x and badge.x + badge.width <= cell.x + cell.width
+      expect not tab.overflows_horizontally(css(".lines .badge", text: words))
+    }
+  }
 }
