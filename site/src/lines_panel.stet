@@ -75,7 +75,7 @@ pub view LinesPanel() {
     ]),
     data_table.column("source", "Source frames", numeric: true),
     data_table.column("record", "Record frames", numeric: true),
-    data_table.column("comparison", "Durations", width: 180),
+    data_table.column("comparison", "Durations", width: 210),
   ]
   live rows = rows_of(@shown)
   live table = data_table.table(@rows, row => "{row.line}", @columns, default_sort: "line")
