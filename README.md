@@ -11,26 +11,12 @@ browser. It's written in Stet, whose pages are experimental, and it has only bee
 
 ## For the owner to decide
 
-Each of these can give a wrong answer, or lose work, with no warning on the pull list.
-
-1. **Should AX rows be told apart by more than a clip's name?** Two cards' files that are both called
-   C0001.MP4 are one reel, and so are all the AX rows that have no name. Their totals can be too low.
-2. **Should a two-word reel win where only spaces divide the columns?** `Card A` before the timecodes
-   is the reel Card on sound 1, just as `A001 V` is A001 on picture. Tabs or commas settle it. Even
-   with those, `101,V` is event 101 on a reel called V.
-3. **Should a speed change be held more tightly?** Equal durations always pass, so an M2 line that's
-   left behind by a deleted row goes to the row above, if that has its reel, and that shot runs on
-   under a dissolve from the wrong place. And 059.9 is taken as it's written, so a minute at double
-   speed on 29.97 keeps 3,594 frames, and not 3,600, unless its row lists them.
-4. **Should a dissolve after a gap be doubted?** If its event has no other row, it comes up from
-   nothing. So a gap of one frame drops the run-on of the shot before, and on a sound track that's
-   only noted as silence.
-5. **Should FCM lines that disagree about one reel be a problem?** The last one that differs from the
-   record's wins. That can hide a skipped label that's written with colons.
-6. **Should a row that's hard to recognize make the total "At least"?** One whose timecodes have no
-   separators is only noted as ignored, one that has run onto the end of a `*` line is part of that
-   comment, and a card that's really called Black needs no footage.
-7. **Should Undo last longer?** It's offered for ten seconds, and then a replaced list is gone.
+1. **Should a row above every FCM line count as under one?** It doesn't, so a later FCM line can
+   change how its reel is counted, and hide a skipped label that's written with colons.
+2. **Should a REEL line outrank a name that's written below a later row?** One FROM CLIP NAME goes to
+   all the cuts above it that share an event number, so it replaces their REEL names, with no warning.
+3. **Should a dissolve after a gap pass if only black came before it?** It's a problem, since black
+   counts as a row, and a shot may be missing from the gap.
 
 ## Using it
 
@@ -46,7 +32,22 @@ names may show the wrong letters. Choose the frame rate. If another fits better,
 - **Footage to keep** has each reel's merged ranges, with optional handles, to copy or download.
 - **Line by line** explains every line, and **Which rate?** has the evidence for each frame rate.
 
-The latest list, rate and handles are saved in the browser. Replacing your list offers an Undo.
+The latest list, rate and handles are saved in the browser. Replacing your list offers an Undo, for
+ten seconds.
+
+## Limits
+
+Each of these can lose footage while the total looks exact.
+
+| Limit | What to do |
+|-|-|
+| Two cards' files with the same name, such as C0001.MP4, are one AX reel. The pull list says so. | Put the card in each clip's name, or give each card a reel. |
+| With only spaces between columns, `Card A` before the timecodes is the reel Card on sound 1. | Divide the columns with tabs or commas, or write `Card_A`. |
+| `101,V` is event 101 on a reel called V. | Give the row an event number, as in `1,101,V`. |
+| A speed is taken as it's written. At 059.9 on 29.97, a minute keeps 3,594 frames and not 3,600, unless its row lists them. | Write 060.0, or add handles. |
+| A row whose timecodes have no separators may only be noted as ignored. | Read the notes in The check, and put the colons in. |
+| A row that has run onto the end of a `*` line is part of that comment. | Compare the number of events with your editing system's, and put the row on its own line. |
+| A card that's really called Black, BLK or BL needs no footage. | Rename it in the list, as in `Black_1`. |
 
 ## Questions that the brief leaves open
 
@@ -70,12 +71,13 @@ Where there's doubt about footage, the page keeps more, or says that it doesn't 
   It's the shot that ends where they start, and an AUD line's channels go to both. The pull list is
   marked incomplete if a row on their track can't be placed, if they start inside a shot that ends
   before they do, or if they don't meet the shot above that has their event's number. So it is if they
-  follow an empty stretch of one of their tracks, and no row, even of black, ends there. Those last
-  two are a problem, but only one for a transition. With no earlier row on a track, they come up from
-  nothing.
+  follow an empty stretch of one of their tracks, and no row, even of black, ends where they start.
+  Each of those last two is also a problem, though a transition gets one at most. With no earlier row
+  on a track, they come up from nothing. One of no frames is a cut.
 - **Which lines are rows?** Any that has something like a timecode, unless it begins with `*`, `#`,
   `SPLIT:`, `TITLE:` or `FCM:`. A whole row that begins like `#12` or `#N/A` is flagged as unreadable.
-  An e-mail's `>` marks are passed over, so quoted rows count.
+  An e-mail's `>` marks are passed over, so quoted rows count. A `REEL AX IS CLIP` line is only a row
+  if it has four timecodes.
 - **A speed change** (M2) keeps both the range that its row lists and the frames that it plays. Its
   durations may differ by rounding, or be equal, since not every system scales them. In an event of
   several rows, it goes to the one from its reel whose source is nearest to its timecode. If that's
@@ -104,8 +106,12 @@ is where its proof stops.
   one name and one way of counting. Each event becomes one cut, with its own spans. (edl.stet,
   cuts.stet)
   - Splitting a line into words, telling what looks like a timecode, reading the columns, and matching
-    a clip's name or an M2, AUD or FCM line to its rows are only tested. So the rules below take each
-    row's reel, tracks and speed on trust.
+    a clip's name or a REEL, M2, AUD or FCM line to its rows are only tested, as is telling a REEL
+    line from a row. So the rules below take each row's reel, tracks, speed and FCM line on trust.
+- **No shot plays from outside its source.** The speed change that a row was given is set aside just
+  when its timecode exists, the source can be measured, and the one is outside the other. (timing.stet,
+  cuts.stet)
+  - That a stray M2 line gives way to a later one is only tested.
 - **All arithmetic is in whole frames, with end points excluded.** Two valid labels give the frames
   from the first up to the second, at the chosen rate and in the reel's mode. If they're out of order,
   they cross midnight, play in reverse or give no span, as above. At normal speed, a row is flagged
@@ -122,10 +128,12 @@ is where its proof stops.
   when no placed shot is on it, and in an overlap just when two or more are. (lanes.stet, spans.stet)
 - **"No problems" means what it says.** These are always problems, and nothing else is: an unreadable
   row, a second title, a first FCM line or a semicolon that contradicts the counting, a bad timecode,
-  durations that are flagged, a transition that doesn't meet its event's shot, a gap in the picture and
-  an overlap. (findings.stet, report.stet)
-  - Telling that a transition doesn't meet its shot, a finding's wording, the lines that a gap, an
-    overlap, a semicolon or a transition names, and the notes are only tested.
+  durations that are flagged, a transition that doesn't meet its event's shot or that follows an empty
+  stretch, AX rows with no name, a reel that FCM lines count both ways, a speed change that's set aside,
+  a gap in the picture and an overlap. (findings.stet, report.stet, disputes.stet)
+  - Telling that a transition doesn't meet its event's shot, a finding's wording and the notes are only
+    tested. So are how many problems there are, and the lines that they name for a gap, an overlap, a
+    semicolon, a transition, AX rows, a reel or a speed change that's set aside.
 - **No listed footage is left out.** Every event's reel is in the pull list, apart from black. Its
   ranges have just the frames that its shots need, where those can be measured: the ones that they
   list, play at another speed or run on for under a transition, and their handles. Each frame that the
@@ -133,12 +141,16 @@ is where its proof stops.
   reels.stet, playback.stet)
   - Which names mean black is only tested.
 - **An incomplete pull list says so.** The total says "At least" just when a row can't be read, a
-  shot's footage can't be measured, a source at normal speed is too short to fill its place, or a row
-  leaves a transition unclear. The copy then has the warning, and so do the rows of the download. They
-  warn of a likely wrong rate too. The page copies and downloads nothing but such a sheet.
+  shot's footage can't be measured, a source at normal speed is too short to fill its place, a row
+  leaves a transition unclear, an AX row that may need footage has no name, FCM lines count a reel both
+  ways, or a speed change is set aside. So under an exact total, no frame comes from an unnamed file,
+  and no transition comes up from nothing once its track has had a shot. The copy of an incomplete list
+  has the warning, and so do the rows of the download. They warn of a likely wrong rate too, and say
+  how named files are told apart. The page copies and downloads nothing but such a sheet.
   (pull_sheet.stet, app.stet)
-  - Turning those rows into CSV, the ranges that both exports print, and that the sheet is the latest
-    one are only tested. The claims in app.stet rely on Stet's experimental model of a page.
+  - Turning those rows into CSV, the ranges that both exports print, telling that a file is named and
+    saying so only once, and that the sheet is the latest one are only tested. The claims in app.stet
+    rely on Stet's experimental model of a page.
 - **Footage that's used twice counts once.** No reel is listed twice, and black never is. A reel's
   ranges never touch, its total is the number of different frames in them, and the total to keep is
   the sum of the reels'. (reels.stet, spans.stet, pull_sheet.stet)
@@ -158,7 +170,8 @@ only tested, as is everything that the page draws and does.
 
 Generated lists are written out as text, and a model that goes frame by frame checks their verdict,
 total, copy and download. With one of five kinds of typo put in, they must lose no frame without a
-warning. The page tests read back its figures, tables and drawings, and one uses a list of 2,000
+warning. Others have unnamed files, FCM lines, stray M2 lines or gaps, and must get just the right
+problems. The page tests read back its figures, tables and drawings, and one uses a list of 2,000
 events. All the test lists were written for this project, and none came from a real editing system.
 
 ## The code
