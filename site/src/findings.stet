@@ -286,7 +286,7 @@ fn about_unnamed(lines: [Size]) -> Finding {
   Finding {
     kind: :conflict,
     title: "{lines.size.with_noun("AX row has", "AX rows have")} no clip name",
-    detail: "Any file could be meant on {phrases.lines(lines)}. Name each with * FROM CLIP NAME: below its row.",
+    detail: "Any file could be meant on {phrases.lines(lines)}. Put * FROM CLIP NAME: and its name below the row.",
     lines,
   }
 }
