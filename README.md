@@ -11,12 +11,11 @@ browser. It's written in Stet, whose pages are experimental, and it has only bee
 
 ## For the owner to decide
 
-1. **Should a row above every FCM line count as under one?** It doesn't, so a later FCM line can
-   change how its reel is counted, and hide a skipped label that's written with colons.
-2. **Should a REEL line outrank a name that's written below a later row?** One FROM CLIP NAME goes to
-   all the cuts above it that share an event number, so it replaces their REEL names, with no warning.
-3. **Should a dissolve after a gap pass if only black came before it?** It's a problem, since black
-   counts as a row, and a shot may be missing from the gap.
+1. **Should a REEL line's name also outlast a clip name below a struck-out row, or below a second
+   dissolve?** It outlasts one below a later cut. But a clip name that a struck-out row left behind, or
+   a TO CLIP NAME below two dissolves that share a number, still replaces it with no warning.
+2. **Should a name at the end of a row outlast a later cut's clip name, as a REEL line's does?** It
+   doesn't, if the two rows share a number.
 
 ## Using it
 
@@ -30,10 +29,41 @@ names may show the wrong letters. Choose the frame rate. If another fits better,
   Drag to scrub. ← and → step a frame, or a second with Shift, ↑ and ↓ go from edit to edit, Space
   plays, and + and − zoom, as does Ctrl with the wheel.
 - **Footage to keep** has each reel's merged ranges, with optional handles, to copy or download.
+- **Cards** says which of the cards in hand can go back, as below.
 - **Line by line** explains every line, and **Which rate?** has the evidence for each frame rate.
 
-The latest list, rate and handles are saved in the browser. Replacing your list offers an Undo, for
-ten seconds.
+The latest list, rate, handles, cards and ticks are saved in the browser. Replacing your list offers an
+Undo, for ten seconds.
+
+## Which cards can go back
+
+Type one card on each line. A colon may follow, and then reels or files that are on it:
+
+    A001
+    SD 2: C0001.MP4, C0002.MP4
+
+Capitals, blank lines and spare spaces don't count, and lines with the same card are one card. A line
+whose card's name is missing or has a comma is pointed out, and gives no card.
+
+A card's own name, and each name after its colon, matches the reel with that name. An AX file goes by
+its clip name, with or without the AX that the pull list puts before it. A name that ends in a digit
+also matches names that go on with anything but a digit, so A001 matches A001C003 and not A0012. A
+reel that several cards match is on each, marked as shared. The other reels are under "On no card",
+where you can tick them as Elsewhere. A tick never takes a reel off a card.
+
+| Verdict | When |
+|-|-|
+| Keep | A reel in the pull list is on it, even one with 0 frames. Its sum has the handles, and says "At least" whenever the pull list is incomplete. |
+| Hold | Otherwise, for each of these that applies: the list has no events, a row can't be read, the picture has a gap, AX rows have no name, a reel on no card isn't ticked, or the card matches a reel that's read as black. |
+| Can go back | Otherwise. Other problems hold no card. |
+
+The tab, its copy and its download have every card and every reel, the pull list's warnings and note,
+and a reminder that the verdicts are for this list alone. Cards and ticks never change the check, the
+pull list or its total.
+
+Editing the list keeps the cards and the ticks. Replacing it clears the ticks, as does pasting a list
+over the whole of it, and Undo brings them back with their list. Each of the browser's tabs has its
+own list and ticks, and they all share the cards.
 
 ## Limits
 
@@ -47,18 +77,20 @@ Each of these can lose footage while the total looks exact.
 | A speed is taken as it's written. At 059.9 on 29.97, a minute keeps 3,594 frames and not 3,600, unless its row lists them. | Write 060.0, or add handles. |
 | A row whose timecodes have no separators may only be noted as ignored. | Read the notes in The check, and put the colons in. |
 | A row that has run onto the end of a `*` line is part of that comment. | Compare the number of events with your editing system's, and put the row on its own line. |
+| A row above every FCM line is under neither kind, so a later FCM line can change how its reel is counted, and hide a skipped label that's written with colons. | Put an FCM line above the first row. |
 | A card that's really called Black, BLK or BL needs no footage. | Rename it in the list, as in `Black_1`. |
 
 ## Questions that the brief leaves open
 
 Where there's doubt about footage, the page keeps more, or says that it doesn't know.
 
-- **What's a card?** Each reel name is one, whatever its capitals. Names such as A001C003 aren't
-  grouped by their prefix. BL, BLK and BLACK need no footage, and each named clip on AX is its own reel.
+- **What's a reel?** Each name is one, whatever its capitals. Only the Cards tab groups names such as
+  A001C003 by their prefix. BL, BLK and BLACK need no footage, and each named clip on AX is its own reel.
   A row keeps the first FROM or TO CLIP NAME that's written for it. In a table with tabs, commas or
   bars, a reel's name is its whole cell.
 - **Files on AX.** A line such as `REEL AX IS CLIP C0001.MP4` names the AX row just above it, unless
-  that row gets a clip name another way. Below any other row, even one that's struck out, it's a
+  that row gets a clip name another way. One that's written below a later cut, or a later key's
+  background, doesn't replace it. Below any other row, even one that's struck out, a REEL line is a
   comment, as `EFFECTS NAME IS …` is. AX rows that need footage and have no name are listed as AX.
   Together they're one problem, and the pull list is incomplete. If any file is named, the pull list
   says once that files are told apart by name alone.
@@ -72,8 +104,8 @@ Where there's doubt about footage, the page keeps more, or says that it doesn't 
   marked incomplete if a row on their track can't be placed, if they start inside a shot that ends
   before they do, or if they don't meet the shot above that has their event's number. So it is if they
   follow an empty stretch of one of their tracks, and no row, even of black, ends where they start.
-  Each of those last two is also a problem, though a transition gets one at most. With no earlier row
-  on a track, they come up from nothing. One of no frames is a cut.
+  Each of those last two is also a problem, even if only black came before the gap, though a transition
+  gets one at most. With no earlier row on a track, they come up from nothing. One of no frames is a cut.
 - **Which lines are rows?** Any that has something like a timecode, unless it begins with `*`, `#`,
   `SPLIT:`, `TITLE:` or `FCM:`. A whole row that begins like `#12` or `#N/A` is flagged as unreadable.
   An e-mail's `>` marks are passed over, so quoted rows count. A `REEL AX IS CLIP` line is only a row
