@@ -291,10 +291,14 @@ fn Reader.read_comment(edit self, text: Str) -> Meaning {
   rows = @latest_edit().filter(at => at >= @naming.start)
   takes_either = rows.size == 1 and @naming.taken.is_empty()
   named = rows.filter(at => takes_either or heading_for(@edl.events[at]) == heading)
-  first = named.first() else return :comment
-  for at in named { @edl.events[at].clip = after_colon(text) }
+  if named.is_empty() { return :comment }
   @naming.taken.push(heading)
-  :clip_name(first)
+
+  // A REEL line's name stands, once a later cut has come between its row and this line.
+  last_cut = rows.last_where(at => heading_for(@edl.events[at]) == :from) else @naming.start
+  renamed = named.filter(at => at >= last_cut or @edl.events[at].file_name.is_empty())
+  for at in renamed { @edl.events[at].clip = after_colon(text) }
+  :clip_name(renamed.first() else return :comment)
 }
 
 fn heading_for(event: Event) -> Heading {

@@ -172,6 +172,38 @@ test "a REEL line gives way to any other clip name" {
   expect read_lines(lines).events[0].reel == "AX b.mov"
 }
 
+test "a clip name below a later cut leaves a REEL line's name alone" {
+  (cut, dissolve) = ("1 AX V C {times}", "1 AX V D 012 {times}")
+  (name, from, to) = ("REEL AX IS CLIP a", "* FROM CLIP NAME: b", "* TO CLIP NAME: c")
+  (lines, clips): (List<Text>, List<Text>) = each(
+    ([cut, name, cut, from], ["a", "b"]),
+    ([cut, cut, name, cut, name, from], ["b", "a", "b"]),
+    ([cut, name, "1 A001 A C {times}", from], ["a", "b"]),
+    ([cut, name, "1 AX V K B {times}", "1 AX V K 000 {times}", from], ["a", "b", ""]),
+    ([cut, name, dissolve, name, cut, dissolve, from, to], ["a", "a", "b", "c"]),
+    ([cut, dissolve, name, cut, to, cut, from], ["", "a", "", "b"]),
+  )
+  expect read_lines(lines).events.map(event => event.clip) == clips
+}
+
+test "the names below a dissolve still replace those of its REEL lines" {
+  edl = read_lines([
+    "1 AX V C {times}",
+    "REEL AX IS CLIP a",
+    "1 AX V D 012 {times}",
+    "REEL AX IS CLIP b",
+    "* FROM CLIP NAME: c",
+    "* TO CLIP NAME: d",
+  ])
+  expect edl.events.map(event => event.clip) == ["c", "d"]
+}
+
+test "a clip name is explained by the row that took it" {
+  row = "1 AX V C {times}"
+  edl = read_lines([row, "REEL AX IS CLIP a", row, "* FROM CLIP NAME: b"])
+  expect meanings(edl) == [:event(0), :file_name(0), :event(1), :clip_name(1)]
+}
+
 test "a row that has run onto a REEL or EFFECTS line doesn't vanish" {
   expect read("{each("REEL AX IS CLIP", "EFFECTS NAME IS")} X 2 A V C {times}").events.size == 1
 }
