@@ -90,6 +90,11 @@ main {
 
 .editor { --code-min-height: 15.5rem; --code-max-height: 15.5rem }
 
+/* There's room here for a whole row whose reel column has 32 characters. */
+@media (min-width: 85rem) {
+  .desk { grid-template-columns: 59rem minmax(0, 1fr) }
+}
+
 @media (max-width: 62rem) {
   .desk { grid-template-columns: minmax(0, 1fr) }
 }

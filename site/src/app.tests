@@ -105,3 +105,14 @@ test "the editor marks a bad timecode by itself, and a whole row whose durations
   tab = open_with("\nÉté 10:00:00:00 10:00:00:99 01:00:00:00 01:00:01:00\n{mismatched}")
   expect tab.texts(css(".editor .is-marked")) == ["10:00:00:99", mismatched]
 }
+
+test "rows with 32-character reel columns are shown whole in a window of 1400 pixels" {
+  reel = "A001C003_260104_R1AB".pad_end(32)
+  row = "000001  {reel} AA/V  W001 024 09:00:00:00 09:00:04:00 01:00:00:00 01:00:04:00 "
+
+  // A long list has wider line numbers, and a scroll bar.
+  tab = open_with("{row}{"\n*".repeat(1000)}")
+  tab.resize(1400, 900)
+  expect not tab.overflows_horizontally(css(".code-field"))
+  expect not tab.overflows_horizontally(css("html"))
+}
