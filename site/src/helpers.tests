@@ -13,3 +13,20 @@ pub fn open_with(list: Str) -> BrowserTab {
 pub fn finding_titles(tab: BrowserTab) -> List<Text> { tab.texts(css(".finding strong")) }
 
 pub fn figures(tab: BrowserTab) -> List<Text> { tab.texts(css(".figures dd")) }
+
+// The cards' tests start from this list, whose total is 504 frames.
+pub const shoot = """
+  001 A001C003_260104_R1AB V C 09:00:00:00 09:00:04:00 01:00:00:00 01:00:04:00
+  002 A001C007_260104_R1AB V C 09:00:02:00 09:00:04:00 01:00:04:00 01:00:06:00
+  003 A001C003_260104_R1AB V C 09:00:03:00 09:00:05:00 01:00:06:00 01:00:08:00
+  004 AX V C 00:00:01:00 00:00:04:00 01:00:08:00 01:00:11:00
+  * FROM CLIP NAME: C0001.MP4
+  005 MUSIC A C 00:00:00:00 00:00:11:00 01:00:00:00 01:00:11:00
+  """
+
+pub const shoot_cards = "a001\nA002\nSD 1: C0001.MP4"
+
+pub fn without_line(text: Str, number: Size) -> Text {
+  lines = text.lines()
+  (lines[..number - 1] + lines[number..]).join("\n")
+}
