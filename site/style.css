@@ -98,3 +98,9 @@ main {
 @media (max-width: 62rem) {
   .desk { grid-template-columns: minmax(0, 1fr) }
 }
+
+/* All four tabs stay in sight on a phone. */
+@media (max-width: 30rem) {
+  .details [role="tablist"] { justify-content: space-between; gap: 0.5rem }
+  .details [role="tab"] { flex: 0 1 auto; height: auto; white-space: normal }
+}

@@ -36,7 +36,7 @@ view Page() {
         </div>
         if session.film is not none { <Bench/> }
         if session.list.events.is_empty() { <Primer/> }
-        if not session.list.lines.is_empty() { <Details/> }
+        <Details/>
       </main>
     </uploads.DropZone>
     <toasts.ToastList/>

@@ -148,8 +148,13 @@ pub fn Sheet.total(self) -> Text {
   spec figure = decimal_with_commas(count) + if count == 1 { " frame" } else { " frames" }
   claim result == if @uncounted.is_empty() { figure } else { "At least " + figure }
 
+  @count(@pulled.sum(reel => reel.frames))
+}
+
+// Any sum of an incomplete list's frames may be too low.
+pub fn Sheet.count(self, frames: Int) -> Text {
   caveat = if @uncounted.is_empty() { "" } else { "At least " }
-  "{caveat}{phrases.frames(@pulled.sum(reel => reel.frames))}"
+  "{caveat}{phrases.frames(frames)}"
 }
 
 pub fn Sheet.warnings(self) -> List<Text> {

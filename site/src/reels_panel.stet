@@ -71,7 +71,7 @@ pub view ReelsPanel() {
     view cell(row, field) {
       reel = session.pull_list.get(row.position) else return
       match field {
-        "reel" => <b class="reel" style.--hue={colors.hue(reel.name)}>{reel.name}</b>
+        "reel" => <ReelName reel={reel}/>
         "ranges" => <Ranges reel={reel}/>
         "repeated" => if row.repeated > 0 { {row.repeated.with_commas()} }
         else => <span class="total">
@@ -86,7 +86,11 @@ pub view ReelsPanel() {
   </p>
 }
 
-view Ranges(reel: Reel) {
+pub view ReelName(reel: Reel) {
+  <b class="reel" style.--hue={colors.hue(reel.name)}>{reel.name}</b>
+}
+
+pub view Ranges(reel: Reel) {
   live longest = reel.ranges.map(range => range.size()).max() else 1
 
   <ul class="ranges" style.--hue={colors.hue(reel.name)}>

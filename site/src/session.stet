@@ -2,6 +2,7 @@
 import json { Json }
 import storage
 import extra/code_view
+import ./cards
 import ./edl
 import ./examples { Example }
 import ./footage { Handles }
@@ -9,6 +10,7 @@ import ./pull_sheet
 import ./rates
 import ./report
 import ./timecode { Rate }
+import ./verdicts
 
 data Saved { text: Text, rate: Rate, handles: Handles }
 Saved is Json
@@ -51,6 +53,13 @@ pub live handles = @chosen_handles else 0
 pub live sheet = pull_sheet.prepare(@latest_report, @title, @handles, @better_fit?.rate)
 pub live pull_list = @sheet.pulled
 
+// The cards in hand are the same for every list, so the browser's tabs share them.
+live saved_cards = storage.slot("cards", "")
+pub live typed_cards = @saved_cards.value
+pub live hand = cards.read(@typed_cards)
+pub live card_verdicts = verdicts.judge(@latest_report, @sheet, @hand.cards, Set())
+pub live judged = @card_verdicts.judged
+
 pub live is_example = Example.all.any(example => example.text() == @text)
 pub live has_own_work = not @is_example and not @text.is_blank()
 
@@ -67,6 +76,8 @@ pub fn replace(new_text: Str, new_rate: Rate) {
 }
 
 pub fn set_rate(chosen: Rate) { @rate = chosen }
+
+pub fn set_cards(typed: Str) { @saved_cards.set(typed) }
 
 fn read_handles(typed: Str) -> Handles? {
   if typed.is_empty() { 0 } else { Handles.of(try typed.parse_digits(10)) }
