@@ -1,5 +1,6 @@
 .entry { display: grid; grid-template-columns: repeat(2, minmax(0, 1fr)); gap: 0.8rem 2rem }
-.entry label { margin: 0; align-content: start }
+label { margin: 0 }
+.entry label { align-content: start }
 .entry textarea { min-height: 6.5rem; max-height: 14rem; font-family: var(--mono) }
 
 .how { display: grid; gap: 0.5rem; color: var(--muted-foreground) }
@@ -17,6 +18,10 @@ li { margin: 0 }
 .reasons li { max-height: 6lh; overflow-y: auto }
 
 .held > li { margin-top: 0.5rem }
+
+hgroup { margin-top: 0.6rem }
+hgroup h3 { margin: 0; font-size: 1rem }
+hgroup p { margin: 0; font-size: 0.85rem }
 
 @media (min-width: 48rem) {
   .verdicts :global(td) { padding-block: 0.5rem; vertical-align: baseline }

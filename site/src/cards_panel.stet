@@ -24,6 +24,7 @@ pub view CardsPanel() {
   if session.sheet.has_named_files { <p class="alert">{pull_sheet.files_note}</p> }
   <p class="alert">{card_sheet.scope_note}</p>
   if not session.judged.is_empty() { <CardTable/> }
+  if not session.loose.is_empty() { <LooseTable/> }
 }
 
 view CardsField() {
@@ -96,6 +97,54 @@ view CardTable() {
     }
   </data_table.Table>
   if @rows.size > 10 { <data_table.Footer table={@table} label="Pages of cards"/> }
+}
+
+view LooseTable() {
+  var query = Query { page_size: 100 }
+
+  live columns = [
+    data_table.column("name", "Reel", sortable: false),
+    data_table.column("tick", "Elsewhere", cell_class: "card-top", has_data: false),
+    data_table.column("ranges", "Ranges", has_data: false),
+  ]
+  live rows = rows_for(session.loose.map(one => one.reel.name))
+  live table = data_table.table(@rows, row => row.name, @columns, @query, on.query: @query = value)
+
+  <div class="panel-tools">
+    <hgroup>
+      <h3>"On no card"</h3>
+      <p>"Add each reel to its card above, or tick it if it's kept elsewhere, as music may be."</p>
+    </hgroup>
+    <label>
+      <input
+        type="checkbox"
+        checked={session.loose.all(one => one.is_ticked)}
+        on.change={session.set_all_ticks(checked)}
+      />
+      "Tick all as Elsewhere"
+    </label>
+  </div>
+  <data_table.Table table={@table} label="On no card" class="loose">
+    view cell(row, field) {
+      one = session.loose.get(row.position) else return
+      match field {
+        "name" => <ReelName reel={one.reel}/>
+        "tick" => <label>
+          <input
+            type="checkbox"
+            aria-label="{row.name} is Elsewhere"
+            checked={one.is_ticked}
+            on.change={session.set_tick(row.name, checked)}
+          />
+          "Elsewhere"
+        </label>
+        else => <Ranges reel={one.reel}/>
+      }
+    }
+  </data_table.Table>
+  if @rows.size > 10 {
+    <data_table.Footer table={@table} label="Pages of reels on no card"/>
+  }
 }
 
 view Badge(verdict: Verdict) {

@@ -116,3 +116,120 @@ test "cards can still be typed when the browser's storage is full" {
   tab.type(cards_field, "A001")
   expect tab.value(cards_field) == "A001" and shown(tab) == "A001 | Keep | 2 reels · 168 frames"
 }
+
+fn loose(tab: BrowserTab) -> List<(Text, Bool)> {
+  tab.texts(css(".loose .reel")).map(reel => (reel, tab.is_checked("{reel} is Elsewhere")))
+}
+
+fn with_music_ticked() -> BrowserTab {
+  tab = open_cards(shoot, shoot_cards)
+  tab.click("MUSIC is Elsewhere")
+  tab
+}
+
+// What's shown for the three cards of the shoot, when the first and last are to keep.
+fn three(first: Str, second: Str, last: Str) -> Text {
+  "a001 | Keep | {first} | A002 | {second} | SD 1 | Keep | 1 reel · {last}"
+}
+
+test "a card can go back once the music is ticked, and the sums have the handles" {
+  tab = open_cards(shoot, shoot_cards)
+  held = "Hold | 1 reel on no card isn't ticked as Elsewhere."
+  expect shown(tab) == three("2 reels · 168 frames", held, "72 frames")
+  expect loose(tab) == [("MUSIC", false)] and tally(tab) == "Keep 2 Hold 1 Can go back 0"
+  tab.click("MUSIC is Elsewhere")
+  expect shown(tab) == three("2 reels · 168 frames", "Can go back", "72 frames")
+  expect loose(tab) == [("MUSIC", true)] and tally(tab) == "Keep 2 Hold 0 Can go back 1"
+  tab.type("Handles", "12")
+  expect shown(tab) == three("2 reels · 216 frames", "Can go back", "96 frames")
+  tab.click("MUSIC is Elsewhere")
+  expect shown(tab) == three("2 reels · 216 frames", held, "96 frames")
+}
+
+test "ticks take no reel off a card, and last through a reload but not into another list" {
+  tab = open_cards(shoot, "A002")
+  expect shown(tab) == "A002 | Hold | 4 reels on no card aren't ticked as Elsewhere."
+  expect loose(tab).size == 4
+  tab.click("Tick all as Elsewhere")
+  expect shown(tab) == "A002 | Can go back"
+  tab.type(cards_field, "A002\nA001")
+  for _ in 0..2 {
+    expect shown(tab) == "A002 | Can go back | A001 | Keep | 2 reels · 168 frames"
+    expect loose(tab) == [("AX C0001.MP4", true), ("MUSIC", true)]
+    tab.reload()
+    tab.click("Cards")
+  }
+
+  tab.add_file("cut.edl", "text/plain", shoot.bytes)
+  tab.type(css("input[type=file]"), "cut.edl")
+  expect tab.texts(css(".card-name, .verdict")) == ["A002", "Hold", "A001", "Keep"]
+  expect loose(tab) == [("AX C0001.MP4", false), ("MUSIC", false)]
+}
+
+test "ticking all takes just the reels that are on no card, and can be taken back" {
+  tab = open_cards(shoot, "A001")
+  tab.click("Tick all as Elsewhere")
+  tab.type(cards_field, "")
+  expect loose(tab).map(one => one.1) == [false, false, true, true]
+  tab.click("Tick all as Elsewhere")
+  expect loose(tab).map(one => one.1) == [true, true, true, true]
+  tab.click("Tick all as Elsewhere")
+  expect loose(tab).map(one => one.1) == [false, false, false, false]
+}
+
+test "edits keep the ticks, and only some problems hold a card" {
+  tab = with_music_ticked()
+  tab.type(field, shoot.replace("09:00:02:00 09:00:04:00", "09:00:02:00 09:00:03:00"))
+  expect shown(tab) == three("2 reels · At least 144 frames", "Can go back", "At least 72 frames")
+  expect tab.is_visible("This is incomplete. The footage for line 2 couldn't be worked out.")
+
+  tab.type(field, shoot.replace("01:00:04:00 01:00:06:00", "01:00:04:00"))
+  both = "Hold | A row can't be read on line 2. | The picture has a gap next to lines 1 and 3."
+  expect shown(tab) == three("1 reel · At least 120 frames", both, "At least 72 frames")
+
+  tab.type(field, without_line(shoot, 2).replace("MUSIC", "Music"))
+  gap = "Hold | The picture has a gap next to lines 1 and 2."
+  expect shown(tab) == three("1 reel · 120 frames", gap, "72 frames")
+}
+
+test "a file with no name holds the cards, though it's ticked" {
+  tab = open_cards(shoot, shoot_cards)
+  tab.type(field, without_line(shoot, 5))
+  tab.click("AX is Elsewhere")
+  tab.click("MUSIC is Elsewhere")
+  held = "Hold | An AX row has no name on line 4."
+  expect shown(tab) == "a001 | Keep | 2 reels · At least 168 frames | A002 | {held} | SD 1 | {held}"
+}
+
+test "a list that's pasted over the whole field clears the ticks, and one that's added doesn't" {
+  tab = with_music_ticked()
+  tab.paste(field, "\n* A comment\n")
+  expect loose(tab) == [("MUSIC", true)]
+  if each(false, true) { tab.type(field, "\n") } else { tab.press_in(field, "ctrl+a") }
+  tab.paste(field, shoot)
+  expect figures(tab)[1] == "5" and loose(tab) == [("MUSIC", false)]
+}
+
+test "undo brings back a list's own ticks, and not those of the list that replaced it" {
+  tab = with_music_ticked()
+  tab.paste(css("h1"), shoot.replace("A001C007", "B001C007"))
+  tab.click("B001C007_260104_R1AB is Elsewhere")
+  expect loose(tab) == [("B001C007_260104_R1AB", true), ("MUSIC", false)]
+  tab.click("Undo")
+  tab.type(field, shoot.replace("A001C007", "B001C007"))
+  expect loose(tab) == [("B001C007_260104_R1AB", false), ("MUSIC", true)]
+}
+
+test "one tab's ticks don't reach another's list" {
+  (other, one) = (open_cards(shoot, shoot_cards), with_music_ticked())
+  expect loose(one) == [("MUSIC", true)] and loose(other) == [("MUSIC", false)]
+}
+
+test "a session that was saved before there were cards still opens" {
+  tab = open_tab("/")
+  row = "A 10:00:00:00 10:00:01:00 01:00:00:00 01:00:01:00"
+  tab.store(:local, "session", "\{\"text\":\"{row}\",\"rate\":\"fps25\",\"handles\":5}")
+  tab.reload()
+  tab.click("Cards")
+  expect figures(tab)[3] == "35 frames" and loose(tab) == [("A", false)]
+}

@@ -2,6 +2,7 @@
 import browser
 import extra/code_view { Mark }
 import ./findings { Finding }
+import ./opening
 import ./session
 
 pub const field_id = "list"
@@ -22,6 +23,7 @@ pub view Editor() {
       aria-label="Edit decision list"
       placeholder="Paste a CMX 3600 list, or rows of a reel and four timecodes."
       marks={session.problems.flat_map(marks_for)}
+      on.paste={opening.paste_in_field(event)}
     />
   </section>
 }

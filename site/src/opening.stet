@@ -53,6 +53,13 @@ pub fn paste(event: TextEvent) {
   open(event.text, session.rate, "Opened the list that you pasted.")
 }
 
+// A list that's pasted over the whole field is another list, which the ticks weren't meant for.
+pub fn paste_in_field(event: TextEvent) {
+  (start, end) = event.selection else return
+  bytes = session.text.bytes
+  if bytes[..start].trim().is_empty() and bytes[end..].trim().is_empty() { session.clear_ticks() }
+}
+
 // Rows that can't be read count too, since the page can say what's wrong with them.
 fn count_rows(text: Str) -> Int {
   list = edl.read(with_plain_newlines(text))
@@ -63,15 +70,18 @@ fn with_plain_newlines(text: Str) -> Text { text.replace("\r\n", "\n").replace("
 
 fn complain(message: Str) { toasts.show(message, kind: :error) }
 
-fn open(text: Str, rate: Rate, message: Str) {
-  if session.has_own_work { offer_undo(session.text, session.rate, message) }
-  session.replace(with_plain_newlines(text), rate)
+fn open(text: Str, rate: Rate, message: Str, ticks: Set<Text> = Set()) {
+  if session.has_own_work {
+    offer_undo(session.text, session.rate, session.ticks, message)
+  }
+
+  session.replace(with_plain_newlines(text), rate, ticks)
 }
 
-action offer_undo(text: Text, rate: Rate, message: Text) {
+action offer_undo(text: Text, rate: Rate, ticks: Set<Text>, message: Text) {
   overlap if running
 
   if await toasts.show_with_button(message, "Undo") {
-    open(text, rate, "Went back to the earlier list.")
+    open(text, rate, "Went back to the earlier list.", ticks: ticks)
   }
 }

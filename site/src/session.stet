@@ -12,7 +12,8 @@ import ./report
 import ./timecode { Rate }
 import ./verdicts
 
-data Saved { text: Text, rate: Rate, handles: Handles }
+// The ticks are saved with their list, so that they can't be applied to another tab's.
+data Saved { text: Text, rate: Rate, handles: Handles, ticks: List<Text> = [] }
 Saved is Json
 
 const first_visit = Saved {
@@ -26,6 +27,7 @@ live saved = storage.slot("session", first_visit)
 
 pub var text = @saved.value.text
 pub var rate = @saved.value.rate
+pub var ticks = Set.of(@saved.value.ticks)
 pub var lists_opened = 0
 var typed_handles = "{@saved.value.handles}"
 
@@ -57,27 +59,39 @@ pub live pull_list = @sheet.pulled
 live saved_cards = storage.slot("cards", "")
 pub live typed_cards = @saved_cards.value
 pub live hand = cards.read(@typed_cards)
-pub live card_verdicts = verdicts.judge(@latest_report, @sheet, @hand.cards, Set())
+pub live card_verdicts = verdicts.judge(@latest_report, @sheet, @hand.cards, @ticks)
 pub live judged = @card_verdicts.judged
+pub live loose = @card_verdicts.loose
 
 pub live is_example = Example.all.any(example => example.text() == @text)
 pub live has_own_work = not @is_example and not @text.is_blank()
 
 task save {
-  restart on @text, @rate, @handles
+  restart on @text, @rate, @handles, @ticks
 
-  latest = Saved { text: @text, rate: @rate, handles: @handles }
+  latest = Saved { text: @text, rate: @rate, handles: @handles, ticks: @ticks.keys() }
   if latest != @saved.value { @saved.set(latest) }
 }
 
-pub fn replace(new_text: Str, new_rate: Rate) {
-  (@text, @rate) = (new_text, new_rate)
+pub fn replace(new_text: Str, new_rate: Rate, new_ticks: Set<Text>) {
+  (@text, @rate, @ticks) = (new_text, new_rate, new_ticks)
   @lists_opened += 1
 }
 
 pub fn set_rate(chosen: Rate) { @rate = chosen }
 
 pub fn set_cards(typed: Str) { @saved_cards.set(typed) }
+
+pub fn set_tick(reel: Str, is_ticked: Bool) {
+  tick = verdicts.tick_for(reel)
+  if is_ticked { @ticks.add(tick) } else { @ticks.swap_remove(tick) }
+}
+
+pub fn set_all_ticks(is_ticked: Bool) {
+  for reel in @loose.map(one => one.reel.name) { set_tick(reel, is_ticked) }
+}
+
+pub fn clear_ticks() { @ticks = Set() }
 
 fn read_handles(typed: Str) -> Handles? {
   if typed.is_empty() { 0 } else { Handles.of(try typed.parse_digits(10)) }
