@@ -3,6 +3,7 @@ import uploads
 import widgets/toasts
 import widgets/tooltips
 import ./bench { Bench }
+import ./card_sheet
 import ./details { Details }
 import ./editor { Editor }
 import ./findings_panel { FindingsPanel }
@@ -15,10 +16,13 @@ import ./summary { Summary }
 import ./toolbar { Toolbar }
 
 // Nothing is copied or downloaded but a whole sheet, which has its warnings.
-claim before Clipboard.write(text) { pull_sheet.Sheet.text returned text }
+claim before Clipboard.write(text) {
+  pull_sheet.Sheet.text returned text or card_sheet.text returned text
+}
 
 claim before Files.from_bytes(_, _, bytes) {
-  any pull_sheet.Sheet.spreadsheet returned written { bytes == written.bytes }
+  (any pull_sheet.Sheet.spreadsheet returned written { bytes == written.bytes })
+    or any card_sheet.spreadsheet returned written { bytes == written.bytes }
 }
 
 claim before Files.download(file) { Files.from_bytes returned file }

@@ -23,7 +23,7 @@ hgroup { margin-top: 0.6rem }
 hgroup h3 { margin: 0; font-size: 1rem }
 hgroup p { margin: 0; font-size: 0.85rem }
 
-@media (min-width: 48rem) {
+@media (width > 62rem) {
   .verdicts :global(td) { padding-block: 0.5rem; vertical-align: baseline }
 }
 

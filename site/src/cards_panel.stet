@@ -2,6 +2,7 @@
 import fields
 import icons { Icon }
 import extra/data_table { Query }
+import widgets/toasts
 import ./card_sheet
 import ./pull_sheet
 import ./reels_panel { Ranges, ReelName }
@@ -18,8 +19,20 @@ fn rows_for(names: [Text]) -> List<Row> {
 }
 
 pub view CardsPanel() {
+  live is_empty = session.judged.is_empty() and session.loose.is_empty()
+
   <CardsField/>
-  <div class="panel-tools"><session.HandlesField/></div>
+  <div class="panel-tools">
+    <session.HandlesField/>
+    <div class="row">
+      <button disabled={@is_empty} on.click={copy_verdicts()}>
+        <Icon name={icons.clipboard_copy}/>"Copy"
+      </button>
+      <button class="primary" disabled={@is_empty} on.click={download_verdicts()}>
+        <Icon name={icons.download}/>"Download CSV"
+      </button>
+    </div>
+  </div>
   for warning in session.sheet.warnings() { <p class="alert warning">{warning}</p> }
   if session.sheet.has_named_files { <p class="alert">{pull_sheet.files_note}</p> }
   <p class="alert">{card_sheet.scope_note}</p>
@@ -186,4 +199,19 @@ view Contents(card: Judged) {
       }
     </ul>
   }
+}
+
+action copy_verdicts() {
+  skip if running
+
+  if await Clipboard.write(card_sheet.text(session.card_verdicts)) {
+    toasts.show("The verdicts are copied.", kind: :success)
+  } else {
+    toasts.show("This browser wouldn't copy them. Download them instead.", kind: :error)
+  }
+}
+
+fn download_verdicts() {
+  written = card_sheet.spreadsheet(session.card_verdicts)
+  Files.download(Files.from_bytes("{session.title} cards.csv", "text/csv", written))
 }

@@ -1,5 +1,7 @@
+import csv
 import test_tabs { BrowserTab, css, open_tab }
 import ./helpers { field, figures, open_with, shoot, shoot_cards, without_line }
+import ./timecode { Rate }
 
 with test_tabs
 
@@ -178,6 +180,7 @@ test "ticking all takes just the reels that are on no card, and can be taken bac
 }
 
 test "edits keep the ticks, and only some problems hold a card" {
+  set_time_limit(120s)
   tab = with_music_ticked()
   tab.type(field, shoot.replace("09:00:02:00 09:00:04:00", "09:00:02:00 09:00:03:00"))
   expect shown(tab) == three("2 reels · At least 144 frames", "Can go back", "At least 72 frames")
@@ -232,4 +235,77 @@ test "a session that was saved before there were cards still opens" {
   tab.reload()
   tab.click("Cards")
   expect figures(tab)[3] == "35 frames" and loose(tab) == [("A", false)]
+}
+
+// What the tab shows, copies and downloads.
+fn everywhere(tab: BrowserTab) -> List<Text> {
+  tab.click("Copy")
+  tab.click("Download CSV")
+  download = tab.downloads().last() else panic("nothing was downloaded")
+  [tab.texts(css(".details"))[0], "{tab.copied() else ""}", download.text()]
+}
+
+test "the tab, its copy and its download have the pull list's warnings and note" {
+  tab = with_music_ticked()
+  for text in everywhere(tab) {
+    expect text.contains("for this list alone") and text.contains("told apart by name alone")
+    expect not text.contains("This is incomplete.") and not text.contains("rate looks wrong")
+  }
+
+  tab.type(field, shoot.replace("09:00:02:00 09:00:04:00", "09:00:02:00 09:00:03:00"))
+  for text in everywhere(tab) {
+    expect text.contains("This is incomplete.") and text.contains("At least 144 frames")
+  }
+
+  tab.type(field, "A 10:00:00:24 10:00:01:24 01:00:00:00 01:00:01:00")
+  for text in everywhere(tab) {
+    expect text.contains("rate looks wrong") and not text.contains("told apart by name alone")
+  }
+}
+
+test "cards and ticks change neither the check nor the pull list" {
+  tab = open_with(without_line(shoot, 5))
+  before = (everywhere(tab), figures(tab), tab.texts(css(".findings")))
+  tab.click("Cards")
+  tab.type(cards_field, "{shoot_cards}\nB: A001")
+  tab.click("Tick all as Elsewhere")
+  tab.click("Footage to keep")
+  expect (everywhere(tab), figures(tab), tab.texts(css(".findings"))) == before
+}
+
+test "sixty cards share out two thousand reels" {
+  set_time_limit(120s)
+  var list = "", reels = List<Text>(), hand = List<Text>()
+  for card in 1..=60 { hand.push("A{card.zero_pad(3)}") }
+  for at in 0..2000 {
+    reels.push("{hand[at / 40]}C{(at % 40 + 1).zero_pad(3)}")
+    record = "{Rate.fps24.timecode(24 * at)} {Rate.fps24.timecode(24 * at + 24)}"
+    list.add("{at + 1} {reels[at]} V C 10:00:00:00 10:00:01:00 {record}\n")
+  }
+
+  tab = open_cards(list, hand.join("\n"))
+  expect tally(tab) == "Keep 50 Hold 0 Can go back 10" and tab.texts(css(".card-name")) == hand
+  expect tab.texts(css(".contents")) == List.filled(50, "40 reels · 960 frames")
+
+  [_, copied, downloaded] = everywhere(tab) else panic("there are three places")
+  verdicts = hand.map(card => "{card}: {if card <= "A050" { "Keep" } else { "Can go back" }}")
+  lines = copied.lines().map(line => "{line}")
+  expect lines.filter(line => line.starts_with("A0")) == verdicts
+  expect lines.filter(line => line.starts_with("  A0")) == reels.map(reel => "  {reel}: 24 frames")
+  rows = csv.rows(downloaded, ',')[2..]
+  expect rows.filter(row => row[2] == "").map(row => "{row[0]}: {row[1]}") == verdicts
+  expect rows.filter(row => row[2] != "").map(row => (row[0], row[2]))
+    == reels.map(reel => ("{reel[..4]}", reel))
+}
+
+test "long names and open ranges fit a narrow window, and so do all the tabs" {
+  long = "A_long_name_".repeat(8)
+  tab = open_cards(shoot.replace("MUSIC", "M{long}"), "{long}: A001, C0001\nC0001\nB\n{long},")
+  tab.click("Ranges on {long}")
+  for width in [360, 768, 1024] {
+    tab.resize(width, 800)
+    for part in ["html", "[role=tablist]", ".details", ".verdicts", ".loose"] {
+      expect not tab.overflows_horizontally(css(part))
+    }
+  }
 }

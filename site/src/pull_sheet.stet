@@ -8,7 +8,7 @@ import ./footage { Handles }
 import ./phrases
 import ./reels { Reel }
 import ./report { Report }
-import ./spans { covers }
+import ./spans { Span, covers }
 import ./timecode { Rate }
 import ./timing
 
@@ -185,19 +185,15 @@ pub fn Sheet.text(self) -> Text {
   claim @likely_rate is none or result.contains("WARNING: The frame rate looks wrong")
   claim not @has_named_files or result.contains("Note: {files_note}")
 
-  spare = if @handles == 0 { "no handles" } else { "{@handles}-frame handles" }
   var lines = List<Text>()
   lines.push("Footage to keep for {@title}")
-  lines.push("Counted at {@rate.title}, with {spare}. End points are excluded.")
+  lines.push(@counting())
   warnings = @warnings()
   for warning in warnings { lines.push("WARNING: {warning}") }
   if @has_named_files { lines.push("Note: {files_note}") }
   for reel in @pulled {
     lines.push("\n{reel.name}: {phrases.frames(reel.frames)}")
-    for range in reel.ranges {
-      (start, end) = (reel.rate.timecode(range.start), reel.rate.timecode(range.end))
-      lines.push("  {start} to {end}  {phrases.frames(range.size())}")
-    }
+    for range in reel.ranges { lines.push("  {range_in_words(range, reel.rate)}") }
   }
 
   prove lines.size >= 2 + warnings.size
@@ -208,7 +204,16 @@ pub fn Sheet.text(self) -> Text {
   to_text(lines)
 }
 
-fn to_text(lines: [Text]) -> Text {
+pub fn Sheet.counting(self) -> Text {
+  spare = if @handles == 0 { "no handles" } else { "{@handles}-frame handles" }
+  "Counted at {@rate.title}, with {spare}. End points are excluded."
+}
+
+pub fn range_in_words(range: Span, rate: Rate) -> Text {
+  "{rate.timecode(range.start)} to {rate.timecode(range.end)}  {phrases.frames(range.size())}"
+}
+
+pub fn to_text(lines: [Text]) -> Text {
   claim every line in lines { result.contains(line) }
 
   var text = ""
@@ -245,8 +250,9 @@ pub fn Sheet.spreadsheet(self) -> Text {
   to_csv(rows)
 }
 
-fn to_csv(rows: [List<Text>]) -> Text {
-  var writer = csv.Writer.for_people(',', [:words])
+// The first columns have names, such as 007, that a spreadsheet mustn't take for numbers.
+pub fn to_csv(rows: [List<Text>], name_columns: Size = 1) -> Text {
+  var writer = csv.Writer.for_people(',', List.filled(name_columns, csv.ColumnFormat.words))
   for row in rows { writer.write_row(row) }
 
   // Excel needs this mark to read the file as UTF-8.
