@@ -2,12 +2,17 @@
 import ./phrases
 import ./pull_sheet { Sheet }
 import ./reels { Reel }
-import ./verdicts { Judged, Reason, Verdicts }
+import ./verdicts { Judged, Loose, Reason, Verdicts }
 
 pub const scope_note = "These verdicts are for this list alone. Another cut may need other cards."
 
 // How many reels a card has, and the sum of their frames.
 pub fn contents(card: Judged, sheet: Sheet) -> Text {
+  spec count = card.held.sum(one => one.reel.frames)
+  spec figure = decimal_with_commas(count) + if count == 1 { " frame" } else { " frames" }
+  spec caveat = if sheet.uncounted.is_empty() { "" } else { "At least " }
+  claim result.ends_with(" · " + caveat + figure)
+
   "{card.held.size.with_noun("reel", "reels")} · {sheet.count(card.frames())}"
 }
 
@@ -43,24 +48,70 @@ fn tick_mark(is_ticked: Bool) -> Str {
 fn more_needed(reel: Reel) -> Text { "More may be needed for {phrases.lines(reel.unsure_lines)}." }
 
 pub fn text(found: Verdicts) -> Text {
+  claim every warning in found.sheet.warnings() { result.contains("WARNING: {warning}") }
+  claim not found.sheet.has_named_files or result.contains("Note: {pull_sheet.files_note}")
+  claim result.contains("Note: {scope_note}")
+  claim every card in found.judged { result.contains("\n{card.name}: {card.verdict.title}") }
+  claim every reel in found.sheet.pulled { result.contains("  {reel.name}: ") }
+
   sheet = found.sheet
-  var lines: List<Text> = ["Cards for {sheet.title}", sheet.counting()]
-  for warning in sheet.warnings() { lines.push("WARNING: {warning}") }
-  for note in notes(sheet) { lines.push("Note: {note}") }
-  for card in found.judged {
-    lines.push("\n{card.name}: {card.verdict.title}")
-    for detail in details(card, sheet) { lines.push("  {detail}") }
-    for one in card.held {
-      lines.append(reel_lines(one.reel, shared_mark(one.is_shared)))
-    }
+  warnings = sheet.warnings()
+  opening = opening_lines(sheet, warnings)
+  judged = found.judged.flat_map(card => card_lines(card, sheet))
+  loose = loose_lines(found.loose)
+  prove every card in found.judged { judged.has("\n{card.name}: {card.verdict.title}") }
+  prove every card in found.judged {
+    every one in card.held { lists(judged, one.reel) }
   }
 
-  if not found.loose.is_empty() { lines.push("\nOn no card") }
-  for one in found.loose { lines.append(reel_lines(one.reel, tick_mark(one.is_ticked))) }
+  lines = opening + judged + loose
+  prove every reel in sheet.pulled { lists(lines, reel) }
+  prove every warning in warnings { lines.has("WARNING: {warning}") }
+  prove not sheet.has_named_files or lines.has("Note: {pull_sheet.files_note}")
+  prove lines.has("Note: {scope_note}")
+  prove every card in found.judged { lines.has("\n{card.name}: {card.verdict.title}") }
   pull_sheet.to_text(lines)
 }
 
+spec fn lists(lines: [Text], reel: Reel) -> Bool {
+  any line in lines { line.starts_with("  {reel.name}: ") }
+}
+
+fn opening_lines(sheet: Sheet, warnings: [Text]) -> List<Text> {
+  claim every warning in warnings { result.has("WARNING: {warning}") }
+  claim not sheet.has_named_files or result.has("Note: {pull_sheet.files_note}")
+  claim result.has("Note: {scope_note}")
+
+  var lines: List<Text> = ["Cards for {sheet.title}", sheet.counting()]
+  for warning in warnings { lines.push("WARNING: {warning}") }
+  for note in notes(sheet) { lines.push("Note: {note}") }
+  lines
+}
+
+fn card_lines(card: Judged, sheet: Sheet) -> List<Text> {
+  claim result.has("\n{card.name}: {card.verdict.title}")
+  claim every one in card.held { lists(result, one.reel) }
+
+  var lines: List<Text> = ["\n{card.name}: {card.verdict.title}"]
+  for detail in details(card, sheet) { lines.push("  {detail}") }
+  for one in card.held {
+    lines.append(reel_lines(one.reel, shared_mark(one.is_shared)))
+  }
+
+  lines
+}
+
+fn loose_lines(loose: [Loose]) -> List<Text> {
+  claim every one in loose { lists(result, one.reel) }
+
+  var lines: List<Text> = if loose.is_empty() { [] } else { ["\nOn no card"] }
+  for one in loose { lines.append(reel_lines(one.reel, tick_mark(one.is_ticked))) }
+  lines
+}
+
 fn reel_lines(reel: Reel, mark: Str) -> List<Text> {
+  claim result.size > 0 and result[0].starts_with("  {reel.name}: ")
+
   aside = if mark.is_empty() { "" } else { " ({mark})" }
   var lines: List<Text> = ["  {reel.name}: {phrases.frames(reel.frames)}{aside}"]
   for range in reel.ranges {
@@ -77,22 +128,62 @@ const headings: List<Text> = [
 
 // Only a range's row has Frames, so that a card's can be added up.
 pub fn spreadsheet(found: Verdicts) -> Text {
+  claim any pull_sheet.to_csv(rows, _) returned written {
+    result == written and has_the_notes(rows, found.sheet) and has_every_row(rows, found)
+  }
+
   sheet = found.sheet
-  var rows: List<List<Text>> = [headings]
-  for note in sheet.warnings() + notes(sheet) { rows.push(note_row("", "", note)) }
-  for card in found.judged {
-    (name, verdict) = (card.name, card.verdict.title)
-    rows.push(note_row(name, verdict, details(card, sheet).join(" ")))
-    for one in card.held {
-      rows.append(reel_rows(name, verdict, one.reel, shared_mark(one.is_shared), sheet))
-    }
-  }
-
-  for one in found.loose {
-    rows.append(reel_rows("", "On no card", one.reel, tick_mark(one.is_ticked), sheet))
-  }
-
+  opening = [headings] + (sheet.warnings() + notes(sheet)).map(note => note_row("", "", note))
+  judged = found.judged.flat_map(card => card_rows(card, sheet))
+  loose = found.loose.flat_map(
+    one => reel_rows("", "On no card", one.reel, tick_mark(one.is_ticked), sheet)
+  )
+  prove has_the_notes(opening, sheet)
+  prove every card in found.judged { has_its_rows(judged, card) }
+  prove every one in found.loose { has_a_row(loose, "", "On no card", one.reel.name) }
+  rows = opening + judged + loose
+  prove has_the_notes(rows, sheet)
+  prove has_every_row(rows, found)
   pull_sheet.to_csv(rows, name_columns: 3)
+}
+
+spec fn has_the_notes(rows: [List<Text>], sheet: Sheet) -> Bool {
+  (every warning in sheet.warnings() { has_a_note(rows, warning) })
+    and (not sheet.has_named_files or has_a_note(rows, pull_sheet.files_note))
+    and has_a_note(rows, scope_note)
+}
+
+spec fn has_a_note(rows: [List<Text>], note: Str) -> Bool {
+  any row in rows { row.last() == note }
+}
+
+spec fn has_every_row(rows: [List<Text>], found: Verdicts) -> Bool {
+  (every card in found.judged { has_its_rows(rows, card) })
+    and every one in found.loose { has_a_row(rows, "", "On no card", one.reel.name) }
+}
+
+spec fn has_its_rows(rows: [List<Text>], card: Judged) -> Bool {
+  has_a_row(rows, card.name, card.verdict.title, "") and every one in card.held {
+    has_a_row(rows, card.name, card.verdict.title, one.reel.name)
+  }
+}
+
+spec fn has_a_row(rows: [List<Text>], card: Str, verdict: Str, reel: Str) -> Bool {
+  any row in rows {
+    row.size > 2 and row[0] == card and row[1] == verdict and row[2] == reel
+  }
+}
+
+fn card_rows(card: Judged, sheet: Sheet) -> List<List<Text>> {
+  claim has_its_rows(result, card)
+
+  (name, verdict) = (card.name, card.verdict.title)
+  var rows: List<List<Text>> = [note_row(name, verdict, details(card, sheet).join(" "))]
+  for one in card.held {
+    rows.append(reel_rows(name, verdict, one.reel, shared_mark(one.is_shared), sheet))
+  }
+
+  rows
 }
 
 fn note_row(card: Str, verdict: Str, note: Str) -> List<Text> {
@@ -100,6 +191,8 @@ fn note_row(card: Str, verdict: Str, note: Str) -> List<Text> {
 }
 
 fn reel_rows(card: Str, verdict: Str, reel: Reel, mark: Str, sheet: Sheet) -> List<List<Text>> {
+  claim has_a_row(result, card, verdict, reel.name)
+
   lead: List<Text> = [card, verdict, reel.name, mark]
   (rate, handles) = (reel.rate, "{sheet.handles}")
   var rows = List<List<Text>>()

@@ -34,42 +34,191 @@ pub type Verdicts {
   pub readonly judged: List<Judged>,
   pub readonly loose: List<Loose>,
 }
+  // Every reel in the pull list is under a card, or else on no card.
+  claim every reel in @sheet.pulled {
+    (any card in @judged {
+      any one in card.held { one.reel == reel }
+    }) or any one in @loose { one.reel == reel }
+  }
 
 // A tick outlasts an edit that changes the capitals of its reel's name.
 pub fn tick_for(reel: Str) -> Text { unicode.name_key(reel) }
 
 pub fn judge(checked: Report, sheet: Sheet, hand: [Card], ticks: Set<Text>) -> Verdicts {
-  located = locate(sheet.pulled, hand, checked.list.events)
-  loose = located
-    .filter(one => one.holders.is_empty())
-    .map(one => Loose { reel: one.reel, is_ticked: ticks.has(tick_for(one.reel.name)) })
-  doubts = doubts_about(checked, loose.count(one => not one.is_ticked))
-  blacks = Set.of(checked.list.events.filter(event => event.is_black()).map(event => event.reel))
-
-  var judged = List<Judged>()
-  for at, card in hand {
-    held = located
-      .filter(one => one.holders.has(at))
-      .map(one => Held { reel: one.reel, is_shared: one.holders.size > 1 })
-    judged.push(judge_card(card, held, doubts, blacks.keys()))
+  spec events = checked.list.events
+  spec unticked = result.loose.count(one => not one.is_ticked)
+  claim identical(result.sheet, sheet)
+  claim are_loose(result.loose, sheet.pulled, hand, events)
+  claim every one in result.loose { one.is_ticked == ticks.has(unicode.name_key(one.reel.name)) }
+  claim result.judged.size == hand.size and every at, card in hand {
+    are_held(result.judged[at].held, card, sheet.pulled, hand, events)
+      and is_judged(result.judged[at], card, checked, unticked)
   }
 
+  // No card goes back while a reel in the pull list is on it.
+  claim every at, card in hand {
+    result.judged[at].verdict != :can_go_back
+      or every reel in sheet.pulled { not is_on(reel.name, card, events) }
+  }
+
+  // Nor while any row's footage has neither a card nor a tick.
+  claim if reels.are_pulled(sheet.pulled, checked.placed, sheet.handles)
+      and any card in result.judged { card.verdict == :can_go_back } {
+    (every line in checked.list.lines { line.meaning is not :unreadable(_) })
+      and every event in events {
+        event.is_black()
+          or ticks.has(unicode.name_key(event.reel))
+          or any card in hand { is_on(event.reel, card, events) }
+      }
+  }
+
+  located = locate(sheet.pulled, hand, checked.list.events)
+  loose = on_no_card(located, ticks)
+  prove are_loose(loose, sheet.pulled, hand, events) by {
+    filter_same(
+      located,
+      one => one.holders.is_empty(),
+      one => hand.count(card => is_on(one.reel.name, card, events)) == 0,
+    )
+  }
+
+  judged = judge_each(hand, located, checked, loose.count(one => not one.is_ticked))
+  proof ticked_or_on_a_card(loose, sheet.pulled, hand, events)
+  prove every at, event in events { checked.placed[at].event.reel == event.reel }
   Verdicts { sheet, judged, loose }
+}
+
+proof fn ticked_or_on_a_card(loose: [Loose], pulled: [Reel], hand: [Card], events: [Event]) {
+  require are_loose(loose, pulled, hand, events)
+  claim every reel in pulled {
+    (any card in hand { is_on(reel.name, card, events) }) or any one in loose { one.reel == reel }
+  }
+}
+
+fn judge_each(hand: [Card], located: [Located], checked: Report, unticked: Size) -> List<Judged> {
+  spec events = checked.list.events
+  spec pulled = located.map(one => one.reel)
+  proved require are_located(located, hand, events)
+  claim result.size == hand.size and every at, card in hand {
+    are_held(result[at].held, card, pulled, hand, events)
+      and is_judged(result[at], card, checked, unticked)
+  }
+
+  doubts = doubts_about(checked, unticked)
+  blacks = black_reels(checked.list.events)
+  var judged = List<Judged>()
+  for at, card in hand {
+    invariant judged.size == at and every done, earlier in judged {
+      are_held(earlier.held, hand[done], pulled, hand, events)
+        and is_judged(earlier, hand[done], checked, unticked)
+    }
+
+    held = on_card(located, at)
+    prove are_held(held, card, pulled, hand, events) by {
+      filter_same(located, one => one.holders.has(at), one => is_on(one.reel.name, card, events))
+    }
+
+    one = judge_card(card, held, doubts, blacks)
+    prove held.size > 0 or has_the_doubts(one.reasons, checked, unticked)
+    prove is_judged(one, card, checked, unticked)
+    judged.push(one)
+  }
+
+  judged
+}
+
+// A reel goes by its name, and an AX file by its clip name too.
+spec fn is_on(reel: Str, card: Card, events: [Event]) -> Bool {
+  opaque
+  card.matches(cards.key_of(reel)) or any event in events {
+    event.reel == reel and event.is_named_file() and card.matches(cards.key_of(event.clip))
+  }
+}
+
+spec fn are_loose(loose: [Loose], pulled: [Reel], hand: [Card], events: [Event]) -> Bool {
+  loose.map(one => one.reel)
+    == pulled.filter(reel => hand.count(card => is_on(reel.name, card, events)) == 0)
+}
+
+// A card has just the reels that it matches, whatever is ticked.
+spec fn are_held(held: [Held], card: Card, pulled: [Reel], hand: [Card], events: [Event]) -> Bool {
+  held.map(one => one.reel) == pulled.filter(reel => is_on(reel.name, card, events))
+    and every one in held {
+      one.is_shared == (hand.count(other => is_on(one.reel.name, other, events)) > 1)
+    }
+}
+
+spec fn is_judged(judged: Judged, card: Card, checked: Report, unticked: Int) -> Bool {
+  is_black = any event in checked.list.events {
+    event.is_black() and card.matches(cards.key_of(event.reel))
+  }
+
+  judged.name == card.name
+    and if judged.held.size > 0 {
+      judged.verdict == :keep and judged.reasons.is_empty()
+    } else {
+      judged.verdict == (if judged.reasons.is_empty() { :can_go_back } else { :hold })
+        and has_the_doubts(judged.reasons, checked, unticked)
+        and judged.reasons.any(reason => reason is :black(_)) == is_black
+    }
+}
+
+// Each of these reasons is given just when it applies.
+spec fn has_the_doubts(reasons: [Reason], checked: Report, unticked: Int) -> Bool {
+  reasons.has(:no_events) == checked.list.events.is_empty()
+    and reasons.any(reason => reason is :unreadable(_))
+      == (any line in checked.list.lines { line.meaning is :unreadable(_) })
+    and reasons.any(reason => reason is :gap(_))
+      == (any lane in checked.checked { lane.track == :picture and lane.gaps.size > 0 })
+    and reasons.any(reason => reason is :unnamed(_))
+      == (any cut in checked.placed { cut.lacks_a_name() })
+    and reasons.any(reason => reason is :unticked(_)) == (unticked > 0)
 }
 
 // `holders` has the positions of the cards that the reel is on.
 data Located { reel: Reel, holders: List<Size> }
 
+spec fn are_located(located: [Located], hand: [Card], events: [Event]) -> Bool {
+  every one in located {
+    one.holders.size == hand.count(card => is_on(one.reel.name, card, events))
+      and every at, card in hand { one.holders.has(at) == is_on(one.reel.name, card, events) }
+  }
+}
+
 fn locate(pulled: [Reel], hand: [Card], events: [Event]) -> List<Located> {
+  claim result.map(one => one.reel) == pulled and are_located(result, hand, events)
+
   clips = clip_keys(events)
   pulled.map(reel => {
     keys = [cards.key_of(reel.name)] + (clips.get(reel.name) else [])
+    prove every event in events {
+      if event.reel == reel.name and event.is_named_file() { keys.has(cards.key_of(event.clip)) }
+    }
+
+    prove every card in hand {
+      keys.any(key => card.matches(key)) == is_on(reel.name, card, events)
+    }
+
     Located { reel, holders: holders_of(keys, hand) }
   })
 }
 
 // The keys of each AX file's clip name, by its reel.
 fn clip_keys(events: [Event]) -> Map<Text, List<Text>> {
+  claim every event in events {
+    event.is_named_file() returns _
+      and (not event.is_named_file()
+        or (result.get(event.reel) is some(keys) and keys.has(cards.key_of(event.clip))))
+  }
+
+  claim every reel, keys in result {
+    every key in keys {
+      any event in events {
+        event.reel == reel and event.is_named_file() and cards.key_of(event.clip) == key
+      }
+    }
+  }
+
   var found = Map<Text, List<Text>>()
   for event in events {
     if not event.is_named_file() { continue }
@@ -82,6 +231,9 @@ fn clip_keys(events: [Event]) -> Map<Text, List<Text>> {
 }
 
 fn holders_of(keys: [Text], hand: [Card]) -> List<Size> {
+  claim result.size == hand.count(card => keys.any(key => card.matches(key)))
+  claim every at, card in hand { result.has(at) == keys.any(key => card.matches(key)) }
+
   var holders = List<Size>()
   for at, card in hand {
     if keys.any(key => card.matches(key)) { holders.push(at) }
@@ -90,8 +242,31 @@ fn holders_of(keys: [Text], hand: [Card]) -> List<Size> {
   holders
 }
 
+fn on_no_card(located: [Located], ticks: Set<Text>) -> List<Loose> {
+  located
+    .filter(one => one.holders.is_empty())
+    .map(one => Loose { reel: one.reel, is_ticked: ticks.has(tick_for(one.reel.name)) })
+}
+
+fn on_card(located: [Located], position: Size) -> List<Held> {
+  located
+    .filter(one => one.holders.has(position))
+    .map(one => Held { reel: one.reel, is_shared: one.holders.size > 1 })
+}
+
+fn black_reels(events: [Event]) -> List<Text> {
+  claim every reel: Text {
+    result.has(reel) == any event in events { event.is_black() and event.reel == reel }
+  }
+
+  Set.of(events.filter(event => event.is_black()).map(event => event.reel)).keys()
+}
+
 // The reasons that hold every card which has no reels.
 fn doubts_about(checked: Report, unticked: Size) -> List<Reason> {
+  claim has_the_doubts(result, checked, unticked)
+  claim every reason in result { reason is not :black(_) }
+
   var found = List<Reason>()
   if checked.list.events.is_empty() { found.push(:no_events) }
   unreadable = checked.list.unreadable_lines()
@@ -108,6 +283,11 @@ fn doubts_about(checked: Report, unticked: Size) -> List<Reason> {
 }
 
 fn judge_card(card: Card, held: [Held], doubts: [Reason], blacks: [Text]) -> Judged {
+  claim if held.is_empty() and every reason in doubts { reason is not :black(_) } {
+    result.reasons.any(reason => reason is :black(_))
+      == any reel in blacks { card.matches(cards.key_of(reel)) }
+  }
+
   if not held.is_empty() {
     return Judged { name: card.name, verdict: :keep, held, reasons: [] }
   }
