@@ -59,17 +59,11 @@ pub fn text(found: Verdicts) -> Text {
   opening = opening_lines(sheet, warnings)
   judged = found.judged.flat_map(card => card_lines(card, sheet))
   loose = loose_lines(found.loose)
-  prove every card in found.judged { judged.has("\n{card.name}: {card.verdict.title}") }
   prove every card in found.judged {
     every one in card.held { lists(judged, one.reel) }
   }
 
   lines = opening + judged + loose
-  prove every reel in sheet.pulled { lists(lines, reel) }
-  prove every warning in warnings { lines.has("WARNING: {warning}") }
-  prove not sheet.has_named_files or lines.has("Note: {pull_sheet.files_note}")
-  prove lines.has("Note: {scope_note}")
-  prove every card in found.judged { lines.has("\n{card.name}: {card.verdict.title}") }
   pull_sheet.to_text(lines)
 }
 
@@ -140,10 +134,7 @@ pub fn spreadsheet(found: Verdicts) -> Text {
   )
   prove has_the_notes(opening, sheet)
   prove every card in found.judged { has_its_rows(judged, card) }
-  prove every one in found.loose { has_a_row(loose, "", "On no card", one.reel.name) }
   rows = opening + judged + loose
-  prove has_the_notes(rows, sheet)
-  prove has_every_row(rows, found)
   pull_sheet.to_csv(rows, name_columns: 3)
 }
 

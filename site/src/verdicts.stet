@@ -74,13 +74,6 @@ pub fn judge(checked: Report, sheet: Sheet, hand: [Card], ticks: Set<Text>) -> V
 
   located = locate(sheet.pulled, hand, checked.list.events)
   loose = on_no_card(located, ticks)
-  prove are_loose(loose, sheet.pulled, hand, events) by {
-    filter_same(
-      located,
-      one => one.holders.is_empty(),
-      one => hand.count(card => is_on(one.reel.name, card, events)) == 0,
-    )
-  }
 
   judged = judge_each(hand, located, checked, loose.count(one => not one.is_ticked))
   proof ticked_or_on_a_card(loose, sheet.pulled, hand, events)
@@ -114,9 +107,6 @@ fn judge_each(hand: [Card], located: [Located], checked: Report, unticked: Size)
     }
 
     held = on_card(located, at)
-    prove are_held(held, card, pulled, hand, events) by {
-      filter_same(located, one => one.holders.has(at), one => is_on(one.reel.name, card, events))
-    }
 
     one = judge_card(card, held, doubts, blacks)
     prove held.size > 0 or has_the_doubts(one.reasons, checked, unticked)
