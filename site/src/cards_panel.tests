@@ -309,3 +309,24 @@ test "long names and open ranges fit a narrow window, and so do all the tabs" {
     }
   }
 }
+
+test "the reels on no card run on to a second page, and ticking all takes those too" {
+  set_time_limit(120s)
+  var list = ""
+  for at in 0..102 {
+    record = "{Rate.fps24.timecode(at)} {Rate.fps24.timecode(at + 1)}"
+    list.add("A001C{at.zero_pad(3)} 10:00:00:00 10:00:00:01 {record}\n")
+  }
+
+  tab = open_cards("{list}VO A 10:00:00:00 10:00:00:01 00:00:00:00 00:00:00:01", "B")
+  tab.click("Tick all as Elsewhere")
+  expect shown(tab) == "B | Can go back" and tab.count(css(".loose .reel")) == 100
+  tab.click("Next page")
+  tab.click("A001C101 is Elsewhere")
+  expect loose(tab) == [("A001C100", true), ("A001C101", false), ("VO", true)]
+  expect shown(tab) == "B | Hold | 1 reel on no card isn't ticked as Elsewhere."
+
+  // The one that's left isn't stranded on a page that has gone.
+  tab.type(cards_field, "A001")
+  expect loose(tab) == [("VO", true)]
+}
