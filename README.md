@@ -63,11 +63,11 @@ pull list or its total.
 
 Editing the list keeps the cards and the ticks. Replacing it clears the ticks, as does pasting a list
 over the whole of it, and Undo brings them back with their list. Each of the browser's tabs has its
-own list and ticks, and they all share the cards.
+own list and ticks, and they all share the cards. With an empty list, Cards is the only tab below it.
 
 ## Limits
 
-Each of these can lose footage while the total looks exact.
+Each of these can lose footage while the total looks exact, and so can let a card go back too soon.
 
 | Limit | What to do |
 |-|-|
@@ -78,7 +78,8 @@ Each of these can lose footage while the total looks exact.
 | A row whose timecodes have no separators may only be noted as ignored. | Read the notes in The check, and put the colons in. |
 | A row that has run onto the end of a `*` line is part of that comment. | Compare the number of events with your editing system's, and put the row on its own line. |
 | A row above every FCM line is under neither kind, so a later FCM line can change how its reel is counted, and hide a skipped label that's written with colons. | Put an FCM line above the first row. |
-| A card that's really called Black, BLK or BL needs no footage. | Rename it in the list, as in `Black_1`. |
+| A card that's really called Black, BLK or BL needs no footage, though the Cards tab holds it. | Rename it in the list, as in `Black_1`. |
+| A card is known only by the names that you give it, and a file's name that has a comma can't be given. | Read "On no card" before you tick it all. Take the comma out of the clip's name in the list. |
 
 ## Questions that the brief leaves open
 
@@ -134,7 +135,7 @@ Where there's doubt about footage, the page keeps more, or says that it doesn't 
 These are proved for every input, for calls that return. The files are in site/src. Under each rule
 is where its proof stops.
 
-- **No row vanishes.** Each becomes an event or a speed change, or is marked as unreadable. A card has
+- **No row vanishes.** Each becomes an event or a speed change, or is marked as unreadable. A reel has
   one name and one way of counting. Each event becomes one cut, with its own spans. (edl.stet,
   cuts.stet)
   - Splitting a line into words, telling what looks like a timecode, reading the columns, and matching
@@ -153,7 +154,7 @@ is where its proof stops.
   one frame later, each frame of the day has a label, and no two labels share a frame. (timecode.stet)
   - Reading and writing a label's text is only tested.
 - **A skipped label is flagged.** So is any other label that names no frame, in a row or its speed
-  change, and no other label is. That goes by how its side is being counted, and a card or a film
+  change, and no other label is. That goes by how its side is being counted, and a reel or a film
   whose rows have semicolons is never counted as non-drop without a problem. (timing.stet,
   findings.stet, report.stet)
 - **Gaps and overlaps are exact.** Every track in use is checked. A frame of the film is in a gap just
@@ -178,8 +179,8 @@ is where its proof stops.
   ways, or a speed change is set aside. So under an exact total, no frame comes from an unnamed file,
   and no transition comes up from nothing once its track has had a shot. The copy of an incomplete list
   has the warning, and so do the rows of the download. They warn of a likely wrong rate too, and say
-  how named files are told apart. The page copies and downloads nothing but such a sheet.
-  (pull_sheet.stet, app.stet)
+  how named files are told apart. The page copies and downloads nothing but such a sheet, or the
+  cards' verdicts. (pull_sheet.stet, app.stet)
   - Turning those rows into CSV, the ranges that both exports print, telling that a file is named and
     saying so only once, and that the sheet is the latest one are only tested. The claims in app.stet
     rely on Stet's experimental model of a page.
@@ -187,6 +188,21 @@ is where its proof stops.
   ranges never touch, its total is the number of different frames in them, and the total to keep is
   the sum of the reels'. (reels.stet, spans.stet, pull_sheet.stet)
   - The "Used again" column is only tested.
+- **No card goes back too soon.** None is "Can go back" while a reel in the pull list is on it, while a
+  row can't be read, or while any row's reel, other than black, has neither a card nor a tick. A card
+  has just the reels that its names match, whatever is ticked, and they're marked as shared just when
+  another card matches them too. It's Keep just when it has one. Otherwise it has each reason for Hold
+  that applies and no other, and can go back just when there's none. Its sum is that of its reels, and
+  says "At least" just when the pull list is incomplete. (cards.stet, verdicts.stet, card_sheet.stet)
+  - Reading the typed lines, ignoring capitals and spaces, and telling black or a named file are only
+    tested. So are the reasons' words, and the lines and counts in them.
+- **No reel is lost between the cards.** Each one in the pull list is under a card, or else on no card.
+  The copy names every reel, and every card with its verdict. The download has a row for each card, for
+  each of its reels and for each reel on no card. Both have the pull list's warnings and note, and say
+  that they're for this list alone. (verdicts.stet, card_sheet.stet)
+  - Which card a reel is under in the copy, the ranges, reasons, sums and marks in both exports, and
+    turning the rows into CSV are only tested. So is keeping and clearing the ticks. The check and the
+    pull list are never given the cards or the ticks, and a test sees that they don't change.
 - **Advice about the rate helps.** A rate's faults are the events with a label that it rules out, the
   others whose durations are flagged, and a drop-frame setting that disagrees. A suggested rate has the
   fewest, and fewer than the current one. It's given whenever there are faults and some rate halves
@@ -197,14 +213,15 @@ The compiler checks that the page's code makes no request, and has no link or im
 the list away (package.stet).
 
 Nothing is proved about panics. Overflows and indexes that the compiler can't rule out are checked at
-run time. session.stet, which passes the list, the rate and the handles to the proved functions, is
-only tested, as is everything that the page draws and does.
+run time. session.stet, which passes the list, the rate, the handles, the cards and the ticks to the
+proved functions, is only tested, as is everything that the page draws and does.
 
 Generated lists are written out as text, and a model that goes frame by frame checks their verdict,
 total, copy and download. With one of five kinds of typo put in, they must lose no frame without a
 warning. Others have unnamed files, FCM lines, stray M2 lines or gaps, and must get just the right
-problems. The page tests read back its figures, tables and drawings, and one uses a list of 2,000
-events. All the test lists were written for this project, and none came from a real editing system.
+problems. Another model checks the verdicts of generated cards and ticks. The page tests read back its
+figures, tables and drawings, and two use lists of 2,000 events. All the test lists were written for
+this project, and none came from a real editing system.
 
 ## The code
 
@@ -213,7 +230,8 @@ events. All the test lists were written for this project, and none came from a r
 | Frames | timecode, spans |
 | Reading a list | words, tracks, event, edl |
 | Checking it | timing, cuts, disputes, lanes, footage, reels, rates, report |
-| Putting it in words | phrases, findings, explain, pull_sheet |
+| Judging the cards | cards, verdicts |
+| Putting it in words | phrases, findings, explain, pull_sheet, card_sheet |
 | The timeline's arithmetic | viewport, playback |
 | The page's state | session, playhead, opening, colors |
 | Views | app, and the rest, most with a style sheet beside them |
@@ -221,4 +239,5 @@ events. All the test lists were written for this project, and none came from a r
 The page uses Stet's look, icons, data_table, code_view, uploads, gestures, tabs, menus, toasts and
 tooltips. It leaves three parts that might have fitted. zoomable scales a picture both ways, where a
 timeline has to stretch only in time. shortcuts is for commands that work across a page, and the
-timeline's keys apply only while it has the focus. panes fill a window, and this page scrolls.
+timeline's keys apply only while it has the focus. panes fill a window, and this page scrolls. The
+cards go in a plain field and not code_view's, so that a card's long line of files wraps.
