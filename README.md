@@ -9,14 +9,6 @@ browser. It's written in Stet, whose pages are experimental, and it has only bee
     stet prove
     stet release        # writes the site to site/dist
 
-## For the owner to decide
-
-1. **Should a REEL line's name also outlast a clip name below a struck-out row, or below a second
-   dissolve?** It outlasts one below a later cut. But a clip name that a struck-out row left behind, or
-   a TO CLIP NAME below two dissolves that share a number, still replaces it with no warning.
-2. **Should a name at the end of a row outlast a later cut's clip name, as a REEL line's does?** It
-   doesn't, if the two rows share a number.
-
 ## Using it
 
 Paste a list, drop a file on the page, or open an example. It reads CMX 3600, and plain tables whose
@@ -72,6 +64,8 @@ Each of these can lose footage while the total looks exact, and so can let a car
 | Limit | What to do |
 |-|-|
 | Two cards' files with the same name, such as C0001.MP4, are one AX reel. The pull list says so. | Put the card in each clip's name, or give each card a reel. |
+| A REEL line's name is replaced by a clip name that a struck-out row left below it, or by a TO CLIP NAME below a second dissolve with the same number. The list can't say which name is right. | When you strike out a row, delete its clip name. Give each dissolve its own event number. |
+| A name at the end of a row is replaced by a later cut's clip name, if the two rows share a number. Here too, either name could be right. | Give each cut its own event number. |
 | With only spaces between columns, `Card A` before the timecodes is the reel Card on sound 1. | Divide the columns with tabs or commas, or write `Card_A`. |
 | `101,V` is event 101 on a reel called V. | Give the row an event number, as in `1,101,V`. |
 | A speed is taken as it's written. At 059.9 on 29.97, a minute keeps 3,594 frames and not 3,600, unless its row lists them. | Write 060.0, or add handles. |

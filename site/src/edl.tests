@@ -198,6 +198,17 @@ test "the names below a dissolve still replace those of its REEL lines" {
   expect edl.events.map(event => event.clip) == ["c", "d"]
 }
 
+test "a name that a later row's clip name replaces can be mended as the README says" {
+  (cut, dissolve) = ("AX V C {times}", "AX V D 012 {times}")
+  (name, from, to) = ("REEL AX IS CLIP a", "* FROM CLIP NAME: b", "* TO CLIP NAME: b")
+  (written, mended) = each(
+    ("1 {cut}\n{name}\n* 2 {cut}\n{from}", "1 {cut}\n{name}\n* 2 {cut}"),
+    ("1 {dissolve}\n{name}\n1 {dissolve}\n{to}", "1 {dissolve}\n{name}\n2 {dissolve}\n{to}"),
+    ("1 {cut} a\n1 {cut}\n{from}", "1 {cut} a\n2 {cut}\n{from}"),
+  )
+  expect read(written).events[0].reel == "AX b" and read(mended).events[0].reel == "AX a"
+}
+
 test "a clip name is explained by the row that took it" {
   row = "1 AX V C {times}"
   edl = read_lines([row, "REEL AX IS CLIP a", row, "* FROM CLIP NAME: b"])
