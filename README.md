@@ -20,14 +20,35 @@ names may show the wrong letters. Choose the frame rate. If another fits better,
 - **The timeline** draws the cuts in order, and its monitor names the source frame at the playhead.
   Drag to scrub. ← and → step a frame, or a second with Shift, ↑ and ↓ go from edit to edit, Space
   plays, and + and − zoom, as does Ctrl with the wheel.
-- **Footage to keep** has each reel's merged ranges, with optional handles, to copy or download.
+- **Footage to keep** has each reel's merged ranges, with optional handles, to copy or download. It
+  can leave out the sound, as below.
 - **Cards** says which of the cards in hand can go back, as below.
 - **Line by line** explains every line, and **Which rate?** has the evidence for each frame rate.
 
-The latest list, rate, handles, cards and ticks are saved in the browser. Replacing your list offers an
-Undo, for ten seconds.
+The latest list, rate, handles, cards and ticks are saved in the browser, as is "Picture only".
+Replacing your list offers an Undo, for ten seconds.
+
+## A pull list of the picture only
+
+Tick "Picture only" in Footage to keep, and the pull list leaves out the rows that have only sound,
+and any reel that has no other rows. The box starts clear, and stays as it is when the list is edited
+or replaced. Each of the browser's tabs has its own.
+
+- A row goes by its tracks. A key on V counts as picture, as does a row that names no track, or says
+  NONE and gets no channel from an AUD line.
+- A row with picture keeps all of its footage, with its handles, speed change and run-on. So one that
+  has sound too still runs on under a transition that's only in the sound.
+- The ranges, their lines, "Used again", a reel's "More may be needed" and the figures at the top
+  follow those rows. The total's label says that it's for picture, and the tab, its copy and its
+  download say "Picture only. Sound is left out."
+- "At least", the warnings and the note about AX files are those of the whole list.
+- With no reel left, the tab says that the list needs no picture, unless a row can't be read.
+- The check, the timeline, Line by line and Cards still have the sound. So a card that's needed only
+  for its sound is still kept.
 
 ## Which cards can go back
+
+Cards always go by the whole pull list, with its sound.
 
 Type one card on each line. A colon may follow, and then reels or files that are on it:
 
@@ -66,7 +87,7 @@ Each of these can lose footage while the total looks exact, and so can let a car
 | Two cards' files with the same name, such as C0001.MP4, are one AX reel. The pull list says so. | Put the card in each clip's name, or give each card a reel. |
 | A REEL line's name is replaced by a clip name that a struck-out row left below it, or by a TO CLIP NAME below a second dissolve with the same number. The list can't say which name is right. | When you strike out a row, delete its clip name. Give each dissolve its own event number. |
 | A name at the end of a row is replaced by a later cut's clip name, if the two rows share a number. Here too, either name could be right. | Give each cut its own event number. |
-| With only spaces between columns, `Card A` before the timecodes is the reel Card on sound 1. | Divide the columns with tabs or commas, or write `Card_A`. |
+| With only spaces between columns, `Card A` before the timecodes is the reel Card on sound 1, which "Picture only" leaves out. | Divide the columns with tabs or commas, or write `Card_A`. |
 | `101,V` is event 101 on a reel called V. | Give the row an event number, as in `1,101,V`. |
 | A speed is taken as it's written. At 059.9 on 29.97, a minute keeps 3,594 frames and not 3,600, unless its row lists them. | Write 060.0, or add handles. |
 | A row whose timecodes have no separators may only be noted as ignored. | Read the notes in The check, and put the colons in. |
