@@ -51,6 +51,11 @@ pub data Event {
 // Black is made by the editing system, so it needs no footage.
 pub fn Event.is_black(self) -> Bool { @reel.upper_ascii() is "BL" | "BLK" | "BLACK" }
 
+// A key counts as picture, and so does a row that names no track.
+pub fn Event.has_picture(self) -> Bool {
+  @tracks.is_empty() or @tracks.has(:picture) or @tracks.has(:key)
+}
+
 // AX stands for any file that has no reel. Once a list is read, a file that has a name has it in
 // its reel, as in AX C0001.MP4.
 pub fn Event.is_plain_ax(self) -> Bool { @reel.upper_ascii() == "AX" }

@@ -26,6 +26,14 @@ pub const shoot = """
 
 pub const shoot_cards = "a001\nA002\nSD 1: C0001.MP4"
 
+// The tests of "Picture only" start from this list, in which A001's sound outlasts its picture.
+pub const scene = """
+  001 A001 B C 10:00:00:00 10:00:04:00 01:00:00:00 01:00:04:00
+  002 B001 V C 11:00:00:00 11:00:03:00 01:00:04:00 01:00:07:00
+  003 A001 A C 10:00:03:00 10:00:06:00 01:00:04:00 01:00:07:00
+  004 MUSIC A2 C 00:00:10:00 00:00:17:00 01:00:00:00 01:00:07:00
+  """
+
 pub fn without_line(text: Str, number: Size) -> Text {
   lines = text.lines()
   (lines[..number - 1] + lines[number..]).join("\n")

@@ -12,8 +12,8 @@ import ./spans { Span, covers }
 import ./timecode { Rate }
 import ./timing
 
-// `uncounted` has the lines that may need footage which isn't in the pull list. Only `prepare` can
-// make a sheet, so there's no way to have one without them.
+// `uncounted` has the lines that may need footage which isn't in the pull list. Every sheet begins
+// with `prepare`, so there's no way to have one without them.
 pub type Sheet {
   pub readonly title: Text,
   pub readonly rate: Rate,
@@ -22,6 +22,7 @@ pub type Sheet {
   pub readonly uncounted: List<Size>,
   pub readonly likely_rate: Rate?,
   pub readonly has_named_files: Bool,
+  pub readonly is_picture_only: Bool = false,
 }
 
 pub fn prepare(checked: Report, title: Str, handles: Handles, likely_rate: Rate?) -> Sheet {
@@ -71,6 +72,12 @@ pub fn prepare(checked: Report, title: Str, handles: Handles, likely_rate: Rate?
 
   has_named_files = checked.list.events.any(event => event.is_named_file())
   Sheet { title, rate: checked.rate, handles, pulled, uncounted, likely_rate, has_named_files }
+}
+
+// The same sheet without the rows that have only sound. Its warnings are still the whole list's.
+pub fn Sheet.picture_only(self, checked: Report) -> Sheet {
+  shots = checked.placed.filter(cut => cut.event.has_picture())
+  Sheet { ..self, pulled: reels.pull_list(shots, @handles), is_picture_only: true }
 }
 
 fn uncounted_lines(checked: Report, pulled: [Reel], handles: Handles) -> List<Size> {
@@ -180,6 +187,8 @@ pub fn Sheet.warnings(self) -> List<Text> {
 pub const files_note =
   "AX files are told apart by name alone, so two with the same name count as one."
 
+pub const picture_note = "Picture only. Sound is left out."
+
 pub fn Sheet.text(self) -> Text {
   claim @uncounted.is_empty() or result.contains("WARNING: This is incomplete.")
   claim @likely_rate is none or result.contains("WARNING: The frame rate looks wrong")
@@ -190,6 +199,7 @@ pub fn Sheet.text(self) -> Text {
   lines.push(@counting())
   warnings = @warnings()
   for warning in warnings { lines.push("WARNING: {warning}") }
+  if @is_picture_only { lines.push(picture_note) }
   if @has_named_files { lines.push("Note: {files_note}") }
   for reel in @pulled {
     lines.push("\n{reel.name}: {phrases.frames(reel.frames)}")
@@ -234,6 +244,7 @@ pub fn Sheet.spreadsheet(self) -> Text {
   var rows = List<List<Text>>()
   rows.push(["Reel", "Start", "End (excluded)", "Frames", "Rate", "Handles", "Warning"])
   for warning in @warnings() { rows.push(["", "", "", "", "", "", warning]) }
+  if @is_picture_only { rows.push(["", "", "", "", "", "", picture_note]) }
   if @has_named_files { rows.push(["", "", "", "", "", "", files_note]) }
   for reel in @pulled {
     for range in reel.ranges {

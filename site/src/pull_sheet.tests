@@ -1,4 +1,5 @@
 import ./edl
+import ./helpers { scene }
 
 // With few reels and few frames, shots often share footage or come within a handle of each other.
 table Card | written: Str | name: Str {
@@ -30,25 +31,24 @@ fn Film.first_frame(self, shot: Shot) -> Int {
 }
 
 // Writes the shots end to end, with a typo in the shot at some position.
-fn Film.written(self, typo: (Int, Typo)? = none) -> Text {
+fn Film.written(self, typo: (Int, Typo)? = none, tracks: Str = "V", first_number: Int = 0) -> Text {
   var text = "TITLE: Test\n", at = 0
   for position, shot in @shots {
     first = @first_frame(shot)
     var source = @rate.timecode(first), record = @rate.timecode(at), entry = @rate.timecode(first)
-    var columns = if shot.dissolve > 0 { "V D {shot.dissolve}" } else { "V C" }
+    var columns = if shot.dissolve > 0 { "{tracks} D {shot.dissolve}" } else { "{tracks} C" }
     if typo is some((wrong, kind)) and wrong == position {
       match kind {
         :in_source => source = "{source[..9]}99"
         :late_source => source = @rate.timecode(first + 1)
         :in_record => record = "{record[..9]}99"
         :in_speed => entry = "{entry[..9]}99"
-        :in_columns => columns = "V Q"
+        :in_columns => columns = "{tracks} Q"
       }
     }
 
-    text.add(
-      "{position} {shot.card.written} {columns} {source} {@rate.timecode(first + shot.size)}"
-    )
+    text.add("{first_number + position} {shot.card.written} {columns}")
+    text.add(" {source} {@rate.timecode(first + shot.size)}")
     text.add(" {record} {@rate.timecode(at + shot.size)}\n")
     if shot.pace != :normal {
       text.add("M2 {shot.card.written} {shot.pace.step * @rate.per_second}.0 {entry}\n")
@@ -457,4 +457,84 @@ test "a dissolve after a frame of silence leaves the total open, unless it's fro
   from_black = "{shot}\n{black}\n{dissolve}"
   expect problem_lines(from_black, :fps24).is_empty()
   expect sheet_of(from_black, :fps24).total() == "96 frames"
+}
+
+fn picture_of(text: Str) -> Sheet {
+  sheet_of(text, :fps24).picture_only(report.check(edl.read(text), :fps24))
+}
+
+test "a picture's sheet has just its own frames, whatever the sound takes from the same cards" (
+  film: Film,
+  sounds: List<Shot>,
+  has_own_sound: Bool,
+  is_sound_first: Bool,
+) {
+  set_time_limit(120s)
+  picture = film.written(tracks: if has_own_sound { "B" } else { "V" })
+  sound = Film { ..film, shots: sounds }.written(tracks: "A2", first_number: film.shots.size)
+  list = if is_sound_first { sound + picture } else { picture + sound }
+  sheet = film.sheet(list).picture_only(report.check(edl.read(list), film.rate))
+
+  needed = film.frames_needed().keys().sorted()
+  expect sheet.total() == needed.size.with_noun("frame")
+  expect frames_copied(sheet) == needed and frames_downloaded(sheet) == needed
+  cards = film.shots.filter(shot => shot.card != :black).map(shot => "{shot.card.name}")
+  expect sheet.pulled.map(reel => reel.name.upper_ascii()).sorted() == Set.of(cards).keys().sorted()
+}
+
+test "both exports say when the sound is left out, and only then" {
+  (whole, picture) = (sheet_of(scene, :fps24), picture_of(scene))
+  expect each(picture.text(), picture.spreadsheet()).contains("Picture only. Sound is left out.")
+  expect not each(whole.text(), whole.spreadsheet()).contains("Picture only")
+}
+
+test "the picture keeps its keys, and its run-on under a dissolve" {
+  list = """
+    001 A001 V C 10:00:00:00 10:00:02:00 01:00:00:00 01:00:02:00
+    002 A001 V C 10:00:02:00 10:00:02:00 01:00:02:00 01:00:02:00
+    002 B001 V D 012 11:00:00:00 11:00:02:00 01:00:02:00 01:00:04:00
+    003 B001 V K B 11:00:02:00 11:00:04:00 01:00:04:00 01:00:06:00
+    003 GFX V K 000 00:00:00:00 00:00:02:00 01:00:04:00 01:00:06:00
+    """
+  sheet = each(sheet_of(list, :fps24), picture_of(list))
+  expect frames_by_reel(sheet) == [("A001", 60), ("B001", 96), ("GFX", 48)]
+  expect sheet.total() == "204 frames"
+}
+
+test "a row is left out of the picture just when it has sound and nothing else" {
+  times = "10:00:00:00 10:00:01:00 01:00:00:00 01:00:01:00"
+  kept = ["", "V", "V C", "B C", "AA/V C", "B K 000", "NONE C"]
+  for columns in kept {
+    expect picture_of("1 R1 {columns} {times}").total() == "24 frames"
+  }
+
+  for columns in ["A", "A C", "A2 C", "AA D 012", "A K 000"] {
+    expect sheet_of("1 R1 {columns} {times}", :fps24).total() == "24 frames"
+    expect picture_of("1 R1 {columns} {times}").pulled.is_empty()
+  }
+
+  expect picture_of("1 R1 V C {times}\nAUD 3").total() == "24 frames"
+  expect picture_of("1 R1 NONE C {times}\nAUD 3").pulled.is_empty()
+}
+
+test "a run-on goes with the row that runs on, whatever tracks the transition has" {
+  (shot, next) = (
+    "10:00:00:00 10:00:02:00 01:00:00:00 01:00:02:00",
+    "11:00:00:00 11:00:02:00 01:00:02:00 01:00:04:00",
+  )
+  expect frames_by_reel(picture_of("1 R1 B C {shot}\n2 R2 A D 012 {next}")) == [("R1", 60)]
+  expect frames_by_reel(picture_of("1 R1 A C {shot}\n2 R2 B D 012 {next}")) == [("R2", 48)]
+}
+
+test "the picture's sheet has the warnings and the note that come from the sound" {
+  list = "{scene.replace("10:00:06:00", "10:00:05:00").replace("MUSIC", "AX")} theme.wav"
+  checked = report.check(edl.read(list), :fps24)
+  whole = prepare(checked, "Test", 0, :fps25)
+  sheet = whole.picture_only(checked)
+  expect sheet.total() == "At least 168 frames" and says_incomplete(sheet)
+  expect sheet.warnings().size == 2 and sheet.warnings() == whole.warnings()
+  expect sheet.text().contains(files_note) and sheet.spreadsheet().contains(files_note)
+
+  // The row that's in doubt can't add to A001's picture.
+  expect whole.pulled[0].unsure_lines == [3] and sheet.pulled[0].unsure_lines.is_empty()
 }
