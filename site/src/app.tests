@@ -93,7 +93,7 @@ test "the sample row in the primer is sound" {
 
 test "every tab fits a narrow window" {
   tab = open_tab("/")
-  tab.resize(each(360, 768, 1024), 800)
+  tab.resize(each(320, 360, 768, 1024), 800)
   for title in ["Footage to keep", "Cards", "Line by line", "Which rate?"] {
     tab.click(title)
     expect not tab.overflows_horizontally(css("html"))

@@ -33,8 +33,8 @@ pub view CardsPanel() {
       </button>
     </div>
   </div>
-  for warning in session.sheet.warnings() { <p class="alert warning">{warning}</p> }
-  if session.sheet.has_named_files { <p class="alert">{pull_sheet.files_note}</p> }
+  for warning in session.whole_sheet.warnings() { <p class="alert warning">{warning}</p> }
+  if session.whole_sheet.has_named_files { <p class="alert">{pull_sheet.files_note}</p> }
   <p class="alert">{card_sheet.scope_note}</p>
   if not session.judged.is_empty() { <CardTable/> }
   if not session.loose.is_empty() { <LooseTable/> }
@@ -175,7 +175,7 @@ view Contents(card: Judged) {
   live shared = card.held.count(one => one.is_shared)
 
   <div class="row">
-    <span class="contents">{card_sheet.contents(card, session.sheet)}</span>
+    <span class="contents">{card_sheet.contents(card, session.whole_sheet)}</span>
     if @shared > 0 { <span class="badge">"{@shared.with_commas()} shared"</span> }
     <button
       class="link"

@@ -1,6 +1,6 @@
 import csv
 import test_tabs { BrowserTab, css, open_tab }
-import ./helpers { field, figures, open_with, shoot, shoot_cards, without_line }
+import ./helpers { field, figures, open_with, scene, shoot, shoot_cards, without_line }
 import ./timecode { Rate }
 
 with test_tabs
@@ -243,6 +243,21 @@ fn everywhere(tab: BrowserTab) -> List<Text> {
   tab.click("Download CSV")
   download = tab.downloads().last() else panic("nothing was downloaded")
   [tab.texts(css(".details"))[0], "{tab.copied() else ""}", download.text()]
+}
+
+test "a card is kept for its sound, though the pull list has the picture only" {
+  tab = open_cards(scene, "A001\nB001\nDrive: MUSIC")
+  before = everywhere(tab)
+  tab.click("Footage to keep")
+  tab.click("Picture only")
+  tab.click("Cards")
+  expect figures(tab)[3] == "168 frames" and everywhere(tab) == before
+  expect shown(tab)
+    == [
+      "A001 | Keep | 1 reel · 144 frames",
+      "B001 | Keep | 1 reel · 72 frames",
+      "Drive | Keep | 1 reel · 168 frames",
+    ].join(" | ")
 }
 
 test "the tab, its copy and its download have the pull list's warnings and note" {

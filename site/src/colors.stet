@@ -6,7 +6,7 @@ const hues = [250, 155, 310, 205, 115, 280, 180, 340, 230, 135]
 
 live hue_by_reel = {
   var found = Map<Text, Int>()
-  for at, reel in session.pull_list { found[reel.name] = hues[at % hues.size] }
+  for at, reel in session.whole_sheet.pulled { found[reel.name] = hues[at % hues.size] }
   found
 }
 

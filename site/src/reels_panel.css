@@ -1,3 +1,5 @@
+.picture-only { margin: 0; margin-inline-end: auto }
+
 .reel {
   display: inline-flex;
   align-items: center;

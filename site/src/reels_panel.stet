@@ -28,6 +28,19 @@ live rows = {
   found
 }
 
+// Doubt about a sound row can't hide any picture, but a row that can't be read may.
+live why_empty = if session.shown_sheet.is_picture_only {
+  if session.list.unreadable_lines().is_empty() {
+    "This list needs no picture."
+  } else {
+    "No picture could be worked out."
+  }
+} else if session.shown_sheet.uncounted.is_empty() {
+  "This list needs no footage."
+} else {
+  "No footage could be worked out."
+}
+
 pub view ReelsPanel() {
   live columns = [
     data_table.column("reel", "Reel"),
@@ -44,6 +57,14 @@ pub view ReelsPanel() {
 
   <div class="panel-tools">
     <session.HandlesField/>
+    <label class="picture-only">
+      <input
+        type="checkbox"
+        checked={session.is_picture_only}
+        on.change={session.set_picture_only(checked)}
+      />
+      "Picture only"
+    </label>
     <div class="row">
       <data_table.Search table={@table} label="Find a reel"/>
       <button disabled={@rows.is_empty()} on.click={copy_sheet()}>
@@ -54,20 +75,10 @@ pub view ReelsPanel() {
       </button>
     </div>
   </div>
-  for warning in session.sheet.warnings() { <p class="alert warning">{warning}</p> }
-  if session.sheet.has_named_files { <p class="alert">{pull_sheet.files_note}</p> }
-  <data_table.Table
-    table={@table}
-    label="Footage to keep"
-    class="reels"
-    empty={
-      if session.sheet.uncounted.is_empty() {
-        "This list needs no footage."
-      } else {
-        "No footage could be worked out."
-      }
-    }
-  >
+  for warning in session.shown_sheet.warnings() { <p class="alert warning">{warning}</p> }
+  if session.shown_sheet.is_picture_only { <p class="alert">{pull_sheet.picture_note}</p> }
+  if session.shown_sheet.has_named_files { <p class="alert">{pull_sheet.files_note}</p> }
+  <data_table.Table table={@table} label="Footage to keep" class="reels" empty={@why_empty}>
     view cell(row, field) {
       reel = session.pull_list.get(row.position) else return
       match field {
@@ -126,7 +137,7 @@ view Bar(range: Span, repeated: [Span], longest: Int) {
 action copy_sheet() {
   skip if running
 
-  if await Clipboard.write(session.sheet.text()) {
+  if await Clipboard.write(session.shown_sheet.text()) {
     toasts.show("The pull list is copied.", kind: :success)
   } else {
     toasts.show("This browser wouldn't copy it. Download it instead.", kind: :error)
@@ -134,6 +145,6 @@ action copy_sheet() {
 }
 
 fn download_sheet() {
-  sheet = session.sheet
+  sheet = session.shown_sheet
   Files.download(Files.from_bytes("{sheet.title} pull list.csv", "text/csv", sheet.spreadsheet()))
 }

@@ -1,6 +1,6 @@
 import csv
 import test_tabs { BrowserTab, css, open_tab, role }
-import ./helpers { field, figures, finding_titles, open_with }
+import ./helpers { field, figures, finding_titles, open_with, scene }
 
 with test_tabs
 
@@ -16,6 +16,8 @@ fn ranges(tab: BrowserTab) -> List<Text> { tab.texts(css(".ranges code")) }
 
 fn totals(tab: BrowserTab) -> List<Text> { tab.texts(css(".reel, .total b")) }
 
+fn used_again(tab: BrowserTab) -> List<Text> { tab.texts(css(".reels tbody tr > :nth-child(3)")) }
+
 fn downloaded_rows(tab: BrowserTab) -> List<Text> {
   csv.rows(tab.downloads()[0].text(), ',').map(row => row.join("|"))
 }
@@ -27,7 +29,7 @@ test "each reel has its merged ranges, and footage that's used twice counts once
     == ["10:00:00:00 → 10:00:01:00", "10:00:00:00 → 10:00:06:00", "10:00:07:00 → 10:00:08:00"]
   expect tab.texts(css(".ranges .size")) == ["24 frames", "144 frames", "24 frames"]
   expect tab.texts(css(".ranges small")) == ["line 3", "lines 2 and 4", "line 5"]
-  expect tab.texts(css(".reels tbody tr > :nth-child(3)")) == ["", "24"]
+  expect used_again(tab) == ["", "24"]
   expect figures(tab) == ["9s", "4", "2", "192 frames"]
 
   // The third of the range's six seconds is the one that's used twice.
@@ -158,4 +160,137 @@ test "a pull list with named files says once how they're told apart, wherever it
   expect totals(tab) == ["AX C0001.MP4", "96", "AX C0002.MP4", "96"]
   expect figures(tab)[3] == "192 frames"
   expect times_said(tab, "files are told apart by name alone") == [1, 1, 1]
+}
+
+const picture_note = "Picture only. Sound is left out."
+
+fn open_picture(text: Str) -> BrowserTab {
+  tab = open_with(text)
+  tab.click("Picture only")
+  tab
+}
+
+test "the pull list has the sound at first, and again once the box is cleared" {
+  tab = open_with(scene)
+  for _ in 0..each(0, 2) { tab.click("Picture only") }
+  expect not tab.is_checked("Picture only") and tab.is_visible("To keep")
+  expect totals(tab) == ["A001", "144", "B001", "72", "MUSIC", "168"]
+  expect used_again(tab) == ["24", "", ""] and figures(tab) == ["7s", "4", "3", "384 frames"]
+
+  // The two on the screen are the box and its label.
+  expect times_said(tab, "Picture only") == [2, 0, 0]
+}
+
+test "a pull list of the picture leaves out the sound, and says so wherever it goes" {
+  tab = open_picture(scene)
+  expect totals(tab) == ["A001", "96", "B001", "72"] and used_again(tab) == ["", ""]
+  expect ranges(tab) == ["10:00:00:00 → 10:00:04:00", "11:00:00:00 → 11:00:03:00"]
+  expect tab.texts(css(".ranges small")) == ["line 1", "line 2"]
+  expect figures(tab) == ["7s", "4", "2", "168 frames"] and tab.is_visible("Picture to keep")
+  expect times_said(tab, picture_note) == [1, 1, 1]
+  expect tab.copied() == """
+    Footage to keep for Untitled list
+    Counted at 23.976 / 24 fps, with no handles. End points are excluded.
+    Picture only. Sound is left out.
+
+    A001: 96 frames
+      10:00:00:00 to 10:00:04:00  96 frames
+
+    B001: 72 frames
+      11:00:00:00 to 11:00:03:00  72 frames
+
+    """
+  expect downloaded_rows(tab)[1..] == [
+    "||||||Picture only. Sound is left out.",
+    "A001|10:00:00:00|10:00:04:00|96|23.976 / 24 fps|0|",
+    "B001|11:00:00:00|11:00:03:00|72|23.976 / 24 fps|0|",
+  ]
+}
+
+test "the picture has its handles, and the box outlasts a reload, an edit and another list" {
+  tab = open_picture(scene)
+  tab.type("Handles", "12")
+  if each(false, true) { tab.reload() }
+  expect tab.is_checked("Picture only") and totals(tab) == ["A001", "120", "B001", "96"]
+  expect ranges(tab)[0] == "09:59:59:12 → 10:00:04:12"
+  expect figures(tab)[3] == "216 frames" and tab.is_visible("Picture to keep, with handles")
+
+  tab.type(field, "")
+  tab.type(field, scene)
+  expect figures(tab)[3] == "216 frames"
+  tab.click("Examples")
+  tab.click("A scene with three mistakes")
+  expect tab.value(field) != scene
+  expect tab.is_checked("Picture only") and tab.is_visible(picture_note)
+}
+
+test "the box is saved by itself, and is clear in a session from before there was one" {
+  tab = open_picture(scene)
+  tab.reload()
+  expect tab.is_checked("Picture only")
+
+  row = scene.lines()[3]
+  tab.store(
+    :local,
+    "session",
+    "\{\"text\":\"{row}\",\"rate\":\"fps25\",\"handles\":5,\"ticks\":[]}",
+  )
+  tab.reload()
+  expect not tab.is_checked("Picture only") and totals(tab) == ["MUSIC", "185"]
+}
+
+test "each of the browser's tabs has its own box" {
+  first = open_with(scene)
+  second = open_tab("/")
+  second.click("Picture only")
+  expect figures(first)[3] == "384 frames" and figures(second)[3] == "168 frames"
+}
+
+test "a pull list of the picture still warns about a sound row" {
+  tab = open_with(scene.replace("00:00:17:00", "00:00:16:00"))
+  expect figures(tab)[3] == "At least 360 frames"
+  tab.click("Picture only")
+  expect figures(tab)[3] == "At least 168 frames"
+  expect times_said(tab, "The footage for line 4 couldn't be worked out.") == [1, 1, 1]
+}
+
+test "a list of sound is said to need no picture, unless a row can't be read" {
+  music = scene.lines()[3]
+  tab = open_with(music)
+  expect totals(tab) == ["MUSIC", "168"]
+  tab.click("Picture only")
+  expect tab.is_visible("This list needs no picture.") and tab.is_visible(picture_note)
+  expect figures(tab) == ["7s", "1", "0", "0 frames"]
+
+  tab.type(field, music.replace("00:00:17:00", "00:00:16:00"))
+  expect tab.is_visible("This list needs no picture.") and figures(tab)[3] == "At least 0 frames"
+  tab.type(field, "{music}\nA001 10:00:00:00")
+  expect not tab.is_visible("This list needs no picture.")
+  expect tab.is_visible("No picture could be worked out.")
+}
+
+// The check, the timeline's tracks, clips and colors, and Line by line.
+fn rest_of_page(tab: BrowserTab) -> List<Text> {
+  tab.click("Line by line")
+  shown = tab.texts(css(".findings, .track-names button, .clip, .details"))
+  tab.click("Footage to keep")
+  shown + [tab.attribute(css("[data-track=A2] .clip"), "style") else panic("a clip has a color")]
+}
+
+test "the rest of the page still shows the sound" {
+  tab = open_with(each(scene, scene.replace("00:00:17:00", "00:00:16:00")))
+  before = rest_of_page(tab)
+  tab.click("Picture only")
+  expect rest_of_page(tab) == before
+  expect tab.texts(css(".track-names button")) == ["V", "A1", "A2"]
+}
+
+test "the box and its label fit a phone" {
+  tab = open_with(scene)
+  tab.resize(each(320, 390), 800)
+  tab.type("Handles", "12")
+  tab.click("Picture only")
+  (label, panel) = (tab.bounding_box(css(".picture-only")), tab.bounding_box(css(".details-body")))
+  expect panel.x <= label.x and label.x + label.width <= panel.x + panel.width
+  expect not tab.overflows_horizontally(css("html"))
 }

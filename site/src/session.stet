@@ -13,7 +13,7 @@ import ./timecode { Rate }
 import ./verdicts
 
 // The ticks are saved with their list, so that they can't be applied to another tab's.
-data Saved { text: Text, rate: Rate, handles: Handles, ticks: List<Text> = [] }
+data Saved { text: Text, rate: Rate, handles: Handles, ticks: List<Text> = [], is_picture_only: Bool = false }
 Saved is Json
 
 const first_visit = Saved {
@@ -28,6 +28,7 @@ live saved = storage.slot("session", first_visit)
 pub var text = @saved.value.text
 pub var rate = @saved.value.rate
 pub var ticks = Set.of(@saved.value.ticks)
+pub var is_picture_only = @saved.value.is_picture_only
 pub var lists_opened = 0
 var typed_handles = "{@saved.value.handles}"
 
@@ -52,14 +53,22 @@ pub live better_fit = rates.suggest(@fit, @fits)
 
 live chosen_handles = read_handles(@typed_handles.trim())
 pub live handles = @chosen_handles else 0
-pub live sheet = pull_sheet.prepare(@latest_report, @title, @handles, @better_fit?.rate)
-pub live pull_list = @sheet.pulled
+pub live whole_sheet = pull_sheet.prepare(@latest_report, @title, @handles, @better_fit?.rate)
+
+// This is for Footage to keep, and the figures at the top. A card is needed for its sound too.
+pub live shown_sheet = if @is_picture_only {
+  @whole_sheet.picture_only(@latest_report)
+} else {
+  @whole_sheet
+}
+
+pub live pull_list = @shown_sheet.pulled
 
 // The cards in hand are the same for every list, so the browser's tabs share them.
 live saved_cards = storage.slot("cards", "")
 pub live typed_cards = @saved_cards.value
 pub live hand = cards.read(@typed_cards)
-pub live card_verdicts = verdicts.judge(@latest_report, @sheet, @hand.cards, @ticks)
+pub live card_verdicts = verdicts.judge(@latest_report, @whole_sheet, @hand.cards, @ticks)
 pub live judged = @card_verdicts.judged
 pub live loose = @card_verdicts.loose
 
@@ -67,9 +76,9 @@ pub live is_example = Example.all.any(example => example.text() == @text)
 pub live has_own_work = not @is_example and not @text.is_blank()
 
 task save {
-  restart on @text, @rate, @handles, @ticks
+  restart on @text, @rate, @handles, @ticks, @is_picture_only
 
-  latest = Saved { text: @text, rate: @rate, handles: @handles, ticks: @ticks.keys() }
+  latest = Saved { text: @text, rate: @rate, handles: @handles, ticks: @ticks.keys(), is_picture_only: @is_picture_only }
   if latest != @saved.value { @saved.set(latest) }
 }
 
@@ -79,6 +88,8 @@ pub fn replace(new_text: Str, new_rate: Rate, new_ticks: Set<Text>) {
 }
 
 pub fn set_rate(chosen: Rate) { @rate = chosen }
+
+pub fn set_picture_only(is_ticked: Bool) { @is_picture_only = is_ticked }
 
 pub fn set_cards(typed: Str) { @saved_cards.set(typed) }
 

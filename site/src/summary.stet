@@ -4,6 +4,7 @@ import ./session
 
 pub view Summary() {
   live length = session.film?.size() else 0
+  live to_keep = if session.shown_sheet.is_picture_only { "Picture to keep" } else { "To keep" }
 
   <header class="summary">
     <hgroup>
@@ -18,8 +19,8 @@ pub view Summary() {
         <Figure name="Events" value={session.list.events.size.with_commas()}/>
         <Figure name="Reels" value={session.pull_list.size.with_commas()}/>
         <Figure
-          name={if session.handles > 0 { "To keep, with handles" } else { "To keep" }}
-          value={session.sheet.total()}
+          name={if session.handles > 0 { "{@to_keep}, with handles" } else { @to_keep }}
+          value={session.shown_sheet.total()}
         />
       </dl>
     }

@@ -14,7 +14,7 @@
 .rate { display: flex; align-items: center; gap: 0.5rem; margin: 0; white-space: nowrap }
 .rate select { width: auto }
 
-.actions { display: flex }
+.actions { display: flex; flex-wrap: wrap }
 
 @media (max-width: 44rem) {
   .actions { order: 1; flex-basis: 100%; justify-content: space-between }
