@@ -29,6 +29,7 @@ pub fn prepare(checked: Report, title: Str, handles: Handles, likely_rate: Rate?
   claim result.rate == checked.rate
     and result.handles == handles
     and result.likely_rate == likely_rate
+    and not result.is_picture_only
   claim result.has_named_files == any event in checked.list.events { event.is_named_file() }
   claim reels.are_pulled(result.pulled, checked.placed, handles)
   claim every number: Size {
@@ -76,8 +77,40 @@ pub fn prepare(checked: Report, title: Str, handles: Handles, likely_rate: Rate?
 
 // The same sheet without the rows that have only sound. Its warnings are still the whole list's.
 pub fn Sheet.picture_only(self, checked: Report) -> Sheet {
+  spec placed = checked.placed
+  claim identical(result, Sheet { ..self, pulled: result.pulled, is_picture_only: true })
+  claim reels.are_pulled(
+    result.pulled,
+    placed.filter(cut => not is_only_sound(cut.event)),
+    @handles,
+  )
+
+  // The colorist never lacks a frame that the picture needs.
+  claim every cut in placed {
+    cut.event.is_black() or is_only_sound(cut.event) or any reel in result.pulled {
+      reel.name == cut.event.reel and every frame: Int {
+        if footage.needs(cut, @handles, frame) { covers(reel.ranges, frame) }
+      }
+    }
+  }
+
+  // Nor is a frame sent just for its sound.
+  claim every reel in result.pulled {
+    every frame: Int {
+      not covers(reel.ranges, frame) or any cut in placed {
+        cut.event.reel == reel.name
+          and not is_only_sound(cut.event)
+          and footage.needs(cut, @handles, frame)
+      }
+    }
+  }
+
   shots = checked.placed.filter(cut => cut.event.has_picture())
   Sheet { ..self, pulled: reels.pull_list(shots, @handles), is_picture_only: true }
+}
+
+spec fn is_only_sound(event: Event) -> Bool {
+  event.tracks.size > 0 and every track in event.tracks { track is :sound(_) }
 }
 
 fn uncounted_lines(checked: Report, pulled: [Reel], handles: Handles) -> List<Size> {
@@ -193,6 +226,7 @@ pub fn Sheet.text(self) -> Text {
   claim @uncounted.is_empty() or result.contains("WARNING: This is incomplete.")
   claim @likely_rate is none or result.contains("WARNING: The frame rate looks wrong")
   claim not @has_named_files or result.contains("Note: {files_note}")
+  claim not @is_picture_only or result.contains("Picture only. Sound is left out.")
 
   var lines = List<Text>()
   lines.push("Footage to keep for {@title}")
@@ -239,6 +273,7 @@ pub fn Sheet.spreadsheet(self) -> Text {
       and rows.size > @warnings().size
       and every at, warning in @warnings() { rows[1 + at] == ["", "", "", "", "", "", warning] }
       and (not @has_named_files or rows.has(["", "", "", "", "", "", files_note]))
+      and (not @is_picture_only or rows.has(["", "", "", "", "", "", picture_note]))
   }
 
   var rows = List<List<Text>>()

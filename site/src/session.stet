@@ -13,7 +13,14 @@ import ./timecode { Rate }
 import ./verdicts
 
 // The ticks are saved with their list, so that they can't be applied to another tab's.
-data Saved { text: Text, rate: Rate, handles: Handles, ticks: List<Text> = [], is_picture_only: Bool = false }
+data Saved {
+  text: Text,
+  rate: Rate,
+  handles: Handles,
+  ticks: List<Text> = [],
+  is_picture_only: Bool = false,
+}
+
 Saved is Json
 
 const first_visit = Saved {
@@ -78,7 +85,14 @@ pub live has_own_work = not @is_example and not @text.is_blank()
 task save {
   restart on @text, @rate, @handles, @ticks, @is_picture_only
 
-  latest = Saved { text: @text, rate: @rate, handles: @handles, ticks: @ticks.keys(), is_picture_only: @is_picture_only }
+  latest = Saved {
+    text: @text,
+    rate: @rate,
+    handles: @handles,
+    ticks: @ticks.keys(),
+    is_picture_only: @is_picture_only,
+  }
+
   if latest != @saved.value { @saved.set(latest) }
 }
 

@@ -45,6 +45,9 @@ pub type Verdicts {
 pub fn tick_for(reel: Str) -> Text { unicode.name_key(reel) }
 
 pub fn judge(checked: Report, sheet: Sheet, hand: [Card], ticks: Set<Text>) -> Verdicts {
+  // A card may be needed just for its sound.
+  proved require not sheet.is_picture_only
+
   spec events = checked.list.events
   spec unticked = result.loose.count(one => not one.is_ticked)
   claim identical(result.sheet, sheet)
