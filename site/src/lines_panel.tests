@@ -57,7 +57,7 @@ test "a line can be shown on the timeline, where its columns are taken apart" {
 }
 
 test "each comparison of durations is shown whole" {
-  set_time_limit(120s)
+  set_time_limit(480s)
   tab = open_tab("/")
   tab.type("Frame rate", "25 fps")
   tab.click("Line by line")

@@ -208,6 +208,7 @@ test "a pull list of the picture leaves out the sound, and says so wherever it g
 }
 
 test "the picture has its handles, and the box outlasts a reload, an edit and another list" {
+  set_time_limit(120s)
   tab = open_picture(scene)
   tab.type("Handles", "12")
   if each(false, true) { tab.reload() }
