@@ -38,11 +38,12 @@ or replaced. Each of the browser's tabs has its own.
   NONE and gets no channel from an AUD line.
 - A row with picture keeps all of its footage, with its handles, speed change and run-on. So one that
   has sound too still runs on under a transition that's only in the sound.
-- The ranges, their lines, "Used again", a reel's "More may be needed" and the figures at the top
-  follow those rows. The total's label says that it's for picture, and the tab, its copy and its
+- The ranges, their lines, "Used again", a reel's "More may be needed", and the reels and total at the
+  top follow those rows. The total's label says that it's for picture, and the tab, its copy and its
   download say "Picture only. Sound is left out."
 - "At least", the warnings and the note about AX files are those of the whole list.
-- With no reel left, the tab says that the list needs no picture, unless a row can't be read.
+- With no reel left, the tab says that the list needs no picture, unless a row can't be read. As with
+  any empty pull list, there's nothing to copy or download, and a search shows "No results" instead.
 - The check, the timeline, Line by line and Cards still have the sound. So a card that's needed only
   for its sound is still kept.
 
@@ -182,7 +183,7 @@ is where its proof stops.
   - Telling that a transition doesn't meet its event's shot, a finding's wording and the notes are only
     tested. So are how many problems there are, and the lines that they name for a gap, an overlap, a
     semicolon, a transition, AX rows, a reel or a speed change that's set aside.
-- **No listed footage is left out.** Every event's reel is in the pull list, apart from black. Its
+- **No listed footage is left out.** Every event's reel is in the whole pull list, apart from black. Its
   ranges have just the frames that its shots need, where those can be measured: the ones that they
   list, play at another speed or run on for under a transition, and their handles. Each frame that the
   monitor names is among them, unless it's black or its row lists too few. (cuts.stet, footage.stet,
@@ -203,12 +204,19 @@ is where its proof stops.
   ranges never touch, its total is the number of different frames in them, and the total to keep is
   the sum of the reels'. (reels.stet, spans.stet, pull_sheet.stet)
   - The "Used again" column is only tested.
-- **No card goes back too soon.** None is "Can go back" while a reel in the pull list is on it, while a
-  row can't be read, or while any row's reel, other than black, has neither a card nor a tick. A card
-  has just the reels that its names match, whatever is ticked, and they're marked as shared just when
-  another card matches them too. It's Keep just when it has one. Otherwise it has each reason for Hold
-  that applies and no other, and can go back just when there's none. Its sum is that of its reels, and
-  says "At least" just when the pull list is incomplete. (cards.stet, verdicts.stet, card_sheet.stet)
+- **"Picture only" has the picture, and no more.** Its reels are just those of the rows with picture,
+  apart from black. It has every frame that those rows need, where they can be measured, and none that
+  only a sound row needs. Its warnings and note are the whole list's. Its copy says that sound is left
+  out, and so do the rows of its download. (pull_sheet.stet)
+  - That the box chooses this sheet, that the page says so, and that the exports don't say so with the
+    box clear are only tested. So are each range's lines, and saying that no picture is needed.
+- **No card goes back too soon.** The cards are never judged by a pull list of the picture only. None
+  is "Can go back" while a reel in the pull list is on it, while a row can't be read, or while any
+  row's reel, other than black, has neither a card nor a tick. A card has just the reels that its names
+  match, whatever is ticked, and they're marked as shared just when another card matches them too. It's
+  Keep just when it has one. Otherwise it has each reason for Hold that applies and no other, and can
+  go back just when there's none. Its sum is that of its reels, and says "At least" just when the pull
+  list is incomplete. (cards.stet, verdicts.stet, card_sheet.stet)
   - Reading the typed lines, ignoring capitals and spaces, and telling black or a named file are only
     tested. So are the reasons' words, and the lines and counts in them.
 - **No reel is lost between the cards.** Each one in the pull list is under a card, or else on no card.
@@ -229,14 +237,15 @@ the list away (package.stet).
 
 Nothing is proved about panics. Overflows and indexes that the compiler can't rule out are checked at
 run time. session.stet, which passes the list, the rate, the handles, the cards and the ticks to the
-proved functions, is only tested, as is everything that the page draws and does.
+proved functions, is otherwise only tested, as is everything that the page draws and does.
 
 Generated lists are written out as text, and a model that goes frame by frame checks their verdict,
 total, copy and download. With one of five kinds of typo put in, they must lose no frame without a
 warning. Others have unnamed files, FCM lines, stray M2 lines or gaps, and must get just the right
-problems. Another model checks the verdicts of generated cards and ticks. The page tests read back its
-figures, tables and drawings, and two use lists of 2,000 events. All the test lists were written for
-this project, and none came from a real editing system.
+problems. Others have sound from the same reels, which must add nothing to "Picture only". Another
+model checks the verdicts of generated cards and ticks. The page tests read back its figures, tables
+and drawings, and two use lists of 2,000 events. All the test lists were written for this project, and
+none came from a real editing system.
 
 ## The code
 
