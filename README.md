@@ -148,96 +148,91 @@ Where there's doubt about footage, the page keeps more, or says that it doesn't 
 
 ## The rules, and what's proved
 
-These are proved for every input, for calls that return. The files are in site/src. Under each rule
-is where its proof stops.
+The rules below are proved for every input. Their files are in site/src. Three things that they rely
+on are only tested:
 
-- **No row vanishes.** Each becomes an event or a speed change, or is marked as unreadable. A reel has
-  one name and one way of counting. Each event becomes one cut, with its own spans. (edl.stet,
-  cuts.stet)
-  - Splitting a line into words, telling what looks like a timecode, reading the columns, and matching
-    a clip's name or a REEL, M2, AUD or FCM line to its rows are only tested, as is telling a REEL
-    line from a row. So the rules below take each row's reel, tracks, speed and FCM line on trust.
-- **No shot plays from outside its source.** The speed change that a row was given is set aside just
-  when its timecode exists, the source can be measured, and the one is outside the other. (timing.stet,
-  cuts.stet)
-  - That a stray M2 line gives way to a later one is only tested.
-- **All arithmetic is in whole frames, with end points excluded.** Two valid labels give the frames
-  from the first up to the second, at the chosen rate and in the reel's mode. If they're out of order,
-  they cross midnight, play in reverse or give no span, as above. At normal speed, a row is flagged
-  for its durations exactly when they differ. (timing.stet)
+- **Reading what you typed.** That's finding a row's timecodes, reel and tracks, matching clip names
+  and REEL, M2, AUD and FCM lines to their rows, telling which names mean black or a file, and reading
+  the cards. The proofs are about the list as it was read. If it's misread, the page can say "No
+  problems", give an exact total and let a card go back, and still be wrong. Limits, above, has such
+  cases, and REVIEWS.md has more.
+- **Printing the answers.** That's the timecodes, ranges, line numbers and wording on the page and in
+  the copies and downloads, and turning rows into CSV, except where a rule says what one contains.
+- **The page itself.** That's all that it draws, saves and does, and that it hands the latest list,
+  rate, handles, cards, ticks and "Picture only" to the proved code (session.stet).
+
+Any other gap is under its rule.
+
+- **No row vanishes.** Each line that counts as a row becomes a shot or a speed change, or is marked
+  as unreadable. A reel has one name and one way of counting. (edl.stet, cuts.stet)
+- **No speed change starts outside its shot.** One is set aside just when its timecode exists and is
+  outside its row's source, if that can be measured. One that starts inside may play beyond the source,
+  and those frames are kept. (timing.stet, cuts.stet)
+- **All arithmetic is in whole frames, with end points excluded.** Two valid timecodes give the frames
+  from the first up to the second. If they're out of order, they cross midnight, play in reverse or are
+  a mistake, as above. At normal speed, a row's durations are flagged just when they differ.
+  (timing.stet)
   - How far a speed change's durations may differ is only tested.
 - **Drop-frame skips labels without losing frames.** At every rate, each tick of a timecode clock is
   one frame later, each frame of the day has a label, and no two labels share a frame. (timecode.stet)
-  - Reading and writing a label's text is only tested.
 - **A skipped label is flagged.** So is any other label that names no frame, in a row or its speed
-  change, and no other label is. That goes by how its side is being counted, and a reel or a film
-  whose rows have semicolons is never counted as non-drop without a problem. (timing.stet,
-  findings.stet, report.stet)
-- **Gaps and overlaps are exact.** Every track in use is checked. A frame of the film is in a gap just
-  when no placed shot is on it, and in an overlap just when two or more are. (lanes.stet, spans.stet)
-- **"No problems" means what it says.** These are always problems, and nothing else is: an unreadable
-  row, a second title, a first FCM line or a semicolon that contradicts the counting, a bad timecode,
-  durations that are flagged, a transition that doesn't meet its event's shot or that follows an empty
-  stretch, AX rows with no name, a reel that FCM lines count both ways, a speed change that's set aside,
-  a gap in the picture and an overlap. (findings.stet, report.stet, disputes.stet)
-  - Telling that a transition doesn't meet its event's shot, a finding's wording and the notes are only
-    tested. So are how many problems there are, and the lines that they name for a gap, an overlap, a
-    semicolon, a transition, AX rows, a reel or a speed change that's set aside.
-- **No listed footage is left out.** Every event's reel is in the whole pull list, apart from black. Its
-  ranges have just the frames that its shots need, where those can be measured: the ones that they
-  list, play at another speed or run on for under a transition, and their handles. Each frame that the
-  monitor names is among them, unless it's black or its row lists too few. (cuts.stet, footage.stet,
-  reels.stet, playback.stet)
-  - Which names mean black is only tested.
-- **An incomplete pull list says so.** The total says "At least" just when a row can't be read, a
-  shot's footage can't be measured, a source at normal speed is too short to fill its place, a row
-  leaves a transition unclear, an AX row that may need footage has no name, FCM lines count a reel both
-  ways, or a speed change is set aside. So under an exact total, no frame comes from an unnamed file,
-  and no transition comes up from nothing once its track has had a shot. The copy of an incomplete list
-  has the warning, and so do the rows of the download. They warn of a likely wrong rate too, and say
-  how named files are told apart. The page copies and downloads nothing but such a sheet, or the
-  cards' verdicts. (pull_sheet.stet, app.stet)
-  - Turning those rows into CSV, the ranges that both exports print, telling that a file is named and
-    saying so only once, and that the sheet is the latest one are only tested. The claims in app.stet
-    rely on Stet's experimental model of a page.
-- **Footage that's used twice counts once.** No reel is listed twice, and black never is. A reel's
-  ranges never touch, its total is the number of different frames in them, and the total to keep is
-  the sum of the reels'. (reels.stet, spans.stet, pull_sheet.stet)
+  change, and no other label is. That goes by how the reel or the film is being counted. If its rows
+  have semicolons and it's counted as non-drop, that's a problem. (timing.stet, findings.stet,
+  report.stet)
+  - A semicolon on an M2 line isn't checked.
+- **Gaps and overlaps are exact.** On every track in use, a frame is in a gap just when no shot is on
+  it, and in an overlap just when two or more are. A row with a bad record timecode, or on no track,
+  isn't on any frame. (lanes.stet, spans.stet)
+- **"No problems" is said just when there's none of these** (findings.stet, report.stet, disputes.stet):
+  - an unreadable row, a second title, or an AX row with no name
+  - a bad timecode, durations that are flagged, or a speed change that's set aside
+  - a first FCM line or a row's semicolon that contradicts the counting, or a reel that FCM lines count
+    both ways
+  - a gap in the picture, an overlap, or a transition that follows an empty stretch
+  - a transition that doesn't meet its event's shot. Spotting that is only tested, as are the number of
+    problems and the notes.
+- **The pull list has just the frames that its rows need,** where those can be measured. They're the
+  frames that a row lists, plays at another speed or runs on for under a transition on its track, and
+  their handles. Every row's reel is listed, apart from black. So is each frame that the monitor names,
+  unless it's black or its row lists too few. (cuts.stet, footage.stet, reels.stet, playback.stet)
+- **Footage that's used twice counts once.** No reel is listed twice. A reel's ranges never touch, its
+  total is the number of different frames in them, and the total to keep is the sum of the reels'.
+  (reels.stet, spans.stet, pull_sheet.stet)
   - The "Used again" column is only tested.
-- **"Picture only" has the picture, and no more.** Its reels are just those of the rows with picture,
-  apart from black. It has every frame that those rows need, where they can be measured, and none that
-  only a sound row needs. Its warnings and note are the whole list's. Its copy says that sound is left
-  out, and so do the rows of its download. (pull_sheet.stet)
-  - That the box chooses this sheet, that the page says so, and that the exports don't say so with the
-    box clear are only tested. So are each range's lines, and saying that no picture is needed.
-- **No card goes back too soon.** The cards are never judged by a pull list of the picture only. None
-  is "Can go back" while a reel in the pull list is on it, while a row can't be read, or while any
-  row's reel, other than black, has neither a card nor a tick. A card has just the reels that its names
-  match, whatever is ticked, and they're marked as shared just when another card matches them too. It's
-  Keep just when it has one. Otherwise it has each reason for Hold that applies and no other, and can
-  go back just when there's none. Its sum is that of its reels, and says "At least" just when the pull
-  list is incomplete. (cards.stet, verdicts.stet, card_sheet.stet)
-  - Reading the typed lines, ignoring capitals and spaces, and telling black or a named file are only
-    tested. So are the reasons' words, and the lines and counts in them.
+- **The total says "At least" just when there's one of these** (pull_sheet.stet):
+  - an unreadable row, or an AX row that may need footage and has no name
+  - a shot whose footage can't be measured, or whose source at normal speed is too short for its place
+  - a transition that leaves it unclear which shot runs on, as above
+  - a reel that FCM lines count both ways, or a speed change that's set aside
+- **Warnings go with the pull list.** Its copy and its download say if it's incomplete or the rate looks
+  wrong, and how named files are told apart. The page copies and downloads nothing but a pull list or
+  the cards' verdicts. (pull_sheet.stet, app.stet)
+  - The claims in app.stet rely on Stet's experimental model of a page.
+- **"Picture only" has just what the rows with picture need,** where that can be measured. It has no
+  reel or frame that only a sound row needs. Its warnings and note are the whole list's, and its copy
+  and its download say that sound is left out. (pull_sheet.stet)
+  - That they don't say so with the box clear is only tested.
+- **A card is Keep just when one of its names matches a reel in the whole pull list,** with its sound,
+  whatever is ticked. Any other card has just the reasons for Hold that apply, and can go back just when
+  there's none. So none goes back while a row can't be read, or while a reel has neither a card nor a
+  tick. A card's sum is that of its reels, with "At least" just when the total has it. A reel is marked
+  as shared just when several cards match it. (cards.stet, verdicts.stet, card_sheet.stet)
 - **No reel is lost between the cards.** Each one in the pull list is under a card, or else on no card.
-  The copy names every reel, and every card with its verdict. The download has a row for each card, for
-  each of its reels and for each reel on no card. Both have the pull list's warnings and note, and say
-  that they're for this list alone. (verdicts.stet, card_sheet.stet)
-  - Which card a reel is under in the copy, the ranges, reasons, sums and marks in both exports, and
-    turning the rows into CSV are only tested. So is keeping and clearing the ticks. The check and the
-    pull list are never given the cards or the ticks, and a test sees that they don't change.
-- **Advice about the rate helps.** A rate's faults are the events with a label that it rules out, the
-  others whose durations are flagged, and a drop-frame setting that disagrees. A suggested rate has the
-  fewest, and fewer than the current one. It's given whenever there are faults and some rate halves
-  them. Of rates that tie, one that agrees with the list about drop-frame comes first. (rates.stet)
-  - Choosing the nearest of several that tie is only tested.
+  The copy and the download name every reel, and every card with its verdict. Both have the pull list's
+  warnings and note, and say that they're for this list alone. (verdicts.stet, card_sheet.stet)
+  - Which card a reel is under in the copy is only tested, as are the reasons, sums and marks in both.
+    So is that cards and ticks never change the check or the pull list.
+- **A suggested rate has the fewest faults.** A rate's faults are the events with a label that it rules
+  out or with durations that are flagged, and a drop-frame setting that disagrees. One is suggested just
+  when there are faults and some rate halves them. Of rates that tie, one that agrees with the list about
+  drop-frame comes first. (rates.stet)
+  - Choosing the nearest of several that still tie is only tested.
 
 The compiler checks that the page's code makes no request, and has no link or image that could carry
 the list away (package.stet).
 
-Nothing is proved about panics. Overflows and indexes that the compiler can't rule out are checked at
-run time. session.stet, which passes the list, the rate, the handles, the cards and the ticks to the
-proved functions, is otherwise only tested, as is everything that the page draws and does.
+Nothing is proved about a call that panics or never ends. Overflows and indexes that the compiler can't
+rule out are checked at run time.
 
 Generated lists are written out as text, and a model that goes frame by frame checks their verdict,
 total, copy and download. With one of five kinds of typo put in, they must lose no frame without a
