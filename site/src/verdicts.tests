@@ -155,3 +155,14 @@ test "the verdicts agree with a plain model" (day: Shoot) {
     }
   }
 }
+
+test "a comment that ends in “clip name” doesn't send a file's card back" {
+  list = """
+    001 AX V C 10:00:00:00 10:00:02:00 01:00:00:00 01:00:02:00
+    * {each("Old clip name", "PROXY CLIP NAME")}: C0009.MP4
+    * FROM CLIP NAME: C0001.MP4
+    """
+  found = verdicts_for(list, "SD 1: C0001.MP4\nSD 2: C0009.MP4")
+  expect found.sheet.pulled.map(reel => reel.name) == ["AX C0001.MP4"]
+  expect outline(found) == [(:keep, 1, 48), (:can_go_back, 0, 0)]
+}
