@@ -227,3 +227,26 @@ test "a speed change goes to the row that it's inside, though another's end is a
   ])
   expect edl.events.map(event => event.speed is not none) == [false, true]
 }
+
+const heading_words = ["FROM", "to", "Key", "CLIP", "name", "Old", "PROXY", "PHOTO", "2"]
+type HeadingWord = Int where 0 <= it <= 8
+type HeadingWords = List<HeadingWord> where it.size <= 2
+
+test "four headings name a clip, and any other changes nothing" (
+  before: HeadingWords,
+  after: HeadingWord?,
+) {
+  (start, end) = (before.map(at => heading_words[at]), after.map(at => " {heading_words[at]}"))
+  heading = "{start.join(" ")} Clip Name{end else ""}".trim()
+  comment = "{each("* ", "*", "> **  ", ",\"* ")}{heading}: x"
+  rows: List<Text> = ["1 AX V C {times}", "1 AX V D 012 {times}"]
+  edl = read_lines(rows + [comment, "* FROM CLIP NAME: a", "* TO CLIP NAME: b"])
+  clips: List<Text> = match heading.upper_ascii() {
+    "FROM CLIP NAME" | "CLIP NAME" => ["x", "b"]
+    "TO CLIP NAME" | "KEY CLIP NAME" => ["a", "x"]
+    else => ["a", "b"]
+  }
+
+  expect edl.events.map(event => event.clip) == clips
+  expect (meanings(edl)[2] == :comment) == not clips.has("x")
+}
