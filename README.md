@@ -103,8 +103,10 @@ Where there's doubt about footage, the page keeps more, or says that it doesn't 
 
 - **What's a reel?** Each name is one, whatever its capitals. Only the Cards tab groups names such as
   A001C003 by their prefix. BL, BLK and BLACK need no footage, and each named clip on AX is its own reel.
-  A row keeps the first FROM or TO CLIP NAME that's written for it. In a table with tabs, commas or
-  bars, a reel's name is its whole cell.
+  In a table with tabs, commas or bars, a reel's name is its whole cell.
+- **What names a clip?** The end of its row, or a `*` line with one of four headings: FROM CLIP NAME,
+  TO CLIP NAME, KEY CLIP NAME or plain CLIP NAME. Any other heading is a comment. A row keeps the first
+  that's written for it, though a dissolve on a row by itself takes a TO name over a FROM name.
 - **Files on AX.** A line such as `REEL AX IS CLIP C0001.MP4` names the AX row just above it, unless
   that row gets a clip name another way. One that's written below a later cut, or a later key's
   background, doesn't replace it. Below any other row, even one that's struck out, a REEL line is a
@@ -247,7 +249,7 @@ none came from a real editing system.
 | Job | Files in site/src |
 |-|-|
 | Frames | timecode, spans |
-| Reading a list | words, tracks, event, edl |
+| Reading a list | words, tracks, event, names, edl |
 | Checking it | timing, cuts, disputes, lanes, footage, reels, rates, report |
 | Judging the cards | cards, verdicts |
 | Putting it in words | phrases, findings, explain, pull_sheet, card_sheet |

@@ -2,6 +2,7 @@
 // checked at every rate.
 import unicode
 import ./event { Event, Speed, Times, Unreadable }
+import ./names { Heading }
 import ./timecode { Label, Mode, Rate }
 import ./timing
 import ./tracks
@@ -136,7 +137,6 @@ type Reader {
 // Clip names are about the rows since the last names, which begin at `start`. `taken` has the
 // headings that those rows have had.
 type Naming { start: Size = 0, taken: List<Heading> = [] }
-type Heading = from | to
 
 fn Reader.read_line(edit self, number: Size, text: Str, row: [Word]) -> Meaning {
   claim @edl.lines == old @edl.lines and keeps_lines(old @edl.events, @edl.events)
@@ -280,12 +280,9 @@ fn Reader.read_more_sound(edit self, channels: [Word]) -> Meaning {
   :more_sound(at)
 }
 
-// In an edit that goes from one clip to another, FROM names the first and TO or KEY the second. A
-// heading that comes again is left over from a row that's gone, so it changes nothing.
+// A heading that comes again is left over from a row that's gone, so it changes nothing.
 fn Reader.read_comment(edit self, text: Str) -> Meaning {
-  written = text.cut(':').0.upper_ascii()
-  if not written.ends_with("CLIP NAME") { return :comment }
-  heading: Heading = if written.contains("TO ") or written.contains("KEY ") { :to } else { :from }
+  heading = names.heading_of(text) else return :comment
   if @naming.taken.has(heading) { return :comment }
 
   rows = @latest_edit().filter(at => at >= @naming.start)
