@@ -345,3 +345,22 @@ test "the reels on no card run on to a second page, and ticking all takes those 
   tab.type(cards_field, "A001")
   expect loose(tab) == [("VO", true)]
 }
+
+test "a card is held when the list names its file, though the file's row has a reel" {
+  list = """
+    001 A001 V C 10:00:00:00 10:00:02:00 01:00:00:00 01:00:02:00
+    * FROM CLIP NAME: C0002.MP4
+    * FROM CLIP NAME: ZOOM0001.WAV
+    """
+  tab = open_cards(list, "A001\nSD 2: C0002.MP4\nSD 3: ZOOM0001.WAV\nSD 4: C0004.MP4")
+  reasons = ["The list names C0002.MP4 on line 2.", "The list names ZOOM0001.WAV on line 3."]
+  expect shown(tab)
+    == [
+      "A001 | Keep | 1 reel · 48 frames",
+      "SD 2 | Hold | {reasons[0]}",
+      "SD 3 | Hold | {reasons[1]}",
+      "SD 4 | Can go back",
+    ].join(" | ")
+  expect everywhere(tab).all(text => reasons.all(reason => text.contains(reason)))
+  expect tab.is_visible("No problems") and figures(tab)[3] == "48 frames"
+}
