@@ -166,3 +166,36 @@ test "a comment that ends in “clip name” doesn't send a file's card back" {
   expect found.sheet.pulled.map(reel => reel.name) == ["AX C0001.MP4"]
   expect outline(found) == [(:keep, 1, 48), (:can_go_back, 0, 0)]
 }
+
+// `start` and `end` go around a file's name. `names_it` is false if the line is only a comment.
+table Writing  | start: Str               | end: Str | names_it: Bool {
+  from         | "* FROM CLIP NAME: "     | ""       | true
+  to           | "*to clip name:"         | ""       | true
+  keyed        | "> * KEY CLIP NAME: "    | ""       | true
+  unstarred    | "CLIP NAME: "            | ""       | true
+  in_a_cell    | "\"* FROM CLIP NAME: "   | "\",,"   | true
+  reel_line    | "REEL AX IS CLIP "       | ""       | true
+  other_reel   | "REEL CLIP1 IS CLIP "    | ""       | true
+  cut          | "1 AX V C TIMES "        | ""       | true
+  dissolve     | "1 AX V D 012 TIMES "    | ""       | true
+  row_on_reel  | "2 A001 A C TIMES "      | ""       | true
+  black_row    | "3 BL V C TIMES "        | ""       | true
+  beside_notes | "4,AX,V,C,TIMES,take 2," | ",good"  | true
+  struck_out   | "* 5 AX V C TIMES "      | ""       | false
+  old_name     | "* Old clip name: "      | ""       | false
+  remark       | "* We may want "         | ""       | false
+}
+
+test "a card can go back just when no line gives its file as a clip's name" (
+  written: List<(Writing, Few)>,
+) {
+  times = "10:00:00:00 10:00:01:00 01:00:00:00 01:00:01:00"
+  lines = written.map(((way, file)) => "{way.start.replace("TIMES", times)}F{file}.mov{way.end}")
+  list = "9 A001 V C {times}\n{lines.join("\n")}"
+  typed = each("A: F0.mov\nB: F1.mov\nC: F2.mov", "f0\nf1\nf2", "AX F0.mov\nAX F1.mov\nAX F2.mov")
+  loose = verdicts_for(list, typed).loose.map(one => one.reel.name)
+  for file, card in verdicts_for(list, typed, ticked: loose).judged {
+    is_named = written.any(((way, other)) => way.names_it and other == file)
+    expect (card.verdict == :can_go_back) == not is_named
+  }
+}
