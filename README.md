@@ -68,8 +68,13 @@ where you can tick them as Elsewhere. A tick never takes a reel off a card.
 | Verdict | When |
 |-|-|
 | Keep | A reel in the pull list is on it, even one with 0 frames. Its sum has the handles, and says "At least" whenever the pull list is incomplete. |
-| Hold | Otherwise, for each of these that applies: the list has no events, a row can't be read, the picture has a gap, AX rows have no name, a reel on no card isn't ticked, or the card matches a reel that's read as black. |
+| Hold | Otherwise, for each of these that applies: the list has no events, a row can't be read, the picture has a gap, AX rows have no name, a reel on no card isn't ticked, the card matches a reel that's read as black, or it matches a clip's name that's written in the list. |
 | Can go back | Otherwise. Other problems hold no card. |
+
+A clip's name is written under one of the four headings below, on a REEL line, or at the end of a row
+that can be read. There each of a table's cells counts as a name. It holds its card even if its row has
+a reel, or no row keeps it, and a heading or a REEL line counts with or without a `*`. The reason gives
+the name and its line, and ticks don't lift it.
 
 The tab, its copy and its download have every card and every reel, the pull list's warnings and note,
 and a reminder that the verdicts are for this list alone. Cards and ticks never change the check, the

@@ -2,7 +2,7 @@
 import ./phrases
 import ./pull_sheet { Sheet }
 import ./reels { Reel }
-import ./verdicts { Judged, Loose, Reason, Verdicts }
+import ./verdicts { Judged, Loose, Mention, Reason, Verdicts }
 
 pub const scope_note = "These verdicts are for this list alone. Another cut may need other cards."
 
@@ -26,7 +26,19 @@ pub fn why(reason: Reason) -> Text {
     :unticked(1) => "1 reel on no card isn't ticked as Elsewhere."
     :unticked(count) => "{count.with_commas()} reels on no card aren't ticked as Elsewhere."
     :black(reels) => "This card matches {phrases.series(reels)}, which the list reads as black."
+    :named(mentions) => where_named(mentions)
   }
+}
+
+fn where_named(mentions: [Mention]) -> Text {
+  var lines_by_name = Map<Text, List<Size>>()
+  for mention in mentions {
+    lines_by_name.get_or_insert(mention.name, []).push(mention.line)
+  }
+
+  lines_by_name
+    .map((name, lines) => "The list names {name} on {phrases.every_line(lines)}.")
+    .join(" ")
 }
 
 fn details(card: Judged, sheet: Sheet) -> List<Text> {

@@ -96,3 +96,14 @@ test "each export has every card's verdict and reasons, and every reel in its pl
     }
   }
 }
+
+test "a card that's held for its files is told each name, and each line once" {
+  list = """
+    1,A001,10:00:00:00,10:00:01:00,01:00:00:00,01:00:01:00,C0001.MP4,good
+    * FROM CLIP NAME: C0002.MP4
+    REEL AX IS CLIP C0001.MP4
+    * TO CLIP NAME: C00012.MP4
+    """
+  expect verdicts_for(list, "SD: c0001, C0002.MP4", ticked: ["A001"]).judged[0].reasons.map(why)
+    == ["The list names C0001.MP4 on lines 1 and 3. The list names C0002.MP4 on line 2."]
+}

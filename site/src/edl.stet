@@ -23,8 +23,9 @@ pub type Meaning =
   | unknown
   | unreadable(Unreadable)
 
-// Lines count from 1, as they do in the editor.
-pub data Line { key number: Size, text: Text, meaning: Meaning }
+// Lines count from 1, as they do in the editor. `names` has each way to read a clip's name that's
+// written on the line, even if no row keeps it.
+pub data Line { key number: Size, text: Text, meaning: Meaning, names: List<Text> }
 
 // Blank lines are left out. `mode` is how the list says that its record timecode is counted.
 pub data Edl {
@@ -62,9 +63,11 @@ pub fn read(text: Str) -> Edl {
     plain = with_plain_spaces(line)
     row = words.split(plain)
     if row.is_empty() { continue }
-    single_spaced = plain.words().list().join(" ")
+    single_spaced = words.single_spaced(plain)
     meaning = reader.read_line(index + 1, single_spaced, row) catch why { :unreadable(why) }
-    reader.edl.lines.push(Line { number: index + 1, text: line, meaning })
+    var written = names.in_note(plain, row)
+    if meaning is :event(at) { written.append(names.at_the_end(reader.edl.events[at], row)) }
+    reader.edl.lines.push(Line { number: index + 1, text: line, meaning, names: written })
   }
 
   var edl = take reader.edl

@@ -1,6 +1,7 @@
 // Puts the pull list's reels on the cards in hand, and says which cards can go back.
 import unicode
 import ./cards { Card }
+import ./edl { Line }
 import ./event { Event }
 import ./pull_sheet { Sheet }
 import ./reels { Reel }
@@ -20,6 +21,10 @@ pub type Reason =
   | unnamed(List<Size>)
   | unticked(reels: Size)
   | black(reels: List<Text>)
+  | named(List<Mention>)
+
+// A clip's name, and a line that it's written on.
+pub data Mention { name: Text, line: Size }
 
 pub data Held { reel: Reel, is_shared: Bool }
 
@@ -64,6 +69,13 @@ pub fn judge(checked: Report, sheet: Sheet, hand: [Card], ticks: Set<Text>) -> V
       or every reel in sheet.pulled { not is_on(reel.name, card, events) }
   }
 
+  // Nor while the list gives one of its files as a clip's name, whatever is ticked.
+  claim every at, card in hand {
+    result.judged[at].verdict != :can_go_back or every line in checked.list.lines {
+      every name in line.names { not card.matches(cards.key_of(name)) }
+    }
+  }
+
   // Nor while any row's footage has neither a card nor a tick.
   claim if reels.are_pulled(sheet.pulled, checked.placed, sheet.handles)
       and any card in result.judged { card.verdict == :can_go_back } {
@@ -102,6 +114,7 @@ fn judge_each(hand: [Card], located: [Located], checked: Report, unticked: Size)
 
   doubts = doubts_about(checked, unticked)
   blacks = black_reels(checked.list.events)
+  written = written_names(checked.list.lines)
   var judged = List<Judged>()
   for at, card in hand {
     invariant judged.size == at and every done, earlier in judged {
@@ -111,7 +124,7 @@ fn judge_each(hand: [Card], located: [Located], checked: Report, unticked: Size)
 
     held = on_card(located, at)
 
-    one = judge_card(card, held, doubts, blacks)
+    one = judge_card(card, held, doubts, blacks, written)
     prove held.size > 0 or has_the_doubts(one.reasons, checked, unticked)
     prove is_judged(one, card, checked, unticked)
     judged.push(one)
@@ -153,7 +166,17 @@ spec fn is_judged(judged: Judged, card: Card, checked: Report, unticked: Int) ->
       judged.verdict == (if judged.reasons.is_empty() { :can_go_back } else { :hold })
         and has_the_doubts(judged.reasons, checked, unticked)
         and judged.reasons.any(reason => reason is :black(_)) == is_black
+        and judged.reasons.any(reason => reason is :named(_)) == is_named(card, checked.list.lines)
     }
+}
+
+// A clip's name is matched as it would be in the pull list, with or without AX.
+spec fn is_named(card: Card, lines: [Line]) -> Bool {
+  any line in lines {
+    any name in line.names {
+      card.matches(cards.key_of(name)) or card.matches(cards.key_of("AX {name}"))
+    }
+  }
 }
 
 // Each of these reasons is given just when it applies.
@@ -255,10 +278,37 @@ fn black_reels(events: [Event]) -> List<Text> {
   Set.of(events.filter(event => event.is_black()).map(event => event.reel)).keys()
 }
 
+// The keys are worked out once, since every card is tried against them.
+data Written { mention: Mention, key: Text, file_key: Text }
+
+fn Written.is_on(self, card: Card) -> Bool { card.matches(@key) or card.matches(@file_key) }
+
+fn written_names(lines: [Line]) -> List<Written> {
+  claim every card: Card { result.any(one => one.is_on(card)) == is_named(card, lines) }
+
+  lines.flat_map(line => line.names.map(name => Written {
+    mention: Mention { name, line: line.number },
+    key: cards.key_of(name),
+    file_key: cards.key_of("AX {name}"),
+  }))
+}
+
+// A line is only given once, though its name can be read in several ways.
+fn mentions_of(card: Card, written: [Written]) -> List<Mention> {
+  claim result.is_empty() == not written.any(one => one.is_on(card))
+
+  var found = List<Mention>()
+  for one in written {
+    if one.is_on(card) and found.last()?.line != one.mention.line { found.push(one.mention) }
+  }
+
+  found
+}
+
 // The reasons that hold every card which has no reels.
 fn doubts_about(checked: Report, unticked: Size) -> List<Reason> {
   claim has_the_doubts(result, checked, unticked)
-  claim every reason in result { reason is not :black(_) }
+  claim every reason in result { reason is not :black(_) | :named(_) }
 
   var found = List<Reason>()
   if checked.list.events.is_empty() { found.push(:no_events) }
@@ -275,10 +325,17 @@ fn doubts_about(checked: Report, unticked: Size) -> List<Reason> {
   found
 }
 
-fn judge_card(card: Card, held: [Held], doubts: [Reason], blacks: [Text]) -> Judged {
-  claim if held.is_empty() and every reason in doubts { reason is not :black(_) } {
+fn judge_card(
+  card: Card,
+  held: [Held],
+  doubts: [Reason],
+  blacks: [Text],
+  written: [Written],
+) -> Judged {
+  claim if held.is_empty() and every reason in doubts { reason is not :black(_) | :named(_) } {
     result.reasons.any(reason => reason is :black(_))
-      == any reel in blacks { card.matches(cards.key_of(reel)) }
+        == (any reel in blacks { card.matches(cards.key_of(reel)) })
+      and result.reasons.any(reason => reason is :named(_)) == written.any(one => one.is_on(card))
   }
 
   if not held.is_empty() {
@@ -288,6 +345,8 @@ fn judge_card(card: Card, held: [Held], doubts: [Reason], blacks: [Text]) -> Jud
   var reasons: List<Reason> = doubts
   matched = blacks.filter(reel => card.matches(cards.key_of(reel)))
   if not matched.is_empty() { reasons.push(:black(matched)) }
+  mentions = mentions_of(card, written)
+  if not mentions.is_empty() { reasons.push(:named(mentions)) }
   verdict: Verdict = if reasons.is_empty() { :can_go_back } else { :hold }
   Judged { name: card.name, verdict, held: [], reasons }
 }

@@ -44,4 +44,6 @@ pub fn cells(words: [Word]) -> List<List<Word>> {
   found.values()
 }
 
+pub fn single_spaced(text: Str) -> Text { text.words().list().join(" ") }
+
 pub fn join(words: [Word]) -> Text { words.map(word => word.text).join(" ") }
