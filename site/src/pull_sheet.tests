@@ -538,3 +538,23 @@ test "the picture's sheet has the warnings and the note that come from the sound
   // The row that's in doubt can't add to A001's picture.
   expect whole.pulled[0].unsure_lines == [3] and sheet.pulled[0].unsure_lines.is_empty()
 }
+
+test "a speed change goes to the picture, whichever of its event's rows comes first" {
+  row = "001 A001 V C 10:00:00:00 10:00:02:00 01:00:00:00 01:00:02:00"
+  sound = row.replace(" V ", " A ")
+  sheet = picture_of("{each("{sound}\n{row}", "{row}\n{sound}")}\nM2 A001 048.0 10:00:00:00")
+  expect sheet.text().ends_with("A001: 96 frames\n  10:00:00:00 to 10:00:04:00  96 frames\n")
+}
+
+test "a dissolve into a speed change keeps the frames that it plays" {
+  rows = """
+    001 A001 V C     10:00:00:00 10:00:02:00 01:00:00:00 01:00:02:00
+    002 A001 V C     10:00:02:00 10:00:02:00 01:00:02:00 01:00:02:00
+    002 A001 V D 012 10:00:02:00 10:00:04:00 01:00:02:00 01:00:04:00
+    """
+  fast = "{rows}\n{each("", "M2 A001 024.0 10:00:02:00\n")}M2 A001 048.0 10:00:02:00"
+  expect sheet_of(fast, :fps24).text().lines().last() == "  10:00:00:00 to 10:00:06:00  144 frames"
+
+  slow = "{rows.replace("10:00:04:00", "10:00:03:00")}\nM2 A001 012.0 10:00:02:00"
+  expect problem_lines(slow, :fps24).is_empty() and sheet_of(slow, :fps24).total() == "72 frames"
+}
