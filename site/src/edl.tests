@@ -250,3 +250,44 @@ test "four headings name a clip, and any other changes nothing" (
   expect edl.events.map(event => event.clip) == clips
   expect (meanings(edl)[2] == :comment) == not clips.has("x")
 }
+
+type Place = Int where 0 <= it <= 1
+data Part { reel: Place, start: Place, has_length: Bool, has_picture: Bool }
+type Parts = List<Part> where it.size <= 6
+
+test "M2 lines go in order, or if there are too few, to rows with a length and then to picture" (
+  parts: Parts,
+  is_slowed: List<Bool>,
+) {
+  // A shot in reverse starts from near its end, which an empty row doesn't have.
+  is_reversed = each(false, true)
+  var rows = List<Text>(), speeds = List<Text>(), slowed = List<Part>()
+  for at, part in parts {
+    (reel, hour, end) = ("R{part.reel}", "1{part.start}:00:0", Int(part.has_length))
+    columns = "1 {reel} {if part.has_picture { "V" } else { "A" }} C"
+    rows.push("{columns} {hour}0:00 {hour}{end}:00 01:00:00:00 01:00:0{end}:00")
+    if is_slowed.get(at) == true and (part.has_length or not is_reversed) {
+      speeds.push("M2 {reel} {if is_reversed { "-12 {hour}0:20" } else { "12 {hour}0:00" }}")
+      slowed.push(part)
+    }
+  }
+
+  edl = read_lines(rows + speeds)
+  for turn, part in slowed {
+    place = (part.reel, part.start)
+    var rivals = List<Size>()
+    for at, other in parts {
+      if (other.reel, other.start) == place { rivals.push(at) }
+    }
+
+    if rivals.size > slowed.count(other => (other.reel, other.start) == place) {
+      rivals.sort_by(at => (not parts[at].has_length, not parts[at].has_picture))
+    }
+
+    row = rivals[slowed[..turn].count(other => (other.reel, other.start) == place)]
+    expect edl.events[row].speed?.line == rows.size + turn + 1
+    expect edl.lines[rows.size + turn].meaning == :speed(row)
+  }
+
+  expect edl.events.count(event => event.speed is not none) == speeds.size
+}
