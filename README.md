@@ -96,6 +96,7 @@ Each of these can lose footage while the total looks exact, and so can let a car
 | With only spaces between columns, `Card A` before the timecodes is the reel Card on sound 1, which "Picture only" leaves out. | Divide the columns with tabs or commas, or write `Card_A`. |
 | `101,V` is event 101 on a reel called V. | Give the row an event number, as in `1,101,V`. |
 | A speed is taken as it's written. At 059.9 on 29.97, a minute keeps 3,594 frames and not 3,600, unless its row lists them. | Write 060.0, or add handles. |
+| When an event's rows start on one reel and frame, and some have no M2 line, the list can't say whose the speed is. One that's meant for the sound or the empty row goes to the picture or the row with a length. | Give each of those rows an M2 line, in their order, even at normal speed. |
 | A row whose timecodes have no separators may only be noted as ignored. | Read the notes in The check, and put the colons in. |
 | A row that has run onto the end of a `*` line is part of that comment. | Compare the number of events with your editing system's, and put the row on its own line. |
 | A row above every FCM line is under neither kind, so a later FCM line can change how its reel is counted, and hide a skipped label that's written with colons. | Put an FCM line above the first row. |
@@ -139,6 +140,9 @@ Where there's doubt about footage, the page keeps more, or says that it doesn't 
   several rows, it goes to the one from its reel whose source is nearest to its timecode. If that's
   outside its row's source, counting both ends as inside, it's a problem on its own line. It isn't
   applied, so the row is read as it would be without it, and the pull list is incomplete.
+- **Rows that start on one reel and frame** take their event's M2 lines in order. If there are more of
+  them than lines, rows with a length in the film come before empty ones, and then picture before sound.
+  A line never goes to a row below it.
 - **Is an empty sound track a gap?** It's noted as silence, and isn't counted as a problem. Gaps are
   looked for between the first frame on any track and the last. A key has a track of its own.
 - **When is a rate likely wrong?** When another has at most half as many faults. The page never

@@ -70,7 +70,9 @@ pub fn read(text: Str) -> Edl {
     reader.edl.lines.push(Line { number: index + 1, text: line, meaning, names: written })
   }
 
+  reader.end_edit()
   var edl = take reader.edl
+  point_at_speeds(edit edl.lines, edl.events)
   if edl.events.any(event => event.record.is_marked_drop()) { edl.mode = :drop }
   settle_reels(edit edl.events)
   edl
@@ -171,7 +173,7 @@ fn Reader.read_line(edit self, number: Size, text: Str, row: [Word]) -> Meaning 
   }
 
   @add_event(event.parse(number, row) catch why {
-    @edit_start = @edl.events.size
+    @end_edit()
     @file_above = none
     fail why
   })
@@ -216,14 +218,17 @@ fn Reader.add_event(edit self, take event: Event) -> Meaning {
     else => if @stated_mode == @edl.mode { none } else { @stated_mode }
   }
 
-  if event.number.is_empty() or @edl.events.last()?.number != event.number {
-    @edit_start = @edl.events.size
-  }
+  if event.number.is_empty() or @edl.events.last()?.number != event.number { @end_edit() }
 
   if not @naming.taken.is_empty() { @naming = Naming { start: @edl.events.size } }
   if event.is_plain_ax() { @file_above = @edl.events.size }
   @edl.events.push(event)
   :event(@edl.events.size - 1)
+}
+
+fn Reader.end_edit(edit self) {
+  share_out_speeds(edit @edl.events[@edit_start..])
+  @edit_start = @edl.events.size
 }
 
 // The positions of the latest edit's events. There are none after a row that couldn't be read,
@@ -264,6 +269,60 @@ fn takes_speed(event: Event, reel: Str, speed: Speed) -> Bool {
   earlier = event.speed else return true
   timing.starts_inside(earlier, event.source, any_rate) == false
     and timing.starts_inside(speed, event.source, any_rate) == true
+}
+
+// M2 lines are handed out in order as they're read. Only at the end of their edit is it known
+// whether there were enough for all the rows that start on one frame of a reel.
+fn share_out_speeds(edit rows: [Event]) {
+  claim every at, row in rows { identical(row, Event { ..(old rows)[at], speed: row.speed }) }
+
+  if rows.all(row => row.speed is none) { return }
+  var by_start = Map<(Text, Label), List<Size>>()
+  for at, row in rows {
+    by_start.get_or_insert((unicode.name_key(row.reel), row.source.start.label), []).push(at)
+  }
+
+  for _, rivals in by_start {
+    speeds = rivals.filter_map(at => rows[at].speed).sorted_by(speed => speed.line)
+    if speeds.size == rivals.size { continue }
+    ranked = rivals.sorted_by(at => (rows[at].is_empty(), not rows[at].has_picture()))
+    shared = first_that_fit(speeds, ranked, rows) else continue
+    for at in rivals { rows[at].speed = shared.get(at) }
+  }
+}
+
+// Each speed change takes the first free row that's above it, and that it starts inside. It's none
+// if one is left over.
+fn first_that_fit(speeds: [Speed], ranked: [Size], rows: [Event]) -> Map<Size, Speed>? {
+  var shared = Map<Size, Speed>()
+  for speed in speeds {
+    row = try ranked.first_where(at => {
+      not shared.has(at) and rows[at].line < speed.line and distance(rows[at].source, speed) == 0
+    })
+
+    shared[row] = speed
+  }
+
+  shared
+}
+
+// An M2 line is explained by the row that has its speed in the end.
+fn point_at_speeds(edit lines: [Line], events: [Event]) {
+  claim every at, line in lines {
+    identical(line, (old lines)[at])
+      or (line.number == (old lines)[at].number
+        and line.meaning is :speed(_)
+        and (old lines)[at].meaning is :speed(_))
+  }
+
+  var rows = Map<Size, Size>()
+  for at, event in events {
+    if event.speed is some(speed) { rows[speed.line] = at }
+  }
+
+  for edit line in lines {
+    if line.meaning is :speed(_) and rows.get(line.number) is some(at) { line.meaning = :speed(at) }
+  }
 }
 
 // CMX 3600 has no code for the third and fourth channels, so a line such as `AUD 3 4` adds them.

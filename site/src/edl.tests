@@ -291,3 +291,17 @@ test "M2 lines go in order, or if there are too few, to rows with a length and t
 
   expect edl.events.count(event => event.speed is not none) == speeds.size
 }
+
+test "a speed change doesn't go to a row below it, or to one that it starts outside" {
+  sound = "1 A A C 10:00:00:00 10:00:02:00 01:00:00:00 01:00:02:00"
+  picture = "1 A V C 10:00:00:00 10:00:01:00 01:00:00:00 01:00:01:00"
+  lines: List<Text> =
+    each([sound, "M2 A 048.0 10:00:00:00", picture], [sound, picture, "M2 A -024.0 10:00:01:23"])
+  expect read_lines(lines).events.map(event => event.speed is not none) == [true, false]
+}
+
+test "a speed change goes to the picture, whatever ends its event or gives the other row sound" {
+  rows = "1 A NONE C {times}\nAUD 3\n1 a V C {times}\nM2 A 048.0 14:02:10:00"
+  edl = read("{rows}\n{each("", "2 A V C {times}", "1 A V C")}")
+  expect edl.events[0].speed is none and edl.events[1].speed is not none
+}

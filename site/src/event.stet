@@ -56,6 +56,9 @@ pub fn Event.has_picture(self) -> Bool {
   @tracks.is_empty() or @tracks.has(:picture) or @tracks.has(:key)
 }
 
+// It takes no time in the film, like the row that a dissolve usually leaves.
+pub fn Event.is_empty(self) -> Bool { @record.start.label == @record.end.label }
+
 // AX stands for any file that has no reel. Once a list is read, a file that has a name has it in
 // its reel, as in AX C0001.MP4.
 pub fn Event.is_plain_ax(self) -> Bool { @reel.upper_ascii() == "AX" }
