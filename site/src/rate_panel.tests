@@ -1,5 +1,5 @@
 import test_tabs { BrowserTab, css }
-import ./helpers { open_with }
+import ./helpers { figures, finding_titles, open_with }
 
 with test_tabs
 
@@ -62,4 +62,48 @@ test "the warning about the rate goes with the copy and the download" {
   expect "{tab.copied() else ""}".contains("WARNING: {warning}")
   tab.click("Download CSV")
   expect tab.downloads()[0].text().contains(warning)
+}
+
+// How many of the pull list, its copy and its download say that the counts may be wrong.
+fn places_that_warn(tab: BrowserTab) -> Int {
+  tab.click("Footage to keep")
+  tab.click("Copy")
+  tab.click("Download CSV")
+  download = tab.downloads().last() else panic("nothing was downloaded")
+  places: List<Text> = [tab.texts(css(".details"))[0], "{tab.copied() else ""}", download.text()]
+  places.count(text => text.contains("has no drop-frame, so these counts may be wrong."))
+}
+
+test "a skipped label on a drop-frame reel isn't put down to the rate" {
+  set_time_limit(120s)
+  tab = open_with("""
+    FCM: NON-DROP FRAME
+    001 B001 V C 11:00:00:00 11:00:02:00 01:00:00:00 01:00:02:00
+    FCM: DROP FRAME
+    002 A001 V C 10:01:00:00 10:01:02:00 01:00:02:00 01:00:04:00
+    """)
+  tab.type("Frame rate", "29.97 / 30 non-drop")
+  expect finding_titles(tab) == ["10:01:00:00 is a skipped label"]
+  expect figures(tab)[3] == "At least 60 frames" and tab.count(css(".advice")) == 0
+  tab.click("Which rate?")
+  expect not tab.has_text(css(".conclusion"), "25 fps") and places_that_warn(tab) == 0
+
+  tab.type("Frame rate", "25 fps")
+  expect tab.texts(css(".finding .link")) == ["Line 3"] and tab.is_visible("1 problem")
+  expect places_that_warn(tab) == 3
+}
+
+test "a source's semicolons count against a rate that has no drop-frame" {
+  set_time_limit(120s)
+  tab = open_with("001 A001 V C 10:00:00;00 10:00:02;00 01:00:00:00 01:00:02:00")
+  expect finding_titles(tab) == ["10:00:00;00 is written as drop-frame"]
+  expect places_that_warn(tab) == 3
+  tab.click("Which rate?")
+  expect column(tab, 2) == ["", "", "Fits", "Fits", "", "", "Fits", "Fits"]
+  expect column(tab, 5)[1..3] == ["Disagrees with 1 event", "Not stated"]
+  expect tab.texts(css(".conclusion")) == ["At 23.976 / 24 fps, 1 event is on a drop-frame reel."]
+
+  tab.click("Switch to 29.97 / 30 non-drop")
+  expect tab.is_visible("No problems") and figures(tab)[3] == "60 frames"
+  expect places_that_warn(tab) == 0 and tab.count(css(".alert.warning")) == 0
 }
