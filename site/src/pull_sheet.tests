@@ -558,3 +558,37 @@ test "a dissolve into a speed change keeps the frames that it plays" {
   slow = "{rows.replace("10:00:04:00", "10:00:03:00")}\nM2 A001 012.0 10:00:02:00"
   expect problem_lines(slow, :fps24).is_empty() and sheet_of(slow, :fps24).total() == "72 frames"
 }
+
+// Each place where a row can be marked as drop-frame, or as non-drop.
+type Mark = drop_fcm | non_drop_fcm | source_in | source_out | record_in | record_out | speed
+
+test "a rate without drop-frame objects and warns just when something is marked as drop-frame" (
+  rows: List<(Card, Mark?)>,
+) {
+  var text = ""
+  for at, (card, mark) in rows {
+    (start, end) = (Rate.fps24.timecode(24 * at), Rate.fps24.timecode(24 * at + 24))
+    stamps = [Mark.source_in, :source_out, :record_in, :record_out].map(place => {
+      written = if place is :source_in | :record_in { start } else { end }
+      if mark == place { "{written[..8]};00" } else { written }
+    })
+
+    if mark == :drop_fcm { text.add("FCM: DROP FRAME\n") }
+    if mark == :non_drop_fcm { text.add("FCM: NON-DROP FRAME\n") }
+    text.add("{at} {card.written} V C {stamps.join(" ")}\n")
+    if mark == :speed { text.add("M2 {card.written} 012.0 {start[..8]};00\n") }
+  }
+
+  rate = each(Rate.fps24, :fps25, :fps48, :fps50, :fps30, :fps60_drop)
+  is_marked = text.has(';') or text.contains("FCM: DROP")
+  lacks_drop = rate.per_second is 24 | 25 | 48 | 50
+  checked = report.check(edl.read(text), rate)
+  whole = prepare(checked, "Test", 0, none)
+  for sheet in [whole, whole.picture_only(checked)] {
+    for export in [sheet.text(), sheet.spreadsheet()] {
+      expect export.contains("counts may be wrong") == (is_marked and lacks_drop)
+    }
+  }
+
+  if lacks_drop { expect checked.problems.is_empty() == not is_marked }
+}

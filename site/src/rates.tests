@@ -74,3 +74,20 @@ test "a speed change that isn't applied is no evidence for a rate" {
   expect suggested("{row}\nM2 A 050.0 10:00:00:00", :fps24) == :fps25
   expect suggested("{row}\nM2 A 050.0 10:30:00:00", :fps24) is none
 }
+
+test "skipped labels on drop-frame reels never get a rate without drop-frame suggested" (
+  shots: List<(Bool, Bool)>,
+) {
+  // The last shot's frame 24 counts against 24 fps.
+  var text = "FCM: NON-DROP FRAME\n"
+  for (is_skipped, has_semicolons) in shots {
+    source = if is_skipped { "10:01:00:00 10:01:01:00" } else { "10:00:00:00 10:00:01:00" }
+    mode = if has_semicolons { "NON-DROP" } else { "DROP" }
+    written = if has_semicolons { source.replace(":", ";") } else { source }
+    text.add("FCM: {mode} FRAME\nA {written} 01:00:00:00 01:00:01:00\n")
+  }
+
+  text.add("FCM: NON-DROP FRAME\nB 10:00:00:24 10:00:01:24 01:00:00:00 01:00:01:00")
+  better = suggested(text, each(Rate.all))
+  expect shots.is_empty() or better is none or better?.per_second is some(30 | 60)
+}
