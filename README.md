@@ -152,6 +152,10 @@ Where there's doubt about footage, the page keeps more, or says that it doesn't 
   semicolon but is being counted as non-drop is a problem. So is a reel, other than black, that has
   rows under both kinds of FCM line, whatever the rate or their semicolons. That makes the pull list
   incomplete.
+- **24, 25, 48 and 50 fps have no drop-frame.** There, any FCM line that says drop-frame is a problem,
+  and so is the first semicolon in a row's timecodes, even in black or a speed change. The pull list
+  warns that its counts may be wrong. If the record isn't drop-frame, each event on a reel that is counts
+  as a fault of those rates, besides any other fault that it has.
 - **Midnight.** A shot from hour 23 to hour 00 crosses it. Any other end before its start is a
   mistake, unless the shot plays in reverse, when either end may come first. Handles don't reach back
   before 00:00:00:00, but a shot that plays in reverse does. If one shot starts in the film's hour 23

@@ -14,10 +14,12 @@ pub fn Cut.shows(self, track: Track, frame: Int) -> Bool {
 }
 
 // Whether a side that's written as drop-frame is being counted as non-drop. Black has no reel whose
-// counting could matter.
+// counting could matter, but where there's no drop-frame any semicolon shows that the rate is wrong.
 pub fn Cut.miscounts(self, side: Side, rate: Rate) -> Bool {
   match side {
     :record => @event.record.is_marked_drop() and not rate.is_drop()
+    :source if rate.lacks_drop_frame() =>
+      @event.source.is_marked_drop() or @event.speed?.entry.is_marked_drop() == true
     :source =>
       @event.source.is_marked_drop() and not @timing.source_rate.is_drop() and not @event.is_black()
   }

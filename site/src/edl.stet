@@ -27,6 +27,8 @@ pub type Meaning =
 // written on the line, even if no row keeps it.
 pub data Line { key number: Size, text: Text, meaning: Meaning, names: List<Text> }
 
+pub fn Line.says_drop_frame(self) -> Bool { @meaning is :record_mode(:drop) | :source_mode(:drop) }
+
 // Blank lines are left out. `mode` is how the list says that its record timecode is counted.
 pub data Edl {
   title: Text? = none,

@@ -180,6 +180,7 @@ spec fn is_an_overlap(finding: Finding, checked: [Lane]) -> Bool {
 pub spec fn is_faulty(line: Line, rate: Rate) -> Bool {
   line.meaning is :unreadable(_) | :another_title
     or line.meaning == :record_mode(if rate.skipped > 0 { :non_drop } else { :drop })
+    or (line.meaning == :source_mode(:drop) and rate.per_second is 24 | 25 | 48 | 50)
 }
 
 spec fn is_about_line(finding: Finding, line: Line) -> Bool {
@@ -202,6 +203,11 @@ fn about_line(line: Line, rate: Rate) -> Finding? {
       :conflict,
       "The list says that it's {if mode == :drop { "drop-frame" } else { "non-drop" }}",
       "It's being counted at {rate.title}.",
+    )
+    :source_mode(:drop) if rate.lacks_drop_frame() => (
+      :conflict,
+      "The list says that the reels below are drop-frame",
+      "They're being counted at {rate.title}, which has no drop-frame.",
     )
     else => return none
   }
@@ -328,13 +334,20 @@ fn about_semicolon(cut: Cut, side: Side, rate: Rate) -> Finding {
     :record => (cut.event.record, rate)
   }
 
-  word = if times.start.is_marked_drop() { times.start.word } else { times.end.word }
+  (line, word) = if times.start.is_marked_drop() {
+    (cut.event.line, times.start.word)
+  } else if not times.end.is_marked_drop() and cut.event.speed is some(speed) {
+    (speed.line, speed.entry.word)
+  } else {
+    (cut.event.line, times.end.word)
+  }
+
   why = if rate.is_drop() { ", since another line says that {cut.event.reel} is" } else { "" }
   Finding {
     kind: :conflict,
     title: "{word.text} is written as drop-frame",
     detail: "It's being counted at {counted.title}{why}.",
-    lines: [cut.event.line],
+    lines: [line],
     word,
     place: cut.timing.record,
     track: cut.main_track(),

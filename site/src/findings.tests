@@ -165,3 +165,12 @@ test "a transition after a gap is one problem, on however many tracks, and even 
     silence,
   ]
 }
+
+test "at a rate without drop-frame, a later FCM line or a speed change's semicolon is pointed out" {
+  row = "A 10:00:00:00 10:00:01:00 01:00:00:00 01:00:01:00"
+  expect found("{row}\nFCM: DROP FRAME") == [
+    "line 2: The list says that the reels below are drop-frame. They're being counted at 25 fps, which has no drop-frame.",
+  ]
+  expect found("{row}\nM2 A 025.0 10:00:00;00")
+    == ["line 2: 10:00:00;00 is written as drop-frame. It's being counted at 25 fps."]
+}

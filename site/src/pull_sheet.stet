@@ -12,14 +12,16 @@ import ./spans { Span, covers }
 import ./timecode { Rate }
 import ./timing
 
-// `uncounted` has the lines that may need footage which isn't in the pull list. Every sheet begins
-// with `prepare`, so there's no way to have one without them.
+// `uncounted` has the lines that may need footage which isn't in the pull list, and
+// `miscounted` those that are marked as drop-frame at a rate that has none. Every sheet begins with
+// `prepare`, so there's no way to have one without them.
 pub type Sheet {
   pub readonly title: Text,
   pub readonly rate: Rate,
   pub readonly handles: Handles,
   pub readonly pulled: List<Reel>,
   pub readonly uncounted: List<Size>,
+  pub readonly miscounted: List<Size>,
   pub readonly likely_rate: Rate?,
   pub readonly has_named_files: Bool,
   pub readonly is_picture_only: Bool = false,
@@ -35,6 +37,10 @@ pub fn prepare(checked: Report, title: Str, handles: Handles, likely_rate: Rate?
   claim every number: Size {
     result.uncounted.has(number) == is_uncounted(checked, number)
   }
+
+  // Nothing that's marked as drop-frame is counted at a rate without it, unless the sheet says so.
+  claim result.miscounted.is_empty()
+    == not (checked.rate.per_second is 24 | 25 | 48 | 50 and has_a_drop_mark(checked))
 
   // No card goes back too soon: each row's frames are all there, or the sheet names its line.
   claim every event in checked.list.events {
@@ -72,7 +78,39 @@ pub fn prepare(checked: Report, title: Str, handles: Handles, likely_rate: Rate?
   }
 
   has_named_files = checked.list.events.any(event => event.is_named_file())
-  Sheet { title, rate: checked.rate, handles, pulled, uncounted, likely_rate, has_named_files }
+  Sheet {
+    title,
+    rate: checked.rate,
+    handles,
+    pulled,
+    uncounted,
+    miscounted: miscounted_lines(checked),
+    likely_rate,
+    has_named_files,
+  }
+}
+
+fn miscounted_lines(checked: Report) -> List<Size> {
+  rate = checked.rate
+  if not rate.lacks_drop_frame() { return [] }
+  headings = checked.list.lines.filter(line => line.says_drop_frame())
+  rows = checked.placed.filter(cut => cut.miscounts(:source, rate) or cut.miscounts(:record, rate))
+  (headings.map(line => line.number) + rows.map(cut => cut.event.line)).sorted()
+}
+
+// An FCM line says drop-frame, or there's a semicolon in a row or in the speed change that it
+// plays.
+spec fn has_a_drop_mark(checked: Report) -> Bool {
+  (any line in checked.list.lines {
+    line.meaning == :record_mode(:drop) or line.meaning == :source_mode(:drop)
+  })
+    or any cut in checked.placed {
+      cut.event.source.start.word.text.has(';')
+        or cut.event.source.end.word.text.has(';')
+        or cut.event.record.start.word.text.has(';')
+        or cut.event.record.end.word.text.has(';')
+        or (cut.event.speed is some(speed) and speed.entry.word.text.has(';'))
+    }
 }
 
 // The same sheet without the rows that have only sound. Its warnings are still the whole list's.
@@ -198,8 +236,13 @@ pub fn Sheet.count(self, frames: Int) -> Text {
 }
 
 pub fn Sheet.warnings(self) -> List<Text> {
-  claim result.size == Int(not @uncounted.is_empty()) + Int(@likely_rate is not none)
+  claim result.size
+    == Int(not @uncounted.is_empty())
+      + Int(not @miscounted.is_empty())
+      + Int(@likely_rate is not none)
   claim @uncounted.is_empty() or result[0].starts_with("This is incomplete.")
+  claim @miscounted.is_empty()
+    or result[Int(not @uncounted.is_empty())].starts_with("The list has drop-frame timecode")
   claim @likely_rate is none or result[result.size - 1].starts_with("The frame rate looks wrong")
 
   var found = List<Text>()
@@ -207,6 +250,11 @@ pub fn Sheet.warnings(self) -> List<Text> {
     found.push(
       "This is incomplete. The footage for {phrases.lines(@uncounted)} couldn't be worked out."
     )
+  }
+
+  if not @miscounted.is_empty() {
+    why = "{@rate.title} has no drop-frame, so these counts may be wrong."
+    found.push("The list has drop-frame timecode on {phrases.lines(@miscounted)}, but {why}")
   }
 
   if @likely_rate is some(rate) {
@@ -224,6 +272,7 @@ pub const picture_note = "Picture only. Sound is left out."
 
 pub fn Sheet.text(self) -> Text {
   claim @uncounted.is_empty() or result.contains("WARNING: This is incomplete.")
+  claim @miscounted.is_empty() or result.contains("WARNING: The list has drop-frame timecode")
   claim @likely_rate is none or result.contains("WARNING: The frame rate looks wrong")
   claim not @has_named_files or result.contains("Note: {files_note}")
   claim not @is_picture_only or result.contains("Picture only. Sound is left out.")
@@ -243,6 +292,10 @@ pub fn Sheet.text(self) -> Text {
   prove lines.size >= 2 + warnings.size
     and every at, warning in warnings { lines[2 + at] == "WARNING: {warning}" }
   prove @uncounted.is_empty() or lines[2].starts_with("WARNING: This is incomplete.")
+  prove @miscounted.is_empty()
+    or lines[2 + Int(not @uncounted.is_empty())].starts_with(
+      "WARNING: The list has drop-frame timecode"
+    )
   prove @likely_rate is none
     or lines[1 + warnings.size].starts_with("WARNING: The frame rate looks wrong")
   to_text(lines)

@@ -374,6 +374,13 @@ test "a card is objected to, once, just when FCM lines count its rows both ways"
     expect problems.remove(0) == [1]
   }
 
+  // So is a later one that says drop-frame, at a rate that has none.
+  for at, line in lines {
+    if at > 0 and line == "FCM: DROP FRAME" and rate == :fps24 {
+      problems.remove(try problems.find([at + 1]))
+    }
+  }
+
   for problem in problems {
     expect problem.size == 2 and problem[0] < problem[1]
     (one, other) = (try under.get(problem[0]), try under.get(problem[1]))

@@ -32,6 +32,10 @@ fn evidence(fit: Fit) -> Text {
     parts.push("{events_have(fit.mismatched)} durations that differ")
   }
 
+  if fit.on_drop_reels > 0 {
+    parts.push("{fit.on_drop_reels.with_noun("event is", "events are")} on a drop-frame reel")
+  }
+
   if fit.contradicts { parts.push("the counting isn't what the list says") }
   if parts.is_empty() { parts.push("nothing speaks against it") }
   "At {fit.rate.title}, {phrases.series(parts)}."
@@ -45,14 +49,23 @@ fn doubt(fit: Fit) -> Text {
   " It could equally be {phrases.series(rivals, last_word: "or")}, so check the project's settings."
 }
 
-data Row { rate: Rate, impossible: Int, mismatched: Int, contradicts: Bool, verdict: Text }
+data Row { rate: Rate, impossible: Int, mismatched: Int, setting: Text, verdict: Text }
 Row is fields.Fields
 
 fn row_of(fit: Fit) -> Row {
-  Fit { rate, impossible, mismatched, contradicts } = fit
+  Fit { rate, impossible, mismatched, .. } = fit
   is_best = session.fits.all(other => fit.faults() <= other.faults())
   verdict = if fit.faults() == 0 { "Fits" } else if is_best { "Closest" } else { "" }
-  Row { rate, impossible, mismatched, contradicts, verdict }
+  Row { rate, impossible, mismatched, setting: setting_of(fit), verdict }
+}
+
+fn setting_of(fit: Fit) -> Text {
+  if fit.on_drop_reels > 0 {
+    return "Disagrees with {fit.on_drop_reels.with_noun("event")}"
+  }
+
+  if session.list.mode is none { return "Not stated" }
+  if fit.contradicts { "Disagrees" } else { "Agrees" }
 }
 
 pub view RatePanel() {
@@ -61,7 +74,7 @@ pub view RatePanel() {
     data_table.column("verdict", "Verdict", sortable: false),
     data_table.column("impossible", "Events with impossible timecodes", numeric: true),
     data_table.column("mismatched", "Events whose durations differ", numeric: true),
-    data_table.column("contradicts", "Drop-frame setting", sortable: false),
+    data_table.column("setting", "Drop-frame setting", sortable: false),
   ]
   live rows = session.fits.map(row_of)
   live table = data_table.table(@rows, row => row.rate.name, @columns)
@@ -86,13 +99,6 @@ pub view RatePanel() {
         }
         "verdict" => if not row.verdict.is_empty() {
           <span class="badge success">{row.verdict}</span>
-        }
-        "contradicts" => if session.list.mode is none {
-          "Not stated"
-        } else if row.contradicts {
-          "Disagrees"
-        } else {
-          "Agrees"
         }
         else => "{@table.cell_text(row, field)}"
       }

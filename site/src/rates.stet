@@ -7,16 +7,39 @@ import ./timing
 
 // How badly a rate suits a list. `impossible` and `mismatched` count events, and no event is in
 // both. `contradicts` is set if the list says that it's drop-frame and the rate isn't, or the
-// reverse.
-pub data Fit { key rate: Rate, impossible: Size, mismatched: Size, contradicts: Bool }
+// reverse. If only some reels are drop-frame, `on_drop_reels` counts their events against a rate
+// that has none.
+pub data Fit {
+  key rate: Rate,
+  impossible: Size,
+  mismatched: Size,
+  contradicts: Bool,
+  on_drop_reels: Size = 0,
+}
 
-pub fn Fit.faults(self) -> Int { Int(@impossible) + @mismatched + Int(@contradicts) }
+pub fn Fit.faults(self) -> Int {
+  Int(@impossible) + @mismatched + Int(@contradicts) + @on_drop_reels
+}
+
+// Whether the list says something about drop-frame that the rate can't do.
+fn Fit.disagrees(self) -> Bool { @contradicts or @on_drop_reels > 0 }
 
 pub fn fit(list: Edl, rate: Rate) -> Fit {
   claim result.rate == rate
   claim result.impossible == list.events.count(event => is_impossible(event, rate))
   claim result.mismatched == list.events.count(event => is_mismatched(event, rate))
   claim result.contradicts == (list.mode == if rate.skipped > 0 { :non_drop } else { :drop })
+  claim result.on_drop_reels
+    == if rate.per_second is 24 | 25 | 48 | 50 and list.mode != :drop {
+      list.events.count(event => event.source_mode == :drop)
+    } else {
+      0
+    }
+
+  // A rate never fits if it would count a drop-frame reel as non-drop.
+  claim result.faults() > 0 or every event in list.events {
+    event.source_mode != :drop or timing.reel_rate(event, rate).is_drop()
+  }
 
   var impossible = 0, mismatched = 0
   for at, event in list.events {
@@ -32,7 +55,13 @@ pub fn fit(list: Edl, rate: Rate) -> Fit {
   }
 
   contradicts = list.mode is some(mode) and (mode == :drop) != rate.is_drop()
-  Fit { rate, impossible, mismatched, contradicts }
+  on_drop_reels = if rate.lacks_drop_frame() and not contradicts {
+    list.events.count(event => event.source_mode == :drop)
+  } else {
+    0
+  }
+
+  Fit { rate, impossible, mismatched, contradicts, on_drop_reels }
 }
 
 // The event has a label that this rate rules out. One such as 25:00:00:00 is wrong at any rate.
@@ -65,8 +94,8 @@ pub fn suggest(current: Fit, fits: [Fit]) -> Fit? {
   }
 
   // It only goes against what the list says if that's really a better fit.
-  claim if result is some(best) and best.contradicts {
-    fits.all(other => other.contradicts or best.faults() < other.faults())
+  claim if result is some(best) and best.disagrees() {
+    fits.all(other => other.disagrees() or best.faults() < other.faults())
   }
 
   // Taking the advice always helps, so it can never lead round in a circle.
@@ -76,12 +105,13 @@ pub fn suggest(current: Fit, fits: [Fit]) -> Fit? {
   if current.faults() == 0 or 2 * fewest > current.faults() { return none }
   fits
     .filter(other => other.faults() == fewest)
-    .min_by(other => (other.contradicts, (other.rate.per_second - current.rate.per_second).abs()))
+    .min_by(other => (other.disagrees(), (other.rate.per_second - current.rate.per_second).abs()))
 }
 
 // The other rates that the list can't tell from this one.
 pub fn rivals(chosen: Fit, fits: [Fit]) -> List<Rate> {
   fits
     .filter(other => other.rate != chosen.rate and other.faults() == chosen.faults())
+    .filter(other => other.on_drop_reels <= chosen.on_drop_reels)
     .map(other => other.rate)
 }

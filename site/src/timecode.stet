@@ -19,6 +19,13 @@ pub Rate is Json
 
 pub fn Rate.is_drop(self) -> Bool { @skipped > 0 }
 
+// Whether nothing can be counted as drop-frame at this many frames a second.
+pub fn Rate.lacks_drop_frame(self) -> Bool {
+  claim result == (@per_second is 24 | 25 | 48 | 50)
+
+  not @in_mode(:drop).is_drop()
+}
+
 pub fn Rate.per_day(self) -> Int { 24 * 6 * (600 * @per_second - 9 * @skipped) }
 
 pub type Mode = drop | non_drop
