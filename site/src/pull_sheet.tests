@@ -599,3 +599,19 @@ test "a rate without drop-frame objects and warns just when something is marked 
 
   if lacks_drop { expect checked.problems.is_empty() == not is_marked }
 }
+
+test "a table's reel keeps its whole name, and its picture" {
+  weeks = """
+    1,Cam A Week 1,10:00:00:00,10:00:02:00,01:00:00:00,01:00:02:00
+    2,Cam A Week 2,10:00:00:00,10:00:02:00,01:00:02:00,01:00:04:00
+    """
+  tabbed = """
+    1\tInterview, A\t10:00:00:00\t10:00:02:00\t01:00:00:00\t01:00:02:00
+    Cam A\t10:00:00:00 - 10:00:02:00\t01:00:02:00 - 01:00:04:00
+    """
+  (list, first, second) =
+    each((weeks, "Cam A Week 1", "Cam A Week 2"), (tabbed, "Cam A", "Interview, A"))
+  expect frames_by_reel(each(sheet_of(list, :fps24), picture_of(list)))
+    == [("{first}", 48), ("{second}", 48)]
+  expect problem_lines(list, :fps24).is_empty()
+}
