@@ -80,3 +80,43 @@ test "tabs that only line up a CMX row's columns don't make it a table" {
 test "a comma in a quoted name doesn't end its cell" {
   expect read("\"Day 2, B\",{times.replace(" ", ",")}").reel == "Day 2 B"
 }
+
+// Each could be mistaken for a number, tracks or a transition.
+const first_parts = ["Cam", "12", "A", "Interview"]
+const later_parts = ["A", "B2", "AA", "12", "C", "D", "K", "W1", "Week", "Kitchen"]
+type FirstPart = Int where 0 <= it <= 3
+type LaterPart = Int where 0 <= it <= 9
+type LaterParts = List<(Bool, LaterPart)> where it.size <= 3
+
+// `inner` is a mark that would divide another kind of table.
+table Divider | mark: Str | inner: Str {
+  tab         | "\t"      | ", "
+  bar         | " | "     | ","
+  comma       | ","       | "|"
+}
+
+test "a table's names are their whole cells, however its timecodes are laid out" (
+  first: FirstPart,
+  later: LaterParts,
+  is_numbered: Bool,
+) {
+  divider = each(Divider.all)
+  parts =
+    later.map(((is_marked, at)) => (if is_marked { divider.inner } else { " " }, later_parts[at]))
+  name = "{first_parts[first]}{parts.map(((gap, part)) => "{gap}{part}").join("")}"
+  (columns, on): (List<Text>, List<Track>) =
+    each(([], [:picture]), (["A2"], [:sound(2)]), (["V", "C"], [:picture]))
+
+  // README.md gives these limits: a number alone, and a whole CMX row's columns in the last cell.
+  if name == "12" and not is_numbered { return }
+  is_last = columns.is_empty() and (divider == :tab or name.starts_with("12"))
+  has_a_code = parts.any(part => part.1 is "C" | "D" | "K" | "W1")
+  if is_last and has_a_code and parts.last()?.1 is some("C" | "D" | "K" | "W1" | "12") { return }
+
+  [a, b, c, d] = times.words().list() else panic("there are four timecodes")
+  stamps: List<Text> = each([a, b, c, d], ["{a} - {b}", "{c} - {d}"], ["{a}, {b}", "{c} {d}"])
+  number: List<Text> = if is_numbered { ["7"] } else { [] }
+  event = read((number + [name] + columns + stamps + [name]).join(divider.mark))
+  expect (event.number, event.reel, event.tracks) == (number.join(""), name, on)
+  expect event.transition == :cut and event.clip == name
+}
