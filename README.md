@@ -93,7 +93,8 @@ Each of these can lose footage while the total looks exact, and so can let a car
 | Two cards' files with the same name, such as C0001.MP4, are one AX reel. The pull list says so. | Put the card in each clip's name, or give each card a reel. |
 | A REEL line's name is replaced by a clip name that a struck-out row left below it, or by a TO CLIP NAME below a second dissolve with the same number. The list can't say which name is right. | When you strike out a row, delete its clip name. Give each dissolve its own event number. |
 | A name at the end of a row is replaced by a later cut's clip name, if the two rows share a number. Here too, either name could be right. | Give each cut its own event number. |
-| With only spaces between columns, `Card A` before the timecodes is the reel Card on sound 1, which "Picture only" leaves out. | Divide the columns with tabs or commas, or write `Card_A`. |
+| With only spaces between columns, or between all four timecodes, `Card A` before them is the reel Card on sound 1, which "Picture only" leaves out. | Divide the columns with tabs or commas, or write `Card_A`. |
+| A cell that ends just as a CMX row's columns do, such as `Cam A C` or `Cam A D 1`, is read as those if it's next to the timecodes. Between commas or bars, that takes a V or a number at its start. | Put a column of tracks after it. |
 | `101,V` is event 101 on a reel called V. | Give the row an event number, as in `1,101,V`. |
 | A speed is taken as it's written. At 059.9 on 29.97, a minute keeps 3,594 frames and not 3,600, unless its row lists them. | Write 060.0, or add handles. |
 | When an event's rows start on one reel and frame, and some have no M2 line, the list can't say whose the speed is. One that's meant for the sound or the empty row goes to the picture or the row with a length. | Give each of those rows an M2 line, in their order, even at normal speed. |
@@ -101,7 +102,7 @@ Each of these can lose footage while the total looks exact, and so can let a car
 | A row that has run onto the end of a `*` line is part of that comment. | Compare the number of events with your editing system's, and put the row on its own line. |
 | A row above every FCM line is under neither kind, so a later FCM line can change how its reel is counted, and hide a skipped label that's written with colons. | Put an FCM line above the first row. |
 | A card that's really called Black, BLK or BL needs no footage, though the Cards tab holds it. | Rename it in the list, as in `Black_1`. |
-| A card is known only by the names that you give it, and a file's name that has a comma can't be given. | Read "On no card" before you tick it all. Take the comma out of the clip's name in the list. |
+| A card is known only by the names that you give it, and a name that has a comma can't be given. | Read "On no card" before you tick it all. Take the comma out of the name in the list. |
 
 ## Questions that the brief leaves open
 
@@ -109,7 +110,8 @@ Where there's doubt about footage, the page keeps more, or says that it doesn't 
 
 - **What's a reel?** Each name is one, whatever its capitals. Only the Cards tab groups names such as
   A001C003 by their prefix. BL, BLK and BLACK need no footage, and each named clip on AX is its own reel.
-  In a table with tabs, commas or bars, a reel's name is its whole cell.
+  In a table with tabs, commas or bars, a reel's name is its whole cell, even if each start shares a
+  cell with its end. Where tabs or bars divide a row's columns, a comma is part of its cell.
 - **What names a clip?** The end of its row, or a `*` line with one of four headings: FROM CLIP NAME,
   TO CLIP NAME, KEY CLIP NAME or plain CLIP NAME. Any other heading is a comment. A row keeps the first
   that's written for it, though a dissolve on a row by itself takes a TO name over a FROM name.

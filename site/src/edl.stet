@@ -267,11 +267,14 @@ fn distance(source: Times, speed: Speed) -> Int {
 
 // A row has one speed, but a stray one gives way to one that starts inside it.
 fn takes_speed(event: Event, reel: Str, speed: Speed) -> Bool {
-  if unicode.name_key(event.reel) != unicode.name_key(reel) { return false }
+  if key_of_words(event.reel) != key_of_words(reel) { return false }
   earlier = event.speed else return true
   timing.starts_inside(earlier, event.source, any_rate) == false
     and timing.starts_inside(speed, event.source, any_rate) == true
 }
+
+// An M2 line that has no tabs loses the commas in its reel's name.
+fn key_of_words(reel: Str) -> Text { unicode.name_key(words.join(words.split(reel))) }
 
 // M2 lines are handed out in order as they're read. Only at the end of their edit is it known
 // whether there were enough for all the rows that start on one frame of a reel.

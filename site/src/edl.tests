@@ -305,3 +305,9 @@ test "a speed change goes to the picture, whatever ends its event or gives the o
   edl = read("{rows}\n{each("", "2 A V C {times}", "1 A V C")}")
   expect edl.events[0].speed is none and edl.events[1].speed is not none
 }
+
+test "a speed change finds a reel whose name has a comma, with tabs or without" {
+  speed = ["M2", "Interview, A", "048.0", "14:02:10:00"].join(each(" ", "\t"))
+  edl = read("1\tInterview, A\t{times.replace(" ", "\t")}\n{speed}")
+  expect edl.events[0].reel == "Interview, A" and meanings(edl)[1] == :speed(0)
+}

@@ -82,16 +82,18 @@ pub fn parse(line: Size, row: [Word]) -> Event {
     fail Unreadable.hash_mark(first.text)
   }
 
-  places = row.filter(word => word.resembles_timecode())
+  places = words.timecodes(row)
   [source_in, source_out, record_in, record_out] =
     places else fail Unreadable.timecode_count(places.size)
   source = Times { start: stamp(source_in), end: stamp(source_out) }
   record = Times { start: stamp(record_in), end: stamp(record_out) }
 
   lead = row.filter(word => word.start < source_in.start)
-  is_table = lead.last() is some(last) and last.cell < source_in.cell < source_out.cell
+  is_table = lead.last() is some(last)
+    and last.cell < source_in.cell < record_out.cell
+    and (source_in.cell < source_out.cell or not is_lined_up(lead))
   if is_table and lacks_its_reel(lead, row[1]) { fail Unreadable.no_reel }
-  before = if is_table { with_whole_name(lead) } else { lead }
+  before = if is_table { with_whole_name(lead, source_in.follows_a_tab) } else { lead }
   has_number = before.size > 1 and before[0].is_number()
   (reel, tracks, transition) = read_columns(before[Int(has_number)..])
 
@@ -115,6 +117,15 @@ fn stamp(word: Word) -> Stamp {
   Stamp { label: timecode.parse(word.text) else fail Unreadable.bad_timecode(word), word }
 }
 
+// Tabs may only line up a CMX row, and leave its number in one cell with its reel.
+fn is_lined_up(lead: [Word]) -> Bool {
+  lead is [number, reel, ..]
+    and number.is_number()
+    and number.text.size >= 3
+    and number.cell == reel.cell
+    and read_cmx_columns(lead[1..]) is not none
+}
+
 // The cell after the event's number is empty, and nothing but tracks comes after that.
 fn lacks_its_reel(lead: [Word], second: Word) -> Bool {
   lead[0].is_number()
@@ -123,12 +134,13 @@ fn lacks_its_reel(lead: [Word], second: Word) -> Bool {
 }
 
 // Makes the reel's cell into one word, so that no part of a name such as Card A or 12 Main is taken
-// for another column. A cell that has a whole CMX row's columns is left as it is.
-fn with_whole_name(lead: [Word]) -> List<Word> {
+// for another column. A last cell that has a whole CMX row's columns is left as it is.
+fn with_whole_name(lead: [Word], is_tabbed: Bool) -> List<Word> {
+  cells = words.cells(lead)
   var columns = List<Word>()
-  for cell in words.cells(lead) {
+  for at, cell in cells {
     may_be_reel = columns.is_empty() or (columns is [only] and only.is_number())
-    if may_be_reel and read_cmx_columns(cell) is none {
+    if may_be_reel and not (at == cells.size - 1 and has_cmx_columns(cell, is_tabbed)) {
       columns.push(Word { ..cell[0], text: words.join(cell) })
     } else {
       columns.extend(cell)
@@ -136,6 +148,24 @@ fn with_whole_name(lead: [Word]) -> List<Word> {
   }
 
   columns
+}
+
+// Nothing but codes may follow the tracks, so Cam A Week 1 isn't a wipe. Commas and bars don't line
+// anything up, so between those it takes a number or a V to tell a CMX row from a name.
+fn has_cmx_columns(cell: [Word], is_tabbed: Bool) -> Bool {
+  for at in 1..cell.size {
+    rest = cell[at + 1..]
+    if tracks.parse(cell[at].text) is none or read_transition(rest) is none { continue }
+    return rest.all(word => is_code(word.text.upper_ascii()))
+      and (is_tabbed or cell[0].is_number() or cell[at].text.upper_ascii().has('V'))
+  }
+
+  false
+}
+
+fn is_code(text: Str) -> Bool {
+  text is "C" | "D" | "WIPE" | "K" | "KB" | "KO" | "B" | "O" | "(F)"
+    or (text.strip_prefix("W") else text).bytes.all(byte => byte.is_digit())
 }
 
 fn read_columns(columns: [Word]) -> (Text, List<Track>, Transition) {

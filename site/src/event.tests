@@ -120,3 +120,23 @@ test "a table's names are their whole cells, however its timecodes are laid out"
   expect (event.number, event.reel, event.tracks) == (number.join(""), name, on)
   expect event.transition == :cut and event.clip == name
 }
+
+test "a CMX row is still one when a table's marks come before its timecodes" {
+  (transition, read_as): (Text, Transition) = each(
+    ("C", :cut),
+    ("D 24", :dissolve(24)),
+    ("W001 030", :wipe(30)),
+    ("K B (F)", :key_background),
+  )
+  [a, b, c, d] = times.words().list() else panic("there are four timecodes")
+  row = each(
+    "007 A001 A2 {transition},{a},{b},{c},{d}",
+    "007,A001 V {transition},{a},{b},{c},{d}",
+    "007\tA001 A2 {transition}\t{a} {b}\t{c} {d}",
+    "007  A001\tA2\t{transition}\t{a} {b}\t{c} {d}",
+    "007,\tA001,\tA2,\t{transition},\t{a},\t{b},\t{c},\t{d}",
+    "\t007,A001,A2,{transition},{a},{b},{c},{d}\t",
+  )
+  event = read(row)
+  expect (event.number, event.reel, event.transition) == ("007", "A001", read_as)
+}

@@ -1,7 +1,14 @@
 // Splits a line into words, and remembers where each was so that the editor can point at it.
 
-// `start` is the word's offset in its line's bytes. `cell` counts the cell borders before it.
-pub data Word { text: Text, start: Size, cell: Int = 0 }
+// `start` is the word's offset in its line's bytes. `cell` counts the cell borders before it, and
+// `joint` is what joins it to the word before when they're one name.
+pub data Word {
+  text: Text,
+  start: Size,
+  cell: Int = 0,
+  joint: Text = " ",
+  follows_a_tab: Bool = false,
+}
 
 pub fn Word.end(self) -> Size { @start + @text.size }
 
@@ -13,8 +20,11 @@ pub fn Word.resembles_timecode(self) -> Bool {
   colons >= 2 or (colons + @text.bytes.count(byte => byte == '.') == 3 and @text[0].is_digit())
 }
 
+pub fn timecodes(row: [Word]) -> List<Word> { row.filter(word => word.resembles_timecode()) }
+
 // A table that's copied from a spreadsheet has tabs, or commas and quotes, between its cells.
 const separators = ascii_set(" \t\r,\"|")
+const dividers = ascii_set("\t,|")
 
 // An e-mail puts these before each line that it quotes.
 const quote_marks = ascii_set("> ")
@@ -27,14 +37,40 @@ pub fn split(line: Str) -> List<Word> {
       words.push(Word { text: line[at..at + size], start: at, cell })
     } else if line[at] == '"' {
       is_quoted = not is_quoted
-    } else if line[at] is '\t' | ',' | '|' and not is_quoted {
+    } else if dividers.has(line[at]) and not is_quoted {
       cell += 1
     }
 
     at += max(size, 1)
   }
 
+  if cell > 0 { mend_cells(edit words, line) }
   words
+}
+
+// The marks next to a row's timecodes show what divides its columns. A tab always does, but any
+// other mark is then part of its cell, as in Interview, A between tabs.
+fn mend_cells(edit row: [Word], line: Str) {
+  stamps = timecodes(row)
+  (some(first), some(last)) = (stamps.first(), stamps.last()) else return
+  before = line[(row.last_where(word => word.start < first.start)?.end() else 0)..first.start]
+  after = line[last.end()..row.first_where(word => word.start > last.start)?.start else line.size]
+
+  written = row.map(word => word.cell)
+  for at in 1..row.size {
+    gap = line[row[at - 1].end()..row[at].start]
+    is_inside = (row[at].start < first.start and is_part_of_a_cell(gap, before))
+      or (row[at - 1].start > last.start and is_part_of_a_cell(gap, after))
+    row[at].cell = row[at - 1].cell + if is_inside { 0 } else { written[at] - written[at - 1] }
+    if is_inside { row[at].joint = gap.replace("\"", "") }
+    row[at].follows_a_tab = gap.has('\t')
+  }
+}
+
+fn is_part_of_a_cell(gap: Str, border: Str) -> Bool {
+  gap.bytes.any(byte => dividers.has(byte))
+    and border.bytes.any(byte => dividers.has(byte))
+    and not gap.bytes.any(byte => byte == '\t' or (dividers.has(byte) and border.has(byte)))
 }
 
 // The words of each cell that has any.
@@ -46,4 +82,7 @@ pub fn cells(words: [Word]) -> List<List<Word>> {
 
 pub fn single_spaced(text: Str) -> Text { text.words().list().join(" ") }
 
-pub fn join(words: [Word]) -> Text { words.map(word => word.text).join(" ") }
+pub fn join(words: [Word]) -> Text {
+  first = words.first() else return ""
+  single_spaced(first.text + words[1..].map(word => word.joint + word.text).join(""))
+}
