@@ -1,6 +1,7 @@
 import csv
 import test_tabs { BrowserTab, css, open_tab, role }
 import ./helpers { field, figures, finding_titles, open_with, scene }
+import ./timecode { Rate }
 
 with test_tabs
 
@@ -294,4 +295,33 @@ test "the box and its label fit a phone" {
   (label, panel) = (tab.bounding_box(css(".picture-only")), tab.bounding_box(css(".details-body")))
   expect panel.x <= label.x and label.x + label.width <= panel.x + panel.width
   expect not tab.overflows_horizontally(css("html"))
+}
+
+// Two-second shots that are end to end in the film, each with a picture row and a sound row. They
+// take turns among the reels, and start `step` frames apart.
+fn long_list(shots: Int, reels: Int = 1, step: Int = 96) -> Text {
+  var text = ""
+  for at in 0..shots {
+    (source, record) = (864_000 + step * at, 86_400 + 48 * at)
+    times = [source, source + 48, record, record + 48].map(frame => Rate.fps24.timecode(frame))
+    for tracks in ["V", "AA"] {
+      text.add("{at + 1} A{(at % reels + 1).zero_pad(3)} {tracks} C {times.join(" ")}\n")
+    }
+  }
+
+  text
+}
+
+test "thousands of shots from one reel open, take handles, reload and go on their card" {
+  set_time_limit(240s)
+  tab = open_tab("/")
+  tab.add_file("long.edl", "text/plain", long_list(4500).bytes)
+  tab.drop_files(css(".page"), ["long.edl"])
+  expect figures(tab)[1..] == ["9,000", "1", "216,000 frames"]
+  tab.type("Handles", "12")
+  tab.reload()
+  expect figures(tab)[3] == "324,000 frames"
+  tab.click("Cards")
+  tab.type("Cards in hand", "A001")
+  expect tab.texts(css(".contents")) == ["1 reel · 324,000 frames"]
 }
