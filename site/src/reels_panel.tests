@@ -325,3 +325,23 @@ test "thousands of shots from one reel open, take handles, reload and go on thei
   tab.type("Cards in hand", "A001")
   expect tab.texts(css(".contents")) == ["1 reel · 324,000 frames"]
 }
+
+// The most that the page holds, in each of the places where a reel's ranges are drawn.
+fn memory_for(text: Str) -> Int {
+  tab = open_with(text)
+  in_footage = tab.memory()
+  tab.click("Cards")
+  tab.type("Cards in hand", "")
+  on_no_card = tab.memory()
+  tab.type("Cards in hand", "A001")
+  tab.click("Ranges on A001")
+  most = max(in_footage, max(on_no_card, tab.memory()))
+  tab.close()
+  most
+}
+
+test "one reel takes about as much memory as many, whether its shots are apart or overlap" {
+  set_time_limit(240s)
+  many = memory_for(long_list(400, reels: 20))
+  for step in [96, 24] { expect memory_for(long_list(400, step: step)) < 2 * many }
+}
