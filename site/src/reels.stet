@@ -112,7 +112,22 @@ pub fn is_unsure(cut: Cut) -> Bool {
   }
 }
 
-// The lines that need some of a range.
-pub fn Reel.lines_using(self, range: Span) -> List<Size> {
-  Set.of(@uses.filter(use => use.span.meets(range)).map(use => use.line)).keys()
+// One of a reel's ranges, with the lines that need some of it and the parts that are used again.
+pub data Piece { range: Span, lines: List<Size> = [], repeated: List<Span> = [] }
+
+// A reel may have thousands of ranges, so each span is looked up and not tried against them all.
+pub fn Reel.pieces(self) -> List<Piece> {
+  var found = @ranges.map(range => Piece { range })
+  for use in @uses {
+    edit lines = found[@range_with(use.span)].lines
+    if lines.last() != use.line { lines.push(use.line) }
+  }
+
+  for span in @repeated { found[@range_with(span)].repeated.push(span) }
+  found
+}
+
+// The position of the range that has these frames.
+fn Reel.range_with(self, span: Span) -> Size {
+  @ranges.partition_point(range => range.end <= span.start)
 }

@@ -21,7 +21,7 @@ test "footage that's used twice counts once, and black needs none" {
   expect reels.map(reel => (reel.name, reel.frames)) == [("A", 25), ("B", 175)]
   expect ranges(reels[1]) == ["10:00:00:00-10:00:06:00", "10:00:07:00-10:00:08:00"]
   expect spans.total(reels[1].repeated) == 25
-  expect reels[1].ranges.map(range => reels[1].lines_using(range)) == [[1, 4], [5]]
+  expect reels[1].pieces().map(piece => piece.lines) == [[1, 4], [5]]
 }
 
 test "handles widen the ranges, and can join them" {
@@ -150,4 +150,24 @@ test "a card is one card, whatever its capitals or the spaces in its name" {
   )
   expect pulled(list).map(reel => reel.frames) == [50]
   expect edl.read(list).unreadable_lines().is_empty()
+}
+
+test "each range has just the lines and the repeats that meet it" (
+  shots: List<(i8, u8, i8?)>,
+  handles: u8,
+) {
+  // The shots are around midnight, and may play at any speed.
+  var text = ""
+  for (start, size, speed) in shots {
+    (from, to) = (Rate.fps25.timecode(4 * Int(start)), Rate.fps25.timecode(4 * Int(start) + size))
+    text.add("A {from} {to} {from} {to}\n")
+    if speed is some(given) { text.add("M2 A {given}.0 {from}\n") }
+  }
+
+  reel = pulled(text, handles: handles).first() else return
+  expect reel.pieces() == reel.ranges.map(range => Piece {
+    range,
+    lines: Set.of(reel.uses.filter(use => use.span.meets(range)).map(use => use.line)).keys(),
+    repeated: reel.repeated.filter(span => span.meets(range)),
+  })
 }

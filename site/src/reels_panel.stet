@@ -103,14 +103,16 @@ pub view ReelName(reel: Reel) {
 
 pub view Ranges(reel: Reel) {
   live longest = reel.ranges.map(range => range.size()).max() else 1
+  live pieces = reel.pieces()
 
   <ul class="ranges" style.--hue={colors.hue(reel.name)}>
-    for range in reel.ranges key range.start {
+    for piece in @pieces key piece.range.start {
+      range = piece.range
       <li>
         <code>"{reel.rate.timecode(range.start)} → {reel.rate.timecode(range.end)}"</code>
         <span class="size">{phrases.frames(range.size())}</span>
-        <Bar range={range} repeated={reel.repeated} longest={@longest}/>
-        <small>{phrases.lines(reel.lines_using(range))}</small>
+        <Bar range={range} repeated={piece.repeated} longest={@longest}/>
+        <small>{phrases.lines(piece.lines)}</small>
       </li>
     }
     if not reel.unsure_lines.is_empty() {
@@ -122,14 +124,12 @@ pub view Ranges(reel: Reel) {
 view Bar(range: Span, repeated: [Span], longest: Int) {
   <div class="bar" style.width="{100.0 * F64(range.size()) / F64(longest)}%">
     for part in repeated key part.start {
-      if part.meets(range) {
-        left = viewport.percent(part.start, range)
-        <div
-          class="again"
-          style.left="{left}%"
-          style.width="{viewport.percent(part.end, range) - left}%"
-        ></div>
-      }
+      left = viewport.percent(part.start, range)
+      <div
+        class="again"
+        style.left="{left}%"
+        style.width="{viewport.percent(part.end, range) - left}%"
+      ></div>
     }
   </div>
 }
