@@ -615,3 +615,18 @@ test "a table's reel keeps its whole name, and its picture" {
     == [("{first}", 48), ("{second}", 48)]
   expect problem_lines(list, :fps24).is_empty()
 }
+
+test "a dissolve that's longer than its row is a problem, and its footage stays" {
+  list = """
+    001 A001 V C     10:00:00:00 10:00:02:00 01:00:00:00 01:00:02:00
+    002 B001 V D 240 11:00:00:00 11:00:02:00 01:00:02:00 01:00:04:00
+    """
+  long = list.replace(" D ", each(" D ", " W001 "))
+  expect problem_lines(long, :fps24) == [[2]] and not says_incomplete(sheet_of(long, :fps24))
+  expect frames_by_reel(sheet_of(long, :fps24)) == [("A001", 288), ("B001", 48)]
+  expect problem_lines(long.replace("240", "049"), :fps24) == [[2]]
+
+  fitting = long.replace("240", "048")
+  expect problem_lines(fitting, :fps24).is_empty()
+  expect frames_by_reel(sheet_of(fitting, :fps24)) == [("A001", 96), ("B001", 48)]
+}
