@@ -53,6 +53,13 @@ pub fn check(list: Edl, rate: Rate) -> Report {
     }
   }
 
+  // Nor when a dissolve or a wipe is still going as its row ends.
+  claim if result.problems.is_empty() {
+    every cut in placed {
+      cut.timing.record is some(span) and cuts.blend(cut.event) <= span.end - span.start
+    }
+  }
+
   laid = cuts.place(list.events, rate)
   film = cuts.extent(laid)
   checked = if film is some(whole) { lanes.check_all(laid, whole) } else { [] }
