@@ -131,8 +131,9 @@ Where there's doubt about footage, the page keeps more, or says that it doesn't 
   marked incomplete if a row on their track can't be placed, if they start inside a shot that ends
   before they do, or if they don't meet the shot above that has their event's number. So it is if they
   follow an empty stretch of one of their tracks, and no row, even of black, ends where they start.
-  Each of those last two is also a problem, even if only black came before the gap, though a transition
-  gets one at most. With no earlier row on a track, they come up from nothing. One of no frames is a cut.
+  Each of those last two is also a problem, even if only black came before the gap. So is being longer
+  than their own row in the film, which changes no footage. A transition gets one of these at most. With
+  no earlier row on a track, they come up from nothing. One of no frames is a cut.
 - **Which lines are rows?** Any that has something like a timecode, unless it begins with `*`, `#`,
   `SPLIT:`, `TITLE:` or `FCM:`. A whole row that begins like `#12` or `#N/A` is flagged as unreadable.
   An e-mail's `>` marks are passed over, so quoted rows count. A `REEL AX IS CLIP` line is only a row

@@ -14,7 +14,7 @@ pub fn Cut.shows(self, track: Track, frame: Int) -> Bool {
 }
 
 // Whether a side that's written as drop-frame is being counted as non-drop. Black has no reel whose
-// counting could matter, but where there's no drop-frame any semicolon shows that the rate is wrong.
+// counting could matter, but at a rate without drop-frame any semicolon is a sign of a wrong rate.
 pub fn Cut.miscounts(self, side: Side, rate: Rate) -> Bool {
   match side {
     :record => @event.record.is_marked_drop() and not rate.is_drop()
@@ -33,6 +33,11 @@ pub fn Cut.lacks_a_name(self) -> Bool {
     and record.start == record.end
     and @tail == 0
   @event.is_plain_ax() and not is_empty
+}
+
+// Whether its dissolve or wipe is longer than its place in the film.
+pub fn Cut.ends_in_transition(self) -> Bool {
+  @timing.record is some(span) and span.size() < @event.transition.blended_frames()
 }
 
 pub fn Cut.has_a_stray(self) -> Bool { not @event.stray_speeds.is_empty() }

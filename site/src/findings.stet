@@ -143,13 +143,14 @@ pub spec fn has_overlaps(found: [Finding], checked: [Lane]) -> Bool {
   }
 }
 
-// A row that makes sense by itself disagrees with another line or with the way that it's counted,
-// or doesn't say which file it's from.
+// A row whose timecodes make sense disagrees with another line or with the way that it's counted,
+// is too short for its transition, or doesn't say which file it's from.
 pub spec fn has_a_conflict(placed: [Cut], rate: Rate) -> Bool {
   opaque
   any cut in placed {
     cuts.is_adrift(cut, placed)
       or cuts.is_stranded(cut, placed)
+      or cut.ends_in_transition()
       or cut.miscounts(:record, rate)
       or cut.miscounts(:source, rate)
       or cut.lacks_a_name()
@@ -272,6 +273,12 @@ fn about_transition(cut: Cut, placed: [Cut]) -> Finding? {
     (
       "This transition follows an empty stretch",
       "On each of its tracks, a shot or a row of black should end at {start.text}.",
+    )
+  } else if cut.ends_in_transition() {
+    length = frames(cut.event.transition.blended_frames())
+    (
+      "This transition is longer than its row",
+      "It takes {length} from {start.text}, but the row ends at {cut.event.record.end.word.text}.",
     )
   } else {
     return none

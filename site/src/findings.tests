@@ -174,3 +174,9 @@ test "at a rate without drop-frame, a later FCM line or a speed change's semicol
   expect found("{row}\nM2 A 025.0 10:00:00;00")
     == ["line 2: 10:00:00;00 is written as drop-frame. It's being counted at 25 fps."]
 }
+
+test "a transition that's longer than its row is told both lengths" {
+  expect found("1 A V D 026 10:00:00:00 10:00:01:00 01:00:00:00 01:00:01:00") == [
+    "line 1: This transition is longer than its row. It takes 26 frames from 01:00:00:00, but the row ends at 01:00:01:00.",
+  ]
+}

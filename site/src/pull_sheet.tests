@@ -302,7 +302,10 @@ test "each file's frames are kept under its own name, or its rows are objected t
 ) {
   rate = Rate.fps24
   var lines = List<Text>(), at = 0, needed = Set<(Text, Int)>(), unnamed = List<Size>()
+  var problems = List<List<Size>>()
   for position, shot in shots {
+    if 0 < shot.size < shot.dissolve { problems.push([lines.size + 1]) }
+
     // A row with no frames is only there to be dissolved from.
     columns = if shot.size > 0 { "V D {shot.dissolve}" } else { "V C" }
     tail = if shots.get(position + 1) is some(next) and next.size > 0 { next.dissolve } else { 0 }
@@ -326,7 +329,8 @@ test "each file's frames are kept under its own name, or its rows are objected t
   sheet = sheet_of(list, rate)
   expect says_incomplete(sheet) == not unnamed.is_empty()
   expect frames_downloaded(sheet) == needed.keys().sorted()
-  expect problem_lines(list, rate) == if unnamed.is_empty() { [] } else { [unnamed] }
+  if not unnamed.is_empty() { problems.push(unnamed) }
+  expect problem_lines(list, rate) == problems.sorted()
 }
 
 test "FCM lines that disagree about a reel don't hide its skipped label" {
@@ -431,7 +435,13 @@ test "a speed change from outside its row is objected to, and moves no footage" 
   list = lines.join("\n")
   sheet = film.sheet(list)
   expect frames_downloaded(sheet) == film.frames_needed().keys().sorted()
-  expect problem_lines(list, film.rate) == [[at + 1]] and says_incomplete(sheet)
+  var problems: List<List<Size>> = [[at + 1]]
+  for number, other in film.shots {
+    if other.dissolve <= other.size { continue }
+    problems.push([(try lines.find_where(line => line.starts_with("{number} "))) + 1])
+  }
+
+  expect problem_lines(list, film.rate) == problems.sorted() and says_incomplete(sheet)
 }
 
 test "a speed change from anywhere inside its row is applied, even from either end" (

@@ -79,7 +79,7 @@ fn has_lapsed(track: [Shot], frame: Int) -> Bool {
   has_begun and not is_filled and not track.any(shot => shot.start + shot.size == frame)
 }
 
-test "a transition is objected to, once, just when one of its tracks has lapsed" (
+test "a transition is objected to, once, just when a track has lapsed or its row is too short" (
   rows: List<Row>,
   rate: Rate,
   is_at_midnight: Bool,
@@ -97,7 +97,8 @@ test "a transition is objected to, once, just when one of its tracks has lapsed"
       and has_lapsed(others.filter(other => other.tracks.has_picture), shot.start)
     on_sound = shot.tracks.has_sound
       and has_lapsed(others.filter(other => other.tracks.has_sound), shot.start)
-    if row.arrival is :dissolve | :wipe and (on_picture or on_sound) { expected.push([at + 1]) }
+    is_wrong = on_picture or on_sound or shot.size == 0
+    if row.arrival is :dissolve | :wipe and is_wrong { expected.push([at + 1]) }
   }
 
   conflicts = check(edl.read(text), rate).problems.filter(problem => problem.kind == :conflict)
