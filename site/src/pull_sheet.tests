@@ -640,3 +640,16 @@ test "a dissolve that's longer than its row is a problem, and its footage stays"
   expect problem_lines(fitting, :fps24).is_empty()
   expect frames_by_reel(sheet_of(fitting, :fps24)) == [("A001", 96), ("B001", 48)]
 }
+
+test "a reel can be named by its date" {
+  list = """
+    001 2026.01.04.A V C     10:00:00:00 10:00:02:00 01:00:00:00 01:00:02:00
+    002 B001         V D 240 11:00:00:00 11:00:02:00 01:00:02:00 01:00:04:00
+    """
+  expect frames_by_reel(sheet_of(list, :fps24)) == [("2026.01.04.A", 288), ("B001", 48)]
+  expect problem_lines(list, :fps24) == [[2]]
+
+  fitting = list.replace("240", "048")
+  expect frames_by_reel(sheet_of(fitting, :fps24)) == [("2026.01.04.A", 96), ("B001", 48)]
+  expect problem_lines(fitting, :fps24).is_empty()
+}
