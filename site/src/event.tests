@@ -140,3 +140,31 @@ test "a CMX row is still one when a table's marks come before its timecodes" {
   event = read(row)
   expect (event.number, event.reel, event.transition) == ("007", "A001", read_as)
 }
+
+const dotted_parts = ["2026", "26", "01", "4", "001", "A", "B2", "mov"]
+type DottedPart = Int where 0 <= it <= 7
+
+test "a name with dots is a reel or a clip, unless it's written just as a timecode is" (
+  parts: (DottedPart, DottedPart, DottedPart, DottedPart),
+) {
+  pieces = [parts.0, parts.1, parts.2, parts.3].map(at => dotted_parts[at])
+  name = pieces.join(".")
+  stamps = times.replace(":", each(":", "."))
+  (reel, clip): (Text, Text) = each((name, ""), ("A001", name), (name, name))
+  row = "7 {reel} V C {stamps} {clip}".replace(" ", each(" ", "\t", ","))
+  if pieces[0] is "26" | "01" | "4" and pieces[1..].all(piece => piece is "26" | "01") {
+    expect read(row) fails :timecode_count(_)
+  } else {
+    event = read(row)
+    expect (event.reel, event.clip, event.source.start.label.hours) == (reel, clip, 14)
+  }
+}
+
+test "a mistyped timecode with dots isn't taken for a name" {
+  dotted = times.replace(":", ".")
+  expect read("A001 {dotted.replace("14.02.10.00", "14.02.10.0")}") fails :bad_timecode(_)
+  expect read("A001 {dotted}0") fails :bad_timecode(_)
+  expect read(
+    "A001 {dotted.replace("14.02.15.00", "14.02.15.0")} 00.00.05.00"
+  ) fails :timecode_count(5)
+}
