@@ -137,7 +137,8 @@ Where there's doubt about footage, the page keeps more, or says that it doesn't 
 - **Which lines are rows?** Any that has something like a timecode, unless it begins with `*`, `#`,
   `SPLIT:`, `TITLE:` or `FCM:`. A whole row that begins like `#12` or `#N/A` is flagged as unreadable.
   An e-mail's `>` marks are passed over, so quoted rows count. A `REEL AX IS CLIP` line is only a row
-  if it has four timecodes.
+  if it has four timecodes. A reel or a clip can be named by its date, as in `2026.01.04.A`, unless
+  that's written just as a timecode is, like `26.01.04.01`.
 - **A speed change** (M2) keeps both the range that its row lists and the frames that it plays. Its
   durations may differ by rounding, or be equal, since not every system scales them. In an event of
   several rows, it goes to the one from its reel whose source is nearest to its timecode. If that's

@@ -1,4 +1,5 @@
 // Splits a line into words, and remembers where each was so that the editor can point at it.
+import ./timecode
 
 // `start` is the word's offset in its line's bytes. `cell` counts the cell borders before it, and
 // `joint` is what joins it to the word before when they're one name.
@@ -20,7 +21,18 @@ pub fn Word.resembles_timecode(self) -> Bool {
   colons >= 2 or (colons + @text.bytes.count(byte => byte == '.') == 3 and @text[0].is_digit())
 }
 
-pub fn timecodes(row: [Word]) -> List<Word> { row.filter(word => word.resembles_timecode()) }
+// A name such as 2026.01.04.A resembles one too, but a row has its four without it.
+pub fn timecodes(row: [Word]) -> List<Word> {
+  found = row.filter(word => word.resembles_timecode())
+  var from = 0, to = found.size
+  while to - from > 4 and found[from].may_be_a_name() { from += 1 }
+  while to - from > 4 and found[to - 1].may_be_a_name() { to -= 1 }
+  found[from..to]
+}
+
+fn Word.may_be_a_name(self) -> Bool {
+  not @text.has(':') and not @text.has(';') and timecode.parse(@text) is none
+}
 
 // A table that's copied from a spreadsheet has tabs, or commas and quotes, between its cells.
 const separators = ascii_set(" \t\r,\"|")
