@@ -174,10 +174,12 @@ spec fn is_judged(judged: Judged, card: Card, checked: Report, unticked: Int) ->
 spec fn is_named(card: Card, lines: [Line]) -> Bool {
   any line in lines {
     any name in line.names {
-      card.matches(cards.key_of(name)) or card.matches(cards.key_of("AX {name}"))
+      card.matches(cards.key_of(name)) or card.matches(key_as_file(name))
     }
   }
 }
+
+fn key_as_file(name: Str) -> Text { cards.key_of("AX {name}") }
 
 // Each of these reasons is given just when it applies.
 spec fn has_the_doubts(reasons: [Reason], checked: Report, unticked: Int) -> Bool {
@@ -289,7 +291,7 @@ fn written_names(lines: [Line]) -> List<Written> {
   lines.flat_map(line => line.names.map(name => Written {
     mention: Mention { name, line: line.number },
     key: cards.key_of(name),
-    file_key: cards.key_of("AX {name}"),
+    file_key: key_as_file(name),
   }))
 }
 
