@@ -79,6 +79,7 @@ fn mend_cells(edit row: [Word], line: Str) {
   }
 }
 
+// `gap` is between two words, and `border` is between their side of the row and its timecodes.
 fn is_part_of_a_cell(gap: Str, border: Str) -> Bool {
   gap.bytes.any(byte => dividers.has(byte))
     and border.bytes.any(byte => dividers.has(byte))
