@@ -12,8 +12,9 @@ browser. It's written in Stet, whose pages are experimental, and it has only bee
 ## Using it
 
 Paste a list, drop a file on the page, or open an example. It reads CMX 3600, and plain tables whose
-rows have a reel and four timecodes. A file that isn't UTF-8 or UTF-16 is read as Latin-1, so its
-names may show the wrong letters. Choose the frame rate. If another fits better, the page says so.
+rows have a reel and four timecodes. A file that isn't UTF-8, or UTF-16 with a byte order mark, is read
+as Latin-1, so its names may be wrong. Choose the frame rate. If another has at most half as many
+faults, the page says so.
 
 - **The check** lists gaps, overlaps, timecodes that can't exist and durations that differ. Press one
   to see it on the timeline, or its line number to mend it.
@@ -26,7 +27,7 @@ names may show the wrong letters. Choose the frame rate. If another fits better,
 - **Line by line** explains every line, and **Which rate?** has the evidence for each frame rate.
 
 The latest list, rate, handles, cards and ticks are saved in the browser, as is "Picture only".
-Replacing your list offers an Undo, for ten seconds.
+Replacing your list offers an Undo for ten seconds, unless you paste over it in its field.
 
 ## A pull list of the picture only
 
@@ -80,38 +81,62 @@ The tab, its copy and its download have every card and every reel, the pull list
 and a reminder that the verdicts are for this list alone. Cards and ticks never change the check, the
 pull list or its total.
 
-Editing the list keeps the cards and the ticks. Replacing it clears the ticks, as does pasting a list
-over the whole of it, and Undo brings them back with their list. Each of the browser's tabs has its
-own list and ticks, and they all share the cards. With an empty list, Cards is the only tab below it.
+Editing the list keeps the cards and the ticks. Replacing it clears the ticks, and Undo brings them back
+with their list. Pasting a list over the whole field clears them for good. Until it's reloaded, each of
+the browser's tabs has its own list and ticks, and they all share the cards. With an empty list, Cards
+is the only tab below it.
 
 ## Limits
 
-Each of these can lose footage while the total looks exact, and so can let a card go back too soon.
+The page may say "No problems" and give an exact total in spite of any of these.
 
-| Limit | What to do |
+| Can lose footage, and may let a card go back | What to do |
 |-|-|
 | Two cards' files with the same name, such as C0001.MP4, are one AX reel. The pull list says so. | Put the card in each clip's name, or give each card a reel. |
-| A REEL line's name is replaced by a clip name that a struck-out row left below it, or by a TO CLIP NAME below a second dissolve with the same number. The list can't say which name is right. | When you strike out a row, delete its clip name. Give each dissolve its own event number. |
-| A name at the end of a row is replaced by a later cut's clip name, if the two rows share a number. Here too, either name could be right. | Give each cut its own event number. |
+| Two files on one reel share any timecodes that they have in common, whatever their clip names or SOURCE FILE lines say. | Give each file its own reel, or its own name on AX. |
+| An AX row can get the wrong name. One that a struck-out row left behind replaces a name from a REEL line or the row's end, or names a row that had none. A later row with the same number can take the row's name or replace it. The card with the lost name is held. | When you strike out a row, delete its notes. Give each cut and each dissolve its own event number, with its names just below it. |
+| A file in Shift JIS or GBK can make two names into one. | Save it as UTF-8. |
 | With only spaces between columns, or between all four timecodes, `Card A` before them is the reel Card on sound 1, which "Picture only" leaves out. | Divide the columns with tabs or commas, or write `Card_A`. |
 | A cell that ends just as a CMX row's columns do, such as `Cam A C` or `Cam A D 1`, is read as those if it's next to the timecodes. Between commas or bars, that takes a V or a number at its start. | Put a column of tracks after it. |
-| `101,V` is event 101 on a reel called V. | Give the row an event number, as in `1,101,V`. |
+| A table's other columns can be taken for the reel. `101,V` and `,V` are a reel called V, and a scene and a reel such as `12A,A1` are the reel 12A on sound 1. | Begin each row with its number and its reel, as in `1,101,V`. |
+| A column of notes beside an empty name names an AX row, so different files merge. | Delete the column. |
 | A speed is taken as it's written. At 059.9 on 29.97, a minute keeps 3,594 frames and not 3,600, unless its row lists them. | Write 060.0, or add handles. |
 | When an event's rows start on one reel and frame, and some have no M2 line, the list can't say whose the speed is. One that's meant for the sound or the empty row goes to the picture or the row with a length. | Give each of those rows an M2 line, in their order, even at normal speed. |
-| A row whose timecodes have no separators may only be noted as ignored. | Read the notes in The check, and put the colons in. |
-| A row that has run onto the end of a `*` line is part of that comment. | Compare the number of events with your editing system's, and put the row on its own line. |
-| A row above every FCM line is under neither kind, so a later FCM line can change how its reel is counted, and hide a skipped label that's written with colons. | Put an FCM line above the first row. |
+| A fast shot runs on at normal speed, if the empty row of its dissolve has no M2 line. | Give that row one, or add handles. |
+| A row on NONE doesn't run on under a dissolve. A struck-out row's AUD line makes it sound, which "Picture only" leaves out. | Write its tracks, such as V. |
+| A row whose timecodes have no separators may only be noted as ignored, or not at all if it's quoted with `>`. | Put the colons in. |
+| A row that has run onto the end of a `*`, TITLE or FCM line vanishes. So does one that begins with a reel such as `Title: End card`, if the list has no title. | Compare the number of events with your editing system's. Put the row on its own line, with its number first. |
 | A card that's really called Black, BLK or BL needs no footage, though the Cards tab holds it. | Rename it in the list, as in `Black_1`. |
 | A card is known only by the names that you give it, and a name that has a comma can't be given. | Read "On no card" before you tick it all. Take the comma out of the name in the list. |
+| The download writes the reel 007 as `'007`, so a program that reads it won't find that reel. | Take the mark off. |
+
+| Can count footage twice | What to do |
+|-|-|
+| A table's notes become part of a reel's name, if they come between it and its tracks or beside an AX row's name. | Delete the column. |
+| So does an event's number, if it's like `002A` or is next to a page break or an unusual space. | Look for numbers in the reels' names, and retype them. |
+
+| Can hide a skipped label | What to do |
+|-|-|
+| A row above every FCM line is under neither kind, so a later FCM line can change how its reel is counted. | Put an FCM line above the first row. |
+| A row that has semicolons only in its record makes its whole reel non-drop, though an FCM line says drop-frame. | Write all of a drop-frame reel's timecodes with semicolons. |
+| At 29.97 or 59.94, a semicolon on an M2 line isn't checked. | Put semicolons in its row's source too. |
+| At 29.97 or 59.94, drop-frame that's counted as non-drop is a problem in The check, but the pull list may have no warning. A few real mistakes can silence the advice about any rate. | Clear The check before you send a pull list. |
+
+| Can lose your list | What to do |
+|-|-|
+| The browser saves one list, from the tab that changed last, even if only a box was ticked. Reloading another tab replaces its list with that one. | Work in one tab, and keep the list's file. |
+| Pasting outside a field replaces the list, even with one timecode or part of a pull list. | Press Undo within ten seconds. |
+| Pasting over the whole field offers no Undo. | Ctrl+Z brings back the text, but not the ticks. |
 
 ## Questions that the brief leaves open
 
-Where there's doubt about footage, the page keeps more, or says that it doesn't know.
+Where there's doubt about footage, the page keeps more, or says that it doesn't know, except as in Limits.
 
 - **What's a reel?** Each name is one, whatever its capitals. Only the Cards tab groups names such as
   A001C003 by their prefix. BL, BLK and BLACK need no footage, and each named clip on AX is its own reel.
   In a table with tabs, commas or bars, a reel's name is its whole cell, even if each start shares a
-  cell with its end. Where tabs or bars divide a row's columns, a comma is part of its cell.
+  cell with its end. Where tabs or bars divide a row's columns, a comma is part of its cell. Between
+  commas, a quoted name loses its own.
 - **What names a clip?** The end of its row, or a `*` line with one of four headings: FROM CLIP NAME,
   TO CLIP NAME, KEY CLIP NAME or plain CLIP NAME. Any other heading is a comment. A row keeps the first
   that's written for it, though a dissolve on a row by itself takes a TO name over a FROM name.
@@ -152,14 +177,15 @@ Where there's doubt about footage, the page keeps more, or says that it doesn't 
 - **When is a rate likely wrong?** When another has at most half as many faults. The page never
   switches by itself. 23.976 and 24 count alike, so they're one choice, as are the other such pairs.
 - **Drop-frame and non-drop can be mixed.** The first FCM line is about the record. A later one, or
-  semicolons on just one side of a row, sets how that row's reel is counted. A timecode that has a
-  semicolon but is being counted as non-drop is a problem. So is a reel, other than black, that has
+  semicolons on just one side of a row, sets how that row's reel is counted. A source or a record that
+  has a semicolon but is being counted as non-drop is a problem, apart from black's source at 29.97 or
+  59.94. So is a reel, other than black, that has
   rows under both kinds of FCM line, whatever the rate or their semicolons. That makes the pull list
   incomplete.
 - **24, 25, 48 and 50 fps have no drop-frame.** There, any FCM line that says drop-frame is a problem,
-  and so is the first semicolon in a row's timecodes, even in black or a speed change. The pull list
-  warns that its counts may be wrong. If the record isn't drop-frame, each event on a reel that is counts
-  as a fault of those rates, besides any other fault that it has.
+  and so is a semicolon in a row's timecodes, even in black or a speed change. Just one semicolon is
+  pointed out. The pull list warns that its counts may be wrong. Each event on a reel that's drop-frame
+  when the record isn't counts as a fault of those rates, besides any other fault that it has.
 - **Midnight.** A shot from hour 23 to hour 00 crosses it. Any other end before its start is a
   mistake, unless the shot plays in reverse, when either end may come first. Handles don't reach back
   before 00:00:00:00, but a shot that plays in reverse does. If one shot starts in the film's hour 23
@@ -170,11 +196,11 @@ Where there's doubt about footage, the page keeps more, or says that it doesn't 
 The rules below are proved for every input. Their files are in site/src. Three things that they rely
 on are only tested:
 
-- **Reading what you typed.** That's finding a row's timecodes, reel and tracks, matching clip names
-  and REEL, M2, AUD and FCM lines to their rows, telling which names mean black or a file, and reading
-  the cards. The proofs are about the list as it was read. If it's misread, the page can say "No
-  problems", give an exact total and let a card go back, and still be wrong. Limits, above, has such
-  cases, and REVIEWS.md has more.
+- **Reading what you typed.** That's finding a row's timecodes, reel and tracks, finding clip names,
+  matching those and REEL, M2, AUD and FCM lines to their rows, telling which names mean black or a
+  file, and reading the cards. The proofs are about the list as it was read. If it's misread, the page
+  can say "No problems", give an exact total and let a card go back, and still be wrong. Limits, above,
+  has the cases that are known.
 - **Printing the answers.** That's the timecodes, ranges, line numbers and wording on the page and in
   the copies and downloads, and turning rows into CSV, except where a rule says what one contains.
 - **The page itself.** That's all that it draws, saves and does, and that it hands the latest list,
@@ -198,7 +224,7 @@ Any other gap is under its rule.
   change, and no other label is. That goes by how the reel or the film is being counted. If its rows
   have semicolons and it's counted as non-drop, that's a problem. (timing.stet, findings.stet,
   report.stet)
-  - A semicolon on an M2 line isn't checked.
+  - A semicolon on an M2 line, or in the source of black, is only checked at a rate without drop-frame.
 - **Gaps and overlaps are exact.** On every track in use, a frame is in a gap just when no shot is on
   it, and in an overlap just when two or more are. A row with a bad record timecode, or on no track,
   isn't on any frame. (lanes.stet, spans.stet)
@@ -207,7 +233,9 @@ Any other gap is under its rule.
   - a bad timecode, durations that are flagged, or a speed change that's set aside
   - a first FCM line or a row's semicolon that contradicts the counting, or a reel that FCM lines count
     both ways
-  - a gap in the picture, an overlap, or a transition that follows an empty stretch
+  - at 24, 25, 48 or 50 fps, any FCM line that says drop-frame, or any semicolon in a timecode
+  - a gap in the picture, an overlap, or a transition that follows an empty stretch or is longer than
+    its row
   - a transition that doesn't meet its event's shot. Spotting that is only tested, as are the number of
     problems and the notes.
 - **The pull list has just the frames that its rows need,** where those can be measured. They're the
@@ -217,34 +245,40 @@ Any other gap is under its rule.
 - **Footage that's used twice counts once.** No reel is listed twice. A reel's ranges never touch, its
   total is the number of different frames in them, and the total to keep is the sum of the reels'.
   (reels.stet, spans.stet, pull_sheet.stet)
-  - The "Used again" column is only tested.
+  - The "Used again" column is only tested, as are each range's lines and stripes.
 - **The total says "At least" just when there's one of these** (pull_sheet.stet):
   - an unreadable row, or an AX row that may need footage and has no name
   - a shot whose footage can't be measured, or whose source at normal speed is too short for its place
   - a transition that leaves it unclear which shot runs on, as above
   - a reel that FCM lines count both ways, or a speed change that's set aside
-- **Warnings go with the pull list.** Its copy and its download say if it's incomplete or the rate looks
-  wrong, and how named files are told apart. The page copies and downloads nothing but a pull list or
-  the cards' verdicts. (pull_sheet.stet, app.stet)
+- **Drop-frame isn't counted at 24, 25, 48 or 50 fps without a warning.** At those rates, the pull list
+  has one just when an FCM line says drop-frame, or there's a semicolon in the timecodes of a shot or of
+  a speed change that's applied. (pull_sheet.stet)
+- **Warnings go with the pull list.** Its copy and its download have that one, and say if it's
+  incomplete or another rate is suggested, and how named files are told apart. The page copies and
+  downloads nothing but a pull list or the cards' verdicts. (pull_sheet.stet, app.stet)
   - The claims in app.stet rely on Stet's experimental model of a page.
 - **"Picture only" has just what the rows with picture need,** where that can be measured. It has no
-  reel or frame that only a sound row needs. Its warnings and note are the whole list's, and its copy
-  and its download say that sound is left out. (pull_sheet.stet)
+  reel or frame that only a sound row needs, though a row with both runs on under a dissolve in the
+  sound. Its warnings and note are the whole list's, and its copy and its download say that sound is
+  left out. (pull_sheet.stet)
   - That they don't say so with the box clear is only tested.
 - **A card is Keep just when one of its names matches a reel in the whole pull list,** with its sound,
   whatever is ticked. Any other card has just the reasons for Hold that apply, and can go back just when
-  there's none. So none goes back while a row can't be read, or while a reel has neither a card nor a
-  tick. A card's sum is that of its reels, with "At least" just when the total has it. A reel is marked
-  as shared just when several cards match it. (cards.stet, verdicts.stet, card_sheet.stet)
+  there's none. So none goes back while a row can't be read, while a reel has neither a card nor a tick,
+  or while it matches a clip's name that was found in the list. A card's sum is that of its reels, with
+  "At least" just when the total has it. A reel is marked as shared just when several cards match it.
+  (cards.stet, verdicts.stet, card_sheet.stet)
+  - Finding those names is only tested, as are the names and lines that a reason gives.
 - **No reel is lost between the cards.** Each one in the pull list is under a card, or else on no card.
   The copy and the download name every reel, and every card with its verdict. Both have the pull list's
   warnings and note, and say that they're for this list alone. (verdicts.stet, card_sheet.stet)
   - Which card a reel is under in the copy is only tested, as are the reasons, sums and marks in both.
     So is that cards and ticks never change the check or the pull list.
 - **A suggested rate has the fewest faults.** A rate's faults are the events with a label that it rules
-  out or with durations that are flagged, and a drop-frame setting that disagrees. One is suggested just
-  when there are faults and some rate halves them. Of rates that tie, one that agrees with the list about
-  drop-frame comes first. (rates.stet)
+  out or with durations that are flagged, a drop-frame setting that disagrees, and the events on
+  drop-frame reels, as above. One is suggested just when there are faults and some rate halves them. Of
+  rates that tie, one that agrees with the list about drop-frame comes first. (rates.stet)
   - Choosing the nearest of several that still tie is only tested.
 
 The compiler checks that the page's code makes no request, and has no link or image that could carry
@@ -257,9 +291,10 @@ Generated lists are written out as text, and a model that goes frame by frame ch
 total, copy and download. With one of five kinds of typo put in, they must lose no frame without a
 warning. Others have unnamed files, FCM lines, stray M2 lines or gaps, and must get just the right
 problems. Others have sound from the same reels, which must add nothing to "Picture only". Another
-model checks the verdicts of generated cards and ticks. The page tests read back its figures, tables
-and drawings, and two use lists of 2,000 events. All the test lists were written for this project, and
-none came from a real editing system.
+model checks the verdicts of generated cards and ticks. Headings, clip names, tables' cells, drop-frame
+marks and rows that compete for an M2 line are generated too. The page tests read back its figures,
+tables and drawings. Two use lists of 2,000 events, and one has 9,000 from one reel. All the test lists
+were written for this project, and none came from a real editing system.
 
 ## The code
 

@@ -1,5 +1,8 @@
 # Reviews
 
+Each review is of the commit that it names, and some of its findings have been fixed since. README.md
+has the limits that hold today.
+
 ## 2027-01-09, of b8feef1
 
 I read all the code, and tried about 45 lists in the page, with "Picture only" clear and ticked, and

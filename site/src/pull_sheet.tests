@@ -653,3 +653,25 @@ test "a reel can be named by its date" {
   expect frames_by_reel(sheet_of(fitting, :fps24)) == [("2026.01.04.A", 96), ("B001", 48)]
   expect problem_lines(fitting, :fps24).is_empty()
 }
+
+test "a row that's misread can be mended as the README says" {
+  (shot, next) = (
+    "10:00:00:00 10:00:02:00 01:00:00:00 01:00:02:00",
+    "11:00:00:00 11:00:02:00 01:00:02:00 01:00:04:00",
+  )
+  cells = shot.replace(" ", "\t")
+  empty = "2 R V C 10:00:04:00 10:00:04:00 01:00:02:00 01:00:02:00"
+  fast = "1 R V C {shot}\nM2 R 048.0 10:00:00:00\n{empty}\n2 BL V D 012 {next}"
+  both = "1 R A C {shot}\n1 R V C {shot}\nM2 R 048.0 10:00:00:00"
+  (written, mended, before, after): (Text, Text, Int, Int) = each(
+    ("Cam A C\t{cells}", "Cam A C\tV\t{cells}", 0, 48),
+    ("Cam A\t{shot}", "Cam A\t{cells}", 0, 48),
+    ("12A\tA1\t{cells}", "1\tA1\t{cells}", 0, 48),
+    ("Title: End card\t{cells}", "1\tTitle: End card\t{cells}", 0, 48),
+    ("1 R NONE C {shot}\n2 BL NONE D 012 {next}", "1 R V C {shot}\n2 BL V D 012 {next}", 48, 60),
+    (fast, "{fast}\nM2 R 048.0 10:00:04:00", 108, 120),
+    (both, "{both}\nM2 R 024.0 10:00:00:00", 96, 48),
+  )
+  expect [written, mended].map(list => picture_of(list).pulled.sum(reel => reel.frames))
+    == [before, after]
+}
