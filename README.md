@@ -179,9 +179,8 @@ Where there's doubt about footage, the page keeps more, or says that it doesn't 
 - **Drop-frame and non-drop can be mixed.** The first FCM line is about the record. A later one, or
   semicolons on just one side of a row, sets how that row's reel is counted. A source or a record that
   has a semicolon but is being counted as non-drop is a problem, apart from black's source at 29.97 or
-  59.94. So is a reel, other than black, that has
-  rows under both kinds of FCM line, whatever the rate or their semicolons. That makes the pull list
-  incomplete.
+  59.94. So is a reel, other than black, that has rows under both kinds of FCM line, whatever the rate
+  or their semicolons. That makes the pull list incomplete.
 - **24, 25, 48 and 50 fps have no drop-frame.** There, any FCM line that says drop-frame is a problem,
   and so is a semicolon in a row's timecodes, even in black or a speed change. Just one semicolon is
   pointed out. The pull list warns that its counts may be wrong. Each event on a reel that's drop-frame
