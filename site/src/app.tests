@@ -1,5 +1,5 @@
 import test_tabs { css, open_tab, role }
-import ./helpers { field, figures, finding_titles, open_with }
+import ./helpers { field, figures, finding_titles, open_with, ten_seconds }
 import ./timecode { Rate }
 
 with test_tabs
@@ -115,4 +115,13 @@ test "rows with 32-character reel columns are shown whole in a window of 1400 pi
   tab.resize(1400, 900)
   expect not tab.overflows_horizontally(css(".code-field"))
   expect not tab.overflows_horizontally(css("html"))
+}
+
+test "both downloads are named after the list" {
+  (heading, title) = each(("", "Untitled list"), ("TITLE: Demo\n", "Demo"))
+  tab = open_with("{heading}{ten_seconds}")
+  tab.click("Download CSV")
+  tab.click("Cards")
+  tab.click("Download CSV")
+  expect tab.downloads().map(file => file.name) == ["{title} pull list.csv", "{title} cards.csv"]
 }

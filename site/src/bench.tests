@@ -1,5 +1,5 @@
 import test_tabs { BrowserTab, css, open_tab, wait }
-import ./helpers { open_with }
+import ./helpers { open_with, ten_seconds }
 
 with test_tabs
 
@@ -57,4 +57,21 @@ test "playing stops on the last frame, and starts again from the first" {
   tab.click("Pause")
   wait(1s)
   expect showing(tab) == "A 10:00:00:00 01:00:00:00"
+}
+
+test "the keys zoom in and out, and Space starts and stops playing" {
+  tab = open_with(ten_seconds)
+  tab.press_in(css(".bench"), "+")
+  expect tab.attribute("Playhead", "style") == "--from: 0%; --to: 50%;"
+  tab.press("-")
+  expect tab.attribute("Playhead", "style") == "--from: 0%; --to: 100%;"
+
+  start = showing(tab)
+  tab.press("space")
+  wait(1s)
+  expect tab.is_visible("Pause") and showing(tab) != start
+  tab.press("space")
+  stopped = showing(tab)
+  wait(1s)
+  expect tab.is_visible("Play") and showing(tab) == stopped
 }

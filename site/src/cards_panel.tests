@@ -1,6 +1,8 @@
 import csv
 import test_tabs { BrowserTab, css, open_tab }
-import ./helpers { field, figures, open_with, scene, shoot, shoot_cards, without_line }
+import ./helpers {
+  field, figures, finding_titles, open_with, scene, shoot, shoot_cards, without_line,
+}
 import ./timecode { Rate }
 
 with test_tabs
@@ -363,4 +365,46 @@ test "a card is held when the list names its file, though the file's row has a r
     ].join(" | ")
   expect everywhere(tab).all(text => reasons.all(reason => text.contains(reason)))
   expect tab.is_visible("No problems") and figures(tab)[3] == "48 frames"
+}
+
+test "the warnings come in one order, before the note about this list alone" {
+  list = """
+    001 A001 V C 10:00:00;00 10:00:02;00 01:00:00:00 01:00:02:00
+    002 A001 V C 10:00:04:00
+    """
+  warnings: List<Text> = [
+    "This is incomplete. The footage for line 2 couldn't be worked out.",
+    "The list has drop-frame timecode on line 1, but 23.976 / 24 fps has no drop-frame, so these counts may be wrong.",
+    "The frame rate looks wrong, so these counts may be too. Try 29.97 / 30 non-drop.",
+  ]
+  note = "These verdicts are for this list alone. Another cut may need other cards."
+  marked = warnings.map(warning => "WARNING: {warning}").join("\n")
+  tab = open_cards(list, "A001\nA002")
+  expect shown(tab)
+    == "A001 | Keep | 1 reel · At least 48 frames | A002 | Hold | A row can't be read on line 2."
+  expect tab.texts(css(".details .alert.warning")) == warnings
+  expect tab.texts(css(".details .alert")) == warnings + [note]
+  [_, copied, downloaded] = everywhere(tab) else panic("there are three places")
+  expect copied.contains("excluded.\n{marked}\nNote: {note}\n\n")
+  expect csv.rows(downloaded, ',')[1..5].map(row => row[9]) == warnings + [note]
+
+  tab.click("Footage to keep")
+  expect everywhere(tab)[1].contains("excluded.\n{marked}\n\n")
+}
+
+test "ten rows with no name get four links, eight lines in the warning and all ten in a reason" {
+  var list = ""
+  for at in 0..10 {
+    record = "01:00:{at.zero_pad(2)}:00 01:00:{(at + 1).zero_pad(2)}:00"
+    list.add("AX 10:00:00:00 10:00:01:00 {record}\n")
+  }
+
+  tab = open_cards(list, "A002")
+  expect tab.is_visible("1 problem") and finding_titles(tab) == ["10 AX rows have no clip name"]
+  expect tab.texts(css(".finding .link")) == ["Line 1", "Line 2", "Line 3", "Line 4"]
+  expect figures(tab)[3] == "At least 24 frames"
+  expect tab.has_text(css(".alert.warning"), "for lines 1, 2, 3, 4, 5, 6, 7, 8 and 2 more couldn't")
+  tab.click("AX is Elsewhere")
+  expect shown(tab)
+    == "A002 | Hold | An AX row has no name on lines 1, 2, 3, 4, 5, 6, 7, 8, 9 and 10."
 }

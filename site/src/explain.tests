@@ -56,3 +56,24 @@ test "a stray speed change is told from the one that's applied" {
     "The shot on line 1 plays at 200% speed from 10:00:00:00.",
   ]
 }
+
+test "a key's background, a row on no track and the lines that change no row are explained" {
+  list = edl.read("""
+    TITLE: One
+    001 A001 V K B 10:00:00:00 10:00:02:00 01:00:00:00 01:00:02:00
+    FCM: NON-DROP FRAME
+    002 BL NONE C 10:00:00:00 10:00:02:00 01:00:00:00 01:00:02:00
+    SPLIT: AUDIO DELAY= 00:00:00:05
+    Dear Sam
+    TITLE: Two
+    """)
+  placed = cuts.place(list.events, :fps24)
+  expect list.lines[1..].map(each_line => line(each_line, placed)) == [
+    "As the background of a key, cut to A001 on picture at 01:00:00:00, using 10:00:00:00 up to 10:00:02:00 of the reel.",
+    "The timecode of the reels that follow is non-drop, which uses every label.",
+    "Cut to black on no track at 01:00:00:00.",
+    "A comment, which changes nothing.",
+    "Not understood, and ignored.",
+    "The name of another list, whose events are read as part of this one.",
+  ]
+}

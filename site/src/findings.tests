@@ -180,3 +180,24 @@ test "a transition that's longer than its row is told both lengths" {
     "line 1: This transition is longer than its row. It takes 26 frames from 01:00:00:00, but the row ends at 01:00:01:00.",
   ]
 }
+
+test "each way that a row can't be read has its own reason" {
+  times = "10:00:00:00 10:00:02:00 01:00:00:00 01:00:02:00"
+  expect found(
+    """
+      #12 A001 V C {times}
+      {times}
+      003 A001 V Q {times}
+      M2 A001 fast 10:00:00:00
+      M2 A001 048.0 10:00:00:00
+      """,
+    rate: :fps24,
+  )
+    == [
+      "line 1: Can't read this row. “#12” looks like a comment. Take off the # to count it, or put * first to leave it out.",
+      "line 2: Can't read this row. There's no reel before the timecodes.",
+      "line 3: Can't read this row. “V Q” isn't a track and a transition, such as V C or AA D 024.",
+      "line 4: Can't read this row. A speed change needs a reel, a speed and a timecode, as in M2 A001 048.0 10:00:00:00.",
+      "line 5: Can't read this row. This speed change isn't below an event from its reel.",
+    ]
+}

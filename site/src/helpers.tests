@@ -38,3 +38,5 @@ pub fn without_line(text: Str, number: Size) -> Text {
   lines = text.lines()
   (lines[..number - 1] + lines[number..]).join("\n")
 }
+
+pub const ten_seconds = "A001 10:00:00:00 10:00:10:00 01:00:00:00 01:00:10:00"

@@ -1,5 +1,5 @@
 import test_tabs { BrowserTab, css, open_tab }
-import ./helpers { field, figures, finding_titles, open_with }
+import ./helpers { field, figures, finding_titles, open_with, ten_seconds }
 
 with test_tabs
 
@@ -121,4 +121,12 @@ test "a file in UTF-16 is read, whichever byte comes first" {
   tab.add_file("cut.txt", "text/plain", bytes)
   tab.drop_files(css(".page"), ["cut.txt"])
   expect figures(tab) == ["2s", "1", "1", "48 frames"] and tab.value(field) == second
+}
+
+test "a file of more than ten million bytes is refused" {
+  tab = open_with(ten_seconds)
+  tab.add_file("big.edl", "text/plain", second.pad_end(10_000_001).bytes)
+  tab.drop_files(css(".page"), ["big.edl"])
+  expect tab.is_visible("big.edl is too large to be an edit list.")
+  expect tab.value(field) == ten_seconds
 }

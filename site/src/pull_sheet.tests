@@ -675,3 +675,14 @@ test "a row that's misread can be mended as the README says" {
   expect [written, mended].map(list => picture_of(list).pulled.sum(reel => reel.frames))
     == [before, after]
 }
+
+test "a dissolve that follows a gap isn't also called too long" {
+  list = """
+    001 A001 V C     10:00:00:00 10:00:02:00 01:00:00:00 01:00:02:00
+    002 B001 V D 240 11:00:00:00 11:00:02:00 01:00:03:00 01:00:05:00
+    """
+  expect report.check(edl.read(list), :fps24).problems
+      .map(problem => (problem.title, problem.lines))
+    == [("Gap of 24 frames", [1, 2]), ("This transition follows an empty stretch", [2])]
+  expect sheet_of(list, :fps24).total() == "At least 96 frames"
+}
