@@ -1,10 +1,10 @@
 // Reads a whole edit decision list. Nothing here depends on the frame rate, so one reading can be
 // checked at every rate.
 import unicode
-import ./event { Event, Speed, Times, Unreadable }
+import ./event { Event, Unreadable }
 import ./names { Heading }
-import ./timecode { Label, Mode, Rate }
-import ./timing
+import ./speeds { Change }
+import ./timecode { Mode }
 import ./tracks
 import ./words { Word }
 
@@ -37,7 +37,7 @@ pub data Edl {
   lines: List<Line> = [],
 }
 
-pub fn Edl.line(self, number: Size) -> read Line? {
+pub fn Edl.line(self, number: Size) -> edit Line? {
   @lines.get(@lines.partition_point(line => line.number < number))
 }
 
@@ -74,7 +74,6 @@ pub fn read(text: Str) -> Edl {
 
   reader.end_edit()
   var edl = take reader.edl
-  point_at_speeds(edit edl.lines, edl.events)
   if edl.events.any(event => event.record.is_marked_drop()) { edl.mode = :drop }
   settle_reels(edit edl.events)
   edl
@@ -124,6 +123,13 @@ spec fn keeps_lines(before: [Event], after: [Event]) -> Bool {
   before.size <= after.size and every at, event in before { after[at].line == event.line }
 }
 
+spec fn differ_in_speeds(before: [Line], after: [Line]) -> Bool {
+  before.size == after.size and every at, line in after {
+    line.number == before[at].number
+      and (line.meaning == before[at].meaning or line.meaning is :speed(_))
+  }
+}
+
 // E-mail and old files bring invisible characters. Each becomes as many spaces as it had bytes, so
 // that the words stay where they are.
 fn with_plain_spaces(line: Str) -> Text {
@@ -131,11 +137,13 @@ fn with_plain_spaces(line: Str) -> Text {
 }
 
 // An edit such as a dissolve takes several rows that share a number, and the notes below are about
-// them all. `edit_start` is the position of the first event in the latest edit, and `file_above` is
-// that of the latest row, if it's on AX and has had no REEL line.
+// them all. `edit_start` is the position of the first event in the latest edit, and `changes` has
+// its M2 lines. `file_above` is the position of the latest row, if it's on AX and has had no REEL
+// line.
 type Reader {
   edl: Edl = Edl {},
   edit_start: Size = 0,
+  changes: List<Change> = [],
   file_above: Size? = none,
   naming: Naming = Naming {},
   stated_mode: Mode? = none,
@@ -146,12 +154,12 @@ type Reader {
 type Naming { start: Size = 0, taken: List<Heading> = [] }
 
 fn Reader.read_line(edit self, number: Size, text: Str, row: [Word]) -> Meaning {
-  claim @edl.lines == old @edl.lines and keeps_lines(old @edl.events, @edl.events)
+  claim keeps_lines(old @edl.events, @edl.events) and differ_in_speeds(old @edl.lines, @edl.lines)
   claim if succeeds and result is :event(at) {
     at < @edl.events.size and @edl.events[at].line == number
   }
 
-  claim if succeeds and is_row(row) { result is :event(_) | :speed(_) }
+  claim if succeeds and is_row(row) { result is :event(_) | :unreadable(:speed_without_event) }
 
   first = row[0].text.upper_ascii()
   timecodes = row.count(word => word.resembles_timecode())
@@ -228,8 +236,24 @@ fn Reader.add_event(edit self, take event: Event) -> Meaning {
   :event(@edl.events.size - 1)
 }
 
+// Which row an M2 line belongs to may depend on the rest of its edit. So it has none until then.
+fn Reader.read_speed(edit self, number: Size, row: [Word]) -> Meaning {
+  @changes.push(speeds.parse(number, row))
+  :unreadable(:speed_without_event)
+}
+
 fn Reader.end_edit(edit self) {
-  share_out_speeds(edit @edl.events[@edit_start..])
+  claim keeps_lines(old @edl.events, @edl.events) and differ_in_speeds(old @edl.lines, @edl.lines)
+
+  for pairing in speeds.pair_up(@changes, @edl.events[@edit_start..]) {
+    (speed, at) = (pairing.speed, @edit_start + pairing.row)
+    edit shot = @edl.events[at]
+    if pairing.is_stray { shot.stray_speeds.push(speed) } else { shot.speed = speed }
+    edit line = @edl.line(speed.line) else panic("an M2 line is one of the list's")
+    line.meaning = :speed(at)
+  }
+
+  @changes.clear()
   @edit_start = @edl.events.size
 }
 
@@ -239,95 +263,6 @@ fn Reader.latest_edit(self) -> List<Size> {
   var positions = List<Size>()
   for at in @edit_start..@edl.events.size { positions.push(at) }
   positions
-}
-
-fn Reader.read_speed(edit self, number: Size, row: [Word]) -> Meaning {
-  (reel, speed) = event.parse_speed(number, row)
-  candidates = @latest_edit().filter(at => takes_speed(@edl.events[at], reel, speed))
-  at = candidates.first_where(at => @edl.events[at].source.start.label == speed.entry.label)
-    else candidates.min_by(at => distance(@edl.events[at].source, speed))
-    else fail Unreadable.speed_without_event
-  edit shot = @edl.events[at]
-  if shot.speed is some(stray) { shot.stray_speeds.push(stray) }
-  shot.speed = speed
-  :speed(at)
-}
-
-// Choosing a row only takes the order of labels, so it counts at a rate that has them all.
-const any_rate = Rate.fps60
-
-// A shot in reverse starts from near its end. A label that isn't a time is a day away.
-fn distance(source: Times, speed: Speed) -> Int {
-  if timing.starts_inside(speed, source, any_rate) == true { return 0 }
-  day = any_rate.per_day()
-  from = speed.entry.label.frame(any_rate) else return day
-  ends = [source.start, source.end].filter_map(stamp => stamp.label.frame(any_rate))
-  ends.map(to => min((to - from).floor_mod(day), (from - to).floor_mod(day))).min() else day
-}
-
-// A row has one speed, but a stray one gives way to one that starts inside it.
-fn takes_speed(event: Event, reel: Str, speed: Speed) -> Bool {
-  if key_of_words(event.reel) != key_of_words(reel) { return false }
-  earlier = event.speed else return true
-  timing.starts_inside(earlier, event.source, any_rate) == false
-    and timing.starts_inside(speed, event.source, any_rate) == true
-}
-
-// An M2 line that has no tabs loses the commas in its reel's name.
-fn key_of_words(reel: Str) -> Text { unicode.name_key(words.join(words.split(reel))) }
-
-// M2 lines are handed out in order as they're read. Only at the end of their edit is it known
-// whether there were enough for all the rows that start on one frame of a reel.
-fn share_out_speeds(edit rows: [Event]) {
-  claim every at, row in rows { identical(row, Event { ..(old rows)[at], speed: row.speed }) }
-
-  if rows.all(row => row.speed is none) { return }
-  var by_start = Map<(Text, Label), List<Size>>()
-  for at, row in rows {
-    by_start.get_or_insert((unicode.name_key(row.reel), row.source.start.label), []).push(at)
-  }
-
-  for _, rivals in by_start {
-    speeds = rivals.filter_map(at => rows[at].speed).sorted_by(speed => speed.line)
-    if speeds.size == rivals.size { continue }
-    ranked = rivals.sorted_by(at => (rows[at].is_empty(), not rows[at].has_picture()))
-    shared = first_that_fit(speeds, ranked, rows) else continue
-    for at in rivals { rows[at].speed = shared.get(at) }
-  }
-}
-
-// Each speed change takes the first free row that's above it, and that it starts inside. It's none
-// if one is left over.
-fn first_that_fit(speeds: [Speed], ranked: [Size], rows: [Event]) -> Map<Size, Speed>? {
-  var shared = Map<Size, Speed>()
-  for speed in speeds {
-    row = try ranked.first_where(at => {
-      not shared.has(at) and rows[at].line < speed.line and distance(rows[at].source, speed) == 0
-    })
-
-    shared[row] = speed
-  }
-
-  shared
-}
-
-// An M2 line is explained by the row that has its speed in the end.
-fn point_at_speeds(edit lines: [Line], events: [Event]) {
-  claim every at, line in lines {
-    identical(line, (old lines)[at])
-      or (line.number == (old lines)[at].number
-        and line.meaning is :speed(_)
-        and (old lines)[at].meaning is :speed(_))
-  }
-
-  var rows = Map<Size, Size>()
-  for at, event in events {
-    if event.speed is some(speed) { rows[speed.line] = at }
-  }
-
-  for edit line in lines {
-    if line.meaning is :speed(_) and rows.get(line.number) is some(at) { line.meaning = :speed(at) }
-  }
 }
 
 // CMX 3600 has no code for the third and fourth channels, so a line such as `AUD 3 4` adds them.

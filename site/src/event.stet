@@ -113,7 +113,7 @@ pub fn parse(line: Size, row: [Word]) -> Event {
   }
 }
 
-fn stamp(word: Word) -> Stamp {
+pub fn stamp(word: Word) -> Stamp {
   Stamp { label: timecode.parse(word.text) else fail Unreadable.bad_timecode(word), word }
 }
 
@@ -202,13 +202,3 @@ fn read_transition(columns: [Word]) -> Transition? {
 }
 
 fn frame_count(text: Str) -> u32? { u32.of(try text.parse_digits(10)) }
-
-// Reads a row such as `M2  B001  048.0  14:02:10:00`, and returns its reel and its speed.
-pub fn parse_speed(line: Size, row: [Word]) -> (Text, Speed) {
-  if row.size < 4 { fail Unreadable.bad_speed }
-  per_second = PerSecond.read(row[row.size - 2].text) else fail Unreadable.bad_speed
-  thousandths = i32.of(per_second.units) else fail Unreadable.bad_speed
-  (words.join(row[1..row.size - 2]), Speed { line, thousandths, entry: stamp(row[row.size - 1]) })
-}
-
-type PerSecond = Decimal(3)

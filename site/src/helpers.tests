@@ -1,4 +1,5 @@
 import test_tabs { BrowserTab, css, open_tab }
+import ./edl { Edl, Meaning }
 
 pub const field = "Edit decision list"
 
@@ -40,3 +41,10 @@ pub fn without_line(text: Str, number: Size) -> Text {
 }
 
 pub const ten_seconds = "A001 10:00:00:00 10:00:10:00 01:00:00:00 01:00:10:00"
+
+// A row's four timecodes, for a test in which they don't matter.
+pub const times = "14:02:10:00 14:02:15:00 01:00:05:00 01:00:10:00"
+
+pub fn read_lines(lines: [Text]) -> Edl { edl.read(lines.join("\r\n")) }
+
+pub fn meanings(list: Edl) -> List<Meaning> { list.lines.map(line => line.meaning) }
