@@ -2,7 +2,7 @@
 // checked at every rate.
 import unicode
 import ./event { Event, Unreadable }
-import ./names { Heading }
+import ./names { Naming }
 import ./speeds { Change }
 import ./timecode { Mode }
 import ./tracks
@@ -65,8 +65,7 @@ pub fn read(text: Str) -> Edl {
     plain = with_plain_spaces(line)
     row = words.split(plain)
     if row.is_empty() { continue }
-    single_spaced = words.single_spaced(plain)
-    meaning = reader.read_line(index + 1, single_spaced, row) catch why { :unreadable(why) }
+    meaning = reader.read_line(index + 1, plain, row) catch why { :unreadable(why) }
     var written = names.in_note(plain, row)
     if meaning is :event(at) { written.append(names.at_the_end(reader.edl.events[at], row)) }
     reader.edl.lines.push(Line { number: index + 1, text: line, meaning, names: written })
@@ -87,7 +86,7 @@ spec fn has_its_events(lines: [Line], events: [Event]) -> Bool {
 }
 
 spec fn is_accounted_for(text: Str, number: Int, lines: [Line]) -> Bool {
-  if is_row(words.split(with_plain_spaces(text))) {
+  if is_row(with_plain_spaces(text), words.split(with_plain_spaces(text))) {
     any line in lines {
       line.number == number and line.meaning is :event(_) | :speed(_) | :unreadable(_)
     }
@@ -98,11 +97,11 @@ spec fn is_accounted_for(text: Str, number: Int, lines: [Line]) -> Bool {
 
 // A row has something like a timecode, and doesn't begin as a comment or a heading does. With all
 // four timecodes, a word such as #12 or #N/A doesn't make a comment, nor REEL a file's name.
-spec fn is_row(row: [Word]) -> Bool {
+spec fn is_row(text: Str, row: [Word]) -> Bool {
   timecodes = row.count(word => word.resembles_timecode())
   timecodes > 0
     and (not row[0].text.upper_ascii().starts_with("#") or (row[0].text != "#" and timecodes >= 4))
-    and (not names_a_file(row) or timecodes >= 4)
+    and (names.of_file(text, row) is none or timecodes >= 4)
     and every mark in ["*", "SPLIT:", "TITLE:", "FCM:"] {
       not row[0].text.upper_ascii().starts_with(mark)
     }
@@ -138,20 +137,14 @@ fn with_plain_spaces(line: Str) -> Text {
 
 // An edit such as a dissolve takes several rows that share a number, and the notes below are about
 // them all. `edit_start` is the position of the first event in the latest edit, and `changes` has
-// its M2 lines. `file_above` is the position of the latest row, if it's on AX and has had no REEL
-// line.
+// its M2 lines.
 type Reader {
   edl: Edl = Edl {},
   edit_start: Size = 0,
   changes: List<Change> = [],
-  file_above: Size? = none,
-  naming: Naming = Naming {},
+  naming: Naming = Naming(0),
   stated_mode: Mode? = none,
 }
-
-// Clip names are about the rows since the last names, which begin at `start`. `taken` has the
-// headings that those rows have had.
-type Naming { start: Size = 0, taken: List<Heading> = [] }
 
 fn Reader.read_line(edit self, number: Size, text: Str, row: [Word]) -> Meaning {
   claim keeps_lines(old @edl.events, @edl.events) and differ_in_speeds(old @edl.lines, @edl.lines)
@@ -159,47 +152,42 @@ fn Reader.read_line(edit self, number: Size, text: Str, row: [Word]) -> Meaning 
     at < @edl.events.size and @edl.events[at].line == number
   }
 
-  claim if succeeds and is_row(row) { result is :event(_) | :unreadable(:speed_without_event) }
+  claim if succeeds and is_row(text, row) {
+    result is :event(_) | :unreadable(:speed_without_event)
+  }
 
   first = row[0].text.upper_ascii()
   timecodes = row.count(word => word.resembles_timecode())
 
-  // A REEL line below a row that's struck out is about that row.
-  if timecodes >= 4 { @file_above = none }
+  if timecodes >= 4 { @naming.pass_a_row() }
 
-  if first.starts_with("*") { return @read_comment(text) }
+  if first.starts_with("*") {
+    return :clip_name(@naming.read_heading(text, edit @edl.events) else return :comment)
+  }
+
   if first.starts_with("SPLIT:") { return :comment }
   if first.starts_with("#") and (row[0].text == "#" or timecodes < 4) { return :comment }
-  if first.starts_with("TITLE:") { return @read_title(after_colon(text)) }
+  if first.starts_with("TITLE:") { return @read_title(words.after_colon(text)) }
   if first.starts_with("FCM:") { return @read_mode(text.upper_ascii()) }
   if first == "M2" and timecodes < 4 { return @read_speed(number, row) }
   if first == "AUD" and timecodes == 0 { return @read_more_sound(row[1..]) }
-  if names_a_file(row) and timecodes < 4 { return @read_file_name(text) }
-  if begins_with(row, "EFFECTS NAME IS") and timecodes == 0 { return :comment }
+  if timecodes < 4 and names.of_file(text, row) is some(name) {
+    return :file_name(@naming.name_file(name, edit @edl.events) else return :comment)
+  }
+
+  if words.begin_with(row, "EFFECTS NAME IS") and timecodes == 0 { return :comment }
 
   // Avid begins its notes about the sources with >>>.
   if timecodes == 0 and not row[0].is_number() {
-    return if text.starts_with(">") { :comment } else { :unknown }
+    return if text.trim().starts_with(">") { :comment } else { :unknown }
   }
 
+  // The notes below a row that can't be read are about it, and not about the edit above.
   @add_event(event.parse(number, row) catch why {
     @end_edit()
-    @file_above = none
     fail why
   })
 }
-
-fn begins_with(row: [Word], phrase: Str) -> Bool {
-  for at, word in phrase.words().list() {
-    if at >= row.size or not row[at].text.equals_no_case_ascii(word) { return false }
-  }
-
-  true
-}
-
-fn names_a_file(row: [Word]) -> Bool { row.size > 4 and begins_with(row, "REEL AX IS CLIP") }
-
-fn after_colon(text: Str) -> Str { (text.cut(':').1 else "").trim() }
 
 fn Reader.read_title(edit self, title: Str) -> Meaning {
   if @edl.title is not none { return :another_title }
@@ -230,8 +218,7 @@ fn Reader.add_event(edit self, take event: Event) -> Meaning {
 
   if event.number.is_empty() or @edl.events.last()?.number != event.number { @end_edit() }
 
-  if not @naming.taken.is_empty() { @naming = Naming { start: @edl.events.size } }
-  if event.is_plain_ax() { @file_above = @edl.events.size }
+  @naming.add_row(event, @edl.events.size)
   @edl.events.push(event)
   :event(@edl.events.size - 1)
 }
@@ -255,19 +242,13 @@ fn Reader.end_edit(edit self) {
 
   @changes.clear()
   @edit_start = @edl.events.size
-}
-
-// The positions of the latest edit's events. There are none after a row that couldn't be read,
-// since what follows that row is about it.
-fn Reader.latest_edit(self) -> List<Size> {
-  var positions = List<Size>()
-  for at in @edit_start..@edl.events.size { positions.push(at) }
-  positions
+  @naming = Naming(@edit_start)
 }
 
 // CMX 3600 has no code for the third and fourth channels, so a line such as `AUD 3 4` adds them.
 fn Reader.read_more_sound(edit self, channels: [Word]) -> Meaning {
-  at = @latest_edit().last() else return :unknown
+  if @edl.events.size == @edit_start { return :unknown }
+  at = @edl.events.size - 1
   added = tracks.parse(channels.map(word => "A{word.text}").join("")) else return :unknown
   last = @edl.events[at]
   widened = tracks.in_order(last.tracks + added)
@@ -282,36 +263,6 @@ fn Reader.read_more_sound(edit self, channels: [Word]) -> Meaning {
   :more_sound(at)
 }
 
-// A heading that comes again is left over from a row that's gone, so it changes nothing.
-fn Reader.read_comment(edit self, text: Str) -> Meaning {
-  heading = names.heading_of(text) else return :comment
-  if @naming.taken.has(heading) { return :comment }
-
-  rows = @latest_edit().filter(at => at >= @naming.start)
-  takes_either = rows.size == 1 and @naming.taken.is_empty()
-  named = rows.filter(at => takes_either or heading_for(@edl.events[at]) == heading)
-  if named.is_empty() { return :comment }
-  @naming.taken.push(heading)
-
-  // A REEL line's name stands, once a later cut has come between its row and this line.
-  last_cut = rows.last_where(at => heading_for(@edl.events[at]) == :from) else @naming.start
-  renamed = named.filter(at => at >= last_cut or @edl.events[at].file_name.is_empty())
-  for at in renamed { @edl.events[at].clip = after_colon(text) }
-  :clip_name(renamed.first() else return :comment)
-}
-
-fn heading_for(event: Event) -> Heading {
-  if event.transition is :dissolve(_) | :wipe(_) | :key { :to } else { :from }
-}
-
-// The name is taken from the line's text, since its words have lost their commas and quotes.
-fn Reader.read_file_name(edit self, text: Str) -> Meaning {
-  at = @file_above.take() else return :comment
-  heading = text.upper_ascii().cut_text("CLIP").0.size + "CLIP".size
-  @edl.events[at].file_name = text[heading..].trim()
-  :file_name(at)
-}
-
 // Gives all of a reel's events the same spelling of its name, and the same way of counting.
 fn settle_reels(edit events: List<Event>) {
   claim keeps_lines(old events, events) and are_settled(events)
@@ -321,10 +272,7 @@ fn settle_reels(edit events: List<Event>) {
     invariant every name, spelling in spellings { unicode.name_key(spelling) == name }
     invariant every done in events[..at] { spellings.get(unicode.name_key(done.reel)) == done.reel }
 
-    // Two files on AX share no footage.
-    if event.clip.is_empty() { event.clip = event.file_name }
-    if event.is_plain_ax() and not event.clip.is_empty() { event.reel = "AX {event.clip}" }
-
+    names.settle(edit event)
     event.reel = spellings.get_or_insert(unicode.name_key(event.reel), event.reel)
     if event.source_mode is some(mode) { modes[event.reel] = mode }
   }

@@ -87,138 +87,12 @@ test "more sound channels go to both sides of a dissolve, and to no other row" {
   expect edl.events.map(event => event.tracks) == [tracks_before, [:sound(3)]]
 }
 
-// The transitions of an edit's rows, and the heading that names the second, if there is one.
-table Effect | first: Str | second: Str | heading: Str {
-  cut        | "C"        | ""          | ""
-  dissolve   | "C"        | "D 012"     | "TO"
-  wipe       | "C"        | "W001 012"  | "TO"
-  keyed      | "K B"      | "K 000"     | "KEY"
-}
-
-// A list that's edited by hand may repeat a number, or keep the names of rows that are struck out.
-data Edit { is_renumbered: Bool, effect: Effect, is_struck_out: Bool }
-
-test "each row keeps the clip name that was written for it" (edits: List<Edit>) {
-  var lines = List<Text>(), names = List<Text>(), number = 1
-  for at, one in edits {
-    number += Int(one.is_renumbered)
-    mark = if one.is_struck_out { "* " } else { "" }
-    has_two_rows = one.effect != :cut
-    lines.push("{mark}{number} AX V {one.effect.first} {times}")
-    if has_two_rows {
-      lines.push("{mark}{number} AX V {one.effect.second} {times}")
-    }
-
-    lines.push("* FROM CLIP NAME: from {at}")
-    if has_two_rows { lines.push("* {one.effect.heading} CLIP NAME: to {at}") }
-
-    if one.is_struck_out { continue }
-    names.push("from {at}")
-    if has_two_rows { names.push("to {at}") }
-  }
-
-  expect read_lines(lines).events.map(event => event.clip) == names
-}
-
-test "a dissolve that's on a row by itself takes the name of the clip that it goes to" {
-  names = each("* FROM CLIP NAME: In", "* FROM CLIP NAME: Out\n* TO CLIP NAME: In")
-  expect read("1 AX V D 012 {times}\n{names}").events[0].clip == "In"
-}
-
 test "a row can be left out on purpose, and Avid's notes are comments" {
   line =
     each("* A {times}", "*A {times}", "# A {times}", "#see 01:00:00:00", ">>> SOURCE A001 A001")
   expect meanings(read(line)) == [:comment]
 }
 
-test "a REEL line names the AX row just above it, and no other" {
-  (row, name) = ("1 AX V C {times}", "REEL AX IS CLIP a.mov")
-  (lines, clips): (List<Text>, List<Text>) = each(
-    ([row, "M2 AX 048.0 14:02:10:00", "* A comment", name], ["a.mov"]),
-    ([row, "1 AX V D 012 {times}", "EFFECTS NAME IS CROSS DISSOLVE", name], ["", "a.mov"]),
-    ([row, name, "REEL AX IS CLIP b.mov"], ["a.mov"]),
-    ([row, "> reel ax is clip Clip 1, at 10.22.33.mov"], ["Clip 1, at 10.22.33.mov"]),
-    ([name, row], [""]),
-    ([row, "1 A001 V C {times}", name], ["", ""]),
-    ([row, "2 AX V C", name], [""]),
-    ([row, "* {row}", name], [""]),
-  )
-  edl = read_lines(lines)
-  expect edl.events.map(event => event.clip) == clips and not meanings(edl).has(:unknown)
-}
-
-test "a REEL line gives way to any other clip name" {
-  (row, name, other) = ("1 AX V C {times}", "REEL AX IS CLIP a.mov", "* FROM CLIP NAME: b.mov")
-  lines: List<Text> = each([row, name, other], [row, other, name], ["{row} b.mov", name])
-  expect read_lines(lines).events[0].reel == "AX b.mov"
-}
-
-test "a clip name below a later cut leaves a REEL line's name alone" {
-  (cut, dissolve) = ("1 AX V C {times}", "1 AX V D 012 {times}")
-  (name, from, to) = ("REEL AX IS CLIP a", "* FROM CLIP NAME: b", "* TO CLIP NAME: c")
-  (lines, clips): (List<Text>, List<Text>) = each(
-    ([cut, name, cut, from], ["a", "b"]),
-    ([cut, cut, name, cut, name, from], ["b", "a", "b"]),
-    ([cut, name, "1 A001 A C {times}", from], ["a", "b"]),
-    ([cut, name, "1 AX V K B {times}", "1 AX V K 000 {times}", from], ["a", "b", ""]),
-    ([cut, name, dissolve, name, cut, dissolve, from, to], ["a", "a", "b", "c"]),
-    ([cut, dissolve, name, cut, to, cut, from], ["", "a", "", "b"]),
-  )
-  expect read_lines(lines).events.map(event => event.clip) == clips
-}
-
-test "the names below a dissolve still replace those of its REEL lines" {
-  edl = read_lines([
-    "1 AX V C {times}",
-    "REEL AX IS CLIP a",
-    "1 AX V D 012 {times}",
-    "REEL AX IS CLIP b",
-    "* FROM CLIP NAME: c",
-    "* TO CLIP NAME: d",
-  ])
-  expect edl.events.map(event => event.clip) == ["c", "d"]
-}
-
-test "a name that a later row's clip name replaces can be mended as the README says" {
-  (cut, dissolve) = ("AX V C {times}", "AX V D 012 {times}")
-  (name, from, to) = ("REEL AX IS CLIP a", "* FROM CLIP NAME: b", "* TO CLIP NAME: b")
-  (written, mended) = each(
-    ("1 {cut}\n{name}\n* 2 {cut}\n{from}", "1 {cut}\n{name}\n* 2 {cut}"),
-    ("1 {dissolve}\n{name}\n1 {dissolve}\n{to}", "1 {dissolve}\n{name}\n2 {dissolve}\n{to}"),
-    ("1 {cut} a\n1 {cut}\n{from}", "1 {cut} a\n2 {cut}\n{from}"),
-  )
-  expect read(written).events[0].reel == "AX b" and read(mended).events[0].reel == "AX a"
-}
-
-test "a clip name is explained by the row that took it" {
-  row = "1 AX V C {times}"
-  edl = read_lines([row, "REEL AX IS CLIP a", row, "* FROM CLIP NAME: b"])
-  expect meanings(edl) == [:event(0), :file_name(0), :event(1), :clip_name(1)]
-}
-
 test "a row that has run onto a REEL or EFFECTS line doesn't vanish" {
   expect read("{each("REEL AX IS CLIP", "EFFECTS NAME IS")} X 2 A V C {times}").events.size == 1
-}
-
-const heading_words = ["FROM", "to", "Key", "CLIP", "name", "Old", "PROXY", "PHOTO", "2"]
-type HeadingWord = Int where 0 <= it <= 8
-type HeadingWords = List<HeadingWord> where it.size <= 2
-
-test "four headings name a clip, and any other changes nothing" (
-  before: HeadingWords,
-  after: HeadingWord?,
-) {
-  (start, end) = (before.map(at => heading_words[at]), after.map(at => " {heading_words[at]}"))
-  heading = "{start.join(" ")} Clip Name{end else ""}".trim()
-  comment = "{each("* ", "*", "> **  ", ",\"* ")}{heading}: x"
-  rows: List<Text> = ["1 AX V C {times}", "1 AX V D 012 {times}"]
-  edl = read_lines(rows + [comment, "* FROM CLIP NAME: a", "* TO CLIP NAME: b"])
-  clips: List<Text> = match heading.upper_ascii() {
-    "FROM CLIP NAME" | "CLIP NAME" => ["x", "b"]
-    "TO CLIP NAME" | "KEY CLIP NAME" => ["a", "x"]
-    else => ["a", "b"]
-  }
-
-  expect edl.events.map(event => event.clip) == clips
-  expect (meanings(edl)[2] == :comment) == not clips.has("x")
 }

@@ -99,3 +99,13 @@ pub fn join(words: [Word]) -> Text {
   first = words.first() else return ""
   single_spaced(first.text + words[1..].map(word => word.joint + word.text).join(""))
 }
+
+pub fn begin_with(row: [Word], phrase: Str) -> Bool {
+  for at, word in phrase.words().list() {
+    if at >= row.size or not row[at].text.equals_no_case_ascii(word) { return false }
+  }
+
+  true
+}
+
+pub fn after_colon(text: Str) -> Text { single_spaced(text.cut(':').1 else "") }
