@@ -1,8 +1,8 @@
 // Reads a whole edit decision list. Nothing here depends on the frame rate, so one reading can be
 // checked at every rate.
-import unicode
 import ./event { Event, Unreadable }
 import ./names { Naming }
+import ./settling
 import ./speeds { Change }
 import ./timecode { Mode }
 import ./tracks
@@ -52,7 +52,7 @@ pub fn Edl.unreadable_lines(self) -> List<Size> {
 
 pub fn read(text: Str) -> Edl {
   claim has_its_events(result.lines, result.events)
-  claim are_settled(result.events)
+  claim settling.are_settled(result.events)
 
   // A row never vanishes. It's an event or a speed change, or else it's marked as unreadable.
   claim every index, line in text.lines() { is_accounted_for(line, index + 1, result.lines) }
@@ -74,7 +74,7 @@ pub fn read(text: Str) -> Edl {
   reader.end_edit()
   var edl = take reader.edl
   if edl.events.any(event => event.record.is_marked_drop()) { edl.mode = :drop }
-  settle_reels(edit edl.events)
+  settling.settle_reels(edit edl.events)
   edl
 }
 
@@ -105,17 +105,6 @@ spec fn is_row(text: Str, row: [Word]) -> Bool {
     and every mark in ["*", "SPLIT:", "TITLE:", "FCM:"] {
       not row[0].text.upper_ascii().starts_with(mark)
     }
-}
-
-// A card has one name and one way of counting, so its frames can be merged.
-spec fn are_settled(events: [Event]) -> Bool {
-  every one in events {
-    every other in events {
-      if unicode.name_key(one.reel) == unicode.name_key(other.reel) {
-        one.reel == other.reel and one.source_mode == other.source_mode
-      }
-    }
-  }
 }
 
 spec fn keeps_lines(before: [Event], after: [Event]) -> Bool {
@@ -210,12 +199,7 @@ fn Reader.read_mode(edit self, text: Str) -> Meaning {
 
 fn Reader.add_event(edit self, take event: Event) -> Meaning {
   event.stated_mode = @stated_mode
-  event.source_mode = match (event.source.is_marked_drop(), event.record.is_marked_drop()) {
-    (true, false) => :drop
-    (false, true) => :non_drop
-    else => if @stated_mode == @edl.mode { none } else { @stated_mode }
-  }
-
+  event.source_mode = settling.mode_of_row(event, @edl.mode)
   if event.number.is_empty() or @edl.events.last()?.number != event.number { @end_edit() }
 
   @naming.add_row(event, @edl.events.size)
@@ -261,25 +245,4 @@ fn Reader.read_more_sound(edit self, channels: [Word]) -> Meaning {
 
   @edl.events[at].tracks = widened
   :more_sound(at)
-}
-
-// Gives all of a reel's events the same spelling of its name, and the same way of counting.
-fn settle_reels(edit events: List<Event>) {
-  claim keeps_lines(old events, events) and are_settled(events)
-
-  var spellings = Map<Text, Text>(), modes = Map<Text, Mode>()
-  for at, edit event in events {
-    invariant every name, spelling in spellings { unicode.name_key(spelling) == name }
-    invariant every done in events[..at] { spellings.get(unicode.name_key(done.reel)) == done.reel }
-
-    names.settle(edit event)
-    event.reel = spellings.get_or_insert(unicode.name_key(event.reel), event.reel)
-    if event.source_mode is some(mode) { modes[event.reel] = mode }
-  }
-
-  for at, edit event in events {
-    invariant every done in events[..at] { done.source_mode == modes.get(done.reel) }
-
-    event.source_mode = modes.get(event.reel)
-  }
 }
