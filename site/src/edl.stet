@@ -1,5 +1,6 @@
 // Reads a whole edit decision list. Nothing here depends on the frame rate, so one reading can be
 // checked at every rate.
+import ./cells { Row }
 import ./event { Event, Unreadable }
 import ./names { Naming }
 import ./settling
@@ -63,10 +64,10 @@ pub fn read(text: Str) -> Edl {
     invariant has_its_events(reader.edl.lines, reader.edl.events)
 
     plain = with_plain_spaces(line)
-    row = words.split(plain)
-    if row.is_empty() { continue }
-    meaning = reader.read_line(index + 1, plain, row) catch why { :unreadable(why) }
-    var written = names.in_note(plain, row)
+    row = Row(plain)
+    if row.words.is_empty() { continue }
+    meaning = reader.read_line(index + 1, row) catch why { :unreadable(why) }
+    var written = names.in_note(row)
     if meaning is :event(at) { written.append(names.at_the_end(reader.edl.events[at], row)) }
     reader.edl.lines.push(Line { number: index + 1, text: line, meaning, names: written })
   }
@@ -135,19 +136,19 @@ type Reader {
   stated_mode: Mode? = none,
 }
 
-fn Reader.read_line(edit self, number: Size, text: Str, row: [Word]) -> Meaning {
+fn Reader.read_line(edit self, number: Size, row: Row) -> Meaning {
   claim keeps_lines(old @edl.events, @edl.events) and differ_in_speeds(old @edl.lines, @edl.lines)
   claim if succeeds and result is :event(at) {
     at < @edl.events.size and @edl.events[at].line == number
   }
 
-  claim if succeeds and is_row(text, row) {
+  claim if succeeds and is_row(row.text, row.words) {
     result is :event(_) | :unreadable(:speed_without_event)
   }
 
-  first = row[0].text.upper_ascii()
-  timecodes = row.count(word => word.resembles_timecode())
-
+  text = row.text
+  first = row.words[0].text.upper_ascii()
+  timecodes = row.words.count(word => word.resembles_timecode())
   if timecodes >= 4 { @naming.pass_a_row() }
 
   if first.starts_with("*") {
@@ -155,19 +156,19 @@ fn Reader.read_line(edit self, number: Size, text: Str, row: [Word]) -> Meaning 
   }
 
   if first.starts_with("SPLIT:") { return :comment }
-  if first.starts_with("#") and (row[0].text == "#" or timecodes < 4) { return :comment }
+  if first.starts_with("#") and (row.words[0].text == "#" or timecodes < 4) { return :comment }
   if first.starts_with("TITLE:") { return @read_title(words.after_colon(text)) }
   if first.starts_with("FCM:") { return @read_mode(text.upper_ascii()) }
   if first == "M2" and timecodes < 4 { return @read_speed(number, row) }
-  if first == "AUD" and timecodes == 0 { return @read_more_sound(row[1..]) }
-  if timecodes < 4 and names.of_file(text, row) is some(name) {
+  if first == "AUD" and timecodes == 0 { return @read_more_sound(row.words[1..]) }
+  if timecodes < 4 and names.of_file(text, row.words) is some(name) {
     return :file_name(@naming.name_file(name, edit @edl.events) else return :comment)
   }
 
-  if words.begin_with(row, "EFFECTS NAME IS") and timecodes == 0 { return :comment }
+  if words.begin_with(row.words, "EFFECTS NAME IS") and timecodes == 0 { return :comment }
 
   // Avid begins its notes about the sources with >>>.
-  if timecodes == 0 and not row[0].is_number() {
+  if timecodes == 0 and not row.words[0].is_number() {
     return if text.trim().starts_with(">") { :comment } else { :unknown }
   }
 
@@ -208,7 +209,7 @@ fn Reader.add_event(edit self, take event: Event) -> Meaning {
 }
 
 // Which row an M2 line belongs to may depend on the rest of its edit. So it has none until then.
-fn Reader.read_speed(edit self, number: Size, row: [Word]) -> Meaning {
+fn Reader.read_speed(edit self, number: Size, row: Row) -> Meaning {
   @changes.push(speeds.parse(number, row))
   :unreadable(:speed_without_event)
 }

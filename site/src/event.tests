@@ -1,6 +1,6 @@
 const times = "14:02:10:00 14:02:15:00 01:00:05:00 01:00:10:00"
 
-fn read(row: Str) -> Event { parse(1, words.split(row)) }
+fn read(row: Str) -> Event { parse(1, Row(row)) }
 
 test "a CMX row is read column by column" {
   event = read("002  B001  AA/V  D 024  {times}")

@@ -1,5 +1,6 @@
 // Clips' names: how they're written, which rows take them, and all those that a line has, whether
 // or not any row takes them.
+import ./cells { Row }
 import ./event { Event }
 import ./words { Word }
 
@@ -30,10 +31,11 @@ pub fn of_file(text: Str, row: [Word]) -> Str? {
 }
 
 // It takes less to hold a card, since that can't lose footage. Any reel will do, after any marks.
-fn on_any_reel_line(text: Str, row: [Word]) -> Str? {
-  if not without_marks(text).upper_ascii().starts_with("REEL") { return none }
-  for at in 1..row.size {
-    if words.join(row[at - 1..at + 1]).upper_ascii() == "IS CLIP" { return text[row[at].end()..] }
+fn on_any_reel_line(row: Row) -> Str? {
+  if not without_marks(row.text).upper_ascii().starts_with("REEL") { return none }
+  for at in 1..row.words.size {
+    pair = row.words[at - 1..at + 1]
+    if row.join(pair).upper_ascii() == "IS CLIP" { return row.text[pair[1].end()..] }
   }
 
   none
@@ -93,8 +95,8 @@ pub fn settle(edit event: Event) {
 }
 
 // The name under a heading or on a REEL line, without and with any cells and quotes around it.
-pub fn in_note(text: Str, row: [Word]) -> List<Text> {
-  noted = if heading_of(text) is none { on_any_reel_line(text, row) } else { text.cut(':').1 }
+pub fn in_note(row: Row) -> List<Text> {
+  noted = if heading_of(row.text) is none { on_any_reel_line(row) } else { row.text.cut(':').1 }
   name = noted else return []
   different(name.split('\t').list().map(cell => without_borders(cell)) + [Text(name)])
 }
@@ -106,10 +108,10 @@ fn without_borders(cell: Str) -> Text {
 }
 
 // A table may have other columns at the end, so each of them could be the name.
-pub fn at_the_end(event: Event, row: [Word]) -> List<Text> {
+pub fn at_the_end(event: Event, row: Row) -> List<Text> {
   last = event.record.end.word
-  cells = if last.cell > 0 { words.cells(row.filter(word => word.start > last.start)) } else { [] }
-  different(cells.map(cell => words.join(cell)) + [event.clip])
+  tail = if row.cell_of(last) > 0 { row.words.filter(word => word.start > last.start) } else { [] }
+  different(row.in_cells(tail).map(cell => row.join(cell)) + [event.clip])
 }
 
 fn different(found: [Text]) -> List<Text> {

@@ -1,10 +1,10 @@
 // Decides which row each speed change belongs to. An M2 line gives only a reel and a timecode, and
 // an edit such as a dissolve may have several rows from one reel.
 import unicode
+import ./cells { Row }
 import ./event { Event, Speed, Times, Unreadable }
 import ./timecode { Label, Rate }
 import ./timing
-import ./words { Word }
 
 // What an M2 line says.
 pub data Change { reel: Text, speed: Speed }
@@ -12,13 +12,13 @@ pub data Change { reel: Text, speed: Speed }
 type PerSecond = Decimal(3)
 
 // Reads a row such as `M2  B001  048.0  14:02:10:00`.
-pub fn parse(line: Size, row: [Word]) -> Change {
-  if row.size < 4 { fail Unreadable.bad_speed }
-  per_second = PerSecond.read(row[row.size - 2].text) else fail Unreadable.bad_speed
+pub fn parse(line: Size, row: Row) -> Change {
+  [_, _, .., amount, entry] = row.words else fail Unreadable.bad_speed
+  per_second = PerSecond.read(amount.text) else fail Unreadable.bad_speed
   thousandths = i32.of(per_second.units) else fail Unreadable.bad_speed
   Change {
-    reel: words.join(row[1..row.size - 2]),
-    speed: Speed { line, thousandths, entry: event.stamp(row[row.size - 1]) },
+    reel: row.join(row.words[1..row.words.size - 2]),
+    speed: Speed { line, thousandths, entry: event.stamp(entry) },
   }
 }
 
@@ -63,7 +63,10 @@ fn nearest_free_row(change: Change, rows: [Event], taken: [Speed?]) -> Size? {
 }
 
 // An M2 line that has no tabs loses the commas in its reel's name.
-fn key_of_words(reel: Str) -> Text { unicode.name_key(words.join(words.split(reel))) }
+fn key_of_words(reel: Str) -> Text {
+  row = Row(reel)
+  unicode.name_key(row.join(row.words))
+}
 
 // Choosing a row only takes the order of labels, so it counts at a rate that has them all.
 const any_rate = Rate.fps60
