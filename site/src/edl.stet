@@ -3,6 +3,7 @@
 import ./cells { Row }
 import ./event { Event, Unreadable }
 import ./names { Naming }
+import ./rows
 import ./settling
 import ./speeds { Change }
 import ./timecode { Mode }
@@ -173,7 +174,7 @@ fn Reader.read_line(edit self, number: Size, row: Row) -> Meaning {
   }
 
   // The notes below a row that can't be read are about it, and not about the edit above.
-  @add_event(event.parse(number, row) catch why {
+  @add_event(rows.parse(number, row) catch why {
     @end_edit()
     fail why
   })

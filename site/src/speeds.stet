@@ -2,7 +2,7 @@
 // an edit such as a dissolve may have several rows from one reel.
 import unicode
 import ./cells { Row }
-import ./event { Event, Speed, Times, Unreadable }
+import ./event { Event, Speed, Stamp, Times, Unreadable }
 import ./timecode { Label, Rate }
 import ./timing
 
@@ -18,7 +18,7 @@ pub fn parse(line: Size, row: Row) -> Change {
   thousandths = i32.of(per_second.units) else fail Unreadable.bad_speed
   Change {
     reel: row.join(row.words[1..row.words.size - 2]),
-    speed: Speed { line, thousandths, entry: event.stamp(entry) },
+    speed: Speed { line, thousandths, entry: Stamp.read(entry) },
   }
 }
 

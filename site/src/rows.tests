@@ -1,4 +1,4 @@
-const times = "14:02:10:00 14:02:15:00 01:00:05:00 01:00:10:00"
+import ./helpers { times }
 
 fn read(row: Str) -> Event { parse(1, Row(row)) }
 
