@@ -17,11 +17,11 @@ import ./toolbar { Toolbar }
 
 // Nothing is copied or downloaded but a whole sheet, which has its warnings.
 claim before Clipboard.write(text) {
-  pull_sheet.Sheet.text returned text or card_sheet.text returned text
+  pull_sheet.text returned text or card_sheet.text returned text
 }
 
 claim before Files.from_bytes(_, _, bytes) {
-  (any pull_sheet.Sheet.spreadsheet returned written { bytes == written.bytes })
+  (any pull_sheet.spreadsheet returned written { bytes == written.bytes })
     or any card_sheet.spreadsheet returned written { bytes == written.bytes }
 }
 

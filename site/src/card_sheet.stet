@@ -1,7 +1,8 @@
 // The cards' verdicts in words, for the page and for whoever gets a copy or a download.
 import ./phrases
-import ./pull_sheet { Sheet }
+import ./pull_sheet
 import ./reels { Reel }
+import ./sheets { Sheet }
 import ./verdicts { Judged, Loose, Mention, Reason, Verdicts }
 
 pub const scope_note = "These verdicts are for this list alone. Another cut may need other cards."
@@ -60,14 +61,14 @@ fn tick_mark(is_ticked: Bool) -> Str {
 fn more_needed(reel: Reel) -> Text { "More may be needed for {phrases.lines(reel.unsure_lines)}." }
 
 pub fn text(found: Verdicts) -> Text {
-  claim every warning in found.sheet.warnings() { result.contains("WARNING: {warning}") }
+  claim every warning in pull_sheet.warnings(found.sheet) { result.contains("WARNING: {warning}") }
   claim not found.sheet.has_named_files or result.contains("Note: {pull_sheet.files_note}")
   claim result.contains("Note: {scope_note}")
   claim every card in found.judged { result.contains("\n{card.name}: {card.verdict.title}") }
   claim every reel in found.sheet.pulled { result.contains("  {reel.name}: ") }
 
   sheet = found.sheet
-  warnings = sheet.warnings()
+  warnings = pull_sheet.warnings(sheet)
   opening = opening_lines(sheet, warnings)
   judged = found.judged.flat_map(card => card_lines(card, sheet))
   loose = loose_lines(found.loose)
@@ -88,7 +89,7 @@ fn opening_lines(sheet: Sheet, warnings: [Text]) -> List<Text> {
   claim not sheet.has_named_files or result.has("Note: {pull_sheet.files_note}")
   claim result.has("Note: {scope_note}")
 
-  var lines: List<Text> = ["Cards for {sheet.title}", sheet.counting()]
+  var lines: List<Text> = ["Cards for {sheet.title}", pull_sheet.counting(sheet)]
   for warning in warnings { lines.push("WARNING: {warning}") }
   for note in notes(sheet) { lines.push("Note: {note}") }
   lines
@@ -139,7 +140,8 @@ pub fn spreadsheet(found: Verdicts) -> Text {
   }
 
   sheet = found.sheet
-  opening = [headings] + (sheet.warnings() + notes(sheet)).map(note => note_row("", "", note))
+  opening =
+    [headings] + (pull_sheet.warnings(sheet) + notes(sheet)).map(note => note_row("", "", note))
   judged = found.judged.flat_map(card => card_rows(card, sheet))
   loose = found.loose.flat_map(
     one => reel_rows("", "On no card", one.reel, tick_mark(one.is_ticked), sheet)
@@ -151,7 +153,7 @@ pub fn spreadsheet(found: Verdicts) -> Text {
 }
 
 spec fn has_the_notes(rows: [List<Text>], sheet: Sheet) -> Bool {
-  (every warning in sheet.warnings() { has_a_note(rows, warning) })
+  (every warning in pull_sheet.warnings(sheet) { has_a_note(rows, warning) })
     and (not sheet.has_named_files or has_a_note(rows, pull_sheet.files_note))
     and has_a_note(rows, scope_note)
 }

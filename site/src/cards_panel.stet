@@ -33,7 +33,7 @@ pub view CardsPanel() {
       </button>
     </div>
   </div>
-  for warning in session.whole_sheet.warnings() { <p class="alert warning">{warning}</p> }
+  for warning in pull_sheet.warnings(session.whole_sheet) { <p class="alert warning">{warning}</p> }
   if session.whole_sheet.has_named_files { <p class="alert">{pull_sheet.files_note}</p> }
   <p class="alert">{card_sheet.scope_note}</p>
   if not session.judged.is_empty() { <CardTable/> }

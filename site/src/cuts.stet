@@ -289,15 +289,6 @@ pub spec fn may_hide_a_tail(cut: Cut, cuts: [Cut]) -> Bool {
   }
 }
 
-// The lines of the rows that have a speed change which isn't applied.
-pub fn lines_with_strays(cuts: [Cut]) -> List<Size> {
-  claim every line: Size {
-    result.has(line) == any cut in cuts { cut.event.line == line and cut.has_a_stray() }
-  }
-
-  cuts.filter(cut => cut.has_a_stray()).map(cut => cut.event.line)
-}
-
 // From the film's first frame to its last, on any track. It's none if the film has no frames.
 pub fn extent(cuts: [Cut]) -> Span? {
   claim is_extent(result, cuts)

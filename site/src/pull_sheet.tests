@@ -1,5 +1,6 @@
 import ./edl
 import ./helpers { scene }
+import ./report
 
 // With few reels and few frames, shots often share footage or come within a handle of each other.
 table Card | written: Str | name: Str {
@@ -86,7 +87,7 @@ fn Film.frames_needed(self) -> Set<(Text, Int)> {
 }
 
 fn Film.sheet(self, text: Str) -> Sheet {
-  prepare(report.check(edl.read(text), @rate), "Test", u16(@handles), none)
+  sheets.prepare(report.check(edl.read(text), @rate), "Test", u16(@handles), none)
 }
 
 fn frames_between(reel: Str, start: Str, end: Str, rate: Rate) -> List<(Text, Int)> {
@@ -102,7 +103,7 @@ fn frames_between(reel: Str, start: Str, end: Str, rate: Rate) -> List<(Text, In
 
 fn frames_downloaded(sheet: Sheet) -> List<(Text, Int)> {
   var frames = List<(Text, Int)>()
-  for row in csv.rows(sheet.spreadsheet(), ',')[1..] {
+  for row in csv.rows(spreadsheet(sheet), ',')[1..] {
     if row[1].is_empty() { continue }
     range = frames_between(row[0], row[1], row[2], sheet.rate)
     expect row[3] == "{range.size}"
@@ -114,7 +115,7 @@ fn frames_downloaded(sheet: Sheet) -> List<(Text, Int)> {
 
 fn frames_copied(sheet: Sheet) -> List<(Text, Int)> {
   var frames = List<(Text, Int)>(), reel = ""
-  for line in sheet.text().lines()[2..] {
+  for line in text(sheet).lines()[2..] {
     match line.words().list() {
       [name, _, "frame" | "frames"] => reel = name.replace(":", "")
       [start, "to", end, _, _] => frames.append(frames_between(reel, start, end, sheet.rate))
@@ -129,15 +130,15 @@ test "the total, the copy and the download have each frame that a film needs, on
   (sheet, needed) = (film.sheet(film.written()), film.frames_needed().keys().sorted())
   expect sheet.total() == needed.size.with_noun("frame")
   expect frames_copied(sheet) == needed and frames_downloaded(sheet) == needed
-  expect not sheet.text().contains("WARNING") and not sheet.spreadsheet().contains("incomplete")
+  expect not text(sheet).contains("WARNING") and not spreadsheet(sheet).contains("incomplete")
 }
 
 test "a typo never loses a frame without a warning" (film: Film, position: Few, typo: Typo) {
   sheet = film.sheet(film.written(typo: (position, typo)))
   if frames_downloaded(sheet) != film.frames_needed().keys().sorted() {
     expect sheet.total().starts_with("At least ")
-    expect sheet.text().lines()[2].starts_with("WARNING: This is incomplete.")
-    expect csv.rows(sheet.spreadsheet(), ',')[1][6].starts_with("This is incomplete.")
+    expect text(sheet).lines()[2].starts_with("WARNING: This is incomplete.")
+    expect csv.rows(spreadsheet(sheet), ',')[1][6].starts_with("This is incomplete.")
   }
 }
 
@@ -147,12 +148,12 @@ test "a reel's name can't run as a formula, and a line is only named once" {
     2 B V D 010 10:00:00:99 10:00:01:00 01:00:01:99 01:00:02:00
     """
   sheet = sheet_of(list, :fps25)
-  expect csv.rows(sheet.spreadsheet(), ',')[2][0] == "'=SUM(1)"
+  expect csv.rows(spreadsheet(sheet), ',')[2][0] == "'=SUM(1)"
   expect sheet.uncounted == [2]
 }
 
 fn sheet_of(text: Str, rate: Rate) -> Sheet {
-  prepare(report.check(edl.read(text), rate), "Test", 0, none)
+  sheets.prepare(report.check(edl.read(text), rate), "Test", 0, none)
 }
 
 test "a speed change that can't be read leaves the total open" {
@@ -163,8 +164,8 @@ test "a speed change that can't be read leaves the total open" {
 
 test "a drop-frame reel in a non-drop list is counted and written its own way" {
   sheet = sheet_of("A 10:00:59;00 10:01:01;00 01:00:00:00 01:00:01:28", :fps30)
-  expect sheet.text().lines().last() == "  10:00:59;00 to 10:01:01;00  58 frames"
-  expect csv.rows(sheet.spreadsheet(), ',')[1]
+  expect text(sheet).lines().last() == "  10:00:59;00 to 10:01:01;00  58 frames"
+  expect csv.rows(spreadsheet(sheet), ',')[1]
     == ["A", "10:00:59;00", "10:01:01;00", "58", "29.97 drop-frame", "0", ""]
 }
 
@@ -181,18 +182,18 @@ test "a list needs the same footage when an e-mail quotes some of its lines" (
 ) {
   set_time_limit(120s)
   mark = each("> ", ">")
-  var text = ""
+  var quoted = ""
   for at, line in film.written().lines() {
-    text.add("{mark.repeat(depths.get(at) else 0)}{line}\n")
+    quoted.add("{mark.repeat(depths.get(at) else 0)}{line}\n")
   }
 
-  expect film.sheet(text).text() == film.sheet(film.written()).text()
+  expect text(film.sheet(quoted)) == text(film.sheet(film.written()))
 }
 
 test "a source that's too short for its place in the film leaves the total open" {
   short = sheet_of("A 10:00:00:00 10:00:01:00 01:00:00:00 01:00:10:00", :fps25)
   expect short.total() == "At least 25 frames"
-  expect short.text().contains("WARNING: This is incomplete. The footage for line 1")
+  expect text(short).contains("WARNING: This is incomplete. The footage for line 1")
   long = sheet_of("A 10:00:00:00 10:00:10:00 01:00:00:00 01:00:01:00", :fps25)
   expect long.total() == "250 frames"
 }
@@ -258,8 +259,8 @@ fn frames_by_reel(sheet: Sheet) -> List<(Text, Int)> {
 // The total, the copy and the download have to agree about this.
 fn says_incomplete(sheet: Sheet) -> Bool {
   is_open = sheet.total().starts_with("At least ")
-  expect sheet.text().contains("WARNING: This is incomplete.") == is_open
-  expect sheet.spreadsheet().contains("This is incomplete.") == is_open
+  expect text(sheet).contains("WARNING: This is incomplete.") == is_open
+  expect spreadsheet(sheet).contains("This is incomplete.") == is_open
   is_open
 }
 
@@ -271,7 +272,7 @@ test "files with no name are one problem, and leave the total open" {
   sheet = sheet_of(list, :fps24)
   expect problem_lines(list, :fps24) == [[1, 2]]
   expect sheet.total() == "At least 120 frames" and says_incomplete(sheet)
-  expect sheet.text().contains("AX: 120 frames\n  00:00:00:00 to 00:00:05:00")
+  expect text(sheet).contains("AX: 120 frames\n  00:00:00:00 to 00:00:05:00")
 }
 
 test "files that REEL lines name are counted apart" {
@@ -404,7 +405,7 @@ test "a speed change that a deleted row left behind doesn't move a dissolve's fo
     """
   sheet = sheet_of(list, :fps24)
   expect frames_by_reel(sheet) == [("A001", 120), ("B001", 48)]
-  expect sheet.text().contains("10:00:00:00 to 10:00:05:00")
+  expect text(sheet).contains("10:00:00:00 to 10:00:05:00")
   expect sheet.total() == "At least 168 frames" and says_incomplete(sheet)
   expect problem_lines(list, :fps24) == [[2]]
 
@@ -501,8 +502,8 @@ test "a picture's sheet has just its own frames, whatever the sound takes from t
 
 test "both exports say when the sound is left out, and only then" {
   (whole, picture) = (sheet_of(scene, :fps24), picture_of(scene))
-  expect each(picture.text(), picture.spreadsheet()).contains("Picture only. Sound is left out.")
-  expect not each(whole.text(), whole.spreadsheet()).contains("Picture only")
+  expect each(text(picture), spreadsheet(picture)).contains("Picture only. Sound is left out.")
+  expect not each(text(whole), spreadsheet(whole)).contains("Picture only")
 }
 
 test "the picture keeps its keys, and its run-on under a dissolve" {
@@ -546,11 +547,11 @@ test "a run-on goes with the row that runs on, whatever tracks the transition ha
 test "the picture's sheet has the warnings and the note that come from the sound" {
   list = "{scene.replace("10:00:06:00", "10:00:05:00").replace("MUSIC", "AX")} theme.wav"
   checked = report.check(edl.read(list), :fps24)
-  whole = prepare(checked, "Test", 0, :fps25)
+  whole = sheets.prepare(checked, "Test", 0, :fps25)
   sheet = whole.picture_only(checked)
   expect sheet.total() == "At least 168 frames" and says_incomplete(sheet)
-  expect sheet.warnings().size == 2 and sheet.warnings() == whole.warnings()
-  expect sheet.text().contains(files_note) and sheet.spreadsheet().contains(files_note)
+  expect warnings(sheet).size == 2 and warnings(sheet) == warnings(whole)
+  expect text(sheet).contains(files_note) and spreadsheet(sheet).contains(files_note)
 
   // The row that's in doubt can't add to A001's picture.
   expect whole.pulled[0].unsure_lines == [3] and sheet.pulled[0].unsure_lines.is_empty()
@@ -560,7 +561,7 @@ test "a speed change goes to the picture, whichever of its event's rows comes fi
   row = "001 A001 V C 10:00:00:00 10:00:02:00 01:00:00:00 01:00:02:00"
   sound = row.replace(" V ", " A ")
   sheet = picture_of("{each("{sound}\n{row}", "{row}\n{sound}")}\nM2 A001 048.0 10:00:00:00")
-  expect sheet.text().ends_with("A001: 96 frames\n  10:00:00:00 to 10:00:04:00  96 frames\n")
+  expect text(sheet).ends_with("A001: 96 frames\n  10:00:00:00 to 10:00:04:00  96 frames\n")
 }
 
 test "a dissolve into a speed change keeps the frames that it plays" {
@@ -570,7 +571,7 @@ test "a dissolve into a speed change keeps the frames that it plays" {
     002 A001 V D 012 10:00:02:00 10:00:04:00 01:00:02:00 01:00:04:00
     """
   fast = "{rows}\n{each("", "M2 A001 024.0 10:00:02:00\n")}M2 A001 048.0 10:00:02:00"
-  expect sheet_of(fast, :fps24).text().lines().last() == "  10:00:00:00 to 10:00:06:00  144 frames"
+  expect text(sheet_of(fast, :fps24)).lines().last() == "  10:00:00:00 to 10:00:06:00  144 frames"
 
   slow = "{rows.replace("10:00:04:00", "10:00:03:00")}\nM2 A001 012.0 10:00:02:00"
   expect problem_lines(slow, :fps24).is_empty() and sheet_of(slow, :fps24).total() == "72 frames"
@@ -582,7 +583,7 @@ type Mark = drop_fcm | non_drop_fcm | source_in | source_out | record_in | recor
 test "a rate without drop-frame objects and warns just when something is marked as drop-frame" (
   rows: List<(Card, Mark?)>,
 ) {
-  var text = ""
+  var list = ""
   for at, (card, mark) in rows {
     (start, end) = (Rate.fps24.timecode(24 * at), Rate.fps24.timecode(24 * at + 24))
     stamps = [Mark.source_in, :source_out, :record_in, :record_out].map(place => {
@@ -590,19 +591,19 @@ test "a rate without drop-frame objects and warns just when something is marked 
       if mark == place { "{written[..8]};00" } else { written }
     })
 
-    if mark == :drop_fcm { text.add("FCM: DROP FRAME\n") }
-    if mark == :non_drop_fcm { text.add("FCM: NON-DROP FRAME\n") }
-    text.add("{at} {card.written} V C {stamps.join(" ")}\n")
-    if mark == :speed { text.add("M2 {card.written} 012.0 {start[..8]};00\n") }
+    if mark == :drop_fcm { list.add("FCM: DROP FRAME\n") }
+    if mark == :non_drop_fcm { list.add("FCM: NON-DROP FRAME\n") }
+    list.add("{at} {card.written} V C {stamps.join(" ")}\n")
+    if mark == :speed { list.add("M2 {card.written} 012.0 {start[..8]};00\n") }
   }
 
   rate = each(Rate.fps24, :fps25, :fps48, :fps50, :fps30, :fps60_drop)
-  is_marked = text.has(';') or text.contains("FCM: DROP")
+  is_marked = list.has(';') or list.contains("FCM: DROP")
   lacks_drop = rate.per_second is 24 | 25 | 48 | 50
-  checked = report.check(edl.read(text), rate)
-  whole = prepare(checked, "Test", 0, none)
+  checked = report.check(edl.read(list), rate)
+  whole = sheets.prepare(checked, "Test", 0, none)
   for sheet in [whole, whole.picture_only(checked)] {
-    for export in [sheet.text(), sheet.spreadsheet()] {
+    for export in [text(sheet), spreadsheet(sheet)] {
       expect export.contains("counts may be wrong") == (is_marked and lacks_drop)
     }
   }

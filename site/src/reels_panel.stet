@@ -75,7 +75,7 @@ pub view ReelsPanel() {
       </button>
     </div>
   </div>
-  for warning in session.shown_sheet.warnings() { <p class="alert warning">{warning}</p> }
+  for warning in pull_sheet.warnings(session.shown_sheet) { <p class="alert warning">{warning}</p> }
   if session.shown_sheet.is_picture_only { <p class="alert">{pull_sheet.picture_note}</p> }
   if session.shown_sheet.has_named_files { <p class="alert">{pull_sheet.files_note}</p> }
   <data_table.Table table={@table} label="Footage to keep" class="reels" empty={@why_empty}>
@@ -137,7 +137,7 @@ view Bar(range: Span, repeated: [Span], longest: Int) {
 action copy_sheet() {
   skip if running
 
-  if await Clipboard.write(session.shown_sheet.text()) {
+  if await Clipboard.write(pull_sheet.text(session.shown_sheet)) {
     toasts.show("The pull list is copied.", kind: :success)
   } else {
     toasts.show("This browser wouldn't copy it. Download it instead.", kind: :error)
@@ -146,5 +146,5 @@ action copy_sheet() {
 
 fn download_sheet() {
   sheet = session.shown_sheet
-  Files.download(Files.from_bytes("{sheet.title} pull list.csv", "text/csv", sheet.spreadsheet()))
+  Files.download(Files.from_bytes("{sheet.title} pull list.csv", "text/csv", pull_sheet.spreadsheet(sheet)))
 }

@@ -6,9 +6,9 @@ import ./cards
 import ./edl
 import ./examples { Example }
 import ./footage { Handles }
-import ./pull_sheet
 import ./rates
 import ./report
+import ./sheets
 import ./timecode { Rate }
 import ./verdicts
 
@@ -60,7 +60,7 @@ pub live better_fit = rates.suggest(@fit, @fits)
 
 live chosen_handles = read_handles(@typed_handles.trim())
 pub live handles = @chosen_handles else 0
-pub live whole_sheet = pull_sheet.prepare(@latest_report, @title, @handles, @better_fit?.rate)
+pub live whole_sheet = sheets.prepare(@latest_report, @title, @handles, @better_fit?.rate)
 
 // This is for Footage to keep, and the figures at the top. A card is needed for its sound too.
 pub live shown_sheet = if @is_picture_only {

@@ -3,9 +3,9 @@ import unicode
 import ./cards { Card }
 import ./edl { Line }
 import ./event { Event }
-import ./pull_sheet { Sheet }
 import ./reels { Reel }
 import ./report { Report }
+import ./sheets { Sheet }
 
 pub table Verdict | title: Str {
   keep            | "Keep"

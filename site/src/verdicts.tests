@@ -4,7 +4,7 @@ import ./timecode { Rate }
 
 pub fn verdicts_for(list: Str, typed: Str, ticked: [Text] = []) -> Verdicts {
   checked = report.check(edl.read(list), :fps24)
-  sheet = pull_sheet.prepare(checked, "Test", 0, none)
+  sheet = sheets.prepare(checked, "Test", 0, none)
   judge(checked, sheet, cards.read(typed).cards, Set.of(ticked.map(reel => tick_for(reel))))
 }
 

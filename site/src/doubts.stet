@@ -1,0 +1,91 @@
+// Works out which of a list's lines leave its pull list in doubt.
+import ./cuts { Cut }
+import ./disputes
+import ./footage { Handles }
+import ./reels { Reel }
+import ./report { Report }
+import ./timecode { Rate }
+import ./timing
+
+// The lines that may need footage which isn't in the pull list.
+pub fn uncounted_lines(checked: Report, pulled: [Reel], handles: Handles) -> List<Size> {
+  proved require reels.are_pulled(pulled, checked.placed, handles)
+  claim every number: Size { result.has(number) == is_uncounted(checked, number) }
+
+  unsure = pulled.flat_map(reel => reel.unsure_lines)
+  prove every cut in checked.placed { reels.is_unsure(cut) == is_unknown(cut, checked.rate) }
+  prove every number: Size {
+    unsure.has(number) == any reel in pulled { reel.unsure_lines.has(number) }
+  }
+
+  prove every cut in checked.placed {
+    cut.event.is_black() or not is_unknown(cut, checked.rate) or unsure.has(cut.event.line)
+  }
+
+  doubts = checked.list.unreadable_lines()
+    + unsure
+    + cuts.unclear_lines(checked.placed)
+    + disputes.disputed_lines(checked.placed)
+    + lines_with_strays(checked.placed)
+  in_order(doubts)
+}
+
+// The lines of the rows that have a speed change which isn't applied.
+fn lines_with_strays(placed: [Cut]) -> List<Size> {
+  claim every line: Size {
+    result.has(line) == any cut in placed { cut.event.line == line and cut.has_a_stray() }
+  }
+
+  placed.filter(cut => cut.has_a_stray()).map(cut => cut.event.line)
+}
+
+fn in_order(lines: [Size]) -> List<Size> {
+  claim every number: Size { result.has(number) == lines.has(number) }
+
+  Set.of(lines).keys().sorted()
+}
+
+pub spec fn is_uncounted(checked: Report, number: Size) -> Bool {
+  (any line in checked.list.lines { line.number == number and line.meaning is :unreadable(_) })
+    or any cut in checked.placed {
+      cut.event.line == number
+        and ((not cut.event.is_black() and is_unknown(cut, checked.rate))
+          or cuts.may_hide_a_tail(cut, checked.placed)
+          or disputes.is_disputed(cut.event.reel, checked.placed)
+          or cut.has_a_stray())
+    }
+}
+
+// A speed change's footage depends on its length in the film, and on where it starts from.
+spec fn is_unknown(cut: Cut, rate: Rate) -> Bool {
+  event = cut.event
+  if cut.lacks_a_name() { return true }
+  if event.speed is not none { return not timing.is_measurable(event, rate) }
+  source = timing.source_span(event, rate) else return true
+  timing.record_span(event, rate) is some(record)
+    and source.end - source.start < record.end - record.start
+}
+
+// The lines that are marked as drop-frame at a rate that has none.
+pub fn miscounted_lines(checked: Report) -> List<Size> {
+  rate = checked.rate
+  if not rate.lacks_drop_frame() { return [] }
+  headings = checked.list.lines.filter(line => line.says_drop_frame())
+  rows = checked.placed.filter(cut => cut.miscounts(:source, rate) or cut.miscounts(:record, rate))
+  (headings.map(line => line.number) + rows.map(cut => cut.event.line)).sorted()
+}
+
+// An FCM line says drop-frame, or there's a semicolon in a row or in the speed change that it
+// plays.
+pub spec fn has_a_drop_mark(checked: Report) -> Bool {
+  (any line in checked.list.lines {
+    line.meaning == :record_mode(:drop) or line.meaning == :source_mode(:drop)
+  })
+    or any cut in checked.placed {
+      cut.event.source.start.word.text.has(';')
+        or cut.event.source.end.word.text.has(';')
+        or cut.event.record.start.word.text.has(';')
+        or cut.event.record.end.word.text.has(';')
+        or (cut.event.speed is some(speed) and speed.entry.word.text.has(';'))
+    }
+}
