@@ -1,11 +1,10 @@
 // The cards' verdicts in words, for the page and for whoever gets a copy or a download.
+import ./exports
+import ./notices { files_note, scope_note }
 import ./phrases
-import ./pull_sheet
 import ./reels { Reel }
 import ./sheets { Sheet }
 import ./verdicts { Judged, Loose, Mention, Reason, Verdicts }
-
-pub const scope_note = "These verdicts are for this list alone. Another cut may need other cards."
 
 // How many reels a card has, and the sum of their frames.
 pub fn contents(card: Judged, sheet: Sheet) -> Text {
@@ -46,10 +45,6 @@ fn details(card: Judged, sheet: Sheet) -> List<Text> {
   if card.verdict == :keep { [contents(card, sheet)] } else { card.reasons.map(why) }
 }
 
-fn notes(sheet: Sheet) -> List<Text> {
-  if sheet.has_named_files { [pull_sheet.files_note, scope_note] } else { [scope_note] }
-}
-
 fn shared_mark(is_shared: Bool) -> Str {
   if is_shared { "Shared" } else { "" }
 }
@@ -58,18 +53,18 @@ fn tick_mark(is_ticked: Bool) -> Str {
   if is_ticked { "Elsewhere" } else { "Not ticked" }
 }
 
-fn more_needed(reel: Reel) -> Text { "More may be needed for {phrases.lines(reel.unsure_lines)}." }
-
 pub fn text(found: Verdicts) -> Text {
-  claim every warning in pull_sheet.warnings(found.sheet) { result.contains("WARNING: {warning}") }
-  claim not found.sheet.has_named_files or result.contains("Note: {pull_sheet.files_note}")
+  claim every notice in notices.for_pull_list(found.sheet) {
+    not notice.kind.is_warning or result.contains("WARNING: {notice.text}")
+  }
+
+  claim not found.sheet.has_named_files or result.contains("Note: {files_note}")
   claim result.contains("Note: {scope_note}")
   claim every card in found.judged { result.contains("\n{card.name}: {card.verdict.title}") }
   claim every reel in found.sheet.pulled { result.contains("  {reel.name}: ") }
 
   sheet = found.sheet
-  warnings = pull_sheet.warnings(sheet)
-  opening = opening_lines(sheet, warnings)
+  opening = exports.opening_lines("Cards", sheet, notices.for_cards(sheet))
   judged = found.judged.flat_map(card => card_lines(card, sheet))
   loose = loose_lines(found.loose)
   prove every card in found.judged {
@@ -77,22 +72,11 @@ pub fn text(found: Verdicts) -> Text {
   }
 
   lines = opening + judged + loose
-  pull_sheet.to_text(lines)
+  exports.to_text(lines)
 }
 
 spec fn lists(lines: [Text], reel: Reel) -> Bool {
   any line in lines { line.starts_with("  {reel.name}: ") }
-}
-
-fn opening_lines(sheet: Sheet, warnings: [Text]) -> List<Text> {
-  claim every warning in warnings { result.has("WARNING: {warning}") }
-  claim not sheet.has_named_files or result.has("Note: {pull_sheet.files_note}")
-  claim result.has("Note: {scope_note}")
-
-  var lines: List<Text> = ["Cards for {sheet.title}", pull_sheet.counting(sheet)]
-  for warning in warnings { lines.push("WARNING: {warning}") }
-  for note in notes(sheet) { lines.push("Note: {note}") }
-  lines
 }
 
 fn card_lines(card: Judged, sheet: Sheet) -> List<Text> {
@@ -121,11 +105,9 @@ fn reel_lines(reel: Reel, mark: Str) -> List<Text> {
 
   aside = if mark.is_empty() { "" } else { " ({mark})" }
   var lines: List<Text> = ["  {reel.name}: {phrases.frames(reel.frames)}{aside}"]
-  for range in reel.ranges {
-    lines.push("    {pull_sheet.range_in_words(range, reel.rate)}")
-  }
+  for range in reel.ranges { lines.push("    {exports.range_in_words(range, reel.rate)}") }
 
-  if not reel.unsure_lines.is_empty() { lines.push("    {more_needed(reel)}") }
+  if notices.more_needed(reel) is some(more) { lines.push("    {more}") }
   lines
 }
 
@@ -135,13 +117,12 @@ const headings: List<Text> = [
 
 // Only a range's row has Frames, so that a card's can be added up.
 pub fn spreadsheet(found: Verdicts) -> Text {
-  claim any pull_sheet.to_csv(rows, _) returned written {
+  claim any exports.to_csv(rows, _) returned written {
     result == written and has_the_notes(rows, found.sheet) and has_every_row(rows, found)
   }
 
   sheet = found.sheet
-  opening =
-    [headings] + (pull_sheet.warnings(sheet) + notes(sheet)).map(note => note_row("", "", note))
+  opening = [headings] + notices.for_cards(sheet).map(notice => note_row("", "", notice.text))
   judged = found.judged.flat_map(card => card_rows(card, sheet))
   loose = found.loose.flat_map(
     one => reel_rows("", "On no card", one.reel, tick_mark(one.is_ticked), sheet)
@@ -149,12 +130,12 @@ pub fn spreadsheet(found: Verdicts) -> Text {
   prove has_the_notes(opening, sheet)
   prove every card in found.judged { has_its_rows(judged, card) }
   rows = opening + judged + loose
-  pull_sheet.to_csv(rows, name_columns: 3)
+  exports.to_csv(rows, name_columns: 3)
 }
 
 spec fn has_the_notes(rows: [List<Text>], sheet: Sheet) -> Bool {
-  (every warning in pull_sheet.warnings(sheet) { has_a_note(rows, warning) })
-    and (not sheet.has_named_files or has_a_note(rows, pull_sheet.files_note))
+  (every notice in notices.for_pull_list(sheet) { has_a_note(rows, notice.text) })
+    and (not sheet.has_named_files or has_a_note(rows, files_note))
     and has_a_note(rows, scope_note)
 }
 
@@ -199,14 +180,11 @@ fn reel_rows(card: Str, verdict: Str, reel: Reel, mark: Str, sheet: Sheet) -> Li
   claim has_a_row(result, card, verdict, reel.name)
 
   lead: List<Text> = [card, verdict, reel.name, mark]
-  (rate, handles) = (reel.rate, "{sheet.handles}")
-  var rows = List<List<Text>>()
-  for range in reel.ranges {
-    (start, end) = (rate.timecode(range.start), rate.timecode(range.end))
-    rows.push(lead + [start, end, "{range.size()}", rate.title, handles, ""])
+  var rows = reel.ranges.map(range => lead + exports.range_cells(range, reel.rate, sheet.handles))
+  if reel.ranges.is_empty() {
+    rows.push(lead + ["", "", "0", reel.rate.title, "{sheet.handles}", ""])
   }
 
-  if reel.ranges.is_empty() { rows.push(lead + ["", "", "0", rate.title, handles, ""]) }
-  if not reel.unsure_lines.is_empty() { rows.push(lead + ["", "", "", "", "", more_needed(reel)]) }
+  if notices.more_needed(reel) is some(more) { rows.push(lead + exports.note_cells(more)) }
   rows
 }

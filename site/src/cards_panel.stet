@@ -4,8 +4,8 @@ import icons { Icon }
 import extra/data_table { Query }
 import widgets/toasts
 import ./card_sheet
-import ./pull_sheet
-import ./reels_panel { Ranges, ReelName }
+import ./notices
+import ./reels_panel { Notices, Ranges, ReelName }
 import ./session
 import ./verdicts { Judged, Verdict }
 
@@ -33,9 +33,7 @@ pub view CardsPanel() {
       </button>
     </div>
   </div>
-  for warning in pull_sheet.warnings(session.whole_sheet) { <p class="alert warning">{warning}</p> }
-  if session.whole_sheet.has_named_files { <p class="alert">{pull_sheet.files_note}</p> }
-  <p class="alert">{card_sheet.scope_note}</p>
+  <Notices given={notices.for_cards(session.whole_sheet)}/>
   if not session.judged.is_empty() { <CardTable/> }
   if not session.loose.is_empty() { <LooseTable/> }
 }

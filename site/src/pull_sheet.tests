@@ -1,6 +1,8 @@
+import csv
 import ./edl
 import ./helpers { scene }
 import ./report
+import ./timecode { Rate }
 
 // With few reels and few frames, shots often share footage or come within a handle of each other.
 table Card | written: Str | name: Str {
@@ -550,7 +552,9 @@ test "the picture's sheet has the warnings and the note that come from the sound
   whole = sheets.prepare(checked, "Test", 0, :fps25)
   sheet = whole.picture_only(checked)
   expect sheet.total() == "At least 168 frames" and says_incomplete(sheet)
-  expect warnings(sheet).size == 2 and warnings(sheet) == warnings(whole)
+  warnings =
+    [sheet, whole].map(one => notices.for_pull_list(one).filter(notice => notice.kind.is_warning))
+  expect warnings[0].size == 2 and warnings[0] == warnings[1]
   expect text(sheet).contains(files_note) and spreadsheet(sheet).contains(files_note)
 
   // The row that's in doubt can't add to A001's picture.

@@ -4,6 +4,7 @@ import icons { Icon }
 import extra/data_table
 import widgets/toasts
 import ./colors
+import ./notices { Notice }
 import ./phrases
 import ./pull_sheet
 import ./reels { Reel }
@@ -75,9 +76,7 @@ pub view ReelsPanel() {
       </button>
     </div>
   </div>
-  for warning in pull_sheet.warnings(session.shown_sheet) { <p class="alert warning">{warning}</p> }
-  if session.shown_sheet.is_picture_only { <p class="alert">{pull_sheet.picture_note}</p> }
-  if session.shown_sheet.has_named_files { <p class="alert">{pull_sheet.files_note}</p> }
+  <Notices given={notices.for_pull_list(session.shown_sheet)}/>
   <data_table.Table table={@table} label="Footage to keep" class="reels" empty={@why_empty}>
     view cell(row, field) {
       reel = session.pull_list.get(row.position) else return
@@ -95,6 +94,12 @@ pub view ReelsPanel() {
   <p class="hint">
     "Each reel's bars have their own scale. The striped frames are used by more than one line, and count only once."
   </p>
+}
+
+pub view Notices(given: [Notice]) {
+  for notice in given {
+    <p class="alert" class.warning={notice.kind.is_warning}>{notice.text}</p>
+  }
 }
 
 pub view ReelName(reel: Reel) {
@@ -115,9 +120,7 @@ pub view Ranges(reel: Reel) {
         <small>{phrases.lines(piece.lines)}</small>
       </li>
     }
-    if not reel.unsure_lines.is_empty() {
-      <li class="unsure danger">"More may be needed for {phrases.lines(reel.unsure_lines)}."</li>
-    }
+    if notices.more_needed(reel) is some(more) { <li class="unsure danger">{more}</li> }
   </ul>
 }
 
@@ -146,5 +149,7 @@ action copy_sheet() {
 
 fn download_sheet() {
   sheet = session.shown_sheet
-  Files.download(Files.from_bytes("{sheet.title} pull list.csv", "text/csv", pull_sheet.spreadsheet(sheet)))
+  Files.download(
+    Files.from_bytes("{sheet.title} pull list.csv", "text/csv", pull_sheet.spreadsheet(sheet))
+  )
 }
