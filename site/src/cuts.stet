@@ -1,8 +1,8 @@
-// Lays the events along the film.
+// Lays the events along the film, and runs each shot on under the transition that leaves it.
 import ./event { Event }
 import ./spans { Span }
 import ./timecode { Rate }
-import ./timing { Side, Timing }
+import ./timing { Timing }
 import ./tracks { Track }
 
 // An event, measured at some rate. `tail` is how many frames of the film it keeps running for after
@@ -13,18 +13,6 @@ pub fn Cut.shows(self, track: Track, frame: Int) -> Bool {
   @event.tracks.has(track) and @timing.record is some(span) and span.has(frame)
 }
 
-// Whether a side that's written as drop-frame is being counted as non-drop. Black has no reel whose
-// counting could matter, but at a rate without drop-frame any semicolon is a sign of a wrong rate.
-pub fn Cut.miscounts(self, side: Side, rate: Rate) -> Bool {
-  match side {
-    :record => @event.record.is_marked_drop() and not rate.is_drop()
-    :source if rate.lacks_drop_frame() =>
-      @event.source.is_marked_drop() or @event.speed?.entry.is_marked_drop() == true
-    :source =>
-      @event.source.is_marked_drop() and not @timing.source_rate.is_drop() and not @event.is_black()
-  }
-}
-
 // Whether it needs footage from a file that has no name, and so could be any file.
 pub fn Cut.lacks_a_name(self) -> Bool {
   is_empty = @timing.source is some(source)
@@ -33,11 +21,6 @@ pub fn Cut.lacks_a_name(self) -> Bool {
     and record.start == record.end
     and @tail == 0
   @event.is_plain_ax() and not is_empty
-}
-
-// Whether its dissolve or wipe is longer than its place in the film.
-pub fn Cut.ends_in_transition(self) -> Bool {
-  @timing.record is some(span) and span.size() < @event.transition.blended_frames()
 }
 
 pub fn Cut.has_a_stray(self) -> Bool { not @event.stray_speeds.is_empty() }
@@ -177,116 +160,10 @@ fn outgoing_shots(events: [Event], at: Size) -> List<Size> {
   })
 }
 
-fn leads_into(outgoing: Event, incoming: Event, track: Track) -> Bool {
+pub fn leads_into(outgoing: Event, incoming: Event, track: Track) -> Bool {
   outgoing.line != incoming.line
     and outgoing.tracks.has(track)
     and outgoing.record.end.label == incoming.record.start.label
-}
-
-// A transition's own event names the shot that it leaves, in a row above with the same number. It's
-// adrift if it doesn't start where any row of that event ends, on the same track.
-pub fn is_adrift(cut: Cut, cuts: [Cut]) -> Bool {
-  if cut.event.transition.blended_frames() == 0 or cut.event.number.is_empty() { return false }
-  names_a_shot = cuts.any(other => {
-    other.event.number == cut.event.number
-      and other.event.line < cut.event.line
-      and other.timing.record is not none
-      and not other.event.is_black()
-  })
-
-  cut.timing.record is not none and names_a_shot and not cuts.any(other => {
-    other.event.number == cut.event.number
-      and cut.event.tracks.any(track => leads_into(other.event, cut.event, track))
-  })
-}
-
-// Whether a transition has nothing to leave on one of its tracks, though that has had a shot.
-pub fn follows_a_gap(cut: Cut, cuts: [Cut]) -> Bool {
-  claim result == is_stranded(cut, cuts)
-
-  span = cut.timing.record else return false
-  cut.event.transition.blended_frames() > 0 and cut.event.tracks.any(track => {
-    not has_a_shot(cuts, track, shot => shot.start < span.start <= shot.end)
-      and not cuts.any(other => leads_into(other.event, cut.event, track))
-      and has_a_shot(cuts, track, shot => shot.start < span.start)
-  })
-}
-
-pub spec fn is_stranded(cut: Cut, cuts: [Cut]) -> Bool {
-  any track in cut.event.tracks { not has_something_to_leave(cut, track, cuts) }
-}
-
-// If a shot starts before a transition does, some row reaches the transition's start.
-pub spec fn has_something_to_leave(cut: Cut, track: Track, cuts: [Cut]) -> Bool {
-  opaque
-  span = cut.timing.record else return true
-  has_had_a_shot = any other in cuts {
-    other.event.tracks.has(track) and other.timing.record is some(shot) and shot.start < span.start
-  }
-
-  blend(cut.event) == 0 or not has_had_a_shot or any other in cuts {
-    other.event.tracks.has(track)
-      and ((other.timing.record is some(shot) and shot.start < span.start <= shot.end)
-        or (other.event.line != cut.event.line
-          and other.event.record.end.label == cut.event.record.start.label))
-  }
-}
-
-fn has_a_shot(cuts: [Cut], track: Track, is_wanted: fn(Span) -> Bool) -> Bool {
-  cuts.any(
-    cut => cut.timing.record is some(shot) and is_wanted(shot) and cut.event.tracks.has(track)
-  )
-}
-
-// The lines that leave it unclear which shot runs on under a transition. One that can't be placed
-// may be either side of it, a transition that starts inside a shot doesn't say where that ends, and
-// one that's adrift or follows a gap leaves no shot of its own.
-pub fn unclear_lines(cuts: [Cut]) -> List<Size> {
-  claim every line: Size {
-    result.has(line) == any cut in cuts { cut.event.line == line and may_hide_a_tail(cut, cuts) }
-  }
-
-  transitions = cuts.filter(cut => cut.event.transition.blended_frames() > 0)
-  blended = tracks.in_order(transitions.flat_map(cut => cut.event.tracks))
-  var lines = List<Size>()
-  for cut in cuts {
-    if is_unclear(cut, cuts, blended) { lines.push(cut.event.line) }
-  }
-
-  lines
-}
-
-fn is_unclear(cut: Cut, cuts: [Cut], blended: [Track]) -> Bool {
-  proved require every track: Track {
-    blended.has(track)
-      == any other in cuts { blend(other.event) > 0 and other.event.tracks.has(track) }
-  }
-
-  claim result == may_hide_a_tail(cut, cuts)
-
-  if is_adrift(cut, cuts) or follows_a_gap(cut, cuts) { return true }
-  frames = cut.event.transition.blended_frames()
-  span = cut.timing.record
-    else return (frames > 0 or not cut.event.is_black())
-      and cut.event.tracks.any(track => blended.has(track))
-
-  frames > 0 and cuts.any(other => {
-    other.timing.record is some(shot)
-      and shot.start < span.start < shot.end < span.start + frames
-      and other.event.tracks.any(track => cut.event.tracks.has(track))
-      and not other.event.is_black()
-  })
-}
-
-pub spec fn may_hide_a_tail(cut: Cut, cuts: [Cut]) -> Bool {
-  is_adrift(cut, cuts) or is_stranded(cut, cuts) or any other in cuts {
-    (any track in cut.event.tracks { other.event.tracks.has(track) }) and match cut.timing.record {
-      none => blend(other.event) > 0 and (blend(cut.event) > 0 or not cut.event.is_black())
-      some(span) => not other.event.is_black()
-        and other.timing.record is some(shot)
-        and shot.start < span.start < shot.end < span.start + blend(cut.event)
-    }
-  }
 }
 
 // From the film's first frame to its last, on any track. It's none if the film has no frames.

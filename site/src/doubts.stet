@@ -4,8 +4,10 @@ import ./disputes
 import ./footage { Handles }
 import ./reels { Reel }
 import ./report { Report }
+import ./semicolons
 import ./timecode { Rate }
 import ./timing
+import ./transitions
 
 // The lines that may need footage which isn't in the pull list.
 pub fn uncounted_lines(checked: Report, pulled: [Reel], handles: Handles) -> List<Size> {
@@ -24,7 +26,7 @@ pub fn uncounted_lines(checked: Report, pulled: [Reel], handles: Handles) -> Lis
 
   doubts = checked.list.unreadable_lines()
     + unsure
-    + cuts.unclear_lines(checked.placed)
+    + transitions.unclear_lines(checked.placed)
     + disputes.disputed_lines(checked.placed)
     + lines_with_strays(checked.placed)
   in_order(doubts)
@@ -50,7 +52,7 @@ pub spec fn is_uncounted(checked: Report, number: Size) -> Bool {
     or any cut in checked.placed {
       cut.event.line == number
         and ((not cut.event.is_black() and is_unknown(cut, checked.rate))
-          or cuts.may_hide_a_tail(cut, checked.placed)
+          or transitions.is_unclear_spec(cut, checked.placed)
           or disputes.is_disputed(cut.event.reel, checked.placed)
           or cut.has_a_stray())
     }
@@ -68,10 +70,9 @@ spec fn is_unknown(cut: Cut, rate: Rate) -> Bool {
 
 // The lines that are marked as drop-frame at a rate that has none.
 pub fn miscounted_lines(checked: Report) -> List<Size> {
-  rate = checked.rate
-  if not rate.lacks_drop_frame() { return [] }
+  if not checked.rate.lacks_drop_frame() { return [] }
   headings = checked.list.lines.filter(line => line.says_drop_frame())
-  rows = checked.placed.filter(cut => cut.miscounts(:source, rate) or cut.miscounts(:record, rate))
+  rows = checked.placed.filter(cut => semicolons.are_in(cut.event))
   (headings.map(line => line.number) + rows.map(cut => cut.event.line)).sorted()
 }
 

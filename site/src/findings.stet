@@ -5,10 +5,12 @@ import ./edl { Edl, Line }
 import ./event { Speed, Stamp, Unreadable }
 import ./lanes { Lane }
 import ./phrases { frames }
+import ./semicolons { Semicolon }
 import ./spans { Span }
 import ./timecode { Fault, Rate }
-import ./timing { Flaw, Side }
+import ./timing { Flaw }
 import ./tracks { Track }
+import ./transitions
 import ./words { Word }
 
 // A note is worth knowing about, but doesn't count as a problem.
@@ -85,11 +87,8 @@ fn about_conflicts(placed: [Cut], rate: Rate) -> List<Finding> {
   found.append(disputes.by_reel(placed).map(about_dispute))
   found.append(placed.flat_map(cut => cut.event.stray_speeds.map(speed => about_stray(cut, speed))))
 
-  // At the wrong rate this goes for every row, so it's only said of the first.
-  if placed.first_where(cut => cut.miscounts(:record, rate)) is some(cut) {
-    found.push(about_semicolon(cut, :record, rate))
-  } else if placed.first_where(cut => cut.miscounts(:source, rate)) is some(cut) {
-    found.push(about_semicolon(cut, :source, rate))
+  if semicolons.first_miscounted(placed, rate) is some((cut, semicolon)) {
+    found.push(about_semicolon(cut, semicolon, rate))
   }
 
   found
@@ -148,11 +147,10 @@ pub spec fn has_overlaps(found: [Finding], checked: [Lane]) -> Bool {
 pub spec fn has_a_conflict(placed: [Cut], rate: Rate) -> Bool {
   opaque
   any cut in placed {
-    cuts.is_adrift(cut, placed)
-      or cuts.is_stranded(cut, placed)
-      or cut.ends_in_transition()
-      or cut.miscounts(:record, rate)
-      or cut.miscounts(:source, rate)
+    transitions.is_adrift(cut, placed)
+      or transitions.follows_a_gap_spec(cut, placed)
+      or transitions.is_too_long(cut)
+      or semicolons.is_miscounted(cut, rate)
       or cut.lacks_a_name()
       or cut.has_a_stray()
       or disputes.is_disputed(cut.event.reel, placed)
@@ -264,17 +262,17 @@ fn about_flaw(cut: Cut, flaw: Flaw, rate: Rate) -> Finding {
 
 fn about_transition(cut: Cut, placed: [Cut]) -> Finding? {
   start = cut.event.record.start.word
-  (title, detail): (Text, Text) = if cuts.is_adrift(cut, placed) {
+  (title, detail): (Text, Text) = if transitions.is_adrift(cut, placed) {
     (
       "This transition doesn't meet the shot that it leaves",
       "No other row of event {cut.event.number} ends at {start.text} on its track.",
     )
-  } else if cuts.follows_a_gap(cut, placed) {
+  } else if transitions.follows_a_gap(cut, placed) {
     (
       "This transition follows an empty stretch",
       "On each of its tracks, a shot or a row of black should end at {start.text}.",
     )
-  } else if cut.ends_in_transition() {
+  } else if transitions.is_too_long(cut) {
     length = frames(cut.event.transition.blended_frames())
     (
       "This transition is longer than its row",
@@ -335,20 +333,8 @@ fn about_stray(cut: Cut, speed: Speed) -> Finding {
   }
 }
 
-fn about_semicolon(cut: Cut, side: Side, rate: Rate) -> Finding {
-  (times, counted) = match side {
-    :source => (cut.event.source, cut.timing.source_rate)
-    :record => (cut.event.record, rate)
-  }
-
-  (line, word) = if times.start.is_marked_drop() {
-    (cut.event.line, times.start.word)
-  } else if not times.end.is_marked_drop() and cut.event.speed is some(speed) {
-    (speed.line, speed.entry.word)
-  } else {
-    (cut.event.line, times.end.word)
-  }
-
+fn about_semicolon(cut: Cut, semicolon: Semicolon, rate: Rate) -> Finding {
+  Semicolon { word, line, counted } = semicolon
   why = if rate.is_drop() { ", since another line says that {cut.event.reel} is" } else { "" }
   Finding {
     kind: :conflict,

@@ -1,4 +1,5 @@
 import test_tabs { BrowserTab, css, open_tab }
+import ./cuts { Cut }
 import ./edl { Edl, Meaning }
 
 pub const field = "Edit decision list"
@@ -48,3 +49,5 @@ pub const times = "14:02:10:00 14:02:15:00 01:00:05:00 01:00:10:00"
 pub fn read_lines(lines: [Text]) -> Edl { edl.read(lines.join("\r\n")) }
 
 pub fn meanings(list: Edl) -> List<Meaning> { list.lines.map(line => line.meaning) }
+
+pub fn placed(rows: [Text]) -> List<Cut> { cuts.place(edl.read(rows.join("\n")).events, :fps25) }

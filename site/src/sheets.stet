@@ -1,5 +1,4 @@
 // A sheet is a pull list, with all that has to be said wherever it's shown or sent.
-import ./cuts
 import ./doubts
 import ./event { Event }
 import ./footage { Handles }
@@ -9,6 +8,7 @@ import ./report { Report }
 import ./spans { covers }
 import ./timecode { Rate }
 import ./timing
+import ./transitions
 
 // `uncounted` and `miscounted` have the lines that are in doubt. Every sheet begins with `prepare`,
 // so there's no way to have one without them.
@@ -63,7 +63,7 @@ pub fn prepare(checked: Report, title: Str, handles: Handles, likely_rate: Rate?
   // Nor does a transition come up from nothing, once its track has had a shot.
   claim every cut in checked.placed {
     result.uncounted.has(cut.event.line)
-      or every track in cut.event.tracks { cuts.has_something_to_leave(cut, track, checked.placed) }
+      or every track in cut.event.tracks { transitions.has_something_to_leave(cut, track, checked.placed) }
   }
 
   pulled = reels.pull_list(checked.placed, handles)
