@@ -25,7 +25,7 @@ dd { overflow: hidden; margin: 0; text-overflow: ellipsis; white-space: nowrap }
   font: 0.875rem / 1.3rem var(--mono);
 }
 
-.is-sound { color: var(--good) }
+.is-flawless { color: var(--good) }
 .is-flawed { color: var(--fault); font-weight: 600 }
 
 @media (max-width: 78rem) {

@@ -48,7 +48,7 @@ view Columns(cut: Cut) {
     <Side name="In the film" times={event.record} span={cut.timing.record} longest={longest}/>
     <div>
       <dt>"Durations"</dt>
-      <dd class={if cut.timing.flaws.is_empty() { "is-sound" } else { "is-flawed" }}>
+      <dd class={if cut.timing.flaws.is_empty() { "is-flawless" } else { "is-flawed" }}>
         {explain.comparison(cut)}
       </dd>
     </div>

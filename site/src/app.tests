@@ -41,7 +41,7 @@ test "a finding puts the caret on its line, and scrolls to it" {
   expect (box.y + box.height / 2.0 - (text.y + text.height / 2.0)).abs() < 40.0
 }
 
-test "text with no events is never called sound" {
+test "text with no events is never said to have no problems" {
   tab = open_with(each("", "Dear Sam, here's the cut."))
   expect tab.texts(css(".findings [role=status]")) == [""] and figures(tab).is_empty()
   expect tab.texts(css("h1")) == ["Paste an edit decision list"]
@@ -85,7 +85,7 @@ test "clicking and typing at random never breaks the page" {
   open_tab("/").run_random_steps(80)
 }
 
-test "the sample row in the primer is sound" {
+test "the sample row in the primer has no problems" {
   tab = open_with("")
   tab.paste(field, tab.texts(css(".primer code")).join(" "))
   expect tab.is_visible("No problems") and figures(tab)[3] == "101 frames"

@@ -8,7 +8,7 @@ fn showing(tab: BrowserTab) -> Text {
   tab.texts(css(".clock, .caption b, .burn-in, .nothing, .flag")).join(" ")
 }
 
-test "a finding goes to its first frame, and the frame before it is sound" {
+test "a finding goes to its first frame, and the frame before it is faultless" {
   tab = open_tab("/")
   tab.click("Gap of 14 frames")
   expect showing(tab) == "Nothing on V 01:00:16:06"

@@ -8,12 +8,12 @@ import ./verdicts { Judged, Loose, Mention, Reason, Verdicts }
 
 // How many reels a card has, and the sum of their frames.
 pub fn contents(card: Judged, sheet: Sheet) -> Text {
-  spec count = card.held.sum(one => one.reel.frames)
+  spec count = card.kept.sum(one => one.reel.frames)
   spec figure = decimal_with_commas(count) + if count == 1 { " frame" } else { " frames" }
   spec caveat = if sheet.uncounted.is_empty() { "" } else { "At least " }
   claim result.ends_with(" · " + caveat + figure)
 
-  "{card.held.size.with_noun("reel", "reels")} · {sheet.count(card.frames())}"
+  "{card.kept.size.with_noun("reel", "reels")} · {sheet.count(card.frames())}"
 }
 
 pub fn why(reason: Reason) -> Text {
@@ -68,7 +68,7 @@ pub fn text(found: Verdicts) -> Text {
   judged = found.judged.flat_map(card => card_lines(card, sheet))
   loose = loose_lines(found.loose)
   prove every card in found.judged {
-    every one in card.held { lists(judged, one.reel) }
+    every one in card.kept { lists(judged, one.reel) }
   }
 
   lines = opening + judged + loose
@@ -81,11 +81,11 @@ spec fn lists(lines: [Text], reel: Reel) -> Bool {
 
 fn card_lines(card: Judged, sheet: Sheet) -> List<Text> {
   claim result.has("\n{card.name}: {card.verdict.title}")
-  claim every one in card.held { lists(result, one.reel) }
+  claim every one in card.kept { lists(result, one.reel) }
 
   var lines: List<Text> = ["\n{card.name}: {card.verdict.title}"]
   for detail in details(card, sheet) { lines.push("  {detail}") }
-  for one in card.held {
+  for one in card.kept {
     lines.append(reel_lines(one.reel, shared_mark(one.is_shared)))
   }
 
@@ -149,7 +149,7 @@ spec fn has_every_row(rows: [List<Text>], found: Verdicts) -> Bool {
 }
 
 spec fn has_its_rows(rows: [List<Text>], card: Judged) -> Bool {
-  has_a_row(rows, card.name, card.verdict.title, "") and every one in card.held {
+  has_a_row(rows, card.name, card.verdict.title, "") and every one in card.kept {
     has_a_row(rows, card.name, card.verdict.title, one.reel.name)
   }
 }
@@ -165,7 +165,7 @@ fn card_rows(card: Judged, sheet: Sheet) -> List<List<Text>> {
 
   (name, verdict) = (card.name, card.verdict.title)
   var rows: List<List<Text>> = [note_row(name, verdict, details(card, sheet).join(" "))]
-  for one in card.held {
+  for one in card.kept {
     rows.append(reel_rows(name, verdict, one.reel, shared_mark(one.is_shared), sheet))
   }
 

@@ -88,7 +88,7 @@ test "each export has every card's verdict and reasons, and every reel in its pl
   }
 
   for reel in found.sheet.pulled {
-    holders = found.judged.map(card => card.held.any(one => one.reel == reel))
+    holders = found.judged.map(card => card.kept.any(one => one.reel == reel))
     for at, is_there in holders + [not holders.has(true)] {
       heading = found.judged.get(at)?.name else ""
       expect (parts.get(1 + at) else "").contains("\n  {reel.name}: ") == is_there

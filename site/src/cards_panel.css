@@ -17,7 +17,7 @@ li { margin: 0 }
 /* A reason may name thousands of lines. */
 .reasons li { max-height: 6lh; overflow-y: auto }
 
-.held > li { margin-top: 0.5rem }
+.kept > li { margin-top: 0.5rem }
 
 hgroup { margin-top: 0.6rem }
 hgroup h3 { margin: 0; font-size: 1rem }

@@ -170,7 +170,7 @@ view Badge(verdict: Verdict) {
 view Contents(card: Judged) {
   var is_open = false
 
-  live shared = card.held.count(one => one.is_shared)
+  live shared = card.kept.count(one => one.is_shared)
 
   <div class="row">
     <span class="contents">{card_sheet.contents(card, session.whole_sheet)}</span>
@@ -185,8 +185,8 @@ view Contents(card: Judged) {
     </button>
   </div>
   if @is_open {
-    <ul class="held">
-      for one in card.held key one.reel.name {
+    <ul class="kept">
+      for one in card.kept key one.reel.name {
         <li>
           <div class="row">
             <ReelName reel={one.reel}/>

@@ -32,9 +32,9 @@ test "with no cards, the tab shows how to enter them" {
 
 test "a card to keep shows its reels' ranges when it's asked" {
   tab = open_cards(shoot, shoot_cards)
-  expect tab.count(css(".held")) == 0
+  expect tab.count(css(".kept")) == 0
   tab.click("Ranges on a001")
-  expect tab.texts(css(".held .reel, .held code, .held .size, .held .badge")) == [
+  expect tab.texts(css(".kept .reel, .kept code, .kept .size, .kept .badge")) == [
     "A001C003_260104_R1AB", "09:00:00:00 → 09:00:05:00", "120 frames",
     "A001C007_260104_R1AB", "09:00:02:00 → 09:00:04:00", "48 frames",
   ]
@@ -54,7 +54,7 @@ test "a reel that two cards match is on each, and counts once in the total" {
   expect tally(tab) == "Keep 4 Hold 0 Can go back 1" and figures(tab)[3] == "504 frames"
   expect tab.count(css(".badge", text: "1 shared")) == 2
   for card in ["SD 1", "SD 2", "Drive"] { tab.click("Ranges on {card}") }
-  expect tab.texts(css(".held .reel, .held .badge"))
+  expect tab.texts(css(".kept .reel, .kept .badge"))
     == ["AX C0001.MP4", "Shared", "AX C0001.MP4", "Shared", "MUSIC"]
 }
 

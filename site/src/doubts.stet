@@ -10,25 +10,25 @@ import ./timing
 import ./transitions
 
 // The lines that may need footage which isn't in the pull list.
-pub fn uncounted_lines(checked: Report, pulled: [Reel], handles: Handles) -> List<Size> {
-  proved require reels.are_pulled(pulled, checked.placed, handles)
-  claim every number: Size { result.has(number) == is_uncounted(checked, number) }
+pub fn uncounted_lines(report: Report, pulled: [Reel], handles: Handles) -> List<Size> {
+  proved require reels.are_pulled(pulled, report.placed, handles)
+  claim every number: Size { result.has(number) == is_uncounted(report, number) }
 
   unsure = pulled.flat_map(reel => reel.unsure_lines)
-  prove every cut in checked.placed { reels.is_unsure(cut) == is_unknown(cut, checked.rate) }
+  prove every cut in report.placed { reels.is_unsure(cut) == is_unknown(cut, report.rate) }
   prove every number: Size {
     unsure.has(number) == any reel in pulled { reel.unsure_lines.has(number) }
   }
 
-  prove every cut in checked.placed {
-    cut.event.is_black() or not is_unknown(cut, checked.rate) or unsure.has(cut.event.line)
+  prove every cut in report.placed {
+    cut.event.is_black() or not is_unknown(cut, report.rate) or unsure.has(cut.event.line)
   }
 
-  doubts = checked.list.unreadable_lines()
+  doubts = report.list.unreadable_lines()
     + unsure
-    + transitions.unclear_lines(checked.placed)
-    + disputes.disputed_lines(checked.placed)
-    + lines_with_strays(checked.placed)
+    + transitions.unclear_lines(report.placed)
+    + disputes.disputed_lines(report.placed)
+    + lines_with_strays(report.placed)
   in_order(doubts)
 }
 
@@ -47,13 +47,13 @@ fn in_order(lines: [Size]) -> List<Size> {
   Set.of(lines).keys().sorted()
 }
 
-pub spec fn is_uncounted(checked: Report, number: Size) -> Bool {
-  (any line in checked.list.lines { line.number == number and line.meaning is :unreadable(_) })
-    or any cut in checked.placed {
+pub spec fn is_uncounted(report: Report, number: Size) -> Bool {
+  (any line in report.list.lines { line.number == number and line.meaning is :unreadable(_) })
+    or any cut in report.placed {
       cut.event.line == number
-        and ((not cut.event.is_black() and is_unknown(cut, checked.rate))
-          or transitions.is_unclear_spec(cut, checked.placed)
-          or disputes.is_disputed(cut.event.reel, checked.placed)
+        and ((not cut.event.is_black() and is_unknown(cut, report.rate))
+          or transitions.is_unclear_spec(cut, report.placed)
+          or disputes.is_disputed(cut.event.reel, report.placed)
           or cut.has_a_stray())
     }
 }
@@ -69,20 +69,20 @@ spec fn is_unknown(cut: Cut, rate: Rate) -> Bool {
 }
 
 // The lines that are marked as drop-frame at a rate that has none.
-pub fn miscounted_lines(checked: Report) -> List<Size> {
-  if not checked.rate.lacks_drop_frame() { return [] }
-  headings = checked.list.lines.filter(line => line.says_drop_frame())
-  rows = checked.placed.filter(cut => semicolons.are_in(cut.event))
+pub fn miscounted_lines(report: Report) -> List<Size> {
+  if not report.rate.lacks_drop_frame() { return [] }
+  headings = report.list.lines.filter(line => line.says_drop_frame())
+  rows = report.placed.filter(cut => semicolons.are_in(cut.event))
   (headings.map(line => line.number) + rows.map(cut => cut.event.line)).sorted()
 }
 
 // An FCM line says drop-frame, or there's a semicolon in a row or in the speed change that it
 // plays.
-pub spec fn has_a_drop_mark(checked: Report) -> Bool {
-  (any line in checked.list.lines {
+pub spec fn has_a_drop_mark(report: Report) -> Bool {
+  (any line in report.list.lines {
     line.meaning == :record_mode(:drop) or line.meaning == :source_mode(:drop)
   })
-    or any cut in checked.placed {
+    or any cut in report.placed {
       cut.event.source.start.word.text.has(';')
         or cut.event.source.end.word.text.has(';')
         or cut.event.record.start.word.text.has(';')

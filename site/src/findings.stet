@@ -35,10 +35,10 @@ pub fn Finding.is_at(self, track: Track, frame: Int) -> Bool {
 }
 
 // Problems come before notes, and each are in the order of the list.
-pub fn collect(list: Edl, placed: [Cut], checked: [Lane], rate: Rate) -> List<Finding> {
+pub fn collect(list: Edl, placed: [Cut], lanes: [Lane], rate: Rate) -> List<Finding> {
   // Whatever is wrong gets a finding of its own kind, which says where it is.
   claim has_lines(result, list, rate) and has_flaws(result, placed)
-  claim has_gaps(result, checked) and has_overlaps(result, checked)
+  claim has_gaps(result, lanes) and has_overlaps(result, lanes)
   claim if has_a_conflict(placed, rate) {
     any finding in result { finding.kind == :conflict }
   }
@@ -48,16 +48,16 @@ pub fn collect(list: Edl, placed: [Cut], checked: [Lane], rate: Rate) -> List<Fi
     finding.kind == :note
       or (any line in list.lines { is_faulty(line, rate) and is_about_line(finding, line) })
       or is_a_flaw(finding, placed)
-      or is_a_gap(finding, checked)
-      or is_an_overlap(finding, checked)
+      or is_a_gap(finding, lanes)
+      or is_an_overlap(finding, lanes)
       or (finding.kind == :conflict and has_a_conflict(placed, rate))
   }
 
   found = list.lines.filter_map(line => about_line(line, rate))
     + about_flaws(placed, rate)
     + about_conflicts(placed, rate)
-    + about_gaps(list, placed, checked, rate)
-    + about_overlaps(placed, checked, rate)
+    + about_gaps(list, placed, lanes, rate)
+    + about_overlaps(placed, lanes, rate)
 
   // These keep the proof quick, by taking the joining apart from the sorting.
   prove has_lines(found, list, rate)
@@ -94,20 +94,20 @@ fn about_conflicts(placed: [Cut], rate: Rate) -> List<Finding> {
   found
 }
 
-fn about_gaps(list: Edl, placed: [Cut], checked: [Lane], rate: Rate) -> List<Finding> {
-  claim has_gaps(result, checked)
-  claim every finding in result { finding.kind == :note or is_a_gap(finding, checked) }
+fn about_gaps(list: Edl, placed: [Cut], lanes: [Lane], rate: Rate) -> List<Finding> {
+  claim has_gaps(result, lanes)
+  claim every finding in result { finding.kind == :note or is_a_gap(finding, lanes) }
 
   left_out = unplaced_lines(list, placed)
-  by_span(checked, lane => if lane.track == :key { [] } else { lane.gaps })
+  by_span(lanes, lane => if lane.track == :key { [] } else { lane.gaps })
     .map((span, on) => about_gap(span, on, placed, left_out, rate))
 }
 
-fn about_overlaps(placed: [Cut], checked: [Lane], rate: Rate) -> List<Finding> {
-  claim has_overlaps(result, checked)
-    and every finding in result { is_an_overlap(finding, checked) }
+fn about_overlaps(placed: [Cut], lanes: [Lane], rate: Rate) -> List<Finding> {
+  claim has_overlaps(result, lanes)
+    and every finding in result { is_an_overlap(finding, lanes) }
 
-  by_span(checked, lane => lane.overlaps).map((span, on) => about_overlap(span, on, placed, rate))
+  by_span(lanes, lane => lane.overlaps).map((span, on) => about_overlap(span, on, placed, rate))
 }
 
 pub spec fn has_lines(found: [Finding], list: Edl, rate: Rate) -> Bool {
@@ -126,16 +126,16 @@ pub spec fn has_flaws(found: [Finding], placed: [Cut]) -> Bool {
   }
 }
 
-pub spec fn has_gaps(found: [Finding], checked: [Lane]) -> Bool {
-  every lane in checked {
+pub spec fn has_gaps(found: [Finding], lanes: [Lane]) -> Bool {
+  every lane in lanes {
     lane.track != :picture or every gap in lane.gaps {
       any finding in found { finding.kind == :gap and finding.place == gap }
     }
   }
 }
 
-pub spec fn has_overlaps(found: [Finding], checked: [Lane]) -> Bool {
-  every lane in checked {
+pub spec fn has_overlaps(found: [Finding], lanes: [Lane]) -> Bool {
+  every lane in lanes {
     every overlap in lane.overlaps {
       any finding in found { finding.kind == :overlap and finding.place == overlap }
     }
@@ -163,16 +163,16 @@ spec fn is_a_flaw(finding: Finding, placed: [Cut]) -> Bool {
   }
 }
 
-spec fn is_a_gap(finding: Finding, checked: [Lane]) -> Bool {
+spec fn is_a_gap(finding: Finding, lanes: [Lane]) -> Bool {
   finding.kind == :gap
     and finding.place is some(gap)
-    and any lane in checked { lane.track == :picture and lane.gaps.has(gap) }
+    and any lane in lanes { lane.track == :picture and lane.gaps.has(gap) }
 }
 
-spec fn is_an_overlap(finding: Finding, checked: [Lane]) -> Bool {
+spec fn is_an_overlap(finding: Finding, lanes: [Lane]) -> Bool {
   finding.kind == :overlap
     and finding.place is some(overlap)
-    and any lane in checked { lane.overlaps.has(overlap) }
+    and any lane in lanes { lane.overlaps.has(overlap) }
 }
 
 // The line can't be read, starts a second list, or disagrees with the rate about drop-frame.
@@ -384,19 +384,19 @@ fn why_mismatched(cut: Cut, expected: Int) -> (Text, Text) {
 }
 
 // The same break on several tracks is one finding.
-fn by_span(checked: [Lane], breaks: fn(Lane) -> List<Span>) -> Map<Span, List<Track>> {
-  claim every lane in checked {
+fn by_span(lanes: [Lane], breaks: fn(Lane) -> List<Span>) -> Map<Span, List<Track>> {
+  claim every lane in lanes {
     every span in breaks(lane) { result.get(span) is some(on) and on.has(lane.track) }
   }
 
   claim every span, on in result {
     on.size > 0 and every track in on {
-      any lane in checked { lane.track == track and breaks(lane).has(span) }
+      any lane in lanes { lane.track == track and breaks(lane).has(span) }
     }
   }
 
   var found = Map<Span, List<Track>>()
-  for lane in checked {
+  for lane in lanes {
     for span in breaks(lane) { found.get_or_insert(span, []).push(lane.track) }
   }
 

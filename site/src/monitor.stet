@@ -6,7 +6,7 @@ import ./session
 
 pub view Monitor() {
   live layers = playback.layers(session.placed, playhead.track, playhead.frame)
-  live lane = session.checked.first_where(checked => checked.track == playhead.track)
+  live lane = session.lanes.first_where(one => one.track == playhead.track)
   live is_overlap = @lane?.overlaps.any(span => span.has(playhead.frame)) else false
   live sweep = 360 * (session.rate.label(playhead.frame).frames + 1) / session.rate.per_second
 

@@ -25,10 +25,10 @@ pub live window = if @wanted_window is some(wanted) {
   @film
 }
 
-pub live track = if session.checked.any(lane => lane.track == @wanted_track) {
+pub live track = if session.lanes.any(lane => lane.track == @wanted_track) {
   @wanted_track
 } else {
-  session.checked.first()?.track else :picture
+  session.lanes.first()?.track else :picture
 }
 
 // Where shots overlap, this is the one that's later in the list.

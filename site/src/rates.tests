@@ -42,7 +42,7 @@ test "whole seconds fit many rates" {
   expect rivals(fits[0], fits) == [:fps25, :fps30, :fps48, :fps50, :fps60]
 }
 
-test "a sound list is never doubted at its own rate" (
+test "a faultless list is never doubted at its own rate" (
   rate: Rate,
   other: Rate,
   shots: List<(u16, u8)>,

@@ -3,7 +3,7 @@ import ./cuts { Cut }
 import ./edl { Edl }
 import ./event { Event }
 import ./findings { Finding }
-import ./lanes { Lane, shots_on }
+import ./lanes { Lane, are_checked, check_all, shots_on }
 import ./spans { Span, covers }
 import ./timecode { Rate }
 import ./timing
@@ -14,7 +14,7 @@ pub type Report {
   pub readonly rate: Rate,
   pub readonly placed: List<Cut>,
   pub readonly film: Span?,
-  pub readonly checked: List<Lane>,
+  pub readonly lanes: List<Lane>,
   pub readonly found: List<Finding>,
   pub readonly problems: List<Finding>,
 }
@@ -24,10 +24,10 @@ pub fn check(list: Edl, rate: Rate) -> Report {
   spec placed = result.placed
   claim result.list == list and result.rate == rate
   claim cuts.is_extent(result.film, placed)
-  claim if result.film is some(film) { lanes.are_checked(result.checked, placed, film) }
+  claim if result.film is some(film) { are_checked(result.lanes, placed, film) }
   claim result.problems == result.found.filter(finding => finding.kind != :note)
 
-  // "No problems" is the verdict on every sound list, and on no other.
+  // "No problems" is the verdict on every faultless list, and on no other.
   claim result.problems.is_empty()
     == ((every line in list.lines { not findings.is_faulty(line, rate) })
       and (every cut in placed { cut.timing.flaws.is_empty() })
@@ -62,21 +62,21 @@ pub fn check(list: Edl, rate: Rate) -> Report {
 
   laid = cuts.place(list.events, rate)
   film = cuts.extent(laid)
-  checked = if film is some(whole) { lanes.check_all(laid, whole) } else { [] }
-  found = findings.collect(list, laid, checked, rate)
+  lanes = if film is some(whole) { check_all(laid, whole) } else { [] }
+  found = findings.collect(list, laid, lanes, rate)
   problems = found.filter(finding => finding.is_problem())
   prove has_a_hole(laid, film) == any finding in found { finding.kind == :gap } by {
-    holes_are_gaps(laid, film, checked)
-    gaps_are_found(checked, found)
+    holes_are_gaps(laid, film, lanes)
+    gaps_are_found(lanes, found)
   }
 
   prove has_a_clash(laid) == any finding in found { finding.kind == :overlap } by {
-    clashes_are_overlaps(laid, film, checked)
-    overlaps_are_found(checked, found)
+    clashes_are_overlaps(laid, film, lanes)
+    overlaps_are_found(lanes, found)
   }
 
   prove problems.is_empty() == every finding in found { finding.kind == :note }
-  Report { list, rate, placed: laid, film, checked, found, problems }
+  Report { list, rate, placed: laid, film, lanes, found, problems }
 }
 
 // The film has a picture, but not on some frame between its first and its last.
@@ -100,32 +100,32 @@ spec fn durations_agree(event: Event, rate: Rate) -> Bool {
     and source.end - source.start == record.end - record.start
 }
 
-proof fn holes_are_gaps(placed: [Cut], film: Span?, checked: [Lane]) {
+proof fn holes_are_gaps(placed: [Cut], film: Span?, lanes: [Lane]) {
   require if film is some(whole) {
-    lanes.are_checked(checked, placed, whole)
+    are_checked(lanes, placed, whole)
   } else {
-    checked.is_empty()
+    lanes.is_empty()
   }
 
   claim has_a_hole(placed, film)
-    == any lane in checked { lane.track == :picture and lane.gaps.size > 0 }
+    == any lane in lanes { lane.track == :picture and lane.gaps.size > 0 }
 
-  prove every lane in checked {
+  prove every lane in lanes {
     if lane.gaps.size > 0 { covers(lane.gaps, lane.gaps[0].start) }
   }
 }
 
-proof fn clashes_are_overlaps(placed: [Cut], film: Span?, checked: [Lane]) {
+proof fn clashes_are_overlaps(placed: [Cut], film: Span?, lanes: [Lane]) {
   require cuts.is_extent(film, placed)
   require if film is some(whole) {
-    lanes.are_checked(checked, placed, whole)
+    are_checked(lanes, placed, whole)
   } else {
-    checked.is_empty()
+    lanes.is_empty()
   }
 
-  claim has_a_clash(placed) == any lane in checked { lane.overlaps.size > 0 }
+  claim has_a_clash(placed) == any lane in lanes { lane.overlaps.size > 0 }
 
-  prove every lane in checked {
+  prove every lane in lanes {
     if lane.overlaps.size > 0 {
       covers(lane.overlaps, lane.overlaps[0].start)
         and shots_on(placed, lane.track, lane.overlaps[0].start) >= 2
@@ -133,16 +133,16 @@ proof fn clashes_are_overlaps(placed: [Cut], film: Span?, checked: [Lane]) {
   }
 }
 
-proof fn gaps_are_found(checked: [Lane], found: [Finding]) {
-  require findings.has_gaps(found, checked)
-  claim if any lane in checked { lane.track == :picture and lane.gaps.size > 0 } {
+proof fn gaps_are_found(lanes: [Lane], found: [Finding]) {
+  require findings.has_gaps(found, lanes)
+  claim if any lane in lanes { lane.track == :picture and lane.gaps.size > 0 } {
     any finding in found { finding.kind == :gap }
   }
 }
 
-proof fn overlaps_are_found(checked: [Lane], found: [Finding]) {
-  require findings.has_overlaps(found, checked)
-  claim if any lane in checked { lane.overlaps.size > 0 } {
+proof fn overlaps_are_found(lanes: [Lane], found: [Finding]) {
+  require findings.has_overlaps(found, lanes)
+  claim if any lane in lanes { lane.overlaps.size > 0 } {
     any finding in found { finding.kind == :overlap }
   }
 }

@@ -50,7 +50,7 @@ pub live title = if @list.title is some(given) and not given.is_empty() {
 live latest_report = report.check(@list, @rate)
 pub live placed = @latest_report.placed
 pub live film = @latest_report.film
-pub live checked = @latest_report.checked
+pub live lanes = @latest_report.lanes
 pub live found = @latest_report.found
 pub live problems = @latest_report.problems
 

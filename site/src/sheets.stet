@@ -24,72 +24,72 @@ pub type Sheet {
   pub readonly is_picture_only: Bool = false,
 }
 
-pub fn prepare(checked: Report, title: Str, handles: Handles, likely_rate: Rate?) -> Sheet {
-  claim result.rate == checked.rate
+pub fn prepare(report: Report, title: Str, handles: Handles, likely_rate: Rate?) -> Sheet {
+  claim result.rate == report.rate
     and result.handles == handles
     and result.likely_rate == likely_rate
     and not result.is_picture_only
-  claim result.has_named_files == any event in checked.list.events { event.is_named_file() }
-  claim reels.are_pulled(result.pulled, checked.placed, handles)
+  claim result.has_named_files == any event in report.list.events { event.is_named_file() }
+  claim reels.are_pulled(result.pulled, report.placed, handles)
   claim every number: Size {
-    result.uncounted.has(number) == doubts.is_uncounted(checked, number)
+    result.uncounted.has(number) == doubts.is_uncounted(report, number)
   }
 
   // Nothing that's marked as drop-frame is counted at a rate without it, unless the sheet says so.
   claim result.miscounted.is_empty()
-    == not (checked.rate.per_second is 24 | 25 | 48 | 50 and doubts.has_a_drop_mark(checked))
+    == not (report.rate.per_second is 24 | 25 | 48 | 50 and doubts.has_a_drop_mark(report))
 
   // No card goes back too soon: each row's frames are all there, or the sheet names its line.
-  claim every event in checked.list.events {
+  claim every event in report.list.events {
     event.is_black()
       or result.uncounted.has(event.line)
-      or is_kept(event, checked.rate, result.pulled)
+      or is_kept(event, report.rate, result.pulled)
   }
 
   // Nor does one come back with too few frames to fill its place in the film.
-  claim every event in checked.list.events {
+  claim every event in report.list.events {
     event.is_black()
       or result.uncounted.has(event.line)
-      or is_filled(event, checked.rate, result.pulled)
+      or is_filled(event, report.rate, result.pulled)
   }
 
   // Nor does the film rely on a frame of a file that the sheet can't name.
-  claim every cut in checked.placed {
+  claim every cut in report.placed {
     cut.event.reel.upper_ascii() != "AX"
       or result.uncounted.has(cut.event.line)
       or every frame: Int { not footage.needs(cut, handles, frame) }
   }
 
   // Nor does a transition come up from nothing, once its track has had a shot.
-  claim every cut in checked.placed {
+  claim every cut in report.placed {
     result.uncounted.has(cut.event.line)
-      or every track in cut.event.tracks { transitions.has_something_to_leave(cut, track, checked.placed) }
+      or every track in cut.event.tracks { transitions.has_something_to_leave(cut, track, report.placed) }
   }
 
-  pulled = reels.pull_list(checked.placed, handles)
-  uncounted = doubts.uncounted_lines(checked, pulled, handles)
-  prove every at, event in checked.list.events {
-    event.is_black() or uncounted.has(event.line) or is_kept(event, checked.rate, pulled)
+  pulled = reels.pull_list(report.placed, handles)
+  uncounted = doubts.uncounted_lines(report, pulled, handles)
+  prove every at, event in report.list.events {
+    event.is_black() or uncounted.has(event.line) or is_kept(event, report.rate, pulled)
   } by {
-    footage.listed_frames_are_needed(checked.placed[at], handles)
+    footage.listed_frames_are_needed(report.placed[at], handles)
   }
 
-  has_named_files = checked.list.events.any(event => event.is_named_file())
+  has_named_files = report.list.events.any(event => event.is_named_file())
   Sheet {
     title,
-    rate: checked.rate,
+    rate: report.rate,
     handles,
     pulled,
     uncounted,
-    miscounted: doubts.miscounted_lines(checked),
+    miscounted: doubts.miscounted_lines(report),
     likely_rate,
     has_named_files,
   }
 }
 
 // The same sheet without the rows that have only sound. Its warnings are still the whole list's.
-pub fn Sheet.picture_only(self, checked: Report) -> Sheet {
-  spec placed = checked.placed
+pub fn Sheet.picture_only(self, report: Report) -> Sheet {
+  spec placed = report.placed
   claim identical(result, Sheet { ..self, pulled: result.pulled, is_picture_only: true })
   claim reels.are_pulled(
     result.pulled,
@@ -117,7 +117,7 @@ pub fn Sheet.picture_only(self, checked: Report) -> Sheet {
     }
   }
 
-  shots = checked.placed.filter(cut => cut.event.has_picture())
+  shots = report.placed.filter(cut => cut.event.has_picture())
   Sheet { ..self, pulled: reels.pull_list(shots, @handles), is_picture_only: true }
 }
 

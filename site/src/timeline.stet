@@ -17,7 +17,7 @@ pub view Timeline() {
 
   <div class="timeline">
     <div class="track-names">
-      for lane in session.checked key lane.track.order() {
+      for lane in session.lanes key lane.track.order() {
         <button
           class="plain"
           aria-label="Track {lane.track.title()}"
@@ -40,7 +40,7 @@ pub view Timeline() {
       on.wheel={turn_wheel(event)}
     >
       <Ruler/>
-      for lane in session.checked key lane.track.order() { <TrackRow lane={lane}/> }
+      for lane in session.lanes key lane.track.order() { <TrackRow lane={lane}/> }
       <Stretch class="playhead" span={Span { start: playhead.frame, end: playhead.frame + 1 }}/>
     </div>
   </div>

@@ -26,9 +26,10 @@ pub type Reason =
 // A clip's name, and a line that it's written on.
 pub data Mention { name: Text, line: Size }
 
-pub data Held { reel: Reel, is_shared: Bool }
+// A reel that's on a card, which makes that card Keep.
+pub data Kept { reel: Reel, is_shared: Bool }
 
-pub data Judged { name: Text, verdict: Verdict, held: List<Held>, reasons: List<Reason> }
+pub data Judged { name: Text, verdict: Verdict, kept: List<Kept>, reasons: List<Reason> }
 
 // A reel that's on no card.
 pub data Loose { reel: Reel, is_ticked: Bool }
@@ -42,25 +43,25 @@ pub type Verdicts {
   // Every reel in the pull list is under a card, or else on no card.
   claim every reel in @sheet.pulled {
     (any card in @judged {
-      any one in card.held { one.reel == reel }
+      any one in card.kept { one.reel == reel }
     }) or any one in @loose { one.reel == reel }
   }
 
 // A tick outlasts an edit that changes the capitals of its reel's name.
 pub fn tick_for(reel: Str) -> Text { unicode.name_key(reel) }
 
-pub fn judge(checked: Report, sheet: Sheet, hand: [Card], ticks: Set<Text>) -> Verdicts {
+pub fn judge(report: Report, sheet: Sheet, hand: [Card], ticks: Set<Text>) -> Verdicts {
   // A card may be needed just for its sound.
   proved require not sheet.is_picture_only
 
-  spec events = checked.list.events
+  spec events = report.list.events
   spec unticked = result.loose.count(one => not one.is_ticked)
   claim identical(result.sheet, sheet)
   claim are_loose(result.loose, sheet.pulled, hand, events)
   claim every one in result.loose { one.is_ticked == ticks.has(unicode.name_key(one.reel.name)) }
   claim result.judged.size == hand.size and every at, card in hand {
-    are_held(result.judged[at].held, card, sheet.pulled, hand, events)
-      and is_judged(result.judged[at], card, checked, unticked)
+    are_kept(result.judged[at].kept, card, sheet.pulled, hand, events)
+      and is_judged(result.judged[at], card, report, unticked)
   }
 
   // No card goes back while a reel in the pull list is on it.
@@ -71,15 +72,15 @@ pub fn judge(checked: Report, sheet: Sheet, hand: [Card], ticks: Set<Text>) -> V
 
   // Nor while the list gives one of its files as a clip's name, whatever is ticked.
   claim every at, card in hand {
-    result.judged[at].verdict != :can_go_back or every line in checked.list.lines {
+    result.judged[at].verdict != :can_go_back or every line in report.list.lines {
       every name in line.names { not card.matches(cards.key_of(name)) }
     }
   }
 
   // Nor while any row's footage has neither a card nor a tick.
-  claim if reels.are_pulled(sheet.pulled, checked.placed, sheet.handles)
+  claim if reels.are_pulled(sheet.pulled, report.placed, sheet.handles)
       and any card in result.judged { card.verdict == :can_go_back } {
-    (every line in checked.list.lines { line.meaning is not :unreadable(_) })
+    (every line in report.list.lines { line.meaning is not :unreadable(_) })
       and every event in events {
         event.is_black()
           or ticks.has(unicode.name_key(event.reel))
@@ -87,12 +88,12 @@ pub fn judge(checked: Report, sheet: Sheet, hand: [Card], ticks: Set<Text>) -> V
       }
   }
 
-  located = locate(sheet.pulled, hand, checked.list.events)
+  located = locate(sheet.pulled, hand, report.list.events)
   loose = on_no_card(located, ticks)
 
-  judged = judge_each(hand, located, checked, loose.count(one => not one.is_ticked))
+  judged = judge_each(hand, located, report, loose.count(one => not one.is_ticked))
   proof ticked_or_on_a_card(loose, sheet.pulled, hand, events)
-  prove every at, event in events { checked.placed[at].event.reel == event.reel }
+  prove every at, event in events { report.placed[at].event.reel == event.reel }
   Verdicts { sheet, judged, loose }
 }
 
@@ -103,30 +104,30 @@ proof fn ticked_or_on_a_card(loose: [Loose], pulled: [Reel], hand: [Card], event
   }
 }
 
-fn judge_each(hand: [Card], located: [Located], checked: Report, unticked: Size) -> List<Judged> {
-  spec events = checked.list.events
+fn judge_each(hand: [Card], located: [Located], report: Report, unticked: Size) -> List<Judged> {
+  spec events = report.list.events
   spec pulled = located.map(one => one.reel)
   proved require are_located(located, hand, events)
   claim result.size == hand.size and every at, card in hand {
-    are_held(result[at].held, card, pulled, hand, events)
-      and is_judged(result[at], card, checked, unticked)
+    are_kept(result[at].kept, card, pulled, hand, events)
+      and is_judged(result[at], card, report, unticked)
   }
 
-  doubts = doubts_about(checked, unticked)
-  blacks = black_reels(checked.list.events)
-  written = written_names(checked.list.lines)
+  doubts = doubts_about(report, unticked)
+  blacks = black_reels(report.list.events)
+  written = written_names(report.list.lines)
   var judged = List<Judged>()
   for at, card in hand {
     invariant judged.size == at and every done, earlier in judged {
-      are_held(earlier.held, hand[done], pulled, hand, events)
-        and is_judged(earlier, hand[done], checked, unticked)
+      are_kept(earlier.kept, hand[done], pulled, hand, events)
+        and is_judged(earlier, hand[done], report, unticked)
     }
 
-    held = on_card(located, at)
+    kept = on_card(located, at)
 
-    one = judge_card(card, held, doubts, blacks, written)
-    prove held.size > 0 or has_the_doubts(one.reasons, checked, unticked)
-    prove is_judged(one, card, checked, unticked)
+    one = judge_card(card, kept, doubts, blacks, written)
+    prove kept.size > 0 or has_the_doubts(one.reasons, report, unticked)
+    prove is_judged(one, card, report, unticked)
     judged.push(one)
   }
 
@@ -147,26 +148,26 @@ spec fn are_loose(loose: [Loose], pulled: [Reel], hand: [Card], events: [Event])
 }
 
 // A card has just the reels that it matches, whatever is ticked.
-spec fn are_held(held: [Held], card: Card, pulled: [Reel], hand: [Card], events: [Event]) -> Bool {
-  held.map(one => one.reel) == pulled.filter(reel => is_on(reel.name, card, events))
-    and every one in held {
+spec fn are_kept(kept: [Kept], card: Card, pulled: [Reel], hand: [Card], events: [Event]) -> Bool {
+  kept.map(one => one.reel) == pulled.filter(reel => is_on(reel.name, card, events))
+    and every one in kept {
       one.is_shared == (hand.count(other => is_on(one.reel.name, other, events)) > 1)
     }
 }
 
-spec fn is_judged(judged: Judged, card: Card, checked: Report, unticked: Int) -> Bool {
-  is_black = any event in checked.list.events {
+spec fn is_judged(judged: Judged, card: Card, report: Report, unticked: Int) -> Bool {
+  is_black = any event in report.list.events {
     event.is_black() and card.matches(cards.key_of(event.reel))
   }
 
   judged.name == card.name
-    and if judged.held.size > 0 {
+    and if judged.kept.size > 0 {
       judged.verdict == :keep and judged.reasons.is_empty()
     } else {
       judged.verdict == (if judged.reasons.is_empty() { :can_go_back } else { :hold })
-        and has_the_doubts(judged.reasons, checked, unticked)
+        and has_the_doubts(judged.reasons, report, unticked)
         and judged.reasons.any(reason => reason is :black(_)) == is_black
-        and judged.reasons.any(reason => reason is :named(_)) == is_named(card, checked.list.lines)
+        and judged.reasons.any(reason => reason is :named(_)) == is_named(card, report.list.lines)
     }
 }
 
@@ -182,14 +183,14 @@ spec fn is_named(card: Card, lines: [Line]) -> Bool {
 fn key_as_file(name: Str) -> Text { cards.key_of("AX {name}") }
 
 // Each of these reasons is given just when it applies.
-spec fn has_the_doubts(reasons: [Reason], checked: Report, unticked: Int) -> Bool {
-  reasons.has(:no_events) == checked.list.events.is_empty()
+spec fn has_the_doubts(reasons: [Reason], report: Report, unticked: Int) -> Bool {
+  reasons.has(:no_events) == report.list.events.is_empty()
     and reasons.any(reason => reason is :unreadable(_))
-      == (any line in checked.list.lines { line.meaning is :unreadable(_) })
+      == (any line in report.list.lines { line.meaning is :unreadable(_) })
     and reasons.any(reason => reason is :gap(_))
-      == (any lane in checked.checked { lane.track == :picture and lane.gaps.size > 0 })
+      == (any lane in report.lanes { lane.track == :picture and lane.gaps.size > 0 })
     and reasons.any(reason => reason is :unnamed(_))
-      == (any cut in checked.placed { cut.lacks_a_name() })
+      == (any cut in report.placed { cut.lacks_a_name() })
     and reasons.any(reason => reason is :unticked(_)) == (unticked > 0)
 }
 
@@ -266,10 +267,10 @@ fn on_no_card(located: [Located], ticks: Set<Text>) -> List<Loose> {
     .map(one => Loose { reel: one.reel, is_ticked: ticks.has(tick_for(one.reel.name)) })
 }
 
-fn on_card(located: [Located], position: Size) -> List<Held> {
+fn on_card(located: [Located], position: Size) -> List<Kept> {
   located
     .filter(one => one.holders.has(position))
-    .map(one => Held { reel: one.reel, is_shared: one.holders.size > 1 })
+    .map(one => Kept { reel: one.reel, is_shared: one.holders.size > 1 })
 }
 
 fn black_reels(events: [Event]) -> List<Text> {
@@ -308,20 +309,20 @@ fn mentions_of(card: Card, written: [Written]) -> List<Mention> {
 }
 
 // The reasons that hold every card which has no reels.
-fn doubts_about(checked: Report, unticked: Size) -> List<Reason> {
-  claim has_the_doubts(result, checked, unticked)
+fn doubts_about(report: Report, unticked: Size) -> List<Reason> {
+  claim has_the_doubts(result, report, unticked)
   claim every reason in result { reason is not :black(_) | :named(_) }
 
   var found = List<Reason>()
-  if checked.list.events.is_empty() { found.push(:no_events) }
-  unreadable = checked.list.unreadable_lines()
+  if report.list.events.is_empty() { found.push(:no_events) }
+  unreadable = report.list.unreadable_lines()
   if not unreadable.is_empty() { found.push(:unreadable(unreadable)) }
-  if checked.checked.any(lane => lane.track == :picture and not lane.gaps.is_empty()) {
-    beside = checked.problems.filter(problem => problem.kind == :gap).flat_map(gap => gap.lines)
+  if report.lanes.any(lane => lane.track == :picture and not lane.gaps.is_empty()) {
+    beside = report.problems.filter(problem => problem.kind == :gap).flat_map(gap => gap.lines)
     found.push(:gap(Set.of(beside).keys().sorted()))
   }
 
-  unnamed = checked.placed.filter(cut => cut.lacks_a_name()).map(cut => cut.event.line)
+  unnamed = report.placed.filter(cut => cut.lacks_a_name()).map(cut => cut.event.line)
   if not unnamed.is_empty() { found.push(:unnamed(unnamed)) }
   if unticked > 0 { found.push(:unticked(unticked)) }
   found
@@ -329,19 +330,19 @@ fn doubts_about(checked: Report, unticked: Size) -> List<Reason> {
 
 fn judge_card(
   card: Card,
-  held: [Held],
+  kept: [Kept],
   doubts: [Reason],
   blacks: [Text],
   written: [Written],
 ) -> Judged {
-  claim if held.is_empty() and every reason in doubts { reason is not :black(_) | :named(_) } {
+  claim if kept.is_empty() and every reason in doubts { reason is not :black(_) | :named(_) } {
     result.reasons.any(reason => reason is :black(_))
         == (any reel in blacks { card.matches(cards.key_of(reel)) })
       and result.reasons.any(reason => reason is :named(_)) == written.any(one => one.is_on(card))
   }
 
-  if not held.is_empty() {
-    return Judged { name: card.name, verdict: :keep, held, reasons: [] }
+  if not kept.is_empty() {
+    return Judged { name: card.name, verdict: :keep, kept, reasons: [] }
   }
 
   var reasons: List<Reason> = doubts
@@ -350,7 +351,7 @@ fn judge_card(
   mentions = mentions_of(card, written)
   if not mentions.is_empty() { reasons.push(:named(mentions)) }
   verdict: Verdict = if reasons.is_empty() { :can_go_back } else { :hold }
-  Judged { name: card.name, verdict, held: [], reasons }
+  Judged { name: card.name, verdict, kept: [], reasons }
 }
 
-pub fn Judged.frames(self) -> Int { @held.sum(one => one.reel.frames) }
+pub fn Judged.frames(self) -> Int { @kept.sum(one => one.reel.frames) }

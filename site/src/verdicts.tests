@@ -9,7 +9,7 @@ pub fn verdicts_for(list: Str, typed: Str, ticked: [Text] = []) -> Verdicts {
 }
 
 fn outline(found: Verdicts) -> List<(Verdict, Int, Int)> {
-  found.judged.map(card => (card.verdict, Int(card.held.size), card.frames()))
+  found.judged.map(card => (card.verdict, Int(card.kept.size), card.frames()))
 }
 
 test "a card with no reels is held until every reel on no card is ticked" {
@@ -137,7 +137,7 @@ test "the verdicts agree with a plain model" (day: Shoot) {
   expect found.judged.map(card => card.name) == hand.map(card => "{card.typed}")
   for at, card in hand {
     (judged, on) = (found.judged[at], pulled.filter(source => day.is_on(source, card)))
-    expect judged.held.map(one => (one.reel.name, one.is_shared))
+    expect judged.kept.map(one => (one.reel.name, one.is_shared))
       == on
         .map(source => ("{source.reel}", hand.count(other => day.is_on(source, other)) > 1))
         .sorted()
