@@ -1,5 +1,6 @@
 // The cards in hand, as they're typed, and the names that each one matches.
 import unicode
+import ./name_keys
 
 // `keys` has the keys of its own name and of those after its colons.
 pub data Card { name: Text, keys: List<Text> }
@@ -27,19 +28,14 @@ pub fn read(text: Str) -> Hand {
       continue
     }
 
-    key = key_of(name)
+    key = name_keys.for_cards(name)
     edit card = by_key.get_or_insert(key, Card { name, keys: [key] })
     for item in (contents else "").split(',') {
-      if not unicode.trim(item).is_empty() { card.keys.push(key_of(item)) }
+      if not unicode.trim(item).is_empty() { card.keys.push(name_keys.for_cards(item)) }
     }
   }
 
   Hand { cards: by_key.values(), bad_lines }
-}
-
-// A list is read with single spaces, so a name that's copied from it has to be too.
-pub fn key_of(name: Str) -> Text {
-  unicode.name_key(name.replace("\u{a0}", " ").words().list().join(" "))
 }
 
 // Whether one of its names matches the name that has this key.

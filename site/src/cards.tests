@@ -1,6 +1,8 @@
 fn names(hand: Hand) -> List<Text> { hand.cards.map(card => card.name) }
 
-fn first_card_matches(typed: Str, name: Str) -> Bool { read(typed).cards[0].matches(key_of(name)) }
+fn first_card_matches(typed: Str, name: Str) -> Bool {
+  read(typed).cards[0].matches(name_keys.for_cards(name))
+}
 
 test first_card_matches {
   "A001", "A001"                                 => true
@@ -42,7 +44,8 @@ test "each line that isn't blank is a card or is pointed out" (pieces: List<Piec
     is_bad = hand.bad_lines.any(bad => bad.number == index + 1)
     expect is_bad == (not line.is_blank() and (name.is_empty() or name.has(',')))
     if is_bad or line.is_blank() { continue }
-    expect hand.cards.count(card => key_of(card.name) == key_of(name)) == 1
+    expect hand.cards.count(card => name_keys.for_cards(card.name) == name_keys.for_cards(name))
+      == 1
   }
 }
 
@@ -57,5 +60,5 @@ table Piece | text: Str {
 }
 
 test "any text can be read as cards" (text: Text) {
-  expect read(text).cards.all(card => card.matches(key_of(card.name)))
+  expect read(text).cards.all(card => card.matches(name_keys.for_cards(card.name)))
 }

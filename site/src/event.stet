@@ -4,7 +4,7 @@
 //
 // That's its number, reel, tracks and transition, and then its start and end in the source and in
 // the record, which is the finished film. A plain table needs only the reel and the timecodes.
-import unicode
+import ./name_keys
 import ./timecode { Label, Mode }
 import ./tracks { Track }
 import ./words { Word }
@@ -63,12 +63,14 @@ pub fn Event.has_picture(self) -> Bool {
 // It takes no time in the film, like the row that a dissolve usually leaves.
 pub fn Event.is_empty(self) -> Bool { @record.start.label == @record.end.label }
 
-// AX stands for any file that has no reel. Once a list is read, a file that has a name has it in
-// its reel, as in AX C0001.MP4.
+// AX stands for any file that has no reel.
 pub fn Event.is_plain_ax(self) -> Bool { @reel.upper_ascii() == "AX" }
 
+// Once a list is read, a file that has a name has it in its reel, as in AX C0001.MP4.
+pub fn reel_of_file(clip: Str) -> Text { "AX {clip}" }
+
 pub fn Event.is_named_file(self) -> Bool {
-  not @clip.is_empty() and unicode.name_key(@reel) == unicode.name_key("AX {@clip}")
+  not @clip.is_empty() and name_keys.of_reel(@reel) == name_keys.of_reel(reel_of_file(@clip))
 }
 
 // Why a row can't be read as an event.

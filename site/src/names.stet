@@ -1,7 +1,7 @@
 // Clips' names: how they're written, which rows take them, and all those that a line has, whether
 // or not any row takes them.
 import ./cells { Row }
-import ./event { Event }
+import ./event { Event, reel_of_file }
 import ./words { Word }
 
 // In an edit that goes from one clip to another, FROM names the first and TO or KEY the second.
@@ -91,7 +91,7 @@ pub fn Naming.name_file(edit self, name: Str, edit events: [Event]) -> Size? {
 // has a name is a reel.
 pub fn settle(edit event: Event) {
   if event.clip.is_empty() { event.clip = event.file_name }
-  if event.is_plain_ax() and not event.clip.is_empty() { event.reel = "AX {event.clip}" }
+  if event.is_plain_ax() and not event.clip.is_empty() { event.reel = reel_of_file(event.clip) }
 }
 
 // The name under a heading or on a REEL line, without and with any cells and quotes around it.

@@ -6,6 +6,7 @@ import ./cards
 import ./edl
 import ./examples { Example }
 import ./footage { Handles }
+import ./name_keys
 import ./rates
 import ./report
 import ./sheets
@@ -108,7 +109,7 @@ pub fn set_picture_only(is_ticked: Bool) { @is_picture_only = is_ticked }
 pub fn set_cards(typed: Str) { @saved_cards.set(typed) }
 
 pub fn set_tick(reel: Str, is_ticked: Bool) {
-  tick = verdicts.tick_for(reel)
+  tick = name_keys.of_reel(reel)
   if is_ticked { @ticks.add(tick) } else { @ticks.swap_remove(tick) }
 }
 

@@ -2,6 +2,7 @@
 // This settles both, once the whole list has been read.
 import unicode
 import ./event { Event }
+import ./name_keys
 import ./names
 import ./timecode { Mode }
 
@@ -27,7 +28,7 @@ pub fn settle_reels(edit events: List<Event>) {
     invariant every done in events[..at] { spellings.get(unicode.name_key(done.reel)) == done.reel }
 
     names.settle(edit event)
-    event.reel = spellings.get_or_insert(unicode.name_key(event.reel), event.reel)
+    event.reel = spellings.get_or_insert(name_keys.of_reel(event.reel), event.reel)
     if event.source_mode is some(mode) { modes[event.reel] = mode }
   }
 

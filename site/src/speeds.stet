@@ -1,8 +1,8 @@
 // Decides which row each speed change belongs to. An M2 line gives only a reel and a timecode, and
 // an edit such as a dissolve may have several rows from one reel.
-import unicode
 import ./cells { Row }
 import ./event { Event, Speed, Stamp, Times, Unreadable }
+import ./name_keys
 import ./timecode { Label, Rate }
 import ./timing
 
@@ -51,21 +51,15 @@ pub fn pair_up(changes: [Change], rows: [Event]) -> List<Pairing> {
 }
 
 fn nearest_free_row(change: Change, rows: [Event], taken: [Speed?]) -> Size? {
-  (reel, speed) = (key_of_words(change.reel), change.speed)
+  (reel, speed) = (name_keys.for_speeds(change.reel), change.speed)
   var free = List<Size>()
   for at, row in rows {
     if row.line > speed.line { break }
-    if key_of_words(row.reel) == reel and is_free(row, taken[at], speed) { free.push(at) }
+    if name_keys.for_speeds(row.reel) == reel and is_free(row, taken[at], speed) { free.push(at) }
   }
 
   free.first_where(at => rows[at].source.start.label == speed.entry.label)
     else free.min_by(at => distance(rows[at].source, speed))
-}
-
-// An M2 line that has no tabs loses the commas in its reel's name.
-fn key_of_words(reel: Str) -> Text {
-  row = Row(reel)
-  unicode.name_key(row.join(row.words))
 }
 
 // Choosing a row only takes the order of labels, so it counts at a rate that has them all.
@@ -90,7 +84,7 @@ fn distance(source: Times, speed: Speed) -> Int {
 fn rows_by_start(rows: [Event]) -> List<List<Size>> {
   var found = Map<(Text, Label), List<Size>>()
   for at, row in rows {
-    found.get_or_insert((unicode.name_key(row.reel), row.source.start.label), []).push(at)
+    found.get_or_insert((name_keys.of_reel(row.reel), row.source.start.label), []).push(at)
   }
 
   found.values()

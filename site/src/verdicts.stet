@@ -2,7 +2,8 @@
 import unicode
 import ./cards { Card }
 import ./edl { Line }
-import ./event { Event }
+import ./event { Event, reel_of_file }
+import ./name_keys
 import ./reels { Reel }
 import ./report { Report }
 import ./sheets { Sheet }
@@ -47,9 +48,6 @@ pub type Verdicts {
     }) or any one in @loose { one.reel == reel }
   }
 
-// A tick outlasts an edit that changes the capitals of its reel's name.
-pub fn tick_for(reel: Str) -> Text { unicode.name_key(reel) }
-
 pub fn judge(report: Report, sheet: Sheet, hand: [Card], ticks: Set<Text>) -> Verdicts {
   // A card may be needed just for its sound.
   proved require not sheet.is_picture_only
@@ -73,7 +71,7 @@ pub fn judge(report: Report, sheet: Sheet, hand: [Card], ticks: Set<Text>) -> Ve
   // Nor while the list gives one of its files as a clip's name, whatever is ticked.
   claim every at, card in hand {
     result.judged[at].verdict != :can_go_back or every line in report.list.lines {
-      every name in line.names { not card.matches(cards.key_of(name)) }
+      every name in line.names { not card.matches(name_keys.for_cards(name)) }
     }
   }
 
@@ -137,8 +135,8 @@ fn judge_each(hand: [Card], located: [Located], report: Report, unticked: Size) 
 // A reel goes by its name, and an AX file by its clip name too.
 spec fn is_on(reel: Str, card: Card, events: [Event]) -> Bool {
   opaque
-  card.matches(cards.key_of(reel)) or any event in events {
-    event.reel == reel and event.is_named_file() and card.matches(cards.key_of(event.clip))
+  card.matches(name_keys.for_cards(reel)) or any event in events {
+    event.reel == reel and event.is_named_file() and card.matches(name_keys.for_cards(event.clip))
   }
 }
 
@@ -157,7 +155,7 @@ spec fn are_kept(kept: [Kept], card: Card, pulled: [Reel], hand: [Card], events:
 
 spec fn is_judged(judged: Judged, card: Card, report: Report, unticked: Int) -> Bool {
   is_black = any event in report.list.events {
-    event.is_black() and card.matches(cards.key_of(event.reel))
+    event.is_black() and card.matches(name_keys.for_cards(event.reel))
   }
 
   judged.name == card.name
@@ -175,12 +173,11 @@ spec fn is_judged(judged: Judged, card: Card, report: Report, unticked: Int) -> 
 spec fn is_named(card: Card, lines: [Line]) -> Bool {
   any line in lines {
     any name in line.names {
-      card.matches(cards.key_of(name)) or card.matches(key_as_file(name))
+      card.matches(name_keys.for_cards(name))
+        or card.matches(name_keys.for_cards(reel_of_file(name)))
     }
   }
 }
-
-fn key_as_file(name: Str) -> Text { cards.key_of("AX {name}") }
 
 // Each of these reasons is given just when it applies.
 spec fn has_the_doubts(reasons: [Reason], report: Report, unticked: Int) -> Bool {
@@ -209,9 +206,11 @@ fn locate(pulled: [Reel], hand: [Card], events: [Event]) -> List<Located> {
 
   clips = clip_keys(events)
   pulled.map(reel => {
-    keys = [cards.key_of(reel.name)] + (clips.get(reel.name) else [])
+    keys = [name_keys.for_cards(reel.name)] + (clips.get(reel.name) else [])
     prove every event in events {
-      if event.reel == reel.name and event.is_named_file() { keys.has(cards.key_of(event.clip)) }
+      if event.reel == reel.name and event.is_named_file() {
+        keys.has(name_keys.for_cards(event.clip))
+      }
     }
 
     prove every card in hand {
@@ -227,13 +226,13 @@ fn clip_keys(events: [Event]) -> Map<Text, List<Text>> {
   claim every event in events {
     event.is_named_file() returns _
       and (not event.is_named_file()
-        or (result.get(event.reel) is some(keys) and keys.has(cards.key_of(event.clip))))
+        or (result.get(event.reel) is some(keys) and keys.has(name_keys.for_cards(event.clip))))
   }
 
   claim every reel, keys in result {
     every key in keys {
       any event in events {
-        event.reel == reel and event.is_named_file() and cards.key_of(event.clip) == key
+        event.reel == reel and event.is_named_file() and name_keys.for_cards(event.clip) == key
       }
     }
   }
@@ -241,7 +240,7 @@ fn clip_keys(events: [Event]) -> Map<Text, List<Text>> {
   var found = Map<Text, List<Text>>()
   for event in events {
     if not event.is_named_file() { continue }
-    key = cards.key_of(event.clip)
+    key = name_keys.for_cards(event.clip)
     edit keys = found.get_or_insert(event.reel, [])
     if not keys.has(key) { keys.push(key) }
   }
@@ -264,7 +263,7 @@ fn holders_of(keys: [Text], hand: [Card]) -> List<Size> {
 fn on_no_card(located: [Located], ticks: Set<Text>) -> List<Loose> {
   located
     .filter(one => one.holders.is_empty())
-    .map(one => Loose { reel: one.reel, is_ticked: ticks.has(tick_for(one.reel.name)) })
+    .map(one => Loose { reel: one.reel, is_ticked: ticks.has(name_keys.of_reel(one.reel.name)) })
 }
 
 fn on_card(located: [Located], position: Size) -> List<Kept> {
@@ -291,8 +290,8 @@ fn written_names(lines: [Line]) -> List<Written> {
 
   lines.flat_map(line => line.names.map(name => Written {
     mention: Mention { name, line: line.number },
-    key: cards.key_of(name),
-    file_key: key_as_file(name),
+    key: name_keys.for_cards(name),
+    file_key: name_keys.for_cards(reel_of_file(name)),
   }))
 }
 
@@ -337,7 +336,7 @@ fn judge_card(
 ) -> Judged {
   claim if kept.is_empty() and every reason in doubts { reason is not :black(_) | :named(_) } {
     result.reasons.any(reason => reason is :black(_))
-        == (any reel in blacks { card.matches(cards.key_of(reel)) })
+        == (any reel in blacks { card.matches(name_keys.for_cards(reel)) })
       and result.reasons.any(reason => reason is :named(_)) == written.any(one => one.is_on(card))
   }
 
@@ -346,7 +345,7 @@ fn judge_card(
   }
 
   var reasons: List<Reason> = doubts
-  matched = blacks.filter(reel => card.matches(cards.key_of(reel)))
+  matched = blacks.filter(reel => card.matches(name_keys.for_cards(reel)))
   if not matched.is_empty() { reasons.push(:black(matched)) }
   mentions = mentions_of(card, written)
   if not mentions.is_empty() { reasons.push(:named(mentions)) }

@@ -5,7 +5,12 @@ import ./timecode { Rate }
 pub fn verdicts_for(list: Str, typed: Str, ticked: [Text] = []) -> Verdicts {
   checked = report.check(edl.read(list), :fps24)
   sheet = sheets.prepare(checked, "Test", 0, none)
-  judge(checked, sheet, cards.read(typed).cards, Set.of(ticked.map(reel => tick_for(reel))))
+  judge(
+    checked,
+    sheet,
+    cards.read(typed).cards,
+    Set.of(ticked.map(reel => name_keys.of_reel(reel))),
+  )
 }
 
 fn outline(found: Verdicts) -> List<(Verdict, Int, Int)> {
