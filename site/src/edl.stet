@@ -63,6 +63,9 @@ pub fn read(text: Str) -> Edl {
   for index, line in text.lines() {
     // Later notes change the events, but never move them or their lines.
     invariant has_its_events(reader.edl.lines, reader.edl.events)
+    invariant every done, earlier in text.lines()[..index] {
+      is_accounted_for(earlier, done + 1, reader.edl.lines)
+    }
 
     plain = with_plain_spaces(line)
     row = Row(plain)

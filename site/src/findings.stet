@@ -80,6 +80,7 @@ fn about_flaws(placed: [Cut], rate: Rate) -> List<Finding> {
 fn about_conflicts(placed: [Cut], rate: Rate) -> List<Finding> {
   claim result.is_empty() == not has_a_conflict(placed, rate)
   claim every finding in result { finding.kind == :conflict }
+  claim result.is_empty() or any finding in result { finding.kind == :conflict }
 
   var found = placed.filter_map(cut => about_transition(cut, placed))
   unnamed = placed.filter(cut => cut.lacks_a_name()).map(cut => cut.event.line)
