@@ -6,7 +6,7 @@ import ./words { Word }
 pub type Row {
   pub readonly text: Str,
   pub readonly words: List<Word>,
-  borders: List<Size> = [],
+  borders: List<Size>,
   joints: Map<Size, Text> = Map(),
 }
 
@@ -17,9 +17,9 @@ pub fn Row.new(text: Str) -> Row {
 
   found = words.split(text)
   marks = unquoted_dividers(text)
-  if marks.is_empty() { return Row { text, words: found } }
+  joints = if marks.is_empty() { Map<Size, Text>() } else { joints_of(found, text) }
+  if joints.is_empty() { return Row { text, words: found, borders: marks } }
 
-  joints = joints_of(found, text)
   borders = marks.filter(mark => {
     next = found.get(found.partition_point(word => word.start < mark)) else return true
     not joints.has(next.start)

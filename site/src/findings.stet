@@ -105,8 +105,7 @@ fn about_gaps(list: Edl, placed: [Cut], lanes: [Lane], rate: Rate) -> List<Findi
 }
 
 fn about_overlaps(placed: [Cut], lanes: [Lane], rate: Rate) -> List<Finding> {
-  claim has_overlaps(result, lanes)
-    and every finding in result { is_an_overlap(finding, lanes) }
+  claim has_overlaps(result, lanes) and every finding in result { is_an_overlap(finding, lanes) }
 
   by_span(lanes, lane => lane.overlaps).map((span, on) => about_overlap(span, on, placed, rate))
 }

@@ -45,7 +45,10 @@ pub fn for_pull_list(sheet: Sheet) -> List<Notice> {
     found.push(Notice { kind: :wrong_rate, text })
   }
 
-  if sheet.is_picture_only { found.push(Notice { kind: :picture_only, text: picture_note }) }
+  if sheet.is_picture_only {
+    found.push(Notice { kind: :picture_only, text: picture_note })
+  }
+
   if sheet.has_named_files { found.push(Notice { kind: :named_files, text: files_note }) }
   found
 }

@@ -101,11 +101,7 @@ spec fn durations_agree(event: Event, rate: Rate) -> Bool {
 }
 
 proof fn holes_are_gaps(placed: [Cut], film: Span?, lanes: [Lane]) {
-  require if film is some(whole) {
-    are_checked(lanes, placed, whole)
-  } else {
-    lanes.is_empty()
-  }
+  require if film is some(whole) { are_checked(lanes, placed, whole) } else { lanes.is_empty() }
 
   claim has_a_hole(placed, film)
     == any lane in lanes { lane.track == :picture and lane.gaps.size > 0 }
@@ -117,11 +113,7 @@ proof fn holes_are_gaps(placed: [Cut], film: Span?, lanes: [Lane]) {
 
 proof fn clashes_are_overlaps(placed: [Cut], film: Span?, lanes: [Lane]) {
   require cuts.is_extent(film, placed)
-  require if film is some(whole) {
-    are_checked(lanes, placed, whole)
-  } else {
-    lanes.is_empty()
-  }
+  require if film is some(whole) { are_checked(lanes, placed, whole) } else { lanes.is_empty() }
 
   claim has_a_clash(placed) == any lane in lanes { lane.overlaps.size > 0 }
 

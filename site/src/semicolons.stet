@@ -28,7 +28,10 @@ pub fn first_miscounted(cuts: [Cut], rate: Rate) -> (Cut, Semicolon)? {
 // drop-frame, even a semicolon in black or on an M2 line is a sign that the rate is wrong.
 fn in_source(cut: Cut, rate: Rate) -> Semicolon? {
   event = cut.event
-  if rate.lacks_drop_frame() { return in_times(event.source, event.line, rate) else in_speed(event, rate) }
+  if rate.lacks_drop_frame() {
+    return in_times(event.source, event.line, rate) else in_speed(event, rate)
+  }
+
   if event.is_black() { none } else { in_times(event.source, event.line, cut.timing.source_rate) }
 }
 
@@ -46,7 +49,9 @@ fn in_speed(event: Event, counted: Rate) -> Semicolon? {
 
 // Whether a row has one anywhere, even in its speed change.
 pub fn are_in(event: Event) -> Bool {
-  event.source.is_marked_drop() or event.record.is_marked_drop() or event.speed?.entry.is_marked_drop() == true
+  event.source.is_marked_drop()
+    or event.record.is_marked_drop()
+    or event.speed?.entry.is_marked_drop() == true
 }
 
 pub spec fn is_miscounted(cut: Cut, rate: Rate) -> Bool {

@@ -62,8 +62,9 @@ pub fn prepare(report: Report, title: Str, handles: Handles, likely_rate: Rate?)
 
   // Nor does a transition come up from nothing, once its track has had a shot.
   claim every cut in report.placed {
-    result.uncounted.has(cut.event.line)
-      or every track in cut.event.tracks { transitions.has_something_to_leave(cut, track, report.placed) }
+    result.uncounted.has(cut.event.line) or every track in cut.event.tracks {
+      transitions.has_something_to_leave(cut, track, report.placed)
+    }
   }
 
   pulled = reels.pull_list(report.placed, handles)
