@@ -1,5 +1,6 @@
 import test_tabs { css, open_tab, role }
-import ./helpers { field, figures, finding_titles, open_with, ten_seconds }
+import ./helpers { scene, ten_seconds }
+import ./page_helpers { field, figures, finding_titles, open_with, total }
 import ./timecode { Rate }
 
 with test_tabs
@@ -88,7 +89,7 @@ test "clicking and typing at random never breaks the page" {
 test "the sample row in the primer has no problems" {
   tab = open_with("")
   tab.paste(field, tab.texts(css(".primer code")).join(" "))
-  expect tab.is_visible("No problems") and figures(tab)[3] == "101 frames"
+  expect tab.is_visible("No problems") and total(tab) == "101 frames"
 }
 
 test "every tab fits a narrow window" {

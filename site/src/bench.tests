@@ -1,5 +1,6 @@
 import test_tabs { BrowserTab, css, open_tab, wait }
-import ./helpers { open_with, ten_seconds }
+import ./helpers { ten_seconds }
+import ./page_helpers { open_with }
 
 with test_tabs
 

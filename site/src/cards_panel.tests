@@ -1,8 +1,7 @@
 import csv
 import test_tabs { BrowserTab, css, open_tab }
-import ./helpers {
-  field, figures, finding_titles, open_with, scene, shoot, shoot_cards, without_line,
-}
+import ./helpers { scene, shoot, shoot_cards, without_line }
+import ./page_helpers { everywhere, field, figures, finding_titles, open_with, total }
 import ./timecode { Rate }
 
 with test_tabs
@@ -51,7 +50,7 @@ test "a reel that two cards match is on each, and counts once in the total" {
       "SD 2 | Keep | 1 reel · 72 frames",
       "Drive | Keep | 1 reel · 264 frames",
     ].join(" | ")
-  expect tally(tab) == "Keep 4 Hold 0 Can go back 1" and figures(tab)[3] == "504 frames"
+  expect tally(tab) == "Keep 4 Hold 0 Can go back 1" and total(tab) == "504 frames"
   expect tab.count(css(".badge", text: "1 shared")) == 2
   for card in ["SD 1", "SD 2", "Drive"] { tab.click("Ranges on {card}") }
   expect tab.texts(css(".kept .reel, .kept .badge"))
@@ -89,7 +88,7 @@ test "a picture's file and its sound's are on their own cards" {
     """
   tab = open_cards(list, "SD 1: C0001.MP4\nSound: boom.wav")
   expect shown(tab) == "SD 1 | Keep | 1 reel · 96 frames | Sound | Keep | 1 reel · 96 frames"
-  expect figures(tab)[3] == "192 frames"
+  expect total(tab) == "192 frames"
 }
 
 test "a reel with no frames keeps its card" {
@@ -236,15 +235,7 @@ test "a session that was saved before there were cards still opens" {
   tab.store(:local, "session", "\{\"text\":\"{row}\",\"rate\":\"fps25\",\"handles\":5}")
   tab.reload()
   tab.click("Cards")
-  expect figures(tab)[3] == "35 frames" and loose(tab) == [("A", false)]
-}
-
-// What the tab shows, copies and downloads.
-fn everywhere(tab: BrowserTab) -> List<Text> {
-  tab.click("Copy")
-  tab.click("Download CSV")
-  download = tab.downloads().last() else panic("nothing was downloaded")
-  [tab.texts(css(".details"))[0], "{tab.copied() else ""}", download.text()]
+  expect total(tab) == "35 frames" and loose(tab) == [("A", false)]
 }
 
 test "a card is kept for its sound, though the pull list has the picture only" {
@@ -253,7 +244,7 @@ test "a card is kept for its sound, though the pull list has the picture only" {
   tab.click("Footage to keep")
   tab.click("Picture only")
   tab.click("Cards")
-  expect figures(tab)[3] == "168 frames" and everywhere(tab) == before
+  expect total(tab) == "168 frames" and everywhere(tab) == before
   expect shown(tab)
     == [
       "A001 | Keep | 1 reel · 144 frames",
@@ -364,7 +355,7 @@ test "a card is held when the list names its file, though the file's row has a r
       "SD 4 | Can go back",
     ].join(" | ")
   expect everywhere(tab).all(text => reasons.all(reason => text.contains(reason)))
-  expect tab.is_visible("No problems") and figures(tab)[3] == "48 frames"
+  expect tab.is_visible("No problems") and total(tab) == "48 frames"
 }
 
 test "the warnings come in one order, before the note about this list alone" {
@@ -402,7 +393,7 @@ test "ten rows with no name get four links, eight lines in the warning and all t
   tab = open_cards(list, "A002")
   expect tab.is_visible("1 problem") and finding_titles(tab) == ["10 AX rows have no clip name"]
   expect tab.texts(css(".finding .link")) == ["Line 1", "Line 2", "Line 3", "Line 4"]
-  expect figures(tab)[3] == "At least 24 frames"
+  expect total(tab) == "At least 24 frames"
   expect tab.has_text(css(".alert.warning"), "for lines 1, 2, 3, 4, 5, 6, 7, 8 and 2 more couldn't")
   tab.click("AX is Elsewhere")
   expect shown(tab)

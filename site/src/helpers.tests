@@ -1,20 +1,6 @@
-import test_tabs { BrowserTab, css, open_tab }
+// The lists that several files of tests start from, and short ways to run the rules on a list.
 import ./cuts { Cut }
 import ./edl { Edl, Meaning }
-
-pub const field = "Edit decision list"
-
-// Opens the page, and pastes this list into the emptied field.
-pub fn open_with(list: Str) -> BrowserTab {
-  tab = open_tab("/")
-  tab.type(field, "")
-  tab.paste(field, list)
-  tab
-}
-
-pub fn finding_titles(tab: BrowserTab) -> List<Text> { tab.texts(css(".finding strong")) }
-
-pub fn figures(tab: BrowserTab) -> List<Text> { tab.texts(css(".figures dd")) }
 
 // The cards' tests start from this list, whose total is 504 frames.
 pub const shoot = """
@@ -35,6 +21,10 @@ pub const scene = """
   003 A001 A C 10:00:03:00 10:00:06:00 01:00:04:00 01:00:07:00
   004 MUSIC A2 C 00:00:10:00 00:00:17:00 01:00:00:00 01:00:07:00
   """
+
+// Two AX rows that have no name, and whose sources overlap.
+pub const first_file = "001 AX V C 00:00:00:00 00:00:04:00 01:00:00:00 01:00:04:00"
+pub const second_file = "002 AX V C 00:00:01:00 00:00:05:00 01:00:04:00 01:00:08:00"
 
 pub fn without_line(text: Str, number: Size) -> Text {
   lines = text.lines()

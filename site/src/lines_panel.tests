@@ -1,5 +1,5 @@
 import test_tabs { BrowserTab, css, open_tab }
-import ./helpers { field, open_with }
+import ./page_helpers { column, field, open_with }
 
 with test_tabs
 
@@ -17,15 +17,12 @@ fn open_lines() -> BrowserTab {
   tab
 }
 
-fn column(tab: BrowserTab, number: Int) -> List<Text> {
-  tab.texts(css(".lines tbody tr > :nth-child({number})"))
-}
-
 test "each line is explained, and each event's durations are compared" {
   tab = open_lines()
-  expect column(tab, 1) == ["1", "3", "4", "5"]
-  expect column(tab, 3) == ["", "24", "53", ""] and column(tab, 4) == ["", "24", "48", "24"]
-  expect column(tab, 5) == ["", "Equal", "Source 5 longer", "Can't compare"]
+  expect column(tab, ".lines", 1) == ["1", "3", "4", "5"]
+  expect column(tab, ".lines", 3) == ["", "24", "53", ""]
+    and column(tab, ".lines", 4) == ["", "24", "48", "24"]
+  expect column(tab, ".lines", 5) == ["", "Equal", "Source 5 longer", "Can't compare"]
   expect tab.texts(css(".meaning code + p"))[2]
     == "Cut to B on picture at 01:00:01:00, using 11:00:00:00 up to 11:00:02:05 of the reel. Show"
 }
@@ -33,12 +30,12 @@ test "each line is explained, and each event's durations are compared" {
 test "the table can be narrowed to events, to problems, or by a search" {
   tab = open_lines()
   tab.click(css(".segmented button", text: "Events"))
-  expect column(tab, 1) == ["3", "4", "5"]
+  expect column(tab, ".lines", 1) == ["3", "4", "5"]
   tab.click("Problems")
   expect tab.texts(css(".meaning .danger"))
     == ["Source is 5 frames too long.", "12:00:00:24 doesn't exist."]
   tab.type("Search the lines", "12:00:02")
-  expect column(tab, 1) == ["5"]
+  expect column(tab, ".lines", 1) == ["5"]
 }
 
 test "a line can be shown on the timeline, where its columns are taken apart" {

@@ -1,5 +1,6 @@
 import test_tabs { BrowserTab, css, open_tab }
-import ./helpers { field, figures, finding_titles, open_with, ten_seconds }
+import ./helpers { ten_seconds }
+import ./page_helpers { field, figures, finding_titles, open_with, total }
 
 with test_tabs
 
@@ -86,7 +87,7 @@ test "two tabs each keep their own list" {
   (one, other) = (open_with(first), open_with(second))
   one.type("Handles", "1")
   expect one.value(field) == first and other.value(field) == second
-  expect figures(other)[3] == "48 frames"
+  expect total(other) == "48 frames"
 }
 
 test "a file can be chosen, and chosen again after an edit" {

@@ -1,6 +1,6 @@
 import csv
 import ./edl
-import ./helpers { scene }
+import ./helpers { first_file, scene, second_file }
 import ./report
 import ./timecode { Rate }
 
@@ -265,9 +265,6 @@ fn says_incomplete(sheet: Sheet) -> Bool {
   expect spreadsheet(sheet).contains("This is incomplete.") == is_open
   is_open
 }
-
-const first_file = "001 AX V C 00:00:00:00 00:00:04:00 01:00:00:00 01:00:04:00"
-const second_file = "002 AX V C 00:00:01:00 00:00:05:00 01:00:04:00 01:00:08:00"
 
 test "files with no name are one problem, and leave the total open" {
   list = "{first_file}\n{second_file}"

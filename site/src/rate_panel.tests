@@ -1,5 +1,5 @@
-import test_tabs { BrowserTab, css }
-import ./helpers { figures, finding_titles, open_with }
+import test_tabs { css }
+import ./page_helpers { column, finding_titles, open_with, times_said, total }
 
 with test_tabs
 
@@ -10,9 +10,7 @@ const made_at_25 = """
   C 12:00:00:04 12:00:00:24 01:00:02:05 01:00:03:00
   """
 
-fn column(tab: BrowserTab, number: Int) -> List<Text> {
-  tab.texts(css(".rates tbody tr > :nth-child({number})"))
-}
+const drop_frame_warning = "has no drop-frame, so these counts may be wrong."
 
 test "a wrong rate is diagnosed, and one press mends it" {
   tab = open_with(made_at_25)
@@ -29,9 +27,9 @@ test "a wrong rate is diagnosed, and one press mends it" {
 test "the evidence is listed for every rate" {
   tab = open_with(made_at_25)
   tab.click("Which rate?")
-  expect column(tab, 2) == ["", "Fits", "", "", "", "", "", ""]
-  expect column(tab, 3) == ["1", "0", "0", "0", "0", "0", "0", "0"]
-  expect column(tab, 4) == ["2", "0", "3", "3", "3", "3", "3", "3"]
+  expect column(tab, ".rates", 2) == ["", "Fits", "", "", "", "", "", ""]
+  expect column(tab, ".rates", 3) == ["1", "0", "0", "0", "0", "0", "0", "0"]
+  expect column(tab, ".rates", 4) == ["2", "0", "3", "3", "3", "3", "3", "3"]
   tab.click("Use 50 fps")
   expect tab.is_visible("50 fps (in use)") and tab.value("Frame rate") == "fps50"
 }
@@ -44,14 +42,14 @@ test "the page admits it when a list can't tell one rate from another" {
   expect tab.texts(css(".conclusion")) == [
     "At 29.97 drop-frame, nothing speaks against it. It could equally be 59.94 drop-frame, so check the project's settings.",
   ]
-  expect column(tab, 5)[2..4] == ["Disagrees", "Agrees"]
+  expect column(tab, ".rates", 5)[2..4] == ["Disagrees", "Agrees"]
 }
 
 test "when no rate fits, the closest is named and none is advised" {
   tab = open_with("{made_at_25}\nD 13:00:00:00 13:00:00:01 01:00:03:00 01:00:03:02")
   tab.type("Frame rate", "25 fps")
   tab.click("Which rate?")
-  expect column(tab, 2) == ["", "Closest", "", "", "", "", "", ""]
+  expect column(tab, ".rates", 2) == ["", "Closest", "", "", "", "", "", ""]
     and tab.count(css(".advice")) == 0
 }
 
@@ -64,16 +62,6 @@ test "the warning about the rate goes with the copy and the download" {
   expect tab.downloads()[0].text().contains(warning)
 }
 
-// How many of the pull list, its copy and its download say that the counts may be wrong.
-fn places_that_warn(tab: BrowserTab) -> Int {
-  tab.click("Footage to keep")
-  tab.click("Copy")
-  tab.click("Download CSV")
-  download = tab.downloads().last() else panic("nothing was downloaded")
-  places: List<Text> = [tab.texts(css(".details"))[0], "{tab.copied() else ""}", download.text()]
-  places.count(text => text.contains("has no drop-frame, so these counts may be wrong."))
-}
-
 test "a skipped label on a drop-frame reel isn't put down to the rate" {
   set_time_limit(120s)
   tab = open_with("""
@@ -84,26 +72,29 @@ test "a skipped label on a drop-frame reel isn't put down to the rate" {
     """)
   tab.type("Frame rate", "29.97 / 30 non-drop")
   expect finding_titles(tab) == ["10:01:00:00 is a skipped label"]
-  expect figures(tab)[3] == "At least 60 frames" and tab.count(css(".advice")) == 0
+  expect total(tab) == "At least 60 frames" and tab.count(css(".advice")) == 0
   tab.click("Which rate?")
-  expect not tab.has_text(css(".conclusion"), "25 fps") and places_that_warn(tab) == 0
+  expect not tab.has_text(css(".conclusion"), "25 fps")
+  tab.click("Footage to keep")
+  expect times_said(tab, drop_frame_warning) == [0, 0, 0]
 
   tab.type("Frame rate", "25 fps")
   expect tab.texts(css(".finding .link")) == ["Line 3"] and tab.is_visible("1 problem")
-  expect places_that_warn(tab) == 3
+  expect times_said(tab, drop_frame_warning) == [1, 1, 1]
 }
 
 test "a source's semicolons count against a rate that has no drop-frame" {
   set_time_limit(120s)
   tab = open_with("001 A001 V C 10:00:00;00 10:00:02;00 01:00:00:00 01:00:02:00")
   expect finding_titles(tab) == ["10:00:00;00 is written as drop-frame"]
-  expect places_that_warn(tab) == 3
+  expect times_said(tab, drop_frame_warning) == [1, 1, 1]
   tab.click("Which rate?")
-  expect column(tab, 2) == ["", "", "Fits", "Fits", "", "", "Fits", "Fits"]
-  expect column(tab, 5)[1..3] == ["Disagrees with 1 event", "Not stated"]
+  expect column(tab, ".rates", 2) == ["", "", "Fits", "Fits", "", "", "Fits", "Fits"]
+  expect column(tab, ".rates", 5)[1..3] == ["Disagrees with 1 event", "Not stated"]
   expect tab.texts(css(".conclusion")) == ["At 23.976 / 24 fps, 1 event is on a drop-frame reel."]
 
   tab.click("Switch to 29.97 / 30 non-drop")
-  expect tab.is_visible("No problems") and figures(tab)[3] == "60 frames"
-  expect places_that_warn(tab) == 0 and tab.count(css(".alert.warning")) == 0
+  expect tab.is_visible("No problems") and total(tab) == "60 frames"
+  tab.click("Footage to keep")
+  expect times_said(tab, drop_frame_warning) == [0, 0, 0] and tab.count(css(".alert.warning")) == 0
 }

@@ -1,6 +1,7 @@
 import csv
 import test_tabs { BrowserTab, css, open_tab, role }
-import ./helpers { field, figures, finding_titles, open_with, scene }
+import ./helpers { first_file, scene, second_file }
+import ./page_helpers { column, field, figures, finding_titles, open_with, times_said, total }
 import ./timecode { Rate }
 
 with test_tabs
@@ -15,9 +16,9 @@ const list = """
 
 fn ranges(tab: BrowserTab) -> List<Text> { tab.texts(css(".ranges code")) }
 
-fn totals(tab: BrowserTab) -> List<Text> { tab.texts(css(".reel, .total b")) }
+fn reel_totals(tab: BrowserTab) -> List<Text> { tab.texts(css(".reel, .total b")) }
 
-fn used_again(tab: BrowserTab) -> List<Text> { tab.texts(css(".reels tbody tr > :nth-child(3)")) }
+fn used_again(tab: BrowserTab) -> List<Text> { column(tab, ".reels", 3) }
 
 fn downloaded_rows(tab: BrowserTab) -> List<Text> {
   csv.rows(tab.downloads()[0].text(), ',').map(row => row.join("|"))
@@ -25,7 +26,7 @@ fn downloaded_rows(tab: BrowserTab) -> List<Text> {
 
 test "each reel has its merged ranges, and footage that's used twice counts once" {
   tab = open_with(list)
-  expect totals(tab) == ["A", "24", "B", "168"]
+  expect reel_totals(tab) == ["A", "24", "B", "168"]
   expect ranges(tab)
     == ["10:00:00:00 → 10:00:01:00", "10:00:00:00 → 10:00:06:00", "10:00:07:00 → 10:00:08:00"]
   expect tab.texts(css(".ranges .size")) == ["24 frames", "144 frames", "24 frames"]
@@ -43,10 +44,11 @@ test "handles are added to the ranges and the totals, unless they make no sense"
   tab = open_with(list)
   tab.type("Handles", "12")
   expect ranges(tab) == ["09:59:59:12 → 10:00:01:12", "09:59:59:12 → 10:00:08:12"]
-  expect figures(tab)[3] == "264 frames" and tab.is_visible("To keep, with handles")
+  expect total(tab) == "264 frames" and tab.is_visible("To keep, with handles")
   expect tab.count(css(".handles [role=alert]")) == 0
   tab.type("Handles", each("-3", "1.5", "70000"))
-  expect totals(tab) == ["A", "24", "B", "168"] and tab.count(css(".handles [role=alert]")) == 1
+  expect reel_totals(tab) == ["A", "24", "B", "168"]
+    and tab.count(css(".handles [role=alert]")) == 1
 }
 
 test "the pull list can be copied" {
@@ -69,7 +71,7 @@ test "the pull list can be copied" {
 test "the download has every reel, whatever the search shows" {
   tab = open_with(list)
   tab.type("Find a reel", "b")
-  expect totals(tab) == ["B", "168"]
+  expect reel_totals(tab) == ["B", "168"]
   tab.click("Download CSV")
   expect downloaded_rows(tab)[1..] == [
     "A|10:00:00:00|10:00:01:00|24|23.976 / 24 fps|0|",
@@ -82,7 +84,7 @@ test "a pull list that's missing a line says so, wherever it goes" {
   tab = open_with("{list}\nC 10:00:00:00 10:00:61:00 01:00:09:00 01:00:10:00\nD 10:00:00:00")
   warning = "This is incomplete. The footage for lines 6 and 7 couldn't be worked out."
   expect tab.is_visible(warning) and tab.is_visible("More may be needed for line 6.")
-  expect figures(tab)[3] == "At least 192 frames"
+  expect total(tab) == "At least 192 frames"
   tab.click("Copy")
   expect "{tab.copied() else ""}".contains("WARNING: {warning}")
   tab.click("Download CSV")
@@ -105,7 +107,7 @@ test "the fastest speed under the longest dissolve needs the whole day" {
     M2 A -2147483.648 10:00:00:00
     2 B V D 4294967295 11:00:00:00 11:00:02:00 01:00:02:00 01:00:04:00
     """)
-  expect totals(tab) == ["A", "2,073,600", "B", "48"]
+  expect reel_totals(tab) == ["A", "2,073,600", "B", "48"]
 }
 
 test "a fade to black that can't be placed leaves the pull list incomplete" {
@@ -113,7 +115,7 @@ test "a fade to black that can't be placed leaves the pull list incomplete" {
     1 A  V C     10:00:00:00 10:00:02:00 01:00:00:00 01:00:02:00
     2 BL V D 012 00:00:00:00 00:00:02:00 01:00:02:99 01:00:04:00
     """)
-  expect figures(tab)[3] == "At least 48 frames"
+  expect total(tab) == "At least 48 frames"
   expect tab.is_visible("This is incomplete. The footage for line 2 couldn't be worked out.")
 }
 
@@ -130,25 +132,14 @@ test "emptying the handles takes them off, and is no mistake" {
   tab = open_with(list)
   tab.type("Handles", "12")
   tab.type("Handles", "")
-  expect figures(tab)[3] == "192 frames" and tab.count(css(".handles [role=alert]")) == 0
+  expect total(tab) == "192 frames" and tab.count(css(".handles [role=alert]")) == 0
 }
-
-// How often the page, the copy and the download each say something.
-fn times_said(tab: BrowserTab, words: Str) -> List<Int> {
-  tab.click("Copy")
-  tab.click("Download CSV")
-  places: List<Text> = [tab.screen(), "{tab.copied() else ""}", tab.downloads()[0].text()]
-  places.map(text => text.split_text(words).list().size - 1)
-}
-
-const first_file = "001 AX V C 00:00:00:00 00:00:04:00 01:00:00:00 01:00:04:00"
-const second_file = "002 AX V C 00:00:01:00 00:00:05:00 01:00:04:00 01:00:08:00"
 
 test "files with no name leave the pull list incomplete, wherever it goes" {
   tab = open_with("{first_file}\n{second_file}")
   expect finding_titles(tab) == ["2 AX rows have no clip name"]
   expect tab.texts(css(".finding .link")) == ["Line 1", "Line 2"]
-  expect totals(tab) == ["AX", "120"] and figures(tab)[3] == "At least 120 frames"
+  expect reel_totals(tab) == ["AX", "120"] and total(tab) == "At least 120 frames"
   expect times_said(tab, "This is incomplete.") == [1, 1, 1]
   expect times_said(tab, "files are told apart by name alone") == [0, 0, 0]
 }
@@ -158,8 +149,8 @@ test "a pull list with named files says once how they're told apart, wherever it
     "{first_file}\nREEL AX IS CLIP C0001.MP4\n{second_file}\nREEL AX IS CLIP C0002.MP4"
   )
   expect tab.is_visible("No problems") and finding_titles(tab).is_empty()
-  expect totals(tab) == ["AX C0001.MP4", "96", "AX C0002.MP4", "96"]
-  expect figures(tab)[3] == "192 frames"
+  expect reel_totals(tab) == ["AX C0001.MP4", "96", "AX C0002.MP4", "96"]
+  expect total(tab) == "192 frames"
   expect times_said(tab, "files are told apart by name alone") == [1, 1, 1]
 }
 
@@ -175,7 +166,7 @@ test "the pull list has the sound at first, and again once the box is cleared" {
   tab = open_with(scene)
   for _ in 0..each(0, 2) { tab.click("Picture only") }
   expect not tab.is_checked("Picture only") and tab.is_visible("To keep")
-  expect totals(tab) == ["A001", "144", "B001", "72", "MUSIC", "168"]
+  expect reel_totals(tab) == ["A001", "144", "B001", "72", "MUSIC", "168"]
   expect used_again(tab) == ["24", "", ""] and figures(tab) == ["7s", "4", "3", "384 frames"]
 
   // The two on the screen are the box and its label.
@@ -184,7 +175,7 @@ test "the pull list has the sound at first, and again once the box is cleared" {
 
 test "a pull list of the picture leaves out the sound, and says so wherever it goes" {
   tab = open_picture(scene)
-  expect totals(tab) == ["A001", "96", "B001", "72"] and used_again(tab) == ["", ""]
+  expect reel_totals(tab) == ["A001", "96", "B001", "72"] and used_again(tab) == ["", ""]
   expect ranges(tab) == ["10:00:00:00 → 10:00:04:00", "11:00:00:00 → 11:00:03:00"]
   expect tab.texts(css(".ranges small")) == ["line 1", "line 2"]
   expect figures(tab) == ["7s", "4", "2", "168 frames"] and tab.is_visible("Picture to keep")
@@ -213,13 +204,13 @@ test "the picture has its handles, and the box outlasts a reload, an edit and an
   tab = open_picture(scene)
   tab.type("Handles", "12")
   if each(false, true) { tab.reload() }
-  expect tab.is_checked("Picture only") and totals(tab) == ["A001", "120", "B001", "96"]
+  expect tab.is_checked("Picture only") and reel_totals(tab) == ["A001", "120", "B001", "96"]
   expect ranges(tab)[0] == "09:59:59:12 → 10:00:04:12"
-  expect figures(tab)[3] == "216 frames" and tab.is_visible("Picture to keep, with handles")
+  expect total(tab) == "216 frames" and tab.is_visible("Picture to keep, with handles")
 
   tab.type(field, "")
   tab.type(field, scene)
-  expect figures(tab)[3] == "216 frames"
+  expect total(tab) == "216 frames"
   tab.click("Examples")
   tab.click("A scene with three mistakes")
   expect tab.value(field) != scene
@@ -238,34 +229,34 @@ test "the box is saved by itself, and is clear in a session from before there wa
     "\{\"text\":\"{row}\",\"rate\":\"fps25\",\"handles\":5,\"ticks\":[]}",
   )
   tab.reload()
-  expect not tab.is_checked("Picture only") and totals(tab) == ["MUSIC", "185"]
+  expect not tab.is_checked("Picture only") and reel_totals(tab) == ["MUSIC", "185"]
 }
 
 test "each of the browser's tabs has its own box" {
   first = open_with(scene)
   second = open_tab("/")
   second.click("Picture only")
-  expect figures(first)[3] == "384 frames" and figures(second)[3] == "168 frames"
+  expect total(first) == "384 frames" and total(second) == "168 frames"
 }
 
 test "a pull list of the picture still warns about a sound row" {
   tab = open_with(scene.replace("00:00:17:00", "00:00:16:00"))
-  expect figures(tab)[3] == "At least 360 frames"
+  expect total(tab) == "At least 360 frames"
   tab.click("Picture only")
-  expect figures(tab)[3] == "At least 168 frames"
+  expect total(tab) == "At least 168 frames"
   expect times_said(tab, "The footage for line 4 couldn't be worked out.") == [1, 1, 1]
 }
 
 test "a list of sound is said to need no picture, unless a row can't be read" {
   music = scene.lines()[3]
   tab = open_with(music)
-  expect totals(tab) == ["MUSIC", "168"]
+  expect reel_totals(tab) == ["MUSIC", "168"]
   tab.click("Picture only")
   expect tab.is_visible("This list needs no picture.") and tab.is_visible(picture_note)
   expect figures(tab) == ["7s", "1", "0", "0 frames"]
 
   tab.type(field, music.replace("00:00:17:00", "00:00:16:00"))
-  expect tab.is_visible("This list needs no picture.") and figures(tab)[3] == "At least 0 frames"
+  expect tab.is_visible("This list needs no picture.") and total(tab) == "At least 0 frames"
   tab.type(field, "{music}\nA001 10:00:00:00")
   expect not tab.is_visible("This list needs no picture.")
   expect tab.is_visible("No picture could be worked out.")
@@ -320,7 +311,7 @@ test "thousands of shots from one reel open, take handles, reload and go on thei
   expect figures(tab)[1..] == ["9,000", "1", "216,000 frames"]
   tab.type("Handles", "12")
   tab.reload()
-  expect figures(tab)[3] == "324,000 frames"
+  expect total(tab) == "324,000 frames"
   tab.click("Cards")
   tab.type("Cards in hand", "A001")
   expect tab.texts(css(".contents")) == ["1 reel · 324,000 frames"]

@@ -1,5 +1,5 @@
 import test_tabs { BrowserTab, css }
-import ./helpers { field, open_with }
+import ./page_helpers { field, open_with }
 
 with test_tabs
 
