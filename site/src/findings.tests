@@ -1,9 +1,9 @@
 import ./explain
+import ./helpers { report_of }
 import ./reels
-import ./report
 
 fn found(text: Str, rate: Rate = :fps25) -> List<Text> {
-  report.check(edl.read(text), rate).found
+  report_of(text, rate).found
     .map(finding => "{phrases.lines(finding.lines)}: {finding.title}. {finding.detail}")
 }
 
@@ -93,9 +93,8 @@ test "in any list, a row's footage is all kept, or else the row is reported" (
   rate: Rate,
   handles: u16,
 ) {
-  list = edl.read(list_of(rows))
-  checked = report.check(list, rate)
-  (placed, reported) = (checked.placed, checked.problems)
+  report = report_of(list_of(rows), rate)
+  (list, placed, reported) = (report.list, report.placed, report.problems)
   pulled = reels.pull_list(placed, handles)
   expect list.events.size == rows.size
   expect list.lines.all(line => not explain.line(line, placed).is_empty())

@@ -1,6 +1,15 @@
 // The lists that several files of tests start from, and short ways to run the rules on a list.
 import ./cuts { Cut }
 import ./edl { Edl, Meaning }
+import ./pull_sheet
+import ./report { Report }
+import ./sheets { Sheet }
+import ./timecode { Rate }
+
+// A row's four timecodes, for a test in which they don't matter.
+pub const times = "14:02:10:00 14:02:15:00 01:00:05:00 01:00:10:00"
+
+pub const ten_seconds = "A001 10:00:00:00 10:00:10:00 01:00:00:00 01:00:10:00"
 
 // The cards' tests start from this list, whose total is 504 frames.
 pub const shoot = """
@@ -31,13 +40,34 @@ pub fn without_line(text: Str, number: Size) -> Text {
   (lines[..number - 1] + lines[number..]).join("\n")
 }
 
-pub const ten_seconds = "A001 10:00:00:00 10:00:10:00 01:00:00:00 01:00:10:00"
-
-// A row's four timecodes, for a test in which they don't matter.
-pub const times = "14:02:10:00 14:02:15:00 01:00:05:00 01:00:10:00"
-
 pub fn read_lines(lines: [Text]) -> Edl { edl.read(lines.join("\r\n")) }
 
 pub fn meanings(list: Edl) -> List<Meaning> { list.lines.map(line => line.meaning) }
 
 pub fn placed(rows: [Text]) -> List<Cut> { cuts.place(edl.read(rows.join("\n")).events, :fps25) }
+
+pub fn report_of(text: Str, rate: Rate) -> Report { report.check(edl.read(text), rate) }
+
+pub fn problem_lines(text: Str, rate: Rate) -> List<List<Size>> {
+  report_of(text, rate).problems.map(problem => problem.lines)
+}
+
+pub fn sheet_of(text: Str, rate: Rate) -> Sheet {
+  sheets.prepare(report_of(text, rate), "Test", 0, none)
+}
+
+pub fn picture_of(text: Str) -> Sheet {
+  sheet_of(text, :fps24).picture_only(report_of(text, :fps24))
+}
+
+pub fn frames_by_reel(sheet: Sheet) -> List<(Text, Int)> {
+  sheet.pulled.map(reel => (reel.name, reel.frames))
+}
+
+// The total, the copy and the download have to agree about this.
+pub fn says_incomplete(sheet: Sheet) -> Bool {
+  is_open = sheet.total().starts_with("At least ")
+  expect pull_sheet.text(sheet).contains("WARNING: This is incomplete.") == is_open
+  expect pull_sheet.spreadsheet(sheet).contains("This is incomplete.") == is_open
+  is_open
+}

@@ -1,132 +1,10 @@
 import csv
-import ./edl
-import ./helpers { first_file, scene, second_file }
-import ./report
+import ./film_model { Card, Few, Film, Offset, Pace, Shot, Typo, frames_copied, frames_downloaded }
+import ./helpers {
+  first_file, frames_by_reel, picture_of, problem_lines, report_of, says_incomplete, scene,
+  second_file, sheet_of,
+}
 import ./timecode { Rate }
-
-// With few reels and few frames, shots often share footage or come within a handle of each other.
-table Card | written: Str | name: Str {
-  upper    | "A"          | "A"
-  lower    | "a"          | "A"
-  other    | "B"          | "B"
-  black    | "BL"         | ""
-}
-
-// `step` is how far the source moves for each frame of the film.
-table Pace | step: Int {
-  normal   | 1
-  double   | 2
-  backward | -1
-  frozen   | 0
-}
-
-type Typo = in_source | late_source | in_record | in_columns | in_speed
-type Few = Int where 0 <= it <= 3
-type Offset = Int where 0 <= it <= 12
-data Shot { card: Card, offset: Offset, size: Few, dissolve: Few, pace: Pace } where size > 0
-
-data Film { shots: List<Shot>, rate: Rate, handles: Few, is_at_midnight: Bool }
-
-// The sources are either side of midnight, or of a minute at which drop-frame skips labels.
-fn Film.first_frame(self, shot: Shot) -> Int {
-  origin = if @is_at_midnight { 0 } else { 60 * @rate.per_second }
-  (origin - 6 + shot.offset).floor_mod(@rate.per_day())
-}
-
-// Writes the shots end to end, with a typo in the shot at some position.
-fn Film.written(self, typo: (Int, Typo)? = none, tracks: Str = "V", first_number: Int = 0) -> Text {
-  var text = "TITLE: Test\n", at = 0
-  for position, shot in @shots {
-    first = @first_frame(shot)
-    var source = @rate.timecode(first), record = @rate.timecode(at), entry = @rate.timecode(first)
-    var columns = if shot.dissolve > 0 { "{tracks} D {shot.dissolve}" } else { "{tracks} C" }
-    if typo is some((wrong, kind)) and wrong == position {
-      match kind {
-        :in_source => source = "{source[..9]}99"
-        :late_source => source = @rate.timecode(first + 1)
-        :in_record => record = "{record[..9]}99"
-        :in_speed => entry = "{entry[..9]}99"
-        :in_columns => columns = "{tracks} Q"
-      }
-    }
-
-    text.add("{first_number + position} {shot.card.written} {columns}")
-    text.add(" {source} {@rate.timecode(first + shot.size)}")
-    text.add(" {record} {@rate.timecode(at + shot.size)}\n")
-    if shot.pace != :normal {
-      text.add("M2 {shot.card.written} {shot.pace.step * @rate.per_second}.0 {entry}\n")
-    }
-
-    at += shot.size
-  }
-
-  text
-}
-
-// The model goes through the film one frame at a time, and notes each card's frames.
-fn Film.frames_needed(self) -> Set<(Text, Int)> {
-  day = @rate.per_day()
-  var needed = Set<(Text, Int)>()
-  for position, shot in @shots {
-    if shot.card == :black { continue }
-    first = @first_frame(shot)
-    shown = shot.size + (@shots.get(position + 1)?.dissolve else 0)
-    played = match shot.pace {
-      :normal => (first, shown)
-      :double => (first, 2 * shown)
-      :backward => ((first + 1 - shown).floor_mod(day), shown)
-      :frozen => (first, 1)
-    }
-
-    for (start, size) in [(first, Int(shot.size)), played] {
-      for frame in max(0, start - @handles)..start + size + @handles {
-        needed.add((shot.card.name, frame % day))
-      }
-    }
-  }
-
-  needed
-}
-
-fn Film.sheet(self, text: Str) -> Sheet {
-  sheets.prepare(report.check(edl.read(text), @rate), "Test", u16(@handles), none)
-}
-
-fn frames_between(reel: Str, start: Str, end: Str, rate: Rate) -> List<(Text, Int)> {
-  [some(first), some(last)] = [start, end].map(text => timecode.parse(text)?.frame(rate))
-    else panic("{start} to {end} isn't a range")
-  var frames = List<(Text, Int)>()
-  for frame in first..if last == 0 { rate.per_day() } else { last } {
-    frames.push((reel.upper_ascii(), frame))
-  }
-
-  frames
-}
-
-fn frames_downloaded(sheet: Sheet) -> List<(Text, Int)> {
-  var frames = List<(Text, Int)>()
-  for row in csv.rows(spreadsheet(sheet), ',')[1..] {
-    if row[1].is_empty() { continue }
-    range = frames_between(row[0], row[1], row[2], sheet.rate)
-    expect row[3] == "{range.size}"
-    frames.append(range)
-  }
-
-  frames.sorted()
-}
-
-fn frames_copied(sheet: Sheet) -> List<(Text, Int)> {
-  var frames = List<(Text, Int)>(), reel = ""
-  for line in text(sheet).lines()[2..] {
-    match line.words().list() {
-      [name, _, "frame" | "frames"] => reel = name.replace(":", "")
-      [start, "to", end, _, _] => frames.append(frames_between(reel, start, end, sheet.rate))
-      else => {}
-    }
-  }
-
-  frames.sorted()
-}
 
 test "the total, the copy and the download have each frame that a film needs, once" (film: Film) {
   (sheet, needed) = (film.sheet(film.written()), film.frames_needed().keys().sorted())
@@ -152,10 +30,6 @@ test "a reel's name can't run as a formula, and a line is only named once" {
   sheet = sheet_of(list, :fps25)
   expect csv.rows(spreadsheet(sheet), ',')[2][0] == "'=SUM(1)"
   expect sheet.uncounted == [2]
-}
-
-fn sheet_of(text: Str, rate: Rate) -> Sheet {
-  sheets.prepare(report.check(edl.read(text), rate), "Test", 0, none)
 }
 
 test "a speed change that can't be read leaves the total open" {
@@ -206,7 +80,7 @@ test "a dissolve that doesn't meet the other row of its event leaves the total o
     1 B V D 024 11:00:00:00 11:00:02:00 01:00:00:00 01:00:02:00
     """
   expect sheet_of(list, :fps25).total() == "At least 50 frames"
-  expect report.check(edl.read(list), :fps25).problems.map(problem => problem.lines) == [[2]]
+  expect problem_lines(list, :fps25) == [[2]]
 }
 
 test "a dissolve has to meet its own event's shot, though another ends where it starts" {
@@ -247,23 +121,7 @@ test "the shot that an event dissolves from runs on, or else the page objects" (
   sheet = sheet_of(list, :fps25)
   is_kept = sheet.pulled[0].frames == size + dissolve
   expect is_kept == sheet.uncounted.is_empty()
-  expect is_kept or not report.check(edl.read(list), :fps25).problems.is_empty()
-}
-
-fn problem_lines(text: Str, rate: Rate) -> List<List<Size>> {
-  report.check(edl.read(text), rate).problems.map(problem => problem.lines)
-}
-
-fn frames_by_reel(sheet: Sheet) -> List<(Text, Int)> {
-  sheet.pulled.map(reel => (reel.name, reel.frames))
-}
-
-// The total, the copy and the download have to agree about this.
-fn says_incomplete(sheet: Sheet) -> Bool {
-  is_open = sheet.total().starts_with("At least ")
-  expect text(sheet).contains("WARNING: This is incomplete.") == is_open
-  expect spreadsheet(sheet).contains("This is incomplete.") == is_open
-  is_open
+  expect is_kept or not report_of(list, :fps25).problems.is_empty()
 }
 
 test "files with no name are one problem, and leave the total open" {
@@ -279,7 +137,7 @@ test "files that REEL lines name are counted apart" {
   sheet = sheet_of(list, :fps24)
   expect frames_by_reel(sheet) == [("AX C0001.MP4", 96), ("AX C0002.MP4", 96)]
   expect sheet.total() == "192 frames" and not says_incomplete(sheet)
-  expect report.check(edl.read(list), :fps24).found.is_empty()
+  expect report_of(list, :fps24).found.is_empty()
 }
 
 test "a key and its background are two files" {
@@ -344,7 +202,7 @@ test "FCM lines that disagree about a reel don't hide its skipped label" {
   expect says_incomplete(sheet_of(list, :fps30_drop))
 
   two_reels = list.replace("002 A001", "002 B001")
-  expect report.check(edl.read(two_reels), :fps30_drop).problems.map(problem => problem.title)
+  expect report_of(two_reels, :fps30_drop).problems.map(problem => problem.title)
     == ["10:01:00:00 is a skipped label"]
   expect sheet_of(two_reels, :fps30_drop).total() == "At least 30 frames"
 }
@@ -456,8 +314,8 @@ test "a speed change from anywhere inside its row is applied, even from either e
   source = "{rate.timecode(first)} {rate.timecode(first + size)}"
   speed = "M2 A {pace.step * rate.per_second}.0 {rate.timecode(first + before)}"
   list = "A {source} {rate.timecode(0)} {rate.timecode(size)}\n{speed}"
-  checked = report.check(edl.read(list), rate)
-  expect checked.placed[0].event.speed is not none and checked.problems.is_empty()
+  report = report_of(list, rate)
+  expect report.placed[0].event.speed is not none and report.problems.is_empty()
   expect not says_incomplete(sheet_of(list, rate))
 }
 
@@ -468,16 +326,12 @@ test "a dissolve after a frame of silence leaves the total open, unless it's fro
   list = "{shot}\n{dissolve}"
   sheet = sheet_of(list, :fps24)
   expect problem_lines(list, :fps24) == [[2]]
-  expect report.check(edl.read(list), :fps24).found[1].title == "Silence of 1 frame"
+  expect report_of(list, :fps24).found[1].title == "Silence of 1 frame"
   expect sheet.total() == "At least 96 frames" and says_incomplete(sheet)
 
   from_black = "{shot}\n{black}\n{dissolve}"
   expect problem_lines(from_black, :fps24).is_empty()
   expect sheet_of(from_black, :fps24).total() == "96 frames"
-}
-
-fn picture_of(text: Str) -> Sheet {
-  sheet_of(text, :fps24).picture_only(report.check(edl.read(text), :fps24))
 }
 
 test "a picture's sheet has just its own frames, whatever the sound takes from the same cards" (
@@ -490,7 +344,7 @@ test "a picture's sheet has just its own frames, whatever the sound takes from t
   picture = film.written(tracks: if has_own_sound { "B" } else { "V" })
   sound = Film { ..film, shots: sounds }.written(tracks: "A2", first_number: film.shots.size)
   list = if is_sound_first { sound + picture } else { picture + sound }
-  sheet = film.sheet(list).picture_only(report.check(edl.read(list), film.rate))
+  sheet = film.sheet(list).picture_only(report_of(list, film.rate))
 
   needed = film.frames_needed().keys().sorted()
   expect sheet.total() == needed.size.with_noun("frame")
@@ -545,9 +399,9 @@ test "a run-on goes with the row that runs on, whatever tracks the transition ha
 
 test "the picture's sheet has the warnings and the note that come from the sound" {
   list = "{scene.replace("10:00:06:00", "10:00:05:00").replace("MUSIC", "AX")} theme.wav"
-  checked = report.check(edl.read(list), :fps24)
-  whole = sheets.prepare(checked, "Test", 0, :fps25)
-  sheet = whole.picture_only(checked)
+  report = report_of(list, :fps24)
+  whole = sheets.prepare(report, "Test", 0, :fps25)
+  sheet = whole.picture_only(report)
   expect sheet.total() == "At least 168 frames" and says_incomplete(sheet)
   warnings =
     [sheet, whole].map(one => notices.for_pull_list(one).filter(notice => notice.kind.is_warning))
@@ -601,15 +455,15 @@ test "a rate without drop-frame objects and warns just when something is marked 
   rate = each(Rate.fps24, :fps25, :fps48, :fps50, :fps30, :fps60_drop)
   is_marked = list.has(';') or list.contains("FCM: DROP")
   lacks_drop = rate.per_second is 24 | 25 | 48 | 50
-  checked = report.check(edl.read(list), rate)
-  whole = sheets.prepare(checked, "Test", 0, none)
-  for sheet in [whole, whole.picture_only(checked)] {
+  report = report_of(list, rate)
+  whole = sheets.prepare(report, "Test", 0, none)
+  for sheet in [whole, whole.picture_only(report)] {
     for export in [text(sheet), spreadsheet(sheet)] {
       expect export.contains("counts may be wrong") == (is_marked and lacks_drop)
     }
   }
 
-  if lacks_drop { expect checked.problems.is_empty() == not is_marked }
+  if lacks_drop { expect report.problems.is_empty() == not is_marked }
 }
 
 test "a table's reel keeps its whole name, and its picture" {
@@ -683,8 +537,7 @@ test "a dissolve that follows a gap isn't also called too long" {
     001 A001 V C     10:00:00:00 10:00:02:00 01:00:00:00 01:00:02:00
     002 B001 V D 240 11:00:00:00 11:00:02:00 01:00:03:00 01:00:05:00
     """
-  expect report.check(edl.read(list), :fps24).problems
-      .map(problem => (problem.title, problem.lines))
+  expect report_of(list, :fps24).problems.map(problem => (problem.title, problem.lines))
     == [("Gap of 24 frames", [1, 2]), ("This transition follows an empty stretch", [2])]
   expect sheet_of(list, :fps24).total() == "At least 96 frames"
 }

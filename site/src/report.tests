@@ -1,7 +1,8 @@
 import ./findings { Kind }
+import ./helpers { report_of }
 
 fn kinds(text: Str, rate: Rate = :fps25) -> List<Kind> {
-  check(edl.read(text), rate).found.map(finding => finding.kind)
+  report_of(text, rate).found.map(finding => finding.kind)
 }
 
 test "a second title is a problem, and a line that's ignored is only a note" {
@@ -47,7 +48,7 @@ test "the verdict on a written list agrees with a count of the shots on each fra
   }
 
   has_overlap = (picture + sound).any(count => count > 1)
-  problems = check(edl.read(text), rate).problems.map(finding => finding.kind)
+  problems = report_of(text, rate).problems.map(finding => finding.kind)
   expect problems.has(:gap) == has_gap and problems.has(:overlap) == has_overlap
   expect problems.is_empty() == not (has_gap or has_overlap)
 }
@@ -101,6 +102,6 @@ test "a transition is objected to, once, just when a track has lapsed or its row
     if row.arrival is :dissolve | :wipe and is_wrong { expected.push([at + 1]) }
   }
 
-  conflicts = check(edl.read(text), rate).problems.filter(problem => problem.kind == :conflict)
+  conflicts = report_of(text, rate).problems.filter(problem => problem.kind == :conflict)
   expect conflicts.map(problem => problem.lines) == expected
 }

@@ -1,16 +1,10 @@
-import ./edl
-import ./helpers { shoot, shoot_cards, without_line }
+import ./helpers { report_of, shoot, shoot_cards, without_line }
 import ./timecode { Rate }
 
 pub fn verdicts_for(list: Str, typed: Str, ticked: [Text] = []) -> Verdicts {
-  checked = report.check(edl.read(list), :fps24)
-  sheet = sheets.prepare(checked, "Test", 0, none)
-  judge(
-    checked,
-    sheet,
-    cards.read(typed).cards,
-    Set.of(ticked.map(reel => name_keys.of_reel(reel))),
-  )
+  report = report_of(list, :fps24)
+  sheet = sheets.prepare(report, "Test", 0, none)
+  judge(report, sheet, cards.read(typed).cards, Set.of(ticked.map(reel => name_keys.of_reel(reel))))
 }
 
 fn outline(found: Verdicts) -> List<(Verdict, Int, Int)> {
