@@ -1,4 +1,6 @@
-import ./helpers { meanings, read_lines, times }
+import ./film_model { Few, Film }
+import ./helpers { meanings, picture_of, read_lines, sheet_of, times }
+import ./pull_sheet
 import ./tracks { Track }
 
 test "every line that isn't blank has a meaning" {
@@ -70,4 +72,47 @@ test "a row can be left out on purpose, and Avid's notes are comments" {
 
 test "a row that has run onto a REEL or EFFECTS line doesn't vanish" {
   expect read("{each("REEL AX IS CLIP", "EFFECTS NAME IS")} X 2 A V C {times}").events.size == 1
+}
+
+test "a row isn't dropped in silence because of how it begins" {
+  first = "A 10:00:00:00 10:00:01:00 01:00:00:00 01:00:01:00"
+  next = "10:00:00:00 10:00:01:00 01:00:01:00 01:00:02:00"
+  expect sheet_of("{first}\n> B {next}", :fps25).total() == "50 frames"
+  expect sheet_of("{first}\n#N/A {next}", :fps25).total() == "At least 25 frames"
+}
+
+test "a list needs the same footage when an e-mail quotes some of its lines" (
+  film: Film,
+  depths: List<Few>,
+) {
+  set_time_limit(120s)
+  mark = each("> ", ">")
+  var quoted = ""
+  for at, line in film.written().lines() {
+    quoted.add("{mark.repeat(depths.get(at) else 0)}{line}\n")
+  }
+
+  expect pull_sheet.text(film.sheet(quoted)) == pull_sheet.text(film.sheet(film.written()))
+}
+
+test "a row that's misread can be mended as the README says" {
+  (shot, next) = (
+    "10:00:00:00 10:00:02:00 01:00:00:00 01:00:02:00",
+    "11:00:00:00 11:00:02:00 01:00:02:00 01:00:04:00",
+  )
+  cells = shot.replace(" ", "\t")
+  empty = "2 R V C 10:00:04:00 10:00:04:00 01:00:02:00 01:00:02:00"
+  fast = "1 R V C {shot}\nM2 R 048.0 10:00:00:00\n{empty}\n2 BL V D 012 {next}"
+  both = "1 R A C {shot}\n1 R V C {shot}\nM2 R 048.0 10:00:00:00"
+  (written, mended, before, after): (Text, Text, Int, Int) = each(
+    ("Cam A C\t{cells}", "Cam A C\tV\t{cells}", 0, 48),
+    ("Cam A\t{shot}", "Cam A\t{cells}", 0, 48),
+    ("12A\tA1\t{cells}", "1\tA1\t{cells}", 0, 48),
+    ("Title: End card\t{cells}", "1\tTitle: End card\t{cells}", 0, 48),
+    ("1 R NONE C {shot}\n2 BL NONE D 012 {next}", "1 R V C {shot}\n2 BL V D 012 {next}", 48, 60),
+    (fast, "{fast}\nM2 R 048.0 10:00:04:00", 108, 120),
+    (both, "{both}\nM2 R 024.0 10:00:00:00", 96, 48),
+  )
+  expect [written, mended].map(list => picture_of(list).pulled.sum(reel => reel.frames))
+    == [before, after]
 }

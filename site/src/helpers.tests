@@ -1,7 +1,9 @@
 // The lists that several files of tests start from, and short ways to run the rules on a list.
 import ./cuts { Cut }
 import ./edl { Edl, Meaning }
+import ./footage { Handles }
 import ./pull_sheet
+import ./reels { Reel }
 import ./report { Report }
 import ./sheets { Sheet }
 import ./timecode { Rate }
@@ -70,4 +72,8 @@ pub fn says_incomplete(sheet: Sheet) -> Bool {
   expect pull_sheet.text(sheet).contains("WARNING: This is incomplete.") == is_open
   expect pull_sheet.spreadsheet(sheet).contains("This is incomplete.") == is_open
   is_open
+}
+
+pub fn pulled(text: Str, handles: Handles = 0) -> List<Reel> {
+  reels.pull_list(cuts.place(edl.read(text).events, :fps25), handles)
 }

@@ -1,5 +1,11 @@
 import ./edl
-import ./helpers { meanings, read_lines, times }
+import ./film_model { Few, frames_downloaded }
+import ./helpers {
+  first_file, frames_by_reel, meanings, problem_lines, pulled, read_lines, report_of,
+  says_incomplete, second_file, sheet_of, times,
+}
+import ./pull_sheet
+import ./timecode { Rate }
 
 // The transitions of an edit's rows, and the heading that names the second, if there is one.
 table Effect | first: Str | second: Str | heading: Str {
@@ -125,4 +131,79 @@ test "four headings name a clip, and any other changes nothing" (
 
   expect list.events.map(event => event.clip) == clips
   expect (meanings(list)[2] == :comment) == not clips.has("x")
+}
+
+test "files with no name are one problem, and leave the total open" {
+  list = "{first_file}\n{second_file}"
+  sheet = sheet_of(list, :fps24)
+  expect problem_lines(list, :fps24) == [[1, 2]]
+  expect sheet.total() == "At least 120 frames" and says_incomplete(sheet)
+  expect pull_sheet.text(sheet).contains("AX: 120 frames\n  00:00:00:00 to 00:00:05:00")
+}
+
+test "files that REEL lines name are counted apart" {
+  list = "{first_file}\nREEL AX IS CLIP C0001.MP4\n{second_file}\nREEL AX IS CLIP C0002.MP4"
+  sheet = sheet_of(list, :fps24)
+  expect frames_by_reel(sheet) == [("AX C0001.MP4", 96), ("AX C0002.MP4", 96)]
+  expect sheet.total() == "192 frames" and not says_incomplete(sheet)
+  expect report_of(list, :fps24).found.is_empty()
+}
+
+test "a key and its background are two files" {
+  list = """
+    001 AX V K B 00:00:00:00 00:00:04:00 01:00:00:00 01:00:04:00
+    001 AX V K 000 00:00:00:00 00:00:04:00 01:00:00:00 01:00:04:00
+    * FROM CLIP NAME: bg.mov
+    * KEY CLIP NAME: title.mov
+    """
+  sheet = sheet_of(list, :fps24)
+  expect frames_by_reel(sheet) == [("AX bg.mov", 96), ("AX title.mov", 96)]
+  expect sheet.total() == "192 frames" and problem_lines(list, :fps24).is_empty()
+}
+
+type NamedBy = unnamed | by_comment | by_reel_line | on_the_row
+data FileShot { file: Few, naming: NamedBy, start: Few, size: Few, dissolve: Few }
+
+test "each file's frames are kept under its own name, or its rows are objected to" (
+  shots: List<FileShot>,
+) {
+  rate = Rate.fps24
+  var lines = List<Text>(), at = 0, needed = Set<(Text, Int)>(), unnamed = List<Size>()
+  var problems = List<List<Size>>()
+  for position, shot in shots {
+    if 0 < shot.size < shot.dissolve { problems.push([lines.size + 1]) }
+
+    // A row with no frames is only there to be dissolved from.
+    columns = if shot.size > 0 { "V D {shot.dissolve}" } else { "V C" }
+    tail = if shots.get(position + 1) is some(next) and next.size > 0 { next.dissolve } else { 0 }
+    source = "{rate.timecode(shot.start)} {rate.timecode(shot.start + shot.size)}"
+    row = "{position} AX {columns} {source} {rate.timecode(at)} {rate.timecode(at + shot.size)}"
+    name = "C{shot.file}.MP4"
+    match shot.naming {
+      :unnamed => lines.push(row)
+      :by_comment => lines.extend([row, "* FROM CLIP NAME: {name}"])
+      :by_reel_line => lines.extend([row, "REEL AX IS CLIP {name}"])
+      :on_the_row => lines.push("{row} {name}")
+    }
+
+    reel = if shot.naming == :unnamed { "AX" } else { "AX {name}" }
+    for frame in shot.start..shot.start + shot.size + tail { needed.add((reel, frame)) }
+    if shot.naming == :unnamed and shot.size + tail > 0 { unnamed.push(lines.size) }
+    at += shot.size
+  }
+
+  list = lines.join("\n")
+  sheet = sheet_of(list, rate)
+  expect says_incomplete(sheet) == not unnamed.is_empty()
+  expect frames_downloaded(sheet) == needed.keys().sorted()
+  if not unnamed.is_empty() { problems.push(unnamed) }
+  expect problem_lines(list, rate) == problems.sorted()
+}
+
+test "a file isn't renamed by a clip name that belongs to another row" {
+  stamps = "00:00:00:00 00:00:02:00 01:00:00:00 01:00:02:00"
+  first = "1 AX V C {stamps}\n* FROM CLIP NAME: a.mov"
+  second = "1 AX A C {stamps}\n* FROM CLIP NAME: b.wav"
+  expect pulled("{first}\n{second}").map(reel => reel.name) == ["AX a.mov", "AX b.wav"]
+  expect pulled("{first}\n* {second}").map(reel => reel.name) == ["AX a.mov"]
 }

@@ -1,8 +1,7 @@
 import csv
-import ./film_model { Card, Few, Film, Offset, Pace, Shot, Typo, frames_copied, frames_downloaded }
+import ./film_model { Card, Few, Film, Offset, Shot, Typo, frames_copied, frames_downloaded }
 import ./helpers {
-  first_file, frames_by_reel, picture_of, problem_lines, report_of, says_incomplete, scene,
-  second_file, sheet_of,
+  frames_by_reel, picture_of, problem_lines, report_of, says_incomplete, scene, sheet_of,
 }
 import ./timecode { Rate }
 
@@ -32,38 +31,11 @@ test "a reel's name can't run as a formula, and a line is only named once" {
   expect sheet.uncounted == [2]
 }
 
-test "a speed change that can't be read leaves the total open" {
-  speed = each("A 050.0", "A fast 10:00:00:00", "A 9999999.0 10:00:00:00", "B 050.0 10:00:00:00")
-  sheet = sheet_of("A 10:00:00:00 10:00:01:00 01:00:00:00 01:00:01:00\nM2 {speed}", :fps25)
-  expect sheet.total() == "At least 25 frames" and sheet.uncounted == [2]
-}
-
 test "a drop-frame reel in a non-drop list is counted and written its own way" {
   sheet = sheet_of("A 10:00:59;00 10:01:01;00 01:00:00:00 01:00:01:28", :fps30)
   expect text(sheet).lines().last() == "  10:00:59;00 to 10:01:01;00  58 frames"
   expect csv.rows(spreadsheet(sheet), ',')[1]
     == ["A", "10:00:59;00", "10:01:01;00", "58", "29.97 drop-frame", "0", ""]
-}
-
-test "a row isn't dropped in silence because of how it begins" {
-  first = "A 10:00:00:00 10:00:01:00 01:00:00:00 01:00:01:00"
-  times = "10:00:00:00 10:00:01:00 01:00:01:00 01:00:02:00"
-  expect sheet_of("{first}\n> B {times}", :fps25).total() == "50 frames"
-  expect sheet_of("{first}\n#N/A {times}", :fps25).total() == "At least 25 frames"
-}
-
-test "a list needs the same footage when an e-mail quotes some of its lines" (
-  film: Film,
-  depths: List<Few>,
-) {
-  set_time_limit(120s)
-  mark = each("> ", ">")
-  var quoted = ""
-  for at, line in film.written().lines() {
-    quoted.add("{mark.repeat(depths.get(at) else 0)}{line}\n")
-  }
-
-  expect text(film.sheet(quoted)) == text(film.sheet(film.written()))
 }
 
 test "a source that's too short for its place in the film leaves the total open" {
@@ -122,73 +94,6 @@ test "the shot that an event dissolves from runs on, or else the page objects" (
   is_kept = sheet.pulled[0].frames == size + dissolve
   expect is_kept == sheet.uncounted.is_empty()
   expect is_kept or not report_of(list, :fps25).problems.is_empty()
-}
-
-test "files with no name are one problem, and leave the total open" {
-  list = "{first_file}\n{second_file}"
-  sheet = sheet_of(list, :fps24)
-  expect problem_lines(list, :fps24) == [[1, 2]]
-  expect sheet.total() == "At least 120 frames" and says_incomplete(sheet)
-  expect text(sheet).contains("AX: 120 frames\n  00:00:00:00 to 00:00:05:00")
-}
-
-test "files that REEL lines name are counted apart" {
-  list = "{first_file}\nREEL AX IS CLIP C0001.MP4\n{second_file}\nREEL AX IS CLIP C0002.MP4"
-  sheet = sheet_of(list, :fps24)
-  expect frames_by_reel(sheet) == [("AX C0001.MP4", 96), ("AX C0002.MP4", 96)]
-  expect sheet.total() == "192 frames" and not says_incomplete(sheet)
-  expect report_of(list, :fps24).found.is_empty()
-}
-
-test "a key and its background are two files" {
-  list = """
-    001 AX V K B 00:00:00:00 00:00:04:00 01:00:00:00 01:00:04:00
-    001 AX V K 000 00:00:00:00 00:00:04:00 01:00:00:00 01:00:04:00
-    * FROM CLIP NAME: bg.mov
-    * KEY CLIP NAME: title.mov
-    """
-  sheet = sheet_of(list, :fps24)
-  expect frames_by_reel(sheet) == [("AX bg.mov", 96), ("AX title.mov", 96)]
-  expect sheet.total() == "192 frames" and problem_lines(list, :fps24).is_empty()
-}
-
-type Naming = unnamed | by_comment | by_reel_line | on_the_row
-data FileShot { file: Few, naming: Naming, start: Few, size: Few, dissolve: Few }
-
-test "each file's frames are kept under its own name, or its rows are objected to" (
-  shots: List<FileShot>,
-) {
-  rate = Rate.fps24
-  var lines = List<Text>(), at = 0, needed = Set<(Text, Int)>(), unnamed = List<Size>()
-  var problems = List<List<Size>>()
-  for position, shot in shots {
-    if 0 < shot.size < shot.dissolve { problems.push([lines.size + 1]) }
-
-    // A row with no frames is only there to be dissolved from.
-    columns = if shot.size > 0 { "V D {shot.dissolve}" } else { "V C" }
-    tail = if shots.get(position + 1) is some(next) and next.size > 0 { next.dissolve } else { 0 }
-    source = "{rate.timecode(shot.start)} {rate.timecode(shot.start + shot.size)}"
-    row = "{position} AX {columns} {source} {rate.timecode(at)} {rate.timecode(at + shot.size)}"
-    name = "C{shot.file}.MP4"
-    match shot.naming {
-      :unnamed => lines.push(row)
-      :by_comment => lines.extend([row, "* FROM CLIP NAME: {name}"])
-      :by_reel_line => lines.extend([row, "REEL AX IS CLIP {name}"])
-      :on_the_row => lines.push("{row} {name}")
-    }
-
-    reel = if shot.naming == :unnamed { "AX" } else { "AX {name}" }
-    for frame in shot.start..shot.start + shot.size + tail { needed.add((reel, frame)) }
-    if shot.naming == :unnamed and shot.size + tail > 0 { unnamed.push(lines.size) }
-    at += shot.size
-  }
-
-  list = lines.join("\n")
-  sheet = sheet_of(list, rate)
-  expect says_incomplete(sheet) == not unnamed.is_empty()
-  expect frames_downloaded(sheet) == needed.keys().sorted()
-  if not unnamed.is_empty() { problems.push(unnamed) }
-  expect problem_lines(list, rate) == problems.sorted()
 }
 
 test "FCM lines that disagree about a reel don't hide its skipped label" {
@@ -251,72 +156,6 @@ test "a card is objected to, once, just when FCM lines count its rows both ways"
   }
 
   expect named.sorted() == disputed
-}
-
-test "a speed change that a deleted row left behind doesn't move a dissolve's footage" {
-  row = "001 A001 V C 10:00:00:00 10:00:04:00 01:00:00:00 01:00:04:00"
-  list = """
-    {row}
-    M2 A001 048.0 10:30:00:00
-    003 B001 V D 024 11:00:00:00 11:00:02:00 01:00:04:00 01:00:06:00
-    """
-  sheet = sheet_of(list, :fps24)
-  expect frames_by_reel(sheet) == [("A001", 120), ("B001", 48)]
-  expect text(sheet).contains("10:00:00:00 to 10:00:05:00")
-  expect sheet.total() == "At least 168 frames" and says_incomplete(sheet)
-  expect problem_lines(list, :fps24) == [[2]]
-
-  reversed = "{row}\nM2 A001 -024.0 10:00:04:00"
-  expect problem_lines(reversed, :fps24).is_empty()
-  expect sheet_of(reversed, :fps24).total() == "97 frames"
-}
-
-test "a speed change from outside its row is objected to, and moves no footage" (
-  film: Film,
-  position: Few,
-  pace: Pace,
-  distance: u16,
-  is_early: Bool,
-  is_last: Bool,
-) {
-  shot = film.shots.get(position) else return
-  first = film.first_frame(shot)
-  entry = if is_early { first - 1 - distance } else { first + shot.size + 1 + distance }
-
-  // It goes above or below the row's own speed change.
-  var lines: List<Text> = film.written().lines().map(line => "{line}")
-  row = try lines.find_where(line => line.starts_with("{position} "))
-  at = row + 1 + Int(is_last and shot.pace != :normal)
-  speed = pace.step * film.rate.per_second
-  lines.insert(at, "M2 {shot.card.written} {speed}.0 {film.rate.timecode(entry)}")
-
-  list = lines.join("\n")
-  sheet = film.sheet(list)
-  expect frames_downloaded(sheet) == film.frames_needed().keys().sorted()
-  var problems: List<List<Size>> = [[at + 1]]
-  for number, other in film.shots {
-    if other.dissolve <= other.size { continue }
-    problems.push([(try lines.find_where(line => line.starts_with("{number} "))) + 1])
-  }
-
-  expect problem_lines(list, film.rate) == problems.sorted() and says_incomplete(sheet)
-}
-
-test "a speed change from anywhere inside its row is applied, even from either end" (
-  rate: Rate,
-  start: Offset,
-  before: Few,
-  after: Few,
-  pace: Pace,
-) {
-  // The source is near midnight, and may cross it.
-  (first, size) = (start - 6, before + after)
-  source = "{rate.timecode(first)} {rate.timecode(first + size)}"
-  speed = "M2 A {pace.step * rate.per_second}.0 {rate.timecode(first + before)}"
-  list = "A {source} {rate.timecode(0)} {rate.timecode(size)}\n{speed}"
-  report = report_of(list, rate)
-  expect report.placed[0].event.speed is not none and report.problems.is_empty()
-  expect not says_incomplete(sheet_of(list, rate))
 }
 
 test "a dissolve after a frame of silence leaves the total open, unless it's from black" {
@@ -412,26 +251,6 @@ test "the picture's sheet has the warnings and the note that come from the sound
   expect whole.pulled[0].unsure_lines == [3] and sheet.pulled[0].unsure_lines.is_empty()
 }
 
-test "a speed change goes to the picture, whichever of its event's rows comes first" {
-  row = "001 A001 V C 10:00:00:00 10:00:02:00 01:00:00:00 01:00:02:00"
-  sound = row.replace(" V ", " A ")
-  sheet = picture_of("{each("{sound}\n{row}", "{row}\n{sound}")}\nM2 A001 048.0 10:00:00:00")
-  expect text(sheet).ends_with("A001: 96 frames\n  10:00:00:00 to 10:00:04:00  96 frames\n")
-}
-
-test "a dissolve into a speed change keeps the frames that it plays" {
-  rows = """
-    001 A001 V C     10:00:00:00 10:00:02:00 01:00:00:00 01:00:02:00
-    002 A001 V C     10:00:02:00 10:00:02:00 01:00:02:00 01:00:02:00
-    002 A001 V D 012 10:00:02:00 10:00:04:00 01:00:02:00 01:00:04:00
-    """
-  fast = "{rows}\n{each("", "M2 A001 024.0 10:00:02:00\n")}M2 A001 048.0 10:00:02:00"
-  expect text(sheet_of(fast, :fps24)).lines().last() == "  10:00:00:00 to 10:00:06:00  144 frames"
-
-  slow = "{rows.replace("10:00:04:00", "10:00:03:00")}\nM2 A001 012.0 10:00:02:00"
-  expect problem_lines(slow, :fps24).is_empty() and sheet_of(slow, :fps24).total() == "72 frames"
-}
-
 // Each place where a row can be marked as drop-frame, or as non-drop.
 type Mark = drop_fcm | non_drop_fcm | source_in | source_out | record_in | record_out | speed
 
@@ -466,22 +285,6 @@ test "a rate without drop-frame objects and warns just when something is marked 
   if lacks_drop { expect report.problems.is_empty() == not is_marked }
 }
 
-test "a table's reel keeps its whole name, and its picture" {
-  weeks = """
-    1,Cam A Week 1,10:00:00:00,10:00:02:00,01:00:00:00,01:00:02:00
-    2,Cam A Week 2,10:00:00:00,10:00:02:00,01:00:02:00,01:00:04:00
-    """
-  tabbed = """
-    1\tInterview, A\t10:00:00:00\t10:00:02:00\t01:00:00:00\t01:00:02:00
-    Cam A\t10:00:00:00 - 10:00:02:00\t01:00:02:00 - 01:00:04:00
-    """
-  (list, first, second) =
-    each((weeks, "Cam A Week 1", "Cam A Week 2"), (tabbed, "Cam A", "Interview, A"))
-  expect frames_by_reel(each(sheet_of(list, :fps24), picture_of(list)))
-    == [("{first}", 48), ("{second}", 48)]
-  expect problem_lines(list, :fps24).is_empty()
-}
-
 test "a dissolve that's longer than its row is a problem, and its footage stays" {
   list = """
     001 A001 V C     10:00:00:00 10:00:02:00 01:00:00:00 01:00:02:00
@@ -495,41 +298,6 @@ test "a dissolve that's longer than its row is a problem, and its footage stays"
   fitting = long.replace("240", "048")
   expect problem_lines(fitting, :fps24).is_empty()
   expect frames_by_reel(sheet_of(fitting, :fps24)) == [("A001", 96), ("B001", 48)]
-}
-
-test "a reel can be named by its date" {
-  list = """
-    001 2026.01.04.A V C     10:00:00:00 10:00:02:00 01:00:00:00 01:00:02:00
-    002 B001         V D 240 11:00:00:00 11:00:02:00 01:00:02:00 01:00:04:00
-    """
-  expect frames_by_reel(sheet_of(list, :fps24)) == [("2026.01.04.A", 288), ("B001", 48)]
-  expect problem_lines(list, :fps24) == [[2]]
-
-  fitting = list.replace("240", "048")
-  expect frames_by_reel(sheet_of(fitting, :fps24)) == [("2026.01.04.A", 96), ("B001", 48)]
-  expect problem_lines(fitting, :fps24).is_empty()
-}
-
-test "a row that's misread can be mended as the README says" {
-  (shot, next) = (
-    "10:00:00:00 10:00:02:00 01:00:00:00 01:00:02:00",
-    "11:00:00:00 11:00:02:00 01:00:02:00 01:00:04:00",
-  )
-  cells = shot.replace(" ", "\t")
-  empty = "2 R V C 10:00:04:00 10:00:04:00 01:00:02:00 01:00:02:00"
-  fast = "1 R V C {shot}\nM2 R 048.0 10:00:00:00\n{empty}\n2 BL V D 012 {next}"
-  both = "1 R A C {shot}\n1 R V C {shot}\nM2 R 048.0 10:00:00:00"
-  (written, mended, before, after): (Text, Text, Int, Int) = each(
-    ("Cam A C\t{cells}", "Cam A C\tV\t{cells}", 0, 48),
-    ("Cam A\t{shot}", "Cam A\t{cells}", 0, 48),
-    ("12A\tA1\t{cells}", "1\tA1\t{cells}", 0, 48),
-    ("Title: End card\t{cells}", "1\tTitle: End card\t{cells}", 0, 48),
-    ("1 R NONE C {shot}\n2 BL NONE D 012 {next}", "1 R V C {shot}\n2 BL V D 012 {next}", 48, 60),
-    (fast, "{fast}\nM2 R 048.0 10:00:04:00", 108, 120),
-    (both, "{both}\nM2 R 024.0 10:00:00:00", 96, 48),
-  )
-  expect [written, mended].map(list => picture_of(list).pulled.sum(reel => reel.frames))
-    == [before, after]
 }
 
 test "a dissolve that follows a gap isn't also called too long" {

@@ -1,8 +1,5 @@
 import ./edl
-
-fn pulled(text: Str, handles: Handles = 0) -> List<Reel> {
-  pull_list(cuts.place(edl.read(text).events, :fps25), handles)
-}
+import ./helpers { pulled }
 
 fn ranges(reel: Reel) -> List<Text> {
   reel.ranges.map(range => "{reel.rate.timecode(range.start)}-{reel.rate.timecode(range.end)}")
@@ -112,22 +109,6 @@ test "a frame is used again just when two rows list it, whatever the handles" (
     == uses.count(count => count > 1)
 }
 
-test "cards that a spreadsheet calls Roll B1 and Roll B2 are two cards" {
-  reels = pulled("""
-    Roll B1,10:00:00:00,10:00:02:00,01:00:00:00,01:00:02:00
-    Roll B2,10:00:00:00,10:00:02:00,01:00:02:00,01:00:04:00
-    """)
-  expect reels.map(reel => (reel.name, reel.frames)) == [("Roll B1", 50), ("Roll B2", 50)]
-}
-
-test "a file isn't renamed by a clip name that belongs to another row" {
-  times = "00:00:00:00 00:00:02:00 01:00:00:00 01:00:02:00"
-  first = "1 AX V C {times}\n* FROM CLIP NAME: a.mov"
-  second = "1 AX A C {times}\n* FROM CLIP NAME: b.wav"
-  expect pulled("{first}\n{second}").map(reel => reel.name) == ["AX a.mov", "AX b.wav"]
-  expect pulled("{first}\n* {second}").map(reel => reel.name) == ["AX a.mov"]
-}
-
 test "a shot in reverse that gives its time after midnight first doesn't need the whole day" {
   reel = pulled("A 00:00:01:00 23:59:59:00 01:00:00:00 01:00:02:00\nM2 A -025.0 00:00:00:24")[0]
   expect ranges(reel) == ["00:00:00:00-00:00:01:00", "23:59:59:00-00:00:00:00"]
@@ -140,16 +121,6 @@ test "a dissolve from a shot in reverse runs on backward, though both sides shar
     M2 A -025.0 10:00:01:24
     """)[0]
   expect ranges(reel) == ["09:59:59:00-10:00:02:00", "11:00:00:00-11:00:02:00"]
-}
-
-test "a card is one card, whatever its capitals or the spaces in its name" {
-  times = "10:00:00:00 10:00:02:00 01:00:00:00 01:00:02:00"
-  list = each(
-    "Été {times}\nÉTÉ {times}\nM2 e\u{301}te\u{301} 025.0 10:00:00:00",
-    "AX {times}\n* FROM CLIP NAME: a b\nAX {times}\n* FROM\u{a0}CLIP NAME:\u{a0} a\u{a0}b",
-  )
-  expect pulled(list).map(reel => reel.frames) == [50]
-  expect edl.read(list).unreadable_lines().is_empty()
 }
 
 test "each range has just the lines and the repeats that meet it" (

@@ -1,4 +1,4 @@
-import ./helpers { times }
+import ./helpers { frames_by_reel, picture_of, problem_lines, pulled, sheet_of, times }
 
 fn read(row: Str) -> Event { parse(1, Row(row)) }
 
@@ -167,4 +167,41 @@ test "a mistyped timecode with dots isn't taken for a name" {
   expect read(
     "A001 {dotted.replace("14.02.15.00", "14.02.15.0")} 00.00.05.00"
   ) fails :timecode_count(5)
+}
+
+test "a table's reel keeps its whole name, and its picture" {
+  weeks = """
+    1,Cam A Week 1,10:00:00:00,10:00:02:00,01:00:00:00,01:00:02:00
+    2,Cam A Week 2,10:00:00:00,10:00:02:00,01:00:02:00,01:00:04:00
+    """
+  tabbed = """
+    1\tInterview, A\t10:00:00:00\t10:00:02:00\t01:00:00:00\t01:00:02:00
+    Cam A\t10:00:00:00 - 10:00:02:00\t01:00:02:00 - 01:00:04:00
+    """
+  (list, first, second) =
+    each((weeks, "Cam A Week 1", "Cam A Week 2"), (tabbed, "Cam A", "Interview, A"))
+  expect frames_by_reel(each(sheet_of(list, :fps24), picture_of(list)))
+    == [("{first}", 48), ("{second}", 48)]
+  expect problem_lines(list, :fps24).is_empty()
+}
+
+test "a reel can be named by its date" {
+  list = """
+    001 2026.01.04.A V C     10:00:00:00 10:00:02:00 01:00:00:00 01:00:02:00
+    002 B001         V D 240 11:00:00:00 11:00:02:00 01:00:02:00 01:00:04:00
+    """
+  expect frames_by_reel(sheet_of(list, :fps24)) == [("2026.01.04.A", 288), ("B001", 48)]
+  expect problem_lines(list, :fps24) == [[2]]
+
+  fitting = list.replace("240", "048")
+  expect frames_by_reel(sheet_of(fitting, :fps24)) == [("2026.01.04.A", 96), ("B001", 48)]
+  expect problem_lines(fitting, :fps24).is_empty()
+}
+
+test "cards that a spreadsheet calls Roll B1 and Roll B2 are two cards" {
+  reels = pulled("""
+    Roll B1,10:00:00:00,10:00:02:00,01:00:00:00,01:00:02:00
+    Roll B2,10:00:00:00,10:00:02:00,01:00:02:00,01:00:04:00
+    """)
+  expect reels.map(reel => (reel.name, reel.frames)) == [("Roll B1", 50), ("Roll B2", 50)]
 }
