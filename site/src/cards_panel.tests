@@ -22,6 +22,21 @@ fn shown(tab: BrowserTab) -> Text {
 
 fn tally(tab: BrowserTab) -> Text { tab.texts(css(".tally dt, .tally dd")).join(" ") }
 
+fn loose(tab: BrowserTab) -> List<(Text, Bool)> {
+  tab.texts(css(".loose .reel")).map(reel => (reel, tab.is_checked("{reel} is Elsewhere")))
+}
+
+fn with_music_ticked() -> BrowserTab {
+  tab = open_cards(shoot, shoot_cards)
+  tab.click("MUSIC is Elsewhere")
+  tab
+}
+
+// What's shown for the three cards of the shoot, when the first and last are to keep.
+fn three(first: Str, second: Str, last: Str) -> Text {
+  "a001 | Keep | {first} | A002 | {second} | SD 1 | Keep | 1 reel · {last}"
+}
+
 test "with no cards, the tab shows how to enter them" {
   tab = open_cards(shoot, "\n ")
   expect tab.has_text(css(".how"), "one card on each line") and shown(tab) == ""
@@ -118,21 +133,6 @@ test "cards can still be typed when the browser's storage is full" {
   tab.set_storage_full(true)
   tab.type(cards_field, "A001")
   expect tab.value(cards_field) == "A001" and shown(tab) == "A001 | Keep | 2 reels · 168 frames"
-}
-
-fn loose(tab: BrowserTab) -> List<(Text, Bool)> {
-  tab.texts(css(".loose .reel")).map(reel => (reel, tab.is_checked("{reel} is Elsewhere")))
-}
-
-fn with_music_ticked() -> BrowserTab {
-  tab = open_cards(shoot, shoot_cards)
-  tab.click("MUSIC is Elsewhere")
-  tab
-}
-
-// What's shown for the three cards of the shoot, when the first and last are to keep.
-fn three(first: Str, second: Str, last: Str) -> Text {
-  "a001 | Keep | {first} | A002 | {second} | SD 1 | Keep | 1 reel · {last}"
 }
 
 test "a card can go back once the music is ticked, and the sums have the handles" {

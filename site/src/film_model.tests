@@ -7,18 +7,18 @@ import ./timecode { Rate }
 
 // With few reels and few frames, shots often share footage or come within a handle of each other.
 pub table Card | written: Str | name: Str {
-  upper    | "A"          | "A"
-  lower    | "a"          | "A"
-  other    | "B"          | "B"
-  black    | "BL"         | ""
+  upper        | "A"          | "A"
+  lower        | "a"          | "A"
+  other        | "B"          | "B"
+  black        | "BL"         | ""
 }
 
 // `step` is how far the source moves for each frame of the film.
 pub table Pace | step: Int {
-  normal   | 1
-  double   | 2
-  backward | -1
-  frozen   | 0
+  normal       | 1
+  double       | 2
+  backward     | -1
+  frozen       | 0
 }
 
 pub type Typo = in_source | late_source | in_record | in_columns | in_speed
@@ -35,7 +35,12 @@ pub fn Film.first_frame(self, shot: Shot) -> Int {
 }
 
 // Writes the shots end to end, with a typo in the shot at some position.
-pub fn Film.written(self, typo: (Int, Typo)? = none, tracks: Str = "V", first_number: Int = 0) -> Text {
+pub fn Film.written(
+  self,
+  typo: (Int, Typo)? = none,
+  tracks: Str = "V",
+  first_number: Int = 0,
+) -> Text {
   var text = "TITLE: Test\n", at = 0
   for position, shot in @shots {
     first = @first_frame(shot)

@@ -24,6 +24,14 @@ fn downloaded_rows(tab: BrowserTab) -> List<Text> {
   csv.rows(tab.downloads()[0].text(), ',').map(row => row.join("|"))
 }
 
+const picture_note = "Picture only. Sound is left out."
+
+fn open_picture(text: Str) -> BrowserTab {
+  tab = open_with(text)
+  tab.click("Picture only")
+  tab
+}
+
 test "each reel has its merged ranges, and footage that's used twice counts once" {
   tab = open_with(list)
   expect reel_totals(tab) == ["A", "24", "B", "168"]
@@ -152,14 +160,6 @@ test "a pull list with named files says once how they're told apart, wherever it
   expect reel_totals(tab) == ["AX C0001.MP4", "96", "AX C0002.MP4", "96"]
   expect total(tab) == "192 frames"
   expect times_said(tab, "files are told apart by name alone") == [1, 1, 1]
-}
-
-const picture_note = "Picture only. Sound is left out."
-
-fn open_picture(text: Str) -> BrowserTab {
-  tab = open_with(text)
-  tab.click("Picture only")
-  tab
 }
 
 test "the pull list has the sound at first, and again once the box is cleared" {

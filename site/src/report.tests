@@ -11,15 +11,15 @@ test "a second title is a problem, and a line that's ignored is only a note" {
 }
 
 // With so few frames, shots often touch, overlap or leave one frame empty.
-type Few = Int where 0 <= it <= 4
+pub type Few = Int where 0 <= it <= 4
 
-table Tracks | code: Str | has_picture: Bool | has_sound: Bool {
-  picture    | "V"       | true              | false
-  sound      | "A"       | false             | true
-  both       | "B"       | true              | true
+pub table Tracks | code: Str | has_picture: Bool | has_sound: Bool {
+  picture        | "V"       | true              | false
+  sound          | "A"       | false             | true
+  both           | "B"       | true              | true
 }
 
-data Shot { tracks: Tracks, start: Few, size: Few }
+pub data Shot { tracks: Tracks, start: Few, size: Few }
 
 test "the verdict on a written list agrees with a count of the shots on each frame" (
   shots: List<Shot>,
@@ -58,50 +58,4 @@ test "a skipped label isn't passed by counting its semicolon as non-drop" {
   with_colons = "2 A V C 10:05:10:00 10:05:11:00 01:00:01;00 01:00:02;00"
   expect kinds(skipped, rate: each(Rate.fps24, :fps30)) == [:conflict]
   expect kinds("FCM: DROP FRAME\n{skipped}\n{with_colons}", rate: :fps30_drop) == [:conflict]
-}
-
-table Arrival | code: Str {
-  cut         | "C"
-  instant     | "D 000"
-  dissolve    | "D 001"
-  wipe        | "W001 001"
-}
-
-data Row { shot: Shot, arrival: Arrival, is_black: Bool }
-
-// Whether a track that has had a row is empty just before this frame, with no row ending there.
-fn has_lapsed(track: [Shot], frame: Int) -> Bool {
-  var has_begun = false, is_filled = false
-  for earlier in 0..frame {
-    has_begun = has_begun or track.any(shot => shot.start == earlier)
-    is_filled = track.any(shot => shot.start <= earlier < shot.start + shot.size)
-  }
-
-  has_begun and not is_filled and not track.any(shot => shot.start + shot.size == frame)
-}
-
-test "a transition is objected to, once, just when a track has lapsed or its row is too short" (
-  rows: List<Row>,
-  rate: Rate,
-  is_at_midnight: Bool,
-) {
-  origin = if is_at_midnight { -3 } else { 60 * rate.per_second - 3 }
-  var text = "", expected = List<List<Size>>()
-  for at, row in rows {
-    shot = row.shot
-    columns = "{if row.is_black { "BL" } else { "R" }} {shot.tracks.code} {row.arrival.code}"
-    record = "{rate.timecode(origin + shot.start)} {rate.timecode(origin + shot.start + shot.size)}"
-    text.add("{at} {columns} {rate.timecode(0)} {rate.timecode(shot.size)} {record}\n")
-
-    others = (rows[..at] + rows[at + 1..]).map(other => other.shot)
-    on_picture = shot.tracks.has_picture
-      and has_lapsed(others.filter(other => other.tracks.has_picture), shot.start)
-    on_sound = shot.tracks.has_sound
-      and has_lapsed(others.filter(other => other.tracks.has_sound), shot.start)
-    is_wrong = on_picture or on_sound or shot.size == 0
-    if row.arrival is :dissolve | :wipe and is_wrong { expected.push([at + 1]) }
-  }
-
-  conflicts = report_of(text, rate).problems.filter(problem => problem.kind == :conflict)
-  expect conflicts.map(problem => problem.lines) == expected
 }

@@ -5,7 +5,6 @@ import ./helpers {
   sheet_of, times,
 }
 import ./pull_sheet
-import ./report
 
 test "a speed change goes to the side of a dissolve that it starts from" (rate: Rate, size: u8) {
   // The shots are an hour apart, and one starts at midnight.
