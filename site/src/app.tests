@@ -126,3 +126,20 @@ test "both downloads are named after the list" {
   tab.click("Download CSV")
   expect tab.downloads().map(file => file.name) == ["{title} pull list.csv", "{title} cards.csv"]
 }
+
+const readme: Str = embed "../../README.md"
+
+test "the README's example runs as it's shown" {
+  [_, list, _, pull_list, _, hand, _, verdicts, _] =
+    readme.split_text("```\n").list() else panic("the README has four blocks")
+  tab = open_tab("/")
+  tab.click("New list")
+  tab.paste(field, list)
+  expect tab.is_visible("No problems")
+  tab.click("Copy")
+  expect tab.copied() == pull_list
+  tab.click("Cards")
+  tab.paste("Cards in hand", hand)
+  tab.click("Copy")
+  expect tab.copied() == verdicts
+}
