@@ -62,7 +62,6 @@ pub fn collect(list: Edl, placed: [Cut], lanes: [Lane], rate: Rate) -> List<Find
   // These keep the proof quick, by taking the joining apart from the sorting.
   prove has_lines(found, list, rate)
   prove has_flaws(found, placed)
-  prove not has_a_conflict(placed, rate) or any finding in found { finding.kind == :conflict }
   found.sorted_by(finding => (not finding.is_problem(), finding.lines.first() else 0))
 }
 

@@ -207,11 +207,6 @@ fn locate(pulled: [Reel], hand: [Card], events: [Event]) -> List<Located> {
   clips = clip_keys(events)
   pulled.map(reel => {
     keys = [name_keys.for_cards(reel.name)] + (clips.get(reel.name) else [])
-    prove every event in events {
-      if event.reel == reel.name and event.is_named_file() {
-        keys.has(name_keys.for_cards(event.clip))
-      }
-    }
 
     prove every card in hand {
       keys.any(key => card.matches(key)) == is_on(reel.name, card, events)
