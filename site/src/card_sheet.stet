@@ -55,7 +55,9 @@ fn tick_mark(is_ticked: Bool) -> Str {
 
 pub fn text(found: Verdicts) -> Text {
   claim every notice in notices.for_pull_list(found.sheet) {
-    not notice.kind.is_warning or result.contains("WARNING: {notice.text}")
+    if notice.kind is :incomplete | :drop_frame | :wrong_rate {
+      result.contains("WARNING: {notice.text}")
+    }
   }
 
   claim not found.sheet.has_named_files or result.contains("Note: {files_note}")

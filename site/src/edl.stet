@@ -116,10 +116,13 @@ spec fn keeps_lines(before: [Event], after: [Event]) -> Bool {
   before.size <= after.size and every at, event in before { after[at].line == event.line }
 }
 
+// Nothing has changed, except that M2 lines have been given their rows.
 spec fn differ_in_speeds(before: [Line], after: [Line]) -> Bool {
   before.size == after.size and every at, line in after {
-    line.number == before[at].number
-      and (line.meaning == before[at].meaning or line.meaning is :speed(_))
+    identical(line, before[at])
+      or (line.number == before[at].number
+        and before[at].meaning == awaiting_a_row
+        and line.meaning is :speed(_))
   }
 }
 
@@ -212,20 +215,31 @@ fn Reader.add_event(edit self, take event: Event) -> Meaning {
   :event(@edl.events.size - 1)
 }
 
-// Which row an M2 line belongs to may depend on the rest of its edit. So it has none until then.
+// Which row an M2 line belongs to may depend on the rest of its edit, so it has none until that
+// ends. If no row takes it then, it stays as it is.
+const awaiting_a_row = Meaning.unreadable(:speed_without_event)
+
 fn Reader.read_speed(edit self, number: Size, row: Row) -> Meaning {
   @changes.push(speeds.parse(number, row))
-  :unreadable(:speed_without_event)
+  awaiting_a_row
 }
 
 fn Reader.end_edit(edit self) {
-  claim keeps_lines(old @edl.events, @edl.events) and differ_in_speeds(old @edl.lines, @edl.lines)
+  claim differ_in_speeds(old @edl.lines, @edl.lines)
+  claim @edl.events.size == (old @edl.events).size and every at, shot in @edl.events {
+    identical(shot, Event {
+      ..(old @edl.events)[at],
+      speed: shot.speed,
+      stray_speeds: shot.stray_speeds,
+    })
+  }
 
   for pairing in speeds.pair_up(@changes, @edl.events[@edit_start..]) {
     (speed, at) = (pairing.speed, @edit_start + pairing.row)
     edit shot = @edl.events[at]
     if pairing.is_stray { shot.stray_speeds.push(speed) } else { shot.speed = speed }
     edit line = @edl.line(speed.line) else panic("an M2 line is one of the list's")
+    if line.meaning != awaiting_a_row { panic("an M2 line is only paired once") }
     line.meaning = :speed(at)
   }
 
