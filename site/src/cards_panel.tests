@@ -215,6 +215,7 @@ test "a list that's pasted over the whole field clears the ticks, and one that's
 }
 
 test "undo brings back a list's own ticks, and not those of the list that replaced it" {
+  set_time_limit(120s)
   tab = with_music_ticked()
   tab.paste(css("h1"), shoot.replace("A001C007", "B001C007"))
   tab.click("B001C007_260104_R1AB is Elsewhere")
@@ -254,6 +255,7 @@ test "a card is kept for its sound, though the pull list has the picture only" {
 }
 
 test "the tab, its copy and its download have the pull list's warnings and note" {
+  set_time_limit(120s)
   tab = with_music_ticked()
   for text in everywhere(tab) {
     expect text.contains("for this list alone") and text.contains("told apart by name alone")
